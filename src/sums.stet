@@ -14,6 +14,19 @@ pub data Sums {
   at_zero: Int = 0,
 }
 
+// The sums of one pixel, given its value in each frame.
+pub fn Sums.of_pixel(a: u16, b: u16, white: u16) -> Sums {
+  Sums {
+    pixels: 1,
+    first: a,
+    second: b,
+    squared_differences: (Int(a) - b) * (Int(a) - b),
+    products: Int(a) * b,
+    at_white: Int(a >= white) + Int(b >= white),
+    at_zero: Int(a == 0) + Int(b == 0),
+  }
+}
+
 pub fn Sums.plus(self, other: Sums) -> Sums {
   Sums {
     pixels: @pixels + other.pixels,
@@ -43,18 +56,7 @@ pub fn add_band_plainly(edit totals: PairSums, grid: Grid, first: [u8], second: 
   for y in 0..first.size / grid.row_bytes() {
     for x in 0..grid.width {
       at = y * grid.row_bytes() + 2 * x
-      a = Int(first.load_le16(at))
-      b = Int(second.load_le16(at))
-      pixel = Sums {
-        pixels: 1,
-        first: a,
-        second: b,
-        squared_differences: (a - b) * (a - b),
-        products: a * b,
-        at_white: Int(a >= grid.white) + Int(b >= grid.white),
-        at_zero: Int(a == 0) + Int(b == 0),
-      }
-
+      pixel = Sums.of_pixel(first.load_le16(at), second.load_le16(at), grid.white)
       totals.add(grid.mosaic.cell[2 * (y % 2) + x % 2], pixel)
     }
   }
