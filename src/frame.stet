@@ -41,7 +41,7 @@ pub fn Grid.file_bytes(self) -> Size { header_size + @row_bytes() * @height }
 
 pub data Header { grid: Grid, shot: Shot }
 
-pub table BadHeader | message: Str {
+pub table BadHeader | message: LogLine {
   not_a_frame       | "it doesn't begin with a frame's header"
   side              | "its width and height must be even, and not 0"
   levels            | "its black level must be below its white level"

@@ -1,0 +1,52 @@
+#!/usr/bin/env python3
+"""Compares the built program's sums, which use real vector instructions, with Python's."""
+import os
+import random
+import struct
+import subprocess
+
+
+def header(width, height, white):
+    return b"NBR1" + struct.pack("<8HI", width, height, 0, white, 0, 100, 0, 1, 1000)
+
+
+def program_sums(*options):
+    command = [os.environ["PROGRAM"], "sums", "a.raw", "b.raw", *options]
+    lines = subprocess.check_output(command, text=True).splitlines()
+    return [[int(cell) for cell in line.split(",")[1:]] for line in lines[1:]]
+
+
+def check(width, height, white, first_values, second_values):
+    first = random.choices(first_values, k=width * height)
+    second = random.choices(second_values, k=width * height)
+    for name, pixels in ("a.raw", first), ("b.raw", second):
+        with open(name, "wb") as file:
+            file.write(header(width, height, white) + struct.pack(f"<{len(pixels)}H", *pixels))
+
+    expected = []
+    for top, left in (0, 0), (0, 1), (1, 0), (1, 1):
+        places = [y * width + x for y in range(top, height, 2) for x in range(left, width, 2)]
+        a = [first[i] for i in places]
+        b = [second[i] for i in places]
+        expected.append([
+            len(places),
+            sum(a),
+            sum(b),
+            sum((p - q) ** 2 for p, q in zip(a, b)),
+            sum(p * q for p, q in zip(a, b)),
+            sum(p >= white for p in a + b),
+            (a + b).count(0),
+        ])
+
+    assert program_sums() == expected, f"the vector sums of {width}x{height} are wrong"
+    assert program_sums("--plain") == expected, f"the plain sums of {width}x{height} are wrong"
+
+
+random.seed(1)
+edges = [0, 1, 4094, 4095, 4096, 32767, 32768, 65535]
+for width in range(2, 52, 2):  # Every length of a row's tail.
+    check(width, 4, 4095, edges, edges)
+
+check(1002, 334, 60000, range(65536), range(65536))  # Several bands, and a short last one.
+for a, b in (65535, 65535), (65535, 0), (1, 65535):  # The fullest lanes.
+    check(65534, 4, 65535, [a], [b])
