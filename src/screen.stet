@@ -1,0 +1,85 @@
+// Decides whether a channel of a pair may be used. Means and variances can only be had from a
+// Clean, which only this module can make, so a fit can't be given a pair that was turned away.
+import ./frame { Channel, Scene }
+import ./sums { PairSums, Sums }
+
+pub data Pair { scene: Scene, black: u16, totals: PairSums }
+
+pub type Fault = mismatched | clipped_at_white | clipped_at_zero | no_noise | too_dim
+
+pub type Clean { sums: Sums, scene: Scene, black: u16 }
+  // At most 1 in 1,000 of the two frames' pixels are clipped.
+  claim 1000 * (@sums.at_white + @sums.at_zero) <= 2 * @sums.pixels
+  // Neither lit frame has more than 1% more light than the other.
+  claim if @scene is :lit {
+    100 * (@sums.first - @black * @sums.pixels) <= 101 * (@sums.second - @black * @sums.pixels)
+      and 100 * (@sums.second - @black * @sums.pixels)
+        <= 101 * (@sums.first - @black * @sums.pixels)
+  }
+
+pub fn Pair.screen(self, channel: Channel) -> Clean {
+  // A channel is only ever given its own sums, and gets none from a pair whose lighting changed.
+  claim if succeeds { result.sums == @totals.of_channel(channel) }
+  claim if succeeds { result.scene == @scene and result.black == @black }
+  claim if succeeds {
+    every other: Channel { not @shows_mismatch(other) }
+  }
+
+  own = @totals.of_channel(channel)
+  if is_clipped(own) {
+    fail if own.at_white >= own.at_zero { Fault.clipped_at_white } else { Fault.clipped_at_zero }
+  }
+
+  if Channel.all.any(other => @shows_mismatch(other)) { fail Fault.mismatched }
+  if difference_spread(own) == 0 { fail Fault.no_noise }  // As when a file was copied.
+
+  // Noise could explain this gap, but it could hide a change of lighting too.
+  if @scene is :lit and not @means_agree(own) { fail Fault.too_dim }
+
+  Clean { sums: own, scene: @scene, black: @black }
+}
+
+fn is_clipped(sums: Sums) -> Bool {
+  sums.at_white + sums.at_zero > (2 * sums.pixels).floor_div(1000)
+}
+
+fn Pair.shows_mismatch(self, channel: Channel) -> Bool {
+  sums = @totals.of_channel(channel)
+  not @means_agree(sums) and is_gap_beyond_noise(sums)
+}
+
+// Lit frames agree within 1% of the dimmer one's signal, and dark ones within half a DN.
+fn Pair.means_agree(self, sums: Sums) -> Bool {
+  gap = (sums.first - sums.second).abs()
+  match @scene {
+    :lit => 100 * gap <= min(sums.first, sums.second) - @black * sums.pixels
+    :dark => 2 * gap <= sums.pixels
+  }
+}
+
+// Whether the two frames' means are more than five standard errors apart.
+fn is_gap_beyond_noise(sums: Sums) -> Bool {
+  gap = i128(sums.first - sums.second)
+  gap * gap * (sums.pixels - 1) > 25 * difference_spread(sums)
+}
+
+// The variance of the pixels' differences, times n(n - 1). Subtracting in integers loses nothing.
+fn difference_spread(sums: Sums) -> i128 {
+  gap = i128(sums.first - sums.second)
+  i128(sums.pixels) * sums.squared_differences - gap * gap
+}
+
+pub fn Clean.pixels(self) -> F64 { F64(@sums.pixels) }
+
+pub fn Clean.mean(self) -> F64 { F64(@sums.first + @sums.second) / (2.0 * @pixels()) }
+
+// What's fixed cancels in a difference, which is left with the random noise of both frames.
+pub fn Clean.random_variance(self) -> F64 {
+  F64(difference_spread(@sums)) / (2.0 * @pixels() * (@pixels() - 1.0))
+}
+
+// What's random averages out of the frames' covariance. By chance, it can be just below zero.
+pub fn Clean.fixed_variance(self) -> F64 {
+  spread = i128(@sums.pixels) * @sums.products - i128(@sums.first) * @sums.second
+  F64(spread) / (@pixels() * (@pixels() - 1.0))
+}

@@ -1,0 +1,86 @@
+// 1,000 pixels with these means. The first frame's noise is plus or minus `noise`.
+fn flat(first: Int, second: Int, noise: Int = 1) -> Sums {
+  var total = Sums {}
+  for i in 0..1000 {
+    a = if i % 2 == 0 { first + noise } else { first - noise }
+    total = total.plus(Sums.of_pixel(u16(a), u16(second), 4095))
+  }
+
+  total
+}
+
+// A pair whose other three channels are beyond reproach.
+fn with_red(red: Sums, scene: Scene = :lit) -> Pair {
+  var totals = PairSums()
+  for channel in Channel.all {
+    totals.add(channel, if channel is :red { red } else { flat(500, 500) })
+  }
+
+  Pair { scene, black: 100, totals }
+}
+
+test "a stuck pixel is allowed, but not more than 1 in 1,000" {
+  steady = flat(1100, 1100)
+  expect with_red(Sums { ..steady, at_white: 2 }).screen(:red).mean() == 1100.0
+  expect with_red(Sums { ..steady, at_white: 3 }).screen(:red) fails :clipped_at_white
+  expect with_red(Sums { ..steady, at_white: 1, at_zero: 2 }).screen(:red) fails :clipped_at_zero
+}
+
+test "one channel's clipping leaves the others usable" {
+  expect with_red(flat(4095, 4095, noise: 0)).screen(:blue).mean() == 500.0
+}
+
+test "over 1% more light in one channel takes the pair out of all four" {
+  expect with_red(flat(1100, 1110)).screen(:red).mean() == 1105.0
+  expect with_red(flat(1100, 1111)).screen(each(Channel.all)) fails :mismatched
+  expect with_red(flat(1111, 1100)).screen(:red) fails :mismatched
+}
+
+test "a gap that noise explains takes out only the dim channel" {
+  pair = with_red(flat(110, 111, noise: 20))
+  expect pair.screen(:red) fails :too_dim
+  expect pair.screen(:blue).mean() == 500.0
+}
+
+test "a light leak spoils a dark pair, and noise doesn't" {
+  expect with_red(flat(100, 101), :dark).screen(:red) fails :mismatched
+  expect with_red(flat(100, 101, noise: 20), :dark).screen(:red).mean() == 100.5
+}
+
+test "a frame that's paired with its own copy is refused" {
+  expect with_red(flat(1100, 1100, noise: 0), each(Scene.all)).screen(:red) fails :no_noise
+}
+
+test "a fixed pattern doesn't change the random noise" (pattern: [u8; 4]) {
+  noise = [3, -3, 0, 0]
+  var total = Sums {}
+  for i in 0..4 {
+    level = 1000 + Int(pattern[i])
+    total = total.plus(Sums.of_pixel(u16(level + noise[i]), u16(level), 4095))
+  }
+
+  expect with_red(total).screen(:red).random_variance() == 3.0
+}
+
+test "random noise doesn't change the fixed variation" {
+  noise = each(1, 50)
+  var total = Sums {}
+  for (level, sign) in [(997, 1), (997, -1), (1003, 1), (1003, -1)] {
+    total = total.plus(Sums.of_pixel(u16(level + sign * noise), u16(level), 4095))
+  }
+
+  expect with_red(total).screen(:red).fixed_variance() == 12.0
+}
+
+test "the largest frame's sums don't overflow" {
+  pixels = 32_767 * 32_767
+  apart = Sums {
+    pixels,
+    first: 65_534 * pixels,
+    second: pixels,
+    squared_differences: 65_533 * 65_533 * pixels,
+    products: 65_534 * pixels,
+  }
+
+  expect with_red(apart).screen(:red) fails :mismatched
+}
