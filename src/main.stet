@@ -1,17 +1,29 @@
 import cli
 import io
+import ./frame { Side }
 import ./frame_files
 import ./report
+import ./sample_files
+import ./simulator
 
 // Measures a camera sensor's gain, noise floor and usable range from pairs of test frames.
 type Command =
   | sums(first: cli.File, second: cli.File, SumsOptions)  // print one pair's integer sums as CSV
+  | simulate(SimulateOptions)  // photograph a test session with the invented sensor
 
 data SumsOptions {
   plain: Bool,  // add one pixel at a time, without SIMD
 }
 
+data SimulateOptions {
+  out: cli.File,  // a new or empty folder for the frames
+  width: Side = 256,
+  height: Side = 192,
+  seed: Int = 1,  // the same seed gives the same frames
+}
+
 Command is cli.Cli
+SimulateOptions is cli.Cli { out as "--out FOLDER" }
 
 // Returns what to print.
 fn run(command: Command) -> Text {
@@ -19,6 +31,11 @@ fn run(command: Command) -> Text {
     :sums(first, second, options) => {
       method: frame_files.Method = if options.plain { :plain } else { :vector }
       report.sums_csv(frame_files.sum_pair(first.path(), second.path(), method))
+    }
+    :simulate(options) => {
+      grid = simulator.grid(options.width, options.height)
+      count = sample_files.write_session(options.out.path(), grid, options.seed)
+      "Wrote {count} frames.\n"
     }
   }
 }
