@@ -1,8 +1,9 @@
 // Test data that several modules use.
-import ./frame { Shot, Side }
+import ./exposure { Exposure }
+import ./frame { Channel, Scene, Shot, Side }
 import ./screen { Pair }
 import ./simulator { Capture }
-import ./sums { PairSums }
+import ./sums { PairSums, Sums }
 
 pub fn pixel_bytes(pixels: [u16]) -> List<u8> {
   var bytes = List<u8>()
@@ -35,4 +36,32 @@ pub fn photograph(side: Side, shot: Shot, flicker: F64 = 1.0) -> Pair {
   )
   sums.add_band_plainly(edit totals, grid, first, second)
   Pair { scene: shot.scene, black: grid.black, totals }
+}
+
+// The sums of a million pixels with exactly this mean and random variance.
+pub fn ideal_sums(mean: F64, variance: F64) -> Sums {
+  Sums {
+    pixels: 1_000_000,
+    first: times_a_million(mean),
+    second: times_a_million(mean),
+    squared_differences: times_a_million(2.0 * variance),
+    products: times_a_million(mean * mean),
+  }
+}
+
+fn times_a_million(x: F64) -> Int { (x * 1e6).round().to_int() else panic("test data is finite") }
+
+pub fn ideal_pair(scene: Scene, each_channel: Sums) -> Pair {
+  var totals = PairSums()
+  for channel in Channel.all { totals.add(channel, each_channel) }
+  Pair { scene, black: 100, totals }
+}
+
+// Darkness is at 100 DN, with a noise of 2 DN.
+pub fn ideal_exposure(micros: u32, signal: F64, gain: F64 = 0.5) -> Exposure {
+  Exposure {
+    micros,
+    dark: ideal_pair(:dark, ideal_sums(100.0, 4.0)),
+    lit: ideal_pair(:lit, ideal_sums(100.0 + signal, 4.0 + gain * signal)),
+  }
 }

@@ -1,0 +1,33 @@
+// One exposure time's dark and lit pairs, and the point that they give on a channel's curves.
+import ./frame { Channel }
+import ./screen { Clean, Fault, Pair }
+
+// Linearity is judged to 2%, so a signal has to be known to much better than that.
+const max_signal_error = 0.005
+
+pub data Exposure { micros: u32, dark: Pair? = none, lit: Pair? = none }
+
+pub data Point { micros: u32, dark: Clean, lit: Clean }
+
+pub type Omission = no_lit_pair | no_dark_pair | lit(Fault) | dark(Fault)
+
+pub fn Exposure.point(self, channel: Channel) -> Point {
+  lit_pair = @lit else fail Omission.no_lit_pair
+  lit = lit_pair.screen(channel) catch fault { fail Omission.lit(fault) }
+  dark_pair = @dark else fail Omission.no_dark_pair
+  dark = dark_pair.screen(channel) catch fault { fail Omission.dark(fault) }
+
+  point = Point { micros: @micros, dark, lit }
+  if point.signal_error() > max_signal_error * point.signal() { fail Omission.lit(:too_dim) }
+  point
+}
+
+// The mean level above darkness, in DN.
+pub fn Point.signal(self) -> F64 { @lit.mean() - @dark.mean() }
+
+// The random variance that the light adds, in DN squared.
+pub fn Point.shot_variance(self) -> F64 { @lit.random_variance() - @dark.random_variance() }
+
+fn Point.signal_error(self) -> F64 {
+  ((@lit.random_variance() + @dark.random_variance()) / (2.0 * @lit.pixels())).sqrt()
+}

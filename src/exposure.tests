@@ -1,0 +1,20 @@
+import ./helpers { ideal_exposure, ideal_pair, ideal_sums, is_near }
+import ./sums { Sums }
+
+test "a point is the light less the dark" {
+  point = ideal_exposure(10, 300.0).point(:red)
+  expect point.signal() == 300.0
+  expect is_near(point.shot_variance(), 150.0, 1e-5)
+}
+
+test "a point needs two usable pairs" {
+  good = ideal_exposure(10, 300.0)
+  crushed = ideal_pair(:dark, Sums { ..ideal_sums(1.0, 4.0), at_zero: 500_000 })
+  expect Exposure { ..good, lit: none }.point(:red) fails :no_lit_pair
+  expect Exposure { ..good, dark: none }.point(:red) fails :no_dark_pair
+  expect Exposure { ..good, dark: crushed }.point(:red) fails :dark(:clipped_at_zero)
+}
+
+test "a signal that's lost in the noise is no point" {
+  expect ideal_exposure(10, each(-1.0, 0.0, 0.1)).point(:red) fails :lit(:too_dim)
+}

@@ -1,0 +1,85 @@
+// Finds where a channel's signal stops being proportional to the exposure time.
+import sorted
+import ./exposure { Point }
+
+const tolerance = 0.02
+
+// The line is drawn through the points below this part of the brightest one's signal.
+const reference_part = 0.7
+
+// The line is only followed up to white if a point shows that it holds for this part of the way.
+// Exposures that double each time always get that far.
+const witnessed_part = 0.4
+
+// One pixel in 1,000 is this many standard deviations above the mean.
+const clipping_deviations = 3.09
+
+pub type Ending = bends | clips | not_reached
+
+// The end of the usable range, in DN. It falls between two exposures, so `signal` is an estimate.
+pub data Limit { ending: Ending, signal: F64, at_least: F64, at_most: F64 }
+
+// `rate` is in DN a microsecond, and `last_micros` is the longest exposure that's linear.
+pub data Response { rate: F64, last_micros: u32, limit: Limit }
+
+// `points` and `clipped_times`, which are the exposures that reached white, are in order of time.
+// Returns none if the points show no line.
+pub fn find_response(points: [Point], white: u16, clipped_times: [u32]) -> Response? {
+  brightest = (try points.max_by(point => point.signal())).signal()
+  reference = points.filter(point => point.signal() <= reference_part * brightest)
+  rate = try median(reference.map(point => point.signal() / F64(point.micros)))
+
+  // A single stray is put down to the lamp, but two in a row end the line.
+  var end = try points.find_where(point => is_on_line(point, rate))
+  for at, point in points {
+    if at <= end + 2 and is_on_line(point, rate) { end = at }
+  }
+
+  last = points[end]
+  limit = match points.get(end + 1) {
+    some(next) => bend_between(last, next, rate)
+    none =>
+      limit_beyond(last, rate, white, clipped_times.first_where(micros => micros > last.micros))
+  }
+
+  Response { rate, last_micros: last.micros, limit }
+}
+
+pub fn median(values: [F64]) -> F64? { (try sorted.quantiles(values, [0.5]))[0] }
+
+pub fn is_on_line(point: Point, rate: F64) -> Bool { deviation(point, rate).abs() <= tolerance }
+
+fn deviation(point: Point, rate: F64) -> F64 { point.signal() / (rate * F64(point.micros)) - 1.0 }
+
+// Interpolates to where the deviation passes the tolerance. Some sensors' output falls once they
+// saturate, which takes nothing from the range that was seen to be linear.
+fn bend_between(last: Point, next: Point, rate: F64) -> Limit {
+  (inside, outside) = (deviation(last, rate), deviation(next, rate))
+  edge = if outside < 0.0 { -tolerance } else { tolerance }
+  at_least = last.signal()
+  at_most = max(next.signal(), at_least)
+  signal = at_least + (at_most - at_least) * (edge - inside) / (outside - inside)
+  Limit { ending: :bends, signal, at_least, at_most }
+}
+
+// No point is past the line's end. Of a clipped exposure, only its time is used.
+fn limit_beyond(last: Point, rate: F64, white: u16, clipped_micros: u32?) -> Limit {
+  at_least = last.signal()
+  ceiling = max(F64(white) - last.dark.mean(), at_least)
+  if clipped_micros is some(micros) and at_least >= witnessed_part * ceiling {
+    at_most = (rate * F64(micros)).clamp(at_least, ceiling)
+    signal = clipping_onset(last, ceiling).clamp(at_least, at_most)
+    return Limit { ending: :clips, signal, at_least, at_most }
+  }
+
+  Limit { ending: :not_reached, signal: at_least, at_least, at_most: ceiling }
+}
+
+// The signal at which the brightest pixels reach the ceiling. Random variance grows with the
+// signal, and fixed variance with its square.
+fn clipping_onset(last: Point, ceiling: F64) -> F64 {
+  scale = ceiling / last.signal()
+  variance =
+    scale * last.lit.random_variance() + scale * scale * max(last.lit.fixed_variance(), 0.0)
+  ceiling - clipping_deviations * variance.sqrt()
+}

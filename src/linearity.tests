@@ -1,0 +1,62 @@
+import ./helpers { ideal_exposure, is_near }
+
+// The exposures are 100, 200, 300 microseconds and so on, and white is 1,000 DN above darkness.
+fn response_to(signals: [F64], clipped_times: [u32] = []) -> Response? {
+  var points = List<Point>()
+  for at, signal in signals {
+    points.push(ideal_exposure(u32(100 * (at + 1)), signal).point(:red))
+  }
+
+  find_response(points, 1100, clipped_times)
+}
+
+fn limit_of(signals: [F64], clipped_times: [u32] = []) -> Limit {
+  response_to(signals, clipped_times)?.limit else panic("there should be a line")
+}
+
+test "a bend is placed where the response is 2% off" {
+  for fifth in [480.0, 520.0] {
+    limit = limit_of([100.0, 200.0, 300.0, 400.0, fifth])
+    expect (limit.ending, limit.at_least, limit.at_most) == (:bends, 400.0, fifth)
+    expect is_near(limit.signal, (400.0 + fifth) / 2.0, 1e-9)
+  }
+}
+
+test "a long plateau doesn't tilt the line" {
+  response = response_to([100.0, 200.0, 300.0, 350.0, 350.0, 350.0, 350.0, 350.0, 350.0])
+  expect response?.rate == 1.0
+  expect response?.last_micros == 300
+}
+
+test "one stray doesn't end the line, and two do" {
+  expect response_to([100.0, 200.0, 330.0, 400.0, 500.0, 600.0])?.last_micros == 600
+  expect response_to([100.0, 200.0, 300.0, 400.0, 530.0, 630.0, 700.0])?.last_micros == 400
+}
+
+test "output that falls after saturation leaves the range at its peak" {
+  expect limit_of([100.0, 200.0, 300.0, 400.0, 350.0]).signal == 400.0
+}
+
+test "a line that runs into white ends where its noise begins to clip" {
+  limit = limit_of([100.0, 200.0, 300.0, 400.0, 500.0], [1000])
+  expect (limit.ending, limit.at_least, limit.at_most) == (:clips, 500.0, 1000.0)
+  expect is_near(limit.signal, 930.0, 0.001)
+}
+
+test "a line isn't followed far beyond what was seen" {
+  unknown = Limit { ending: :not_reached, signal: 300.0, at_least: 300.0, at_most: 1000.0 }
+  expect limit_of([100.0, 200.0, 300.0]) == unknown
+  expect limit_of([100.0, 200.0, 300.0], [5000]) == unknown
+}
+
+test "there's no line through nothing, one point or a plateau" {
+  expect response_to([]) is none
+  expect response_to([100.0]) is none
+  expect response_to([350.0, 350.0, 350.0]) is none
+}
+
+test "any limit is positive and within its bounds" (steps: List<u8>, clipped_times: List<u32>) {
+  signals = List.filled_by(steps.size, at => 100.0 * F64(at + 1) + F64(steps[at] % 32))
+  limit = response_to(signals, clipped_times.sorted())?.limit else return
+  expect 0.0 < limit.at_least <= limit.signal <= limit.at_most
+}
