@@ -1,0 +1,121 @@
+// The photon transfer fit. A count of electrons has a variance equal to its mean, so in DN the
+// variance grows by the gain for each DN of signal.
+import ./exposure { Exposure, Omission, Point }
+import ./frame { Channel }
+import ./linearity { Limit, Response }
+import ./screen { Clean }
+
+pub const min_exposures = 5
+
+// Saturation squeezes the noise well before it bends the mean, so the fit stops short of the limit.
+const fitted_part = 0.7
+
+// How far noise may be from its trend, on top of what chance allows.
+const noise_tolerance = 0.1
+
+// What became of an exposure.
+pub type Fate = fitted | odd_noise | near_limit | past_limit | off_line | omitted(Omission)
+
+pub type Figures {
+  fitted: List<Point>,
+  darkness: Clean,  // The shortest usable dark pair.
+  pub readonly limit: Limit,
+}
+  claim @fitted.size >= 5
+
+// `fates` has an item for each exposure.
+pub data Curve { fates: List<Fate>, figures: Figures? }
+
+// Medians, which a few bad exposures can't move, to judge each exposure by.
+data Trend { response: Response?, gain: F64? }
+
+// `exposures` are in order of time.
+pub fn fit(exposures: [Exposure], channel: Channel, white: u16) -> Curve {
+  points = exposures.filter_map(one => usable_point(one, channel))
+  clipped_times = exposures.filter(one => reaches_white(one, channel)).map(one => one.micros)
+  trend = find_trend(points, white, clipped_times)
+  fates = exposures.map(one => trend.judge(one.point(channel)) catch why { Fate.omitted(why) })
+
+  fitted = points.filter(point => trend.judge(point) is :fitted)
+  if fitted.size < min_exposures { return Curve { fates, figures: none } }
+
+  response = trend.response else panic("a fitted point is on the line")
+  darks = exposures.filter_map(one => usable_dark(one, channel))
+  darkness = darks.first() else panic("a fitted point has a dark pair")
+  Curve { fates, figures: Figures { fitted, darkness, limit: response.limit } }
+}
+
+fn usable_point(one: Exposure, channel: Channel) -> Point? {
+  one.point(channel) catch _ { return none }
+}
+
+fn usable_dark(one: Exposure, channel: Channel) -> Clean? {
+  (try one.dark).screen(channel) catch _ { return none }
+}
+
+fn reaches_white(one: Exposure, channel: Channel) -> Bool {
+  _ = one.point(channel) catch why { return why is :lit(:clipped_at_white) }
+  false
+}
+
+fn find_trend(points: [Point], white: u16, clipped_times: [u32]) -> Trend {
+  response = linearity.find_response(points, white, clipped_times)
+  linear = points.filter(point => linearity_objection(response, point) is none)
+  Trend {
+    response,
+    gain: linearity.median(linear.map(point => point.shot_variance() / point.signal())),
+  }
+}
+
+fn linearity_objection(found: Response?, point: Point) -> Fate? {
+  response = found else return :off_line
+  if point.micros > response.last_micros { return :past_limit }
+  if not linearity.is_on_line(point, response.rate) { return :off_line }
+  if point.signal() > fitted_part * response.limit.signal { return :near_limit }
+  none
+}
+
+// Flicker bands or a moving shadow can leave two frames' means equal, but they show up as noise.
+fn Trend.judge(self, point: Point) -> Fate {
+  if linearity_objection(@response, point) is some(objection) { return objection }
+
+  expected = point.signal() * (@gain else panic("the gain's median includes this point"))
+  allowed = noise_tolerance * expected + 5.0 * variance_error(point, expected)
+  found = point.shot_variance()
+  if found > 0.0 and (found - expected).abs() <= allowed { :fitted } else { :odd_noise }
+}
+
+// The standard error of a point's shot variance, if that's truly `shot_variance`.
+fn variance_error(point: Point, shot_variance: F64) -> F64 {
+  dark = point.dark.random_variance()
+  (dark + shot_variance).hypot(dark) * (2.0 / (point.lit.pixels() - 1.0)).sqrt()
+}
+
+// In DN per electron, by weighted least squares through zero.
+pub fn Figures.gain(self) -> F64 {
+  var numerator = 0.0, denominator = 0.0
+  for point in @fitted {
+    weight = variance_error(point, point.shot_variance()).powi(-2)
+    numerator += weight * point.signal() * point.shot_variance()
+    denominator += weight * point.signal() * point.signal()
+  }
+
+  numerator / denominator
+}
+
+// In DN.
+pub fn Figures.noise_floor(self) -> F64 { @darkness.random_variance().sqrt() }
+
+// How many stops a signal is above the noise floor.
+pub fn Figures.stops_to(self, signal: F64) -> F64 { (signal / @noise_floor()).log2() }
+
+pub fn Figures.dynamic_range(self) -> F64 { @stops_to(@limit.signal) }
+
+// The fixed variation between pixels in darkness (DSNU), in DN.
+pub fn Figures.offset_variation(self) -> F64 { max(@darkness.fixed_variance(), 0.0).sqrt() }
+
+// The fixed variation in their response to light (PRNU), as a part of the brightest fitted signal.
+pub fn Figures.response_variation(self) -> F64 {
+  point = @fitted[@fitted.size - 1]
+  max(point.lit.fixed_variance() - point.dark.fixed_variance(), 0.0).sqrt() / point.signal()
+}

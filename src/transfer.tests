@@ -1,0 +1,105 @@
+import ./frame { Sensitivity, Shot }
+import ./helpers { ideal_exposure, ideal_pair, ideal_sums, is_near, photograph }
+import ./screen { Pair }
+import ./simulator
+import ./sums { PairSums, Sums }
+
+// Signals of 100, 200, 300 DN and so on, at a gain of 0.5.
+fn ramp(count: Size) -> List<Exposure> {
+  List.filled_by(count, at => ideal_exposure(u32(100 * (at + 1)), 100.0 * F64(at + 1)))
+}
+
+fn figures_of(exposures: [Exposure], channel: Channel = :red) -> Figures {
+  fit(exposures, channel, 4095).figures else panic("there should be a fit")
+}
+
+test "an ideal sensor's figures" {
+  figures = figures_of(ramp(8))
+  expect is_near(figures.gain(), 0.5, 1e-5)
+  expect is_near(figures.noise_floor(), 2.0, 1e-5)
+  expect is_near(figures.dynamic_range(), 400.0.log2(), 1e-5)
+}
+
+test "four fitted exposures are too few" {
+  curve = fit(ramp(7), :red, 4095)
+  expect curve.fates == [:fitted, :fitted, :fitted, :fitted, :near_limit, :near_limit, :near_limit]
+  expect curve.figures is none
+  expect fit([], :red, 4095).figures is none
+}
+
+test "a spoiled exposure counts for no more than a missing one" {
+  good = ideal_sums(400.0, 154.0)
+  spoiled: List<(Sums, Fate)> = [
+    (Sums { ..ideal_sums(400.0, 150.0), at_white: 2001 }, :omitted(:lit(:clipped_at_white))),
+    (Sums { ..good, first: 402_000_000, second: 398_000_000 }, :omitted(:lit(:mismatched))),
+    (ideal_sums(430.0, 169.0), :off_line),
+    (ideal_sums(400.0, 200.0), :odd_noise),
+  ]
+
+  var without = ramp(12)
+  without[2].lit = none
+  for (lit, fate) in spoiled {
+    var exposures = ramp(12)
+    exposures[2].lit = ideal_pair(:lit, lit)
+    expect fit(exposures, :red, 4095).fates[2] == fate
+    expect figures_of(exposures) == figures_of(without)
+  }
+}
+
+test "noise that doesn't grow with the light gives no figures" {
+  exposures = ramp(12).map(one => ideal_exposure(one.micros, F64(one.micros), gain: 0.0))
+  expect fit(exposures, :red, 4095).figures is none
+}
+
+test "the noise floor is from the shortest dark pair, even with no lit one" {
+  bias = Exposure { micros: 1, dark: ideal_pair(:dark, ideal_sums(100.0, 1.0)) }
+  var exposures = ramp(8)
+  exposures.insert(0, bias)
+  expect is_near(figures_of(exposures).noise_floor(), 1.0, 1e-5)
+}
+
+test "red's figures don't depend on the other channels' level, noise or clipping" (
+  level: u16,
+  variance: u16,
+  at_white: u16,
+) {
+  var exposures = ramp(8)
+  for edit one in exposures {
+    red = one.lit?.totals.of_channel(:red) else panic("a ramp is lit")
+    other = Sums { ..ideal_sums(F64(level), F64(variance)), at_white }
+    var totals = PairSums()
+    for channel in Channel.all {
+      totals.add(channel, if channel is :red { red } else { other })
+    }
+
+    one.lit = Pair { scene: :lit, black: 100, totals }
+  }
+
+  expect figures_of(exposures) == figures_of(ramp(8))
+}
+
+test "the fit recovers the simulated sensor's true figures" {
+  set_time_limit(120s)
+  sensitivity = Sensitivity { iso: 200, mode: :high }
+  times: List<u32> = [
+    200, 400, 800, 1600, 2400, 3200, 4800, 5400, 6000, 9000, 10_000, 11_000, 12_000,
+  ]
+  exposures = times.map(micros => Exposure {
+    micros,
+    dark: photograph(160, Shot { sensitivity, scene: :dark, micros }),
+    lit: photograph(160, Shot { sensitivity, scene: :lit, micros }),
+  })
+
+  for channel in Channel.all {
+    figures = figures_of(exposures, channel)
+    gain = simulator.gain(200, channel)
+    expect is_near(figures.gain(), gain, 0.02)
+    expect is_near(figures.noise_floor(), gain * simulator.read_noise(sensitivity, channel), 0.03)
+    expect is_near(figures.offset_variation(), gain * simulator.offset_variation, 0.1)
+    expect is_near(figures.response_variation(), simulator.response_variation, 0.1)
+
+    // The roll-off is 2% below the line at 5,530 electrons.
+    expect figures.limit.ending == :bends
+    expect is_near(figures.limit.signal, gain * 5530.0, 0.02)
+  }
+}
