@@ -1,7 +1,10 @@
 // Reads frames from the disk, a band of rows at a time, so that memory doesn't grow with them.
+import cores
 import error
 import io
+import ./catalog { Catalog, Entry, Sweep }
 import ./frame { Header }
+import ./measurement { Measurement }
 import ./sums { PairSums }
 import ./vector_sums
 
@@ -25,6 +28,10 @@ fn read_header(file: io.File) -> Header {
   header
 }
 
+fn mixed_grids(first: Str, second: Str) -> error.Error {
+  error.other("{second}: its size, mosaic or levels aren't those of {first}")
+}
+
 fn read_band(file: io.File, at: Int, edit band: [u8]) {
   if file.read_at(at, edit band) != band.size { fail file.error(:changed) }
 }
@@ -33,9 +40,7 @@ pub fn sum_pair(first_path: Path, second_path: Path, method: Method) -> PairSums
   first = io.open(first_path)
   second = io.open(second_path)
   grid = read_header(first).grid
-  if read_header(second).grid != grid {
-    fail error.other("{second.name}: its size, mosaic or levels aren't those of {first.name}")
-  }
+  if read_header(second).grid != grid { fail mixed_grids(first.name, second.name) }
 
   // A band is whole pairs of rows, so that each starts on an even row.
   step = band_bytes.round_up(2 * grid.row_bytes())
@@ -54,4 +59,30 @@ pub fn sum_pair(first_path: Path, second_path: Path, method: Method) -> PairSums
   }
 
   totals
+}
+
+// Hidden files are skipped, since a Mac leaves a ._a.raw beside each a.raw on a memory card.
+fn is_frame_name(name: Str) -> Bool {
+  name.lower_ascii().ends_with(".raw") and not name.starts_with(".")
+}
+
+// Checks every frame's header and size, before any time is spent on pixels.
+pub fn read_catalog(folder: Path) -> Catalog {
+  var entries = List<Entry>()
+  for name in io.list_names(folder) {
+    if is_frame_name(name) {
+      entries.push(Entry { name, header: read_header(io.open("{folder}/{name}")) })
+    }
+  }
+
+  if entries.is_empty() { fail error.other("the folder has no .raw frames") }
+  catalog.arrange(entries) catch e { fail mixed_grids(e.first, e.second) }
+}
+
+pub fn measure(folder: Path, sweep: Sweep) -> Measurement {
+  totals = cores.map(
+    sweep.pairs,
+    pair => sum_pair("{folder}/{pair.first}", "{folder}/{pair.second}", :vector),
+  )
+  Measurement(sweep, totals)
 }

@@ -8,8 +8,13 @@ import ./simulator
 
 // Measures a camera sensor's gain, noise floor and usable range from pairs of test frames.
 type Command =
+  | analyze(folder: cli.File, AnalyzeOptions)  // report on a folder of .raw frames
   | sums(first: cli.File, second: cli.File, SumsOptions)  // print one pair's integer sums as CSV
   | simulate(SimulateOptions)  // photograph a test session with the invented sensor
+
+data AnalyzeOptions {
+  exposures: Bool,  // also list each exposure, and what became of it
+}
 
 data SumsOptions {
   plain: Bool,  // add one pixel at a time, without SIMD
@@ -25,9 +30,26 @@ data SimulateOptions {
 Command is cli.Cli
 SimulateOptions is cli.Cli { out as "--out FOLDER" }
 
+fn analyze(folder: Path, options: AnalyzeOptions) -> Text {
+  found = frame_files.read_catalog(folder)
+  for name in found.unpaired {
+    Log.line("noisebench: {name}: left out, since its shot wasn't taken exactly twice")
+  }
+
+  var sections = List<Text>()
+  for sweep in found.sweeps {
+    measured = frame_files.measure(folder, sweep)
+    sections.push(report.figures_table(measured))
+    if options.exposures { sections.push(report.exposures_table(measured)) }
+  }
+
+  sections.join("\n")
+}
+
 // Returns what to print.
 fn run(command: Command) -> Text {
   match command {
+    :analyze(folder, options) => analyze(folder.path(), options)
     :sums(first, second, options) => {
       method: frame_files.Method = if options.plain { :plain } else { :vector }
       report.sums_csv(frame_files.sum_pair(first.path(), second.path(), method))

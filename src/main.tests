@@ -77,3 +77,71 @@ test "simulate refuses a folder that's in use, and an odd size" with scenarios {
     expect run_command("simulate --out new --width 5").stderr.contains("must be even")
   })
 }
+
+// An 8x8 pair in which each pixel is `noise` above the level in one frame, and below in the other.
+fn write_pair(stem: Str, shot: Shot, level: Int, noise: Int) {
+  grid = Grid { width: 8, height: 8, mosaic: :rggb, black: 64, white: 4095 }
+  for (suffix, swing) in [("a", noise), ("b", -noise)] {
+    pixels = List.filled_by(64, at => u16(if at < 32 { level + swing } else { level - swing }))
+    write_frame("{stem}-{suffix}.raw", Header { grid, shot }, pixels)
+  }
+}
+
+// A step's variance is 32/15 of its square, so the gain is 32/750 and the noise floor is 1.46 DN.
+fn write_sweep() {
+  for step in 2..=8 {
+    micros = step * step - 1
+    lit = Shot { ..one_cell.shot, micros: u32(micros) }
+    write_pair("in/lit{step}", lit, 64 + 50 * micros, step)
+    write_pair("in/dark{step}", Shot { ..lit, scene: :dark }, 64, 1)
+  }
+}
+
+test "analyze reports a sweep that was worked out by hand" with scenarios {
+  expected = """
+    ISO 100, low gain
+          gain  noise  noise  DSNU  PRNU  usable  usable  range  fitted  limit
+         DN/e-     DN     e-    e-     %      DN      e-  stops
+    R   0.0427   1.46  34.23  0.00  0.00    3150   73828  11.07     5/7  not reached by 3150 DN
+    Gr  0.0427   1.46  34.23  0.00  0.00    3150   73828  11.07     5/7  not reached by 3150 DN
+    Gb  0.0427   1.46  34.23  0.00  0.00    3150   73828  11.07     5/7  not reached by 3150 DN
+    B   0.0427   1.46  34.23  0.00  0.00    3150   73828  11.07     5/7  not reached by 3150 DN
+
+    """
+
+  with_tool(() => {
+    write_sweep()
+    write_file("in/notes.txt", "not a frame")
+    write_file("in/._lit2-a.raw", "nor is this")
+    expect run_command("analyze in") == CommandResult { stdout: expected }
+    expect run_command("analyze in --exposures").stdout
+      .contains("\nGb       63     3150.0     11.68  linear, but near the limit\n")
+  })
+}
+
+test "analyze leaves out a shot that was taken three times, and says so" with scenarios {
+  with_tool(() => {
+    write_sweep()
+    write_file("in/extra.raw", read_file_bytes("in/lit3-a.raw") else panic("it was just written"))
+    outcome = run_command("analyze in")
+    expect outcome.exit_code == 0
+    expect outcome.stderr.count("left out, since its shot wasn't taken exactly twice\n") == 3
+    expect outcome.stdout.count("4/7  too few valid exposures\n") == 4
+    expect outcome.stdout.contains("Left out of one or more channels: no lit pair (1)\n")
+  })
+}
+
+test "analyze refuses a folder that's missing, empty, damaged or mixed" with scenarios {
+  with_tool(() => {
+    expect run_command("analyze in") == refusal(`"in": no such file or folder`)
+    write_file("in/notes.txt", "")
+    expect run_command("analyze in") == refusal("the folder has no .raw frames")
+    write_sweep()
+    write_file("in/x.raw", "")
+    expect run_command("analyze in")
+      == refusal(`"in/x.raw": it doesn't begin with a frame's header`)
+    write_frame("in/x.raw", one_cell, [1, 2, 3, 4])
+    expect run_command("analyze in")
+      == refusal(`"x.raw": its size, mosaic or levels aren't those of dark2-a.raw`)
+  })
+}

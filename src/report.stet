@@ -1,6 +1,10 @@
 // The text that the commands print.
+import unicode
 import ./frame { Channel }
+import ./measurement { Measurement }
+import ./screen { Fault }
 import ./sums { PairSums }
+import ./transfer { Fate, Figures }
 
 pub fn sums_csv(totals: PairSums) -> Text {
   var text = "channel,pixels,first,second,squared_differences,products,at_white,at_zero\n"
@@ -11,4 +15,106 @@ pub fn sums_csv(totals: PairSums) -> Text {
   }
 
   text
+}
+
+// One setting's figures, with a row for each channel.
+pub fn figures_table(measured: Measurement) -> Text {
+  var rows: List<List<Text>> = [
+    ["", "gain", "noise", "noise", "DSNU", "PRNU", "usable", "usable", "range", "fitted", "limit"],
+    ["", "DN/e-", "DN", "e-", "e-", "%", "DN", "e-", "stops"],
+  ]
+
+  for channel in Channel.all {
+    curve = measured.curve(channel)
+    var row: List<Text> = [channel.label]
+    row.append(curve.figures.map(figure_cells) else List.filled(8, "-"))
+    row.push("{curve.fates.count(fate => fate is :fitted)}/{curve.fates.size}")
+    row.push(curve.figures.map(limit_text) else "too few valid exposures")
+    rows.push(row)
+  }
+
+  "{measured.sensitivity.label()}\n{number_table(rows)}{left_out_line(measured)}"
+}
+
+fn figure_cells(figures: Figures) -> List<Text> {
+  gain = figures.gain()
+  [
+    gain.to_fixed(4),
+    figures.noise_floor().to_fixed(2),
+    (figures.noise_floor() / gain).to_fixed(2),
+    (figures.offset_variation() / gain).to_fixed(2),
+    (100.0 * figures.response_variation()).to_fixed(2),
+    figures.limit.signal.to_fixed(0),
+    (figures.limit.signal / gain).to_fixed(0),
+    figures.dynamic_range().to_fixed(2),
+  ]
+}
+
+fn limit_text(figures: Figures) -> Text {
+  (low, high) = (figures.limit.at_least.to_fixed(0), figures.limit.at_most.to_fixed(0))
+  match figures.limit.ending {
+    :bends => "bends in {low}-{high} DN"
+    :clips => "clips in {low}-{high} DN"
+    :not_reached => "not reached by {low} DN"
+  }
+}
+
+// Counts the exposures that something was wrong with, in any channel. Being near or past the limit
+// isn't wrong, since that's how it's found.
+fn left_out_line(measured: Measurement) -> Text {
+  var by_reason = Map<Text, Set<Int>>()
+  for channel in Channel.all {
+    for at, fate in measured.curve(channel).fates {
+      if fate is :fitted | :near_limit | :past_limit { continue }
+      by_reason.get_or_insert(fate_text(fate), Set()).add(at)
+    }
+  }
+
+  if by_reason.is_empty() { return "" }
+  "Left out of one or more channels: {by_reason.map((reason, places) => "{reason} ({places.size})").join(", ")}\n"
+}
+
+// Each exposure's point on each channel's curve, and what became of it.
+pub fn exposures_table(measured: Measurement) -> Text {
+  var rows: List<List<Text>> = [["", "time us", "signal DN", "noise DN", "outcome"]]
+  for channel in Channel.all {
+    fates = measured.curve(channel).fates
+    for at, one in measured.exposures {
+      point = transfer.usable_point(one, channel)
+      signal = point.map(found => found.signal().to_fixed(1)) else "-"
+      noise = point.map(found => found.lit.random_variance().sqrt().to_fixed(2)) else "-"
+      rows.push([channel.label, "{one.micros}", signal, noise, fate_text(fates[at])])
+    }
+  }
+
+  number_table(rows)
+}
+
+fn fate_text(fate: Fate) -> Text {
+  match fate {
+    :fitted => "fitted"
+    :odd_noise => "noise off the trend"
+    :near_limit => "linear, but near the limit"
+    :past_limit => "past the linear limit"
+    :off_line => "signal off the line"
+    :omitted(:no_lit_pair) => "no lit pair"
+    :omitted(:no_dark_pair) => "no dark pair"
+    :omitted(:lit(fault)) => fault_text(fault)
+    :omitted(:dark(fault)) => "{fault_text(fault)} in the dark pair"
+  }
+}
+
+table fault_text(fault: Fault) -> Str {
+  :mismatched       => "mismatched lighting"
+  :clipped_at_white => "clipped at white"
+  :clipped_at_zero  => "clipped at zero"
+  :no_noise         => "no random noise"
+  :too_dim          => "too dim"
+}
+
+// The first and last columns are words, and those between are numbers.
+fn number_table(rows: [List<Text>]) -> Text {
+  var alignments = List.filled(rows[0].size - 1, unicode.Align.right)
+  alignments[0] = :left
+  unicode.format_table(rows, alignments)
 }

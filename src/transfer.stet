@@ -45,7 +45,7 @@ pub fn fit(exposures: [Exposure], channel: Channel, white: u16) -> Curve {
   Curve { fates, figures: Figures { fitted, darkness, limit: response.limit } }
 }
 
-fn usable_point(one: Exposure, channel: Channel) -> Point? {
+pub fn usable_point(one: Exposure, channel: Channel) -> Point? {
   one.point(channel) catch _ { return none }
 }
 
