@@ -1,5 +1,6 @@
 import cli
 import io
+import ./advice
 import ./frame { Side }
 import ./frame_files
 import ./report
@@ -36,13 +37,14 @@ fn analyze(folder: Path, options: AnalyzeOptions) -> Text {
     Log.line("noisebench: {name}: left out, since its shot wasn't taken exactly twice")
   }
 
+  measurements = found.sweeps.map(sweep => frame_files.measure(folder, sweep))
   var sections = List<Text>()
-  for sweep in found.sweeps {
-    measured = frame_files.measure(folder, sweep)
+  for measured in measurements {
     sections.push(report.figures_table(measured))
     if options.exposures { sections.push(report.exposures_table(measured)) }
   }
 
+  sections.push(report.recommendation(advice.recommend(measurements)))
   sections.join("\n")
 }
 

@@ -107,6 +107,9 @@ test "analyze reports a sweep that was worked out by hand" with scenarios {
     Gb  0.0427   1.46  34.23  0.00  0.00    3150   73828  11.07     5/7  not reached by 3150 DN
     B   0.0427   1.46  34.23  0.00  0.00    3150   73828  11.07     5/7  not reached by 3150 DN
 
+    Recommendation
+    ISO 100: use low gain, with 11.07 stops. The other mode has too few valid exposures to compare.
+
     """
 
   with_tool(() => {
@@ -128,6 +131,7 @@ test "analyze leaves out a shot that was taken three times, and says so" with sc
     expect outcome.stderr.count("left out, since its shot wasn't taken exactly twice\n") == 3
     expect outcome.stdout.count("4/7  too few valid exposures\n") == 4
     expect outcome.stdout.contains("Left out of one or more channels: no lit pair (1)\n")
+    expect outcome.stdout.ends_with("ISO 100: no mode has enough valid exposures.\n")
   })
 }
 

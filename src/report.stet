@@ -1,6 +1,7 @@
 // The text that the commands print.
 import unicode
-import ./frame { Channel }
+import ./advice { Choice }
+import ./frame { Channel, Mode }
 import ./measurement { Measurement }
 import ./screen { Fault }
 import ./sums { PairSums }
@@ -110,6 +111,32 @@ table fault_text(fault: Fault) -> Str {
   :clipped_at_zero  => "clipped at zero"
   :no_noise         => "no random noise"
   :too_dim          => "too dim"
+}
+
+pub fn recommendation(choices: [Choice]) -> Text {
+  var text = "Recommendation\n", current: Mode? = none
+  for choice in choices {
+    text.add("ISO {choice.iso}: {choice_text(choice, current)}\n")
+    if choice.pick is some(pick) { current = pick.mode }
+  }
+
+  text
+}
+
+fn choice_text(choice: Choice, current: Mode?) -> Text {
+  pick = choice.pick else return "no mode has enough valid exposures."
+  action = if current is none {
+    "use"
+  } else if current == pick.mode {
+    "stay in"
+  } else {
+    "switch to"
+  }
+
+  start = "{action} {pick.mode.name} gain, with {pick.stops.to_fixed(2)} stops"
+  rival = choice.rival else return "{start}. The other mode has too few valid exposures to compare."
+  caution = if choice.is_close() { " More exposures near the limit could change that." } else { "" }
+  "{start} against {rival.stops.to_fixed(2)}.{caution}"
 }
 
 // The first and last columns are words, and those between are numbers.
