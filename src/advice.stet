@@ -1,6 +1,7 @@
 // Chooses a gain mode for each ISO.
 import ./frame { Channel, Mode, Sensitivity }
 import ./measurement { Measurement }
+import ./transfer
 
 // A smaller lead than this, in stops, isn't worth a switch.
 const margin = 0.1
@@ -18,6 +19,11 @@ pub fn Choice.is_close(self) -> Bool {
 
 // Returns a choice for each ISO that was measured, from the lowest up.
 pub fn recommend(measurements: [Measurement]) -> List<Choice> {
+  // A mode with too few valid exposures is never recommended.
+  claim every choice in result {
+    if choice.pick is some(pick) { is_well_measured(measurements, choice.iso, pick.mode) }
+  }
+
   var choices = List<Choice>(), current = Mode.low
   for iso in Set.of(measurements.map(measured => measured.sensitivity.iso)).keys().sorted() {
     other: Mode = if current is :low { :high } else { :low }
@@ -27,6 +33,16 @@ pub fn recommend(measurements: [Measurement]) -> List<Choice> {
   }
 
   choices
+}
+
+spec fn is_well_measured(measurements: [Measurement], iso: u16, mode: Mode) -> Bool {
+  any measured in measurements {
+    measured.sensitivity == Sensitivity { iso, mode } and has_enough_exposures(measured)
+  }
+}
+
+spec fn has_enough_exposures(measured: Measurement) -> Bool {
+  every channel: Channel { transfer.valid_count(measured.exposures, channel) >= 5 }
 }
 
 fn choose(iso: u16, current: Rating?, other: Rating?) -> Choice {
@@ -44,11 +60,19 @@ fn choose(iso: u16, current: Rating?, other: Rating?) -> Choice {
 }
 
 fn rating_at(measurements: [Measurement], iso: u16, mode: Mode) -> Rating? {
+  claim if result is some(rating) {
+    rating.mode == mode and is_well_measured(measurements, iso, mode)
+  }
+
   rate(try measurements.first_where(measured => measured.sensitivity == Sensitivity { iso, mode }))
 }
 
 // Returns none unless every channel has figures.
 fn rate(measured: Measurement) -> Rating? {
+  claim if result is some(rating) {
+    rating.mode == measured.sensitivity.mode and has_enough_exposures(measured)
+  }
+
   var stops = F64.infinity(), at_least = F64.infinity(), at_most = F64.infinity()
   for channel in Channel.all {
     figures = try measured.curve(channel).figures

@@ -12,6 +12,10 @@ pub data Point { micros: u32, dark: Clean, lit: Clean }
 pub type Omission = no_lit_pair | no_dark_pair | lit(Fault) | dark(Fault)
 
 pub fn Exposure.point(self, channel: Channel) -> Point {
+  // Both halves of a point passed the screen, for the channel that was asked for.
+  claim if succeeds { @lit is some(pair) and pair.screen(channel) == result.lit }
+  claim if succeeds { @dark is some(pair) and pair.screen(channel) == result.dark }
+
   lit_pair = @lit else fail Omission.no_lit_pair
   lit = lit_pair.screen(channel) catch fault { fail Omission.lit(fault) }
   dark_pair = @dark else fail Omission.no_dark_pair

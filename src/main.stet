@@ -50,6 +50,9 @@ fn analyze(folder: Path, options: AnalyzeOptions) -> Text {
 
 // Returns what to print.
 fn run(command: Command) -> Text {
+  // No file that's already there is opened for writing, renamed or removed.
+  claim never uses files except [files.read, io.make_folders, io.create_new, io.File.add]
+
   match command {
     :analyze(folder, options) => analyze(folder.path(), options)
     :sums(first, second, options) => {

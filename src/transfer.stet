@@ -31,7 +31,16 @@ data Trend { response: Response?, gain: F64? }
 
 // `exposures` are in order of time.
 pub fn fit(exposures: [Exposure], channel: Channel, white: u16) -> Curve {
-  points = exposures.filter_map(one => usable_point(one, channel))
+  claim if result.figures is not none { valid_count(exposures, channel) >= 5 }
+
+  // All that's fitted is this channel's own points, from these exposures.
+  claim if result.figures is some(figures) {
+    every point in figures.fitted {
+      any one in exposures { usable_point(one, channel) == point }
+    }
+  }
+
+  points = usable_points(exposures, channel)
   clipped_times = exposures.filter(one => reaches_white(one, channel)).map(one => one.micros)
   trend = find_trend(points, white, clipped_times)
   fates = exposures.map(one => trend.judge(one.point(channel)) catch why { Fate.omitted(why) })
@@ -45,7 +54,19 @@ pub fn fit(exposures: [Exposure], channel: Channel, white: u16) -> Curve {
   Curve { fates, figures: Figures { fitted, darkness, limit: response.limit } }
 }
 
+pub spec fn valid_count(exposures: [Exposure], channel: Channel) -> Int {
+  exposures.count(one => usable_point(one, channel) is not none)
+}
+
+fn usable_points(exposures: [Exposure], channel: Channel) -> List<Point> {
+  claim result.size == valid_count(exposures, channel)
+
+  exposures.filter_map(one => usable_point(one, channel))
+}
+
 pub fn usable_point(one: Exposure, channel: Channel) -> Point? {
+  claim if result is some(point) { one.point(channel) == point }
+
   one.point(channel) catch _ { return none }
 }
 
