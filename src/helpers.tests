@@ -35,7 +35,7 @@ pub fn photograph(side: Side, shot: Shot, flicker: F64 = 1.0) -> Pair {
     row => second.extend(row),
   )
   sums.add_band_plainly(edit totals, grid, first, second)
-  Pair { scene: shot.scene, black: grid.black, totals }
+  Pair { scene: shot.scene, black: grid.black, white: grid.white, totals }
 }
 
 // The sums of a million pixels with exactly this mean and random variance.
@@ -54,7 +54,7 @@ fn times_a_million(x: F64) -> Int { (x * 1e6).round().to_int() else panic("test 
 pub fn ideal_pair(scene: Scene, each_channel: Sums) -> Pair {
   var totals = PairSums()
   for channel in Channel.all { totals.add(channel, each_channel) }
-  Pair { scene, black: 100, totals }
+  Pair { scene, black: 100, white: 4095, totals }
 }
 
 // Darkness is at 100 DN, with a noise of 2 DN.

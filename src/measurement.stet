@@ -16,7 +16,13 @@ pub fn Measurement.new(sweep: Sweep, totals: [PairSums]) -> Measurement {
   var by_time = Map<u32, Exposure>()
   for at, files in sweep.pairs {
     micros = files.shot.micros
-    pair = Pair { scene: files.shot.scene, black: sweep.grid.black, totals: totals[at] }
+    pair = Pair {
+      scene: files.shot.scene,
+      black: sweep.grid.black,
+      white: sweep.grid.white,
+      totals: totals[at],
+    }
+
     edit slot = by_time.get_or_insert(micros, Exposure { micros })
     match pair.scene {
       :dark => slot.dark = pair

@@ -3,11 +3,11 @@
 import ./frame { Channel, Scene }
 import ./sums { PairSums, Sums }
 
-pub data Pair { scene: Scene, black: u16, totals: PairSums }
+pub data Pair { scene: Scene, black: u16, white: u16, totals: PairSums }
 
 pub type Fault = mismatched | clipped_at_white | clipped_at_zero | no_noise | too_dim
 
-pub type Clean { sums: Sums, scene: Scene, black: u16 }
+pub type Clean { sums: Sums, scene: Scene, black: u16, white: u16 }
   // At most 1 in 1,000 of the two frames' pixels are clipped.
   claim 1000 * (@sums.at_white + @sums.at_zero) <= 2 * @sums.pixels
   // Neither lit frame has more than 1% more light than the other.
@@ -36,7 +36,7 @@ pub fn Pair.screen(self, channel: Channel) -> Clean {
   // Noise could explain this gap, but it could hide a change of lighting too.
   if @scene is :lit and not @means_agree(own) { fail Fault.too_dim }
 
-  Clean { sums: own, scene: @scene, black: @black }
+  Clean { sums: own, scene: @scene, black: @black, white: @white }
 }
 
 fn is_clipped(sums: Sums) -> Bool {
@@ -79,7 +79,13 @@ pub fn Clean.random_variance(self) -> F64 {
 }
 
 // What's random averages out of the frames' covariance. By chance, it can be just below zero.
+// A few stuck pixels would swamp it. So the few clipped ones are taken to be stuck in both frames,
+// and their terms are taken back out.
 pub fn Clean.fixed_variance(self) -> F64 {
-  spread = i128(@sums.pixels) * @sums.products - i128(@sums.first) * @sums.second
-  F64(spread) / (@pixels() * (@pixels() - 1.0))
+  (hot, dead) = (@sums.at_white / 2, @sums.at_zero / 2)
+  pixels = @sums.pixels - hot - dead
+  first = @sums.first - hot * @white
+  second = @sums.second - hot * @white
+  products = @sums.products - hot * @white * @white
+  F64(i128(pixels) * products - i128(first) * second) / F64(pixels * (pixels - 1))
 }

@@ -16,7 +16,7 @@ fn with_red(red: Sums, scene: Scene = :lit) -> Pair {
     totals.add(channel, if channel is :red { red } else { flat(500, 500) })
   }
 
-  Pair { scene, black: 100, totals }
+  Pair { scene, black: 100, white: 4095, totals }
 }
 
 test "a stuck pixel is allowed, but not more than 1 in 1,000" {
@@ -70,6 +70,14 @@ test "random noise doesn't change the fixed variation" {
   }
 
   expect with_red(total).screen(:red).fixed_variance() == 12.0
+}
+
+test "a stuck pixel doesn't swamp the fixed variation" {
+  level = u16(each(0, 4095))
+  healthy = flat(997, 997).plus(flat(1003, 1003))
+  flawed = healthy.plus(Sums.of_pixel(level, level, 4095))
+  expect with_red(flawed).screen(:red).fixed_variance()
+    == with_red(healthy).screen(:red).fixed_variance()
 }
 
 test "the largest frame's sums don't overflow" {

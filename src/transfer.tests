@@ -72,7 +72,7 @@ test "red's figures don't depend on the other channels' level, noise or clipping
       totals.add(channel, if channel is :red { red } else { other })
     }
 
-    one.lit = Pair { scene: :lit, black: 100, totals }
+    one.lit = Pair { scene: :lit, black: 100, white: 4095, totals }
   }
 
   expect figures_of(exposures) == figures_of(ramp(8))
