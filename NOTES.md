@@ -14,3 +14,17 @@
 5. A mode with too few valid exposures is never recommended.
 6. Fixed pixel variation is never counted as random noise.
 7. My frames are never changed or overwritten.
+
+## Other rules
+- Two lit frames are mismatched if a channel's means differ by over 1% of the signal above black, and two dark ones if by over half a DN. The gap also has to be over five standard errors. A lit channel whose gap is over 1% but within that noise is left out alone, as too dim.
+- An exposure is also too dim if its signal's standard error is over 0.5%.
+- A pair with no random noise, such as a file and its copy, is left out.
+- A lit pair needs a usable dark pair of the same exposure time. The noise floor and DSNU come from the shortest usable dark pair.
+- The few clipped pixels of a usable pair are taken to be stuck, and don't count toward DSNU or PRNU.
+- The response's line goes through zero, at the median rate of the exposures below 70% of the brightest usable one. One exposure that's over 2% off it is left out. Two in a row, or the last one, end the linear range.
+- A range ends by clipping only if a linear exposure reached 40% of the way to white, and a longer one clipped. If there's no such end and no bend, the limit is "not reached", and the range is only what was seen.
+- The gain is fitted to linear exposures up to 70% of the usable range. One whose variance is off the median trend by over 10% plus five standard errors is left out.
+- The advice starts in low gain, and switches only for over 0.1 stop more range, or if only the other mode is valid. It warns if the limits' intervals leave room for the other mode to lead by that much.
+- A shot that wasn't taken exactly twice is left out, and its files are named on standard error.
+- A damaged frame stops the run, and so do frames of one setting that differ in size, mosaic or levels, and a link that leads out of the folder. Hidden files and subfolders aren't searched.
+- `simulate` only writes to a new or empty folder. If it's interrupted, it leaves the frames that it had begun.
