@@ -48,9 +48,9 @@ A session of 576 frames of 12 megapixels (14 GB, already cached) took 0.8 s and 
 
 ## How sure it is
 Proved, for runs that finish, and given each pair's sums:
-- A channel's fit uses only that channel's sums.
-- It never uses a pair in which over 1 in 1,000 of the channel's pixels are clipped.
-- It never uses a lit pair in which one frame's mean signal in that channel is over 1% above the other's.
+- A channel's gain is fitted only to that channel's sums.
+- No fit uses a pair in which over 1 in 1,000 of the channel's pixels are clipped.
+- No fit uses a lit pair in which one frame's mean signal in that channel is over 1% above the other's.
 - A mode is only chosen for an ISO if each of its four channels has at least 5 valid exposures there.
 
 Also proved: no header can crash the decoder, and the only files opened for writing are new ones.
@@ -58,6 +58,7 @@ Also proved: no header can crash the decoder, and the only files opened for writ
 Only tested:
 - The SIMD sums and clipped counts equal the plain ones, and each pixel goes to its own channel. The built program is also compared with Python.
 - Good pairs are accepted, mismatched dark pairs are left out, and a mismatch in one channel takes the pair out of the others.
+- A channel's noise floor and limit come from its own sums.
 - Fixed variation isn't counted as random noise, and the figures match ideal data and the simulated sensor's true values.
 - Pairing the files, choosing the better of two valid modes, and the printed report.
 
