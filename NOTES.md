@@ -1,10 +1,7 @@
 # Notes
 
 ## Open questions
-- **How many clipped pixels make an exposure clipped?** The spec doesn't say. If one were enough, a single stuck pixel would void a whole session, so the limit is more than 1 in 1,000 of a channel's pixels.
-- **Is an exposure clipped for all channels, or for each?** For each. Green usually clips first, and red's and blue's limits can only be seen in longer exposures. Mismatched lighting is the lamp's fault, so it takes a pair out of all four.
-- **How few valid exposures are too few?** Fewer than 5 in the noise fit of any one channel.
-- **What makes one gain mode better?** More dynamic range in its worst channel, at the same ISO.
+None.
 
 ## Rules that must always hold
 1. The fast sums and clipped pixel counts are exactly those that the plain version gives.
@@ -16,6 +13,10 @@
 7. My frames are never changed or overwritten.
 
 ## Other rules
+- An exposure is clipped in a channel if more than 1 in 1,000 of that channel's pixels are, so that one stuck pixel doesn't void a session.
+- Clipping takes an exposure out of that channel alone, since green usually clips before red's and blue's limits can be seen. Mismatched lighting is the lamp's fault, so it takes a pair out of all four.
+- A mode has too few valid exposures if any one channel has fewer than 5 in its noise fit.
+- The better gain mode is the one with more dynamic range in its worst channel, at the same ISO.
 - Two lit frames are mismatched if a channel's means differ by over 1% of the signal above black, and two dark ones if by over half a DN. The gap also has to be over five standard errors. A lit channel whose gap is over 1% but within that noise is left out alone, as too dim.
 - An exposure is also too dim if its signal's standard error is over 0.5%.
 - A pair with no random noise, such as a file and its copy, is left out.
