@@ -1,6 +1,6 @@
 // These tests run the real main on a simulated machine.
 import server/scenarios { CommandResult, read_file, read_file_bytes, run_command, write_file }
-import ./frame { Grid, Header, Sensitivity, Shot }
+import ./frame { Grid, Header, Mode, Sensitivity, Shot }
 import ./helpers { pixel_bytes }
 
 const one_cell = Header {
@@ -147,5 +147,209 @@ test "analyze refuses a folder that's missing, empty, damaged or mixed" with sce
     write_frame("in/x.raw", one_cell, [1, 2, 3, 4])
     expect run_command("analyze in")
       == refusal(`"x.raw": its size, mosaic or levels aren't those of dark2-a.raw`)
+  })
+}
+
+// How a channel's nine pixels differ between the two frames of a pair.
+type Differences = [Int; 9]
+
+// These are named for the noise that they give in darkness, in hundredths of a DN.
+const noise_0: Differences = [0; 9]
+const noise_24: Differences = [1, 0, 0, 0, 0, 0, 0, 0, 0]
+const noise_35: Differences = [0, 0, 0, 0, 0, 0, 1, -1, 0]
+const noise_50: Differences = [0, 0, 0, 0, 1, -1, 1, -1, 0]
+const noise_71: Differences = [1, -1, 1, -1, 1, -1, 1, -1, 0]
+
+// A 6x6 pair whose first frame is flat.
+fn write_10_bit_pair(shot: Shot, level: Int, by_channel: [Differences; 4]) {
+  grid = Grid { width: 6, height: 6, mosaic: :rggb, black: 64, white: 895 }
+  second = List.filled_by(36, at => {
+    (x, y) = (at % 6, at / 6)
+    u16(level + by_channel[2 * (y % 2) + x % 2][3 * (y / 2) + x / 2])
+  })
+
+  stem = "in/{shot.sensitivity.mode.name}-{shot.micros}-{shot.scene.name}"
+  write_frame("{stem}-a.raw", Header { grid, shot }, List.filled(36, u16(level)))
+  write_frame("{stem}-b.raw", Header { grid, shot }, second)
+}
+
+// The gain is about 0.04 DN/e-, and the last exposure clips. `darkness` is for R, Gr, Gb and B.
+fn write_10_bit_sweep(mode: Mode, darkness: [Differences; 4]) {
+  steps: List<(u32, Int, Differences)> = [
+    (20, 264, [4, -4, 4, -4, 4, -4, 4, -4, 0]),
+    (25, 314, [2, -2, 2, -2, 6, -6, 6, -6, 0]),
+    (30, 364, [0, 0, 4, -4, 4, -4, 8, -8, 0]),
+    (50, 564, [4, -4, 4, -4, 8, -8, 8, -8, 0]),
+    (55, 614, [2, -2, 6, -6, 6, -6, 10, -10, 0]),
+    (80, 864, [8, -8, 8, -8, 8, -8, 8, -8, 0]),
+    (100, 895, noise_0),
+  ]
+
+  for (micros, level, differences) in steps {
+    lit = Shot { sensitivity: Sensitivity { iso: 100, mode }, scene: :lit, micros }
+    write_10_bit_pair(lit, level, [differences; 4])
+    write_10_bit_pair(Shot { ..lit, scene: :dark }, 64, darkness)
+  }
+}
+
+test "noise under 0.5 DN is shown as a bound, and so is its range" with scenarios {
+  expected = """
+    ISO 100, low gain
+          gain  noise   noise  DSNU  PRNU  usable  usable   range  fitted  limit
+         DN/e-     DN      e-    e-     %      DN      e-   stops
+    R   0.0398  <0.50  <12.55     -  0.00     813   20416  >10.67     5/7  clips in 800-831 DN
+    Gr  0.0398  <0.50  <12.55     -  0.00     813   20416  >10.67     5/7  clips in 800-831 DN
+    Gb  0.0398  <0.50  <12.55     -  0.00     813   20416  >10.67     5/7  clips in 800-831 DN
+    B   0.0398  <0.50  <12.55     -  0.00     813   20416  >10.67     5/7  clips in 800-831 DN
+    Left out of one or more channels: clipped at white (1)
+
+    Recommendation
+    ISO 100: use low gain, with 10.67 stops. The other mode has too few valid exposures to compare. Noise under 0.5 DN was counted as 0.5.
+
+    """
+
+  with_tool(() => {
+    write_10_bit_sweep(:low, [noise_24; 4])
+    expect run_command("analyze in") == CommandResult { stdout: expected }
+  })
+}
+
+test "noise of exactly 0.5 DN is an ordinary measurement" with scenarios {
+  expected = """
+    ISO 100, low gain
+          gain  noise  noise  DSNU  PRNU  usable  usable  range  fitted  limit
+         DN/e-     DN     e-    e-     %      DN      e-  stops
+    R   0.0392   0.50  12.76  0.00  0.00     813   20748  10.67     5/7  clips in 800-831 DN
+    Gr  0.0392   0.50  12.76  0.00  0.00     813   20748  10.67     5/7  clips in 800-831 DN
+    Gb  0.0392   0.50  12.76  0.00  0.00     813   20748  10.67     5/7  clips in 800-831 DN
+    B   0.0392   0.50  12.76  0.00  0.00     813   20748  10.67     5/7  clips in 800-831 DN
+    Left out of one or more channels: clipped at white (1)
+
+    Recommendation
+    ISO 100: use low gain, with 10.67 stops. The other mode has too few valid exposures to compare.
+
+    """
+
+  with_tool(() => {
+    write_10_bit_sweep(:low, [noise_50; 4])
+    expect run_command("analyze in") == CommandResult { stdout: expected }
+  })
+}
+
+test "one quiet channel is marked alone, and noted even if it isn't the worst" with scenarios {
+  expected = """
+    ISO 100, low gain
+          gain  noise   noise  DSNU  PRNU  usable  usable   range  fitted  limit
+         DN/e-     DN      e-    e-     %      DN      e-   stops
+    R   0.0384   0.71   18.42  0.00  0.00     813   21185   10.17     5/7  clips in 800-831 DN
+    Gr  0.0392   0.50   12.76  0.00  0.00     813   20748   10.67     5/7  clips in 800-831 DN
+    Gb  0.0384   0.71   18.42  0.00  0.00     813   21185   10.17     5/7  clips in 800-831 DN
+    B   0.0396  <0.50  <12.63     -  0.00     813   20537  >10.67     5/7  clips in 800-831 DN
+    Left out of one or more channels: clipped at white (1)
+
+    Recommendation
+    ISO 100: use low gain, with 10.17 stops. The other mode has too few valid exposures to compare. Noise under 0.5 DN was counted as 0.5.
+
+    """
+
+  with_tool(() => {
+    write_10_bit_sweep(:low, [noise_71, noise_50, noise_71, noise_35])
+    expect run_command("analyze in") == CommandResult { stdout: expected }
+  })
+}
+
+test "a difference in noise under 0.5 DN doesn't choose the mode" with scenarios {
+  expected = """
+    ISO 100, low gain
+          gain  noise   noise  DSNU  PRNU  usable  usable   range  fitted  limit
+         DN/e-     DN      e-    e-     %      DN      e-   stops
+    R   0.0396  <0.50  <12.63     -  0.00     813   20537  >10.67     5/7  clips in 800-831 DN
+    Gr  0.0396  <0.50  <12.63     -  0.00     813   20537  >10.67     5/7  clips in 800-831 DN
+    Gb  0.0396  <0.50  <12.63     -  0.00     813   20537  >10.67     5/7  clips in 800-831 DN
+    B   0.0396  <0.50  <12.63     -  0.00     813   20537  >10.67     5/7  clips in 800-831 DN
+    Left out of one or more channels: clipped at white (1)
+
+    ISO 100, high gain
+          gain  noise   noise  DSNU  PRNU  usable  usable   range  fitted  limit
+         DN/e-     DN      e-    e-     %      DN      e-   stops
+    R   0.0398  <0.50  <12.55     -  0.00     813   20416  >10.67     5/7  clips in 800-831 DN
+    Gr  0.0398  <0.50  <12.55     -  0.00     813   20416  >10.67     5/7  clips in 800-831 DN
+    Gb  0.0398  <0.50  <12.55     -  0.00     813   20416  >10.67     5/7  clips in 800-831 DN
+    B   0.0398  <0.50  <12.55     -  0.00     813   20416  >10.67     5/7  clips in 800-831 DN
+    Left out of one or more channels: clipped at white (1)
+
+    Recommendation
+    ISO 100: use low gain, with 10.67 stops against 10.67. Noise under 0.5 DN was counted as 0.5.
+
+    """
+
+  with_tool(() => {
+    write_10_bit_sweep(:low, [noise_35; 4])
+    write_10_bit_sweep(:high, [noise_24; 4])
+    expect run_command("analyze in") == CommandResult { stdout: expected }
+  })
+}
+
+test "a quiet mode can still win with its noise counted as 0.5 DN" with scenarios {
+  expected = """
+    ISO 100, low gain
+          gain  noise  noise  DSNU  PRNU  usable  usable  range  fitted  limit
+         DN/e-     DN     e-    e-     %      DN      e-  stops
+    R   0.0384   0.71  18.42  0.00  0.00     813   21185  10.17     5/7  clips in 800-831 DN
+    Gr  0.0384   0.71  18.42  0.00  0.00     813   21185  10.17     5/7  clips in 800-831 DN
+    Gb  0.0384   0.71  18.42  0.00  0.00     813   21185  10.17     5/7  clips in 800-831 DN
+    B   0.0384   0.71  18.42  0.00  0.00     813   21185  10.17     5/7  clips in 800-831 DN
+    Left out of one or more channels: clipped at white (1)
+
+    ISO 100, high gain
+          gain  noise   noise  DSNU  PRNU  usable  usable   range  fitted  limit
+         DN/e-     DN      e-    e-     %      DN      e-   stops
+    R   0.0398  <0.50  <12.55     -  0.00     813   20416  >10.67     5/7  clips in 800-831 DN
+    Gr  0.0398  <0.50  <12.55     -  0.00     813   20416  >10.67     5/7  clips in 800-831 DN
+    Gb  0.0398  <0.50  <12.55     -  0.00     813   20416  >10.67     5/7  clips in 800-831 DN
+    B   0.0398  <0.50  <12.55     -  0.00     813   20416  >10.67     5/7  clips in 800-831 DN
+    Left out of one or more channels: clipped at white (1)
+
+    Recommendation
+    ISO 100: use high gain, with 10.67 stops against 10.17. Noise under 0.5 DN was counted as 0.5.
+
+    """
+
+  with_tool(() => {
+    write_10_bit_sweep(:low, [noise_71; 4])
+    write_10_bit_sweep(:high, [noise_24; 4])
+    expect run_command("analyze in") == CommandResult { stdout: expected }
+  })
+}
+
+test "darkness with no noise is left out, and a mode with no stops adds no note" with scenarios {
+  expected = """
+    ISO 100, low gain
+          gain  noise  noise  DSNU  PRNU  usable  usable  range  fitted  limit
+         DN/e-     DN     e-    e-     %      DN      e-  stops
+    R   0.0384   0.71  18.42  0.00  0.00     813   21185  10.17     5/7  clips in 800-831 DN
+    Gr  0.0384   0.71  18.42  0.00  0.00     813   21185  10.17     5/7  clips in 800-831 DN
+    Gb  0.0384   0.71  18.42  0.00  0.00     813   21185  10.17     5/7  clips in 800-831 DN
+    B   0.0384   0.71  18.42  0.00  0.00     813   21185  10.17     5/7  clips in 800-831 DN
+    Left out of one or more channels: clipped at white (1)
+
+    ISO 100, high gain
+          gain  noise   noise  DSNU  PRNU  usable  usable   range  fitted  limit
+         DN/e-     DN      e-    e-     %      DN      e-   stops
+    R   0.0398  <0.50  <12.55     -  0.00     813   20416  >10.67     5/7  clips in 800-831 DN
+    Gr  0.0398  <0.50  <12.55     -  0.00     813   20416  >10.67     5/7  clips in 800-831 DN
+    Gb  0.0398  <0.50  <12.55     -  0.00     813   20416  >10.67     5/7  clips in 800-831 DN
+    B        -      -       -     -     -       -       -       -     0/7  too few valid exposures
+    Left out of one or more channels: clipped at white (1), no random noise in the dark pair (6)
+
+    Recommendation
+    ISO 100: use low gain, with 10.17 stops. The other mode has too few valid exposures to compare.
+
+    """
+
+  with_tool(() => {
+    write_10_bit_sweep(:low, [noise_71; 4])
+    write_10_bit_sweep(:high, [noise_24, noise_24, noise_24, noise_0])
+    expect run_command("analyze in") == CommandResult { stdout: expected }
   })
 }
