@@ -125,7 +125,11 @@ pub fn Figures.gain(self) -> F64 {
 }
 
 // In DN.
-pub fn Figures.noise_floor(self) -> F64 { @darkness.random_variance().sqrt() }
+pub fn Figures.noise_floor(self) -> F64 {
+  claim result >= 0.5
+
+  @darkness.random_variance().sqrt()
+}
 
 // How many stops a signal is above the noise floor.
 pub fn Figures.stops_to(self, signal: F64) -> F64 { (signal / @noise_floor()).log2() }

@@ -1,3 +1,4 @@
+import random
 import ./frame { Sensitivity, Shot }
 import ./helpers { ideal_exposure, ideal_pair, ideal_sums, is_near, photograph }
 import ./screen { Pair }
@@ -57,6 +58,29 @@ test "the noise floor is from the shortest dark pair, even with no lit one" {
   exposures.insert(0, bias)
   expect is_near(figures_of(exposures).noise_floor(), 1.0, 1e-5)
 }
+
+type Percent = Int where 1 <= it <= 100
+
+test "rounding to whole DN never gives a sensor more range than it has" (
+  noise_percent: Percent,
+  offset_percent: Percent,
+) {
+  (noise, level) = (F64(noise_percent) / 100.0, 100.0 + F64(offset_percent) / 100.0)
+  var rng = random.new(1), dark = Sums {}
+  for _ in 0..4000 {
+    (first, second) = rng.normal32_pair()
+    (a, b) = (level + noise * F64(first), level + noise * F64(second))
+    dark = dark.plus(Sums.of_pixel(whole_dn(a), whole_dn(b), 4095))
+  }
+
+  var exposures = ramp(8)
+  exposures.insert(0, Exposure { micros: 1, dark: ideal_pair(:dark, dark) })
+
+  // The standard error of 4,000 pixels' noise is under 0.02 stop.
+  expect figures_of(exposures).dynamic_range() <= (800.0 / noise).log2() + 0.05
+}
+
+fn whole_dn(level: F64) -> u16 { u16(level.round().to_int_clamped(0, 4095)) }
 
 test "red's figures don't depend on the other channels' level, noise or clipping" (
   level: u16,

@@ -1,0 +1,101 @@
+// Holds the printed report to a plain model, for sensors whose noise is on either side of 0.5 DN.
+import ./exposure { Exposure }
+import ./frame { Sensitivity }
+import ./helpers { ideal_pair, ideal_sums }
+import ./screen { Pair }
+
+table Darkness    | noise: F64 {
+  silent          | 0.01
+  quiet           | 0.3
+  just_under_half | 0.499
+  just_over_half  | 0.501
+  within_margin   | 0.53
+  past_margin     | 0.55
+  noisy           | 2.0
+}
+
+// The brightest exposure's signal, in DN. White is 3995 DN above darkness.
+table Reach | top: F64 {
+  half      | 2000.0
+  most      | 3600.0
+  white     | 3900.0
+}
+
+// `darkness` has an item for each channel. Unless a sweep saturates, its limit isn't reached.
+data Sensor { darkness: [Darkness; 4], reach: Reach, saturates: Bool }
+
+fn Sensor.measure(self, mode: Mode) -> Measurement {
+  exposures = List.filled_by(if @saturates { 9 } else { 8 }, at => {
+    signal = @reach.top * F64(min(at + 1, 8)) / 8.0
+    Exposure {
+      micros: u32(at + 1),
+      dark: @dark_pair(),
+      lit: ideal_pair(:lit, ideal_sums(100.0 + signal, 4.0 + signal)),
+    }
+  })
+
+  Measurement { sensitivity: Sensitivity { iso: 100, mode }, white: 4095, exposures }
+}
+
+fn Sensor.dark_pair(self) -> Pair {
+  var totals = PairSums()
+  for channel in Channel.all {
+    totals.add(channel, ideal_sums(100.0, @darkness[Int(channel)].noise.powi(2)))
+  }
+
+  Pair { scene: :dark, black: 100, white: 4095, totals }
+}
+
+fn Darkness.stops_to(self, signal: F64) -> F64 { (signal / max(@noise, 0.5)).log2() }
+
+fn Sensor.stops_to(self, signal: F64) -> F64 {
+  @darkness.map(darkness => darkness.stops_to(signal)).min() else panic("there are four")
+}
+
+fn Sensor.stops(self) -> F64 { @stops_to(@reach.top) }
+
+fn Sensor.most_stops(self) -> F64 {
+  if @saturates { @stops() } else { @stops_to(3995.0) }
+}
+
+fn Sensor.is_quiet(self) -> Bool { @darkness.any(darkness => darkness.noise < 0.5) }
+
+test "a row shows bounds just where its channel's noise is under 0.5 DN" (sensor: Sensor) {
+  measured = sensor.measure(:low)
+  rows = figures_table(measured).lines()
+  for channel in Channel.all {
+    darkness = sensor.darkness[Int(channel)]
+    gain = measured.curve(channel).figures?.gain() else panic("there should be a fit")
+    stops = darkness.stops_to(sensor.reach.top).to_fixed(2)
+    expected = if darkness.noise < 0.5 {
+      "<0.50 <{(0.5 / gain).to_fixed(2)} - >{stops}"
+    } else {
+      "{darkness.noise.to_fixed(2)} {(darkness.noise / gain).to_fixed(2)} 0.00 {stops}"
+    }
+
+    cells = rows[3 + Int(channel)].words().list()
+    expect "{cells[2]} {cells[3]} {cells[4]} {cells[8]}" == expected
+  }
+}
+
+test "the advice and its warning count noise under 0.5 DN as 0.5, and say so" (
+  low: Sensor,
+  high: Sensor,
+) {
+  (name, pick, rival) = if high.stops() > low.stops() + 0.1 {
+    ("high", high, low)
+  } else {
+    ("low", low, high)
+  }
+
+  var expected = "Recommendation\nISO 100: use {name} gain, "
+  expected.add("with {pick.stops().to_fixed(2)} stops against {rival.stops().to_fixed(2)}.")
+  if rival.most_stops() > pick.stops() + 0.1 {
+    expected.add(" More exposures near the limit could change that.")
+  }
+
+  if low.is_quiet() or high.is_quiet() { expected.add(" Noise under 0.5 DN was counted as 0.5.") }
+
+  choices = advice.recommend([low.measure(:low), high.measure(:high)])
+  expect recommendation(choices) == "{expected}\n"
+}
