@@ -11,6 +11,9 @@ None.
 5. A mode with too few valid exposures is never recommended.
 6. Fixed pixel variation is never counted as random noise.
 7. My frames are never changed or overwritten.
+8. No range that's printed or compared rests on a noise floor under 0.5 DN.
+9. A noise floor that's only a bound never looks like a measurement.
+10. A noise floor of 0.5 DN or more is used and printed as it was measured.
 
 ## Other rules
 - An exposure is clipped in a channel if more than 1 in 1,000 of that channel's pixels are, so that one stuck pixel doesn't void a session.
@@ -21,6 +24,8 @@ None.
 - An exposure is also too dim if its signal's standard error is over 0.5%.
 - A pair with no random noise, such as a file and its copy, is left out.
 - A lit pair needs a usable dark pair of the same exposure time. The noise floor and DSNU come from the shortest usable dark pair.
+- The 0.5 DN limit is applied before rounding for print, so 0.499 DN shows as `<0.50`, and exactly 0.5 as `0.50`. The gain, PRNU, the usable signal, the exposure listing and the choice of pairs use the noise as it was measured.
+- An ISO's line notes the 0.5 DN limit if it applied to any channel of a mode whose stops the line prints, even one that isn't the worst. The line's numbers carry no `>`.
 - The few clipped pixels of a usable pair are taken to be stuck, and don't count toward DSNU or PRNU.
 - The response's line goes through zero, at the median rate of the exposures below 70% of the brightest usable one. One exposure that's over 2% off it is left out. Two in a row, or the last one, end the linear range.
 - A range ends by clipping only if a linear exposure reached 40% of the way to white, and a longer one clipped. If there's no such end and no bend, the limit is "not reached", and the range is only what was seen.

@@ -27,6 +27,14 @@ The report ends like this:
 
 DN is a raw pixel value, and e- is electrons. `noise` is the random noise in darkness. DSNU and PRNU are the fixed variation between pixels, in darkness and in their response to light. `usable` is the signal at which the response bends by 2% or clips. It's an estimate within the interval under `limit`, which closer exposures narrow. `range` is the dynamic range, from `noise` up to `usable`.
 
+Whole pixel values can't settle a noise floor under 0.5 DN, as a quiet 10-bit sensor may have, so it's counted as 0.5 DN. That channel's row shows bounds, and no DSNU:
+
+          gain  noise   noise  DSNU  PRNU  usable  usable   range  fitted  limit
+         DN/e-     DN      e-    e-     %      DN      e-   stops
+    R   0.0398  <0.50  <12.55     -  0.00     813   20416  >10.67     5/7  clips in 800-831 DN
+
+The gain can be several percent off in such a channel. The recommendation, its margin and its warning use the range so counted, and the ISO's line ends with `Noise under 0.5 DN was counted as 0.5.`
+
 The exit code is 0 for a report, even one that can recommend nothing, 2 for a bad command line or file, and 3 if output was lost.
 
 ## Frames
@@ -52,6 +60,7 @@ Proved, for runs that finish, and given each pair's sums:
 - No fit uses a pair in which over 1 in 1,000 of the channel's pixels are clipped.
 - No fit uses a lit pair in which one frame's mean signal in that channel is over 1% above the other's.
 - A mode is only chosen for an ISO if each of its four channels has at least 5 valid exposures there.
+- The noise floor that's worked out for a channel is never under 0.5 DN.
 
 Also proved: no header can crash the decoder, and the only files opened for writing are new ones.
 
@@ -60,6 +69,7 @@ Only tested:
 - Good pairs are accepted, mismatched dark pairs are left out, and a mismatch in one channel takes the pair out of the others.
 - A channel's noise floor and limit come from its own sums.
 - Fixed variation isn't counted as random noise, and the figures match ideal data and the simulated sensor's true values.
+- Every range that's printed or compared uses the noise floor as it's counted. One under 0.5 DN is marked as a bound, and any other is left as it was measured.
 - Pairing the files, choosing the better of two valid modes, and the printed report.
 
 Outside the vector lanes, integer overflow is checked at run time. NOTES.md has the thresholds.

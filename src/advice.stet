@@ -7,7 +7,14 @@ import ./transfer
 const margin = 0.1
 
 // A setting's dynamic range in its worst channel, in stops, and the bounds that its exposures give.
-pub data Rating { mode: Mode, stops: F64, at_least: F64, at_most: F64 }
+pub data Rating {
+  mode: Mode,
+  stops: F64,
+  at_least: F64,
+  at_most: F64,
+  // Whether any channel's noise floor is only a bound, even if it isn't the worst channel.
+  has_noise_bound: Bool,
+}
 
 // `pick` is none if neither mode has enough valid exposures, and `rival` is none unless both do.
 pub data Choice { iso: u16, pick: Rating?, rival: Rating? }
@@ -74,12 +81,14 @@ fn rate(measured: Measurement) -> Rating? {
   }
 
   var stops = F64.infinity(), at_least = F64.infinity(), at_most = F64.infinity()
+  var has_noise_bound = false
   for channel in Channel.all {
     figures = try measured.curve(channel).figures
     stops = min(stops, figures.dynamic_range())
     at_least = min(at_least, figures.stops_to(figures.limit.at_least))
     at_most = min(at_most, figures.stops_to(figures.limit.at_most))
+    if figures.is_noise_a_bound() { has_noise_bound = true }
   }
 
-  Rating { mode: measured.sensitivity.mode, stops, at_least, at_most }
+  Rating { mode: measured.sensitivity.mode, stops, at_least, at_most, has_noise_bound }
 }

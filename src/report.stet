@@ -5,7 +5,7 @@ import ./frame { Channel, Mode }
 import ./measurement { Measurement }
 import ./screen { Fault }
 import ./sums { PairSums }
-import ./transfer { Fate, Figures }
+import ./transfer { Fate, Figures, min_noise }
 
 pub fn sums_csv(totals: PairSums) -> Text {
   var text = "channel,pixels,first,second,squared_differences,products,at_white,at_zero\n"
@@ -39,15 +39,17 @@ pub fn figures_table(measured: Measurement) -> Text {
 
 fn figure_cells(figures: Figures) -> List<Text> {
   gain = figures.gain()
+  is_bound = figures.is_noise_a_bound()
+  (under, over) = if is_bound { ("<", ">") } else { ("", "") }
   [
     gain.to_fixed(4),
-    figures.noise_floor().to_fixed(2),
-    (figures.noise_floor() / gain).to_fixed(2),
-    (figures.offset_variation() / gain).to_fixed(2),
+    "{under}{figures.noise_floor().to_fixed(2)}",
+    "{under}{(figures.noise_floor() / gain).to_fixed(2)}",
+    if is_bound { "-" } else { (figures.offset_variation() / gain).to_fixed(2) },
     (100.0 * figures.response_variation()).to_fixed(2),
     figures.limit.signal.to_fixed(0),
     (figures.limit.signal / gain).to_fixed(0),
-    figures.dynamic_range().to_fixed(2),
+    "{over}{figures.dynamic_range().to_fixed(2)}",
   ]
 }
 
@@ -116,7 +118,7 @@ table fault_text(fault: Fault) -> Str {
 pub fn recommendation(choices: [Choice]) -> Text {
   var text = "Recommendation\n", current: Mode? = none
   for choice in choices {
-    text.add("ISO {choice.iso}: {choice_text(choice, current)}\n")
+    text.add("ISO {choice.iso}: {choice_text(choice, current)}{noise_note(choice)}\n")
     if choice.pick is some(pick) { current = pick.mode }
   }
 
@@ -137,6 +139,14 @@ fn choice_text(choice: Choice, current: Mode?) -> Text {
   rival = choice.rival else return "{start}. The other mode has too few valid exposures to compare."
   caution = if choice.is_close() { " More exposures near the limit could change that." } else { "" }
   "{start} against {rival.stops.to_fixed(2)}.{caution}"
+}
+
+fn noise_note(choice: Choice) -> Text {
+  if choice.pick?.has_noise_bound == true or choice.rival?.has_noise_bound == true {
+    " Noise under {min_noise} DN was counted as {min_noise}."
+  } else {
+    ""
+  }
 }
 
 // The first and last columns are words, and those between are numbers.

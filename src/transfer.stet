@@ -7,6 +7,9 @@ import ./screen { Clean }
 
 pub const min_exposures = 5
 
+// In DN. Whole pixel values can't settle a noise floor that's smaller.
+pub const min_noise = 0.5
+
 // Saturation squeezes the noise well before it bends the mean, so the fit stops short of the limit.
 const fitted_part = 0.7
 
@@ -124,12 +127,21 @@ pub fn Figures.gain(self) -> F64 {
   numerator / denominator
 }
 
-// In DN.
+// In DN, or none if it's too small to measure.
+fn Figures.measured_noise(self) -> F64? {
+  noise = @darkness.random_variance().sqrt()
+  if noise >= min_noise { noise } else { none }
+}
+
+// In DN. Noise that's too small to measure counts as `min_noise`.
 pub fn Figures.noise_floor(self) -> F64 {
   claim result >= 0.5
 
-  @darkness.random_variance().sqrt()
+  @measured_noise() else min_noise
 }
+
+// If so, the noise floor is only an upper bound, the range a lower one, and DSNU is unknown.
+pub fn Figures.is_noise_a_bound(self) -> Bool { @measured_noise() is none }
 
 // How many stops a signal is above the noise floor.
 pub fn Figures.stops_to(self, signal: F64) -> F64 { (signal / @noise_floor()).log2() }
