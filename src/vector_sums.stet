@@ -1,9 +1,11 @@
-// The sums of sums.stet, 16 pixels at a time.
+// The sums of sums.stet, by vectors. narrow_sums.stet is quicker, and does the bands that it can.
+// The rest are done here, 16 pixels at a time.
 //
 // A row alternates between two colors, so even lanes only ever see one and odd lanes the other, and
 // nothing has to be shuffled. The lanes are emptied after each row. That's under 4,096 vectors, so
 // a 32-bit lane has room for a row's 16-bit terms.
 import ./frame { Grid }
+import ./narrow_sums
 import ./sums { PairSums, Sums }
 
 const lanes = 16
@@ -14,13 +16,25 @@ pub fn add_band(edit totals: PairSums, grid: Grid, first: [u8], second: [u8]) {
   require first.size == second.size
   tested claim same as sums.add_band_plainly
 
+  for top in 0..2 {
+    (even, odd) = narrow_sums.alternate_rows(grid, first, second, top)
+      else alternate_rows(grid, first, second, top)
+    totals.add(grid.mosaic.cell[2 * top], even)
+    totals.add(grid.mosaic.cell[2 * top + 1], odd)
+  }
+}
+
+// Adds up `row_sums` for every second row of a band, from row `top` on.
+fn alternate_rows(grid: Grid, first: [u8], second: [u8], top: Size) -> (Sums, Sums) {
   size = grid.row_bytes()
-  for y in 0..first.size / size {
+  var evens = Sums {}, odds = Sums {}
+  for y in top..first.size / size by 2 {
     at = y * size
     (even, odd) = row_sums(first[at..at + size], second[at..at + size], grid.white)
-    totals.add(grid.mosaic.cell[2 * (y % 2)], even)
-    totals.add(grid.mosaic.cell[2 * (y % 2) + 1], odd)
+    (evens, odds) = (evens.plus(even), odds.plus(odd))
   }
+
+  (evens, odds)
 }
 
 // Returns the sums of a row's even columns, and those of its odd ones.
