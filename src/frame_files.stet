@@ -2,9 +2,8 @@
 import cores
 import error
 import io
-import ./catalog { Catalog, Entry, Sweep }
+import ./catalog { Catalog, Entry, FilePair }
 import ./frame { Header }
-import ./measurement { Measurement }
 import ./sums { PairSums }
 import ./vector_sums
 
@@ -79,10 +78,6 @@ pub fn read_catalog(folder: Path) -> Catalog {
   catalog.arrange(entries) catch e { fail mixed_grids(e.first, e.second) }
 }
 
-pub fn measure(folder: Path, sweep: Sweep) -> Measurement {
-  totals = cores.map(
-    sweep.pairs,
-    pair => sum_pair("{folder}/{pair.first}", "{folder}/{pair.second}", :vector),
-  )
-  Measurement(sweep, totals)
+pub fn sum_pairs(folder: Path, pairs: [FilePair]) -> List<PairSums> {
+  cores.map(pairs, pair => sum_pair("{folder}/{pair.first}", "{folder}/{pair.second}", :vector))
 }

@@ -3,6 +3,7 @@ import io
 import ./advice
 import ./frame { Side }
 import ./frame_files
+import ./measurement
 import ./report
 import ./sample_files
 import ./simulator
@@ -37,7 +38,7 @@ fn analyze(folder: Path, options: AnalyzeOptions) -> Text {
     Log.line("noisebench: {name}: left out, since its shot wasn't taken exactly twice")
   }
 
-  measurements = found.sweeps.map(sweep => frame_files.measure(folder, sweep))
+  measurements = measurement.measure(found.sweeps, pairs => frame_files.sum_pairs(folder, pairs))
   var sections = List<Text>()
   for measured in measurements {
     sections.push(report.figures_table(measured))

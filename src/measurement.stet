@@ -1,5 +1,5 @@
 // What's known of one sensitivity setting.
-import ./catalog { Sweep }
+import ./catalog { FilePair, Sweep }
 import ./exposure { Exposure }
 import ./frame { Channel, Sensitivity }
 import ./screen { Pair }
@@ -8,6 +8,22 @@ import ./transfer { Curve }
 
 // `exposures` are in order of time.
 pub data Measurement { sensitivity: Sensitivity, white: u16, exposures: List<Exposure> }
+
+// `sum_all` returns the sums of each pair that it's given. It gets those of all the sweeps
+// together, so that no core waits at the end of each.
+pub fn measure<E>(
+  sweeps: [Sweep],
+  sum_all: fn([FilePair]) -> List<PairSums> fails E,
+) -> List<Measurement> {
+  totals = sum_all(sweeps.flat_map(sweep => sweep.pairs))
+  var measurements = List<Measurement>(), at: Size = 0
+  for sweep in sweeps {
+    measurements.push(Measurement(sweep, totals[at..at + sweep.pairs.size]))
+    at += sweep.pairs.size
+  }
+
+  measurements
+}
 
 // `totals` has the sums of each of the sweep's pairs.
 pub fn Measurement.new(sweep: Sweep, totals: [PairSums]) -> Measurement {
