@@ -26,6 +26,15 @@ pub fn Exposure.point(self, channel: Channel) -> Point {
   point
 }
 
+// If this is false, `point` fails for every channel without looking at the dark pair.
+pub fn Exposure.has_usable_light(self) -> Bool {
+  pair = @lit else return false
+  Channel.all.any(channel => {
+    _ = pair.screen(channel) catch _ { return false }
+    true
+  })
+}
+
 // The mean level above darkness, in DN.
 pub fn Point.signal(self) -> F64 { @lit.mean() - @dark.mean() }
 

@@ -1,56 +1,74 @@
 // What's known of one sensitivity setting.
 import ./catalog { FilePair, Sweep }
 import ./exposure { Exposure }
-import ./frame { Channel, Sensitivity }
+import ./frame { Channel, Grid, Sensitivity, Shot }
 import ./screen { Pair }
 import ./sums { PairSums }
 import ./transfer { Curve }
 
-// `exposures` are in order of time.
+// `exposures` are in order of time. They may lack dark pairs that no curve depends on.
 pub data Measurement { sensitivity: Sensitivity, white: u16, exposures: List<Exposure> }
 
+// Sums only the pairs that a report depends on. That takes up to three rounds, since the sums of
+// some show which others are needed.
+//
 // `sum_all` returns the sums of each pair that it's given. It gets those of all the sweeps
 // together, so that no core waits at the end of each.
 pub fn measure<E>(
   sweeps: [Sweep],
   sum_all: fn([FilePair]) -> List<PairSums> fails E,
 ) -> List<Measurement> {
-  totals = sum_all(sweeps.flat_map(sweep => sweep.pairs))
-  var measurements = List<Measurement>(), at: Size = 0
-  for sweep in sweeps {
-    measurements.push(Measurement(sweep, totals[at..at + sweep.pairs.size]))
-    at += sweep.pairs.size
-  }
+  var measurements = sweeps.map(sweep => Measurement.without_pairs(sweep))
+  loop {
+    var needed = List<FilePair>(), owners = List<Int>()
+    for owner, sweep in sweeps {
+      needed.append(measurements[owner].still_needed(sweep.pairs))
+      owners.grow_to(needed.size, owner)
+    }
 
-  measurements
+    if needed.is_empty() { return measurements }
+    for at, totals in sum_all(needed) {
+      measurements[owners[at]].add(needed[at].shot, sweeps[owners[at]].grid, totals)
+    }
+  }
 }
 
-// `totals` has the sums of each of the sweep's pairs.
-pub fn Measurement.new(sweep: Sweep, totals: [PairSums]) -> Measurement {
-  require totals.size == sweep.pairs.size
-
-  var by_time = Map<u32, Exposure>()
-  for at, files in sweep.pairs {
-    micros = files.shot.micros
-    pair = Pair {
-      scene: files.shot.scene,
-      black: sweep.grid.black,
-      white: sweep.grid.white,
-      totals: totals[at],
-    }
-
-    edit slot = by_time.get_or_insert(micros, Exposure { micros })
-    match pair.scene {
-      :dark => slot.dark = pair
-      :lit => slot.lit = pair
-    }
-  }
-
+fn Measurement.without_pairs(sweep: Sweep) -> Measurement {
+  var times = sweep.pairs.map(files => files.shot.micros)
+  times.dedup()
   Measurement {
     sensitivity: sweep.sensitivity,
     white: sweep.grid.white,
-    exposures: by_time.values(),
+    exposures: times.map(micros => Exposure { micros }),
   }
+}
+
+fn Measurement.position_of(self, shot: Shot) -> Int {
+  @exposures.partition_point(one => one.micros < shot.micros)
+}
+
+fn Measurement.add(edit self, shot: Shot, grid: Grid, totals: PairSums) {
+  pair = Pair { scene: shot.scene, black: grid.black, white: grid.white, totals }
+  edit slot = @exposures[@position_of(shot)]
+  match pair.scene {
+    :dark => slot.dark = pair
+    :lit => slot.lit = pair
+  }
+}
+
+// Every lit pair is needed. A dark pair is if it can make a point with its lit one, or if it's
+// shorter than the darkness that a channel has so far, and so may give its noise floor. A channel
+// that's left with no darkness has no point either, and needs no noise floor.
+fn Measurement.still_needed(self, pairs: [FilePair]) -> List<FilePair> {
+  darkness_times = Channel.all.filter_map(channel => transfer.darkness_micros(@exposures, channel))
+  pairs.filter(files => {
+    one = @exposures[@position_of(files.shot)]
+    match files.shot.scene {
+      :lit => one.lit is none
+      :dark => one.dark is none
+        and (one.has_usable_light() or darkness_times.any(micros => one.micros < micros))
+    }
+  })
 }
 
 pub fn Measurement.curve(self, channel: Channel) -> Curve {

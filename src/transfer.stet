@@ -73,6 +73,11 @@ pub fn usable_point(one: Exposure, channel: Channel) -> Point? {
   one.point(channel) catch _ { return none }
 }
 
+// The exposure time of the dark pair that `fit` would take the noise floor from.
+pub fn darkness_micros(exposures: [Exposure], channel: Channel) -> u32? {
+  exposures.first_where(one => usable_dark(one, channel) is not none)?.micros
+}
+
 fn usable_dark(one: Exposure, channel: Channel) -> Clean? {
   (try one.dark).screen(channel) catch _ { return none }
 }
