@@ -2,13 +2,14 @@
 import cores
 import error
 import io
-import ./catalog { Catalog, Entry, FilePair }
+import ./catalog { Catalog, Entry, FilePair, Sweep }
 import ./frame { Header }
+import ./measurement { Measurement }
 import ./sums { PairSums }
 import ./vector_sums
 
 // A band of each frame stays in the core's cache between being read and being summed.
-const band_bytes = 128 * 1024
+const band_bytes = 192 * 1024
 
 pub type Method = vector | plain
 
@@ -36,22 +37,35 @@ fn read_band(file: io.File, at: Int, edit band: [u8]) {
 }
 
 pub fn sum_pair(first_path: Path, second_path: Path, method: Method) -> PairSums {
+  var bands = List<u8>()
+  sum_through(edit bands, first_path, second_path, method)
+}
+
+// `bands` is the buffer to read into, which grows if it has to.
+fn sum_through(
+  edit bands: List<u8>,
+  first_path: Path,
+  second_path: Path,
+  method: Method,
+) -> PairSums {
   first = io.open(first_path)
   second = io.open(second_path)
   grid = read_header(first).grid
   if read_header(second).grid != grid { fail mixed_grids(first.name, second.name) }
 
   // A band is whole pairs of rows, so that each starts on an even row.
-  step = band_bytes.round_up(2 * grid.row_bytes())
-  var first_band = List.filled(step, u8(0)), second_band = List.filled(step, u8(0))
+  two_rows = 2 * grid.row_bytes()
+  step = two_rows * (band_bytes / two_rows).clamp(1, grid.height / 2)
+  bands.grow_to(2 * step, 0)
   var totals = PairSums(), at = frame.header_size
   while at < grid.file_bytes() {
     size = min(step, grid.file_bytes() - at)
-    read_band(first, at, edit first_band[..size])
-    read_band(second, at, edit second_band[..size])
+    read_band(first, at, edit bands[..size])
+    read_band(second, at, edit bands[size..2 * size])
+    (first_band, second_band) = (bands[..size], bands[size..2 * size])
     match method {
-      :vector => vector_sums.add_band(edit totals, grid, first_band[..size], second_band[..size])
-      :plain => sums.add_band_plainly(edit totals, grid, first_band[..size], second_band[..size])
+      :vector => vector_sums.add_band(edit totals, grid, first_band, second_band)
+      :plain => sums.add_band_plainly(edit totals, grid, first_band, second_band)
     }
 
     at += size
@@ -78,6 +92,26 @@ pub fn read_catalog(folder: Path) -> Catalog {
   catalog.arrange(entries) catch e { fail mixed_grids(e.first, e.second) }
 }
 
-pub fn sum_pairs(folder: Path, pairs: [FilePair]) -> List<PairSums> {
-  cores.map(pairs, pair => sum_pair("{folder}/{pair.first}", "{folder}/{pair.second}", :vector))
+// Buffers that no core is using. A new one for each pair takes up to twice the memory, since small
+// values are allocated in the space that the last one left.
+type SpareBuffers { buffers: List<List<u8>> = [] }
+
+fn SpareBuffers.lend(edit self) -> List<u8> { @buffers.pop() else [] }
+fn SpareBuffers.give_back(edit self, take buffer: List<u8>) { @buffers.push(buffer) }
+
+locked port Spares = SpareBuffers { lend, give_back }
+
+pub fn measure(folder: Path, sweeps: [Sweep]) -> List<Measurement> {
+  with Spares = SpareBuffers {} {
+    measurement.measure(sweeps, pairs => sum_pairs(folder, pairs))
+  }
+}
+
+fn sum_pairs(folder: Path, pairs: [FilePair]) -> List<PairSums> {
+  cores.map(pairs, pair => {
+    var bands = Spares.lend()
+    totals = sum_through(edit bands, "{folder}/{pair.first}", "{folder}/{pair.second}", :vector)
+    Spares.give_back(bands)
+    totals
+  })
 }

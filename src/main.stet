@@ -3,7 +3,6 @@ import io
 import ./advice
 import ./frame { Side }
 import ./frame_files
-import ./measurement
 import ./report
 import ./sample_files
 import ./simulator
@@ -38,7 +37,7 @@ fn analyze(folder: Path, options: AnalyzeOptions) -> Text {
     Log.line("noisebench: {name}: left out, since its shot wasn't taken exactly twice")
   }
 
-  measurements = measurement.measure(found.sweeps, pairs => frame_files.sum_pairs(folder, pairs))
+  measurements = frame_files.measure(folder, found.sweeps)
   var sections = List<Text>()
   for measured in measurements {
     sections.push(report.figures_table(measured))
