@@ -32,3 +32,12 @@ test "the widest row of the largest terms doesn't overflow a lane" {
   (a, b) = each((0xffff, 0xffff), (0xffff, 0), (0, 0xffff), (0xffff, 1), (255, 0), (0, 0))
   expect_same_sums(grid, List.filled(grid.width, u16(a)), List.filled(grid.width, u16(b)))
 }
+
+test "a band of 12-bit pixels has the plain sums, even with a wider pixel in any row" {
+  grid = Grid { width: each(64, 70), height: 4, mosaic: each(Mosaic.all), black: 0, white: 4000 }
+  var rng = random.new(1)
+  first = any_pixels(edit rng, 4 * grid.width, grid.white).map(pixel => pixel % 4096)
+  var second = first.reversed()
+  second[grid.width * each(0..4)] = each(4095, 0xffff)
+  expect_same_sums(grid, first, second)
+}
