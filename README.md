@@ -52,7 +52,7 @@ At each ISO and mode, photograph darkness and the light at each exposure time, t
 | 20 | 4 | Exposure time in microseconds |
 | 24 | 2 each | The pixels, row by row |
 
-A session of 576 frames of 12 megapixels (14 GB, already cached) took 0.8 s and 14 MB on four cores.
+A session of 576 frames of 12 megapixels (14 GB, already cached) took 0.5 to 0.8 s and under 5 MB on four cores. About 85% of that is the system reading the files out of its cache. Pixels of over 14 bits are summed more slowly, and take about half as long again in all.
 
 ## How sure it is
 Proved, for runs that finish, and given each pair's sums:
@@ -70,6 +70,7 @@ Only tested:
 - A channel's noise floor and limit come from its own sums.
 - Fixed variation isn't counted as random noise, and the figures match ideal data and the simulated sensor's true values.
 - Every range that's printed or compared uses the noise floor as it's counted. One under 0.5 DN is marked as a bound, and any other is left as it was measured.
+- Leaving a dark pair unread, when its lit pair is of no use and it can't give the noise floor, changes no figure.
 - Pairing the files, choosing the better of two valid modes, and the printed report.
 
 Outside the vector lanes, integer overflow is checked at run time. NOTES.md has the thresholds.
