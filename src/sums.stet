@@ -1,4 +1,5 @@
 // Exact integer sums over a pair of frames, for each color channel.
+import ./exact { Band, Term, corner_of }
 import ./frame { Channel, Grid }
 
 // A channel has under 2^30 pixels and a term is under 2^32, so every sum fits in an Int.
@@ -14,8 +15,22 @@ pub data Sums {
   at_zero: Int = 0,
 }
 
+pub spec fn Sums.get(self, term: Term) -> Int {
+  match term {
+    :pixels => @pixels
+    :first => @first
+    :second => @second
+    :squared_differences => @squared_differences
+    :products => @products
+    :at_white => @at_white
+    :at_zero => @at_zero
+  }
+}
+
 // The sums of one pixel, given its value in each frame.
 pub fn Sums.of_pixel(a: u16, b: u16, white: u16) -> Sums {
+  claim every term: Term { result.get(term) == term.of_pixel(a, b, white) }
+
   Sums {
     pixels: 1,
     first: a,
@@ -28,6 +43,8 @@ pub fn Sums.of_pixel(a: u16, b: u16, white: u16) -> Sums {
 }
 
 pub fn Sums.plus(self, other: Sums) -> Sums {
+  claim every term: Term { result.get(term) == @get(term) + other.get(term) }
+
   Sums {
     pixels: @pixels + other.pixels,
     first: @first + other.first,
@@ -45,18 +62,60 @@ pub fn PairSums.new() -> PairSums { PairSums { channels: [Sums {}; 4] } }
 
 pub fn PairSums.of_channel(self, channel: Channel) -> Sums { @channels[Int(channel)] }
 
+pub spec fn PairSums.get(self, channel: Channel, term: Term) -> Int {
+  @of_channel(channel).get(term)
+}
+
+// Whether these are `earlier`, with each of the band's pixels added once, to its own channel.
+pub spec fn PairSums.adds_band(self, earlier: PairSums, band: Band) -> Bool {
+  every channel: Channel {
+    every term: Term {
+      @get(channel, term) == earlier.get(channel, term) + band.of_channel(channel, term)
+    }
+  }
+}
+
 pub fn PairSums.add(edit self, channel: Channel, sums: Sums) {
+  claim every other: Channel {
+    every term: Term {
+      @get(other, term)
+        == (old self).get(other, term) + if other == channel { sums.get(term) } else { 0 }
+    }
+  }
+
   @channels[Int(channel)] = @channels[Int(channel)].plus(sums)
 }
 
 // Adds a band of rows from each frame, one pixel at a time. The band starts on an even row.
 pub fn add_band_plainly(edit totals: PairSums, grid: Grid, first: [u8], second: [u8]) {
   require first.size == second.size
+  claim totals.adds_band(old totals, Band { grid, first, second })
 
+  spec band = Band { grid, first, second }
   for y in 0..first.size / grid.row_bytes() {
+    invariant every channel: Channel {
+      every term: Term {
+        corner = corner_of(grid.mosaic, channel)
+        totals.get(channel, term)
+          == (old totals).get(channel, term) + band.total(term, corner / 2, corner % 2, y)
+      }
+    }
+
+    spec above = totals
     for x in 0..grid.width {
+      invariant every channel: Channel {
+        every term: Term {
+          corner = corner_of(grid.mosaic, channel)
+          in_row = if y % 2 == corner / 2 { band.row(y).total(term, corner % 2, x) } else { 0 }
+          totals.get(channel, term) == above.get(channel, term) + in_row
+        }
+      }
+
       at = y * grid.row_bytes() + 2 * x
       pixel = Sums.of_pixel(first.load_le16(at), second.load_le16(at), grid.white)
+      prove exact.pixel_at(band.row(y).first, x) == first.load_le16(at)
+      prove exact.pixel_at(band.row(y).second, x) == second.load_le16(at)
+      prove every term: Term { pixel.get(term) == band.row(y).term_at(term, x) }
       totals.add(grid.mosaic.cell[2 * (y % 2) + x % 2], pixel)
     }
   }

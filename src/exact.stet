@@ -1,0 +1,100 @@
+// What the sums of a pair of frames mean, in arithmetic that can't overflow or wrap. None of this
+// runs. The plain code and the vector code are each proved to agree with it.
+import ./frame { Channel, Grid, Mosaic }
+
+// The sums that are kept for each channel.
+pub type Term = pixels | first | second | squared_differences | products | at_white | at_zero
+
+// What one pixel adds to a sum, given its value in each frame.
+pub spec fn Term.of_pixel(self, a: u16, b: u16, white: u16) -> Int {
+  claim 0 <= result < 1 << 32
+
+  match self {
+    :pixels => 1
+    :first => Int(a)
+    :second => Int(b)
+    :squared_differences => (Int(a) - b) * (Int(a) - b)
+    :products => Int(a) * b
+    :at_white => Int(a >= white) + Int(b >= white)
+    :at_zero => Int(a == 0) + Int(b == 0)
+  }
+}
+
+pub spec fn pixel_at(row: [u8], x: Int) -> u16 {
+  opaque
+
+  if 0 <= x and 2 * x + 2 <= row.size { row.load_le16(2 * x) } else { 0 }
+}
+
+// The same row of each frame.
+pub spec data Row { first: List<u8>, second: List<u8>, white: u16 }
+
+pub spec fn Row.term_at(self, term: Term, x: Int) -> Int {
+  opaque
+
+  claim 0 <= result < 1 << 32
+
+  term.of_pixel(pixel_at(@first, x), pixel_at(@second, x), @white)
+}
+
+// The sum over the even or the odd columns, among the first `width`.
+pub spec fn Row.total(self, term: Term, parity: Int, width: Int) -> Int {
+  claim 0 <= result <= max(width, 0) * (1 << 32)
+
+  if width <= 0 { return 0 }
+  x = width - 1
+  @total(term, parity, x) + if x % 2 == parity { @term_at(term, x) } else { 0 }
+}
+
+// The same rows of each frame, from an even one on.
+pub spec data Band { grid: Grid, first: List<u8>, second: List<u8> }
+
+pub spec fn Band.height(self) -> Int { @first.size / (2 * @grid.width) }
+
+pub spec fn Band.row(self, y: Int) -> Row {
+  opaque
+
+  size = 2 * @grid.width
+  Row { first: row_of(@first, size, y), second: row_of(@second, size, y), white: @grid.white }
+}
+
+spec fn row_of(bytes: [u8], size: Int, y: Int) -> [u8] {
+  at = y * size
+  if 0 <= at <= at + size <= bytes.size { bytes[at..at + size] } else { [] }
+}
+
+// The sum over one corner of each 2x2 cell, in the first `height` rows. `top` is the corner's row
+// in its cell, and `parity` is its column.
+pub spec fn Band.total(self, term: Term, top: Int, parity: Int, height: Int) -> Int {
+  claim 0 <= result
+
+  if height <= 0 { return 0 }
+  y = height - 1
+  @total(term, top, parity, y)
+    + if y % 2 == top { @row(y).total(term, parity, @grid.width) } else { 0 }
+}
+
+// The sum over all the pixels of one color, and no others.
+pub spec fn Band.of_channel(self, channel: Channel, term: Term) -> Int {
+  corner = corner_of(@grid.mosaic, channel)
+  @total(term, corner / 2, corner % 2, @height())
+}
+
+pub spec fn corner_of(mosaic: Mosaic, channel: Channel) -> Int {
+  opaque
+
+  // Each color has just one corner of a cell.
+  claim 0 <= result < 4
+  claim every corner in 0..4 { (mosaic.cell[corner] == channel) == (corner == result) }
+
+  cell = mosaic.cell
+  if cell[0] == channel {
+    0
+  } else if cell[1] == channel {
+    1
+  } else if cell[2] == channel {
+    2
+  } else {
+    3
+  }
+}
