@@ -56,6 +56,15 @@ pub fn Sums.plus(self, other: Sums) -> Sums {
   }
 }
 
+// Whether these are the sums of the even columns and of the odd ones, in every second row of a
+// band, from row `top` on.
+pub spec fn are_columns(columns: (Sums, Sums), band: Band, top: Int, height: Int) -> Bool {
+  every term: Term {
+    columns.0.get(term) == band.total(term, top, 0, height)
+      and columns.1.get(term) == band.total(term, top, 1, height)
+  }
+}
+
 pub type PairSums { channels: [Sums; 4] }
 
 pub fn PairSums.new() -> PairSums { PairSums { channels: [Sums {}; 4] } }

@@ -4,9 +4,10 @@
 // A row alternates between two colors, so even lanes only ever see one and odd lanes the other, and
 // nothing has to be shuffled. The lanes are emptied after each row. That's under 4,096 vectors, so
 // a 32-bit lane has room for a row's 16-bit terms.
+import ./exact { Band, Row, Term, pixel_at }
 import ./frame { Grid }
 import ./narrow_sums
-import ./sums { PairSums, Sums }
+import ./sums { PairSums, Sums, are_columns }
 
 const lanes = 16
 const vector_bytes = 2 * lanes
@@ -26,12 +27,23 @@ pub fn add_band(edit totals: PairSums, grid: Grid, first: [u8], second: [u8]) {
 
 // Adds up `row_sums` for every second row of a band, from row `top` on.
 fn alternate_rows(grid: Grid, first: [u8], second: [u8], top: Size) -> (Sums, Sums) {
+  proved require first.size == second.size, top < 2
+  spec band = Band { grid, first, second }
+  claim are_columns(result, band, top, band.height())
+
   size = grid.row_bytes()
   var evens = Sums {}, odds = Sums {}
   for y in top..first.size / size by 2 {
+    invariant are_columns((evens, odds), band, top, y)
+
     at = y * size
     (even, odd) = row_sums(first[at..at + size], second[at..at + size], grid.white)
     (evens, odds) = (evens.plus(even), odds.plus(odd))
+    prove y % 2 == top
+    prove band.row(y)
+      == Row { first: first[at..at + size], second: second[at..at + size], white: grid.white }
+    prove are_columns((evens, odds), band, top, y + 1)
+    prove are_columns((evens, odds), band, top, y + 2)
   }
 
   (evens, odds)
@@ -40,56 +52,162 @@ fn alternate_rows(grid: Grid, first: [u8], second: [u8], top: Size) -> (Sums, Su
 // Returns the sums of a row's even columns, and those of its odd ones.
 simd fn row_sums(first: [u8], second: [u8], white: u16) -> (Sums, Sums) {
   require first.size == second.size, first.size < 4096 * vector_bytes
+  spec row = Row { first, second, white }
+  claim every term: Term {
+    result.0.get(term) == row.total(term, 0, first.size / 2)
+      and result.1.get(term) == row.total(term, 1, first.size / 2)
+  }
 
-  var firsts = [u32(0); lanes], seconds = [u32(0); lanes]
-  var squares = [u32(0); lanes], square_tops = [u32(0); lanes]
-  var products = [u32(0); lanes], product_tops = [u32(0); lanes]
-  var at_white = [u16(0); lanes], at_zero = [u16(0); lanes]
-
+  var totals = Lanes {}
   vectors = first.size / vector_bytes
   for vector in 0..vectors {
+    invariant totals.vectors == vector and totals.has_room()
+    invariant every term: Term {
+      every parity in 0..2 {
+        totals.sum(term, parity, lanes) == row.total(term, parity, vector * lanes)
+      }
+    }
+
     at = vector * vector_bytes
     var a = [u16(0); lanes], b = [u16(0); lanes]
     for k in 0..lanes { a[k] = first.load_le16(at + 2 * k) }
     for k in 0..lanes { b[k] = second.load_le16(at + 2 * k) }
-
-    for k in 0..lanes {
-      at_white[k] = at_white[k] +% u16(a[k] >= white) +% u16(b[k] >= white)
-      at_zero[k] = at_zero[k] +% u16(a[k] == 0) +% u16(b[k] == 0)
+    spec earlier = totals
+    totals.add(a, b, white)
+    prove every k in 0..lanes {
+      a[k] == pixel_at(first, vector * lanes + k) and b[k] == pixel_at(second, vector * lanes + k)
     }
 
-    for k in 0..lanes {
-      distance = u32(max(a[k], b[k]) - min(a[k], b[k]))
-      square = distance * distance
-      product = u32(a[k]) * u32(b[k])
-      firsts[k] = firsts[k] +% u32(a[k])
-      seconds[k] = seconds[k] +% u32(b[k])
-      squares[k] = squares[k] +% square
-      square_tops[k] = square_tops[k] +% (square >> 16)
-      products[k] = products[k] +% product
-      product_tops[k] = product_tops[k] +% (product >> 16)
+    prove every term: Term {
+      every parity in 0..2 {
+        totals.sum(term, parity, lanes) == row.total(term, parity, vector * lanes + lanes)
+      }
+    } by {
+      lanes_follow_columns(earlier, totals, row, vector * lanes, term, parity, lanes)
     }
   }
 
   var columns = [Sums {}; 2]
   for k in 0..lanes {
-    columns[k % 2] = columns[k % 2].plus(Sums {
-      pixels: vectors,
-      first: firsts[k],
-      second: seconds[k],
-      squared_differences: unwrapped(squares[k], square_tops[k]),
-      products: unwrapped(products[k], product_tops[k]),
-      at_white: at_white[k],
-      at_zero: at_zero[k],
-    })
+    invariant every term: Term {
+      every parity in 0..2 { columns[parity].get(term) == totals.sum(term, parity, k) }
+    }
+
+    columns[k % 2] = columns[k % 2].plus(totals.lane(k))
   }
 
   for x in vectors * lanes..first.size / 2 {
+    invariant every term: Term {
+      every parity in 0..2 { columns[parity].get(term) == row.total(term, parity, x) }
+    }
+
     pixel = Sums.of_pixel(first.load_le16(2 * x), second.load_le16(2 * x), white)
     columns[x % 2] = columns[x % 2].plus(pixel)
   }
 
   (columns[0], columns[1])
+}
+
+// The sums of a row's whole vectors.
+data Lanes {
+  vectors: Size = 0,
+  firsts: [u32; lanes] = [0; lanes],
+  seconds: [u32; lanes] = [0; lanes],
+  squares: [u32; lanes] = [0; lanes],
+  square_tops: [u32; lanes] = [0; lanes],
+  products: [u32; lanes] = [0; lanes],
+  product_tops: [u32; lanes] = [0; lanes],
+  at_white: [u16; lanes] = [0; lanes],
+  at_zero: [u16; lanes] = [0; lanes],
+}
+
+inline fn Lanes.add(edit self, a: [u16; lanes], b: [u16; lanes], white: u16) {
+  proved require @vectors < 4096, @has_room()
+  claim @vectors == old @vectors + 1, @has_room()
+  claim every k in 0..lanes {
+    every term: Term {
+      @lane(k).get(term) == (old self).lane(k).get(term) + term.of_pixel(a[k], b[k], white)
+    }
+  }
+
+  @vectors += 1
+  for k in 0..lanes {
+    @at_white[k] = @at_white[k] +% u16(a[k] >= white) +% u16(b[k] >= white)
+    @at_zero[k] = @at_zero[k] +% u16(a[k] == 0) +% u16(b[k] == 0)
+  }
+
+  for k in 0..lanes {
+    distance = u32(max(a[k], b[k]) - min(a[k], b[k]))
+    @firsts[k] = @firsts[k] +% u32(a[k])
+    @seconds[k] = @seconds[k] +% u32(b[k])
+    add_wide(edit @squares[k], edit @square_tops[k], distance * distance)
+    add_wide(edit @products[k], edit @product_tops[k], u32(a[k]) * u32(b[k]))
+  }
+}
+
+inline fn Lanes.lane(self, k: Size) -> Sums {
+  require k < lanes
+
+  Sums {
+    pixels: @vectors,
+    first: @firsts[k],
+    second: @seconds[k],
+    squared_differences: unwrapped(@squares[k], @square_tops[k]),
+    products: unwrapped(@products[k], @product_tops[k]),
+    at_white: @at_white[k],
+    at_zero: @at_zero[k],
+  }
+}
+
+// No lane holds more than its vectors could have added.
+spec fn Lanes.has_room(self) -> Bool {
+  most = 0xffff * @vectors
+  every k in 0..lanes {
+    @firsts[k] <= most
+      and @seconds[k] <= most
+      and halves_within(@squares[k], @square_tops[k], most)
+      and halves_within(@products[k], @product_tops[k], most)
+      and @at_white[k] <= 2 * @vectors
+      and @at_zero[k] <= 2 * @vectors
+  }
+}
+
+spec fn halves_within(wrapped: u32, tops: u32, most: Int) -> Bool {
+  tops <= most and unwrapped(wrapped, tops) - 65_536 * tops <= most
+}
+
+// The sum of the even or the odd lanes, among the first `count`.
+spec fn Lanes.sum(self, term: Term, parity: Int, count: Int) -> Int {
+  if count <= 0 or count > lanes { return 0 }
+  k = count - 1
+  @sum(term, parity, k) + if k % 2 == parity { @lane(k).get(term) } else { 0 }
+}
+
+proof fn lanes_follow_columns(
+  earlier: Lanes,
+  later: Lanes,
+  row: Row,
+  x: Int,
+  term: Term,
+  parity: Int,
+  count: Int,
+) {
+  require 0 <= count <= lanes, x >= 0, x % 2 == 0
+  require every k in 0..lanes {
+    later.lane(k).get(term) == earlier.lane(k).get(term) + row.term_at(term, x + k)
+  }
+
+  claim later.sum(term, parity, count) - earlier.sum(term, parity, count)
+    == row.total(term, parity, x + count) - row.total(term, parity, x)
+}
+
+inline fn add_wide(edit wrapped: u32, edit tops: u32, term: u32) {
+  proved require halves_within(wrapped, tops, 1 << 30)
+  claim tops == old tops + term / 65_536
+  claim unwrapped(wrapped, tops) == unwrapped(old wrapped, old tops) + term
+
+  wrapped = wrapped +% term
+  tops = tops +% (term >> 16)
 }
 
 // Recovers a sum of 32-bit terms from its low 32 bits and the sum of the terms' top halves. What's
