@@ -29,6 +29,8 @@ pub spec fn pixel_at(row: [u8], x: Int) -> u16 {
 // The same row of each frame.
 pub spec data Row { first: List<u8>, second: List<u8>, white: u16 }
 
+pub spec fn Row.width(self) -> Int { @first.size / 2 }
+
 pub spec fn Row.term_at(self, term: Term, x: Int) -> Int {
   opaque
 
@@ -39,7 +41,9 @@ pub spec fn Row.term_at(self, term: Term, x: Int) -> Int {
 
 // The sum over the even or the odd columns, among the first `width`.
 pub spec fn Row.total(self, term: Term, parity: Int, width: Int) -> Int {
-  claim 0 <= result <= max(width, 0) * (1 << 32)
+  claim 0 <= result <= (max(width, 0) + Int(parity == 0)) / 2 * (1 << 32)
+  claim if term is :first | :second { result <= max(width, 0) * 0xffff }
+  claim if term is :pixels and 0 <= parity < 2 { result == (max(width, 0) + 1 - parity) / 2 }
 
   if width <= 0 { return 0 }
   x = width - 1
@@ -50,6 +54,9 @@ pub spec fn Row.total(self, term: Term, parity: Int, width: Int) -> Int {
 pub spec data Band { grid: Grid, first: List<u8>, second: List<u8> }
 
 pub spec fn Band.height(self) -> Int { @first.size / (2 * @grid.width) }
+
+// Whether the band is no taller than a frame can be. Its sums are then at most 2^62.
+pub spec fn Band.fits_a_frame(self) -> Bool { @first.size == @second.size and @height() <= 65_534 }
 
 pub spec fn Band.row(self, y: Int) -> Row {
   opaque
@@ -66,7 +73,8 @@ spec fn row_of(bytes: [u8], size: Int, y: Int) -> [u8] {
 // The sum over one corner of each 2x2 cell, in the first `height` rows. `top` is the corner's row
 // in its cell, and `parity` is its column.
 pub spec fn Band.total(self, term: Term, top: Int, parity: Int, height: Int) -> Int {
-  claim 0 <= result
+  claim 0 <= result <= (max(height, 0) + Int(top == 0)) / 2 * (1 << 47)
+  claim if term is :first | :second { result <= max(height, 0) * (1 << 32) }
 
   if height <= 0 { return 0 }
   y = height - 1

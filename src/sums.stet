@@ -1,4 +1,6 @@
 // Exact integer sums over a pair of frames, for each color channel.
+part proofs/sums
+
 import ./exact { Band, Term, corner_of }
 import ./frame { Channel, Grid }
 

@@ -4,8 +4,11 @@
 // A row alternates between two colors, so even lanes only ever see one and odd lanes the other, and
 // nothing has to be shuffled. The lanes are emptied after each row. That's under 4,096 vectors, so
 // a 32-bit lane has room for a row's 16-bit terms.
-import ./exact { Band, Row, Term, pixel_at }
-import ./frame { Grid }
+part proofs/vector_sums
+
+import cpu/simd512
+import ./exact { Band, Row, Term, corner_of, pixel_at }
+import ./frame { Channel, Grid }
 import ./narrow_sums
 import ./sums { PairSums, Sums, are_columns }
 
@@ -15,20 +18,53 @@ const vector_bytes = 2 * lanes
 // Adds a band of rows from each frame. The band starts on an even row.
 pub fn add_band(edit totals: PairSums, grid: Grid, first: [u8], second: [u8]) {
   require first.size == second.size
-  tested claim same as sums.add_band_plainly
+  spec band = Band { grid, first, second }
+  proved require band.fits_a_frame()
+  claim totals.adds_band(old totals, band)
+  claim same as sums.add_band_plainly
+
+  // The plain code's totals fit an Int, so these can't overflow on their way to the same ones.
+  spec plain = sums.add_band_plainly.after(band.height()).totals
+  prove plain.adds_band(totals, band)
 
   for top in 0..2 {
+    invariant every channel: Channel {
+      every term: Term {
+        added = if corner_of(grid.mosaic, channel) < 2 * top {
+          band.of_channel(channel, term)
+        } else {
+          0
+        }
+
+        totals.get(channel, term) == (old totals).get(channel, term) + added
+      }
+    }
+
     (even, odd) = narrow_sums.alternate_rows(grid, first, second, top)
       else alternate_rows(grid, first, second, top)
+    spec left = grid.mosaic.cell[2 * top]
+    spec right = grid.mosaic.cell[2 * top + 1]
+    prove corner_of(grid.mosaic, left) == 2 * top and corner_of(grid.mosaic, right) == 2 * top + 1
+    prove every term: Term {
+      totals.get(left, term) + even.get(term) == plain.get(left, term)
+    }
+
+    prove every term: Term {
+      totals.get(right, term) + odd.get(term) == plain.get(right, term)
+    }
+
+    proof sums.known_total_fits(plain.of_channel(left), totals.of_channel(left), even)
     totals.add(grid.mosaic.cell[2 * top], even)
+    proof sums.known_total_fits(plain.of_channel(right), totals.of_channel(right), odd)
     totals.add(grid.mosaic.cell[2 * top + 1], odd)
   }
 }
 
 // Adds up `row_sums` for every second row of a band, from row `top` on.
 fn alternate_rows(grid: Grid, first: [u8], second: [u8], top: Size) -> (Sums, Sums) {
-  proved require first.size == second.size, top < 2
   spec band = Band { grid, first, second }
+  proved require band.fits_a_frame(), top < 2
+  claim never panics
   claim are_columns(result, band, top, band.height())
 
   size = grid.row_bytes()
@@ -38,10 +74,12 @@ fn alternate_rows(grid: Grid, first: [u8], second: [u8], top: Size) -> (Sums, Su
 
     at = y * size
     (even, odd) = row_sums(first[at..at + size], second[at..at + size], grid.white)
-    (evens, odds) = (evens.plus(even), odds.plus(odd))
     prove y % 2 == top
     prove band.row(y)
       == Row { first: first[at..at + size], second: second[at..at + size], white: grid.white }
+    proof sums.total_fits(evens, even)
+    proof sums.total_fits(odds, odd)
+    (evens, odds) = (evens.plus(even), odds.plus(odd))
     prove are_columns((evens, odds), band, top, y + 1)
     prove are_columns((evens, odds), band, top, y + 2)
   }
@@ -53,11 +91,13 @@ fn alternate_rows(grid: Grid, first: [u8], second: [u8], top: Size) -> (Sums, Su
 simd fn row_sums(first: [u8], second: [u8], white: u16) -> (Sums, Sums) {
   require first.size == second.size, first.size < 4096 * vector_bytes
   spec row = Row { first, second, white }
+  claim never panics
   claim every term: Term {
     result.0.get(term) == row.total(term, 0, first.size / 2)
       and result.1.get(term) == row.total(term, 1, first.size / 2)
   }
 
+  simd512.enable()
   var totals = Lanes {}
   vectors = first.size / vector_bytes
   for vector in 0..vectors {
@@ -93,6 +133,7 @@ simd fn row_sums(first: [u8], second: [u8], white: u16) -> (Sums, Sums) {
       every parity in 0..2 { columns[parity].get(term) == totals.sum(term, parity, k) }
     }
 
+    proof sums.total_fits(columns[k % 2], totals.lane(k))
     columns[k % 2] = columns[k % 2].plus(totals.lane(k))
   }
 
@@ -102,6 +143,7 @@ simd fn row_sums(first: [u8], second: [u8], white: u16) -> (Sums, Sums) {
     }
 
     pixel = Sums.of_pixel(first.load_le16(2 * x), second.load_le16(2 * x), white)
+    proof sums.total_fits(columns[x % 2], pixel)
     columns[x % 2] = columns[x % 2].plus(pixel)
   }
 
@@ -147,6 +189,7 @@ inline fn Lanes.add(edit self, a: [u16; lanes], b: [u16; lanes], white: u16) {
 
 inline fn Lanes.lane(self, k: Size) -> Sums {
   require k < lanes
+  claim every term: Term { 0 <= result.get(term) <= 1 << 56 }
 
   Sums {
     pixels: @vectors,
@@ -157,48 +200,6 @@ inline fn Lanes.lane(self, k: Size) -> Sums {
     at_white: @at_white[k],
     at_zero: @at_zero[k],
   }
-}
-
-// No lane holds more than its vectors could have added.
-spec fn Lanes.has_room(self) -> Bool {
-  most = 0xffff * @vectors
-  every k in 0..lanes {
-    @firsts[k] <= most
-      and @seconds[k] <= most
-      and halves_within(@squares[k], @square_tops[k], most)
-      and halves_within(@products[k], @product_tops[k], most)
-      and @at_white[k] <= 2 * @vectors
-      and @at_zero[k] <= 2 * @vectors
-  }
-}
-
-spec fn halves_within(wrapped: u32, tops: u32, most: Int) -> Bool {
-  tops <= most and unwrapped(wrapped, tops) - 65_536 * tops <= most
-}
-
-// The sum of the even or the odd lanes, among the first `count`.
-spec fn Lanes.sum(self, term: Term, parity: Int, count: Int) -> Int {
-  if count <= 0 or count > lanes { return 0 }
-  k = count - 1
-  @sum(term, parity, k) + if k % 2 == parity { @lane(k).get(term) } else { 0 }
-}
-
-proof fn lanes_follow_columns(
-  earlier: Lanes,
-  later: Lanes,
-  row: Row,
-  x: Int,
-  term: Term,
-  parity: Int,
-  count: Int,
-) {
-  require 0 <= count <= lanes, x >= 0, x % 2 == 0
-  require every k in 0..lanes {
-    later.lane(k).get(term) == earlier.lane(k).get(term) + row.term_at(term, x + k)
-  }
-
-  claim later.sum(term, parity, count) - earlier.sum(term, parity, count)
-    == row.total(term, parity, x + count) - row.total(term, parity, x)
 }
 
 inline fn add_wide(edit wrapped: u32, edit tops: u32, term: u32) {
