@@ -1,5 +1,7 @@
 // What the sums of a pair of frames mean, in arithmetic that can't overflow or wrap. None of this
 // runs. The plain code and the vector code are each proved to agree with it.
+part proofs/exact
+
 import ./frame { Channel, Grid, Mosaic }
 
 // The sums that are kept for each channel.

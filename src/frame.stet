@@ -69,6 +69,21 @@ pub fn Header.encode(self) -> List<u8> {
 pub fn decode_header(bytes: [u8]) -> Header {
   claim never panics
 
+  // Each field is read from where README.md says that it is.
+  claim if succeeds {
+    Header { grid, shot } = result
+    bytes.size >= 24
+      and grid.width == bytes.load_le16(4)
+      and grid.height == bytes.load_le16(6)
+      and grid.black == bytes.load_le16(8)
+      and grid.white == bytes.load_le16(10)
+      and [Mosaic.rggb, :grbg, :gbrg, :bggr].get(bytes.load_le16(12)) == grid.mosaic
+      and shot.sensitivity.iso == bytes.load_le16(14)
+      and [Mode.low, :high].get(bytes.load_le16(16)) == shot.sensitivity.mode
+      and [Scene.dark, :lit].get(bytes.load_le16(18)) == shot.scene
+      and shot.micros == bytes.load_le32(20)
+  }
+
   if bytes.size < header_size or not bytes.starts_with(magic) { fail BadHeader.not_a_frame }
 
   width = Side.of(bytes.load_le16(4)) else fail BadHeader.side

@@ -3,7 +3,8 @@ import cores
 import error
 import io
 import ./catalog { Catalog, Entry, FilePair, Sweep }
-import ./frame { Header }
+import ./exact { Band, Term }
+import ./frame { Channel, Grid, Header }
 import ./measurement { Measurement }
 import ./sums { PairSums }
 import ./vector_sums
@@ -13,7 +14,37 @@ const band_bytes = 192 * 1024
 
 pub type Method = vector | plain
 
+// Whether a file's contents are this header and just the pixels that it calls for.
+spec fn is_frame(contents: [u8], header: Header) -> Bool {
+  contents.size == header.grid.file_bytes()
+    and frame.decode_header(contents[..frame.header_size]) returns header
+}
+
+spec fn has_grid(contents: [u8], grid: Grid) -> Bool {
+  any header: Header { is_frame(contents, header) and header.grid == grid }
+}
+
+// Whether `totals` has each pixel of two frames once, in its own channel.
+spec fn are_sums_of(totals: PairSums, first: [u8], second: [u8]) -> Bool {
+  any grid: Grid {
+    has_grid(first, grid)
+      and has_grid(second, grid)
+      and totals.adds_band(PairSums(), pixels_of(grid, first, second, first.size))
+  }
+}
+
+// The rows of two frames that come before byte `end`.
+spec fn pixels_of(grid: Grid, first: [u8], second: [u8], end: Int) -> Band {
+  require frame.header_size <= end <= min(first.size, second.size)
+
+  Band { grid, first: first[frame.header_size..end], second: second[frame.header_size..end] }
+}
+
 fn read_header(file: io.File) -> Header {
+  claim every contents: List<u8> {
+    if succeeds and io.holds(file.name, contents) { is_frame(contents, result) }
+  }
+
   var bytes = [u8(0); frame.header_size]
   count = file.read_at(0, edit bytes)
   header = frame.decode_header(bytes[..count]) catch e {
@@ -33,10 +64,33 @@ fn mixed_grids(first: Str, second: Str) -> error.Error {
 }
 
 fn read_band(file: io.File, at: Int, edit band: [u8]) {
+  claim every contents: List<u8> {
+    if succeeds and band.size > 0 and io.holds(file.name, contents) {
+      0 <= at <= contents.size - band.size and band == contents[at..at + band.size]
+    }
+  }
+
   if file.read_at(at, edit band) != band.size { fail file.error(:changed) }
 }
 
+// Whether `totals` are the exact sums of whatever these files hold, if nothing changes them
+// meanwhile.
+spec fn are_sums_of_files(totals: PairSums, first_name: Str, second_name: Str) -> Bool {
+  every first: List<u8> {
+    every second: List<u8> {
+      if io.holds(first_name, first) and io.holds(second_name, second) {
+        are_sums_of(totals, first, second)
+      }
+    }
+  }
+}
+
 pub fn sum_pair(first_path: Path, second_path: Path, method: Method) -> PairSums {
+  claim never uses files except [files.read]
+  claim if succeeds {
+    are_sums_of_files(result, first_path.display(), second_path.display())
+  }
+
   var bands = List<u8>()
   sum_through(edit bands, first_path, second_path, method)
 }
@@ -48,6 +102,10 @@ fn sum_through(
   second_path: Path,
   method: Method,
 ) -> PairSums {
+  claim if succeeds {
+    are_sums_of_files(result, first_path.display(), second_path.display())
+  }
+
   first = io.open(first_path)
   second = io.open(second_path)
   grid = read_header(first).grid
@@ -58,8 +116,25 @@ fn sum_through(
   step = two_rows * (band_bytes / two_rows).clamp(1, grid.height / 2)
   bands.grow_to(2 * step, 0)
   var totals = PairSums(), at = frame.header_size
+  spec var cell_rows = 0
   while at < grid.file_bytes() {
+    invariant 0 <= cell_rows <= grid.height / 2,
+      at == frame.header_size + cell_rows * two_rows,
+      frame.header_size <= at <= grid.file_bytes()
+    invariant every a: List<u8> {
+      every b: List<u8> {
+        if io.holds(first.name, a) and io.holds(second.name, b) {
+          has_grid(a, grid)
+            and has_grid(b, grid)
+            and totals.adds_band(PairSums(), pixels_of(grid, a, b, at))
+        }
+      }
+    }
+
     size = min(step, grid.file_bytes() - at)
+    spec added_rows =
+      min((band_bytes / two_rows).clamp(1, grid.height / 2), grid.height / 2 - cell_rows)
+    prove size == added_rows * two_rows
     read_band(first, at, edit bands[..size])
     read_band(second, at, edit bands[size..2 * size])
     (first_band, second_band) = (bands[..size], bands[size..2 * size])
@@ -68,6 +143,22 @@ fn sum_through(
       :plain => sums.add_band_plainly(edit totals, grid, first_band, second_band)
     }
 
+    prove every a: List<u8> {
+      every b: List<u8> {
+        if io.holds(first.name, a) and io.holds(second.name, b) {
+          totals.adds_band(PairSums(), pixels_of(grid, a, b, at + size))
+        }
+      }
+    } by {
+      exact.bands_add_up(
+        pixels_of(grid, a, b, at),
+        Band { grid, first: first_band, second: second_band },
+        pixels_of(grid, a, b, at + size),
+        2 * cell_rows,
+      )
+    }
+
+    spec cell_rows += added_rows
     at += size
   }
 

@@ -5,9 +5,17 @@ import random
 import struct
 import subprocess
 
+# For each mosaic, the row and column in a cell of R, Gr, Gb and B.
+CORNERS = [
+    [(0, 0), (0, 1), (1, 0), (1, 1)],
+    [(0, 1), (0, 0), (1, 1), (1, 0)],
+    [(1, 0), (1, 1), (0, 0), (0, 1)],
+    [(1, 1), (1, 0), (0, 1), (0, 0)],
+]
 
-def header(width, height, white):
-    return b"NBR1" + struct.pack("<8HI", width, height, 0, white, 0, 100, 0, 1, 1000)
+
+def header(width, height, white, mosaic):
+    return b"NBR1" + struct.pack("<8HI", width, height, 0, white, mosaic, 100, 0, 1, 1000)
 
 
 def program_sums(*options):
@@ -16,15 +24,16 @@ def program_sums(*options):
     return [[int(cell) for cell in line.split(",")[1:]] for line in lines[1:]]
 
 
-def check(width, height, white, first_values, second_values):
+def check(width, height, white, first_values, second_values, mosaic=0):
     first = random.choices(first_values, k=width * height)
     second = random.choices(second_values, k=width * height)
     for name, pixels in ("a.raw", first), ("b.raw", second):
         with open(name, "wb") as file:
-            file.write(header(width, height, white) + struct.pack(f"<{len(pixels)}H", *pixels))
+            file.write(header(width, height, white, mosaic))
+            file.write(struct.pack(f"<{len(pixels)}H", *pixels))
 
     expected = []
-    for top, left in (0, 0), (0, 1), (1, 0), (1, 1):
+    for top, left in CORNERS[mosaic]:
         places = [y * width + x for y in range(top, height, 2) for x in range(left, width, 2)]
         a = [first[i] for i in places]
         b = [second[i] for i in places]
@@ -60,3 +69,8 @@ check(1002, 334, 16383, range(16384), [*range(16384)] * 4 + [65535])  # Some ban
 for white in 1023, 4095, 16383, 32767:
     for a, b in (white, white), (white, 0), (0, white):
         check(65534, 2, white, [a], [b])
+
+# The proofs take the mosaics from the program's own table.
+for mosaic in range(4):
+    for white in 4095, 65535:
+        check(70, 6, white, range(white + 1), range(white + 1), mosaic)
