@@ -16,14 +16,62 @@ pub type Clean { sums: Sums, scene: Scene, black: u16, white: u16 }
       and 100 * (@sums.second - @black * @sums.pixels)
         <= 101 * (@sums.first - @black * @sums.pixels)
   }
+  // Nor is a dark pair mismatched, though it's allowed any gap that its noise explains.
+  claim not is_mismatched(@sums, @scene, @black)
+
+// Whether these are one channel's own sums, from a pair that may be used for it.
+pub spec fn Clean.is_from(self, pair: Pair, channel: Channel) -> Bool {
+  pair.is_usable(channel)
+    and @sums == pair.totals.of_channel(channel)
+    and @scene == pair.scene
+    and @black == pair.black
+    and @white == pair.white
+}
+
+// The rules of NOTES.md. They share no helper with the code below, so that a slip in one shows.
+pub spec fn Pair.is_usable(self, channel: Channel) -> Bool {
+  opaque
+
+  own = @totals.of_channel(channel)
+  not has_clipping(own)
+    and not @has_mismatch()
+    and has_noise(own)
+    and (@scene is :dark or not has_wide_gap(own, @scene, @black))
+}
+
+pub spec fn Pair.has_mismatch(self) -> Bool {
+  any channel: Channel { is_mismatched(@totals.of_channel(channel), @scene, @black) }
+}
+
+spec fn has_clipping(sums: Sums) -> Bool { 1000 * (sums.at_white + sums.at_zero) > 2 * sums.pixels }
+
+spec fn has_noise(sums: Sums) -> Bool {
+  sums.pixels * sums.squared_differences != (sums.first - sums.second) * (sums.first - sums.second)
+}
+
+// With n pixels, the means are gap / n apart, and the square of their standard error is
+// (n * squared_differences - gap^2) / (n^2 * (n - 1)).
+spec fn is_mismatched(sums: Sums, scene: Scene, black: u16) -> Bool {
+  gap = sums.first - sums.second
+  has_wide_gap(sums, scene, black)
+    and gap * gap * (sums.pixels - 1) > 5 * 5 * (sums.pixels * sums.squared_differences - gap * gap)
+}
+
+// Whether one frame has over 1% more light than the other, or in darkness over half a DN more.
+spec fn has_wide_gap(sums: Sums, scene: Scene, black: u16) -> Bool {
+  (first, second) = (sums.first - black * sums.pixels, sums.second - black * sums.pixels)
+  match scene {
+    :lit => 100 * first > 101 * second or 100 * second > 101 * first
+    :dark => 2 * (first - second) > sums.pixels or 2 * (second - first) > sums.pixels
+  }
+}
 
 pub fn Pair.screen(self, channel: Channel) -> Clean {
   // A channel is only ever given its own sums, and gets none from a pair whose lighting changed.
-  claim if succeeds { result.sums == @totals.of_channel(channel) }
-  claim if succeeds { result.scene == @scene and result.black == @black }
-  claim if succeeds {
-    every other: Channel { not @shows_mismatch(other) }
-  }
+  claim if succeeds { result.is_from(self, channel) and not @has_mismatch() }
+
+  // No good pair is turned away.
+  claim succeeds == @is_usable(channel)
 
   own = @totals.of_channel(channel)
   if is_clipped(own) {
@@ -44,6 +92,8 @@ fn is_clipped(sums: Sums) -> Bool {
 }
 
 fn Pair.shows_mismatch(self, channel: Channel) -> Bool {
+  claim result == is_mismatched(@totals.of_channel(channel), @scene, @black)
+
   sums = @totals.of_channel(channel)
   not @means_agree(sums) and is_gap_beyond_noise(sums)
 }

@@ -1,3 +1,5 @@
+import random
+
 // 1,000 pixels with these means. The first frame's noise is plus or minus `noise`.
 fn flat(first: Int, second: Int, noise: Int = 1) -> Sums {
   var total = Sums {}
@@ -91,4 +93,26 @@ test "the largest frame's sums don't overflow" {
   }
 
   expect with_red(apart).screen(:red) fails :mismatched
+}
+
+// The same rule as a statistician would write it, from the pixels' differences. With 199 of them
+// the mean is never exactly at a limit, where rounding would decide.
+test "a dark pair is mismatched if it's over half a DN and five standard errors apart" (seed: u32) {
+  var rng = random.new(seed), total = Sums {}
+  (noise, leak) = (1 + rng.below(6), rng.float())
+  differences =
+    List.filled_by(199, _ => rng.below(2 * noise + 1) - noise + 2 * Int(rng.chance(leak)))
+  for difference in differences {
+    total = total.plus(Sums.of_pixel(u16(100 + difference), 100, 4095))
+  }
+
+  mean = F64(differences.sum()) / 199.0
+  var variance = 0.0
+  for difference in differences { variance += (F64(difference) - mean).powi(2) / 198.0 }
+
+  if mean.abs() > max(0.5, 5.0 * (variance / 199.0).sqrt()) {
+    expect with_red(total, :dark).screen(:blue) fails :mismatched
+  } else {
+    expect with_red(total, :dark).screen(:blue).mean() == 500.0
+  }
 }
