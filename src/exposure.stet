@@ -11,10 +11,24 @@ pub data Point { micros: u32, dark: Clean, lit: Clean }
 
 pub type Omission = no_lit_pair | no_dark_pair | lit(Fault) | dark(Fault)
 
+// Whether this has the exposure's time, and one channel's own sums from two pairs that it may use.
+pub spec fn Point.is_from(self, one: Exposure, channel: Channel) -> Bool {
+  @micros == one.micros
+    and one.lit is some(lit)
+    and @lit.is_from(lit, channel)
+    and one.dark is some(dark)
+    and @dark.is_from(dark, channel)
+}
+
+pub spec fn Exposure.has_darkness(self, channel: Channel) -> Bool {
+  @dark is some(pair) and pair.is_usable(channel)
+}
+
 pub fn Exposure.point(self, channel: Channel) -> Point {
   // Both halves of a point passed the screen, for the channel that was asked for.
   claim if succeeds { @lit is some(pair) and pair.screen(channel) == result.lit }
   claim if succeeds { @dark is some(pair) and pair.screen(channel) == result.dark }
+  claim if succeeds { result.is_from(self, channel) }
 
   lit_pair = @lit else fail Omission.no_lit_pair
   lit = lit_pair.screen(channel) catch fault { fail Omission.lit(fault) }

@@ -60,13 +60,14 @@ fn Measurement.add(edit self, shot: Shot, grid: Grid, totals: PairSums) {
 // shorter than the darkness that a channel has so far, and so may give its noise floor. A channel
 // that's left with no darkness has no point either, and needs no noise floor.
 fn Measurement.still_needed(self, pairs: [FilePair]) -> List<FilePair> {
-  darkness_times = Channel.all.filter_map(channel => transfer.darkness_micros(@exposures, channel))
+  floors = Channel.all.filter_map(channel => transfer.first_darkness(@exposures, channel))
   pairs.filter(files => {
-    one = @exposures[@position_of(files.shot)]
+    at = @position_of(files.shot)
+    one = @exposures[at]
     match files.shot.scene {
       :lit => one.lit is none
       :dark => one.dark is none
-        and (one.has_usable_light() or darkness_times.any(micros => one.micros < micros))
+        and (one.has_usable_light() or floors.any(((position, _)) => at < position))
     }
   })
 }

@@ -43,6 +43,10 @@ pub spec fn Pair.has_mismatch(self) -> Bool {
   any channel: Channel { is_mismatched(@totals.of_channel(channel), @scene, @black) }
 }
 
+pub spec fn Pair.is_clipped_in(self, channel: Channel) -> Bool {
+  has_clipping(@totals.of_channel(channel))
+}
+
 spec fn has_clipping(sums: Sums) -> Bool { 1000 * (sums.at_white + sums.at_zero) > 2 * sums.pixels }
 
 spec fn has_noise(sums: Sums) -> Bool {
@@ -72,6 +76,7 @@ pub fn Pair.screen(self, channel: Channel) -> Clean {
 
   // No good pair is turned away.
   claim succeeds == @is_usable(channel)
+  claim (fails :clipped_at_white | :clipped_at_zero) == @is_clipped_in(channel)
 
   own = @totals.of_channel(channel)
   if is_clipped(own) {

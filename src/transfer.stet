@@ -43,17 +43,35 @@ pub fn fit(exposures: [Exposure], channel: Channel, white: u16) -> Curve {
     }
   }
 
+  // The noise floor and DSNU are from this channel's own sums, in the first dark pair that it may
+  // use.
+  claim if result.figures is some(figures) {
+    any at in 0..exposures.size {
+      is_first_darkness(exposures, channel, at)
+        and exposures[at].dark is some(pair)
+        and figures.darkness.is_from(pair, channel)
+    }
+  }
+
+  // The limit rests only on this channel's screened points, and on the times at which it clipped.
+  claim if result.figures is some(figures) {
+    found = linearity.find_response(
+      usable_points(exposures, channel),
+      white,
+      times_at_white(exposures, channel),
+    )
+    found is some(response) and identical(figures.limit, response.limit)
+  }
+
   points = usable_points(exposures, channel)
-  clipped_times = exposures.filter(one => reaches_white(one, channel)).map(one => one.micros)
-  trend = find_trend(points, white, clipped_times)
+  trend = find_trend(points, white, times_at_white(exposures, channel))
   fates = exposures.map(one => trend.judge(one.point(channel)) catch why { Fate.omitted(why) })
 
   fitted = points.filter(point => trend.judge(point) is :fitted)
   if fitted.size < min_exposures { return Curve { fates, figures: none } }
 
   response = trend.response else panic("a fitted point is on the line")
-  darks = exposures.filter_map(one => usable_dark(one, channel))
-  darkness = darks.first() else panic("a fitted point has a dark pair")
+  (_, darkness) = first_darkness(exposures, channel) else panic("a fitted point has a dark pair")
   Curve { fates, figures: Figures { fitted, darkness, limit: response.limit } }
 }
 
@@ -63,23 +81,52 @@ pub spec fn valid_count(exposures: [Exposure], channel: Channel) -> Int {
 
 fn usable_points(exposures: [Exposure], channel: Channel) -> List<Point> {
   claim result.size == valid_count(exposures, channel)
+  claim every point in result {
+    any one in exposures { point.is_from(one, channel) }
+  }
 
   exposures.filter_map(one => usable_point(one, channel))
 }
 
+fn times_at_white(exposures: [Exposure], channel: Channel) -> List<u32> {
+  claim every micros in result {
+    any one in exposures {
+      one.micros == micros and one.lit is some(pair) and pair.is_clipped_in(channel)
+    }
+  }
+
+  exposures.filter(one => reaches_white(one, channel)).map(one => one.micros)
+}
+
 pub fn usable_point(one: Exposure, channel: Channel) -> Point? {
   claim if result is some(point) { one.point(channel) == point }
+  claim if result is some(point) { point.is_from(one, channel) }
 
   one.point(channel) catch _ { return none }
 }
 
-// The exposure time of the dark pair that `fit` would take the noise floor from.
-pub fn darkness_micros(exposures: [Exposure], channel: Channel) -> u32? {
-  exposures.first_where(one => usable_dark(one, channel) is not none)?.micros
+pub spec fn is_first_darkness(exposures: [Exposure], channel: Channel, at: Int) -> Bool {
+  0 <= at < exposures.size
+    and exposures[at].has_darkness(channel)
+    and every earlier in 0..at { not exposures[earlier].has_darkness(channel) }
 }
 
-fn usable_dark(one: Exposure, channel: Channel) -> Clean? {
-  (try one.dark).screen(channel) catch _ { return none }
+// The dark pair that gives a channel's noise floor, and its exposure's position.
+pub fn first_darkness(exposures: [Exposure], channel: Channel) -> (Int, Clean)? {
+  claim if result is some((at, darkness)) {
+    is_first_darkness(exposures, channel, at)
+      and exposures[at].dark is some(pair)
+      and darkness.is_from(pair, channel)
+  } else {
+    every one in exposures { not one.has_darkness(channel) }
+  }
+
+  for at, one in exposures {
+    pair = one.dark else continue
+    return (at, pair.screen(channel) catch _ { continue })
+  }
+
+  none
 }
 
 fn reaches_white(one: Exposure, channel: Channel) -> Bool {
@@ -88,6 +135,8 @@ fn reaches_white(one: Exposure, channel: Channel) -> Bool {
 }
 
 fn find_trend(points: [Point], white: u16, clipped_times: [u32]) -> Trend {
+  claim identical(result.response, linearity.find_response(points, white, clipped_times))
+
   response = linearity.find_response(points, white, clipped_times)
   linear = points.filter(point => linearity_objection(response, point) is none)
   Trend {
