@@ -15,17 +15,46 @@ pub data Catalog { sweeps: List<Sweep> = [], unpaired: List<Text> = [] }
 // Two frames of one setting that can't be compared.
 pub data MixedGrids { first: Text, second: Text }
 
+// Whether both files have this grid and the pair's shot in their headers.
+spec fn FilePair.is_among(self, entries: [Entry], grid: Grid) -> Bool {
+  header = Header { grid, shot: @shot }
+  entries.has(Entry { name: @first, header }) and entries.has(Entry { name: @second, header })
+}
+
+spec fn Sweep.is_among(self, entries: [Entry]) -> Bool {
+  every files in @pairs {
+    files.shot.sensitivity == @sensitivity and files.is_among(entries, @grid)
+  }
+}
+
 pub fn arrange(entries: [Entry]) -> Catalog {
+  // A frame is only filed under the setting, time, scene and grid that its own header gives.
+  claim if succeeds {
+    every sweep in result.sweeps { sweep.is_among(entries) }
+  }
+
   ordered = entries.sorted_by(entry => shot_order(entry.header.shot))
   var catalog = Catalog {}
   for setting in ordered.chunks_by(entry => entry.header.shot.sensitivity) {
+    invariant every sweep in catalog.sweeps { sweep.is_among(entries) }
+
     header = setting[0].header
     if setting.first_where(entry => entry.header.grid != header.grid) is some(odd) {
       fail MixedGrids { first: setting[0].name, second: odd.name }
     }
 
+    prove every entry in setting {
+      entries.has(entry)
+        and entry.header.grid == header.grid
+        and entry.header.shot.sensitivity == header.shot.sensitivity
+    }
+
     var pairs = List<FilePair>()
     for frames in setting.chunks_by(entry => entry.header.shot) {
+      invariant every files in pairs {
+        files.shot.sensitivity == header.shot.sensitivity and files.is_among(entries, header.grid)
+      }
+
       match frames {
         [a, b] => pairs.push(FilePair { shot: a.header.shot, first: a.name, second: b.name })
         else => catalog.unpaired.append(frames.map(entry => entry.name))

@@ -1,11 +1,15 @@
 // One exposure time's dark and lit pairs, and the point that they give on a channel's curves.
-import ./frame { Channel }
+import ./frame { Channel, Scene }
 import ./screen { Clean, Fault, Pair }
 
 // Linearity is judged to 2%, so a signal has to be known to much better than that.
 const max_signal_error = 0.005
 
 pub data Exposure { micros: u32, dark: Pair? = none, lit: Pair? = none }
+
+pub spec fn Exposure.pair(self, scene: Scene) -> Pair? {
+  if scene is :dark { @dark } else { @lit }
+}
 
 pub data Point { micros: u32, dark: Clean, lit: Clean }
 

@@ -1,13 +1,65 @@
 // What's known of one sensitivity setting.
 import ./catalog { FilePair, Sweep }
 import ./exposure { Exposure }
-import ./frame { Channel, Grid, Sensitivity, Shot }
+import ./frame { Channel, Grid, Scene, Sensitivity, Shot }
 import ./screen { Pair }
 import ./sums { PairSums }
 import ./transfer { Curve }
 
 // `exposures` are in order of time. They may lack dark pairs that no curve depends on.
 pub data Measurement { sensitivity: Sensitivity, white: u16, exposures: List<Exposure> }
+
+// Whether this is of the sweep's setting, with one exposure for each of its times, in order.
+pub spec fn Measurement.is_of(self, sweep: Sweep) -> Bool {
+  @sensitivity == sweep.sensitivity
+    and @white == sweep.grid.white
+    and @is_in_order()
+    and every files in sweep.pairs { @has_time(files.shot.micros) }
+}
+
+spec fn Measurement.is_in_order(self) -> Bool {
+  every j in 0..@exposures.size {
+    every i in 0..j { @exposures[i].micros < @exposures[j].micros }
+  }
+}
+
+spec fn Measurement.has_time(self, micros: u32) -> Bool {
+  any one in @exposures { one.micros == micros }
+}
+
+// Whether these files were shot at this time and scene, and `pair` has their scene and levels.
+pub spec fn is_place_of(
+  files: FilePair,
+  grid: Grid,
+  micros: u32,
+  scene: Scene,
+  pair: Pair,
+) -> Bool {
+  files.shot.micros == micros
+    and files.shot.scene == scene
+    and pair.scene == scene
+    and pair.black == grid.black
+    and pair.white == grid.white
+}
+
+spec fn was_summed(files: FilePair, totals: PairSums) -> Bool {
+  any sum_round(asked, _) returned answers {
+    any at in 0..min(asked.size, answers.size) { asked[at] == files and answers[at] == totals }
+  }
+}
+
+// Whether each pair has the sums that were given for this sweep's files of that time and scene.
+spec fn Measurement.has_own_sums(self, sweep: Sweep) -> Bool {
+  every one in @exposures {
+    every scene: Scene {
+      if one.pair(scene) is some(pair) {
+        any files in sweep.pairs {
+          is_place_of(files, sweep.grid, one.micros, scene, pair) and was_summed(files, pair.totals)
+        }
+      }
+    }
+  }
+}
 
 // Sums only the pairs that a report depends on. That takes up to three rounds, since the sums of
 // some show which others are needed.
@@ -18,23 +70,66 @@ pub fn measure<E>(
   sweeps: [Sweep],
   sum_all: fn([FilePair]) -> List<PairSums> fails E,
 ) -> List<Measurement> {
+  claim if succeeds {
+    result.size == sweeps.size
+      and every i, sweep in sweeps { result[i].is_of(sweep) and result[i].has_own_sums(sweep) }
+  }
+
   var measurements = sweeps.map(sweep => Measurement.without_pairs(sweep))
   loop {
-    var needed = List<FilePair>(), owners = List<Int>()
-    for owner, sweep in sweeps {
-      needed.append(measurements[owner].still_needed(sweep.pairs))
-      owners.grow_to(needed.size, owner)
-    }
+    invariant measurements.size == sweeps.size
+    invariant every i, sweep in sweeps { measurements[i].is_of(sweep) }
+    invariant every i, sweep in sweeps { measurements[i].has_own_sums(sweep) }
 
+    (needed, owners) = next_round(sweeps, measurements)
     if needed.is_empty() { return measurements }
-    for at, totals in sum_all(needed) {
-      measurements[owners[at]].add(needed[at].shot, sweeps[owners[at]].grid, totals)
+    for at, totals in sum_round(needed, sum_all) {
+      invariant measurements.size == sweeps.size
+      invariant every i, sweep in sweeps { measurements[i].is_of(sweep) }
+      invariant every i, sweep in sweeps { measurements[i].has_own_sums(sweep) }
+
+      (files, owner) = (needed[at], owners[at])
+      prove was_summed(files, totals)
+      measurements[owner].add(files.shot, sweeps[owner].grid, totals)
     }
   }
 }
 
+// A claim can ask about the calls of this, and not about those of a parameter.
+fn sum_round<E>(
+  pairs: [FilePair],
+  sum_all: fn([FilePair]) -> List<PairSums> fails E,
+) -> List<PairSums> {
+  sum_all(pairs)
+}
+
+// Returns the pairs to sum next, and the position of each one's sweep.
+fn next_round(sweeps: [Sweep], measurements: [Measurement]) -> (List<FilePair>, List<Int>) {
+  claim are_owned(result.0, result.1, sweeps)
+
+  var needed = List<FilePair>(), owners = List<Int>()
+  for owner, sweep in sweeps {
+    invariant are_owned(needed, owners, sweeps)
+
+    needed.append(measurements[owner].still_needed(sweep.pairs))
+    owners.grow_to(needed.size, owner)
+  }
+
+  (needed, owners)
+}
+
+spec fn are_owned(pairs: [FilePair], owners: [Int], sweeps: [Sweep]) -> Bool {
+  owners.size == pairs.size and every at, owner in owners {
+    0 <= owner < sweeps.size and sweeps[owner].pairs.has(pairs[at])
+  }
+}
+
 fn Measurement.without_pairs(sweep: Sweep) -> Measurement {
+  claim result.is_of(sweep)
+  claim every one in result.exposures { one.dark is none and one.lit is none }
+
   var times = sweep.pairs.map(files => files.shot.micros)
+  times.sort()
   times.dedup()
   Measurement {
     sensitivity: sweep.sensitivity,
@@ -44,10 +139,31 @@ fn Measurement.without_pairs(sweep: Sweep) -> Measurement {
 }
 
 fn Measurement.position_of(self, shot: Shot) -> Int {
+  claim if @is_in_order() {
+    every at, one in @exposures {
+      if one.micros == shot.micros { result == at }
+    }
+  }
+
   @exposures.partition_point(one => one.micros < shot.micros)
 }
 
 fn Measurement.add(edit self, shot: Shot, grid: Grid, totals: PairSums) {
+  proved require @is_in_order(), @has_time(shot.micros)
+  claim @sensitivity == old @sensitivity,
+    @white == old @white,
+    @exposures.size == old @exposures.size
+  claim every at, one in @exposures { one.micros == (old @exposures)[at].micros }
+  claim every at, one in @exposures {
+    every scene: Scene {
+      if one.micros == shot.micros and scene == shot.scene {
+        one.pair(scene) == Pair { scene, black: grid.black, white: grid.white, totals }
+      } else {
+        one.pair(scene) == (old @exposures)[at].pair(scene)
+      }
+    }
+  }
+
   pair = Pair { scene: shot.scene, black: grid.black, white: grid.white, totals }
   edit slot = @exposures[@position_of(shot)]
   match pair.scene {
