@@ -4,7 +4,7 @@ import error
 import io
 import ./catalog { Catalog, Entry, FilePair, Sweep }
 import ./exact { Band, Term }
-import ./frame { Channel, Grid, Header }
+import ./frame { Channel, Grid, Header, Scene }
 import ./measurement { Measurement }
 import ./sums { PairSums }
 import ./vector_sums
@@ -170,12 +170,42 @@ fn is_frame_name(name: Str) -> Bool {
   name.lower_ascii().ends_with(".raw") and not name.starts_with(".")
 }
 
+fn path_in(folder: Path, name: Str) -> Path { "{folder}/{name}" }
+
+spec fn has_header(folder: Path, name: Text, header: Header) -> Bool {
+  every contents: List<u8> {
+    if io.holds(path_in(folder, name).display(), contents) { is_frame(contents, header) }
+  }
+}
+
+spec fn are_sums_of_pair(totals: PairSums, folder: Path, files: FilePair) -> Bool {
+  are_sums_of_files(
+    totals,
+    path_in(folder, files.first).display(),
+    path_in(folder, files.second).display(),
+  )
+}
+
 // Checks every frame's header and size, before any time is spent on pixels.
 pub fn read_catalog(folder: Path) -> Catalog {
+  // A pair's two files have its sweep's setting and grid in their headers, and its time and scene.
+  claim if succeeds {
+    every sweep in result.sweeps {
+      every files in sweep.pairs {
+        header = Header { grid: sweep.grid, shot: files.shot }
+        files.shot.sensitivity == sweep.sensitivity
+          and has_header(folder, files.first, header)
+          and has_header(folder, files.second, header)
+      }
+    }
+  }
+
   var entries = List<Entry>()
   for name in io.list_names(folder) {
+    invariant every entry in entries { has_header(folder, entry.name, entry.header) }
+
     if is_frame_name(name) {
-      entries.push(Entry { name, header: read_header(io.open("{folder}/{name}")) })
+      entries.push(Entry { name, header: read_header(io.open(path_in(folder, name))) })
     }
   }
 
@@ -192,16 +222,68 @@ fn SpareBuffers.give_back(edit self, take buffer: List<u8>) { @buffers.push(buff
 
 locked port Spares = SpareBuffers { lend, give_back }
 
+spec fn is_from_files(measured: Measurement, folder: Path, sweep: Sweep) -> Bool {
+  every one in measured.exposures {
+    every scene: Scene {
+      if one.pair(scene) is some(pair) {
+        any files in sweep.pairs {
+          measurement.is_place_of(files, sweep.grid, one.micros, scene, pair)
+            and are_sums_of_pair(pair.totals, folder, files)
+        }
+      }
+    }
+  }
+}
+
+spec fn are_rounds_right(folder: Path) -> Bool {
+  every measurement.sum_round(asked, _) returned answers {
+    answers.size == asked.size
+      and every at, files in asked { are_sums_of_pair(answers[at], folder, files) }
+  }
+}
+
 pub fn measure(folder: Path, sweeps: [Sweep]) -> List<Measurement> {
+  // Every pair that's measured has the exact sums of the files that were shot for its place.
+  claim if succeeds {
+    result.size == sweeps.size and every i, sweep in sweeps {
+      result[i].is_of(sweep) and is_from_files(result[i], folder, sweep)
+    }
+  }
+
+  measurements = measure_in_rounds(folder, sweeps)
+  prove every sweep in sweeps {
+    every files in sweep.pairs {
+      every totals: PairSums {
+        if measurement.was_summed(files, totals) { are_sums_of_pair(totals, folder, files) }
+      }
+    }
+  }
+
+  measurements
+}
+
+fn measure_in_rounds(folder: Path, sweeps: [Sweep]) -> List<Measurement> {
+  claim if succeeds { are_rounds_right(folder) }
+  claim if succeeds {
+    result.size == sweeps.size
+      and every i, sweep in sweeps { result[i].is_of(sweep) and result[i].has_own_sums(sweep) }
+  }
+
   with Spares = SpareBuffers {} {
     measurement.measure(sweeps, pairs => sum_pairs(folder, pairs))
   }
 }
 
 fn sum_pairs(folder: Path, pairs: [FilePair]) -> List<PairSums> {
+  claim if succeeds {
+    result.size == pairs.size
+      and every at, files in pairs { are_sums_of_pair(result[at], folder, files) }
+  }
+
   cores.map(pairs, pair => {
     var bands = Spares.lend()
-    totals = sum_through(edit bands, "{folder}/{pair.first}", "{folder}/{pair.second}", :vector)
+    totals =
+      sum_through(edit bands, path_in(folder, pair.first), path_in(folder, pair.second), :vector)
     Spares.give_back(bands)
     totals
   })

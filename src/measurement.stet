@@ -42,14 +42,14 @@ pub spec fn is_place_of(
     and pair.white == grid.white
 }
 
-spec fn was_summed(files: FilePair, totals: PairSums) -> Bool {
+pub spec fn was_summed(files: FilePair, totals: PairSums) -> Bool {
   any sum_round(asked, _) returned answers {
     any at in 0..min(asked.size, answers.size) { asked[at] == files and answers[at] == totals }
   }
 }
 
 // Whether each pair has the sums that were given for this sweep's files of that time and scene.
-spec fn Measurement.has_own_sums(self, sweep: Sweep) -> Bool {
+pub spec fn Measurement.has_own_sums(self, sweep: Sweep) -> Bool {
   every one in @exposures {
     every scene: Scene {
       if one.pair(scene) is some(pair) {
