@@ -24,6 +24,10 @@ pub spec fn Point.is_from(self, one: Exposure, channel: Channel) -> Bool {
     and @dark.is_from(dark, channel)
 }
 
+pub spec fn Exposure.has_light(self, channel: Channel) -> Bool {
+  @lit is some(pair) and pair.is_usable(channel)
+}
+
 pub spec fn Exposure.has_darkness(self, channel: Channel) -> Bool {
   @dark is some(pair) and pair.is_usable(channel)
 }
@@ -44,8 +48,9 @@ pub fn Exposure.point(self, channel: Channel) -> Point {
   point
 }
 
-// If this is false, `point` fails for every channel without looking at the dark pair.
 pub fn Exposure.has_usable_light(self) -> Bool {
+  claim result == any channel: Channel { @has_light(channel) }
+
   pair = @lit else return false
   Channel.all.any(channel => {
     _ = pair.screen(channel) catch _ { return false }

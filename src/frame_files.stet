@@ -246,7 +246,9 @@ pub fn measure(folder: Path, sweeps: [Sweep]) -> List<Measurement> {
   // Every pair that's measured has the exact sums of the files that were shot for its place.
   claim if succeeds {
     result.size == sweeps.size and every i, sweep in sweeps {
-      result[i].is_of(sweep) and is_from_files(result[i], folder, sweep)
+      result[i].is_of(sweep)
+        and result[i].has_all_needed(sweep.pairs)
+        and is_from_files(result[i], folder, sweep)
     }
   }
 
@@ -265,8 +267,11 @@ pub fn measure(folder: Path, sweeps: [Sweep]) -> List<Measurement> {
 fn measure_in_rounds(folder: Path, sweeps: [Sweep]) -> List<Measurement> {
   claim if succeeds { are_rounds_right(folder) }
   claim if succeeds {
-    result.size == sweeps.size
-      and every i, sweep in sweeps { result[i].is_of(sweep) and result[i].has_own_sums(sweep) }
+    result.size == sweeps.size and every i, sweep in sweeps {
+      result[i].is_of(sweep)
+        and result[i].has_all_needed(sweep.pairs)
+        and result[i].has_own_sums(sweep)
+    }
   }
 
   with Spares = SpareBuffers {} {

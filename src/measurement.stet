@@ -61,6 +61,17 @@ pub spec fn Measurement.has_own_sums(self, sweep: Sweep) -> Bool {
   }
 }
 
+// Whether the only pairs that it lacks are dark ones that it has no need of.
+pub spec fn Measurement.has_all_needed(self, pairs: [FilePair]) -> Bool {
+  every files in pairs {
+    every at, one in @exposures {
+      if one.micros == files.shot.micros and one.pair(files.shot.scene) is none {
+        files.shot.scene is :dark and transfer.needs_no_dark(@exposures, at)
+      }
+    }
+  }
+}
+
 // Sums only the pairs that a report depends on. That takes up to three rounds, since the sums of
 // some show which others are needed.
 //
@@ -73,6 +84,10 @@ pub fn measure<E>(
   claim if succeeds {
     result.size == sweeps.size
       and every i, sweep in sweeps { result[i].is_of(sweep) and result[i].has_own_sums(sweep) }
+  }
+
+  claim if succeeds {
+    every i, sweep in sweeps { result[i].has_all_needed(sweep.pairs) }
   }
 
   var measurements = sweeps.map(sweep => Measurement.without_pairs(sweep))
@@ -105,11 +120,19 @@ fn sum_round<E>(
 
 // Returns the pairs to sum next, and the position of each one's sweep.
 fn next_round(sweeps: [Sweep], measurements: [Measurement]) -> (List<FilePair>, List<Int>) {
+  proved require measurements.size == sweeps.size,
+    every measured in measurements { measured.is_in_order() }
   claim are_owned(result.0, result.1, sweeps)
+  claim if result.0.is_empty() {
+    every i, sweep in sweeps { measurements[i].has_all_needed(sweep.pairs) }
+  }
 
   var needed = List<FilePair>(), owners = List<Int>()
   for owner, sweep in sweeps {
     invariant are_owned(needed, owners, sweeps)
+    invariant if needed.is_empty() {
+      every i in 0..owner { measurements[i].has_all_needed(sweeps[i].pairs) }
+    }
 
     needed.append(measurements[owner].still_needed(sweep.pairs))
     owners.grow_to(needed.size, owner)
@@ -176,6 +199,10 @@ fn Measurement.add(edit self, shot: Shot, grid: Grid, totals: PairSums) {
 // shorter than the darkness that a channel has so far, and so may give its noise floor. A channel
 // that's left with no darkness has no point either, and needs no noise floor.
 fn Measurement.still_needed(self, pairs: [FilePair]) -> List<FilePair> {
+  proved require @is_in_order()
+  claim every files in result { pairs.has(files) }
+  claim if result.is_empty() { @has_all_needed(pairs) }
+
   floors = Channel.all.filter_map(channel => transfer.first_darkness(@exposures, channel))
   pairs.filter(files => {
     at = @position_of(files.shot)
@@ -190,4 +217,42 @@ fn Measurement.still_needed(self, pairs: [FilePair]) -> List<FilePair> {
 
 pub fn Measurement.curve(self, channel: Channel) -> Curve {
   transfer.fit(@exposures, channel, @white)
+}
+
+// Leaving pairs unread changes nothing that's reported. `full` has the pairs that were measured,
+// and any sums at all for the rest of `pairs`.
+pub proof fn unread_pairs_change_nothing(
+  measured: Measurement,
+  full: Measurement,
+  pairs: [FilePair],
+  channel: Channel,
+) {
+  require measured.has_all_needed(pairs), full.fills_in(measured, pairs)
+  require measured.curve(channel) returns _, full.curve(channel) returns _
+  claim identical(full.curve(channel), measured.curve(channel))
+  claim every at, one in measured.exposures {
+    transfer.usable_point(full.exposures[at], channel) == transfer.usable_point(one, channel)
+  }
+
+  prove every at, one in measured.exposures {
+    full.exposures[at].pair(:lit) == one.pair(:lit)
+      and (full.exposures[at].pair(:dark) == one.pair(:dark)
+        or (one.dark is none and transfer.needs_no_dark(measured.exposures, at)))
+  }
+
+  transfer.needless_darks_change_no_fit(full.exposures, measured.exposures, channel, measured.white)
+}
+
+spec fn Measurement.fills_in(self, partial: Measurement, pairs: [FilePair]) -> Bool {
+  @white == partial.white
+    and @exposures.size == partial.exposures.size
+    and every at, one in partial.exposures {
+      @exposures[at].micros == one.micros and every scene: Scene {
+        is_unread = one.pair(scene) is none and any files in pairs {
+          files.shot.micros == one.micros and files.shot.scene == scene
+        }
+
+        is_unread or @exposures[at].pair(scene) == one.pair(scene)
+      }
+    }
 }

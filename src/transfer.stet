@@ -1,5 +1,7 @@
 // The photon transfer fit. A count of electrons has a variance equal to its mean, so in DN the
 // variance grows by the gain for each DN of signal.
+part proofs/transfer
+
 import ./exposure { Exposure, Omission, Point }
 import ./frame { Channel }
 import ./linearity { Limit, Response }
@@ -65,7 +67,7 @@ pub fn fit(exposures: [Exposure], channel: Channel, white: u16) -> Curve {
 
   points = usable_points(exposures, channel)
   trend = find_trend(points, white, times_at_white(exposures, channel))
-  fates = exposures.map(one => trend.judge(one.point(channel)) catch why { Fate.omitted(why) })
+  fates = trend.fates(exposures, channel)
 
   fitted = points.filter(point => trend.judge(point) is :fitted)
   if fitted.size < min_exposures { return Curve { fates, figures: none } }
@@ -95,7 +97,7 @@ fn times_at_white(exposures: [Exposure], channel: Channel) -> List<u32> {
     }
   }
 
-  exposures.filter(one => reaches_white(one, channel)).map(one => one.micros)
+  exposures.filter_map(one => time_at_white(one, channel))
 }
 
 pub fn usable_point(one: Exposure, channel: Channel) -> Point? {
@@ -129,9 +131,20 @@ pub fn first_darkness(exposures: [Exposure], channel: Channel) -> (Int, Clean)? 
   none
 }
 
-fn reaches_white(one: Exposure, channel: Channel) -> Bool {
-  _ = one.point(channel) catch why { return why is :lit(:clipped_at_white) }
-  false
+// Whether no channel may use this exposure's lit pair, or has its noise floor from a later one.
+pub spec fn needs_no_dark(exposures: [Exposure], at: Int) -> Bool {
+  0 <= at < exposures.size and every channel: Channel {
+    not exposures[at].has_light(channel)
+      and every later in at + 1..exposures.size { not is_first_darkness(exposures, channel, later) }
+  }
+}
+
+fn time_at_white(one: Exposure, channel: Channel) -> u32? {
+  _ = one.point(channel) catch why {
+    return if why is :lit(:clipped_at_white) { one.micros } else { none }
+  }
+
+  none
 }
 
 fn find_trend(points: [Point], white: u16, clipped_times: [u32]) -> Trend {
@@ -151,6 +164,14 @@ fn linearity_objection(found: Response?, point: Point) -> Fate? {
   if not linearity.is_on_line(point, response.rate) { return :off_line }
   if point.signal() > fitted_part * response.limit.signal { return :near_limit }
   none
+}
+
+fn Trend.fates(self, exposures: [Exposure], channel: Channel) -> List<Fate> {
+  exposures.map(one => @fate_of(one, channel))
+}
+
+fn Trend.fate_of(self, one: Exposure, channel: Channel) -> Fate {
+  @judge(one.point(channel)) catch why { Fate.omitted(why) }
 }
 
 // Flicker bands or a moving shadow can leave two frames' means equal, but they show up as noise.
