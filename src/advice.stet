@@ -1,7 +1,8 @@
 // Chooses a gain mode for each ISO.
 import ./frame { Channel, Mode, Sensitivity }
+import ./linearity { Limit }
 import ./measurement { Measurement }
-import ./transfer
+import ./transfer { Figures }
 
 // A smaller lead than this, in stops, isn't worth a switch.
 const margin = 0.1
@@ -31,8 +32,22 @@ pub fn recommend(measurements: [Measurement]) -> List<Choice> {
     if choice.pick is some(pick) { is_well_measured(measurements, choice.iso, pick.mode) }
   }
 
+  // Every range that's compared counts a noise floor under 0.5 DN as 0.5.
+  claim every choice in result {
+    is_counted(choice.pick, measurements, choice.iso)
+      and is_counted(choice.rival, measurements, choice.iso)
+  }
+
+  // A mode is only passed over if it has less range, or no more than 0.1 stop more.
+  claim every choice in result { choice.is_fair() }
+
   var choices = List<Choice>(), current = Mode.low
   for iso in Set.of(measurements.map(measured => measured.sensitivity.iso)).keys().sorted() {
+    invariant every made in choices {
+      is_counted(made.pick, measurements, made.iso)
+        and is_counted(made.rival, measurements, made.iso)
+    }
+
     other: Mode = if current is :low { :high } else { :low }
     choice = choose(iso, rating_at(measurements, iso, current), rating_at(measurements, iso, other))
     if choice.pick is some(pick) { current = pick.mode }
@@ -52,7 +67,45 @@ spec fn has_enough_exposures(measured: Measurement) -> Bool {
   every channel: Channel { transfer.valid_count(measured.exposures, channel) >= 5 }
 }
 
+spec fn Choice.is_fair(self) -> Bool {
+  if @rival is some(rival) { @pick is some(pick) and not (rival.stops > pick.stops + 0.1) }
+}
+
+spec fn is_counted(found: Rating?, measurements: [Measurement], iso: u16) -> Bool {
+  if found is some(rating) {
+    any measured in measurements {
+      measured.sensitivity == Sensitivity { iso, mode: rating.mode }
+        and rating.is_of(measured, Channel.all)
+    }
+  }
+}
+
+// Whether each of its ranges is the least of these channels', and it notes any that's a bound.
+spec fn Rating.is_of(self, measured: Measurement, channels: [Channel]) -> Bool {
+  identical(@stops, least_stops(measured, channels, limit => limit.signal))
+    and identical(@at_least, least_stops(measured, channels, limit => limit.at_least))
+    and identical(@at_most, least_stops(measured, channels, limit => limit.at_most))
+    and @has_noise_bound == any channel in channels {
+      figures_of(measured, channel) is some(figures) and not figures.is_measurable()
+    }
+}
+
+spec fn least_stops(measured: Measurement, channels: [Channel], top: fn(Limit) -> F64) -> F64 {
+  channel = channels.last() else return F64.infinity()
+  others = least_stops(measured, channels[..channels.size - 1], top)
+  figures = figures_of(measured, channel) else return others
+  min(others, figures.counted_stops(top(figures.limit)))
+}
+
+fn figures_of(measured: Measurement, channel: Channel) -> Figures? {
+  claim if result is not none { transfer.valid_count(measured.exposures, channel) >= 5 }
+
+  measured.curve(channel).figures
+}
+
 fn choose(iso: u16, current: Rating?, other: Rating?) -> Choice {
+  claim result.is_fair()
+
   switches = match (current, other) {
     (some(kept), some(offered)) => offered.stops > kept.stops + margin
     (some(_), none) => false
@@ -71,6 +124,8 @@ fn rating_at(measurements: [Measurement], iso: u16, mode: Mode) -> Rating? {
     rating.mode == mode and is_well_measured(measurements, iso, mode)
   }
 
+  claim is_counted(result, measurements, iso)
+
   rate(try measurements.first_where(measured => measured.sensitivity == Sensitivity { iso, mode }))
 }
 
@@ -80,10 +135,24 @@ fn rate(measured: Measurement) -> Rating? {
     rating.mode == measured.sensitivity.mode and has_enough_exposures(measured)
   }
 
+  claim if result is some(rating) { rating.is_of(measured, Channel.all) }
+
   var stops = F64.infinity(), at_least = F64.infinity(), at_most = F64.infinity()
   var has_noise_bound = false
-  for channel in Channel.all {
-    figures = try measured.curve(channel).figures
+  for at, channel in Channel.all {
+    invariant every done in Channel.all[..at] {
+      transfer.valid_count(measured.exposures, done) >= 5
+    }
+
+    invariant Rating {
+      mode: measured.sensitivity.mode,
+      stops,
+      at_least,
+      at_most,
+      has_noise_bound,
+    }.is_of(measured, Channel.all[..at])
+
+    figures = try figures_of(measured, channel)
     stops = min(stops, figures.dynamic_range())
     at_least = min(at_least, figures.stops_to(figures.limit.at_least))
     at_most = min(at_most, figures.stops_to(figures.limit.at_most))

@@ -5,7 +5,7 @@ import ./frame { Channel, Mode }
 import ./measurement { Measurement }
 import ./screen { Fault }
 import ./sums { PairSums }
-import ./transfer { Fate, Figures, min_noise }
+import ./transfer { Curve, Fate, Figures, min_noise }
 
 pub fn sums_csv(totals: PairSums) -> Text {
   var text = "channel,pixels,first,second,squared_differences,products,at_white,at_zero\n"
@@ -25,19 +25,42 @@ pub fn figures_table(measured: Measurement) -> Text {
     ["", "DN/e-", "DN", "e-", "e-", "%", "DN", "e-", "stops"],
   ]
 
-  for channel in Channel.all {
-    curve = measured.curve(channel)
-    var row: List<Text> = [channel.label]
-    row.append(curve.figures.map(figure_cells) else List.filled(8, "-"))
-    row.push("{curve.fates.count(fate => fate is :fitted)}/{curve.fates.size}")
-    row.push(curve.figures.map(limit_text) else "too few valid exposures")
-    rows.push(row)
-  }
+  for channel in Channel.all { rows.push(figures_row(channel, measured.curve(channel))) }
 
   "{measured.sensitivity.label()}\n{number_table(rows)}{left_out_line(measured)}"
 }
 
+fn figures_row(channel: Channel, curve: Curve) -> List<Text> {
+  claim if curve.figures is some(figures) {
+    result.size == 11 and shows_noise(result[1..9], figures)
+  }
+
+  var row: List<Text> = [channel.label]
+  row.append(curve.figures.map(figure_cells) else List.filled(8, "-"))
+  row.push("{curve.fates.count(fate => fate is :fitted)}/{curve.fates.size}")
+  row.push(curve.figures.map(limit_text) else "too few valid exposures")
+  row
+}
+
+// Whether the noise and the range are shown as they were measured, or else as bounds from 0.5 DN.
+spec fn shows_noise(cells: [Text], figures: Figures) -> Bool {
+  [_, noise, electrons, dsnu, _, _, _, range] = cells else return false
+  stops = figures.counted_stops(figures.limit.signal).to_fixed(2)
+  if figures.is_measurable() {
+    noise == figures.raw_noise().to_fixed(2)
+      and electrons == (figures.raw_noise() / figures.gain()).to_fixed(2)
+      and range == stops
+  } else {
+    noise == "<{0.5.to_fixed(2)}"
+      and electrons.starts_with("<")
+      and dsnu == "-"
+      and range == ">{stops}"
+  }
+}
+
 fn figure_cells(figures: Figures) -> List<Text> {
+  claim shows_noise(result, figures)
+
   gain = figures.gain()
   is_bound = figures.is_noise_a_bound()
   (under, over) = if is_bound { ("<", ">") } else { ("", "") }
@@ -142,6 +165,10 @@ fn choice_text(choice: Choice, current: Mode?) -> Text {
 }
 
 fn noise_note(choice: Choice) -> Text {
+  claim result.is_empty()
+    == not ((choice.pick is some(pick) and pick.has_noise_bound)
+      or (choice.rival is some(rival) and rival.has_noise_bound))
+
   if choice.pick?.has_noise_bound == true or choice.rival?.has_noise_bound == true {
     " Noise under {min_noise} DN was counted as {min_noise}."
   } else {

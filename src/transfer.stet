@@ -202,6 +202,16 @@ pub fn Figures.gain(self) -> F64 {
   numerator / denominator
 }
 
+// The random noise in darkness, in DN, however small it is.
+pub spec fn Figures.raw_noise(self) -> F64 { @darkness.random_variance().sqrt() }
+
+pub spec fn Figures.is_measurable(self) -> Bool { @raw_noise() >= 0.5 }
+
+// The range up to a signal, from the noise as it was measured or from 0.5 DN, whichever is more.
+pub spec fn Figures.counted_stops(self, signal: F64) -> F64 {
+  (signal / if @is_measurable() { @raw_noise() } else { 0.5 }).log2()
+}
+
 // In DN, or none if it's too small to measure.
 fn Figures.measured_noise(self) -> F64? {
   noise = @darkness.random_variance().sqrt()
@@ -211,15 +221,24 @@ fn Figures.measured_noise(self) -> F64? {
 // In DN. Noise that's too small to measure counts as `min_noise`.
 pub fn Figures.noise_floor(self) -> F64 {
   claim result >= 0.5
+  claim identical(result, if @is_measurable() { @raw_noise() } else { 0.5 })
 
   @measured_noise() else min_noise
 }
 
 // If so, the noise floor is only an upper bound, the range a lower one, and DSNU is unknown.
-pub fn Figures.is_noise_a_bound(self) -> Bool { @measured_noise() is none }
+pub fn Figures.is_noise_a_bound(self) -> Bool {
+  claim result == not @is_measurable()
+
+  @measured_noise() is none
+}
 
 // How many stops a signal is above the noise floor.
-pub fn Figures.stops_to(self, signal: F64) -> F64 { (signal / @noise_floor()).log2() }
+pub fn Figures.stops_to(self, signal: F64) -> F64 {
+  claim identical(result, @counted_stops(signal))
+
+  (signal / @noise_floor()).log2()
+}
 
 pub fn Figures.dynamic_range(self) -> F64 { @stops_to(@limit.signal) }
 
