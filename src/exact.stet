@@ -108,3 +108,13 @@ pub spec fn corner_of(mosaic: Mosaic, channel: Channel) -> Int {
     3
   }
 }
+
+// Whether each pixel differs between the frames by as much in one band as in the other. It does if
+// one band is the other with any fixed pattern added to both frames.
+pub spec fn Band.has_noise_of(self, other: Band) -> Bool {
+  @grid == other.grid and @height() == other.height() and every y in 0..@height() {
+    every x in 0..@grid.width { @row(y).difference_at(x) == other.row(y).difference_at(x) }
+  }
+}
+
+spec fn Row.difference_at(self, x: Int) -> Int { Int(pixel_at(@first, x)) - pixel_at(@second, x) }

@@ -1,5 +1,6 @@
 // Decides whether a channel of a pair may be used. Means and variances can only be had from a
 // Clean, which only this module can make, so a fit can't be given a pair that was turned away.
+import ./exact { Band, Term }
 import ./frame { Channel, Scene }
 import ./sums { PairSums, Sums }
 
@@ -131,6 +132,24 @@ pub fn Clean.mean(self) -> F64 { F64(@sums.first + @sums.second) / (2.0 * @pixel
 // What's fixed cancels in a difference, which is left with the random noise of both frames.
 pub fn Clean.random_variance(self) -> F64 {
   F64(difference_spread(@sums)) / (2.0 * @pixels() * (@pixels() - 1.0))
+}
+
+// Fixed variation is never counted as random noise.
+pub proof fn fixed_pattern_adds_no_noise(
+  a: Clean,
+  b: Clean,
+  plain: Band,
+  patterned: Band,
+  channel: Channel,
+) {
+  require patterned.has_noise_of(plain)
+  require every term: Term { a.sums.get(term) == plain.of_channel(channel, term) }
+  require every term: Term { b.sums.get(term) == patterned.of_channel(channel, term) }
+  claim identical(a.random_variance(), b.random_variance())
+
+  exact.pattern_cancels(patterned, plain, channel)
+  prove a.sums.pixels == b.sums.pixels, a.sums.squared_differences == b.sums.squared_differences
+  prove a.sums.first - a.sums.second == b.sums.first - b.sums.second
 }
 
 // What's random averages out of the frames' covariance. By chance, it can be just below zero.

@@ -1,4 +1,4 @@
-// Why a frame's sums can be added up from those of its bands.
+// How the sums behave when a frame is cut into bands, or has a fixed pattern added.
 part of exact
 
 // A frame can be summed a band at a time, if it's only cut after an even number of rows.
@@ -55,4 +55,38 @@ proof fn row_of_joined(upper: [u8], lower: [u8], size: Int, cut: Int, y: Int) {
   require size > 0, y >= 0, upper.size == cut * size
   claim row_of(upper + lower, size, y)
     == if y < cut { row_of(upper, size, y) } else { row_of(lower, size, y - cut) }
+}
+
+pub proof fn pattern_cancels(a: Band, b: Band, channel: Channel) {
+  require a.has_noise_of(b)
+  claim same_differences(term => a.of_channel(channel, term), term => b.of_channel(channel, term))
+
+  spec corner = corner_of(a.grid.mosaic, channel)
+  pattern_cancels_in_rows(a, b, corner / 2, corner % 2, a.height())
+}
+
+spec fn same_differences(a: fn(Term) -> Int, b: fn(Term) -> Int) -> Bool {
+  a(:pixels) == b(:pixels)
+    and a(:squared_differences) == b(:squared_differences)
+    and a(:first) - a(:second) == b(:first) - b(:second)
+}
+
+proof fn pattern_cancels_in_rows(a: Band, b: Band, top: Int, parity: Int, height: Int) {
+  require a.has_noise_of(b), height <= a.height()
+  claim same_differences(
+    term => a.total(term, top, parity, height),
+    term => b.total(term, top, parity, height),
+  )
+
+  if height > 0 {
+    pattern_cancels_in_rows(a, b, top, parity, height - 1)
+    pattern_cancels_in_row(a.row(height - 1), b.row(height - 1), parity, a.grid.width)
+  }
+}
+
+proof fn pattern_cancels_in_row(a: Row, b: Row, parity: Int, width: Int) {
+  require every x in 0..width { a.difference_at(x) == b.difference_at(x) }
+  claim same_differences(term => a.total(term, parity, width), term => b.total(term, parity, width))
+
+  if width > 0 { pattern_cancels_in_row(a, b, parity, width - 1) }
 }
