@@ -3,7 +3,7 @@
 import ./frame { Grid, Header, Sensitivity, Shot }
 
 pub data Entry { name: Text, header: Header }
-pub data FilePair { shot: Shot, first: Text, second: Text }
+pub data FilePair { grid: Grid, shot: Shot, first: Text, second: Text }
 
 // `pairs` are in order of exposure time.
 pub data Sweep { sensitivity: Sensitivity, grid: Grid, pairs: List<FilePair> }
@@ -18,7 +18,9 @@ pub data MixedGrids { first: Text, second: Text }
 // Whether both files have this grid and the pair's shot in their headers.
 spec fn FilePair.is_among(self, entries: [Entry], grid: Grid) -> Bool {
   header = Header { grid, shot: @shot }
-  entries.has(Entry { name: @first, header }) and entries.has(Entry { name: @second, header })
+  @grid == grid
+    and entries.has(Entry { name: @first, header })
+    and entries.has(Entry { name: @second, header })
 }
 
 spec fn Sweep.is_among(self, entries: [Entry]) -> Bool {
@@ -56,7 +58,12 @@ pub fn arrange(entries: [Entry]) -> Catalog {
       }
 
       match frames {
-        [a, b] => pairs.push(FilePair { shot: a.header.shot, first: a.name, second: b.name })
+        [a, b] => pairs.push(FilePair {
+          grid: header.grid,
+          shot: a.header.shot,
+          first: a.name,
+          second: b.name,
+        })
         else => catalog.unpaired.append(frames.map(entry => entry.name))
       }
     }

@@ -95,12 +95,14 @@ pub fn sum_pair(first_path: Path, second_path: Path, method: Method) -> PairSums
   sum_through(edit bands, first_path, second_path, method)
 }
 
-// `bands` is the buffer to read into, which grows if it has to.
+// `bands` is the buffer to read into, which grows if it has to. `listed` is the header that both
+// files had when they were cataloged.
 fn sum_through(
   edit bands: List<u8>,
   first_path: Path,
   second_path: Path,
   method: Method,
+  listed: Header? = none,
 ) -> PairSums {
   claim if succeeds {
     are_sums_of_files(result, first_path.display(), second_path.display())
@@ -160,6 +162,13 @@ fn sum_through(
 
     spec cell_rows += added_rows
     at += size
+  }
+
+  // Sums of another shot would be filed under the listed one. This comes after the pixels, so that
+  // it also sees a file that was rewritten while they were read.
+  if listed is some(header) {
+    if read_header(first) != header { fail first.error(:changed) }
+    if read_header(second) != header { fail second.error(:changed) }
   }
 
   totals
@@ -287,8 +296,9 @@ fn sum_pairs(folder: Path, pairs: [FilePair]) -> List<PairSums> {
 
   cores.map(pairs, pair => {
     var bands = Spares.lend()
-    totals =
-      sum_through(edit bands, path_in(folder, pair.first), path_in(folder, pair.second), :vector)
+    (first, second) = (path_in(folder, pair.first), path_in(folder, pair.second))
+    listed = Header { grid: pair.grid, shot: pair.shot }
+    totals = sum_through(edit bands, first, second, :vector, listed)
     Spares.give_back(bands)
     totals
   })

@@ -1,4 +1,5 @@
 // These tests run the real main on a simulated machine.
+import sim
 import server/scenarios { CommandResult, read_file, read_file_bytes, run_command, write_file }
 import ./frame { Grid, Header, Mode, Sensitivity, Shot }
 import ./helpers { pixel_bytes }
@@ -147,6 +148,49 @@ test "analyze refuses a folder that's missing, empty, damaged or mixed" with sce
     write_frame("in/x.raw", one_cell, [1, 2, 3, 4])
     expect run_command("analyze in")
       == refusal(`"x.raw": its size, mosaic or levels aren't those of dark2-a.raw`)
+  })
+}
+
+type Rewrite = cut_short | other_time | other_levels
+
+// The proofs suppose that no file changes. Here a pair is rewritten at each point of a run in turn.
+test "a pair that's rewritten during a run isn't filed under its old header" with scenarios {
+  set_time_limit(120s)
+  (rewrite, operation) = (each(Rewrite.all), each(1..=60))
+  (lit, dark) = (one_cell.shot, Shot { ..one_cell.shot, scene: :dark })
+  grid = Grid { width: 8, height: 8, mosaic: :rggb, black: 64, white: 4095 }
+  with_tool(() => {
+    write_pair("in/dark", dark, 64, 1)
+    write_pair("in/lit", lit, 1064, 2)
+    before = run_command("analyze in --exposures")
+    (during, rewritten) = sim.pause_at_file_operation(
+      operation,
+      1m,
+      () => run_command("analyze in --exposures"),
+      _ => {
+        for (name, first_pixel) in [("in/lit-a.raw", 2066), ("in/lit-b.raw", 2062)] {
+          pixels = List.filled_by(64, at => u16(if at == 0 { first_pixel } else { 2064 }))
+          match rewrite {
+            :cut_short => write_frame(name, Header { grid, shot: lit }, pixels[..60])
+            :other_time =>
+              write_frame(name, Header { grid, shot: Shot { ..lit, micros: 2000 } }, pixels)
+            :other_levels =>
+              write_frame(name, Header { grid: Grid { ..grid, black: 60 }, shot: lit }, pixels)
+          }
+        }
+      },
+    )
+
+    if operation == 60 { expect rewritten is none }  // So no operation was left out.
+
+    // If the change comes between the two files' headers, they're rightly not a pair at all.
+    if rewrite is :other_time and during.stderr.count("wasn't taken exactly twice") == 2 {
+      expect during.exit_code == 0 and during.stdout.contains("no lit pair (1)")
+      return
+    }
+
+    is_refused = during.exit_code == 2 and during.stdout == "" and during.stderr.contains("lit-")
+    expect is_refused or during == before or during == run_command("analyze in --exposures")
   })
 }
 

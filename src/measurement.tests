@@ -66,7 +66,7 @@ fn expect_plain_curves(outcome_of: fn(Shot) -> Outcome) -> List<Shot> {
         if outcome is :not_taken { continue }
         name = "{by_name.size}"
         by_name[name] = sums_of(shot, outcome)
-        sweep.pairs.push(FilePair { shot, first: name, second: "{name}b" })
+        sweep.pairs.push(FilePair { grid: sensor, shot, first: name, second: "{name}b" })
       }
     }
 
