@@ -261,18 +261,10 @@ pub fn measure(folder: Path, sweeps: [Sweep]) -> List<Measurement> {
     }
   }
 
-  measurements = measure_in_rounds(folder, sweeps)
-  prove every sweep in sweeps {
-    every files in sweep.pairs {
-      every totals: PairSums {
-        if measurement.was_summed(files, totals) { are_sums_of_pair(totals, folder, files) }
-      }
-    }
-  }
-
-  measurements
+  measure_in_rounds(folder, sweeps)
 }
 
+// This is apart from `measure` so that its two claims can be proved first, and then joined.
 fn measure_in_rounds(folder: Path, sweeps: [Sweep]) -> List<Measurement> {
   claim if succeeds { are_rounds_right(folder) }
   claim if succeeds {

@@ -129,11 +129,6 @@ fn next_round(sweeps: [Sweep], measurements: [Measurement]) -> (List<FilePair>, 
 
   var needed = List<FilePair>(), owners = List<Int>()
   for owner, sweep in sweeps {
-    invariant are_owned(needed, owners, sweeps)
-    invariant if needed.is_empty() {
-      every i in 0..owner { measurements[i].has_all_needed(sweeps[i].pairs) }
-    }
-
     needed.append(measurements[owner].still_needed(sweep.pairs))
     owners.grow_to(needed.size, owner)
   }
@@ -232,12 +227,6 @@ pub proof fn unread_pairs_change_nothing(
   claim identical(full.curve(channel), measured.curve(channel))
   claim every at, one in measured.exposures {
     transfer.usable_point(full.exposures[at], channel) == transfer.usable_point(one, channel)
-  }
-
-  prove every at, one in measured.exposures {
-    full.exposures[at].pair(:lit) == one.pair(:lit)
-      and (full.exposures[at].pair(:dark) == one.pair(:dark)
-        or (one.dark is none and transfer.needs_no_dark(measured.exposures, at)))
   }
 
   transfer.needless_darks_change_no_fit(full.exposures, measured.exposures, channel, measured.white)

@@ -43,7 +43,6 @@ pub simd fn alternate_rows(grid: Grid, first: [u8], second: [u8], top: Size) -> 
     invariant totals.holds_rows(pixels, band, top, y)
 
     (a, b) = (first[y * size..][..size], second[y * size..][..size])
-    prove y % 2 == top
     prove band.row(y) == Row { first: a, second: b, white: grid.white }
     if not totals.add_row(a, b, grid.white) { return none }
     pixels += grid.width / 2
@@ -72,11 +71,6 @@ inline fn Totals.add_row(edit self, first: [u8], second: [u8], white: u16) -> Bo
 
   (lowest, highest) = @add_steps(first, second, white)
   if highest.bit_width() > white.bit_width() { return false }
-  proof fits_by_width(highest, white)
-  prove is_narrow(row)
-  prove every parity in 0..2 {
-    @sum(:at_white, parity) <= 3 << 62 and @sum(:at_zero, parity) <= 3 << 62
-  }
 
   // Most rows have no clipped pixels to count.
   if highest >= white {
@@ -119,10 +113,13 @@ inline fn Totals.add_steps(edit self, first: [u8], second: [u8], white: u16) -> 
       run.from == 64 * start,
       run.to == 64 * start,
       run.is_right()
+
+    // The totals have all the columns before this run.
     invariant if is_narrow(row) { @adds_columns(old self, row, 64 * start) }
 
     end = min(start + run_steps, steps)
     for step in start..end {
+      // The lanes have the columns since then, and room for one more step.
       invariant run.row == row, run.from == 64 * start, run.to == 64 * step, run.is_right()
 
       proof run_has_room(white, run.steps() + 1)
@@ -138,7 +135,6 @@ inline fn Totals.add_steps(edit self, first: [u8], second: [u8], white: u16) -> 
     @drain(edit run, proof_only(old self))
   }
 
-  prove run.to == row.width()
   run.extremes()
 }
 
@@ -173,7 +169,6 @@ inline fn Run.add_step(edit self, first: [u8], second: [u8], at: Size, overlap: 
   spec x = at / 2
   @add_to_lanes(first, second, at, overlap)
   @to = proof_only(x + 64)
-  prove @steps() == (old self).steps() + 1
   prove if is_narrow(row) { @holds_sums() } by {
     prove every term: Term {
       every k in 0..lanes / 2 {
@@ -200,6 +195,7 @@ inline fn Run.add_step(edit self, first: [u8], second: [u8], at: Size, overlap: 
   }
 }
 
+// The work of `add_step`, whose own lines only prove that the lanes add up to the row's sums.
 inline fn Run.add_to_lanes(edit self, first: [u8], second: [u8], at: Size, overlap: u16) {
   spec row = old @row
   spec x = at / 2
@@ -222,14 +218,6 @@ inline fn Run.add_to_lanes(edit self, first: [u8], second: [u8], at: Size, overl
   add_weighted(edit @seconds, b_low, b_high)
   @multiply(a_low, b_low)
   @multiply(a_high, b_high)
-  prove if is_narrow(row) {
-    every k in 0..lanes / 2 {
-      is_narrow_pair(a_low, k)
-        and is_narrow_pair(a_high, k)
-        and is_narrow_pair(b_low, k)
-        and is_narrow_pair(b_high, k)
-    }
-  }
 
   prove every term: Term {
     every k in 0..lanes / 2 {
@@ -254,25 +242,11 @@ inline fn Run.load_step(edit self, row: [u8], at: Size, overlap: u16) -> (Pixels
     @highest[k] = max(@highest[k], max(left[k], right[k]))
   }
 
-  prove every k in 0..lanes {
-    @lowest[k] <= min((old self).lowest[k], min(left[k], right[k]))
-      and @highest[k] >= max((old self).highest[k], max(left[k], right[k]))
-  }
-
-  prove every i in 0..64 {
-    @lowest[i % lanes] <= pixel_at(row, at / 2 + i) <= @highest[i % lanes]
-  }
-
   if overlap > 0 {
     for k in 0..lanes {
       left[k] = if u16(k) < overlap { 0 } else { left[k] }
       right[k] = if u16(lanes + k) < overlap { 0 } else { right[k] }
     }
-  }
-
-  prove every k in 0..lanes {
-    left[k] == step_pixel(row, at / 2, overlap, k)
-      and right[k] == step_pixel(row, at / 2, overlap, lanes + k)
   }
 
   (interleave(left, right, 0), interleave(left, right, 4))
@@ -375,6 +349,7 @@ data Totals {
   at_zero: Total = Total {},
 }
 
+// `earlier` is what the totals were at the start of the run's row.
 inline fn Totals.drain(edit self, edit run: Run, earlier: ProofOnly<Totals>) {
   proved require run.is_right(), is_handled(run.row), earlier.has_room()
   proved require if is_narrow(run.row) { @adds_columns(earlier, run.row, run.from) }
@@ -386,7 +361,6 @@ inline fn Totals.drain(edit self, edit run: Run, earlier: ProofOnly<Totals>) {
   @squares.drain(edit run.squares)
   @products.drain(edit run.products)
   run.from = proof_only(run.to)
-  proof lane_sum_written_out([0; lanes / 2])
 }
 
 inline fn Totals.of_columns(self, parity: Size, pixels: Int) -> Sums {
@@ -418,7 +392,6 @@ inline fn Total.drain(edit self, edit subtotals: Subtotals) {
     }
   }
 
-  proof lane_sum_written_out(subtotals)
   for parity in 0..2 {
     for k in 0..lanes / 4 {
       @columns[parity][k] = @columns[parity][k] +% u64(subtotals[2 * k + parity])

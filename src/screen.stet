@@ -148,8 +148,6 @@ pub proof fn fixed_pattern_adds_no_noise(
   claim identical(a.random_variance(), b.random_variance())
 
   exact.pattern_cancels(patterned, plain, channel)
-  prove a.sums.pixels == b.sums.pixels, a.sums.squared_differences == b.sums.squared_differences
-  prove a.sums.first - a.sums.second == b.sums.first - b.sums.second
 }
 
 // What's random averages out of the frames' covariance. By chance, it can be just below zero.

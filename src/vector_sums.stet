@@ -81,7 +81,6 @@ fn alternate_rows(grid: Grid, first: [u8], second: [u8], top: Size) -> (Sums, Su
     proof sums.total_fits(odds, odd)
     (evens, odds) = (evens.plus(even), odds.plus(odd))
     prove are_columns((evens, odds), band, top, y + 1)
-    prove are_columns((evens, odds), band, top, y + 2)
   }
 
   (evens, odds)
@@ -97,11 +96,14 @@ simd fn row_sums(first: [u8], second: [u8], white: u16) -> (Sums, Sums) {
       and result.1.get(term) == row.total(term, 1, first.size / 2)
   }
 
-  simd512.enable()
+  simd512.enable()  // The compiler doesn't choose it by itself for lanes that are in a record.
   var totals = Lanes {}
   vectors = first.size / vector_bytes
   for vector in 0..vectors {
+    // No lane has lost anything by wrapping.
     invariant totals.vectors == vector and totals.has_room()
+
+    // The even lanes have the even columns so far, and the odd lanes the odd ones.
     invariant every term: Term {
       every parity in 0..2 {
         totals.sum(term, parity, lanes) == row.total(term, parity, vector * lanes)
@@ -133,7 +135,6 @@ simd fn row_sums(first: [u8], second: [u8], white: u16) -> (Sums, Sums) {
       every parity in 0..2 { columns[parity].get(term) == totals.sum(term, parity, k) }
     }
 
-    proof sums.total_fits(columns[k % 2], totals.lane(k))
     columns[k % 2] = columns[k % 2].plus(totals.lane(k))
   }
 
@@ -143,7 +144,6 @@ simd fn row_sums(first: [u8], second: [u8], white: u16) -> (Sums, Sums) {
     }
 
     pixel = Sums.of_pixel(first.load_le16(2 * x), second.load_le16(2 * x), white)
-    proof sums.total_fits(columns[x % 2], pixel)
     columns[x % 2] = columns[x % 2].plus(pixel)
   }
 
@@ -202,6 +202,7 @@ inline fn Lanes.lane(self, k: Size) -> Sums {
   }
 }
 
+// Adds a 32-bit term to a sum that's kept as `unwrapped` reads it.
 inline fn add_wide(edit wrapped: u32, edit tops: u32, term: u32) {
   proved require halves_within(wrapped, tops, 1 << 30)
   claim tops == old tops + term / 65_536

@@ -46,6 +46,8 @@ proof fn totals_add_up(
     spec y = height - 1
     totals_add_up(upper, lower, whole, cut, term, top, parity, y)
     row_of_joined(upper.first, lower.first, 2 * whole.grid.width, cut, y)
+
+    // And the same for the second frame.
     row_of_joined(upper.second, lower.second, 2 * whole.grid.width, cut, y)
     prove whole.row(y) == if y < cut { upper.row(y) } else { lower.row(y - cut) }
   }

@@ -38,12 +38,7 @@ spec fn step_limit(white: u16) -> Int {
 proof fn run_has_room(white: u16, steps: Int) {
   require white.bit_width() <= max_bits, 0 <= steps <= 1024
   require steps <= 1 << (30 - 2 * white.bit_width())
-  claim steps * step_limit(white) < 1 << 32 by { cases white.bit_width() }
-}
-
-proof fn fits_by_width(pixel: u16, white: u16) {
-  require pixel.bit_width() <= white.bit_width() <= max_bits
-  claim pixel <= max_pixel(white)
+  claim steps * step_limit(white) < 1 << 32
 }
 
 // The four sums that a Run keeps.
@@ -118,16 +113,6 @@ spec fn lane_sum(subtotals: Subtotals, parity: Int, count: Int) -> Int {
   if count <= 0 or count > lanes / 2 { return 0 }
   k = count - 1
   lane_sum(subtotals, parity, k) + if k % 2 == parity { Int(subtotals[k]) } else { 0 }
-}
-
-proof fn lane_sum_written_out(s: Subtotals) {
-  claim lane_sum(s, 0, lanes / 2) == s[0] + s[2] + s[4] + s[6] + s[8] + s[10] + s[12] + s[14] by {
-    unfold lane_sum(s, 0, lanes / 2) 17
-  }
-
-  claim lane_sum(s, 1, lanes / 2) == s[1] + s[3] + s[5] + s[7] + s[9] + s[11] + s[13] + s[15] by {
-    unfold lane_sum(s, 1, lanes / 2) 17
-  }
 }
 
 // The steps since the lanes were last emptied.
@@ -232,8 +217,6 @@ proof fn lanes_cover_step(
     next_eight(row, term, x, overlap, parity, lanes + 8 * quads - 8)
     next_quad(earlier, parity, quads - 1)
     next_quad(later, parity, quads - 1)
-    prove first_in_lane(4 * quads - 4 + parity) == 8 * quads - 8 + parity
-    prove first_in_lane(4 * quads - 2 + parity) == 8 * quads - 6 + parity
   }
 }
 
@@ -289,15 +272,6 @@ spec fn is_narrow_pair(pixels: Pixels, k: Int) -> Bool {
 proof fn term_is_limited(row: Row, term: Term, x: Int) {
   require is_narrow(row), is_in_run(term), 0 <= x < row.width()
   claim 4 * weighted(term, row.term_at(term, x)) <= step_limit(row.white)
-
-  spec a = pixel_at(row.first, x)
-  spec b = pixel_at(row.second, x)
-  products_are_limited(a, b, max_pixel(row.white))
-}
-
-proof fn products_are_limited(a: Int, b: Int, most: Int) {
-  require 0 <= a <= most, 0 <= b <= most
-  claim a * b <= most * most, (a - b) * (a - b) <= most * most
 }
 
 proof fn lane_term_is_limited(row: Row, term: Term, x: Int, overlap: Int, k: Int) {
@@ -305,10 +279,9 @@ proof fn lane_term_is_limited(row: Row, term: Term, x: Int, overlap: Int, k: Int
   claim 0 <= weighted(term, lane_term(row, term, x, overlap, k)) <= step_limit(row.white)
 
   spec i = first_in_lane(k)
+
+  // Each of a lane's four pixels adds at most a quarter of the limit.
   term_is_limited(row, term, x + i)
-  term_is_limited(row, term, x + i + 4)
-  term_is_limited(row, term, x + i + 32)
-  term_is_limited(row, term, x + i + 36)
 }
 
 // The same as `lane_sum`, for 16-bit lanes.

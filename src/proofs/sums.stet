@@ -17,20 +17,10 @@ spec fn can_add(a: Sums, b: Sums) -> Bool {
 pub proof fn total_fits(a: Sums, b: Sums) {
   require every term: Term { fits_an_int(a.get(term) + b.get(term)) }
   claim can_add(a, b)
-
-  prove fits_an_int(a.get(:pixels) + b.get(:pixels))
-  prove fits_an_int(a.get(:first) + b.get(:first))
-  prove fits_an_int(a.get(:second) + b.get(:second))
-  prove fits_an_int(a.get(:squared_differences) + b.get(:squared_differences))
-  prove fits_an_int(a.get(:products) + b.get(:products))
-  prove fits_an_int(a.get(:at_white) + b.get(:at_white))
-  prove fits_an_int(a.get(:at_zero) + b.get(:at_zero))
 }
 
 // The same, where some Sums already holds the total.
 pub proof fn known_total_fits(total: Sums, a: Sums, b: Sums) {
   require every term: Term { total.get(term) == a.get(term) + b.get(term) }
   claim can_add(a, b)
-
-  total_fits(a, b)
 }

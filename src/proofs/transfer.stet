@@ -21,7 +21,10 @@ pub proof fn needless_darks_change_no_fit(
   claim identical(fit(all, channel, white), fit(summed, channel, white))
   claim every at, one in summed { usable_point(all[at], channel) == usable_point(one, channel) }
 
+  // A lit pair that's of no use ends `point` before it looks at the dark one.
   prove every at, one in summed { usable_point(all[at], channel) == usable_point(one, channel) }
+
+  // So it's left out for the same reason, too.
   prove every at, one in summed {
     time_at_white(all[at], channel) == time_at_white(one, channel)
   }
