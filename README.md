@@ -55,22 +55,34 @@ At each ISO and mode, photograph darkness and the light at each exposure time, t
 A session of 576 frames of 12 megapixels (14 GB, already cached) took 0.5 to 0.8 s and under 5 MB on four cores. About 85% of that is the system reading the files out of its cache. Pixels of over 14 bits are summed more slowly, and take about half as long again in all.
 
 ## How sure it is
-Proved, for runs that finish, and given each pair's sums:
-- A channel's gain is fitted only to that channel's sums.
-- No fit uses a pair in which over 1 in 1,000 of the channel's pixels are clipped.
-- No fit uses a lit pair in which one frame's mean signal in that channel is over 1% above the other's.
+The proofs are about runs that finish. Those about files suppose that no file changes during the run.
+
+**Sums.** src/exact.stet says what each sum means. It's proved that:
+- The SIMD sums and clipped counts equal the plain ones, in both kinds of vector code, for frames of any size.
+- A pair's sums have each pixel of its two files once, in the channel that has its corner of the mosaic, however the files are cut into bands.
+- Those sums are only filed under the ISO, mode, time, scene and levels that both files' headers give.
+- A header's fields are read as the table above says, and no header can crash the decoder.
+
+Only tested: which color each mosaic has in each corner, that every shot taken twice is found and paired, that the quicker vector code takes on the bands that it should, and that a frame which is cut short or given another header during a run isn't used. The built program's sums are also compared with Python's.
+
+**Fits.** It's proved that:
+- A pair, lit or dark, passes a channel's screen just if at most 1 in 1,000 of that channel's pixels are clipped, no channel shows mismatched lighting, the channel has some random noise, and, if it's lit, neither frame has over 1% more signal in that channel.
+- The points that a channel's gain is fitted to are its own sums, from pairs that passed.
+- Its noise floor comes from its own sums, in the shortest dark pair that passed.
+- Its limit rests only on its own sums from pairs that passed, the white level, and the times of exposures that clipped in that channel.
+- The only pairs left unread are dark ones, and no sums that they could have would change a figure, or what became of an exposure.
+- Adding any fixed pattern to both frames leaves their random noise as it was.
+
+Only tested: the formulas for the gain, the noise, the limit, DSNU and PRNU, which are held to ideal data and to the simulated sensor's true values, and which of the exposures that passed are then left out as too dim, off the line or off the trend.
+
+**Ranges and advice.** It's proved that:
+- A noise floor under 0.5 DN counts as 0.5, and any other as it was measured, in a channel's printed range and in each range that the advice and its warning compare. A mode's range is its worst channel's.
+- A channel's row has `<`, `>` and no DSNU if its noise floor is a bound, and otherwise the noise and the range as they were measured.
 - A mode is only chosen for an ISO if each of its four channels has at least 5 valid exposures there.
-- The noise floor that's worked out for a channel is never under 0.5 DN.
+- When two modes are compared, the one that's passed over never has over 0.1 stop more range.
 
-Also proved: no header can crash the decoder, and the only files opened for writing are new ones.
+Only tested: that every valid mode is compared, that a slight lead keeps the mode in use, when the warning is given, laying the rows out as tables, and the recommendation's sentences, with their numbers and their note about 0.5 DN.
 
-Only tested:
-- The SIMD sums and clipped counts equal the plain ones, and each pixel goes to its own channel. The built program is also compared with Python.
-- Good pairs are accepted, mismatched dark pairs are left out, and a mismatch in one channel takes the pair out of the others.
-- A channel's noise floor and limit come from its own sums.
-- Fixed variation isn't counted as random noise, and the figures match ideal data and the simulated sensor's true values.
-- Every range that's printed or compared uses the noise floor as it's counted. One under 0.5 DN is marked as a bound, and any other is left as it was measured.
-- Leaving a dark pair unread, when its lit pair is of no use and it can't give the noise floor, changes no figure.
-- Pairing the files, choosing the better of two valid modes, and the printed report.
+**Your frames.** The compiler checks that the only files opened for writing are new ones.
 
-Outside the vector lanes, integer overflow is checked at run time. NOTES.md has the thresholds.
+Outside the vector code, integer overflow is checked at run time. NOTES.md has the thresholds.
