@@ -47,6 +47,18 @@ test "a spoiled exposure counts for no more than a missing one" {
   }
 }
 
+test "a flash that clips one frame doesn't end the range" {
+  var exposures = List.filled_by(10, at => ideal_exposure(u32(at + 1), 200.0 * F64(at + 1)))
+  flashed = Sums { ..ideal_sums(2300.0, 2e6), second: 4_095_000_000, at_white: 1_000_000 }
+  saturated = Sums { ..ideal_sums(4095.0, 0.0), at_white: 2_000_000 }
+  exposures.push(Exposure { micros: 11, lit: ideal_pair(:lit, flashed) })
+  exposures.push(Exposure { micros: 30, lit: ideal_pair(:lit, saturated) })
+
+  limit = figures_of(exposures).limit
+  expect (limit.ending, limit.at_least, limit.at_most) == (:clips, 2000.0, 3995.0)
+  expect fit(exposures, :red, 4095).fates[10] == :omitted(:lit(:mismatched))
+}
+
 test "noise that doesn't grow with the light gives no figures" {
   exposures = ramp(12).map(one => ideal_exposure(one.micros, F64(one.micros), gain: 0.0))
   expect fit(exposures, :red, 4095).figures is none
