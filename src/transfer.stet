@@ -91,9 +91,13 @@ fn usable_points(exposures: [Exposure], channel: Channel) -> List<Point> {
 }
 
 fn times_at_white(exposures: [Exposure], channel: Channel) -> List<u32> {
+  // Clipping only shows where the range ends if the light was steady.
   claim every micros in result {
     any one in exposures {
-      one.micros == micros and one.lit is some(pair) and pair.is_clipped_in(channel)
+      one.micros == micros
+        and one.lit is some(pair)
+        and pair.is_clipped_in(channel)
+        and not pair.has_mismatch()
     }
   }
 
