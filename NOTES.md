@@ -17,7 +17,7 @@ None.
 
 ## Other rules
 - An exposure is clipped in a channel if more than 1 in 1,000 of that channel's pixels are, so that one stuck pixel doesn't void a session.
-- Clipping takes an exposure out of that channel alone, since green usually clips before red's and blue's limits can be seen. Mismatched lighting is the lamp's fault, so it takes a pair out of all four.
+- Clipping takes an exposure out of that channel alone, since green usually clips before red's and blue's limits can be seen. Mismatched lighting is the lamp's fault, so it takes a pair out of all four, and such a pair never counts as clipped.
 - A mode has too few valid exposures if any one channel has fewer than 5 in its noise fit.
 - The better gain mode is the one with more dynamic range in its worst channel, at the same ISO.
 - Two lit frames are mismatched if a channel's means differ by over 1% of the signal above black, and two dark ones if by over half a DN. The gap also has to be over five standard errors. A lit channel whose gap is over 1% but within that noise is left out alone, as too dim.

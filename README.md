@@ -69,7 +69,7 @@ Only tested: which color each mosaic has in each corner, that every shot taken t
 - A pair, lit or dark, passes a channel's screen just if at most 1 in 1,000 of that channel's pixels are clipped, no channel shows mismatched lighting, the channel has some random noise, and, if it's lit, neither frame has over 1% more signal in that channel.
 - The points that a channel's gain is fitted to are its own sums, from pairs that passed.
 - Its noise floor comes from its own sums, in the shortest dark pair that passed.
-- Its limit rests only on its own sums from pairs that passed, the white level, and the times of exposures that clipped in that channel.
+- Its limit rests only on its own sums from pairs that passed, the white level, and the times of exposures that clipped in that channel and weren't mismatched.
 - The only pairs left unread are dark ones, and no sums that they could have would change a figure, or what became of an exposure.
 - Adding any fixed pattern to both frames leaves their random noise as it was.
 

@@ -77,14 +77,17 @@ pub fn Pair.screen(self, channel: Channel) -> Clean {
 
   // No good pair is turned away.
   claim succeeds == @is_usable(channel)
-  claim (fails :clipped_at_white | :clipped_at_zero) == @is_clipped_in(channel)
+  claim (fails :clipped_at_white | :clipped_at_zero)
+    == (@is_clipped_in(channel) and not @has_mismatch())
+
+  // This comes first, since a pair that's called clipped tells where the range ends.
+  if Channel.all.any(other => @shows_mismatch(other)) { fail Fault.mismatched }
 
   own = @totals.of_channel(channel)
   if is_clipped(own) {
     fail if own.at_white >= own.at_zero { Fault.clipped_at_white } else { Fault.clipped_at_zero }
   }
 
-  if Channel.all.any(other => @shows_mismatch(other)) { fail Fault.mismatched }
   if difference_spread(own) == 0 { fail Fault.no_noise }  // As when a file was copied.
 
   // Noise could explain this gap, but it could hide a change of lighting too.
