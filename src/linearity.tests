@@ -37,6 +37,11 @@ test "output that falls after saturation leaves the range at its peak" {
   expect limit_of([100.0, 200.0, 300.0, 400.0, 350.0]).signal == 400.0
 }
 
+test "output that falls after saturation may have peaked between two exposures" {
+  limit = limit_of([100.0, 200.0, 300.0, 400.0, 350.0])
+  expect (limit.at_least, limit.at_most) == (400.0, 500.0)
+}
+
 test "a line that runs into white ends where its noise begins to clip" {
   limit = limit_of([100.0, 200.0, 300.0, 400.0, 500.0], [1000])
   expect (limit.ending, limit.at_least, limit.at_most) == (:clips, 500.0, 1000.0)
