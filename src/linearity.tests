@@ -28,6 +28,10 @@ test "a long plateau doesn't tilt the line" {
   expect response?.last_micros == 300
 }
 
+test "nor does output that has fallen far after saturation" {
+  expect response_to([100.0, 200.0, 300.0, 400.0, 340.0, 280.0, 220.0])?.rate == 1.0
+}
+
 test "one stray doesn't end the line, and two do" {
   expect response_to([100.0, 200.0, 330.0, 400.0, 500.0, 600.0])?.last_micros == 600
   expect response_to([100.0, 200.0, 300.0, 400.0, 530.0, 630.0, 700.0])?.last_micros == 400
@@ -64,4 +68,20 @@ test "any limit is positive and within its bounds" (steps: List<u8>, clipped_tim
   signals = List.filled_by(steps.size, at => 100.0 * F64(at + 1) + F64(steps[at] % 32))
   limit = response_to(signals, clipped_times.sorted())?.limit else return
   expect 0.0 < limit.at_least <= limit.signal <= limit.at_most
+}
+
+type Peak = Int where 400 <= it <= 990
+type Percent = Int where 0 <= it <= 100
+
+// The sensor is linear up to `peak`, and then loses `fall` percent of the light that it gets.
+test "a bend's interval holds the sensor's true limit" (peak: Peak, fall: Percent) {
+  signals = List.filled_by(peak / 100 + 3, at => {
+    light = 100 * (at + 1)
+    F64(min(light, peak)) - F64(fall * max(light - peak, 0)) / 100.0
+  })
+
+  // Linearity is only judged to 2%.
+  limit = limit_of(signals)
+  expect limit.at_least <= F64(peak)
+  expect 0.98 * F64(peak) <= limit.at_most <= 1000.0
 }
