@@ -26,7 +26,11 @@ pub data Response { rate: F64, last_micros: u32, limit: Limit }
 // Returns none if the points show no line.
 pub fn find_response(points: [Point], white: u16, clipped_times: [u32]) -> Response? {
   brightest = (try points.max_by(point => point.signal())).signal()
-  reference = points.filter(point => point.signal() <= reference_part * brightest)
+  top = reference_part * brightest
+
+  // Some sensors' output falls once they saturate, so a dim point at the end isn't on the line.
+  last_bright = try points.find_last_where(point => point.signal() > top)
+  reference = points[..last_bright].filter(point => point.signal() <= top)
   rate = try median(reference.map(point => point.signal() / F64(point.micros)))
 
   // A single stray is put down to the lamp, but two in a row end the line.
