@@ -28,6 +28,7 @@ None.
 - An ISO's line notes the 0.5 DN limit if it applied to any channel of a mode whose stops the line prints, even one that isn't the worst. The line's numbers carry no `>`.
 - The few clipped pixels of a usable pair are taken to be stuck, and don't count toward DSNU or PRNU.
 - The response's line goes through zero, at the median rate of the exposures below 70% of the brightest usable one, apart from any that are longer than all those above it. One exposure that's over 2% off it is left out. Two in a row, or the last one, end the linear range.
+- A bend's interval ends at the next exposure's signal. But if the output then falls by over 2%, it ends where the line would be at that exposure, or at white.
 - A range ends by clipping only if a linear exposure reached 40% of the way to white, and a longer one clipped. If there's no such end and no bend, the limit is "not reached", and the range is only what was seen.
 - The gain is fitted to linear exposures up to 70% of the usable range. One whose variance is off the median trend by over 10% plus five standard errors is left out.
 - The advice starts in low gain, and switches only for over 0.1 stop more range, or if only the other mode is valid. It warns if the limits' intervals leave room for the other mode to lead by that much.

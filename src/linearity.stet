@@ -40,10 +40,11 @@ pub fn find_response(points: [Point], white: u16, clipped_times: [u32]) -> Respo
   }
 
   last = points[end]
-  limit = match points.get(end + 1) {
-    some(next) => bend_between(last, next, rate)
-    none =>
-      limit_beyond(last, rate, white, clipped_times.first_where(micros => micros > last.micros))
+  ceiling = max(F64(white) - last.dark.mean(), last.signal())
+  limit = if end + 1 < points.size {
+    bend_after(last, points[end + 1..], rate, ceiling)
+  } else {
+    limit_beyond(last, rate, ceiling, clipped_times.first_where(micros => micros > last.micros))
   }
 
   Response { rate, last_micros: last.micros, limit }
@@ -55,21 +56,26 @@ pub fn is_on_line(point: Point, rate: F64) -> Bool { deviation(point, rate).abs(
 
 fn deviation(point: Point, rate: F64) -> F64 { point.signal() / (rate * F64(point.micros)) - 1.0 }
 
-// Interpolates to where the deviation passes the tolerance. Some sensors' output falls once they
-// saturate, which takes nothing from the range that was seen to be linear.
-fn bend_between(last: Point, next: Point, rate: F64) -> Limit {
+// Interpolates to where the deviation passes the tolerance.
+fn bend_after(last: Point, later: [Point], rate: F64, ceiling: F64) -> Limit {
+  require later.size > 0
+
+  next = later[0]
   (inside, outside) = (deviation(last, rate), deviation(next, rate))
   edge = if outside < 0.0 { -tolerance } else { tolerance }
   at_least = last.signal()
-  at_most = max(next.signal(), at_least)
-  signal = at_least + (at_most - at_least) * (edge - inside) / (outside - inside)
+  seen = max(next.signal(), at_least)
+  signal = at_least + (seen - at_least) * (edge - inside) / (outside - inside)
+
+  // Output that falls may have peaked unseen, anywhere on the line up to the next exposure.
+  falls = later.any(point => point.signal() < (1.0 - tolerance) * seen)
+  at_most = if falls { max(min(rate * F64(next.micros), ceiling), seen) } else { seen }
   Limit { ending: :bends, signal, at_least, at_most }
 }
 
 // No point is past the line's end. Of a clipped exposure, only its time is used.
-fn limit_beyond(last: Point, rate: F64, white: u16, clipped_micros: u32?) -> Limit {
+fn limit_beyond(last: Point, rate: F64, ceiling: F64, clipped_micros: u32?) -> Limit {
   at_least = last.signal()
-  ceiling = max(F64(white) - last.dark.mean(), at_least)
   if clipped_micros is some(micros) and at_least >= witnessed_part * ceiling {
     at_most = (rate * F64(micros)).clamp(at_least, ceiling)
     signal = clipping_onset(last, ceiling).clamp(at_least, at_most)
