@@ -123,6 +123,15 @@ test "analyze reports a sweep that was worked out by hand" with scenarios {
   })
 }
 
+test "analyze passes over a subfolder, whatever its name" with scenarios {
+  with_tool(() => {
+    write_sweep()
+    before = run_command("analyze in")
+    write_frame("in/{each("old", "old.raw", "OLD.RAW")}/a.raw", one_cell, [1, 2, 3, 4])
+    expect run_command("analyze in") == before
+  })
+}
+
 test "analyze leaves out a shot that was taken three times, and says so" with scenarios {
   with_tool(() => {
     write_sweep()
