@@ -213,9 +213,10 @@ pub fn read_catalog(folder: Path) -> Catalog {
   for name in io.list_names(folder) {
     invariant every entry in entries { has_header(folder, entry.name, entry.header) }
 
-    if is_frame_name(name) {
-      entries.push(Entry { name, header: read_header(io.open(path_in(folder, name))) })
-    }
+    if not is_frame_name(name) { continue }
+    path = path_in(folder, name)
+    if io.stat(path)?.kind == :folder { continue }
+    entries.push(Entry { name, header: read_header(io.open(path)) })
   }
 
   if entries.is_empty() { fail error.other("the folder has no .raw frames") }
