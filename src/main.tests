@@ -160,10 +160,10 @@ test "analyze refuses a folder that's missing, empty, damaged or mixed" with sce
   })
 }
 
-type Rewrite = cut_short | other_time | other_levels
+type Rewrite = cut_short | other_time | other_levels | other_pixels
 
 // The proofs suppose that no file changes. Here a pair is rewritten at each point of a run in turn.
-test "a pair that's rewritten during a run isn't filed under its old header" with scenarios {
+test "a pair that's rewritten during a run is never used half old and half new" with scenarios {
   set_time_limit(120s)
   (rewrite, operation) = (each(Rewrite.all), each(1..=60))
   (lit, dark) = (one_cell.shot, Shot { ..one_cell.shot, scene: :dark })
@@ -181,6 +181,7 @@ test "a pair that's rewritten during a run isn't filed under its old header" wit
           pixels = List.filled_by(64, at => u16(if at == 0 { first_pixel } else { 2064 }))
           match rewrite {
             :cut_short => write_frame(name, Header { grid, shot: lit }, pixels[..60])
+            :other_pixels => write_frame(name, Header { grid, shot: lit }, pixels)
             :other_time =>
               write_frame(name, Header { grid, shot: Shot { ..lit, micros: 2000 } }, pixels)
             :other_levels =>
