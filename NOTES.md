@@ -34,6 +34,6 @@ None.
 - The advice starts in low gain, and switches only for over 0.1 stop more range, or if only the other mode is valid. It warns if the limits' intervals leave room for the other mode to lead by that much.
 - A shot that wasn't taken exactly twice is left out, and its files are named on standard error.
 - A damaged frame stops the run, and so do frames of one setting that differ in size, mosaic or levels, and a link that leads out of the folder. Hidden files and subfolders aren't searched.
-- A frame that's cut short or given another header during a run stops it, unless its pixels have been read by then or aren't needed. New pixels under the same header go unnoticed.
+- A frame that's cut short or given another header during a run stops it, unless its pixels have been read by then or aren't needed. So does one that's rewritten while its pair is being read, if its modification time shows that.
 - Every frame's header and size are checked. But a dark pair's pixels aren't read if they can't change the report, so a disk error in those goes unseen.
 - `simulate` only writes to a new or empty folder. If it's interrupted, it leaves the frames that it had begun.

@@ -108,6 +108,7 @@ fn sum_through(
     are_sums_of_files(result, first_path.display(), second_path.display())
   }
 
+  (first_stat, second_stat) = (io.stat(first_path), io.stat(second_path))
   first = io.open(first_path)
   second = io.open(second_path)
   grid = read_header(first).grid
@@ -164,8 +165,11 @@ fn sum_through(
     at += size
   }
 
+  if io.stat(first_path) != first_stat { fail first.error(:changed) }
+  if io.stat(second_path) != second_stat { fail second.error(:changed) }
+
   // Sums of another shot would be filed under the listed one. This comes after the pixels, so that
-  // it also sees a file that was rewritten while they were read.
+  // it also sees a file that was rewritten while they were read, and kept its modification time.
   if listed is some(header) {
     if read_header(first) != header { fail first.error(:changed) }
     if read_header(second) != header { fail second.error(:changed) }
