@@ -1,7 +1,7 @@
 // These tests run the real main on a simulated machine.
 import sim
 import server/scenarios { CommandResult, read_file, read_file_bytes, run_command, write_file }
-import ./frame { Grid, Header, Mode, Sensitivity, Shot }
+import ./frame { Grid, Header, Mode, Sensitivity, Shot, Side }
 import ./helpers { pixel_bytes }
 
 const one_cell = Header {
@@ -79,22 +79,23 @@ test "simulate refuses a folder that's in use, and an odd size" with scenarios {
   })
 }
 
-// An 8x8 pair in which each pixel is `noise` above the level in one frame, and below in the other.
-fn write_pair(stem: Str, shot: Shot, level: Int, noise: Int) {
-  grid = Grid { width: 8, height: 8, mosaic: :rggb, black: 64, white: 4095 }
+// A pair in which each pixel is `noise` above the level in one frame, and below in the other.
+fn write_pair(stem: Str, shot: Shot, level: Int, noise: Int, side: Side = 8) {
+  grid = Grid { width: side, height: side, mosaic: :rggb, black: 64, white: 4095 }
+  half = side * side / 2
   for (suffix, swing) in [("a", noise), ("b", -noise)] {
-    pixels = List.filled_by(64, at => u16(if at < 32 { level + swing } else { level - swing }))
+    pixels = List.filled(half, u16(level + swing)) + List.filled(half, u16(level - swing))
     write_frame("{stem}-{suffix}.raw", Header { grid, shot }, pixels)
   }
 }
 
 // A step's variance is 32/15 of its square, so the gain is 32/750 and the noise floor is 1.46 DN.
-fn write_sweep() {
+fn write_sweep(side: Side = 8) {
   for step in 2..=8 {
     micros = step * step - 1
     lit = Shot { ..one_cell.shot, micros: u32(micros) }
-    write_pair("in/lit{step}", lit, 64 + 50 * micros, step)
-    write_pair("in/dark{step}", Shot { ..lit, scene: :dark }, 64, 1)
+    write_pair("in/lit{step}", lit, 64 + 50 * micros, step, side)
+    write_pair("in/dark{step}", Shot { ..lit, scene: :dark }, 64, 1, side)
   }
 }
 
@@ -120,6 +121,21 @@ test "analyze reports a sweep that was worked out by hand" with scenarios {
     expect run_command("analyze in") == CommandResult { stdout: expected }
     expect run_command("analyze in --exposures").stdout
       .contains("\nGb       63     3150.0     11.68  linear, but near the limit\n")
+  })
+}
+
+test "one clipped pixel in darkness adds nothing to the noise floor or DSNU" with scenarios {
+  (first, second) = each((4095, 4095), (4200, 4200), (4095, 63), (65, 0))
+  with_tool(() => {
+    write_sweep(side: 64)
+    for (name, pixel) in [("in/dark2-a.raw", first), ("in/dark2-b.raw", second)] {
+      var contents = read_file_bytes(name) else panic("it was just written")
+      contents.store_le16(frame.header_size, u16(pixel))
+      write_file(name, contents)
+    }
+
+    red = run_command("analyze in").stdout.lines()[3].words().map(cell => "{cell}")
+    expect "noise {red[2]}, DSNU {red[4]}" == "noise 1.41, DSNU 0.00"
   })
 }
 
