@@ -60,6 +60,7 @@ The proofs are about runs that finish. Those about files suppose that no file ch
 **Sums.** src/exact.stet says what each sum means. It's proved that:
 - The SIMD sums and clipped counts equal the plain ones, in both kinds of vector code, for frames of any size.
 - A pair's sums have each pixel of its two files once, in the channel that has its corner of the mosaic, however the files are cut into bands.
+- The same goes for the sums of the pixels that are clipped in either frame, in each channel that isn't too clipped to use.
 - Those sums are only filed under the ISO, mode, time, scene and levels that both files' headers give.
 - A header's fields are read as the table above says, and no header can crash the decoder.
 
@@ -67,11 +68,12 @@ Only tested: which color each mosaic has in each corner, that every shot taken t
 
 **Fits.** It's proved that:
 - A pair, lit or dark, passes a channel's screen just if at most 1 in 1,000 of that channel's pixels are clipped, no channel shows mismatched lighting, the channel has some random noise, and, if it's lit, neither frame has over 1% more signal in that channel.
+- A pair that passes gives the channel the exact sums of its unclipped pixels.
 - The points that a channel's gain is fitted to are its own sums, from pairs that passed.
 - Its noise floor comes from its own sums, in the shortest dark pair that passed.
 - Its limit rests only on its own sums from pairs that passed, the white level, and the times of exposures that clipped in that channel and weren't mismatched.
 - The only pairs left unread are dark ones, and no sums that they could have would change a figure, or what became of an exposure.
-- Adding any fixed pattern to both frames leaves their random noise as it was.
+- Adding any fixed pattern to both frames leaves their random noise as it was, unless it changes which pixels are clipped.
 
 Only tested: the formulas for the gain, the noise, the limit, DSNU and PRNU, which are held to ideal data and to the simulated sensor's true values, and which of the exposures that passed are then left out as too dim, off the line or off the trend.
 

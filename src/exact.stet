@@ -28,16 +28,25 @@ pub spec fn pixel_at(row: [u8], x: Int) -> u16 {
   if 0 <= x and 2 * x + 2 <= row.size { row.load_le16(2 * x) } else { 0 }
 }
 
+// Which pixels a sum is over: all of them, or those that are clipped in either frame.
+pub type Selection = every_pixel | clipped
+
 // The same row of each frame.
-pub spec data Row { first: List<u8>, second: List<u8>, white: u16 }
+pub spec data Row { first: List<u8>, second: List<u8>, white: u16, over: Selection = :every_pixel }
 
 pub spec fn Row.width(self) -> Int { @first.size / 2 }
+
+pub spec fn Row.is_clipped_at(self, x: Int) -> Bool {
+  (a, b) = (pixel_at(@first, x), pixel_at(@second, x))
+  a == 0 or b == 0 or a >= @white or b >= @white
+}
 
 pub spec fn Row.term_at(self, term: Term, x: Int) -> Int {
   opaque
 
   claim 0 <= result < 1 << 32
 
+  if @over is :clipped and not @is_clipped_at(x) { return 0 }
   term.of_pixel(pixel_at(@first, x), pixel_at(@second, x), @white)
 }
 
@@ -45,7 +54,9 @@ pub spec fn Row.term_at(self, term: Term, x: Int) -> Int {
 pub spec fn Row.total(self, term: Term, parity: Int, width: Int) -> Int {
   claim 0 <= result <= (max(width, 0) + Int(parity == 0)) / 2 * (1 << 32)
   claim if term is :first | :second { result <= max(width, 0) * 0xffff }
-  claim if term is :pixels and 0 <= parity < 2 { result == (max(width, 0) + 1 - parity) / 2 }
+  claim if term is :pixels and @over is :every_pixel and 0 <= parity < 2 {
+    result == (max(width, 0) + 1 - parity) / 2
+  }
 
   if width <= 0 { return 0 }
   x = width - 1
@@ -53,7 +64,9 @@ pub spec fn Row.total(self, term: Term, parity: Int, width: Int) -> Int {
 }
 
 // The same rows of each frame, from an even one on.
-pub spec data Band { grid: Grid, first: List<u8>, second: List<u8> }
+pub spec data Band { grid: Grid, first: List<u8>, second: List<u8>, over: Selection = :every_pixel }
+
+pub spec fn Band.clipped(self) -> Band { Band { ..self, over: :clipped } }
 
 pub spec fn Band.height(self) -> Int { @first.size / (2 * @grid.width) }
 
@@ -64,7 +77,12 @@ pub spec fn Band.row(self, y: Int) -> Row {
   opaque
 
   size = 2 * @grid.width
-  Row { first: row_of(@first, size, y), second: row_of(@second, size, y), white: @grid.white }
+  Row {
+    first: row_of(@first, size, y),
+    second: row_of(@second, size, y),
+    white: @grid.white,
+    over: @over,
+  }
 }
 
 spec fn row_of(bytes: [u8], size: Int, y: Int) -> [u8] {
@@ -90,6 +108,10 @@ pub spec fn Band.of_channel(self, channel: Channel, term: Term) -> Int {
   @total(term, corner / 2, corner % 2, @height())
 }
 
+pub spec fn Band.unclipped(self, channel: Channel, term: Term) -> Int {
+  @of_channel(channel, term) - @clipped().of_channel(channel, term)
+}
+
 pub spec fn corner_of(mosaic: Mosaic, channel: Channel) -> Int {
   opaque
 
@@ -109,12 +131,20 @@ pub spec fn corner_of(mosaic: Mosaic, channel: Channel) -> Int {
   }
 }
 
-// Whether each pixel differs between the frames by as much in one band as in the other. It does if
-// one band is the other with any fixed pattern added to both frames.
+// Whether each pixel differs between the frames by as much in one band as in the other, and the
+// same ones are clipped. That's so if one band is the other with a fixed pattern added to both
+// frames, which takes no pixel into or out of clipping.
 pub spec fn Band.has_noise_of(self, other: Band) -> Bool {
-  @grid == other.grid and @height() == other.height() and every y in 0..@height() {
-    every x in 0..@grid.width { @row(y).difference_at(x) == other.row(y).difference_at(x) }
-  }
+  @grid == other.grid
+    and @over == other.over
+    and @height() == other.height()
+    and every y in 0..@height() {
+      every x in 0..@grid.width { @row(y).has_noise_of(other.row(y), x) }
+    }
+}
+
+spec fn Row.has_noise_of(self, other: Row, x: Int) -> Bool {
+  @difference_at(x) == other.difference_at(x) and @is_clipped_at(x) == other.is_clipped_at(x)
 }
 
 spec fn Row.difference_at(self, x: Int) -> Int { Int(pixel_at(@first, x)) - pixel_at(@second, x) }

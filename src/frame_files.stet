@@ -3,9 +3,11 @@ import cores
 import error
 import io
 import ./catalog { Catalog, Entry, FilePair, Sweep }
+import ./clipped_sums
 import ./exact { Band, Term }
 import ./frame { Channel, Grid, Header, Scene }
 import ./measurement { Measurement }
+import ./screen
 import ./sums { PairSums }
 import ./vector_sums
 
@@ -24,12 +26,17 @@ spec fn has_grid(contents: [u8], grid: Grid) -> Bool {
   any header: Header { is_frame(contents, header) and header.grid == grid }
 }
 
-// Whether `totals` has each pixel of two frames once, in its own channel.
+// Whether `totals` has each pixel of two frames once, in its own channel, and also just the clipped
+// ones of each channel that isn't too clipped to be used.
 spec fn are_sums_of(totals: PairSums, first: [u8], second: [u8]) -> Bool {
   any grid: Grid {
     has_grid(first, grid)
       and has_grid(second, grid)
       and totals.adds_band(PairSums(), pixels_of(grid, first, second, first.size))
+      and every channel: Channel {
+        screen.has_clipping(totals.of_channel(channel))
+          or totals.adds_clipped(PairSums(), pixels_of(grid, first, second, first.size), channel)
+      }
   }
 }
 
@@ -134,6 +141,14 @@ fn sum_through(
       }
     }
 
+    invariant every a: List<u8> {
+      every b: List<u8> {
+        if io.holds(first.name, a) and io.holds(second.name, b) {
+          clipped_sums.are_found(totals, pixels_of(grid, a, b, at))
+        }
+      }
+    }
+
     size = min(step, grid.file_bytes() - at)
     spec added_rows =
       min((band_bytes / two_rows).clamp(1, grid.height / 2), grid.height / 2 - cell_rows)
@@ -141,11 +156,13 @@ fn sum_through(
     read_band(first, at, edit bands[..size])
     read_band(second, at, edit bands[size..2 * size])
     (first_band, second_band) = (bands[..size], bands[size..2 * size])
+    earlier = totals
     match method {
       :vector => vector_sums.add_band(edit totals, grid, first_band, second_band)
       :plain => sums.add_band_plainly(edit totals, grid, first_band, second_band)
     }
 
+    clipped_sums.add_band(edit totals, earlier, grid, first_band, second_band)
     prove every a: List<u8> {
       every b: List<u8> {
         if io.holds(first.name, a) and io.holds(second.name, b) {
@@ -161,8 +178,35 @@ fn sum_through(
       )
     }
 
+    prove every a: List<u8> {
+      every b: List<u8> {
+        if io.holds(first.name, a) and io.holds(second.name, b) {
+          clipped_sums.are_found(totals, pixels_of(grid, a, b, at + size))
+        }
+      }
+    } by {
+      exact.bands_add_up(
+        pixels_of(grid, a, b, at).clipped(),
+        Band { grid, first: first_band, second: second_band }.clipped(),
+        pixels_of(grid, a, b, at + size).clipped(),
+        2 * cell_rows,
+      )
+    }
+
     spec cell_rows += added_rows
     at += size
+  }
+
+  prove are_sums_of_files(totals, first.name, second.name) by {
+    prove every a: List<u8> {
+      every b: List<u8> {
+        if io.holds(first.name, a) and io.holds(second.name, b) { are_sums_of(totals, a, b) }
+      }
+    } by {
+      prove pixels_of(grid, a, b, at).first.size == 2 * grid.width * grid.height
+      prove pixels_of(grid, a, b, at).height() == grid.height
+      clipped_sums.only_useless_channels_are_skipped(totals, pixels_of(grid, a, b, at))
+    }
   }
 
   if io.stat(first_path) != first_stat { fail first.error(:changed) }

@@ -200,7 +200,7 @@ inline fn Run.add_to_lanes(edit self, first: [u8], second: [u8], at: Size, overl
   spec row = old @row
   spec x = at / 2
   proved require first == @row.first, second == @row.second, first.size == second.size
-  proved require at % 2 == 0, at + step_bytes <= first.size
+  proved require @row.over is :every_pixel, at % 2 == 0, at + step_bytes <= first.size
   claim @row == old @row, @from == old @from, @to == old @to
   claim @keeps_extremes(old self), @has_seen(first, x), @has_seen(second, x)
   claim if is_narrow(row) {

@@ -8,9 +8,10 @@ pub data Pair { scene: Scene, black: u16, white: u16, totals: PairSums }
 
 pub type Fault = mismatched | clipped_at_white | clipped_at_zero | no_noise | too_dim
 
-pub type Clean { sums: Sums, scene: Scene, black: u16, white: u16 }
+// `sums` leave out each pixel that's clipped in either frame, since even one can swamp a variance.
+pub type Clean { sums: Sums, with_clipped: Sums, scene: Scene, black: u16 }
   // At most 1 in 1,000 of the two frames' pixels are clipped.
-  claim 1000 * (@sums.at_white + @sums.at_zero) <= 2 * @sums.pixels
+  claim 1000 * (@with_clipped.at_white + @with_clipped.at_zero) <= 2 * @with_clipped.pixels
   // Neither lit frame has more than 1% more light than the other.
   claim if @scene is :lit {
     100 * (@sums.first - @black * @sums.pixels) <= 101 * (@sums.second - @black * @sums.pixels)
@@ -18,52 +19,77 @@ pub type Clean { sums: Sums, scene: Scene, black: u16, white: u16 }
         <= 101 * (@sums.first - @black * @sums.pixels)
   }
   // Nor is a dark pair mismatched, though it's allowed any gap that its noise explains.
-  claim not is_mismatched(@sums, @scene, @black)
+  claim not is_mismatched(without(@sums, Sums {}), @scene, @black)
 
-// Whether these are one channel's own sums, from a pair that may be used for it.
+// Whether these are one channel's own sums, less its clipped pixels', from a pair that it may use.
 pub spec fn Clean.is_from(self, pair: Pair, channel: Channel) -> Bool {
   pair.is_usable(channel)
-    and @sums == pair.totals.of_channel(channel)
+    and @with_clipped == pair.totals.of_channel(channel)
     and @scene == pair.scene
     and @black == pair.black
-    and @white == pair.white
+    and every term: Term {
+      @sums.get(term) == @with_clipped.get(term) - pair.totals.clipped_in(channel).get(term)
+    }
 }
 
 // The rules of NOTES.md. They share no helper with the code below, so that a slip in one shows.
 pub spec fn Pair.is_usable(self, channel: Channel) -> Bool {
   opaque
 
-  own = @totals.of_channel(channel)
-  not has_clipping(own)
+  own = @judged(channel)
+  not @is_clipped_in(channel)
     and not @has_mismatch()
     and has_noise(own)
     and (@scene is :dark or not has_wide_gap(own, @scene, @black))
 }
 
 pub spec fn Pair.has_mismatch(self) -> Bool {
-  any channel: Channel { is_mismatched(@totals.of_channel(channel), @scene, @black) }
+  any channel: Channel { is_mismatched(@judged(channel), @scene, @black) }
 }
 
 pub spec fn Pair.is_clipped_in(self, channel: Channel) -> Bool {
   has_clipping(@totals.of_channel(channel))
 }
 
-spec fn has_clipping(sums: Sums) -> Bool { 1000 * (sums.at_white + sums.at_zero) > 2 * sums.pixels }
+pub spec fn has_clipping(sums: Sums) -> Bool {
+  1000 * (sums.at_white + sums.at_zero) > 2 * sums.pixels
+}
 
-spec fn has_noise(sums: Sums) -> Bool {
+// The sums that a channel's lighting and noise are judged by.
+spec data Judged { pixels: Int, first: Int, second: Int, squared_differences: Int }
+
+spec fn Pair.judged(self, channel: Channel) -> Judged {
+  opaque
+
+  left_out = if @is_clipped_in(channel) { Sums {} } else { @totals.clipped_in(channel) }
+  without(@totals.of_channel(channel), left_out)
+}
+
+spec fn without(all: Sums, left_out: Sums) -> Judged {
+  Judged {
+    pixels: all.pixels - left_out.pixels,
+    first: all.first - left_out.first,
+    second: all.second - left_out.second,
+    squared_differences: all.squared_differences - left_out.squared_differences,
+  }
+}
+
+spec fn has_noise(sums: Judged) -> Bool {
   sums.pixels * sums.squared_differences != (sums.first - sums.second) * (sums.first - sums.second)
 }
 
 // With n pixels, the means are gap / n apart, and the square of their standard error is
 // (n * squared_differences - gap^2) / (n^2 * (n - 1)).
-spec fn is_mismatched(sums: Sums, scene: Scene, black: u16) -> Bool {
+spec fn is_mismatched(sums: Judged, scene: Scene, black: u16) -> Bool {
+  opaque
+
   gap = sums.first - sums.second
   has_wide_gap(sums, scene, black)
     and gap * gap * (sums.pixels - 1) > 5 * 5 * (sums.pixels * sums.squared_differences - gap * gap)
 }
 
 // Whether one frame has over 1% more light than the other, or in darkness over half a DN more.
-spec fn has_wide_gap(sums: Sums, scene: Scene, black: u16) -> Bool {
+spec fn has_wide_gap(sums: Judged, scene: Scene, black: u16) -> Bool {
   (first, second) = (sums.first - black * sums.pixels, sums.second - black * sums.pixels)
   match scene {
     :lit => 100 * first > 101 * second or 100 * second > 101 * first
@@ -88,22 +114,31 @@ pub fn Pair.screen(self, channel: Channel) -> Clean {
     fail if own.at_white >= own.at_zero { Fault.clipped_at_white } else { Fault.clipped_at_zero }
   }
 
-  if difference_spread(own) == 0 { fail Fault.no_noise }  // As when a file was copied.
+  sums = @without_strays(channel)
+  if difference_spread(sums) == 0 { fail Fault.no_noise }  // As when a file was copied.
 
   // Noise could explain this gap, but it could hide a change of lighting too.
-  if @scene is :lit and not @means_agree(own) { fail Fault.too_dim }
+  if @scene is :lit and not @means_agree(sums) { fail Fault.too_dim }
 
-  Clean { sums: own, scene: @scene, black: @black, white: @white }
+  Clean { sums, with_clipped: own, scene: @scene, black: @black }
 }
 
 fn is_clipped(sums: Sums) -> Bool {
   sums.at_white + sums.at_zero > (2 * sums.pixels).floor_div(1000)
 }
 
-fn Pair.shows_mismatch(self, channel: Channel) -> Bool {
-  claim result == is_mismatched(@totals.of_channel(channel), @scene, @black)
+// A channel's sums, less those of its clipped pixels if it has only a few.
+fn Pair.without_strays(self, channel: Channel) -> Sums {
+  claim without(result, Sums {}) == @judged(channel)
 
-  sums = @totals.of_channel(channel)
+  own = @totals.of_channel(channel)
+  if is_clipped(own) { own } else { own.minus(@totals.clipped_in(channel)) }
+}
+
+fn Pair.shows_mismatch(self, channel: Channel) -> Bool {
+  claim result == is_mismatched(@judged(channel), @scene, @black)
+
+  sums = @without_strays(channel)
   not @means_agree(sums) and is_gap_beyond_noise(sums)
 }
 
@@ -146,21 +181,16 @@ pub proof fn fixed_pattern_adds_no_noise(
   channel: Channel,
 ) {
   require patterned.has_noise_of(plain)
-  require every term: Term { a.sums.get(term) == plain.of_channel(channel, term) }
-  require every term: Term { b.sums.get(term) == patterned.of_channel(channel, term) }
+  require every term: Term { a.sums.get(term) == plain.unclipped(channel, term) }
+  require every term: Term { b.sums.get(term) == patterned.unclipped(channel, term) }
   claim identical(a.random_variance(), b.random_variance())
 
   exact.pattern_cancels(patterned, plain, channel)
+  exact.pattern_cancels(patterned.clipped(), plain.clipped(), channel)
 }
 
 // What's random averages out of the frames' covariance. By chance, it can be just below zero.
-// A few stuck pixels would swamp it. So the few clipped ones are taken to be stuck in both frames,
-// and their terms are taken back out.
 pub fn Clean.fixed_variance(self) -> F64 {
-  (hot, dead) = (@sums.at_white / 2, @sums.at_zero / 2)
-  pixels = @sums.pixels - hot - dead
-  first = @sums.first - hot * @white
-  second = @sums.second - hot * @white
-  products = @sums.products - hot * @white * @white
+  Sums { pixels, first, second, products, .. } = @sums
   F64(i128(pixels) * products - i128(first) * second) / F64(pixels * (pixels - 1))
 }

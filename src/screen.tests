@@ -21,6 +21,13 @@ fn with_red(red: Sums, scene: Scene = :lit) -> Pair {
   Pair { scene, black: 100, white: 4095, totals }
 }
 
+fn with_clipped_red(take pair: Pair, first: u16, second: u16) -> Pair {
+  pixel = Sums.of_pixel(first, second, pair.white)
+  pair.totals.add(:red, pixel)
+  pair.totals.add_clipped(:red, pixel)
+  pair
+}
+
 test "a stuck pixel is allowed, but not more than 1 in 1,000" {
   steady = flat(1100, 1100)
   expect with_red(Sums { ..steady, at_white: 2 }).screen(:red).mean() == 1100.0
@@ -53,6 +60,15 @@ test "a frame that's paired with its own copy is refused" {
   expect with_red(flat(1100, 1100, noise: 0), each(Scene.all)).screen(:red) fails :no_noise
 }
 
+test "a clipped pixel neither hides a fault nor makes one" {
+  leaky = with_red(flat(100, 101), :dark)
+  copied = with_red(flat(100, 100, noise: 0), :dark)
+  expect with_clipped_red(leaky, 4095, 100).screen(:blue) fails :mismatched
+  expect with_clipped_red(copied, 4095, 100).screen(:red) fails :no_noise
+  expect with_clipped_red(with_red(flat(200, 204)), 4095, 200).screen(:red) fails :mismatched
+  expect with_clipped_red(with_red(flat(200, 200)), 4095, 200).screen(:red).mean() == 200.0
+}
+
 test "a fixed pattern doesn't change the random noise" (pattern: [u8; 4]) {
   noise = [3, -3, 0, 0]
   var total = Sums {}
@@ -77,9 +93,8 @@ test "random noise doesn't change the fixed variation" {
 test "a stuck pixel doesn't swamp the fixed variation" {
   level = u16(each(0, 4095))
   healthy = flat(997, 997).plus(flat(1003, 1003))
-  flawed = healthy.plus(Sums.of_pixel(level, level, 4095))
-  expect with_red(flawed).screen(:red).fixed_variance()
-    == with_red(healthy).screen(:red).fixed_variance()
+  flawed = with_clipped_red(with_red(healthy), level, level)
+  expect flawed.screen(:red).fixed_variance() == with_red(healthy).screen(:red).fixed_variance()
 }
 
 test "the largest frame's sums don't overflow" {

@@ -58,6 +58,20 @@ pub fn Sums.plus(self, other: Sums) -> Sums {
   }
 }
 
+pub fn Sums.minus(self, other: Sums) -> Sums {
+  claim every term: Term { result.get(term) == @get(term) - other.get(term) }
+
+  Sums {
+    pixels: @pixels - other.pixels,
+    first: @first - other.first,
+    second: @second - other.second,
+    squared_differences: @squared_differences - other.squared_differences,
+    products: @products - other.products,
+    at_white: @at_white - other.at_white,
+    at_zero: @at_zero - other.at_zero,
+  }
+}
+
 // Whether these are the sums of the even columns and of the odd ones, in every second row of a
 // band, from row `top` on.
 pub spec fn are_columns(columns: (Sums, Sums), band: Band, top: Int, height: Int) -> Bool {
@@ -67,11 +81,15 @@ pub spec fn are_columns(columns: (Sums, Sums), band: Band, top: Int, height: Int
   }
 }
 
-pub type PairSums { channels: [Sums; 4] }
+// `channels` has every pixel. `clipped` has those that are clipped in either frame, but may lack
+// some in a channel that has too many to be used.
+pub type PairSums { channels: [Sums; 4], clipped: [Sums; 4] }
 
-pub fn PairSums.new() -> PairSums { PairSums { channels: [Sums {}; 4] } }
+pub fn PairSums.new() -> PairSums { PairSums { channels: [Sums {}; 4], clipped: [Sums {}; 4] } }
 
 pub fn PairSums.of_channel(self, channel: Channel) -> Sums { @channels[Int(channel)] }
+
+pub fn PairSums.clipped_in(self, channel: Channel) -> Sums { @clipped[Int(channel)] }
 
 pub spec fn PairSums.get(self, channel: Channel, term: Term) -> Int {
   @of_channel(channel).get(term)
@@ -86,6 +104,14 @@ pub spec fn PairSums.adds_band(self, earlier: PairSums, band: Band) -> Bool {
   }
 }
 
+// Whether these are `earlier`, with the band's clipped pixels of one channel added once.
+pub spec fn PairSums.adds_clipped(self, earlier: PairSums, band: Band, channel: Channel) -> Bool {
+  every term: Term {
+    @clipped_in(channel).get(term)
+      == earlier.clipped_in(channel).get(term) + band.clipped().of_channel(channel, term)
+  }
+}
+
 pub fn PairSums.add(edit self, channel: Channel, sums: Sums) {
   claim every other: Channel {
     every term: Term {
@@ -95,6 +121,19 @@ pub fn PairSums.add(edit self, channel: Channel, sums: Sums) {
   }
 
   @channels[Int(channel)] = @channels[Int(channel)].plus(sums)
+}
+
+pub fn PairSums.add_clipped(edit self, channel: Channel, sums: Sums) {
+  claim every other: Channel { @of_channel(other) == (old self).of_channel(other) }
+  claim every other: Channel {
+    every term: Term {
+      @clipped_in(other).get(term)
+        == (old self).clipped_in(other).get(term)
+          + if other == channel { sums.get(term) } else { 0 }
+    }
+  }
+
+  @clipped[Int(channel)] = @clipped[Int(channel)].plus(sums)
 }
 
 // Adds a band of rows from each frame, one pixel at a time. The band starts on an even row.

@@ -1,4 +1,4 @@
-// How the sums behave when a frame is cut into bands, or has a fixed pattern added.
+// How the sums behave when a frame is cut into bands, has a fixed pattern added or has no clipping.
 part of exact
 
 // A frame can be summed a band at a time, if it's only cut after an even number of rows.
@@ -20,6 +20,8 @@ pub proof fn bands_add_up(upper: Band, lower: Band, whole: Band, cut: Int) {
 spec fn is_cut(upper: Band, lower: Band, whole: Band, cut: Int) -> Bool {
   upper.grid == whole.grid
     and lower.grid == whole.grid
+    and upper.over == whole.over
+    and lower.over == whole.over
     and whole.first == upper.first + lower.first
     and whole.second == upper.second + lower.second
     and cut >= 0
@@ -87,8 +89,59 @@ proof fn pattern_cancels_in_rows(a: Band, b: Band, top: Int, parity: Int, height
 }
 
 proof fn pattern_cancels_in_row(a: Row, b: Row, parity: Int, width: Int) {
-  require every x in 0..width { a.difference_at(x) == b.difference_at(x) }
+  require a.over == b.over, every x in 0..width { a.has_noise_of(b, x) }
   claim same_differences(term => a.total(term, parity, width), term => b.total(term, parity, width))
 
   if width > 0 { pattern_cancels_in_row(a, b, parity, width - 1) }
+}
+
+pub proof fn nothing_is_clipped(band: Band, channel: Channel) {
+  require band.of_channel(channel, :at_white) + band.of_channel(channel, :at_zero) <= 0
+  claim every term: Term { band.clipped().of_channel(channel, term) == 0 } by {
+    spec corner = corner_of(band.grid.mosaic, channel)
+    nothing_is_clipped_in_rows(band, term, corner / 2, corner % 2, band.height())
+  }
+}
+
+proof fn nothing_is_clipped_in_rows(band: Band, term: Term, top: Int, parity: Int, height: Int) {
+  require band.total(:at_white, top, parity, height) + band.total(:at_zero, top, parity, height)
+    == 0
+  claim band.clipped().total(term, top, parity, height) == 0
+
+  if height > 0 {
+    spec y = height - 1
+    nothing_is_clipped_in_rows(band, term, top, parity, y)
+    prove band.clipped().row(y) == Row { ..band.row(y), over: :clipped }
+    if y % 2 == top {
+      nothing_is_clipped_in_row(band.row(y), term, parity, band.grid.width)
+    }
+  }
+}
+
+proof fn nothing_is_clipped_in_row(row: Row, term: Term, parity: Int, width: Int) {
+  require row.total(:at_white, parity, width) + row.total(:at_zero, parity, width) == 0
+  claim Row { ..row, over: :clipped }.total(term, parity, width) == 0
+
+  if width > 0 { nothing_is_clipped_in_row(row, term, parity, width - 1) }
+}
+
+// Each color has a quarter of a frame's pixels.
+pub proof fn channel_size(band: Band, channel: Channel) {
+  require band.over is :every_pixel, band.height() == band.grid.height
+  claim 4 * band.of_channel(channel, :pixels) == band.grid.width * band.grid.height
+
+  spec corner = corner_of(band.grid.mosaic, channel)
+  corner_size(band, corner / 2, corner % 2, band.grid.height / 2)
+}
+
+proof fn corner_size(band: Band, top: Int, parity: Int, cell_rows: Int) {
+  require band.over is :every_pixel, 0 <= top < 2, 0 <= parity < 2, cell_rows >= 0
+  claim 2 * band.total(:pixels, top, parity, 2 * cell_rows) == band.grid.width * cell_rows
+
+  if cell_rows > 0 {
+    corner_size(band, top, parity, cell_rows - 1)
+    prove band.row(2 * cell_rows - 2 + top).over is :every_pixel
+    prove band.total(:pixels, top, parity, 2 * cell_rows)
+      == band.total(:pixels, top, parity, 2 * cell_rows - 2) + band.grid.width / 2
+  }
 }

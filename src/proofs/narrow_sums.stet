@@ -4,7 +4,8 @@ part of narrow_sums
 // Whether a row is one that `alternate_rows` takes on.
 spec fn is_handled(row: Row) -> Bool {
   size = row.first.size
-  row.second.size == size
+  row.over is :every_pixel
+    and row.second.size == size
     and size % 4 == 0
     and step_bytes <= size < 1024 * step_bytes
     and row.white.bit_width() <= max_bits

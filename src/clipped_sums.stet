@@ -1,0 +1,174 @@
+// Sums the pixels that are clipped in either frame, so that they can be taken out of a channel's
+// figures. A usable channel has few, so this searches for them, and adds them one at a time.
+import masks
+import ./exact { Band, Row, Term, corner_of, pixel_at }
+import ./frame { Channel, Grid }
+import ./screen
+import ./sums { PairSums, Sums }
+
+const lanes = 64
+
+// Adds the clipped pixels of a band that has just been added to `totals`, which were `earlier`
+// before that. It skips a channel that has too many for the screen, as saturated frames are common.
+pub fn add_band(edit totals: PairSums, earlier: PairSums, grid: Grid, first: [u8], second: [u8]) {
+  require first.size == second.size
+  spec band = Band { grid, first, second }
+  proved require totals.adds_band(earlier, band)
+  claim every channel: Channel {
+    totals.of_channel(channel) == (old totals).of_channel(channel)
+  }
+
+  claim every channel: Channel {
+    has_too_many(totals, grid, channel) or totals.adds_clipped(old totals, band, channel)
+  }
+
+  for corner, channel in grid.mosaic.cell {
+    invariant every other: Channel { totals.of_channel(other) == (old totals).of_channel(other) }
+    invariant every other: Channel {
+      every term: Term {
+        is_added =
+          corner_of(grid.mosaic, other) < corner and not has_too_many(old totals, grid, other)
+        totals.clipped_in(other).get(term)
+          == (old totals).clipped_in(other).get(term)
+            + if is_added { band.clipped().of_channel(other, term) } else { 0 }
+      }
+    }
+
+    count = clipped_count(totals, channel)
+    prove corner_of(grid.mosaic, channel) == corner
+    prove totals.get(channel, :at_white)
+      == earlier.get(channel, :at_white) + band.of_channel(channel, :at_white)
+    prove totals.get(channel, :at_zero)
+      == earlier.get(channel, :at_zero) + band.of_channel(channel, :at_zero)
+    proof if count <= clipped_count(earlier, channel) { exact.nothing_is_clipped(band, channel) }
+    if count > clipped_count(earlier, channel) and count <= grid.width * grid.height / 2000 {
+      totals.add_clipped(channel, corner_sums(grid, first, second, corner / 2, corner % 2))
+    }
+  }
+}
+
+// Whether over 1 in 1,000 of the pixels that a channel has in two whole frames are clipped already.
+pub spec fn has_too_many(totals: PairSums, grid: Grid, channel: Channel) -> Bool {
+  2000 * (totals.get(channel, :at_white) + totals.get(channel, :at_zero)) > grid.width * grid.height
+}
+
+pub spec fn are_found(totals: PairSums, band: Band) -> Bool {
+  every channel: Channel {
+    has_too_many(totals, band.grid, channel) or totals.adds_clipped(PairSums(), band, channel)
+  }
+}
+
+pub proof fn only_useless_channels_are_skipped(totals: PairSums, frames: Band) {
+  require frames.over is :every_pixel, frames.height() == frames.grid.height
+  require totals.adds_band(PairSums(), frames)
+  claim every channel: Channel {
+    has_too_many(totals, frames.grid, channel) == screen.has_clipping(totals.of_channel(channel))
+  } by {
+    exact.channel_size(frames, channel)
+    prove totals.get(channel, :pixels) == frames.of_channel(channel, :pixels)
+  }
+}
+
+fn clipped_count(totals: PairSums, channel: Channel) -> Int {
+  totals.of_channel(channel).at_white + totals.of_channel(channel).at_zero
+}
+
+// `top` is the corner's row in its cell, and `parity` is its column.
+fn corner_sums(grid: Grid, first: [u8], second: [u8], top: Size, parity: Size) -> Sums {
+  require first.size == second.size, parity < 2
+  spec band = Band { grid, first, second, over: :clipped }
+  claim every term: Term {
+    result.get(term) == band.total(term, top, parity, band.height())
+  }
+
+  size = grid.row_bytes()
+  var total = Sums {}
+  for y in 0..first.size / size {
+    invariant every term: Term { total.get(term) == band.total(term, top, parity, y) }
+
+    if y % 2 == top {
+      at = y * size
+      (a, b) = (first[at..at + size], second[at..at + size])
+      prove band.row(y) == Row { first: a, second: b, white: grid.white, over: :clipped }
+      total = total.plus(row_sums(a, b, grid.white, parity))
+    }
+  }
+
+  total
+}
+
+simd fn row_sums(first: [u8], second: [u8], white: u16, parity: Size) -> Sums {
+  require first.size == second.size, parity < 2
+  spec row = Row { first, second, white, over: :clipped }
+  claim every term: Term { result.get(term) == row.total(term, parity, first.size / 2) }
+
+  width = first.size / 2
+  var total = Sums {}, start: Size = 0
+  while start < width {
+    invariant start <= width, start == width or start % 2 == 0
+    invariant every term: Term { total.get(term) == row.total(term, parity, start) }
+
+    end = min(start + lanes, width)
+    if end < start + lanes or has_clipped(first, second, start, white, parity) {
+      for x in start..end {
+        invariant every term: Term { total.get(term) == row.total(term, parity, x) }
+
+        (a, b) = (first.load_le16(2 * x), second.load_le16(2 * x))
+        prove a == pixel_at(first, x) and b == pixel_at(second, x)
+        if x % 2 == parity and is_clipped(a, b, white) {
+          total = total.plus(Sums.of_pixel(a, b, white))
+        }
+      }
+    }
+
+    prove every term: Term { total.get(term) == row.total(term, parity, end) } by {
+      if is_clear(row, parity, start, end) {
+        clear_columns_add_nothing(row, term, parity, start, end)
+      }
+    }
+
+    start = end
+  }
+
+  total
+}
+
+spec fn is_clear(row: Row, parity: Int, start: Int, end: Int) -> Bool {
+  every x in start..end { x % 2 != parity or not row.is_clipped_at(x) }
+}
+
+proof fn clear_columns_add_nothing(row: Row, term: Term, parity: Int, start: Int, end: Int) {
+  require row.over is :clipped, 0 <= start <= end, is_clear(row, parity, start, end)
+  claim row.total(term, parity, end) == row.total(term, parity, start)
+
+  if end > start { clear_columns_add_nothing(row, term, parity, start, end - 1) }
+}
+
+// Looks at the even or the odd columns of the block that begins at column `start`.
+inline fn has_clipped(first: [u8], second: [u8], start: Size, white: u16, parity: Size) -> Bool {
+  require 2 * (start + lanes) <= first.size, first.size == second.size, parity < 2
+  claim if start % 2 == 0 and not result {
+    is_clear(Row { first, second, white, over: :clipped }, parity, start, start + lanes)
+  }
+
+  var a = [u16(0); lanes], b = [u16(0); lanes]
+  for k in 0..lanes { a[k] = first.load_le16(2 * (start + k)) }
+  for k in 0..lanes { b[k] = second.load_le16(2 * (start + k)) }
+  found = masks.bitmask_x64(k => is_clipped(a[k], b[k], white))
+  wanted: u64 = if parity == 0 { 0x5555_5555_5555_5555 } else { 0xaaaa_aaaa_aaaa_aaaa }
+  prove every k in 0..lanes {
+    a[k] == pixel_at(first, start + k) and b[k] == pixel_at(second, start + k)
+  }
+
+  prove every k in 0..lanes {
+    if k % 2 == parity and is_clipped(a[k], b[k], white) { (found & wanted) != 0 }
+  }
+
+  prove every x in start..start + lanes {
+    a[x - start] == pixel_at(first, x) and b[x - start] == pixel_at(second, x)
+  }
+
+  (found & wanted) != 0
+}
+
+inline fn is_clipped(a: u16, b: u16, white: u16) -> Bool { min(a, b) == 0 or max(a, b) >= white }
