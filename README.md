@@ -75,15 +75,15 @@ Only tested: which color each mosaic has in each corner, that every shot taken t
 - The only pairs left unread are dark ones, and no sums that they could have would change a figure, or what became of an exposure.
 - Adding any fixed pattern to both frames leaves their random noise as it was, unless it changes which pixels are clipped.
 
-Only tested: the formulas for the gain, the noise, the limit, DSNU and PRNU, which are held to ideal data and to the simulated sensor's true values, and which of the exposures that passed are then left out as too dim, off the line or off the trend.
+Only tested: the formulas for the gain, the noise, the limit, DSNU and PRNU, which are held to ideal data and to the simulated sensor's true values, and which of the exposures that passed are then left out as too dim, off the line or off the trend. So nothing proves that a good sweep gets figures, or that a limit's interval holds the true one.
 
 **Ranges and advice.** It's proved that:
 - A noise floor under 0.5 DN counts as 0.5, and any other as it was measured, in a channel's printed range and in each range that the advice and its warning compare. A mode's range is its worst channel's.
 - A channel's row has `<`, `>` and no DSNU if its noise floor is a bound, and otherwise the noise and the range as they were measured.
-- A mode is only chosen for an ISO if each of its four channels has at least 5 valid exposures there.
+- A mode is only chosen for an ISO if each of its four channels has at least 5 exposures in its noise fit there. Every ISO gets a choice, which weighs every such mode.
 - When two modes are compared, the one that's passed over never has over 0.1 stop more range.
 
-Only tested: that every valid mode is compared, that a slight lead keeps the mode in use, when the warning is given, laying the rows out as tables, and the recommendation's sentences, with their numbers and their note about 0.5 DN.
+Only tested: that a slight lead keeps the mode in use, when the warning is given, laying the rows out as tables, and the recommendation's sentences, with their numbers and their note about 0.5 DN.
 
 **Your frames.** The compiler checks that the only files opened for writing are new ones.
 

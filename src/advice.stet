@@ -38,15 +38,27 @@ pub fn recommend(measurements: [Measurement]) -> List<Choice> {
       and is_counted(choice.rival, measurements, choice.iso)
   }
 
+  // Every ISO gets a choice, and no valid mode is left out of it.
+  claim every measured in measurements {
+    any choice in result { choice.iso == measured.sensitivity.iso }
+  }
+
+  claim every choice in result { choice.weighs_every_valid_mode(measurements) }
+
   // A mode is only passed over if it has less range, or no more than 0.1 stop more.
   claim every choice in result { choice.is_fair() }
 
   var choices = List<Choice>(), current = Mode.low
-  for iso in Set.of(measurements.map(measured => measured.sensitivity.iso)).keys().sorted() {
+  isos = Set.of(measurements.map(measured => measured.sensitivity.iso)).keys().sorted()
+  prove every measured in measurements { isos.has(measured.sensitivity.iso) }
+  for at, iso in isos {
+    invariant choices.size == at, every done in 0..at { choices[done].iso == isos[done] }
     invariant every made in choices {
       is_counted(made.pick, measurements, made.iso)
         and is_counted(made.rival, measurements, made.iso)
     }
+
+    invariant every made in choices { made.weighs_every_valid_mode(measurements) }
 
     other: Mode = if current is :low { :high } else { :low }
     choice = choose(iso, rating_at(measurements, iso, current), rating_at(measurements, iso, other))
@@ -64,7 +76,31 @@ spec fn is_well_measured(measurements: [Measurement], iso: u16, mode: Mode) -> B
 }
 
 spec fn has_enough_exposures(measured: Measurement) -> Bool {
-  every channel: Channel { transfer.valid_count(measured.exposures, channel) >= 5 }
+  every channel: Channel {
+    transfer.valid_count(measured.exposures, channel) >= 5 and has_fit(measured, channel)
+  }
+}
+
+// Figures only exist with at least 5 exposures in their noise fit.
+spec fn has_fit(measured: Measurement, channel: Channel) -> Bool {
+  figures_of(measured, channel) is not none
+}
+
+// Whether a setting was measured, and has a fit in each channel.
+spec fn is_valid(measurements: [Measurement], iso: u16, mode: Mode) -> Bool {
+  setting = Sensitivity { iso, mode }
+  (any measured in measurements { measured.sensitivity == setting })
+    and every measured in measurements {
+      if measured.sensitivity == setting {
+        every channel: Channel { has_fit(measured, channel) }
+      }
+    }
+}
+
+spec fn Choice.weighs_every_valid_mode(self, measurements: [Measurement]) -> Bool {
+  every mode: Mode {
+    if is_valid(measurements, @iso, mode) { @pick?.mode == mode or @rival?.mode == mode }
+  }
 }
 
 spec fn Choice.is_fair(self) -> Bool {
@@ -125,6 +161,7 @@ fn rating_at(measurements: [Measurement], iso: u16, mode: Mode) -> Rating? {
   }
 
   claim is_counted(result, measurements, iso)
+  claim if is_valid(measurements, iso, mode) { result is not none }
 
   rate(try measurements.first_where(measured => measured.sensitivity == Sensitivity { iso, mode }))
 }
@@ -136,12 +173,15 @@ fn rate(measured: Measurement) -> Rating? {
   }
 
   claim if result is some(rating) { rating.is_of(measured, Channel.all) }
+  claim if result is none {
+    any channel: Channel { not has_fit(measured, channel) }
+  }
 
   var stops = F64.infinity(), at_least = F64.infinity(), at_most = F64.infinity()
   var has_noise_bound = false
   for at, channel in Channel.all {
     invariant every done in Channel.all[..at] {
-      transfer.valid_count(measured.exposures, done) >= 5
+      transfer.valid_count(measured.exposures, done) >= 5 and has_fit(measured, done)
     }
 
     invariant Rating {
