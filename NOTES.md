@@ -1,7 +1,13 @@
 # Notes
 
 ## Open questions
-None.
+The spec doesn't settle these. The figures are from a simulated session of 512 by 384 pixels.
+1. Should flicker bands count as mismatched lighting? Only the frames' means are compared, so bands of 1% that move between frames pass, and raise the gain by 5%. Comparing rows would catch them, but needs a limit that a sensor's own row noise stays under.
+2. Should the noise floor be checked against other dark pairs? It comes from the shortest alone, and every unclipped pixel counts. One pixel at 2000 DN in one frame took it from 1.03 DN to 5.65, and changed the advice. The median of the three shortest would resist that, but take in more dark current.
+3. Should hot pixels be left out of a whole sweep? One that clips in the light but not in darkness counts only in the dark pair, whose variation is subtracted. Five of them took PRNU from 1.01% to 0.00. Leaving them out needs a map of defects, or a rule for finding them.
+4. Should a range go on if the response returns to its line? Two exposures in a row with the lamp 3% low end it for good, which cost a mode 1.9 stops and changed the advice, with no warning. Going on could hide a real kink.
+5. Should the line allow for shutter lag? It goes through zero, so a lag of 50 microseconds, in a sweep from 320, leaves too few valid exposures. Fitting an offset could hide a bend in dim light.
+6. Is a bend's estimate good enough on coarse sweeps? It reads up to 7% low with steps of a third of a stop, and 28% with whole stops, though its interval held the truth. Doing better means assuming a shape for the roll-off.
 
 ## Rules that must always hold
 1. The fast sums and clipped pixel counts are exactly those that the plain version gives.

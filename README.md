@@ -38,7 +38,7 @@ The gain can be several percent off in such a channel. The recommendation, its m
 The exit code is 0 for a report, even one that can recommend nothing, 2 for a bad command line or file, and 3 if output was lost.
 
 ## Frames
-At each ISO and mode, photograph darkness and the light at each exposure time, twice each, until every color has saturated. Steps of a third of a stop work well. Put the frames in one folder, under any names that end in `.raw`. All numbers are unsigned and little-endian.
+At each ISO and mode, photograph darkness and the light at each exposure time, twice each, until every color has saturated. Steps of a third of a stop work well. Use a light that doesn't flicker, since only the frames' means are compared. Put the frames in one folder, under any names that end in `.raw`. All numbers are unsigned and little-endian.
 
 | Offset | Bytes | Holds |
 |-|-|-|
@@ -52,7 +52,7 @@ At each ISO and mode, photograph darkness and the light at each exposure time, t
 | 20 | 4 | Exposure time in microseconds |
 | 24 | 2 each | The pixels, row by row |
 
-A session of 576 frames of 12 megapixels (14 GB, already cached) took 0.5 to 0.8 s and under 5 MB on four cores. About 85% of that is the system reading the files out of its cache. Pixels of over 14 bits are summed more slowly, and take about half as long again in all.
+A session of 576 frames of 12 megapixels (14 GB, already cached) took 0.5 to 0.8 s and under 5 MB on four cores. About 85% of that is the system reading the files out of its cache. Pixels of over 14 bits are summed more slowly, and take about half as long again in all. With 1 pixel in 10,000 stuck, searching for them adds about 5%, and more without AVX-512.
 
 ## How sure it is
 The proofs are about runs that finish. Those about files suppose that no file changes during the run.
