@@ -64,7 +64,7 @@ The proofs are about runs that finish. Those about files suppose that no file ch
 - Those sums are only filed under the ISO, mode, time, scene and levels that both files' headers give.
 - A header's fields are read as the table above says, and no header can crash the decoder.
 
-Only tested: which color each mosaic has in each corner, that every shot taken twice is found and paired, that the quicker vector code takes on the bands that it should, and that a pair which is rewritten during a run is never used half old and half new. The built program's sums are also compared with Python's.
+Only tested: which color each mosaic has in each corner, that every shot taken twice is found and paired, that the quicker vector code takes on the bands that it should, and that a pair which is rewritten during a run is never used half old and half new, if its modification time shows the change. The built program's sums are also compared with Python's.
 
 **Fits.** It's proved that:
 - A pair, lit or dark, passes a channel's screen just if at most 1 in 1,000 of that channel's pixels are clipped, no channel shows mismatched lighting, the channel has some random noise, and, if it's lit, neither frame has over 1% more signal in that channel.

@@ -53,12 +53,6 @@ pub fn recommend(measurements: [Measurement]) -> List<Choice> {
   prove every measured in measurements { isos.has(measured.sensitivity.iso) }
   for at, iso in isos {
     invariant choices.size == at, every done in 0..at { choices[done].iso == isos[done] }
-    invariant every made in choices {
-      is_counted(made.pick, measurements, made.iso)
-        and is_counted(made.rival, measurements, made.iso)
-    }
-
-    invariant every made in choices { made.weighs_every_valid_mode(measurements) }
 
     other: Mode = if current is :low { :high } else { :low }
     choice = choose(iso, rating_at(measurements, iso, current), rating_at(measurements, iso, other))

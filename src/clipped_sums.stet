@@ -52,6 +52,7 @@ pub spec fn has_too_many(totals: PairSums, grid: Grid, channel: Channel) -> Bool
   2000 * (totals.get(channel, :at_white) + totals.get(channel, :at_zero)) > grid.width * grid.height
 }
 
+// Whether `totals` has the band's clipped pixels, in each channel that hasn't too many.
 pub spec fn are_found(totals: PairSums, band: Band) -> Bool {
   every channel: Channel {
     has_too_many(totals, band.grid, channel) or totals.adds_clipped(PairSums(), band, channel)
@@ -65,7 +66,6 @@ pub proof fn only_useless_channels_are_skipped(totals: PairSums, frames: Band) {
     has_too_many(totals, frames.grid, channel) == screen.has_clipping(totals.of_channel(channel))
   } by {
     exact.channel_size(frames, channel)
-    prove totals.get(channel, :pixels) == frames.of_channel(channel, :pixels)
   }
 }
 
@@ -106,6 +106,8 @@ simd fn row_sums(first: [u8], second: [u8], white: u16, parity: Size) -> Sums {
   var total = Sums {}, start: Size = 0
   while start < width {
     invariant start <= width, start == width or start % 2 == 0
+
+    // The blocks that were passed over had nothing to add.
     invariant every term: Term { total.get(term) == row.total(term, parity, start) }
 
     end = min(start + lanes, width)
@@ -114,7 +116,6 @@ simd fn row_sums(first: [u8], second: [u8], white: u16, parity: Size) -> Sums {
         invariant every term: Term { total.get(term) == row.total(term, parity, x) }
 
         (a, b) = (first.load_le16(2 * x), second.load_le16(2 * x))
-        prove a == pixel_at(first, x) and b == pixel_at(second, x)
         if x % 2 == parity and is_clipped(a, b, white) {
           total = total.plus(Sums.of_pixel(a, b, white))
         }
@@ -162,10 +163,6 @@ inline fn has_clipped(first: [u8], second: [u8], start: Size, white: u16, parity
 
   prove every k in 0..lanes {
     if k % 2 == parity and is_clipped(a[k], b[k], white) { (found & wanted) != 0 }
-  }
-
-  prove every x in start..start + lanes {
-    a[x - start] == pixel_at(first, x) and b[x - start] == pixel_at(second, x)
   }
 
   (found & wanted) != 0

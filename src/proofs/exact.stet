@@ -111,7 +111,6 @@ proof fn nothing_is_clipped_in_rows(band: Band, term: Term, top: Int, parity: In
   if height > 0 {
     spec y = height - 1
     nothing_is_clipped_in_rows(band, term, top, parity, y)
-    prove band.clipped().row(y) == Row { ..band.row(y), over: :clipped }
     if y % 2 == top {
       nothing_is_clipped_in_row(band.row(y), term, parity, band.grid.width)
     }
@@ -138,10 +137,5 @@ proof fn corner_size(band: Band, top: Int, parity: Int, cell_rows: Int) {
   require band.over is :every_pixel, 0 <= top < 2, 0 <= parity < 2, cell_rows >= 0
   claim 2 * band.total(:pixels, top, parity, 2 * cell_rows) == band.grid.width * cell_rows
 
-  if cell_rows > 0 {
-    corner_size(band, top, parity, cell_rows - 1)
-    prove band.row(2 * cell_rows - 2 + top).over is :every_pixel
-    prove band.total(:pixels, top, parity, 2 * cell_rows)
-      == band.total(:pixels, top, parity, 2 * cell_rows - 2) + band.grid.width / 2
-  }
+  if cell_rows > 0 { corner_size(band, top, parity, cell_rows - 1) }
 }
