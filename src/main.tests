@@ -1,7 +1,7 @@
 // These tests run the real main on a simulated machine.
 import sim
 import server/scenarios { CommandResult, read_file, read_file_bytes, run_command, write_file }
-import ./frame { Grid, Header, Mode, Sensitivity, Shot, Side }
+import ./frame { Grid, Header, Mode, Scene, Sensitivity, Shot, Side }
 import ./helpers { pixel_bytes }
 
 const one_cell = Header {
@@ -420,6 +420,76 @@ test "darkness with no noise is left out, and a mode with no stops adds no note"
   with_tool(() => {
     write_10_bit_sweep(:low, [noise_71; 4])
     write_10_bit_sweep(:high, [noise_24, noise_24, noise_24, noise_0])
+    expect run_command("analyze in") == CommandResult { stdout: expected }
+  })
+}
+
+// How a row differs between two frames. Each `(count, swing)` is `count` times four columns, of
+// which two are `swing` DN brighter in the second frame, and two are that much dimmer.
+type Ripple = List<(Int, Int)>
+
+// An exposure's time, its signal in DN, and its lit pair's ripple.
+type Step = (u32, Int, Ripple)
+
+const narrow_darkness: Ripple = [(4, 2)]
+
+const narrow_steps: List<Step> = [
+  (5, 256, [(1, 3), (3, 4)]),
+  (10, 512, [(4, 5)]),
+  (15, 768, [(4, 6)]),
+  (20, 1024, [(1, 6), (3, 7)]),
+  (25, 1280, [(2, 7), (2, 8)]),
+  (30, 1536, [(2, 7), (2, 9)]),
+  (35, 1792, [(1, 8), (3, 9)]),
+  (40, 2048, [(3, 9), (1, 10)]),
+  (60, 3072, [(3, 11), (1, 12)]),
+  (80, 3391, [(4, 0)]),
+]
+
+// A pair of four rows, whose first frame is flat. White is 3391 DN above black.
+fn write_rippled_pair(scene: Scene, step: Step, mode: Mode = :low) {
+  (micros, signal, ripple) = step
+  level = 8256 + signal
+  row = ripple.flat_map(((count, swing)) => {
+    List.filled_by(4 * count, x => u16(if x % 4 < 2 { level + swing } else { level - swing }))
+  })
+
+  header = Header {
+    grid: Grid { width: row.size, height: 4, mosaic: :rggb, black: 8256, white: 11_647 },
+    shot: Shot { sensitivity: Sensitivity { iso: 100, mode }, scene, micros },
+  }
+
+  stem = "in/{mode.name}-{micros}-{scene.name}"
+  write_frame("{stem}-a.raw", header, List.filled(4 * row.size, u16(level)))
+  write_frame("{stem}-b.raw", header, row + row + row + row)
+}
+
+fn write_rippled_sweep(steps: [Step], darkness: Ripple, mode: Mode = :low) {
+  for step in steps {
+    write_rippled_pair(:lit, step, mode)
+    write_rippled_pair(:dark, (step.0, 0, darkness), mode)
+  }
+}
+
+test "a first exposure that's far brighter than the rest is left out as a stray" with scenarios {
+  expected = """
+    ISO 100, low gain
+          gain  noise  noise  DSNU  PRNU  usable  usable  range  fitted  limit
+         DN/e-     DN     e-    e-     %      DN      e-  stops
+    R   0.0217   1.46  67.42  0.00  0.00    3364  155279  11.17     6/8  clips in 2048-3391 DN
+    Gr  0.0217   1.46  67.42  0.00  0.00    3364  155279  11.17     6/8  clips in 2048-3391 DN
+    Gb  0.0217   1.46  67.42  0.00  0.00    3364  155279  11.17     6/8  clips in 2048-3391 DN
+    B   0.0217   1.46  67.42  0.00  0.00    3364  155279  11.17     6/8  clips in 2048-3391 DN
+    Left out of one or more channels: signal off the line (1), clipped at white (1)
+
+    Recommendation
+    ISO 100: use low gain, with 11.17 stops. The other mode has too few valid exposures to compare.
+
+    """
+
+  with_tool(() => {
+    write_rippled_sweep(narrow_steps.filter(step => step.0 is not 35 | 60), narrow_darkness)
+    write_rippled_pair(:lit, (5, 3072, [(1, 10), (1, 11), (2, 12)]))
     expect run_command("analyze in") == CommandResult { stdout: expected }
   })
 }
