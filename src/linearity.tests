@@ -85,3 +85,12 @@ test "a bend's interval holds the sensor's true limit" (peak: Peak, fall: Percen
   expect limit.at_least <= F64(peak)
   expect 0.98 * F64(peak) <= limit.at_most <= 1000.0
 }
+
+type Stray = Int where 20 <= it <= 3900
+
+test "one stray of any brightness leaves the line as it was, wherever it is" (stray: Stray) {
+  var signals = List.filled_by(8, at => 100.0 * F64(at + 1))
+  signals[each(0..7)] = F64(stray)
+  expect response_to(signals)?.rate == 1.0
+  expect response_to(signals)?.last_micros == 800
+}
