@@ -33,7 +33,7 @@ The spec doesn't settle these. The figures are from a simulated session of 512 b
 - The 0.5 DN limit is applied before rounding for print, so 0.499 DN shows as `<0.50`, and exactly 0.5 as `0.50`. The gain, PRNU, the usable signal, the exposure listing and the choice of pairs use the noise as it was measured.
 - An ISO's line notes the 0.5 DN limit if it applied to any channel of a mode whose stops the line prints, even one that isn't the worst. The line's numbers carry no `>`.
 - A pixel that's at zero, or at or over white, in either frame doesn't count toward that pair's signal, random noise or fixed variation. It only counts in comparing the frames' lighting if its whole channel is left out as clipped.
-- The response's line goes through zero, at the median rate of the exposures below 70% of the brightest usable one, apart from any that are longer than all those above it. One exposure that's over 2% off it is left out. Two in a row, or the last one, end the linear range.
+- The response's line goes through zero, at the median rate of the exposures below 70% of the brightest usable one, apart from any that are longer than all those above it. If that leaves none, all those below 70% are used. One exposure that's over 2% off it is left out. Two in a row, or the last one, end the linear range.
 - A bend's interval ends at the next exposure's signal. But if the output then falls by over 2%, it ends where the line would be at that exposure, or at white.
 - A range ends by clipping only if a linear exposure reached 40% of the way to white, and a longer one clipped. If there's no such end and no bend, the limit is "not reached", and the range is only what was seen.
 - The gain is fitted to linear exposures up to 70% of the usable range. One whose variance is off the median trend by over 10% plus five standard errors is left out.

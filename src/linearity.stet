@@ -30,7 +30,10 @@ pub fn find_response(points: [Point], white: u16, clipped_times: [u32]) -> Respo
 
   // Some sensors' output falls once they saturate, so a dim point at the end isn't on the line.
   last_bright = try points.find_last_where(point => point.signal() > top)
-  reference = points[..last_bright].filter(point => point.signal() <= top)
+  var reference = points[..last_bright].filter(point => point.signal() <= top)
+
+  // But if every dim point is at the end, the bright ones are taken for strays.
+  if reference.is_empty() { reference = points.filter(point => point.signal() <= top) }
   rate = try median(reference.map(point => point.signal() / F64(point.micros)))
 
   // A single stray is put down to the lamp, but two in a row end the line.
