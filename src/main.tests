@@ -493,3 +493,50 @@ test "a first exposure that's far brighter than the rest is left out as a stray"
     expect run_command("analyze in") == CommandResult { stdout: expected }
   })
 }
+
+test "a dip in the lamp is left out, and doesn't end the range" with scenarios {
+  expected = """
+    ISO 100, low gain
+          gain  noise  noise  DSNU  PRNU  usable  usable  range  fitted  limit
+         DN/e-     DN     e-    e-     %      DN      e-  stops
+    R   0.0217   1.46  67.22  0.00  0.00    3364  154827  11.17    6/10  clips in 3072-3391 DN
+    Gr  0.0217   1.46  67.22  0.00  0.00    3364  154827  11.17    6/10  clips in 3072-3391 DN
+    Gb  0.0217   1.46  67.22  0.00  0.00    3364  154827  11.17    6/10  clips in 3072-3391 DN
+    B   0.0217   1.46  67.22  0.00  0.00    3364  154827  11.17    6/10  clips in 3072-3391 DN
+    Left out of one or more channels: signal off the line (2), clipped at white (1)
+
+    Recommendation
+    ISO 100: use low gain, with 11.17 stops. The other mode has too few valid exposures to compare.
+
+    """
+
+  with_tool(() => {
+    write_rippled_sweep(narrow_steps, narrow_darkness)
+    write_rippled_pair(:lit, (30, 1490, [(2, 7), (2, 9)]))
+    write_rippled_pair(:lit, (35, 1738, [(1, 8), (3, 9)]))
+    expect run_command("analyze in") == CommandResult { stdout: expected }
+  })
+}
+
+test "two exposures off the line end the range if only one follows on it" with scenarios {
+  expected = """
+    ISO 100, low gain
+          gain  noise  noise  DSNU  PRNU  usable  usable  range  fitted  limit
+         DN/e-     DN     e-    e-     %      DN      e-  stops
+    R   0.0217   1.46  67.28  0.00  0.00    2238  103082  10.58    6/12  bends in 2048-2254 DN
+    Gr  0.0217   1.46  67.28  0.00  0.00    2238  103082  10.58    6/12  bends in 2048-2254 DN
+    Gb  0.0217   1.46  67.28  0.00  0.00    2238  103082  10.58    6/12  bends in 2048-2254 DN
+    B   0.0217   1.46  67.28  0.00  0.00    2238  103082  10.58    6/12  bends in 2048-2254 DN
+    Left out of one or more channels: clipped at white (1)
+
+    Recommendation
+    ISO 100: use low gain, with 10.58 stops. The other mode has too few valid exposures to compare.
+
+    """
+
+  low: List<Step> = [(45, 2254, [(1, 9), (3, 10)]), (50, 2507, [(1, 9), (1, 10), (2, 11)])]
+  with_tool(() => {
+    write_rippled_sweep(narrow_steps + low, narrow_darkness)
+    expect run_command("analyze in") == CommandResult { stdout: expected }
+  })
+}
