@@ -94,3 +94,33 @@ test "one stray of any brightness leaves the line as it was, wherever it is" (st
   expect response_to(signals)?.rate == 1.0
   expect response_to(signals)?.last_micros == 800
 }
+
+table Lamp | share: F64 {
+  steady   | 1.0
+  low      | 0.97
+  high     | 1.03
+}
+
+// The first 15 exposures are steady, so that the true line is found whatever follows.
+test "the range ends before the first run off the line that fewer follow on it" (
+  later: [Lamp?; 12],
+) {
+  lamps = List.filled(15, Lamp.steady) + later.map(lamp => lamp else :steady)
+  signals = List.filled_by(lamps.size, at => 100.0 * F64(at + 1) * lamps[at].share)
+  var runs = List<Int>()  // They're on the line and off it by turns.
+  for run in lamps.chunks_by(lamp => lamp is :steady) { runs.push(run.size) }
+
+  var linear = runs[0]
+  for at in 2..runs.size by 2 {
+    if runs[at] < runs[at - 1] { break }
+    linear += runs[at - 1] + runs[at]
+  }
+
+  expect response_to(signals)?.last_micros == u32(100 * linear)
+  expect (limit_of(signals).ending is :bends) == (linear < lamps.size)
+}
+
+test "a run before the line begins doesn't end it, however long it is" {
+  signals = List.filled_by(14, at => F64(at + 1) * if at is 0 | 1 | 2 | 4 { 90.0 } else { 100.0 })
+  expect response_to(signals)?.last_micros == 1400
+}

@@ -59,6 +59,20 @@ test "a flash that clips one frame doesn't end the range" {
   expect fit(exposures, :red, 4095).fates[10] == :omitted(:lit(:mismatched))
 }
 
+test "an unusable exposure neither breaks a run nor counts toward it" {
+  var exposures = ramp(16)
+  for at in [10, 12] {
+    exposures[at] = ideal_exposure(u32(100 * (at + 1)), 97.0 * F64(at + 1))
+  }
+
+  for at in [11, 14] { exposures[at].lit = none }
+  expect figures_of(exposures).limit.at_least == 1600.0
+  expect [10, 12].all(at => fit(exposures, :red, 4095).fates[at] is :off_line)
+
+  exposures[15].lit = none
+  expect figures_of(exposures).limit.at_least == 1000.0
+}
+
 test "noise that doesn't grow with the light gives no figures" {
   exposures = ramp(12).map(one => ideal_exposure(one.micros, F64(one.micros), gain: 0.0))
   expect fit(exposures, :red, 4095).figures is none
