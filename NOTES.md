@@ -5,9 +5,8 @@ The spec doesn't settle these. The figures are from a simulated session of 512 b
 1. Should flicker bands count as mismatched lighting? Only the frames' means are compared, so bands of 1% that move between frames pass, and raise the gain by 5%. Comparing rows would catch them, but needs a limit that a sensor's own row noise stays under.
 2. Should the noise floor be checked against other dark pairs? It comes from the shortest alone, and every unclipped pixel counts. One pixel at 2000 DN in one frame took it from 1.03 DN to 5.65, and changed the advice. The median of the three shortest would resist that, but take in more dark current.
 3. Should hot pixels be left out of a whole sweep? One that clips in the light but not in darkness counts only in the dark pair, whose variation is subtracted. Five of them took PRNU from 1.01% to 0.00. Leaving them out needs a map of defects, or a rule for finding them.
-4. Should a range go on if the response returns to its line? Two exposures in a row with the lamp 3% low end it for good, which cost a mode 1.9 stops and changed the advice, with no warning. Going on could hide a real kink.
-5. Should the line allow for shutter lag? It goes through zero, so a lag of 50 microseconds, in a sweep from 320, leaves too few valid exposures. Fitting an offset could hide a bend in dim light.
-6. Is a bend's estimate good enough on coarse sweeps? It reads up to 7% low with steps of a third of a stop, and 28% with whole stops, though its interval held the truth. Doing better means assuming a shape for the roll-off.
+4. Should the line allow for shutter lag? It goes through zero, so a lag of 50 microseconds, in a sweep from 320, leaves too few valid exposures. Fitting an offset could hide a bend in dim light.
+5. Is a bend's estimate good enough on coarse sweeps? It reads up to 7% low with steps of a third of a stop, and 28% with whole stops, though its interval held the truth. Doing better means assuming a shape for the roll-off.
 
 ## Rules that must always hold
 1. The fast sums and clipped pixel counts are exactly those that the plain version gives.
@@ -33,7 +32,8 @@ The spec doesn't settle these. The figures are from a simulated session of 512 b
 - The 0.5 DN limit is applied before rounding for print, so 0.499 DN shows as `<0.50`, and exactly 0.5 as `0.50`. The gain, PRNU, the usable signal, the exposure listing and the choice of pairs use the noise as it was measured.
 - An ISO's line notes the 0.5 DN limit if it applied to any channel of a mode whose stops the line prints, even one that isn't the worst. The line's numbers carry no `>`.
 - A pixel that's at zero, or at or over white, in either frame doesn't count toward that pair's signal, random noise or fixed variation. It only counts in comparing the frames' lighting if its whole channel is left out as clipped.
-- The response's line goes through zero, at the median rate of the exposures below 70% of the brightest usable one, apart from any that are longer than all those above it. If that leaves none, all those below 70% are used. One exposure that's over 2% off it is left out. Two in a row, or the last one, end the linear range.
+- The response's line goes through zero, at the median rate of the exposures below 70% of the brightest usable one, apart from any that are longer than all those above it. If that leaves none, all those below 70% are used.
+- A run of a channel's usable exposures that are over 2% off the line is left out if at least as many in a row directly follow it on the line, or if no exposure before it is on the line. Any other run ends the linear range.
 - A bend's interval ends at the next exposure's signal. But if the output then falls by over 2%, it ends where the line would be at that exposure, or at white.
 - A range ends by clipping only if a linear exposure reached 40% of the way to white, and a longer one clipped. If there's no such end and no bend, the limit is "not reached", and the range is only what was seen.
 - The gain is fitted to linear exposures up to 70% of the usable range. One whose variance is off the median trend by over 10% plus five standard errors is left out.

@@ -36,12 +36,7 @@ pub fn find_response(points: [Point], white: u16, clipped_times: [u32]) -> Respo
   if reference.is_empty() { reference = points.filter(point => point.signal() <= top) }
   rate = try median(reference.map(point => point.signal() / F64(point.micros)))
 
-  // A single stray is put down to the lamp, but two in a row end the line.
-  var end = try points.find_where(point => is_on_line(point, rate))
-  for at, point in points {
-    if at <= end + 2 and is_on_line(point, rate) { end = at }
-  }
-
+  end = try end_of_line(points, rate)
   last = points[end]
   ceiling = max(F64(white) - last.dark.mean(), last.signal())
   limit = if end + 1 < points.size {
@@ -51,6 +46,19 @@ pub fn find_response(points: [Point], white: u16, clipped_times: [u32]) -> Respo
   }
 
   Response { rate, last_micros: last.micros, limit }
+}
+
+// The position of the last linear point. A run of strays is put down to the lamp if at least as
+// many points in a row follow it on the line, and otherwise ends the line.
+fn end_of_line(points: [Point], rate: F64) -> Int? {
+  var end = try points.find_where(point => is_on_line(point, rate))
+  while points[end + 1..].find_where(point => is_on_line(point, rate)) is some(strays) {
+    back = end + 1 + strays
+    if points[back..].first_items(strays).count(point => is_on_line(point, rate)) < strays { break }
+    end = back
+  }
+
+  end
 }
 
 pub fn median(values: [F64]) -> F64? { (try sorted.quantiles(values, [0.5]))[0] }

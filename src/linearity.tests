@@ -32,7 +32,7 @@ test "nor does output that has fallen far after saturation" {
   expect response_to([100.0, 200.0, 300.0, 400.0, 340.0, 280.0, 220.0])?.rate == 1.0
 }
 
-test "one stray doesn't end the line, and two do" {
+test "one stray doesn't end the line, and two do if only one point follows on it" {
   expect response_to([100.0, 200.0, 330.0, 400.0, 500.0, 600.0])?.last_micros == 600
   expect response_to([100.0, 200.0, 300.0, 400.0, 530.0, 630.0, 700.0])?.last_micros == 400
 }
