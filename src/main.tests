@@ -446,14 +446,41 @@ const narrow_steps: List<Step> = [
   (80, 3391, [(4, 0)]),
 ]
 
+const wide_darkness: Ripple = [(10, 1), (6, 3)]
+
+const wide_steps: List<Step> = [
+  (5, 256, [(4, 3), (12, 4)]),
+  (10, 512, [(1, 4), (15, 5)]),
+  (15, 768, [(1, 4), (15, 6)]),
+  (20, 1024, [(5, 6), (11, 7)]),
+  (25, 1280, [(5, 6), (11, 8)]),
+  (30, 1536, [(3, 7), (9, 8), (4, 9)]),
+  (40, 2048, [(1, 8), (10, 9), (5, 10)]),
+  (60, 3072, [(1, 10), (10, 11), (5, 12)]),
+  (80, 3391, [(16, 0)]),
+]
+
+fn swings_of(ripple: Ripple) -> List<Int> {
+  ripple.flat_map(((count, swing)) => {
+    List.filled_by(4 * count, x => if x % 4 < 2 { swing } else { -swing })
+  })
+}
+
+// Sets each pixel of a frame to `change(x, y, pixel)`.
+fn retouch(name: Str, change: fn(Int, Int, Int) -> Int) {
+  contents = read_file_bytes(name) else panic("it was just written")
+  header = frame.decode_header(contents) catch _ { panic("it was written as a frame") }
+  Grid { width, height, .. } = header.grid
+  write_frame(name, header, List.filled_by(width * height, at => {
+    u16(change(at % width, at / width, contents.load_le16(frame.header_size + 2 * at)))
+  }))
+}
+
 // A pair of four rows, whose first frame is flat. White is 3391 DN above black.
 fn write_rippled_pair(scene: Scene, step: Step, mode: Mode = :low) {
   (micros, signal, ripple) = step
   level = 8256 + signal
-  row = ripple.flat_map(((count, swing)) => {
-    List.filled_by(4 * count, x => u16(if x % 4 < 2 { level + swing } else { level - swing }))
-  })
-
+  row = swings_of(ripple).map(swing => u16(level + swing))
   header = Header {
     grid: Grid { width: row.size, height: 4, mosaic: :rggb, black: 8256, white: 11_647 },
     shot: Shot { sensitivity: Sensitivity { iso: 100, mode }, scene, micros },
@@ -537,6 +564,80 @@ test "two exposures off the line end the range if only one follows on it" with s
   low: List<Step> = [(45, 2254, [(1, 9), (3, 10)]), (50, 2507, [(1, 9), (1, 10), (2, 11)])]
   with_tool(() => {
     write_rippled_sweep(narrow_steps + low, narrow_darkness)
+    expect run_command("analyze in") == CommandResult { stdout: expected }
+  })
+}
+
+// Red has one bright pixel, Gr has 3.8% more noise than in the other pairs, and blue has 6.1% more.
+test "a dark pair with over 5% extra noise is left out of that channel alone" with scenarios {
+  expected = """
+    ISO 100, low gain
+          gain  noise  noise  DSNU  PRNU  usable  usable  range  fitted  limit
+         DN/e-     DN     e-    e-     %      DN      e-  stops
+    R   0.0203   1.43  70.17  0.00  0.00    3365  165646  11.21     6/9  clips in 3072-3391 DN
+    Gr  0.0203   1.48  73.05  0.00  0.00    3365  166074  11.15     7/9  clips in 3072-3391 DN
+    Gb  0.0203   1.43  70.16  0.00  0.00    3365  165629  11.21     7/9  clips in 3072-3391 DN
+    B   0.0203   1.43  70.17  0.00  0.00    3365  165646  11.21     6/9  clips in 3072-3391 DN
+    Left out of one or more channels: extra noise in the dark pair (1), clipped at white (1)
+
+    Recommendation
+    ISO 100: use low gain, with 11.15 stops. The other mode has too few valid exposures to compare.
+
+    """
+
+  ripples: List<Ripple> = [wide_darkness, [(5, 1), (7, 2), (4, 3)], wide_darkness, [(9, 1), (7, 3)]]
+  swings = ripples.map(swings_of)
+  with_tool(() => {
+    write_rippled_sweep(wide_steps, wide_darkness)
+    retouch("in/low-5-dark-b.raw", (x, y, _) => {
+      8256 + swings[2 * (y % 2) + x % 2][x] + if x + y == 0 { 512 } else { 0 }
+    })
+
+    expect run_command("analyze in") == CommandResult { stdout: expected }
+  })
+}
+
+test "two dark pairs that were shot with the cap off don't choose the mode" with scenarios {
+  expected = """
+    ISO 100, low gain
+          gain  noise   noise  DSNU  PRNU  usable  usable  range  fitted  limit
+         DN/e-     DN      e-    e-     %      DN      e-  stops
+    R   0.0213   2.19  102.94  0.00  0.00    3364  158048  10.58     7/9  clips in 3072-3391 DN
+    Gr  0.0213   2.19  102.94  0.00  0.00    3364  158048  10.58     7/9  clips in 3072-3391 DN
+    Gb  0.0213   2.19  102.94  0.00  0.00    3364  158048  10.58     7/9  clips in 3072-3391 DN
+    B   0.0213   2.19  102.94  0.00  0.00    3364  158048  10.58     7/9  clips in 3072-3391 DN
+    Left out of one or more channels: clipped at white (1)
+
+    ISO 100, high gain
+          gain  noise  noise  DSNU  PRNU  usable  usable  range  fitted  limit
+         DN/e-     DN     e-    e-     %      DN      e-  stops
+    R   0.0216   1.46  67.51  0.00  0.00    3364  155502  11.17    6/10  clips in 3072-3391 DN
+    Gr  0.0216   1.46  67.51  0.00  0.00    3364  155502  11.17    6/10  clips in 3072-3391 DN
+    Gb  0.0216   1.46  67.51  0.00  0.00    3364  155502  11.17    6/10  clips in 3072-3391 DN
+    B   0.0216   1.46  67.51  0.00  0.00    3364  155502  11.17    6/10  clips in 3072-3391 DN
+    Left out of one or more channels: extra noise in the dark pair (2), clipped at white (1)
+
+    Recommendation
+    ISO 100: use high gain, with 11.17 stops against 10.58.
+
+    """
+
+  low_steps: List<Step> = [
+    (5, 256, [(1, 3), (1, 4), (2, 5)]),
+    (10, 512, [(2, 5), (2, 6)]),
+    (15, 768, [(1, 5), (1, 6), (2, 7)]),
+    (20, 1024, [(2, 6), (2, 8)]),
+    (25, 1280, [(1, 7), (3, 8)]),
+    (30, 1536, [(1, 7), (1, 8), (2, 9)]),
+    (40, 2048, [(1, 8), (3, 10)]),
+    (60, 3072, [(2, 11), (2, 12)]),
+    (80, 3391, [(4, 0)]),
+  ]
+
+  with_tool(() => {
+    write_rippled_sweep(low_steps, [(4, 3)])
+    write_rippled_sweep(narrow_steps, narrow_darkness, :high)
+    for step in narrow_steps[..2] { write_rippled_pair(:dark, step, :high) }
     expect run_command("analyze in") == CommandResult { stdout: expected }
   })
 }
