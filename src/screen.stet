@@ -97,6 +97,23 @@ spec fn has_wide_gap(sums: Judged, scene: Scene, black: u16) -> Bool {
   }
 }
 
+// Whether these have over 5% more random noise than the pair has in that channel.
+pub spec fn Clean.is_noisier_than(self, pair: Pair, channel: Channel) -> Bool {
+  is_noisier(without(@sums, Sums {}), pair.judged(channel))
+}
+
+// With n pixels, the square of the noise is spread / (2 * n * (n - 1)).
+spec fn is_noisier(a: Judged, b: Judged) -> Bool {
+  opaque
+
+  100 * 100 * spread_of(a) * b.pixels * (b.pixels - 1)
+    > 105 * 105 * spread_of(b) * a.pixels * (a.pixels - 1)
+}
+
+spec fn spread_of(sums: Judged) -> Int {
+  sums.pixels * sums.squared_differences - (sums.first - sums.second) * (sums.first - sums.second)
+}
+
 pub fn Pair.screen(self, channel: Channel) -> Clean {
   // A channel is only ever given its own sums, and gets none from a pair whose lighting changed.
   claim if succeeds { result.is_from(self, channel) and not @has_mismatch() }

@@ -5,6 +5,7 @@ part proofs/transfer
 import ./exposure { Exposure, Omission, Point }
 import ./frame { Channel }
 import ./linearity { Limit, Response }
+import ./noise_floor
 import ./screen { Clean }
 
 pub const min_exposures = 5
@@ -52,6 +53,15 @@ pub fn fit(exposures: [Exposure], channel: Channel, white: u16) -> Curve {
       is_first_darkness(exposures, channel, at)
         and exposures[at].dark is some(pair)
         and figures.darkness.is_from(pair, channel)
+    }
+  }
+
+  // A spoiled dark pair can't set the noise floor: none of the three shortest is much quieter.
+  claim if result.figures is some(figures) {
+    every at, one in exposures {
+      if noise_floor.is_compared(exposures, channel, at) and one.dark is some(pair) {
+        not figures.darkness.is_noisier_than(pair, channel)
+      }
     }
   }
 
