@@ -3,10 +3,9 @@
 ## Open questions
 The spec doesn't settle these. The figures are from a simulated session of 512 by 384 pixels.
 1. Should flicker bands count as mismatched lighting? Only the frames' means are compared, so bands of 1% that move between frames pass, and raise the gain by 5%. Comparing rows would catch them, but needs a limit that a sensor's own row noise stays under.
-2. Should the noise floor be checked against other dark pairs? It comes from the shortest alone, and every unclipped pixel counts. One pixel at 2000 DN in one frame took it from 1.03 DN to 5.65, and changed the advice. The median of the three shortest would resist that, but take in more dark current.
-3. Should hot pixels be left out of a whole sweep? One that clips in the light but not in darkness counts only in the dark pair, whose variation is subtracted. Five of them took PRNU from 1.01% to 0.00. Leaving them out needs a map of defects, or a rule for finding them.
-4. Should the line allow for shutter lag? It goes through zero, so a lag of 50 microseconds, in a sweep from 320, leaves too few valid exposures. Fitting an offset could hide a bend in dim light.
-5. Is a bend's estimate good enough on coarse sweeps? It reads up to 7% low with steps of a third of a stop, and 28% with whole stops, though its interval held the truth. Doing better means assuming a shape for the roll-off.
+2. Should hot pixels be left out of a whole sweep? One that clips in the light but not in darkness counts only in the dark pair, whose variation is subtracted. Five of them took PRNU from 1.01% to 0.00. Leaving them out needs a map of defects, or a rule for finding them.
+3. Should the line allow for shutter lag? It goes through zero, so a lag of 50 microseconds, in a sweep from 320, leaves too few valid exposures. Fitting an offset could hide a bend in dim light.
+4. Is a bend's estimate good enough on coarse sweeps? It reads up to 7% low with steps of a third of a stop, and 28% with whole stops, though its interval held the truth. Doing better means assuming a shape for the roll-off.
 
 ## Rules that must always hold
 1. The fast sums and clipped pixel counts are exactly those that the plain version gives.
@@ -19,6 +18,7 @@ The spec doesn't settle these. The figures are from a simulated session of 512 b
 8. No range that's printed or compared rests on a noise floor under 0.5 DN.
 9. A noise floor that's only a bound never looks like a measurement.
 10. A noise floor of 0.5 DN or more is used and printed as it was measured.
+11. A noise floor is never taken from a pair over 5% noisier than another of its channel's three shortest usable dark pairs.
 
 ## Other rules
 - An exposure is clipped in a channel if more than 1 in 1,000 of that channel's pixels are, so that one stuck pixel doesn't void a session.
@@ -28,7 +28,8 @@ The spec doesn't settle these. The figures are from a simulated session of 512 b
 - Two lit frames are mismatched if a channel's means differ by over 1% of the signal above black, and two dark ones if by over half a DN. The gap also has to be over five standard errors. A lit channel whose gap is over 1% but within that noise is left out alone, as too dim.
 - An exposure is also too dim if its signal's standard error is over 0.5%.
 - A pair with no random noise, such as a file and its copy, is left out.
-- A lit pair needs a usable dark pair of the same exposure time. The noise floor and DSNU come from the shortest usable dark pair.
+- A lit pair needs a usable dark pair of the same exposure time.
+- A channel's three shortest usable dark pairs are compared, or all if it has fewer. Its noise floor and DSNU come from the shortest whose noise is at most 5% over the quietest's. Any shorter one is then unusable in that channel alone, as `extra noise in the dark pair`, and no fourth pair takes its place. A fault of that exposure's lit pair is named first, as with any dark pair.
 - The 0.5 DN limit is applied before rounding for print, so 0.499 DN shows as `<0.50`, and exactly 0.5 as `0.50`. The gain, PRNU, the usable signal, the exposure listing and the choice of pairs use the noise as it was measured.
 - An ISO's line notes the 0.5 DN limit if it applied to any channel of a mode whose stops the line prints, even one that isn't the worst. The line's numbers carry no `>`.
 - A pixel that's at zero, or at or over white, in either frame doesn't count toward that pair's signal, random noise or fixed variation. It only counts in comparing the frames' lighting if its whole channel is left out as clipped.

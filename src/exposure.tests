@@ -2,7 +2,7 @@ import ./helpers { ideal_exposure, ideal_pair, ideal_sums, is_near }
 import ./sums { Sums }
 
 test "a point is the light less the dark" {
-  point = ideal_exposure(10, 300.0).point(:red)
+  point = ideal_exposure(10, 300.0).point(:red, 0)
   expect point.signal() == 300.0
   expect is_near(point.shot_variance(), 150.0, 1e-5)
 }
@@ -10,11 +10,26 @@ test "a point is the light less the dark" {
 test "a point needs two usable pairs" {
   good = ideal_exposure(10, 300.0)
   crushed = ideal_pair(:dark, Sums { ..ideal_sums(1.0, 4.0), at_zero: 500_000 })
-  expect Exposure { ..good, lit: none }.point(:red) fails :no_lit_pair
-  expect Exposure { ..good, dark: none }.point(:red) fails :no_dark_pair
-  expect Exposure { ..good, dark: crushed }.point(:red) fails :dark(:clipped_at_zero)
+  expect Exposure { ..good, lit: none }.point(:red, 0) fails :no_lit_pair
+  expect Exposure { ..good, dark: none }.point(:red, 0) fails :no_dark_pair
+  expect Exposure { ..good, dark: crushed }.point(:red, 0) fails :dark(:clipped_at_zero)
 }
 
 test "a signal that's lost in the noise is no point" {
-  expect ideal_exposure(10, each(-1.0, 0.0, 0.1)).point(:red) fails :lit(:too_dim)
+  expect ideal_exposure(10, each(-1.0, 0.0, 0.1)).point(:red, 0) fails :lit(:too_dim)
+}
+
+test "extra noise ranks after a pair's own faults, and before a signal that's lost" {
+  lost = ideal_exposure(10, 0.0)
+  crushed = Sums { ..ideal_sums(1.0, 4.0), at_zero: 500_000 }
+  expect lost.point(:red, 11) fails :dark(:extra_noise)
+  expect lost.point(:red, 10) fails :lit(:too_dim)
+  expect Exposure { ..lost, lit: none }.point(:red, 11) fails :no_lit_pair
+  expect Exposure { ..lost, dark: none }.point(:red, 11) fails :no_dark_pair
+  expect Exposure { ..lost, lit: ideal_pair(:lit, crushed) }.point(:red, 11) fails :lit(
+    :clipped_at_zero
+  )
+  expect Exposure { ..lost, dark: ideal_pair(:dark, crushed) }.point(:red, 11) fails :dark(
+    :clipped_at_zero
+  )
 }

@@ -594,6 +594,8 @@ test "a dark pair with over 5% extra noise is left out of that channel alone" wi
     })
 
     expect run_command("analyze in") == CommandResult { stdout: expected }
+    expect run_command("analyze in --exposures").stdout
+      .contains("\nB         5          -         -  extra noise in the dark pair\n")
   })
 }
 

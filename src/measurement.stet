@@ -2,6 +2,7 @@
 import ./catalog { FilePair, Sweep }
 import ./exposure { Exposure }
 import ./frame { Channel, Grid, Scene, Sensitivity, Shot }
+import ./noise_floor
 import ./screen { Pair }
 import ./sums { PairSums }
 import ./transfer { Curve }
@@ -72,8 +73,8 @@ pub spec fn Measurement.has_all_needed(self, pairs: [FilePair]) -> Bool {
   }
 }
 
-// Sums only the pairs that a report depends on. That takes up to three rounds, since the sums of
-// some show which others are needed.
+// Sums only the pairs that a report depends on. That takes a few rounds, since the sums of some
+// show which others are needed.
 //
 // `sum_all` returns the sums of each pair that it's given. It gets those of all the sweeps
 // together, so that no core waits at the end of each.
@@ -190,22 +191,20 @@ fn Measurement.add(edit self, shot: Shot, grid: Grid, totals: PairSums) {
   }
 }
 
-// Every lit pair is needed. A dark pair is if it can make a point with its lit one, or if it's
-// shorter than the darkness that a channel has so far, and so may give its noise floor. A channel
-// that's left with no darkness has no point either, and needs no noise floor.
+// Every lit pair is needed. A dark pair is if it can make a point with its lit one, or if it may
+// be one of those that are compared for a channel's noise floor.
 fn Measurement.still_needed(self, pairs: [FilePair]) -> List<FilePair> {
   proved require @is_in_order()
   claim every files in result { pairs.has(files) }
   claim if result.is_empty() { @has_all_needed(pairs) }
 
-  floors = Channel.all.filter_map(channel => transfer.first_darkness(@exposures, channel))
+  settled = Channel.all.map(channel => noise_floor.settled_from(@exposures, channel))
   pairs.filter(files => {
     at = @position_of(files.shot)
     one = @exposures[at]
     match files.shot.scene {
       :lit => one.lit is none
-      :dark => one.dark is none
-        and (one.has_usable_light() or floors.any(((position, _)) => at < position))
+      :dark => one.dark is none and (one.has_usable_light() or settled.any(from => at < from))
     }
   })
 }
@@ -226,7 +225,11 @@ pub proof fn unread_pairs_change_nothing(
   require measured.curve(channel) returns _, full.curve(channel) returns _
   claim identical(full.curve(channel), measured.curve(channel))
   claim every at, one in measured.exposures {
-    transfer.usable_point(full.exposures[at], channel) == transfer.usable_point(one, channel)
+    transfer.usable_point(
+      full.exposures[at],
+      channel,
+      noise_floor.least_micros(full.exposures, channel),
+    ) == transfer.usable_point(one, channel, noise_floor.least_micros(measured.exposures, channel))
   }
 
   transfer.needless_darks_change_no_fit(full.exposures, measured.exposures, channel, measured.white)

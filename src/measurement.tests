@@ -31,7 +31,14 @@ fn measure_plainly(sweep: Sweep, totals: [PairSums]) -> Measurement {
   }
 }
 
-type Outcome = good | not_taken | mismatched | saturated | clipped_in(Channel) | good_in(Channel)
+type Outcome =
+  | good
+  | not_taken
+  | mismatched
+  | saturated
+  | noisy
+  | clipped_in(Channel)
+  | good_in(Channel)
 
 fn sums_of(shot: Shot, outcome: Outcome) -> PairSums {
   signal = if shot.scene is :lit { 200.0 * F64(shot.micros) } else { 0.0 }
@@ -45,6 +52,7 @@ fn sums_of(shot: Shot, outcome: Outcome) -> PairSums {
       :good | :not_taken => good
       :mismatched => Sums { ..good, first: good.first * 11 / 10 }
       :saturated => clipped
+      :noisy => Sums { ..good, squared_differences: 2 * good.squared_differences }
       :clipped_in(one) => if channel == one { clipped } else { good }
       :good_in(one) => if channel == one { good } else { clipped }
     })
@@ -94,17 +102,18 @@ test "the pairs that aren't summed change no curve" (seed: u32) {
   share = rng.float()
   _ = expect_plain_curves(shot => {
     channel = Channel.all[rng.below(4)]
-    faults: [Outcome; 5] = [
+    faults: [Outcome; 6] = [
       :not_taken,
       :mismatched,
       :saturated,
+      :noisy,
       :clipped_in(channel),
       :good_in(channel),
     ]
 
     // The shortest exposures decide the noise floor, so they go wrong most often.
     is_spoiled = rng.chance(if shot.micros <= 3 { 0.7 } else { share.powi(4) })
-    if is_spoiled { faults[rng.below(5)] } else { :good }
+    if is_spoiled { faults[rng.below(6)] } else { :good }
   })
 }
 
@@ -129,4 +138,15 @@ test "a dark pair gives the noise floor even if its lit pair is of no use" {
   })
 
   expect summed.size == 48
+}
+
+test "a dark pair with no light is only summed if it may be one of the three shortest" {
+  summed = expect_plain_curves(shot => match (shot.scene, shot.micros) {
+    (:lit, 3 | 5) => :mismatched
+    (:dark, 1 | 2) => :noisy
+    else => :good
+  })
+
+  darks = summed.filter(shot => shot.scene is :dark)
+  expect darks.size == 22 and darks.all(shot => shot.micros != 5)
 }

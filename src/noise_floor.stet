@@ -1,7 +1,12 @@
 // Chooses the dark pair that gives a channel's noise floor and DSNU. `exposures` are in order of
 // time.
+part proofs/noise_floor
+
 import ./exposure { Exposure }
 import ./frame { Channel }
+import ./screen { Clean }
+
+const compared_pairs = 3
 
 // How many of the first `count` exposures have a dark pair that passes the channel's screen.
 pub spec fn darks_among(exposures: [Exposure], channel: Channel, count: Int) -> Int {
@@ -16,4 +21,95 @@ pub spec fn is_compared(exposures: [Exposure], channel: Channel, at: Int) -> Boo
   0 <= at < exposures.size
     and exposures[at].has_darkness(channel)
     and darks_among(exposures, channel, at) < 3
+}
+
+// Whether it's also at most 5% noisier than any of them.
+spec fn is_quiet(exposures: [Exposure], channel: Channel, at: Int) -> Bool {
+  is_compared(exposures, channel, at) and every other in 0..exposures.size {
+    if is_compared(exposures, channel, other)
+        and exposures[at].dark is some(own)
+        and exposures[other].dark is some(pair) {
+      not own.noise_in(channel).is_well_over(pair.noise_in(channel))
+    }
+  }
+}
+
+// Whether it's the shortest such pair.
+pub spec fn is_chosen(exposures: [Exposure], channel: Channel, at: Int) -> Bool {
+  is_quiet(exposures, channel, at)
+    and every earlier in 0..at { not is_quiet(exposures, channel, earlier) }
+}
+
+// Whether a dark pair at this position can't change the channel's figures by being compared. Either
+// three come before it, or the channel has no darkness, and so no point and no figures.
+pub spec fn is_settled(exposures: [Exposure], channel: Channel, at: Int) -> Bool {
+  darks_among(exposures, channel, at) >= 3
+    or every one in exposures { not one.has_darkness(channel) }
+}
+
+// A channel's sums from a dark pair, and the position of its exposure.
+pub data Darkness { at: Size, sums: Clean }
+
+pub spec fn Darkness.is_from(self, exposures: [Exposure], channel: Channel) -> Bool {
+  @at < exposures.size and exposures[@at].dark is some(pair) and @sums.is_from(pair, channel)
+}
+
+pub fn find(exposures: [Exposure], channel: Channel) -> Darkness? {
+  claim if result is some(found) {
+    found.is_from(exposures, channel) and is_chosen(exposures, channel, found.at)
+  } else {
+    every one in exposures { not one.has_darkness(channel) }
+  }
+
+  compared = shortest_darks(exposures, channel)
+  if compared.is_empty() { return none }
+  prove every own in compared {
+    is_near_quietest(own, compared) == is_quiet(exposures, channel, own.at)
+  } by {
+    judged_alike(own, compared, exposures, channel)
+  }
+
+  for rank, own in compared {
+    invariant every earlier in 0..rank { not is_near_quietest(compared[earlier], compared) }
+
+    if not has_extra_noise(own, compared) { return own }
+  }
+
+  panic("none is quieter than the quietest")
+}
+
+fn has_extra_noise(own: Darkness, compared: [Darkness]) -> Bool {
+  claim result == not is_near_quietest(own, compared)
+
+  compared.any(other => own.sums.has_extra_noise(other.sums))
+}
+
+// The time of the pair that's chosen. Any shorter one that passes the screen has extra noise.
+pub fn least_micros(exposures: [Exposure], channel: Channel) -> u32 {
+  found = find(exposures, channel) else return 0
+  exposures[found.at].micros
+}
+
+// The position from which the channel's noise floor needs no more dark pairs.
+pub fn settled_from(exposures: [Exposure], channel: Channel) -> Size {
+  claim every at in result..exposures.size { is_settled(exposures, channel, at) }
+
+  compared = shortest_darks(exposures, channel)
+  last = compared.last() else return 0
+  if compared.size == compared_pairs { last.at + 1 } else { exposures.size }
+}
+
+fn shortest_darks(exposures: [Exposure], channel: Channel) -> List<Darkness> {
+  claim are_shortest(result, exposures, channel, exposures.size)
+
+  var found = List<Darkness>()
+  for at, one in exposures {
+    invariant are_shortest(found, exposures, channel, at)
+
+    if found.size == compared_pairs { continue }
+    pair = one.dark else continue
+    found.push(Darkness { at, sums: pair.screen(channel) catch _ { continue } })
+  }
+
+  found
 }

@@ -3,6 +3,7 @@ import unicode
 import ./advice { Choice }
 import ./frame { Channel, Mode }
 import ./measurement { Measurement }
+import ./noise_floor
 import ./screen { Fault }
 import ./sums { PairSums }
 import ./transfer { Curve, Fate, Figures, min_noise }
@@ -105,8 +106,9 @@ pub fn exposures_table(measured: Measurement) -> Text {
   var rows: List<List<Text>> = [["", "time us", "signal DN", "noise DN", "outcome"]]
   for channel in Channel.all {
     fates = measured.curve(channel).fates
+    floor_micros = noise_floor.least_micros(measured.exposures, channel)
     for at, one in measured.exposures {
-      point = transfer.usable_point(one, channel)
+      point = transfer.usable_point(one, channel, floor_micros)
       signal = point.map(found => found.signal().to_fixed(1)) else "-"
       noise = point.map(found => found.lit.random_variance().sqrt().to_fixed(2)) else "-"
       rows.push([channel.label, "{one.micros}", signal, noise, fate_text(fates[at])])
@@ -136,6 +138,7 @@ table fault_text(fault: Fault) -> Str {
   :clipped_at_zero  => "clipped at zero"
   :no_noise         => "no random noise"
   :too_dim          => "too dim"
+  :extra_noise      => "extra noise"
 }
 
 pub fn recommendation(choices: [Choice]) -> Text {

@@ -1,12 +1,13 @@
 // Decides whether a channel of a pair may be used. Means and variances can only be had from a
 // Clean, which only this module can make, so a fit can't be given a pair that was turned away.
+import big
 import ./exact { Band, Term }
 import ./frame { Channel, Scene }
 import ./sums { PairSums, Sums }
 
 pub data Pair { scene: Scene, black: u16, white: u16, totals: PairSums }
 
-pub type Fault = mismatched | clipped_at_white | clipped_at_zero | no_noise | too_dim
+pub type Fault = mismatched | clipped_at_white | clipped_at_zero | no_noise | too_dim | extra_noise
 
 // `sums` leave out each pixel that's clipped in either frame, since even one can swamp a variance.
 pub type Clean { sums: Sums, with_clipped: Sums, scene: Scene, black: u16 }
@@ -23,6 +24,8 @@ pub type Clean { sums: Sums, with_clipped: Sums, scene: Scene, black: u16 }
 
 // Whether these are one channel's own sums, less its clipped pixels', from a pair that it may use.
 pub spec fn Clean.is_from(self, pair: Pair, channel: Channel) -> Bool {
+  claim if result { @noise() == pair.noise_in(channel) }
+
   pair.is_usable(channel)
     and @with_clipped == pair.totals.of_channel(channel)
     and @scene == pair.scene
@@ -97,21 +100,26 @@ spec fn has_wide_gap(sums: Judged, scene: Scene, black: u16) -> Bool {
   }
 }
 
-// Whether these have over 5% more random noise than the pair has in that channel.
-pub spec fn Clean.is_noisier_than(self, pair: Pair, channel: Channel) -> Bool {
-  is_noisier(without(@sums, Sums {}), pair.judged(channel))
-}
+// A random noise, whose square is spread / (2 * pixels * (pixels - 1)).
+pub spec data Noise { spread: Int, pixels: Int }
 
-// With n pixels, the square of the noise is spread / (2 * n * (n - 1)).
-spec fn is_noisier(a: Judged, b: Judged) -> Bool {
+pub spec fn Clean.noise(self) -> Noise { noise_of(without(@sums, Sums {})) }
+
+pub spec fn Pair.noise_in(self, channel: Channel) -> Noise { noise_of(@judged(channel)) }
+
+spec fn noise_of(sums: Judged) -> Noise {
   opaque
 
-  100 * 100 * spread_of(a) * b.pixels * (b.pixels - 1)
-    > 105 * 105 * spread_of(b) * a.pixels * (a.pixels - 1)
+  gap = sums.first - sums.second
+  Noise { spread: sums.pixels * sums.squared_differences - gap * gap, pixels: sums.pixels }
 }
 
-spec fn spread_of(sums: Judged) -> Int {
-  sums.pixels * sums.squared_differences - (sums.first - sums.second) * (sums.first - sums.second)
+// Whether it's over 5% more than the other.
+pub spec fn Noise.is_well_over(self, other: Noise) -> Bool {
+  opaque
+
+  100 * 100 * @spread * other.pixels * (other.pixels - 1)
+    > 105 * 105 * other.spread * @pixels * (@pixels - 1)
 }
 
 pub fn Pair.screen(self, channel: Channel) -> Clean {
@@ -187,6 +195,19 @@ pub fn Clean.mean(self) -> F64 { F64(@sums.first + @sums.second) / (2.0 * @pixel
 // What's fixed cancels in a difference, which is left with the random noise of both frames.
 pub fn Clean.random_variance(self) -> F64 {
   F64(difference_spread(@sums)) / (2.0 * @pixels() * (@pixels() - 1.0))
+}
+
+// Whether the random noise is over 5% more than the other's. That's 441/400 of its variance, and
+// integers keep a pair that's just at the limit from being rounded over it.
+pub fn Clean.has_extra_noise(self, other: Clean) -> Bool {
+  claim result == @noise().is_well_over(other.noise())
+
+  own = spread_times_divisor(@sums, other.sums).mul_int(400)
+  own.compare(spread_times_divisor(other.sums, @sums).mul_int(441)) > 0
+}
+
+fn spread_times_divisor(sums: Sums, other: Sums) -> big.Integer {
+  big.Integer.from_i128(difference_spread(sums)).mul_int(other.pixels).mul_int(other.pixels - 1)
 }
 
 // Fixed variation is never counted as random noise.

@@ -24,7 +24,7 @@ pub type Fate = fitted | odd_noise | near_limit | past_limit | off_line | omitte
 
 pub type Figures {
   fitted: List<Point>,
-  darkness: Clean,  // The shortest usable dark pair.
+  darkness: Clean,  // The dark pair that gives the noise floor.
   pub readonly limit: Limit,
 }
   claim @fitted.size >= 5
@@ -41,18 +41,20 @@ pub fn fit(exposures: [Exposure], channel: Channel, white: u16) -> Curve {
 
   // All that's fitted is this channel's own points, from these exposures.
   claim if result.figures is some(figures) {
+    floor_micros = noise_floor.least_micros(exposures, channel)
     every point in figures.fitted {
-      any one in exposures { usable_point(one, channel) == point }
+      any one in exposures { usable_point(one, channel, floor_micros) == point }
     }
   }
 
   // The noise floor and DSNU are from this channel's own sums, in the first dark pair that it may
-  // use.
+  // use and that has no extra noise. No shorter exposure is fitted.
   claim if result.figures is some(figures) {
     any at in 0..exposures.size {
-      is_first_darkness(exposures, channel, at)
+      noise_floor.is_chosen(exposures, channel, at)
         and exposures[at].dark is some(pair)
         and figures.darkness.is_from(pair, channel)
+        and every point in figures.fitted { point.micros >= exposures[at].micros }
     }
   }
 
@@ -60,7 +62,7 @@ pub fn fit(exposures: [Exposure], channel: Channel, white: u16) -> Curve {
   claim if result.figures is some(figures) {
     every at, one in exposures {
       if noise_floor.is_compared(exposures, channel, at) and one.dark is some(pair) {
-        not figures.darkness.is_noisier_than(pair, channel)
+        not figures.darkness.noise().is_well_over(pair.noise_in(channel))
       }
     }
   }
@@ -83,12 +85,13 @@ pub fn fit(exposures: [Exposure], channel: Channel, white: u16) -> Curve {
   if fitted.size < min_exposures { return Curve { fates, figures: none } }
 
   response = trend.response else panic("a fitted point is on the line")
-  (_, darkness) = first_darkness(exposures, channel) else panic("a fitted point has a dark pair")
-  Curve { fates, figures: Figures { fitted, darkness, limit: response.limit } }
+  darkness = noise_floor.find(exposures, channel) else panic("a fitted point has a dark pair")
+  Curve { fates, figures: Figures { fitted, darkness: darkness.sums, limit: response.limit } }
 }
 
 pub spec fn valid_count(exposures: [Exposure], channel: Channel) -> Int {
-  exposures.count(one => usable_point(one, channel) is not none)
+  floor_micros = noise_floor.least_micros(exposures, channel)
+  exposures.count(one => usable_point(one, channel, floor_micros) is not none)
 }
 
 fn usable_points(exposures: [Exposure], channel: Channel) -> List<Point> {
@@ -97,7 +100,8 @@ fn usable_points(exposures: [Exposure], channel: Channel) -> List<Point> {
     any one in exposures { point.is_from(one, channel) }
   }
 
-  exposures.filter_map(one => usable_point(one, channel))
+  floor_micros = noise_floor.least_micros(exposures, channel)
+  exposures.filter_map(one => usable_point(one, channel, floor_micros))
 }
 
 fn times_at_white(exposures: [Exposure], channel: Channel) -> List<u32> {
@@ -114,48 +118,23 @@ fn times_at_white(exposures: [Exposure], channel: Channel) -> List<u32> {
   exposures.filter_map(one => time_at_white(one, channel))
 }
 
-pub fn usable_point(one: Exposure, channel: Channel) -> Point? {
-  claim if result is some(point) { one.point(channel) == point }
+pub fn usable_point(one: Exposure, channel: Channel, floor_micros: u32) -> Point? {
+  claim if result is some(point) { one.point(channel, floor_micros) == point }
   claim if result is some(point) { point.is_from(one, channel) }
 
-  one.point(channel) catch _ { return none }
+  one.point(channel, floor_micros) catch _ { return none }
 }
 
-pub spec fn is_first_darkness(exposures: [Exposure], channel: Channel, at: Int) -> Bool {
-  0 <= at < exposures.size
-    and exposures[at].has_darkness(channel)
-    and every earlier in 0..at { not exposures[earlier].has_darkness(channel) }
-}
-
-// The dark pair that gives a channel's noise floor, and its exposure's position.
-pub fn first_darkness(exposures: [Exposure], channel: Channel) -> (Int, Clean)? {
-  claim if result is some((at, darkness)) {
-    is_first_darkness(exposures, channel, at)
-      and exposures[at].dark is some(pair)
-      and darkness.is_from(pair, channel)
-  } else {
-    every one in exposures { not one.has_darkness(channel) }
-  }
-
-  for at, one in exposures {
-    pair = one.dark else continue
-    return (at, pair.screen(channel) catch _ { continue })
-  }
-
-  none
-}
-
-// Whether no channel may use this exposure's lit pair, or has its noise floor from a later one.
+// Whether no channel may use this exposure's lit pair, or needs its dark one for a noise floor.
 pub spec fn needs_no_dark(exposures: [Exposure], at: Int) -> Bool {
   0 <= at < exposures.size and every channel: Channel {
-    not exposures[at].has_light(channel)
-      and every later in at + 1..exposures.size { not is_first_darkness(exposures, channel, later) }
+    not exposures[at].has_light(channel) and noise_floor.is_settled(exposures, channel, at)
   }
 }
 
 fn time_at_white(one: Exposure, channel: Channel) -> u32? {
-  _ = one.point(channel) catch why {
-    return if why is :lit(:clipped_at_white) { one.micros } else { none }
+  _ = (try one.lit).screen(channel) catch fault {
+    return if fault is :clipped_at_white { one.micros } else { none }
   }
 
   none
@@ -181,11 +160,12 @@ fn linearity_objection(found: Response?, point: Point) -> Fate? {
 }
 
 fn Trend.fates(self, exposures: [Exposure], channel: Channel) -> List<Fate> {
-  exposures.map(one => @fate_of(one, channel))
+  floor_micros = noise_floor.least_micros(exposures, channel)
+  exposures.map(one => @fate_of(one, channel, floor_micros))
 }
 
-fn Trend.fate_of(self, one: Exposure, channel: Channel) -> Fate {
-  @judge(one.point(channel)) catch why { Fate.omitted(why) }
+fn Trend.fate_of(self, one: Exposure, channel: Channel, floor_micros: u32) -> Fate {
+  @judge(one.point(channel, floor_micros)) catch why { Fate.omitted(why) }
 }
 
 // Flicker bands or a moving shadow can leave two frames' means equal, but they show up as noise.

@@ -19,35 +19,83 @@ pub proof fn needless_darks_change_no_fit(
   require adds_needless_darks(all, summed)
   require fit(all, channel, white) returns _, fit(summed, channel, white) returns _
   claim identical(fit(all, channel, white), fit(summed, channel, white))
-  claim every at, one in summed { usable_point(all[at], channel) == usable_point(one, channel) }
+
+  spec all_floor = noise_floor.least_micros(all, channel)
+  spec floor = noise_floor.least_micros(summed, channel)
+  claim every at, one in summed {
+    usable_point(all[at], channel, all_floor) == usable_point(one, channel, floor)
+  }
+
+  // A channel with no darkness has no point either, and so no figures. Any other compares the same
+  // dark pairs.
+  if any one in summed { one.has_darkness(channel) } {
+    prove every at in 0..summed.size {
+      min(noise_floor.darks_among(all, channel, at), 3)
+        == min(noise_floor.darks_among(summed, channel, at), 3)
+    } by {
+      same_darks_come_first(all, summed, channel, at)
+    }
+
+    prove every at in 0..summed.size {
+      noise_floor.is_compared(all, channel, at) == noise_floor.is_compared(summed, channel, at)
+    }
+
+    prove every at in 0..summed.size {
+      if noise_floor.is_compared(summed, channel, at) { all[at].dark == summed[at].dark }
+    }
+
+    noise_floor.same_pairs_give_same_floor(all, summed, channel)
+    prove all_floor == floor
+  }
 
   // A lit pair that's of no use ends `point` before it looks at the dark one.
-  prove every at, one in summed { usable_point(all[at], channel) == usable_point(one, channel) }
+  prove every at, one in summed {
+    usable_point(all[at], channel, all_floor) == usable_point(one, channel, floor)
+  }
 
   // So it's left out for the same reason, too.
   prove every at, one in summed {
     time_at_white(all[at], channel) == time_at_white(one, channel)
   }
 
-  filter_maps_agree(all, summed, one => usable_point(one, channel))
-  filter_maps_agree(all, summed, one => time_at_white(one, channel))
+  filter_maps_agree(
+    all,
+    summed,
+    one => usable_point(one, channel, all_floor),
+    one => usable_point(one, channel, floor),
+  )
+  filter_maps_agree(
+    all,
+    summed,
+    one => time_at_white(one, channel),
+    one => time_at_white(one, channel),
+  )
   prove identical(usable_points(all, channel), usable_points(summed, channel))
   prove times_at_white(all, channel) == times_at_white(summed, channel)
 
   spec trend = find_trend(usable_points(all, channel), white, times_at_white(all, channel))
   prove every at, one in summed {
-    trend.fate_of(all[at], channel) == trend.fate_of(one, channel)
+    trend.fate_of(all[at], channel, all_floor) == trend.fate_of(one, channel, floor)
   }
 
   prove trend.fates(all, channel) == trend.fates(summed, channel)
-
-  // A channel with no darkness has no point either, and so no figures.
-  prove every at in 0..summed.size {
-    if is_first_darkness(summed, channel, at) { is_first_darkness(all, channel, at) }
-  }
 }
 
-proof fn filter_maps_agree<T: Exact>(a: [Exposure], b: [Exposure], f: fn(Exposure) -> T?) {
-  require a.size == b.size, every at in 0..a.size { identical(f(a[at]), f(b[at])) }
-  claim identical(a.filter_map(f), b.filter_map(f))
+proof fn same_darks_come_first(all: [Exposure], summed: [Exposure], channel: Channel, count: Int) {
+  require adds_needless_darks(all, summed), any one in summed { one.has_darkness(channel) }
+  require 0 <= count <= summed.size
+  claim min(noise_floor.darks_among(all, channel, count), 3)
+    == min(noise_floor.darks_among(summed, channel, count), 3)
+
+  if count > 0 { same_darks_come_first(all, summed, channel, count - 1) }
+}
+
+proof fn filter_maps_agree<T: Exact>(
+  a: [Exposure],
+  b: [Exposure],
+  f: fn(Exposure) -> T?,
+  g: fn(Exposure) -> T?,
+) {
+  require a.size == b.size, every at in 0..a.size { identical(f(a[at]), g(b[at])) }
+  claim identical(a.filter_map(f), b.filter_map(g))
 }
