@@ -643,3 +643,103 @@ test "two dark pairs that were shot with the cap off don't choose the mode" with
     expect run_command("analyze in") == CommandResult { stdout: expected }
   })
 }
+
+// The top two rows of the second frame are `height` DN brighter, and the other two as much dimmer.
+fn add_bands(micros: u32, scene: Scene, height: Int) {
+  retouch("in/low-{micros}-{scene.name}-b.raw", (_, y, pixel) => {
+    if y < 2 { pixel + height } else { pixel - height }
+  })
+}
+
+// The bands at 20 microseconds are just under 10% of the variance.
+test "bands in one channel take a pair out of all four" with scenarios {
+  expected = """
+    ISO 100, low gain
+          gain  noise  noise  DSNU  PRNU  usable  usable  range  fitted  limit
+         DN/e-     DN     e-    e-     %      DN      e-  stops
+    R   0.0206   1.43  69.13  0.00  0.00    3365  163191  11.21     6/9  clips in 3072-3391 DN
+    Gr  0.0206   1.43  69.13  0.00  0.00    3365  163191  11.21     6/9  clips in 3072-3391 DN
+    Gb  0.0206   1.43  69.13  0.00  0.00    3365  163191  11.21     6/9  clips in 3072-3391 DN
+    B   0.0206   1.43  69.13  0.00  0.00    3365  163191  11.21     6/9  clips in 3072-3391 DN
+    Left out of one or more channels: mismatched lighting (1), clipped at white (1)
+
+    Recommendation
+    ISO 100: use low gain, with 11.21 stops. The other mode has too few valid exposures to compare.
+
+    """
+
+  with_tool(() => {
+    write_rippled_sweep(wide_steps, wide_darkness)
+    retouch(
+      "in/low-15-lit-b.raw",
+      (x, y, pixel) => pixel + if x % 2 == 0 { [2, 0, -2, 0][y] } else { 0 },
+    )
+    add_bands(20, :lit, 2)
+    expect run_command("analyze in") == CommandResult { stdout: expected }
+  })
+}
+
+test "row noise isn't banding in darkness, or where it's under 0.1% of the signal" with scenarios {
+  expected = """
+    ISO 100, low gain
+          gain  noise   noise  DSNU  PRNU  usable  usable  range  fitted  limit
+         DN/e-     DN      e-    e-     %      DN      e-  stops
+    R   0.0203   2.14  105.22  0.00  0.00    3072  151185  10.49     7/9  bends in 3072-3072 DN
+    Gr  0.0203   2.14  105.22  0.00  0.00    3072  151185  10.49     7/9  bends in 3072-3072 DN
+    Gb  0.0203   2.14  105.22  0.00  0.00    3072  151185  10.49     7/9  bends in 3072-3072 DN
+    B   0.0203   2.14  105.22  0.00  0.00    3072  151185  10.49     7/9  bends in 3072-3072 DN
+
+    Recommendation
+    ISO 100: use low gain, with 10.49 stops. The other mode has too few valid exposures to compare.
+
+    """
+
+  darkness: Ripple = [(8, 1), (8, 3)]
+  steps: List<Step> = [
+    (5, 256, [(3, 3), (5, 4), (8, 5)]),
+    (10, 512, [(3, 4), (4, 5), (9, 6)]),
+    (15, 768, [(4, 5), (4, 6), (8, 7)]),
+    (20, 1024, [(15, 7), (1, 8)]),
+    (25, 1280, [(4, 7), (12, 8)]),
+    (30, 1536, [(1, 7), (8, 8), (7, 9)]),
+    (40, 2048, [(3, 8), (2, 9), (11, 10)]),
+    (60, 3072, [(4, 10), (1, 11), (11, 12)]),
+    (80, 3072, darkness),
+  ]
+
+  with_tool(() => {
+    write_rippled_sweep(steps, darkness)
+    for step in steps { add_bands(step.0, :dark, 2) }
+    add_bands(80, :lit, 2)
+    expect run_command("analyze in") == CommandResult { stdout: expected }
+  })
+}
+
+// The bands at 20 microseconds are under five times what chance gives so few pixels.
+test "a banded pair whose greens are clipped has no say in their limit" with scenarios {
+  expected = """
+    ISO 100, low gain
+          gain  noise  noise  DSNU  PRNU  usable  usable  range  fitted  limit
+         DN/e-     DN     e-    e-     %      DN      e-  stops
+    R   0.0224   1.46  65.21  0.00  0.00    3072  137152  11.04     6/9  not reached by 3072 DN
+    Gr  0.0224   1.46  65.21  0.00  0.00    3072  137152  11.04     6/9  not reached by 3072 DN
+    Gb  0.0224   1.46  65.21  0.00  0.00    3072  137152  11.04     6/9  not reached by 3072 DN
+    B   0.0224   1.46  65.21  0.00  0.00    3072  137152  11.04     6/9  not reached by 3072 DN
+    Left out of one or more channels: mismatched lighting (2)
+
+    Recommendation
+    ISO 100: use low gain, with 11.04 stops. The other mode has too few valid exposures to compare.
+
+    """
+
+  with_tool(() => {
+    write_rippled_sweep(narrow_steps.filter(step => step.0 != 35), narrow_darkness)
+    write_rippled_pair(:lit, (80, 3072, [(4, 13)]))
+    for (micros, height) in [(15, 6), (20, 4), (80, 20)] { add_bands(u32(micros), :lit, height) }
+    for name in ["in/low-80-lit-a.raw", "in/low-80-lit-b.raw"] {
+      retouch(name, (x, y, pixel) => if (x + y) % 2 == 1 { 11_647 } else { pixel })
+    }
+
+    expect run_command("analyze in") == CommandResult { stdout: expected }
+  })
+}
