@@ -6,12 +6,12 @@ import ./screen { Pair }
 
 with Fs, Disk, FileInfo, FileControl = FakeDisk.new()
 
-fn dark_pair(grid: Grid, first: [u16], second: [u16]) -> Pair {
-  shot = Shot { sensitivity: Sensitivity { iso: 100, mode: :low }, scene: :dark, micros: 1 }
+fn pair_of(scene: Scene, grid: Grid, first: [u16], second: [u16]) -> Pair {
+  shot = Shot { sensitivity: Sensitivity { iso: 100, mode: :low }, scene, micros: 1 }
   header = Header { grid, shot }.encode()
   Fs.files["a"] = concat([header, pixel_bytes(first)])
   Fs.files["b"] = concat([header, pixel_bytes(second)])
-  Pair { scene: :dark, black: grid.black, white: grid.white, totals: sum_pair("a", "b", :vector) }
+  Pair { scene, black: grid.black, white: grid.white, totals: sum_pair("a", "b", :vector) }
 }
 
 fn mean(values: [F64]) -> F64 { values.sum() / F64(values.size) }
@@ -50,7 +50,7 @@ test "a channel's mean and variances are those of its unclipped pixels" (
     second[other] = in_second.level
   }
 
-  pair = dark_pair(grid, first, second)
+  pair = pair_of(:dark, grid, first, second)
   for corner, unclipped in corners {
     (a, b) = (unclipped.map(at => F64(first[at])), unclipped.map(at => F64(second[at])))
     differences = List.filled_by(a.size, at => a[at] - b[at])
@@ -59,4 +59,79 @@ test "a channel's mean and variances are those of its unclipped pixels" (
     expect (clean.random_variance() - covariance(differences, differences) / 2.0).abs() < 1e-6
     expect (clean.mean() - mean(a + b)).abs() < 1e-6
   }
+}
+
+fn variance(values: [F64]) -> F64 {
+  center = mean(values)
+  mean(values.map(value => (value - center).powi(2)))
+}
+
+// The rule as its owner wrote it, for one corner of the mosaic.
+fn is_plainly_banded(grid: Grid, first: [u16], second: [u16], corner: Int) -> Bool {
+  var differences = List<F64>(), row_means = List<F64>(), signals = List<F64>()
+  var rows = 0, clipped = 0
+  for y in corner / 2..grid.height by 2 {
+    var row = List<F64>()
+    for x in corner % 2..grid.width by 2 {
+      (a, b) = (first[y * grid.width + x], second[y * grid.width + x])
+      count = [a, b].count(pixel => pixel == 0 or pixel >= grid.white)
+      clipped += count
+      if count > 0 { continue }
+      row.push(F64(a) - F64(b))
+      signals.push((F64(a) + F64(b)) / 2.0 - F64(grid.black))
+    }
+
+    if row.is_empty() { continue }
+    rows += 1
+    row_means.grow_by(row.size, mean(row))
+    differences.append(row)
+  }
+
+  if 1000 * clipped > first.size / 2 { return false }
+  share = variance(row_means) / variance(differences)
+  share > 0.1
+    and share > 5.0 * F64(rows - 1) / F64(differences.size - 1)
+    and variance(row_means).sqrt() > 0.001 * mean(signals)
+}
+
+// The sizes and levels let each of the three limits be the one that decides. A channel has just
+// over 1,000 pixels, so a third clipped one is too many.
+test "a lit pair with equal means is mismatched just if an unclipped channel is banded" (
+  mosaic: Mosaic,
+  clippings: [Clipping?; 4],
+  seed: u32,
+) {
+  var rng = random.new(seed)
+  width = [24, 62, 130, 260][rng.below(4)]
+  grid = Grid { width, height: 2 * 2020.ceil_div(width), mosaic, black: 100, white: 4000 }
+  (level, noise, corner) = (1100 + rng.below(2800), 1 + rng.below(12), rng.below(4))
+  places = List.filled_by(width * grid.height, at => at)
+  in_corner = places.filter(at => 2 * (at / width % 2) + at % 2 == corner)
+
+  var first = places.map(_ => u16(level + rng.below(2 * noise)))
+  var second = places.map(_ => u16(level + rng.below(2 * noise)))
+  height = 1 + rng.below(2 * noise)
+  bands = List.filled_by(grid.height, _ => rng.below(height + 1))
+  for at in in_corner {
+    first[at] += u16(bands[at / width])
+    second[at] += u16(height - bands[at / width])
+  }
+
+  // Keeps the means together, so that only bands can make a mismatch.
+  gap = in_corner.sum(at => Int(first[at]) - second[at]) / in_corner.size
+  for at in in_corner { second[at] = u16(Int(second[at]) + gap) }
+
+  for clipping in clippings.filter_map(one => one) {
+    edit pixels = if rng.chance(0.5) { first } else { second }
+    pixels[in_corner[rng.below(in_corner.size)]] = clipping.level
+  }
+
+  is_banded = [0, 1, 2, 3].any(one => is_plainly_banded(grid, first, second, one))
+  pair = pair_of(:lit, grid, first, second)
+  for channel in Channel.all { expect is_called_mismatched(pair, channel) == is_banded }
+}
+
+fn is_called_mismatched(pair: Pair, channel: Channel) -> Bool {
+  _ = pair.screen(channel) catch fault { return fault is :mismatched }
+  false
 }
