@@ -2,10 +2,9 @@
 
 ## Open questions
 The spec doesn't settle these. The figures are from a simulated session of 512 by 384 pixels.
-1. Should flicker bands count as mismatched lighting? Only the frames' means are compared, so bands of 1% that move between frames pass, and raise the gain by 5%. Comparing rows would catch them, but needs a limit that a sensor's own row noise stays under.
-2. Should hot pixels be left out of a whole sweep? One that clips in the light but not in darkness counts only in the dark pair, whose variation is subtracted. Five of them took PRNU from 1.01% to 0.00. Leaving them out needs a map of defects, or a rule for finding them.
-3. Should the line allow for shutter lag? It goes through zero, so a lag of 50 microseconds, in a sweep from 320, leaves too few valid exposures. Fitting an offset could hide a bend in dim light.
-4. Is a bend's estimate good enough on coarse sweeps? It reads up to 7% low with steps of a third of a stop, and 28% with whole stops, though its interval held the truth. Doing better means assuming a shape for the roll-off.
+1. Should hot pixels be left out of a whole sweep? One that clips in the light but not in darkness counts only in the dark pair, whose variation is subtracted. Five of them took PRNU from 1.01% to 0.00. Leaving them out needs a map of defects, or a rule for finding them.
+2. Should the line allow for shutter lag? It goes through zero, so a lag of 50 microseconds, in a sweep from 320, leaves too few valid exposures. Fitting an offset could hide a bend in dim light.
+3. Is a bend's estimate good enough on coarse sweeps? It reads up to 7% low with steps of a third of a stop, and 28% with whole stops, though its interval held the truth. Doing better means assuming a shape for the roll-off.
 
 ## Rules that must always hold
 1. The fast sums and clipped pixel counts are exactly those that the plain version gives.
@@ -19,6 +18,7 @@ The spec doesn't settle these. The figures are from a simulated session of 512 b
 9. A noise floor that's only a bound never looks like a measurement.
 10. A noise floor of 0.5 DN or more is used and printed as it was measured.
 11. A noise floor is never taken from a pair over 5% noisier than another of its channel's three shortest usable dark pairs.
+12. A banded pair never enters a fit or has a say in a limit.
 
 ## Other rules
 - An exposure is clipped in a channel if more than 1 in 1,000 of that channel's pixels are, so that one stuck pixel doesn't void a session.
@@ -26,6 +26,7 @@ The spec doesn't settle these. The figures are from a simulated session of 512 b
 - A mode has too few valid exposures if any one channel has fewer than 5 in its noise fit.
 - The better gain mode is the one with more dynamic range in its worst channel, at the same ISO.
 - Two lit frames are mismatched if a channel's means differ by over 1% of the signal above black, and two dark ones if by over half a DN. The gap also has to be over five standard errors. A lit channel whose gap is over 1% but within that noise is left out alone, as too dim.
+- A lit pair is also mismatched if any channel that isn't clipped is banded. Take the differences of that channel's unclipped pixels, and let V be their variance once each is replaced by its row's mean. Both variances divide by the count of pixels. It's banded if V is over 10% of the differences' variance, that share is over five times (rows - 1) / (pixels - 1), and V's root is over 0.1% of the pair's mean signal above black. A row with no pixel left doesn't count. A dark pair is never banded.
 - An exposure is also too dim if its signal's standard error is over 0.5%.
 - A pair with no random noise, such as a file and its copy, is left out.
 - A lit pair needs a usable dark pair of the same exposure time.

@@ -52,13 +52,6 @@ pub spec fn has_too_many(totals: PairSums, grid: Grid, channel: Channel) -> Bool
   2000 * (totals.get(channel, :at_white) + totals.get(channel, :at_zero)) > grid.width * grid.height
 }
 
-// Whether `totals` has the band's clipped pixels, in each channel that hasn't too many.
-pub spec fn are_found(totals: PairSums, band: Band) -> Bool {
-  every channel: Channel {
-    has_too_many(totals, band.grid, channel) or totals.adds_clipped(PairSums(), band, channel)
-  }
-}
-
 pub proof fn only_useless_channels_are_skipped(totals: PairSums, frames: Band) {
   require frames.over is :every_pixel, frames.height() == frames.grid.height
   require totals.adds_band(PairSums(), frames)

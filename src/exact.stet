@@ -85,6 +85,13 @@ pub spec fn Band.row(self, y: Int) -> Row {
   }
 }
 
+// Part of the band, counted in pairs of rows.
+pub spec fn Band.cell_rows(self, from: Int, to: Int) -> Band {
+  (start, end) = (from * 4 * @grid.width, to * 4 * @grid.width)
+  if not (0 <= start <= end <= min(@first.size, @second.size)) { return self }
+  Band { ..self, first: @first[start..end], second: @second[start..end] }
+}
+
 spec fn row_of(bytes: [u8], size: Int, y: Int) -> [u8] {
   at = y * size
   if 0 <= at <= at + size <= bytes.size { bytes[at..at + size] } else { [] }

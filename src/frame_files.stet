@@ -1,7 +1,8 @@
-// Reads frames from the disk, a band of rows at a time, so that memory doesn't grow with them.
+// Reads frames from the disk, a band of rows at a time, so that memory hardly grows with them.
 import cores
 import error
 import io
+import ./band_sums { CellRow, Method }
 import ./catalog { Catalog, Entry, FilePair, Sweep }
 import ./clipped_sums
 import ./exact { Band, Term }
@@ -9,12 +10,9 @@ import ./frame { Channel, Grid, Header, Scene }
 import ./measurement { Measurement }
 import ./screen
 import ./sums { PairSums }
-import ./vector_sums
 
 // A band of each frame stays in the core's cache between being read and being summed.
 const band_bytes = 192 * 1024
-
-pub type Method = vector | plain
 
 // Whether a file's contents are this header and just the pixels that it calls for.
 spec fn is_frame(contents: [u8], header: Header) -> Bool {
@@ -26,8 +24,13 @@ spec fn has_grid(contents: [u8], grid: Grid) -> Bool {
   any header: Header { is_frame(contents, header) and header.grid == grid }
 }
 
+spec fn is_lit(contents: [u8]) -> Bool {
+  any header: Header { is_frame(contents, header) and header.shot.scene is :lit }
+}
+
 // Whether `totals` has each pixel of two frames once, in its own channel, and also just the clipped
-// ones of each channel that isn't too clipped to be used.
+// ones of each channel that isn't too clipped to be used. If the frames are lit, it also knows
+// whether each such channel is banded.
 spec fn are_sums_of(totals: PairSums, first: [u8], second: [u8]) -> Bool {
   any grid: Grid {
     has_grid(first, grid)
@@ -36,6 +39,12 @@ spec fn are_sums_of(totals: PairSums, first: [u8], second: [u8]) -> Bool {
       and every channel: Channel {
         screen.has_clipping(totals.of_channel(channel))
           or totals.adds_clipped(PairSums(), pixels_of(grid, first, second, first.size), channel)
+      }
+      and if is_lit(first) {
+        every channel: Channel {
+          screen.has_clipping(totals.of_channel(channel))
+            or band_sums.knows_banding(totals, pixels_of(grid, first, second, first.size), channel)
+        }
       }
   }
 }
@@ -118,33 +127,29 @@ fn sum_through(
   (first_stat, second_stat) = (io.stat(first_path), io.stat(second_path))
   first = io.open(first_path)
   second = io.open(second_path)
-  grid = read_header(first).grid
+  Header { grid, shot } = read_header(first)
   if read_header(second).grid != grid { fail mixed_grids(first.name, second.name) }
 
   // A band is whole pairs of rows, so that each starts on an even row.
   two_rows = 2 * grid.row_bytes()
   step = two_rows * (band_bytes / two_rows).clamp(1, grid.height / 2)
   bands.grow_to(2 * step, 0)
-  var totals = PairSums(), at = frame.header_size
+  var totals = PairSums(), rows = List<CellRow>(), at = frame.header_size
   spec var cell_rows = 0
   while at < grid.file_bytes() {
     invariant 0 <= cell_rows <= grid.height / 2,
       at == frame.header_size + cell_rows * two_rows,
       frame.header_size <= at <= grid.file_bytes()
+    invariant if shot.scene is :lit { rows.size == cell_rows }
     invariant every a: List<u8> {
       every b: List<u8> {
         if io.holds(first.name, a) and io.holds(second.name, b) {
           has_grid(a, grid)
             and has_grid(b, grid)
-            and totals.adds_band(PairSums(), pixels_of(grid, a, b, at))
-        }
-      }
-    }
-
-    invariant every a: List<u8> {
-      every b: List<u8> {
-        if io.holds(first.name, a) and io.holds(second.name, b) {
-          clipped_sums.are_found(totals, pixels_of(grid, a, b, at))
+            and band_sums.adds_all(totals, PairSums(), pixels_of(grid, a, b, at))
+            and if shot.scene is :lit {
+              band_sums.has_rows(totals, rows, pixels_of(grid, a, b, at))
+            }
         }
       }
     }
@@ -156,40 +161,49 @@ fn sum_through(
     read_band(first, at, edit bands[..size])
     read_band(second, at, edit bands[size..2 * size])
     (first_band, second_band) = (bands[..size], bands[size..2 * size])
-    earlier = totals
-    match method {
-      :vector => vector_sums.add_band(edit totals, grid, first_band, second_band)
-      :plain => sums.add_band_plainly(edit totals, grid, first_band, second_band)
+    spec earlier = totals
+    spec band = Band { grid, first: first_band, second: second_band }
+    match shot.scene {
+      :dark => band_sums.add_band(edit totals, grid, first_band, second_band, method)
+      :lit => {
+        added = band_sums.add_rows(edit totals, grid, first_band, second_band, method)
+        prove every a: List<u8> {
+          every b: List<u8> {
+            if io.holds(first.name, a) and io.holds(second.name, b) {
+              band_sums.has_rows(totals, rows + added, pixels_of(grid, a, b, at + size))
+            }
+          }
+        } by {
+          band_sums.rows_join(
+            earlier,
+            totals,
+            rows,
+            added,
+            pixels_of(grid, a, b, at),
+            band,
+            pixels_of(grid, a, b, at + size),
+          )
+        }
+
+        rows.append(added)
+      }
     }
 
-    clipped_sums.add_band(edit totals, earlier, grid, first_band, second_band)
     prove every a: List<u8> {
       every b: List<u8> {
         if io.holds(first.name, a) and io.holds(second.name, b) {
-          totals.adds_band(PairSums(), pixels_of(grid, a, b, at + size))
+          band_sums.adds_all(totals, PairSums(), pixels_of(grid, a, b, at + size))
         }
       }
     } by {
-      exact.bands_add_up(
+      band_sums.sums_join(
+        PairSums(),
+        earlier,
+        totals,
         pixels_of(grid, a, b, at),
-        Band { grid, first: first_band, second: second_band },
+        band,
         pixels_of(grid, a, b, at + size),
-        2 * cell_rows,
-      )
-    }
-
-    prove every a: List<u8> {
-      every b: List<u8> {
-        if io.holds(first.name, a) and io.holds(second.name, b) {
-          clipped_sums.are_found(totals, pixels_of(grid, a, b, at + size))
-        }
-      }
-    } by {
-      exact.bands_add_up(
-        pixels_of(grid, a, b, at).clipped(),
-        Band { grid, first: first_band, second: second_band }.clipped(),
-        pixels_of(grid, a, b, at + size).clipped(),
-        2 * cell_rows,
+        cell_rows,
       )
     }
 
@@ -197,6 +211,7 @@ fn sum_through(
     at += size
   }
 
+  if shot.scene is :lit { band_sums.find_banding(edit totals, rows, grid) }
   prove are_sums_of_files(totals, first.name, second.name) by {
     prove every a: List<u8> {
       every b: List<u8> {

@@ -1,6 +1,7 @@
 import cli
 import io
 import ./advice
+import ./band_sums { Method }
 import ./frame { Side }
 import ./frame_files
 import ./report
@@ -56,7 +57,7 @@ fn run(command: Command) -> Text {
   match command {
     :analyze(folder, options) => analyze(folder.path(), options)
     :sums(first, second, options) => {
-      method: frame_files.Method = if options.plain { :plain } else { :vector }
+      method: Method = if options.plain { :plain } else { :vector }
       report.sums_csv(frame_files.sum_pair(first.path(), second.path(), method))
     }
     :simulate(options) => {

@@ -82,9 +82,9 @@ test "simulate refuses a folder that's in use, and an odd size" with scenarios {
 // A pair in which each pixel is `noise` above the level in one frame, and below in the other.
 fn write_pair(stem: Str, shot: Shot, level: Int, noise: Int, side: Side = 8) {
   grid = Grid { width: side, height: side, mosaic: :rggb, black: 64, white: 4095 }
-  half = side * side / 2
   for (suffix, swing) in [("a", noise), ("b", -noise)] {
-    pixels = List.filled(half, u16(level + swing)) + List.filled(half, u16(level - swing))
+    pixels =
+      List.filled_by(side * side, at => u16(if at % 4 < 2 { level + swing } else { level - swing }))
     write_frame("{stem}-{suffix}.raw", Header { grid, shot }, pixels)
   }
 }

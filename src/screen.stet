@@ -47,7 +47,14 @@ pub spec fn Pair.is_usable(self, channel: Channel) -> Bool {
 }
 
 pub spec fn Pair.has_mismatch(self) -> Bool {
-  any channel: Channel { is_mismatched(@judged(channel), @scene, @black) }
+  any channel: Channel {
+    is_mismatched(@judged(channel), @scene, @black) or @is_banded_in(channel)
+  }
+}
+
+// A sensor's own row noise belongs in its noise floor, so a dark pair is never banded.
+pub spec fn Pair.is_banded_in(self, channel: Channel) -> Bool {
+  @scene is :lit and not @is_clipped_in(channel) and @totals.banded[Int(channel)]
 }
 
 pub spec fn Pair.is_clipped_in(self, channel: Channel) -> Bool {
@@ -157,11 +164,14 @@ fn Pair.without_strays(self, channel: Channel) -> Sums {
   claim without(result, Sums {}) == @judged(channel)
 
   own = @totals.of_channel(channel)
-  if is_clipped(own) { own } else { own.minus(@totals.clipped_in(channel)) }
+  if is_clipped(own) { own } else { @totals.unclipped(channel) }
 }
 
 fn Pair.shows_mismatch(self, channel: Channel) -> Bool {
-  claim result == is_mismatched(@judged(channel), @scene, @black)
+  claim result == (is_mismatched(@judged(channel), @scene, @black) or @is_banded_in(channel))
+
+  is_banded = @scene is :lit and @totals.banded[Int(channel)]
+  if is_banded and not is_clipped(@totals.of_channel(channel)) { return true }
 
   sums = @without_strays(channel)
   not @means_agree(sums) and is_gap_beyond_noise(sums)

@@ -82,14 +82,19 @@ pub spec fn are_columns(columns: (Sums, Sums), band: Band, top: Int, height: Int
 }
 
 // `channels` has every pixel. `clipped` has those that are clipped in either frame, but may lack
-// some in a channel that has too many to be used.
-pub type PairSums { channels: [Sums; 4], clipped: [Sums; 4] }
+// some in a channel that has too many to be used. `banded` says whether the rest show flicker's
+// bands, and means nothing in such a channel.
+pub type PairSums { channels: [Sums; 4], clipped: [Sums; 4], pub banded: [Bool; 4] = [false; 4] }
 
 pub fn PairSums.new() -> PairSums { PairSums { channels: [Sums {}; 4], clipped: [Sums {}; 4] } }
 
 pub fn PairSums.of_channel(self, channel: Channel) -> Sums { @channels[Int(channel)] }
 
 pub fn PairSums.clipped_in(self, channel: Channel) -> Sums { @clipped[Int(channel)] }
+
+pub fn PairSums.unclipped(self, channel: Channel) -> Sums {
+  @of_channel(channel).minus(@clipped_in(channel))
+}
 
 pub spec fn PairSums.get(self, channel: Channel, term: Term) -> Int {
   @of_channel(channel).get(term)

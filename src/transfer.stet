@@ -94,10 +94,15 @@ pub spec fn valid_count(exposures: [Exposure], channel: Channel) -> Int {
   exposures.count(one => usable_point(one, channel, floor_micros) is not none)
 }
 
+// A fit and a limit rest only on the two lists below, so no banded pair has a say in either.
+spec fn is_free_of_bands(one: Exposure) -> Bool {
+  one.lit is some(pair) and every channel: Channel { not pair.is_banded_in(channel) }
+}
+
 fn usable_points(exposures: [Exposure], channel: Channel) -> List<Point> {
   claim result.size == valid_count(exposures, channel)
   claim every point in result {
-    any one in exposures { point.is_from(one, channel) }
+    any one in exposures { point.is_from(one, channel) and is_free_of_bands(one) }
   }
 
   floor_micros = noise_floor.least_micros(exposures, channel)
@@ -112,6 +117,7 @@ fn times_at_white(exposures: [Exposure], channel: Channel) -> List<u32> {
         and one.lit is some(pair)
         and pair.is_clipped_in(channel)
         and not pair.has_mismatch()
+        and is_free_of_bands(one)
     }
   }
 
@@ -168,7 +174,7 @@ fn Trend.fate_of(self, one: Exposure, channel: Channel, floor_micros: u32) -> Fa
   @judge(one.point(channel, floor_micros)) catch why { Fate.omitted(why) }
 }
 
-// Flicker bands or a moving shadow can leave two frames' means equal, but they show up as noise.
+// A moving shadow can leave two frames' means and rows equal, but it shows up as noise.
 fn Trend.judge(self, point: Point) -> Fate {
   if linearity_objection(@response, point) is some(objection) { return objection }
 

@@ -17,7 +17,7 @@ pub proof fn bands_add_up(upper: Band, lower: Band, whole: Band, cut: Int) {
   prove upper.height() == cut and whole.height() == cut + lower.height()
 }
 
-spec fn is_cut(upper: Band, lower: Band, whole: Band, cut: Int) -> Bool {
+pub spec fn is_cut(upper: Band, lower: Band, whole: Band, cut: Int) -> Bool {
   upper.grid == whole.grid
     and lower.grid == whole.grid
     and upper.over == whole.over

@@ -1,0 +1,236 @@
+// Adds a band of each frame to a pair's sums. A lit pair goes two rows at a time, which is one row
+// of each channel, so the rows' own sums need no second pass over the pixels.
+part proofs/band_sums
+
+import ./clipped_sums { has_too_many }
+import ./exact { Band, Term }
+import ./flicker { Overall, RowSums }
+import ./frame { Channel, Grid }
+import ./sums { PairSums }
+import ./vector_sums
+
+pub type Method = vector | plain
+
+// The row that each channel has in two rows of the frames.
+pub type CellRow = [RowSums; 4]
+
+// Whether `totals` are `earlier` with the band added, and with its clipped pixels where they
+// matter.
+pub spec fn adds_all(totals: PairSums, earlier: PairSums, band: Band) -> Bool {
+  totals.adds_band(earlier, band) and every channel: Channel {
+    has_too_many(totals, band.grid, channel) or totals.adds_clipped(earlier, band, channel)
+  }
+}
+
+// Whether this has a channel's unclipped pixels in a band of two rows.
+spec fn is_row_of(row: CellRow, band: Band, channel: Channel) -> Bool {
+  RowSums { pixels, gap } = row[Int(channel)]
+  pixels == band.unclipped(channel, :pixels)
+    and gap == band.unclipped(channel, :first) - band.unclipped(channel, :second)
+}
+
+// Whether these have each of a channel's rows in the band, in order.
+spec fn are_rows_of(rows: [CellRow], band: Band, channel: Channel) -> Bool {
+  band.first.size == rows.size * 4 * band.grid.width
+    and every y, row in rows { is_row_of(row, band.cell_rows(y, y + 1), channel) }
+}
+
+pub spec fn has_rows(totals: PairSums, rows: [CellRow], band: Band) -> Bool {
+  every channel: Channel {
+    has_too_many(totals, band.grid, channel) or are_rows_of(rows, band, channel)
+  }
+}
+
+// Whether `totals` says that a channel is banded just if the frames' unclipped pixels are.
+pub spec fn knows_banding(totals: PairSums, frames: Band, channel: Channel) -> Bool {
+  any rows: List<CellRow> {
+    are_rows_of(rows, frames, channel)
+      and totals.banded[Int(channel)]
+        == has_bands(rows, channel, frames.grid, term => frames.unclipped(channel, term))
+  }
+}
+
+spec fn has_bands(rows: [CellRow], channel: Channel, grid: Grid, sum: fn(Term) -> Int) -> Bool {
+  overall = Overall {
+    pixels: sum(:pixels),
+    gap: sum(:first) - sum(:second),
+    squared_differences: sum(:squared_differences),
+    levels: sum(:first) + sum(:second),
+  }
+
+  flicker.has_bands(rows.map(row => row[Int(channel)]), overall, grid.black)
+}
+
+// The band starts on an even row.
+pub fn add_band(edit totals: PairSums, grid: Grid, first: [u8], second: [u8], method: Method) {
+  require first.size == second.size
+  spec band = Band { grid, first, second }
+  proved require band.fits_a_frame()
+  claim adds_all(totals, old totals, band)
+
+  earlier = totals
+  match method {
+    :vector => vector_sums.add_band(edit totals, grid, first, second)
+    :plain => sums.add_band_plainly(edit totals, grid, first, second)
+  }
+
+  clipped_sums.add_band(edit totals, earlier, grid, first, second)
+}
+
+// The same, for a band that's whole pairs of rows, and returns the sums of each.
+pub fn add_rows(
+  edit totals: PairSums,
+  grid: Grid,
+  first: [u8],
+  second: [u8],
+  method: Method,
+) -> List<CellRow> {
+  require first.size == second.size, first.size % (2 * grid.row_bytes()) == 0
+  spec band = Band { grid, first, second }
+  proved require band.fits_a_frame()
+  claim adds_all(totals, old totals, band)
+  claim has_rows(totals, result, band), first.size == result.size * 4 * grid.width
+
+  size = 2 * grid.row_bytes()
+  var rows = List<CellRow>()
+  rows.reserve(first.size / size)
+  for y in 0..first.size / size {
+    invariant rows.size == y, y * size <= first.size
+    invariant adds_all(totals, old totals, band.cell_rows(0, y))
+    invariant has_rows(totals, rows, band.cell_rows(0, y))
+
+    (a, b) = (first[y * size..][..size], second[y * size..][..size])
+    spec earlier = totals
+    spec above = rows
+    prove band.cell_rows(y, y + 1) == Band { grid, first: a, second: b }
+    row = add_cell_row(edit totals, grid, a, b, method)
+    rows.push(row)
+    proof cuts_at_cell_row(band, y)
+    proof sums_join(
+      old totals,
+      earlier,
+      totals,
+      band.cell_rows(0, y),
+      band.cell_rows(y, y + 1),
+      band.cell_rows(0, y + 1),
+      y,
+    )
+    proof rows_join(
+      earlier,
+      totals,
+      above,
+      [row],
+      band.cell_rows(0, y),
+      band.cell_rows(y, y + 1),
+      band.cell_rows(0, y + 1),
+    )
+    prove rows == above + [row]
+  }
+
+  prove band.cell_rows(0, first.size / size) == band
+  rows
+}
+
+fn add_cell_row(
+  edit totals: PairSums,
+  grid: Grid,
+  first: [u8],
+  second: [u8],
+  method: Method,
+) -> CellRow {
+  require first.size == second.size, first.size == 2 * grid.row_bytes()
+  spec band = Band { grid, first, second }
+  claim adds_all(totals, old totals, band)
+  claim every channel: Channel {
+    has_too_many(totals, grid, channel) or is_row_of(result, band, channel)
+  }
+
+  var row = [RowSums { pixels: 0, gap: 0 }; 4]
+  for at, channel in Channel.all {
+    invariant every done: Channel {
+      if Int(done) < at { is_all_of(row[Int(done)], totals, done) }
+    }
+
+    row[at] = as_one_row(totals, channel)
+  }
+
+  add_band(edit totals, grid, first, second, method)
+  for at, channel in Channel.all {
+    invariant every one: Channel {
+      if Int(one) < at {
+        has_too_many(totals, grid, one) or is_row_of(row, band, one)
+      } else {
+        is_all_of(row[Int(one)], old totals, one)
+      }
+    }
+
+    now = as_one_row(totals, channel)
+    row[at] = RowSums { pixels: now.pixels - row[at].pixels, gap: now.gap - row[at].gap }
+  }
+
+  row
+}
+
+spec fn is_all_of(row: RowSums, totals: PairSums, channel: Channel) -> Bool {
+  row.pixels == unclipped(totals, channel, :pixels)
+    and row.gap == unclipped(totals, channel, :first) - unclipped(totals, channel, :second)
+}
+
+spec fn unclipped(totals: PairSums, channel: Channel, term: Term) -> Int {
+  totals.get(channel, term) - totals.clipped_in(channel).get(term)
+}
+
+inline fn as_one_row(totals: PairSums, channel: Channel) -> RowSums {
+  claim is_all_of(result, totals, channel)
+
+  (all, clipped) = (totals.of_channel(channel), totals.clipped_in(channel))
+  RowSums {
+    pixels: all.pixels - clipped.pixels,
+    gap: all.first - all.second - (clipped.first - clipped.second),
+  }
+}
+
+// Notes which channels are banded, once all of the frames' rows have been added.
+pub fn find_banding(edit totals: PairSums, rows: [CellRow], grid: Grid) {
+  claim every channel: Channel {
+    totals.of_channel(channel) == (old totals).of_channel(channel)
+      and totals.clipped_in(channel) == (old totals).clipped_in(channel)
+  }
+
+  claim every frames: Band {
+    if frames.grid == grid
+        and adds_all(totals, PairSums(), frames)
+        and has_rows(totals, rows, frames) {
+      every channel: Channel {
+        has_too_many(totals, grid, channel) or knows_banding(totals, frames, channel)
+      }
+    }
+  }
+
+  for at, channel in Channel.all {
+    invariant every other: Channel {
+      totals.of_channel(other) == (old totals).of_channel(other)
+        and totals.clipped_in(other) == (old totals).clipped_in(other)
+        and if Int(other) < at {
+          totals.banded[Int(other)] == is_due(old totals, rows, grid, other)
+        }
+    }
+
+    own = rows.map(row => row[Int(channel)])
+    totals.banded[at] =
+      flicker.is_banded(own, grid.width / 2, totals.unclipped(channel), grid.black)
+  }
+
+  prove every frames: Band {
+    every channel: Channel {
+      if frames.grid == grid
+          and adds_all(totals, PairSums(), frames)
+          and has_rows(totals, rows, frames)
+          and not has_too_many(totals, grid, channel) {
+        knows_banding(totals, frames, channel)
+      }
+    }
+  } by {
+    rows_show_banding(totals, rows, frames, channel)
+  }
+}

@@ -1,0 +1,109 @@
+// Why a band can be added two rows at a time.
+part of band_sums
+
+proof fn cuts_at_cell_row(band: Band, y: Int) {
+  require y >= 0,
+    band.first.size == band.second.size,
+    (y + 1) * 4 * band.grid.width <= band.first.size
+  claim exact.is_cut(
+    band.cell_rows(0, y),
+    band.cell_rows(y, y + 1),
+    band.cell_rows(0, y + 1),
+    2 * y,
+  )
+}
+
+pub proof fn sums_join(
+  start: PairSums,
+  earlier: PairSums,
+  later: PairSums,
+  upper: Band,
+  lower: Band,
+  whole: Band,
+  cut: Int,
+) {
+  require exact.is_cut(upper, lower, whole, 2 * cut)
+  require adds_all(earlier, start, upper), adds_all(later, earlier, lower)
+  claim adds_all(later, start, whole)
+
+  exact.bands_add_up(upper, lower, whole, 2 * cut)
+  exact.bands_add_up(upper.clipped(), lower.clipped(), whole.clipped(), 2 * cut)
+  too_many_stay(earlier, later, lower)
+}
+
+proof fn too_many_stay(earlier: PairSums, later: PairSums, band: Band) {
+  require later.adds_band(earlier, band)
+  claim every channel: Channel {
+    if has_too_many(earlier, band.grid, channel) { has_too_many(later, band.grid, channel) }
+  }
+}
+
+pub proof fn rows_join(
+  earlier: PairSums,
+  later: PairSums,
+  above: [CellRow],
+  below: [CellRow],
+  upper: Band,
+  lower: Band,
+  whole: Band,
+) {
+  require exact.is_cut(upper, lower, whole, 2 * above.size), lower.first.size == lower.second.size
+  require later.adds_band(earlier, lower)
+  require has_rows(earlier, above, upper), has_rows(later, below, lower)
+  claim has_rows(later, above + below, whole)
+
+  too_many_stay(earlier, later, lower)
+  prove every channel: Channel {
+    if not has_too_many(later, whole.grid, channel) { are_rows_of(above + below, whole, channel) }
+  } by {
+    if not has_too_many(later, whole.grid, channel) {
+      channel_rows_join(above, below, upper, lower, whole, channel)
+    }
+  }
+}
+
+proof fn channel_rows_join(
+  above: [CellRow],
+  below: [CellRow],
+  upper: Band,
+  lower: Band,
+  whole: Band,
+  channel: Channel,
+) {
+  require exact.is_cut(upper, lower, whole, 2 * above.size), lower.first.size == lower.second.size
+  require are_rows_of(above, upper, channel), are_rows_of(below, lower, channel)
+  claim are_rows_of(above + below, whole, channel)
+
+  prove every y in 0..above.size + below.size {
+    whole.cell_rows(y, y + 1)
+      == if y < above.size {
+        upper.cell_rows(y, y + 1)
+      } else {
+        lower.cell_rows(y - above.size, y - above.size + 1)
+      }
+  } by {
+    cell_row_of_joined(upper, lower, whole, above.size, y)
+  }
+}
+
+proof fn cell_row_of_joined(upper: Band, lower: Band, whole: Band, cut: Int, y: Int) {
+  require exact.is_cut(upper, lower, whole, 2 * cut), lower.first.size == lower.second.size
+  require y >= 0, (y + 1) * 4 * whole.grid.width <= whole.first.size
+  claim whole.cell_rows(y, y + 1)
+    == if y < cut { upper.cell_rows(y, y + 1) } else { lower.cell_rows(y - cut, y - cut + 1) }
+}
+
+spec fn is_due(totals: PairSums, rows: [CellRow], grid: Grid, channel: Channel) -> Bool {
+  has_bands(rows, channel, grid, term => unclipped(totals, channel, term))
+}
+
+proof fn rows_show_banding(totals: PairSums, rows: [CellRow], frames: Band, channel: Channel) {
+  require are_rows_of(rows, frames, channel)
+  require totals.adds_band(PairSums(), frames), totals.adds_clipped(PairSums(), frames, channel)
+  require totals.banded[Int(channel)] == is_due(totals, rows, frames.grid, channel)
+  claim knows_banding(totals, frames, channel)
+
+  prove every term: Term {
+    unclipped(totals, channel, term) == frames.unclipped(channel, term)
+  }
+}
