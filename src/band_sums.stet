@@ -96,6 +96,8 @@ pub fn add_rows(
   rows.reserve(first.size / size)
   for y in 0..first.size / size {
     invariant rows.size == y, y * size <= first.size
+
+    // The rows so far are in the totals, and each has its own sums.
     invariant adds_all(totals, old totals, band.cell_rows(0, y))
     invariant has_rows(totals, rows, band.cell_rows(0, y))
 
@@ -105,7 +107,6 @@ pub fn add_rows(
     prove band.cell_rows(y, y + 1) == Band { grid, first: a, second: b }
     row = add_cell_row(edit totals, grid, a, b, method)
     rows.push(row)
-    proof cuts_at_cell_row(band, y)
     proof sums_join(
       old totals,
       earlier,
@@ -124,10 +125,8 @@ pub fn add_rows(
       band.cell_rows(y, y + 1),
       band.cell_rows(0, y + 1),
     )
-    prove rows == above + [row]
   }
 
-  prove band.cell_rows(0, first.size / size) == band
   rows
 }
 
@@ -146,13 +145,7 @@ fn add_cell_row(
   }
 
   var row = [RowSums { pixels: 0, gap: 0 }; 4]
-  for at, channel in Channel.all {
-    invariant every done: Channel {
-      if Int(done) < at { is_all_of(row[Int(done)], totals, done) }
-    }
-
-    row[at] = as_one_row(totals, channel)
-  }
+  for at, channel in Channel.all { row[at] = as_one_row(totals, channel) }
 
   add_band(edit totals, grid, first, second, method)
   for at, channel in Channel.all {

@@ -70,7 +70,6 @@ pub fn is_banded(rows: [RowSums], width: Int, sums: Sums, black: u16) -> Bool {
 
   (n, gap) = (sums.pixels, i128(sums.first - sums.second))
   v = sum_squared_means(rows, width).times_less(n, gap * gap)
-  prove v.ratio().equals(squared_means(rows, rows.size).times_less(n, gap * gap))
   variance = i128(n) * sums.squared_differences - gap * gap
   signal = i128(sums.first) + sums.second - 2 * i128(black) * n
   v.is_over_limits(variance, signal, rows.count(row => row.pixels > 0), n)
@@ -82,6 +81,7 @@ fn Fraction.is_over_limits(self, variance: i128, signal: i128, rows: Int, pixels
       result == exact.is_over_limits(variance, signal, rows, pixels)
     }
   } by {
+    // Equal fractions are on the same side of each limit.
     same_comparison(@ratio(), exact, variance, 10)
     same_comparison(@ratio(), exact, 5 * (rows - 1) * variance, pixels - 1)
     same_comparison(@ratio(), exact, signal * signal, 2000 * 2000)
@@ -99,13 +99,11 @@ fn sum_squared_means(rows: [RowSums], width: Int) -> Fraction {
 
   var whole: i128 = 0, total = Fraction { over: Integer.from_int(0), under: Integer.from_int(1) }
   for at, row in rows {
-    invariant total.ratio().under > 0
     invariant total.ratio().plus(whole, width).equals(squared_means(rows, at))
 
     square = i128(row.gap) * row.gap
     spec earlier = total.ratio()
     if row.pixels == width {
-      proof whole_row_adds(earlier, whole, width, square, squared_means(rows, at))
       whole += square
     } else if row.pixels > 0 {
       total.add(square, row.pixels)
@@ -121,9 +119,7 @@ fn sum_squared_means(rows: [RowSums], width: Int) -> Fraction {
     }
   }
 
-  spec earlier = total.ratio()
   total.add(whole, width)
-  proof equals_chain(total.ratio(), earlier.plus(whole, width), squared_means(rows, rows.size))
   total
 }
 
@@ -147,8 +143,6 @@ fn Fraction.add(edit self, over: i128, under: Int) {
 fn Fraction.times_less(self, factor: Int, less: i128) -> Fraction {
   claim every exact: Ratio {
     if @ratio().equals(exact) { result.ratio().equals(exact.times_less(factor, less)) }
-  } by {
-    times_less_keeps_equal(@ratio(), exact, factor, less)
   }
 
   Fraction { over: @over.mul_int(factor).sub(@under.mul(Integer.from_i128(less))), under: @under }

@@ -65,13 +65,9 @@ pub fn find(exposures: [Exposure], channel: Channel) -> Darkness? {
   if compared.is_empty() { return none }
   prove every own in compared {
     is_near_quietest(own, compared) == is_quiet(exposures, channel, own.at)
-  } by {
-    judged_alike(own, compared, exposures, channel)
   }
 
-  for rank, own in compared {
-    invariant every earlier in 0..rank { not is_near_quietest(compared[earlier], compared) }
-
+  for own in compared {
     if not has_extra_noise(own, compared) { return own }
   }
 
@@ -104,6 +100,7 @@ fn shortest_darks(exposures: [Exposure], channel: Channel) -> List<Darkness> {
 
   var found = List<Darkness>()
   for at, one in exposures {
+    // No pair has been passed over while there was room for it.
     invariant are_shortest(found, exposures, channel, at)
 
     if found.size == compared_pairs { continue }

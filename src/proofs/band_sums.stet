@@ -1,18 +1,6 @@
 // Why a band can be added two rows at a time.
 part of band_sums
 
-proof fn cuts_at_cell_row(band: Band, y: Int) {
-  require y >= 0,
-    band.first.size == band.second.size,
-    (y + 1) * 4 * band.grid.width <= band.first.size
-  claim exact.is_cut(
-    band.cell_rows(0, y),
-    band.cell_rows(y, y + 1),
-    band.cell_rows(0, y + 1),
-    2 * y,
-  )
-}
-
 pub proof fn sums_join(
   start: PairSums,
   earlier: PairSums,
@@ -81,16 +69,7 @@ proof fn channel_rows_join(
       } else {
         lower.cell_rows(y - above.size, y - above.size + 1)
       }
-  } by {
-    cell_row_of_joined(upper, lower, whole, above.size, y)
   }
-}
-
-proof fn cell_row_of_joined(upper: Band, lower: Band, whole: Band, cut: Int, y: Int) {
-  require exact.is_cut(upper, lower, whole, 2 * cut), lower.first.size == lower.second.size
-  require y >= 0, (y + 1) * 4 * whole.grid.width <= whole.first.size
-  claim whole.cell_rows(y, y + 1)
-    == if y < cut { upper.cell_rows(y, y + 1) } else { lower.cell_rows(y - cut, y - cut + 1) }
 }
 
 spec fn is_due(totals: PairSums, rows: [CellRow], grid: Grid, channel: Channel) -> Bool {
@@ -102,8 +81,4 @@ proof fn rows_show_banding(totals: PairSums, rows: [CellRow], frames: Band, chan
   require totals.adds_band(PairSums(), frames), totals.adds_clipped(PairSums(), frames, channel)
   require totals.banded[Int(channel)] == is_due(totals, rows, frames.grid, channel)
   claim knows_banding(totals, frames, channel)
-
-  prove every term: Term {
-    unclipped(totals, channel, term) == frames.unclipped(channel, term)
-  }
 }

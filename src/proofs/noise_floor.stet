@@ -40,18 +40,3 @@ pub proof fn same_pairs_give_same_floor(a: [Exposure], b: [Exposure], channel: C
 spec fn is_near_quietest(own: Darkness, compared: [Darkness]) -> Bool {
   every other in compared { not own.sums.noise().is_well_over(other.sums.noise()) }
 }
-
-proof fn judged_alike(
-  own: Darkness,
-  compared: [Darkness],
-  exposures: [Exposure],
-  channel: Channel,
-) {
-  require are_shortest(compared, exposures, channel, exposures.size), compared.has(own)
-  claim is_near_quietest(own, compared) == is_quiet(exposures, channel, own.at)
-
-  prove every one in compared { is_compared(exposures, channel, one.at) }
-  prove every one in compared {
-    exposures[one.at].dark is some(pair) and one.sums.noise() == pair.noise_in(channel)
-  }
-}
