@@ -35,6 +35,7 @@ spec fn are_rows_of(rows: [CellRow], band: Band, channel: Channel) -> Bool {
     and every y, row in rows { is_row_of(row, band.cell_rows(y, y + 1), channel) }
 }
 
+// The same for every channel, but one that's too clipped to be used.
 pub spec fn has_rows(totals: PairSums, rows: [CellRow], band: Band) -> Bool {
   every channel: Channel {
     has_too_many(totals, band.grid, channel) or are_rows_of(rows, band, channel)
@@ -144,6 +145,7 @@ fn add_cell_row(
     has_too_many(totals, grid, channel) or is_row_of(result, band, channel)
   }
 
+  // A row's sums are what the totals grow by.
   var row = [RowSums { pixels: 0, gap: 0 }; 4]
   for at, channel in Channel.all { row[at] = as_one_row(totals, channel) }
 
@@ -164,15 +166,7 @@ fn add_cell_row(
   row
 }
 
-spec fn is_all_of(row: RowSums, totals: PairSums, channel: Channel) -> Bool {
-  row.pixels == unclipped(totals, channel, :pixels)
-    and row.gap == unclipped(totals, channel, :first) - unclipped(totals, channel, :second)
-}
-
-spec fn unclipped(totals: PairSums, channel: Channel, term: Term) -> Int {
-  totals.get(channel, term) - totals.clipped_in(channel).get(term)
-}
-
+// All of a channel's unclipped pixels so far.
 inline fn as_one_row(totals: PairSums, channel: Channel) -> RowSums {
   claim is_all_of(result, totals, channel)
 

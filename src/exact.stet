@@ -85,7 +85,7 @@ pub spec fn Band.row(self, y: Int) -> Row {
   }
 }
 
-// Part of the band, counted in pairs of rows.
+// Part of the band, counted in pairs of rows, or all of it if there's no such part.
 pub spec fn Band.cell_rows(self, from: Int, to: Int) -> Band {
   (start, end) = (from * 4 * @grid.width, to * 4 * @grid.width)
   if not (0 <= start <= end <= min(@first.size, @second.size)) { return self }

@@ -45,51 +45,17 @@ spec fn squared_means(rows: [RowSums], count: Int) -> Ratio {
   if row.pixels > 0 { above.plus(row.gap * row.gap, row.pixels) } else { above }
 }
 
-spec data Ratio { over: Int, under: Int }
-
-spec fn Ratio.plus(self, over: Int, under: Int) -> Ratio {
-  Ratio { over: @over * under + over * @under, under: @under * under }
-}
-
-spec fn Ratio.times_less(self, factor: Int, less: Int) -> Ratio {
-  opaque
-
-  Ratio { over: factor * @over - less * @under, under: @under }
-}
-
-spec fn Ratio.exceeds(self, over: Int, under: Int) -> Bool {
-  opaque
-
-  @over * under > over * @under
-}
-
 // `sums` are of the same pixels as `rows`. A row with nothing clipped has `width` of them.
 pub fn is_banded(rows: [RowSums], width: Int, sums: Sums, black: u16) -> Bool {
   require width > 0
   claim result == has_bands(rows, overall(sums), black)
 
+  // These are scaled as in `has_bands`.
   (n, gap) = (sums.pixels, i128(sums.first - sums.second))
   v = sum_squared_means(rows, width).times_less(n, gap * gap)
   variance = i128(n) * sums.squared_differences - gap * gap
   signal = i128(sums.first) + sums.second - 2 * i128(black) * n
   v.is_over_limits(variance, signal, rows.count(row => row.pixels > 0), n)
-}
-
-fn Fraction.is_over_limits(self, variance: i128, signal: i128, rows: Int, pixels: Int) -> Bool {
-  claim every exact: Ratio {
-    if @ratio().equals(exact) {
-      result == exact.is_over_limits(variance, signal, rows, pixels)
-    }
-  } by {
-    // Equal fractions are on the same side of each limit.
-    same_comparison(@ratio(), exact, variance, 10)
-    same_comparison(@ratio(), exact, 5 * (rows - 1) * variance, pixels - 1)
-    same_comparison(@ratio(), exact, signal * signal, 2000 * 2000)
-  }
-
-  @exceeds(variance, 10)
-    and @exceeds(5 * (rows - 1) * variance, pixels - 1)
-    and (signal < 0 or @exceeds(signal * signal, 2000 * 2000))
 }
 
 // Nearly all rows are whole, and those share a denominator, so they need no big arithmetic.
@@ -146,6 +112,23 @@ fn Fraction.times_less(self, factor: Int, less: i128) -> Fraction {
   }
 
   Fraction { over: @over.mul_int(factor).sub(@under.mul(Integer.from_i128(less))), under: @under }
+}
+
+fn Fraction.is_over_limits(self, variance: i128, signal: i128, rows: Int, pixels: Int) -> Bool {
+  claim every exact: Ratio {
+    if @ratio().equals(exact) {
+      result == exact.is_over_limits(variance, signal, rows, pixels)
+    }
+  } by {
+    // Equal fractions are on the same side of each limit.
+    same_comparison(@ratio(), exact, variance, 10)
+    same_comparison(@ratio(), exact, 5 * (rows - 1) * variance, pixels - 1)
+    same_comparison(@ratio(), exact, signal * signal, 2000 * 2000)
+  }
+
+  @exceeds(variance, 10)
+    and @exceeds(5 * (rows - 1) * variance, pixels - 1)
+    and (signal < 0 or @exceeds(signal * signal, 2000 * 2000))
 }
 
 fn Fraction.exceeds(self, over: i128, under: Int) -> Bool {

@@ -71,7 +71,7 @@ pub fn find(exposures: [Exposure], channel: Channel) -> Darkness? {
     if not has_extra_noise(own, compared) { return own }
   }
 
-  panic("none is quieter than the quietest")
+  panic("the quietest has no extra noise")
 }
 
 fn has_extra_noise(own: Darkness, compared: [Darkness]) -> Bool {

@@ -72,6 +72,16 @@ proof fn channel_rows_join(
   }
 }
 
+spec fn is_all_of(row: RowSums, totals: PairSums, channel: Channel) -> Bool {
+  row.pixels == unclipped(totals, channel, :pixels)
+    and row.gap == unclipped(totals, channel, :first) - unclipped(totals, channel, :second)
+}
+
+spec fn unclipped(totals: PairSums, channel: Channel, term: Term) -> Int {
+  totals.get(channel, term) - totals.clipped_in(channel).get(term)
+}
+
+// What the rule says of a channel that has these rows and totals.
 spec fn is_due(totals: PairSums, rows: [CellRow], grid: Grid, channel: Channel) -> Bool {
   has_bands(rows, channel, grid, term => unclipped(totals, channel, term))
 }

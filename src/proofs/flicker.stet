@@ -1,5 +1,24 @@
-// Why the code's fractions can stand in for the rule's, which have other denominators.
+// The rule's fractions, and why the code's can stand in for them, though their denominators differ.
 part of flicker
+
+// A fraction, whose `under` is positive.
+spec data Ratio { over: Int, under: Int }
+
+spec fn Ratio.plus(self, over: Int, under: Int) -> Ratio {
+  Ratio { over: @over * under + over * @under, under: @under * under }
+}
+
+spec fn Ratio.times_less(self, factor: Int, less: Int) -> Ratio {
+  opaque
+
+  Ratio { over: factor * @over - less * @under, under: @under }
+}
+
+spec fn Ratio.exceeds(self, over: Int, under: Int) -> Bool {
+  opaque
+
+  @over * under > over * @under
+}
 
 spec fn Fraction.ratio(self) -> Ratio { Ratio { over: @over.value(), under: @under.value() } }
 
