@@ -1,10 +1,7 @@
 # Notes
 
 ## Open questions
-The spec doesn't settle these. The figures are from a simulated session of 512 by 384 pixels.
-1. Should hot pixels be left out of a whole sweep? One that clips in the light but not in darkness counts only in the dark pair, whose variation is subtracted. Five of them took PRNU from 1.01% to 0.00. Leaving them out needs a map of defects, or a rule for finding them.
-2. Should the line allow for shutter lag? It goes through zero, so a lag of 50 microseconds, in a sweep from 320, leaves too few valid exposures. Fitting an offset could hide a bend in dim light.
-3. Is a bend's estimate good enough on coarse sweeps? It reads up to 7% low with steps of a third of a stop, and 28% with whole stops, though its interval held the truth. Doing better means assuming a shape for the roll-off.
+1. Should a run off the line at the very start of a sweep need as many on the line after it? For now it's left out however long it is, since no range has begun that it could end. Holding it to the same rule as later runs would void such a mode.
 
 ## Rules that must always hold
 1. The fast sums and clipped pixel counts are exactly those that the plain version gives.
@@ -43,5 +40,5 @@ The spec doesn't settle these. The figures are from a simulated session of 512 b
 - A shot that wasn't taken exactly twice is left out, and its files are named on standard error.
 - A damaged frame stops the run, and so do frames of one setting that differ in size, mosaic or levels, and a link that leads out of the folder. Hidden files and subfolders aren't searched.
 - A frame that's cut short or given another header during a run stops it, unless its pixels have been read by then or aren't needed. So does one that's rewritten while its pair is being read, if its modification time shows that.
-- Every frame's header and size are checked. But a dark pair's pixels aren't read if they can't change the report, so a disk error in those goes unseen.
+- Every frame's header and size are checked, even if its pixels aren't needed.
 - `simulate` only writes to a new or empty folder. If it's interrupted, it leaves the frames that it had begun.

@@ -38,7 +38,7 @@ The gain can be several percent off in such a channel. The recommendation, its m
 The exit code is 0 for a report, even one that can recommend nothing, 2 for a bad command line or file, and 3 if output was lost.
 
 ## Frames
-At each ISO and mode, photograph darkness and the light at each exposure time, twice each, until every color has saturated. Steps of a third of a stop work well. Use a light that doesn't flicker, since only the frames' means are compared. Put the frames in one folder, under any names that end in `.raw`. All numbers are unsigned and little-endian.
+At each ISO and mode, photograph darkness and the light at each exposure time, twice each, until every color has saturated. Steps of a third of a stop work well. Use a light that doesn't flicker, since a pair with bands is left out, and faint ones go unseen. Put the frames in one folder, under any names that end in `.raw`. All numbers are unsigned and little-endian.
 
 | Offset | Bytes | Holds |
 |-|-|-|
@@ -52,7 +52,21 @@ At each ISO and mode, photograph darkness and the light at each exposure time, t
 | 20 | 4 | Exposure time in microseconds |
 | 24 | 2 each | The pixels, row by row |
 
-A session of 576 frames of 12 megapixels (14 GB, already cached) took 0.5 to 0.8 s and under 5 MB on four cores. About 85% of that is the system reading the files out of its cache. Pixels of over 14 bits are summed more slowly, and take about half as long again in all. With 1 pixel in 10,000 stuck, searching for them adds about 5%, and more without AVX-512.
+A session of 576 frames of 12 megapixels (14 GB, already cached) took 0.5 to 0.8 s and about 6 MB on four cores. About 80% of that is the system reading the files out of its cache, and 2% is looking for bands. Pixels of over 14 bits are summed more slowly, and take about half as long again in all. With 1 pixel in 10,000 stuck, searching for them adds up to about 5%, and more without AVX-512.
+
+## Limits
+The figures here are from a simulated session of 512 by 384 pixels. NOTES.md has the rules.
+- Bands too faint to be caught still raise the gain a little. With bands of 0.5% in every lit frame it read 2% high, and with 1% it read 4% high, from the dim pairs that passed.
+- Losing banded pairs can shorten the range that's seen, or leave a mode too few exposures.
+- A real kink that returns to the line is taken for the lamp.
+- Only the three shortest usable dark pairs are compared. If all three are spoiled, so is the noise floor.
+- A hot pixel that clips in the light but not in darkness makes PRNU read low. Five took it from 1.01% to 0.00.
+- The line goes through zero, so shutter lag can leave a mode too few valid exposures, as 50 microseconds did in a sweep from 320.
+- A bend's estimate reads up to 7% low with steps of a third of a stop, and 28% with whole stops, though its interval held the truth.
+- Noise just over 0.5 DN may be mostly rounding.
+- A dark pair with no random noise is left out, even if the sensor really is that quiet.
+- A frame that's rewritten during a run may go unnoticed, if its size, header and modification time don't show it.
+- A dark pair that can't change the report may go unread, and then its disk errors go unseen.
 
 ## How sure it is
 The proofs are about runs that finish. Those about files suppose that no file changes during the run.
@@ -61,21 +75,23 @@ The proofs are about runs that finish. Those about files suppose that no file ch
 - The SIMD sums and clipped counts equal the plain ones, in both kinds of vector code, for frames of any size.
 - A pair's sums have each pixel of its two files once, in the channel that has its corner of the mosaic, however the files are cut into bands.
 - The same goes for the sums of the pixels that are clipped in either frame, in each channel that isn't too clipped to use.
+- In each such channel of a lit pair, bands are found just if the row sums of its unclipped pixels meet NOTES.md's rule, with no rounding.
 - Those sums are only filed under the ISO, mode, time, scene and levels that both files' headers give.
 - A header's fields are read as the table above says, and no header can crash the decoder.
 
-Only tested: which color each mosaic has in each corner, that every shot taken twice is found and paired, that the quicker vector code takes on the bands that it should, and that a pair which is rewritten during a run is never used half old and half new, if its modification time shows the change. The built program's sums are also compared with Python's.
+Only tested: that the rule on bands, which is proved in terms of sums, gives the variances that NOTES.md describes, which color each mosaic has in each corner, that every shot taken twice is found and paired, that the quicker vector code takes on the bands that it should, and that a pair which is rewritten during a run is never used half old and half new, if its modification time shows the change. The built program's sums are also compared with Python's.
 
 **Fits.** It's proved that:
-- A pair, lit or dark, passes a channel's screen just if at most 1 in 1,000 of that channel's pixels are clipped, no channel shows mismatched lighting, the channel has some random noise, and, if it's lit, neither frame has over 1% more signal in that channel.
+- A pair, lit or dark, passes a channel's screen just if at most 1 in 1,000 of that channel's pixels are clipped, no channel shows mismatched lighting, by its means or by bands, the channel has some random noise, and, if it's lit, neither frame has over 1% more signal in that channel.
 - A pair that passes gives the channel the exact sums of its unclipped pixels.
 - The points that a channel's gain is fitted to are its own sums, from pairs that passed.
-- Its noise floor comes from its own sums, in the shortest dark pair that passed.
+- Its noise floor comes from its own sums, in one of the three shortest dark pairs that passed. That's the shortest with at most 5% more noise than each of the three, and no shorter exposure is fitted.
 - Its limit rests only on its own sums from pairs that passed, the white level, and the times of exposures that clipped in that channel and weren't mismatched.
+- So a lit pair that's banded in an unclipped channel is in no channel's fit or limit.
 - The only pairs left unread are dark ones, and no sums that they could have would change a figure, or what became of an exposure.
 - Adding any fixed pattern to both frames leaves their random noise as it was, unless it changes which pixels are clipped.
 
-Only tested: the formulas for the gain, the noise, the limit, DSNU and PRNU, which are held to ideal data and to the simulated sensor's true values, and which of the exposures that passed are then left out as too dim, off the line or off the trend. So nothing proves that a good sweep gets figures, or that a limit's interval holds the true one.
+Only tested: the formulas for the gain, the noise, the limit, DSNU and PRNU, which are held to ideal data and to the simulated sensor's true values, and which of the exposures that passed are then left out as too dim, off the line or off the trend. That includes where the line is drawn, and which runs off it end the range. So nothing proves that a good sweep gets figures, or that a limit's interval holds the true one.
 
 **Ranges and advice.** It's proved that:
 - A noise floor under 0.5 DN counts as 0.5, and any other as it was measured, in a channel's printed range and in each range that the advice and its warning compare. A mode's range is its worst channel's.
@@ -87,4 +103,4 @@ Only tested: that a slight lead keeps the mode in use, when the warning is given
 
 **Your frames.** The compiler checks that the only files opened for writing are new ones.
 
-Outside the vector code, integer overflow is checked at run time. NOTES.md has the thresholds.
+Outside the vector code, integer overflow is checked at run time.
