@@ -91,4 +91,9 @@ proof fn rows_show_banding(totals: PairSums, rows: [CellRow], frames: Band, chan
   require totals.adds_band(PairSums(), frames), totals.adds_clipped(PairSums(), frames, channel)
   require totals.banded[Int(channel)] == is_due(totals, rows, frames.grid, channel)
   claim knows_banding(totals, frames, channel)
+
+  // The totals that were judged are the frames' own, less their clipped pixels.
+  prove every term: Term {
+    unclipped(totals, channel, term) == frames.unclipped(channel, term)
+  }
 }
