@@ -1,7 +1,7 @@
 # Notes
 
 ## Open questions
-1. Should a run off the line at the very start of a sweep need as many on the line after it? For now it's left out however long it is, since no range has begun that it could end. Holding it to the same rule as later runs would void such a mode.
+None.
 
 ## Rules that must always hold
 1. The fast sums and clipped pixel counts are exactly those that the plain version gives.
@@ -16,8 +16,16 @@
 10. A noise floor of 0.5 DN or more is used and printed as it was measured.
 11. A noise floor is never taken from a pair over 5% noisier than another of its channel's three shortest usable dark pairs.
 12. A banded pair never enters a fit or has a say in a limit.
+13. A pixel that's outside the region, or on the list, never changes a sum, a figure or the advice.
+14. With any region and list, colors stay separate, and the fast sums are exactly the plain ones.
 
 ## Other rules
+- Only pixels in the region and off the list are measured. The rules below on clipping, lighting, bands and figures apply to what's left of each channel.
+- A region is four plain numbers, with no signs or spaces. In a list, a tab counts as a space, a `#` may be indented, a byte-order mark is skipped, and the text after a pixel needn't be UTF-8.
+- A listed pixel has to be in the frames, but needn't be in the region. A list is refused if it leaves a channel no pixel in the region.
+- With `--region` or `--defects`, all of a folder's frames must have one size, even those that aren't paired. Settings may still differ in mosaic and levels.
+- `defects` takes each channel of each frame separately, using only the region. A pixel's offset is its value less the median of its neighbors, which are 2 columns, 2 rows or both away. With none, it's never listed. The limit is 10 times the median of the offsets' absolute values, but at least 10 DN. The median of an even count is the lower middle value, and clipped pixels count like any other. A pixel is `high` if its offset is over the limit in both frames, and `low` if it's under minus the limit in both.
+- `defects` refuses a pair if over 5% of any channel's values in the region are at zero, or at or over white, counting both frames together.
 - An exposure is clipped in a channel if more than 1 in 1,000 of that channel's pixels are, so that one stuck pixel doesn't void a session.
 - Clipping takes an exposure out of that channel alone, since green usually clips before red's and blue's limits can be seen. Mismatched lighting is the lamp's fault, so it takes a pair out of all four, and such a pair never counts as clipped.
 - A mode has too few valid exposures if any one channel has fewer than 5 in its noise fit.
