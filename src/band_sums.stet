@@ -3,7 +3,7 @@
 part proofs/band_sums
 
 import ./clipped_sums { has_too_many }
-import ./exact { Band, Term }
+import ./exact { Band, Frames, Term }
 import ./flicker { Overall, RowSums }
 import ./frame { Channel, Grid }
 import ./sums { PairSums }
@@ -42,16 +42,31 @@ pub spec fn has_rows(totals: PairSums, rows: [CellRow], band: Band) -> Bool {
   }
 }
 
-// Whether `totals` says that a channel is banded just if the frames' unclipped pixels are.
-pub spec fn knows_banding(totals: PairSums, frames: Band, channel: Channel) -> Bool {
-  any rows: List<CellRow> {
-    are_rows_of(rows, frames, channel)
-      and totals.banded[Int(channel)]
-        == has_bands(rows, channel, frames.grid, term => frames.unclipped(channel, term))
+// Whether these have a channel's unclipped pixels in each two of the frames' measured rows.
+pub spec fn are_measured_rows(rows: [CellRow], frames: Frames, channel: Channel) -> Bool {
+  2 * rows.size == frames.region.height and every y, row in rows {
+    RowSums { pixels, gap } = row[Int(channel)]
+    pixels == frames.unclipped(channel, :pixels, 2 * y, 2 * y + 2)
+      and gap
+        == frames.unclipped(channel, :first, 2 * y, 2 * y + 2)
+          - frames.unclipped(channel, :second, 2 * y, 2 * y + 2)
   }
 }
 
-spec fn has_bands(rows: [CellRow], channel: Channel, grid: Grid, sum: fn(Term) -> Int) -> Bool {
+// Whether `totals` says that a channel is banded just if its measured, unclipped pixels are.
+pub spec fn knows_banding(totals: PairSums, frames: Frames, channel: Channel) -> Bool {
+  any rows: List<CellRow> {
+    are_measured_rows(rows, frames, channel)
+      and totals.banded[Int(channel)] == has_bands(
+        rows,
+        channel,
+        frames.whole.grid.black,
+        term => frames.unclipped(channel, term, 0, frames.region.height),
+      )
+  }
+}
+
+spec fn has_bands(rows: [CellRow], channel: Channel, black: u16, sum: fn(Term) -> Int) -> Bool {
   overall = Overall {
     pixels: sum(:pixels),
     gap: sum(:first) - sum(:second),
@@ -59,7 +74,7 @@ spec fn has_bands(rows: [CellRow], channel: Channel, grid: Grid, sum: fn(Term) -
     levels: sum(:first) + sum(:second),
   }
 
-  flicker.has_bands(rows.map(row => row[Int(channel)]), overall, grid.black)
+  flicker.has_bands(rows.map(row => row[Int(channel)]), overall, black)
 }
 
 // The band starts on an even row.
@@ -184,12 +199,13 @@ pub fn find_banding(edit totals: PairSums, rows: [CellRow], grid: Grid) {
       and totals.clipped_in(channel) == (old totals).clipped_in(channel)
   }
 
-  claim every frames: Band {
-    if frames.grid == grid
-        and adds_all(totals, PairSums(), frames)
-        and has_rows(totals, rows, frames) {
-      every channel: Channel {
-        has_too_many(totals, grid, channel) or knows_banding(totals, frames, channel)
+  claim every frames: Frames {
+    every channel: Channel {
+      if frames.whole.grid.black == grid.black
+          and totals.has_pixels_of(frames)
+          and totals.has_clipped_of(frames, channel)
+          and are_measured_rows(rows, frames, channel) {
+        knows_banding(totals, frames, channel)
       }
     }
   }
@@ -206,18 +222,5 @@ pub fn find_banding(edit totals: PairSums, rows: [CellRow], grid: Grid) {
     own = rows.map(row => row[Int(channel)])
     totals.banded[at] =
       flicker.is_banded(own, grid.width / 2, totals.unclipped(channel), grid.black)
-  }
-
-  prove every frames: Band {
-    every channel: Channel {
-      if frames.grid == grid
-          and adds_all(totals, PairSums(), frames)
-          and has_rows(totals, rows, frames)
-          and not has_too_many(totals, grid, channel) {
-        knows_banding(totals, frames, channel)
-      }
-    }
-  } by {
-    rows_show_banding(totals, rows, frames, channel)
   }
 }

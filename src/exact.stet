@@ -3,6 +3,7 @@
 part proofs/exact
 
 import ./frame { Channel, Grid, Mosaic }
+import ./region { Region }
 
 // The sums that are kept for each channel.
 pub type Term = pixels | first | second | squared_differences | products | at_white | at_zero
@@ -136,6 +137,36 @@ pub spec fn corner_of(mosaic: Mosaic, channel: Channel) -> Int {
   } else {
     3
   }
+}
+
+// Two whole frames, of which only a region is measured. Rows and columns count from its corner.
+pub spec data Frames { whole: Band, region: Region }
+
+pub spec fn Frames.clipped(self) -> Frames { Frames { ..self, whole: @whole.clipped() } }
+
+// The sum over a color's measured pixels, among the first `width` of a row. Their colors are those
+// that the whole frame's mosaic gives them.
+spec fn Frames.row_total(self, channel: Channel, term: Term, y: Int, width: Int) -> Int {
+  if width <= 0 or y < 0 { return 0 }
+  x = width - 1
+  (column, row) = (@region.left + x, @region.top + y)
+  is_counted = @whole.grid.mosaic.cell[2 * (row % 2) + column % 2] == channel
+  @row_total(channel, term, y, x)
+    + if is_counted { @whole.row(row).term_at(term, column) } else { 0 }
+}
+
+// The same for all of the rows in `from..to`.
+pub spec fn Frames.total(self, channel: Channel, term: Term, from: Int, to: Int) -> Int {
+  if to <= from { return 0 }
+  @total(channel, term, from, to - 1) + @row_total(channel, term, to - 1, @region.width)
+}
+
+pub spec fn Frames.of_channel(self, channel: Channel, term: Term) -> Int {
+  @total(channel, term, 0, @region.height)
+}
+
+pub spec fn Frames.unclipped(self, channel: Channel, term: Term, from: Int, to: Int) -> Int {
+  @total(channel, term, from, to) - @clipped().total(channel, term, from, to)
 }
 
 // Whether each pixel differs between the frames by as much in one band as in the other, and the

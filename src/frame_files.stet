@@ -4,10 +4,10 @@ import error
 import io
 import ./band_sums { CellRow, Method }
 import ./catalog { Catalog, Entry, FilePair, Sweep }
-import ./clipped_sums
-import ./exact { Band, Term }
+import ./exact { Band, Frames }
 import ./frame { Channel, Grid, Header, Scene }
 import ./measurement { Measurement }
+import ./region { Region }
 import ./screen
 import ./sums { PairSums }
 
@@ -28,33 +28,30 @@ spec fn is_lit(contents: [u8]) -> Bool {
   any header: Header { is_frame(contents, header) and header.shot.scene is :lit }
 }
 
-// Whether `totals` has each pixel of two frames once, in its own channel, and also just the clipped
-// ones of each channel that isn't too clipped to be used. If the frames are lit, it also knows
-// whether each such channel is banded.
-spec fn are_sums_of(totals: PairSums, first: [u8], second: [u8]) -> Bool {
+// Whether `totals` has each measured pixel of two frames once, in its own channel, and also just
+// the clipped ones of each channel that isn't too clipped to be used. If the frames are lit, it
+// also knows whether each such channel is banded.
+spec fn are_sums_of(totals: PairSums, first: [u8], second: [u8], chosen: Region?) -> Bool {
   any grid: Grid {
-    has_grid(first, grid)
-      and has_grid(second, grid)
-      and totals.adds_band(PairSums(), pixels_of(grid, first, second, first.size))
-      and every channel: Channel {
+    has_grid(first, grid) and has_grid(second, grid) and {
+      frames = frames_of(grid, first, second, chosen)
+      totals.has_pixels_of(frames) and every channel: Channel {
         screen.has_clipping(totals.of_channel(channel))
-          or totals.adds_clipped(PairSums(), pixels_of(grid, first, second, first.size), channel)
+          or (totals.has_clipped_of(frames, channel)
+            and if is_lit(first) { band_sums.knows_banding(totals, frames, channel) })
       }
-      and if is_lit(first) {
-        every channel: Channel {
-          screen.has_clipping(totals.of_channel(channel))
-            or band_sums.knows_banding(totals, pixels_of(grid, first, second, first.size), channel)
-        }
-      }
+    }
   }
 }
 
-// The rows of two frames that come before byte `end`.
-spec fn pixels_of(grid: Grid, first: [u8], second: [u8], end: Int) -> Band {
-  require frame.header_size <= end <= min(first.size, second.size)
-
-  Band { grid, first: first[frame.header_size..end], second: second[frame.header_size..end] }
+spec fn frames_of(grid: Grid, first: [u8], second: [u8], chosen: Region?) -> Frames {
+  Frames {
+    whole: Band { grid, first: pixels_of(first), second: pixels_of(second) },
+    region: chosen else Region.whole(grid),
+  }
 }
+
+spec fn pixels_of(contents: [u8]) -> [u8] { contents[min(frame.header_size, contents.size)..] }
 
 fn read_header(file: io.File) -> Header {
   claim every contents: List<u8> {
@@ -79,6 +76,16 @@ fn mixed_grids(first: Str, second: Str) -> error.Error {
   error.other("{second}: its size, mosaic or levels aren't those of {first}")
 }
 
+// The region of these frames that's to be measured.
+fn region_in(grid: Grid, chosen: Region?) -> Region {
+  region = chosen else Region.whole(grid)
+  if not region.fits(grid) {
+    fail error.other("the region {region} doesn't fit in frames of {grid.width} by {grid.height}")
+  }
+
+  region
+}
+
 fn read_band(file: io.File, at: Int, edit band: [u8]) {
   claim every contents: List<u8> {
     if succeeds and band.size > 0 and io.holds(file.name, contents) {
@@ -89,26 +96,37 @@ fn read_band(file: io.File, at: Int, edit band: [u8]) {
   if file.read_at(at, edit band) != band.size { fail file.error(:changed) }
 }
 
+// Fills `band` with whole rows, from the region's row `from` on, and then crops them to the region.
+fn read_rows(file: io.File, grid: Grid, region: Region, from: Int, edit band: [u8]) {
+  read_band(file, frame.header_size + (region.top + from) * grid.row_bytes(), edit band)
+  region.crop(edit band, grid)
+}
+
 // Whether `totals` are the exact sums of whatever these files hold, if nothing changes them
 // meanwhile.
-spec fn are_sums_of_files(totals: PairSums, first_name: Str, second_name: Str) -> Bool {
+spec fn are_sums_of_files(
+  totals: PairSums,
+  first_name: Str,
+  second_name: Str,
+  chosen: Region?,
+) -> Bool {
   every first: List<u8> {
     every second: List<u8> {
       if io.holds(first_name, first) and io.holds(second_name, second) {
-        are_sums_of(totals, first, second)
+        are_sums_of(totals, first, second, chosen)
       }
     }
   }
 }
 
-pub fn sum_pair(first_path: Path, second_path: Path, method: Method) -> PairSums {
+pub fn sum_pair(first_path: Path, second_path: Path, chosen: Region?, method: Method) -> PairSums {
   claim never uses files except [files.read]
   claim if succeeds {
-    are_sums_of_files(result, first_path.display(), second_path.display())
+    are_sums_of_files(result, first_path.display(), second_path.display(), chosen)
   }
 
   var bands = List<u8>()
-  sum_through(edit bands, first_path, second_path, method)
+  sum_through(edit bands, first_path, second_path, chosen, method)
 }
 
 // `bands` is the buffer to read into, which grows if it has to. `listed` is the header that both
@@ -117,11 +135,12 @@ fn sum_through(
   edit bands: List<u8>,
   first_path: Path,
   second_path: Path,
+  chosen: Region?,
   method: Method,
   listed: Header? = none,
 ) -> PairSums {
   claim if succeeds {
-    are_sums_of_files(result, first_path.display(), second_path.display())
+    are_sums_of_files(result, first_path.display(), second_path.display(), chosen)
   }
 
   (first_stat, second_stat) = (io.stat(first_path), io.stat(second_path))
@@ -130,99 +149,28 @@ fn sum_through(
   Header { grid, shot } = read_header(first)
   if read_header(second).grid != grid { fail mixed_grids(first.name, second.name) }
 
-  // A band is whole pairs of rows, so that each starts on an even row.
-  two_rows = 2 * grid.row_bytes()
-  step = two_rows * (band_bytes / two_rows).clamp(1, grid.height / 2)
-  bands.grow_to(2 * step, 0)
-  var totals = PairSums(), rows = List<CellRow>(), at = frame.header_size
-  spec var cell_rows = 0
-  while at < grid.file_bytes() {
-    invariant 0 <= cell_rows <= grid.height / 2,
-      at == frame.header_size + cell_rows * two_rows,
-      frame.header_size <= at <= grid.file_bytes()
-    invariant if shot.scene is :lit { rows.size == cell_rows }
-    invariant every a: List<u8> {
-      every b: List<u8> {
-        if io.holds(first.name, a) and io.holds(second.name, b) {
-          has_grid(a, grid)
-            and has_grid(b, grid)
-            and band_sums.adds_all(totals, PairSums(), pixels_of(grid, a, b, at))
-            and if shot.scene is :lit {
-              band_sums.has_rows(totals, rows, pixels_of(grid, a, b, at))
-            }
-        }
-      }
-    }
+  region = region_in(grid, chosen)
+  inner = region.grid_in(grid)
 
-    size = min(step, grid.file_bytes() - at)
-    spec added_rows =
-      min((band_bytes / two_rows).clamp(1, grid.height / 2), grid.height / 2 - cell_rows)
-    prove size == added_rows * two_rows
-    read_band(first, at, edit bands[..size])
-    read_band(second, at, edit bands[size..2 * size])
-    (first_band, second_band) = (bands[..size], bands[size..2 * size])
-    spec earlier = totals
-    spec band = Band { grid, first: first_band, second: second_band }
+  // A band is whole pairs of rows, so that each starts on an even row of the region.
+  step = 2 * (band_bytes / (2 * grid.row_bytes())).clamp(1, region.height / 2)
+  bands.grow_to(2 * step * grid.row_bytes(), 0)
+  var totals = PairSums(), rows = List<CellRow>(), from = 0
+  while from < region.height {
+    count = min(step, region.height - from)
+    (size, kept) = (count * grid.row_bytes(), count * inner.row_bytes())
+    read_rows(first, grid, region, from, edit bands[..size])
+    read_rows(second, grid, region, from, edit bands[size..2 * size])
+    (a, b) = (bands[..kept], bands[size..size + kept])
     match shot.scene {
-      :dark => band_sums.add_band(edit totals, grid, first_band, second_band, method)
-      :lit => {
-        added = band_sums.add_rows(edit totals, grid, first_band, second_band, method)
-        prove every a: List<u8> {
-          every b: List<u8> {
-            if io.holds(first.name, a) and io.holds(second.name, b) {
-              band_sums.has_rows(totals, rows + added, pixels_of(grid, a, b, at + size))
-            }
-          }
-        } by {
-          band_sums.rows_join(
-            earlier,
-            totals,
-            rows,
-            added,
-            pixels_of(grid, a, b, at),
-            band,
-            pixels_of(grid, a, b, at + size),
-          )
-        }
-
-        rows.append(added)
-      }
+      :dark => band_sums.add_band(edit totals, inner, a, b, method)
+      :lit => rows.append(band_sums.add_rows(edit totals, inner, a, b, method))
     }
 
-    prove every a: List<u8> {
-      every b: List<u8> {
-        if io.holds(first.name, a) and io.holds(second.name, b) {
-          band_sums.adds_all(totals, PairSums(), pixels_of(grid, a, b, at + size))
-        }
-      }
-    } by {
-      band_sums.sums_join(
-        PairSums(),
-        earlier,
-        totals,
-        pixels_of(grid, a, b, at),
-        band,
-        pixels_of(grid, a, b, at + size),
-        cell_rows,
-      )
-    }
-
-    spec cell_rows += added_rows
-    at += size
+    from += count
   }
 
-  if shot.scene is :lit { band_sums.find_banding(edit totals, rows, grid) }
-  prove are_sums_of_files(totals, first.name, second.name) by {
-    prove every a: List<u8> {
-      every b: List<u8> {
-        if io.holds(first.name, a) and io.holds(second.name, b) { are_sums_of(totals, a, b) }
-      }
-    } by {
-      prove pixels_of(grid, a, b, at).first.size == 2 * grid.width * grid.height
-      prove pixels_of(grid, a, b, at).height() == grid.height
-      clipped_sums.only_useless_channels_are_skipped(totals, pixels_of(grid, a, b, at))
-    }
-  }
+  if shot.scene is :lit { band_sums.find_banding(edit totals, rows, inner) }
 
   if io.stat(first_path) != first_stat { fail first.error(:changed) }
   if io.stat(second_path) != second_stat { fail second.error(:changed) }
@@ -255,6 +203,7 @@ spec fn are_sums_of_pair(totals: PairSums, folder: Path, files: FilePair) -> Boo
     totals,
     path_in(folder, files.first).display(),
     path_in(folder, files.second).display(),
+    none,
   )
 }
 
@@ -354,7 +303,7 @@ fn sum_pairs(folder: Path, pairs: [FilePair]) -> List<PairSums> {
     var bands = Spares.lend()
     (first, second) = (path_in(folder, pair.first), path_in(folder, pair.second))
     listed = Header { grid: pair.grid, shot: pair.shot }
-    totals = sum_through(edit bands, first, second, :vector, listed)
+    totals = sum_through(edit bands, first, second, none, :vector, listed)
     Spares.give_back(bands)
     totals
   })

@@ -3,15 +3,16 @@ import system { FakeDisk }
 import ./frame { Mosaic, Sensitivity, Shot }
 import ./helpers { pixel_bytes }
 import ./screen { Pair }
+import ./sums { Sums }
 
 with Fs, Disk, FileInfo, FileControl = FakeDisk.new()
 
-fn pair_of(scene: Scene, grid: Grid, first: [u16], second: [u16]) -> Pair {
+fn pair_of(scene: Scene, grid: Grid, first: [u16], second: [u16], chosen: Region? = none) -> Pair {
   shot = Shot { sensitivity: Sensitivity { iso: 100, mode: :low }, scene, micros: 1 }
   header = Header { grid, shot }.encode()
   Fs.files["a"] = concat([header, pixel_bytes(first)])
   Fs.files["b"] = concat([header, pixel_bytes(second)])
-  Pair { scene, black: grid.black, white: grid.white, totals: sum_pair("a", "b", :vector) }
+  Pair { scene, black: grid.black, white: grid.white, totals: sum_pair("a", "b", chosen, :vector) }
 }
 
 fn mean(values: [F64]) -> F64 { values.sum() / F64(values.size) }
@@ -134,4 +135,40 @@ test "a lit pair with equal means is mismatched just if an unclipped channel is 
 fn is_called_mismatched(pair: Pair, channel: Channel) -> Bool {
   _ = pair.screen(channel) catch fault { return fault is :mismatched }
   false
+}
+
+fn any_region(edit rng: random.Rng, grid: Grid) -> Region {
+  (width, height) = (2 + 2 * rng.below(grid.width / 2), 2 + 2 * rng.below(grid.height / 2))
+  (left, top) = (rng.below(grid.width - width + 1), rng.below(grid.height - height + 1))
+  Region { left: u16(left), top: u16(top), width, height }
+}
+
+test "each measured pixel is summed once, in the color that the frame gives it" (
+  mosaic: Mosaic,
+  scene: Scene,
+  seed: u32,
+) {
+  var rng = random.new(seed)
+  grid = Grid { width: [4, 10, 140][rng.below(3)], height: 6, mosaic, black: 0, white: 12 }
+  region = any_region(edit rng, grid)
+  first = List.filled_by(grid.width * grid.height, _ => u16(rng.below(16)))
+  second = first.map(_ => u16(rng.below(16)))
+
+  var expected = PairSums()
+  for y in Int(region.top)..region.top + region.height {
+    for x in Int(region.left)..region.left + region.width {
+      at = y * grid.width + x
+      expected.add(
+        mosaic.cell[2 * (y % 2) + x % 2],
+        Sums.of_pixel(first[at], second[at], grid.white),
+      )
+    }
+  }
+
+  fast = pair_of(scene, grid, first, second, region).totals
+  plain = sum_pair("a", "b", region, :plain)
+  for channel in Channel.all {
+    expect fast.of_channel(channel) == expected.of_channel(channel)
+    expect plain.of_channel(channel) == expected.of_channel(channel)
+  }
 }

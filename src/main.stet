@@ -4,6 +4,7 @@ import ./advice
 import ./band_sums { Method }
 import ./frame { Side }
 import ./frame_files
+import ./region { Region }
 import ./report
 import ./sample_files
 import ./simulator
@@ -19,7 +20,8 @@ data AnalyzeOptions {
 }
 
 data SumsOptions {
-  plain: Bool,  // add one pixel at a time, without SIMD
+  region: Region?,  // measure only this part of the frames
+  plain: Bool,      // add one pixel at a time, without SIMD
 }
 
 data SimulateOptions {
@@ -30,6 +32,7 @@ data SimulateOptions {
 }
 
 Command is cli.Cli
+SumsOptions is cli.Cli { region as "--region X,Y,W,H" }
 SimulateOptions is cli.Cli { out as "--out FOLDER" }
 
 fn analyze(folder: Path, options: AnalyzeOptions) -> Text {
@@ -58,7 +61,7 @@ fn run(command: Command) -> Text {
     :analyze(folder, options) => analyze(folder.path(), options)
     :sums(first, second, options) => {
       method: Method = if options.plain { :plain } else { :vector }
-      report.sums_csv(frame_files.sum_pair(first.path(), second.path(), method))
+      report.sums_csv(frame_files.sum_pair(first.path(), second.path(), options.region, method))
     }
     :simulate(options) => {
       grid = simulator.grid(options.width, options.height)

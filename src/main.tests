@@ -743,3 +743,27 @@ test "a banded pair whose greens are clipped has no say in their limit" with sce
     expect run_command("analyze in") == CommandResult { stdout: expected }
   })
 }
+
+test "sums measures only the region, and refuses one that's malformed or doesn't fit"
+    with scenarios {
+  expected = """
+    channel,pixels,first,second,squared_differences,products,at_white,at_zero
+    R,1,7,7,0,49,0,0
+    Gr,1,6,6,0,36,0,0
+    Gb,1,3,3,0,9,0,0
+    B,1,2,2,0,4,0,0
+
+    """
+
+  header = Header { ..one_cell, grid: Grid { ..one_cell.grid, width: 4, height: 4 } }
+  with_tool(() => {
+    write_frame("a", header, [0, 0, 0, 0, 1, 2, 3, 4, 5, 6, 7, 8, 0, 0, 0, 0])
+    expect run_command("sums a a --region 1,1,2,2") == CommandResult { stdout: expected }
+    expect run_command("sums a a --region 0,0,4,4") == run_command("sums a a")
+    expect run_command("sums a a --region 3,0,2,2")
+      == refusal(`the region "3,0,2,2" doesn't fit in frames of 4 by 4`)
+
+    odd = run_command("sums a a --region 0,0,3,2")
+    expect odd.exit_code == 2 and odd.stdout == "" and odd.stderr.contains("must be X,Y,W,H")
+  })
+}

@@ -1,7 +1,7 @@
 // Exact integer sums over a pair of frames, for each color channel.
 part proofs/sums
 
-import ./exact { Band, Term, corner_of }
+import ./exact { Band, Frames, Term, corner_of }
 import ./frame { Channel, Grid }
 
 // A channel has under 2^30 pixels and a term is under 2^32, so every sum fits in an Int.
@@ -114,6 +114,20 @@ pub spec fn PairSums.adds_clipped(self, earlier: PairSums, band: Band, channel: 
   every term: Term {
     @clipped_in(channel).get(term)
       == earlier.clipped_in(channel).get(term) + band.clipped().of_channel(channel, term)
+  }
+}
+
+// Whether these have each of the frames' measured pixels once, in its own channel, and no others.
+pub spec fn PairSums.has_pixels_of(self, frames: Frames) -> Bool {
+  every channel: Channel {
+    every term: Term { @get(channel, term) == frames.of_channel(channel, term) }
+  }
+}
+
+// The same for those of one channel that are clipped.
+pub spec fn PairSums.has_clipped_of(self, frames: Frames, channel: Channel) -> Bool {
+  every term: Term {
+    @clipped_in(channel).get(term) == frames.clipped().of_channel(channel, term)
   }
 }
 

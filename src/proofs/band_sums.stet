@@ -83,17 +83,5 @@ spec fn unclipped(totals: PairSums, channel: Channel, term: Term) -> Int {
 
 // What the rule says of a channel that has these rows and totals.
 spec fn is_due(totals: PairSums, rows: [CellRow], grid: Grid, channel: Channel) -> Bool {
-  has_bands(rows, channel, grid, term => unclipped(totals, channel, term))
-}
-
-proof fn rows_show_banding(totals: PairSums, rows: [CellRow], frames: Band, channel: Channel) {
-  require are_rows_of(rows, frames, channel)
-  require totals.adds_band(PairSums(), frames), totals.adds_clipped(PairSums(), frames, channel)
-  require totals.banded[Int(channel)] == is_due(totals, rows, frames.grid, channel)
-  claim knows_banding(totals, frames, channel)
-
-  // The totals that were judged are the frames' own, less their clipped pixels.
-  prove every term: Term {
-    unclipped(totals, channel, term) == frames.unclipped(channel, term)
-  }
+  has_bands(rows, channel, grid.black, term => unclipped(totals, channel, term))
 }

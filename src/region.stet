@@ -1,0 +1,62 @@
+// The rectangle of a frame that's measured.
+import ./frame { Grid, Mosaic, Side }
+
+// It has whole 2x2 cells, but they needn't line up with the frame's.
+pub data Region { left: u16, top: u16, width: Side, height: Side }
+
+pub Region is Shown {
+  fn text(self) -> Text { "{@left},{@top},{@width},{@height}" }
+}
+
+pub Region is FromText {
+  misfit = "must be X,Y,W,H, with W and H even and at least 2"
+
+  fn read(text: Str) -> Region? {
+    [left, top, width, height] = text.split(',').map(part => part.parse_digits(10)) else return none
+    Region {
+      left: try u16.of(try left),
+      top: try u16.of(try top),
+      width: try Side.of(try width),
+      height: try Side.of(try height),
+    }
+  }
+}
+
+pub fn Region.whole(grid: Grid) -> Region {
+  Region { left: 0, top: 0, width: grid.width, height: grid.height }
+}
+
+pub fn Region.fits(self, grid: Grid) -> Bool {
+  Int(@left) + @width <= grid.width and Int(@top) + @height <= grid.height
+}
+
+// The grid that the region would have as a frame of its own.
+pub fn Region.grid_in(self, outer: Grid) -> Grid {
+  claim result == Grid { ..outer, width: @width, height: @height, mosaic: result.mosaic }
+
+  // Each pixel keeps its color.
+  claim every corner in 0..4 {
+    result.mosaic.cell[corner]
+      == outer.mosaic.cell[2 * ((@top + corner / 2) % 2) + (@left + corner % 2) % 2]
+  }
+
+  mosaic = match outer.mosaic.cell[2 * (@top % 2) + @left % 2] {
+    :red => Mosaic.rggb
+    :green_red => Mosaic.grbg
+    :green_blue => Mosaic.gbrg
+    :blue => Mosaic.bggr
+  }
+
+  Grid { ..outer, width: @width, height: @height, mosaic }
+}
+
+// `band` has whole rows of a frame. This moves the region's part of each to the front, in order.
+pub fn Region.crop(self, edit band: [u8], grid: Grid) {
+  require @fits(grid)
+
+  if @width == grid.width { return }
+  (outer, inner) = (grid.row_bytes(), 2 * @width)
+  for y in 0..band.size / outer {
+    band.copy_items(y * outer + 2 * Int(@left), y * inner, inner)
+  }
+}
