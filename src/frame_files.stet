@@ -77,7 +77,7 @@ fn mixed_grids(first: Str, second: Str) -> error.Error {
 }
 
 // The region of these frames that's to be measured.
-fn region_in(grid: Grid, chosen: Region?) -> Region {
+pub fn region_in(grid: Grid, chosen: Region?) -> Region {
   region = chosen else Region.whole(grid)
   if not region.fits(grid) {
     fail error.other("the region {region} doesn't fit in frames of {grid.width} by {grid.height}")
@@ -198,12 +198,12 @@ spec fn has_header(folder: Path, name: Text, header: Header) -> Bool {
   }
 }
 
-spec fn are_sums_of_pair(totals: PairSums, folder: Path, files: FilePair) -> Bool {
+spec fn are_sums_of_pair(totals: PairSums, folder: Path, files: FilePair, chosen: Region?) -> Bool {
   are_sums_of_files(
     totals,
     path_in(folder, files.first).display(),
     path_in(folder, files.second).display(),
-    none,
+    chosen,
   )
 }
 
@@ -235,6 +235,19 @@ pub fn read_catalog(folder: Path) -> Catalog {
   catalog.arrange(entries) catch e { fail mixed_grids(e.first, e.second) }
 }
 
+// A grid with the size of every frame. With several sizes, a position would mean different pixels.
+pub fn common_grid(found: Catalog) -> Grid {
+  first = found.sweeps[0]
+  for other in found.sweeps {
+    if (other.grid.width, other.grid.height) != (first.grid.width, first.grid.height) {
+      (a, b) = (first.sensitivity.label(), other.sensitivity.label())
+      fail error.other("--region needs frames of one size, and those of {a} and {b} differ")
+    }
+  }
+
+  first.grid
+}
+
 // Buffers that no core is using. A new one for each pair takes up to twice the memory, since small
 // values are allocated in the space that the last one left.
 type SpareBuffers { buffers: List<List<u8>> = [] }
@@ -244,42 +257,42 @@ fn SpareBuffers.give_back(edit self, take buffer: List<u8>) { @buffers.push(buff
 
 locked port Spares = SpareBuffers { lend, give_back }
 
-spec fn is_from_files(measured: Measurement, folder: Path, sweep: Sweep) -> Bool {
+spec fn is_from_files(measured: Measurement, folder: Path, sweep: Sweep, chosen: Region?) -> Bool {
   every one in measured.exposures {
     every scene: Scene {
       if one.pair(scene) is some(pair) {
         any files in sweep.pairs {
           measurement.is_place_of(files, sweep.grid, one.micros, scene, pair)
-            and are_sums_of_pair(pair.totals, folder, files)
+            and are_sums_of_pair(pair.totals, folder, files, chosen)
         }
       }
     }
   }
 }
 
-spec fn are_rounds_right(folder: Path) -> Bool {
+spec fn are_rounds_right(folder: Path, chosen: Region?) -> Bool {
   every measurement.sum_round(asked, _) returned answers {
     answers.size == asked.size
-      and every at, files in asked { are_sums_of_pair(answers[at], folder, files) }
+      and every at, files in asked { are_sums_of_pair(answers[at], folder, files, chosen) }
   }
 }
 
-pub fn measure(folder: Path, sweeps: [Sweep]) -> List<Measurement> {
+pub fn measure(folder: Path, sweeps: [Sweep], chosen: Region?) -> List<Measurement> {
   // Every pair that's measured has the exact sums of the files that were shot for its place.
   claim if succeeds {
     result.size == sweeps.size and every i, sweep in sweeps {
       result[i].is_of(sweep)
         and result[i].has_all_needed(sweep.pairs)
-        and is_from_files(result[i], folder, sweep)
+        and is_from_files(result[i], folder, sweep, chosen)
     }
   }
 
-  measure_in_rounds(folder, sweeps)
+  measure_in_rounds(folder, sweeps, chosen)
 }
 
 // This is apart from `measure` so that its two claims can be proved first, and then joined.
-fn measure_in_rounds(folder: Path, sweeps: [Sweep]) -> List<Measurement> {
-  claim if succeeds { are_rounds_right(folder) }
+fn measure_in_rounds(folder: Path, sweeps: [Sweep], chosen: Region?) -> List<Measurement> {
+  claim if succeeds { are_rounds_right(folder, chosen) }
   claim if succeeds {
     result.size == sweeps.size and every i, sweep in sweeps {
       result[i].is_of(sweep)
@@ -289,21 +302,21 @@ fn measure_in_rounds(folder: Path, sweeps: [Sweep]) -> List<Measurement> {
   }
 
   with Spares = SpareBuffers {} {
-    measurement.measure(sweeps, pairs => sum_pairs(folder, pairs))
+    measurement.measure(sweeps, pairs => sum_pairs(folder, pairs, chosen))
   }
 }
 
-fn sum_pairs(folder: Path, pairs: [FilePair]) -> List<PairSums> {
+fn sum_pairs(folder: Path, pairs: [FilePair], chosen: Region?) -> List<PairSums> {
   claim if succeeds {
     result.size == pairs.size
-      and every at, files in pairs { are_sums_of_pair(result[at], folder, files) }
+      and every at, files in pairs { are_sums_of_pair(result[at], folder, files, chosen) }
   }
 
   cores.map(pairs, pair => {
     var bands = Spares.lend()
     (first, second) = (path_in(folder, pair.first), path_in(folder, pair.second))
     listed = Header { grid: pair.grid, shot: pair.shot }
-    totals = sum_through(edit bands, first, second, none, :vector, listed)
+    totals = sum_through(edit bands, first, second, chosen, :vector, listed)
     Spares.give_back(bands)
     totals
   })

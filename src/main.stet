@@ -16,6 +16,7 @@ type Command =
   | simulate(SimulateOptions)  // photograph a test session with the invented sensor
 
 data AnalyzeOptions {
+  region: Region?,  // measure only this part of the frames
   exposures: Bool,  // also list each exposure, and what became of it
 }
 
@@ -32,17 +33,23 @@ data SimulateOptions {
 }
 
 Command is cli.Cli
+AnalyzeOptions is cli.Cli { region as "--region X,Y,W,H" }
 SumsOptions is cli.Cli { region as "--region X,Y,W,H" }
 SimulateOptions is cli.Cli { out as "--out FOLDER" }
 
 fn analyze(folder: Path, options: AnalyzeOptions) -> Text {
   found = frame_files.read_catalog(folder)
+  var sections = List<Text>()
+  if options.region is not none {
+    region = frame_files.region_in(frame_files.common_grid(found), options.region)
+    sections.push(report.area_line(region))
+  }
+
   for name in found.unpaired {
     Log.line("noisebench: {name}: left out, since its shot wasn't taken exactly twice")
   }
 
-  measurements = frame_files.measure(folder, found.sweeps)
-  var sections = List<Text>()
+  measurements = frame_files.measure(folder, found.sweeps, options.region)
   for measured in measurements {
     sections.push(report.figures_table(measured))
     if options.exposures { sections.push(report.exposures_table(measured)) }

@@ -1,7 +1,7 @@
 // These tests run the real main on a simulated machine.
 import sim
 import server/scenarios { CommandResult, read_file, read_file_bytes, run_command, write_file }
-import ./frame { Grid, Header, Mode, Scene, Sensitivity, Shot, Side }
+import ./frame { Grid, Header, Mode, Mosaic, Scene, Sensitivity, Shot, Side }
 import ./helpers { pixel_bytes }
 
 const one_cell = Header {
@@ -466,13 +466,19 @@ fn swings_of(ripple: Ripple) -> List<Int> {
   })
 }
 
-// Sets each pixel of a frame to `change(x, y, pixel)`.
-fn retouch(name: Str, change: fn(Int, Int, Int) -> Int) {
+fn read_frame(name: Str) -> (Header, List<u16>) {
   contents = read_file_bytes(name) else panic("it was just written")
   header = frame.decode_header(contents) catch _ { panic("it was written as a frame") }
-  Grid { width, height, .. } = header.grid
-  write_frame(name, header, List.filled_by(width * height, at => {
-    u16(change(at % width, at / width, contents.load_le16(frame.header_size + 2 * at)))
+  count = header.grid.width * header.grid.height
+  (header, List.filled_by(count, at => contents.load_le16(frame.header_size + 2 * at)))
+}
+
+// Sets each pixel of a frame to `change(x, y, pixel)`.
+fn retouch(name: Str, change: fn(Int, Int, Int) -> Int) {
+  (header, pixels) = read_frame(name)
+  width = header.grid.width
+  write_frame(name, header, List.filled_by(pixels.size, at => {
+    u16(change(at % width, at / width, pixels[at]))
   }))
 }
 
@@ -766,4 +772,68 @@ test "sums measures only the region, and refuses one that's malformed or doesn't
     odd = run_command("sums a a --region 0,0,3,2")
     expect odd.exit_code == 2 and odd.stdout == "" and odd.stderr.contains("must be X,Y,W,H")
   })
+}
+
+// The stray frame is another setting's, which may have its own mosaic and levels.
+test "analyze refuses a region if the frames differ in size, and says nothing else" with scenarios {
+  with_tool(() => {
+    write_sweep()
+    write_frame(
+      "in/stray.raw",
+      Header {
+        grid: Grid { ..one_cell.grid, width: 8, height: 8, mosaic: :bggr },
+        shot: Shot { ..one_cell.shot, sensitivity: Sensitivity { iso: 200, mode: :low } },
+      },
+      List.filled(64, u16(1)),
+    )
+    expect run_command("analyze in --region 0,0,2,2").exit_code == 0
+    expect run_command("analyze in --region 0,7,2,2")
+      == refusal(`the region "0,7,2,2" doesn't fit in frames of 8 by 8`)
+
+    write_frame(
+      "in/stray.raw",
+      Header {
+        ..one_cell,
+        shot: Shot { ..one_cell.shot, sensitivity: Sensitivity { iso: 200, mode: :low } },
+      },
+      [1, 2, 3, 4],
+    )
+    expect run_command("analyze in").exit_code == 0
+    expect run_command("analyze in --region 0,0,2,2") == refusal(
+      `--region needs frames of one size, and those of "ISO 100, low gain" and "ISO 200, low gain" differ`
+    )
+  })
+}
+
+test "a region is reported as if the frames had nothing around it" with scenarios {
+  (left, top) = (each(0, 1, 2), each(0, 1))
+  with_tool(() => {
+    write_rippled_sweep(narrow_steps, narrow_darkness)
+    retouch("in/low-15-lit-b.raw", (x, y, pixel) => if x + y == 0 { 0 } else { pixel })
+    alone = run_command("analyze in --exposures").stdout
+
+    // The margins are clipped and banded. Red stays where it was in the region.
+    mosaic = Mosaic.all[2 * top + left % 2]
+    for name in frame_names(narrow_steps) {
+      (header, pixels) = read_frame(name)
+      grid = Grid { ..header.grid, width: 20, height: 6, mosaic }
+      write_frame(name, Header { ..header, grid }, List.filled_by(120, at => {
+        (x, y) = (at % 20 - left, at / 20 - top)
+        if 0 <= x < 16 and 0 <= y < 4 {
+          pixels[16 * y + x]
+        } else {
+          u16(if name.ends_with("a.raw") { 0 } else { 100 * at })
+        }
+      }))
+    }
+
+    expect run_command("analyze in --exposures --region {left},{top},16,4")
+      == CommandResult { stdout: "Region {left},{top},16,4; listed pixels left out: 0\n\n{alone}" }
+  })
+}
+
+fn frame_names(steps: [Step]) -> List<Text> {
+  steps.flat_map(
+    step => ["dark-a", "dark-b", "lit-a", "lit-b"].map(end => "in/low-{step.0}-{end}.raw")
+  )
 }

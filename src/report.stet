@@ -4,6 +4,7 @@ import ./advice { Choice }
 import ./frame { Channel, Mode }
 import ./measurement { Measurement }
 import ./noise_floor
+import ./region { Region }
 import ./screen { Fault }
 import ./sums { PairSums }
 import ./transfer { Curve, Fate, Figures, min_noise }
@@ -18,6 +19,8 @@ pub fn sums_csv(totals: PairSums) -> Text {
 
   text
 }
+
+pub fn area_line(region: Region) -> Text { "Region {region}; listed pixels left out: 0\n" }
 
 // One setting's figures, with a row for each channel.
 pub fn figures_table(measured: Measurement) -> Text {
