@@ -1,0 +1,31 @@
+import system { FakeDisk }
+
+with Fs, Disk, FileInfo, FileControl = FakeDisk.new()
+
+const sensor = Grid { width: 8, height: 6, mosaic: :rggb, black: 0, white: 100 }
+
+test "a pixel may have spaces around its numbers, and any text after a comma" {
+  line = each("7,5", " 7 , 5 ", "7,\t5", "07,05", "7,5,", "7,5,low", "7,5 ,stuck, at # 1,2")
+  expect parse_line(line, sensor) == Pixel { x: 7, y: 5 }
+  expect parse_line(concat(["7,5,", [0xff]]), sensor) == Pixel { x: 7, y: 5 }
+}
+
+test "blank lines and comments list nothing" {
+  expect parse_line(each("", " \t", "#", "#1,2", "  # x,y"), sensor) is none
+}
+
+test "any other line is malformed" {
+  line = each("7", "7,", ",5", "7 5", "x,y", "7,5 low", "-1,5", "+7,5", "7.0,5", "1 1,5", "7,,5")
+  expect parse_line(line, sensor) fails :malformed
+}
+
+test "a pixel has to be in the frames" {
+  expect parse_line(each("8,5", "7,6", "65536,0", "0,4294967296"), sensor) fails :outside
+}
+
+test "a file may be empty, or have CRLF, a byte-order mark and no last newline" {
+  Fs.files["list"] = []
+  expect read("list", sensor).is_empty()
+  Fs.files["list"] = concat([[0xef, 0xbb, 0xbf], "1,2\r\n\r\n# note\r\n0,0,high\n1,2"])
+  expect read("list", sensor) == [Pixel { x: 1, y: 2 }, Pixel { x: 0, y: 0 }, Pixel { x: 1, y: 2 }]
+}
