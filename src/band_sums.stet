@@ -44,7 +44,7 @@ pub spec fn has_rows(totals: PairSums, rows: [CellRow], band: Band) -> Bool {
 
 // Whether these have a channel's unclipped pixels in each two of the frames' measured rows.
 pub spec fn are_measured_rows(rows: [CellRow], frames: Frames, channel: Channel) -> Bool {
-  2 * rows.size == frames.region.height and every y, row in rows {
+  2 * rows.size == frames.region().height and every y, row in rows {
     RowSums { pixels, gap } = row[Int(channel)]
     pixels == frames.unclipped(channel, :pixels, 2 * y, 2 * y + 2)
       and gap
@@ -61,7 +61,7 @@ pub spec fn knows_banding(totals: PairSums, frames: Frames, channel: Channel) ->
         rows,
         channel,
         frames.whole.grid.black,
-        term => frames.unclipped(channel, term, 0, frames.region.height),
+        term => frames.unclipped(channel, term, 0, frames.region().height),
       )
   }
 }

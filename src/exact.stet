@@ -2,6 +2,7 @@
 // runs. The plain code and the vector code are each proved to agree with it.
 part proofs/exact
 
+import ./area { Area }
 import ./frame { Channel, Grid, Mosaic }
 import ./region { Region }
 
@@ -139,8 +140,11 @@ pub spec fn corner_of(mosaic: Mosaic, channel: Channel) -> Int {
   }
 }
 
-// Two whole frames, of which only a region is measured. Rows and columns count from its corner.
-pub spec data Frames { whole: Band, region: Region }
+// Two whole frames, of which only an area is measured. Rows and columns count from the corner of
+// its region.
+pub spec data Frames { whole: Band, area: Area }
+
+pub spec fn Frames.region(self) -> Region { @area.region else Region.whole(@whole.grid) }
 
 pub spec fn Frames.clipped(self) -> Frames { Frames { ..self, whole: @whole.clipped() } }
 
@@ -149,8 +153,9 @@ pub spec fn Frames.clipped(self) -> Frames { Frames { ..self, whole: @whole.clip
 spec fn Frames.row_total(self, channel: Channel, term: Term, y: Int, width: Int) -> Int {
   if width <= 0 or y < 0 { return 0 }
   x = width - 1
-  (column, row) = (@region.left + x, @region.top + y)
-  is_counted = @whole.grid.mosaic.cell[2 * (row % 2) + column % 2] == channel
+  (column, row) = (@region().left + x, @region().top + y)
+  is_counted =
+    @whole.grid.mosaic.cell[2 * (row % 2) + column % 2] == channel and not @area.is_listed(x, y)
   @row_total(channel, term, y, x)
     + if is_counted { @whole.row(row).term_at(term, column) } else { 0 }
 }
@@ -158,11 +163,11 @@ spec fn Frames.row_total(self, channel: Channel, term: Term, y: Int, width: Int)
 // The same for all of the rows in `from..to`.
 pub spec fn Frames.total(self, channel: Channel, term: Term, from: Int, to: Int) -> Int {
   if to <= from { return 0 }
-  @total(channel, term, from, to - 1) + @row_total(channel, term, to - 1, @region.width)
+  @total(channel, term, from, to - 1) + @row_total(channel, term, to - 1, @region().width)
 }
 
 pub spec fn Frames.of_channel(self, channel: Channel, term: Term) -> Int {
-  @total(channel, term, 0, @region.height)
+  @total(channel, term, 0, @region().height)
 }
 
 pub spec fn Frames.unclipped(self, channel: Channel, term: Term, from: Int, to: Int) -> Int {

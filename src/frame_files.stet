@@ -2,9 +2,11 @@
 import cores
 import error
 import io
+import ./area { Area }
 import ./band_sums { CellRow, Method }
 import ./catalog { Catalog, Entry, FilePair, Sweep }
 import ./exact { Band, Frames }
+import ./fillers
 import ./frame { Channel, Grid, Header, Scene }
 import ./measurement { Measurement }
 import ./region { Region }
@@ -31,10 +33,10 @@ spec fn is_lit(contents: [u8]) -> Bool {
 // Whether `totals` has each measured pixel of two frames once, in its own channel, and also just
 // the clipped ones of each channel that isn't too clipped to be used. If the frames are lit, it
 // also knows whether each such channel is banded.
-spec fn are_sums_of(totals: PairSums, first: [u8], second: [u8], chosen: Region?) -> Bool {
+spec fn are_sums_of(totals: PairSums, first: [u8], second: [u8], area: Area) -> Bool {
   any grid: Grid {
     has_grid(first, grid) and has_grid(second, grid) and {
-      frames = frames_of(grid, first, second, chosen)
+      frames = frames_of(grid, first, second, area)
       totals.has_pixels_of(frames) and every channel: Channel {
         screen.has_clipping(totals.of_channel(channel))
           or (totals.has_clipped_of(frames, channel)
@@ -44,11 +46,8 @@ spec fn are_sums_of(totals: PairSums, first: [u8], second: [u8], chosen: Region?
   }
 }
 
-spec fn frames_of(grid: Grid, first: [u8], second: [u8], chosen: Region?) -> Frames {
-  Frames {
-    whole: Band { grid, first: pixels_of(first), second: pixels_of(second) },
-    region: chosen else Region.whole(grid),
-  }
+spec fn frames_of(grid: Grid, first: [u8], second: [u8], area: Area) -> Frames {
+  Frames { whole: Band { grid, first: pixels_of(first), second: pixels_of(second) }, area }
 }
 
 spec fn pixels_of(contents: [u8]) -> [u8] { contents[min(frame.header_size, contents.size)..] }
@@ -71,6 +70,8 @@ fn read_header(file: io.File) -> Header {
 
   header
 }
+
+pub fn read_grid(path: Path) -> Grid { read_header(io.open(path)).grid }
 
 fn mixed_grids(first: Str, second: Str) -> error.Error {
   error.other("{second}: its size, mosaic or levels aren't those of {first}")
@@ -104,29 +105,24 @@ fn read_rows(file: io.File, grid: Grid, region: Region, from: Int, edit band: [u
 
 // Whether `totals` are the exact sums of whatever these files hold, if nothing changes them
 // meanwhile.
-spec fn are_sums_of_files(
-  totals: PairSums,
-  first_name: Str,
-  second_name: Str,
-  chosen: Region?,
-) -> Bool {
+spec fn are_sums_of_files(totals: PairSums, first_name: Str, second_name: Str, area: Area) -> Bool {
   every first: List<u8> {
     every second: List<u8> {
       if io.holds(first_name, first) and io.holds(second_name, second) {
-        are_sums_of(totals, first, second, chosen)
+        are_sums_of(totals, first, second, area)
       }
     }
   }
 }
 
-pub fn sum_pair(first_path: Path, second_path: Path, chosen: Region?, method: Method) -> PairSums {
+pub fn sum_pair(first_path: Path, second_path: Path, area: Area, method: Method) -> PairSums {
   claim never uses files except [files.read]
   claim if succeeds {
-    are_sums_of_files(result, first_path.display(), second_path.display(), chosen)
+    are_sums_of_files(result, first_path.display(), second_path.display(), area)
   }
 
   var bands = List<u8>()
-  sum_through(edit bands, first_path, second_path, chosen, method)
+  sum_through(edit bands, first_path, second_path, area, method)
 }
 
 // `bands` is the buffer to read into, which grows if it has to. `listed` is the header that both
@@ -135,12 +131,12 @@ fn sum_through(
   edit bands: List<u8>,
   first_path: Path,
   second_path: Path,
-  chosen: Region?,
+  area: Area,
   method: Method,
   listed: Header? = none,
 ) -> PairSums {
   claim if succeeds {
-    are_sums_of_files(result, first_path.display(), second_path.display(), chosen)
+    are_sums_of_files(result, first_path.display(), second_path.display(), area)
   }
 
   (first_stat, second_stat) = (io.stat(first_path), io.stat(second_path))
@@ -149,7 +145,7 @@ fn sum_through(
   Header { grid, shot } = read_header(first)
   if read_header(second).grid != grid { fail mixed_grids(first.name, second.name) }
 
-  region = region_in(grid, chosen)
+  region = region_in(grid, area.region)
   inner = region.grid_in(grid)
 
   // A band is whole pairs of rows, so that each starts on an even row of the region.
@@ -161,6 +157,8 @@ fn sum_through(
     (size, kept) = (count * grid.row_bytes(), count * inner.row_bytes())
     read_rows(first, grid, region, from, edit bands[..size])
     read_rows(second, grid, region, from, edit bands[size..2 * size])
+    fillers.put_in(edit bands[..kept], area, region.width, from)
+    fillers.put_in(edit bands[size..size + kept], area, region.width, from)
     (a, b) = (bands[..kept], bands[size..size + kept])
     match shot.scene {
       :dark => band_sums.add_band(edit totals, inner, a, b, method)
@@ -170,7 +168,11 @@ fn sum_through(
     from += count
   }
 
-  if shot.scene is :lit { band_sums.find_banding(edit totals, rows, inner) }
+  fillers.take_out_of_totals(edit totals, area, inner)
+  if shot.scene is :lit {
+    fillers.take_out_of_rows(edit rows, area, inner)
+    band_sums.find_banding(edit totals, rows, inner)
+  }
 
   if io.stat(first_path) != first_stat { fail first.error(:changed) }
   if io.stat(second_path) != second_stat { fail second.error(:changed) }
@@ -198,12 +200,12 @@ spec fn has_header(folder: Path, name: Text, header: Header) -> Bool {
   }
 }
 
-spec fn are_sums_of_pair(totals: PairSums, folder: Path, files: FilePair, chosen: Region?) -> Bool {
+spec fn are_sums_of_pair(totals: PairSums, folder: Path, files: FilePair, area: Area) -> Bool {
   are_sums_of_files(
     totals,
     path_in(folder, files.first).display(),
     path_in(folder, files.second).display(),
-    chosen,
+    area,
   )
 }
 
@@ -241,7 +243,9 @@ pub fn common_grid(found: Catalog) -> Grid {
   for other in found.sweeps {
     if (other.grid.width, other.grid.height) != (first.grid.width, first.grid.height) {
       (a, b) = (first.sensitivity.label(), other.sensitivity.label())
-      fail error.other("--region needs frames of one size, and those of {a} and {b} differ")
+      fail error.other(
+        "--region and --defects need frames of one size, and those of {a} and {b} differ"
+      )
     }
   }
 
@@ -257,42 +261,42 @@ fn SpareBuffers.give_back(edit self, take buffer: List<u8>) { @buffers.push(buff
 
 locked port Spares = SpareBuffers { lend, give_back }
 
-spec fn is_from_files(measured: Measurement, folder: Path, sweep: Sweep, chosen: Region?) -> Bool {
+spec fn is_from_files(measured: Measurement, folder: Path, sweep: Sweep, area: Area) -> Bool {
   every one in measured.exposures {
     every scene: Scene {
       if one.pair(scene) is some(pair) {
         any files in sweep.pairs {
           measurement.is_place_of(files, sweep.grid, one.micros, scene, pair)
-            and are_sums_of_pair(pair.totals, folder, files, chosen)
+            and are_sums_of_pair(pair.totals, folder, files, area)
         }
       }
     }
   }
 }
 
-spec fn are_rounds_right(folder: Path, chosen: Region?) -> Bool {
+spec fn are_rounds_right(folder: Path, area: Area) -> Bool {
   every measurement.sum_round(asked, _) returned answers {
     answers.size == asked.size
-      and every at, files in asked { are_sums_of_pair(answers[at], folder, files, chosen) }
+      and every at, files in asked { are_sums_of_pair(answers[at], folder, files, area) }
   }
 }
 
-pub fn measure(folder: Path, sweeps: [Sweep], chosen: Region?) -> List<Measurement> {
+pub fn measure(folder: Path, sweeps: [Sweep], area: Area) -> List<Measurement> {
   // Every pair that's measured has the exact sums of the files that were shot for its place.
   claim if succeeds {
     result.size == sweeps.size and every i, sweep in sweeps {
       result[i].is_of(sweep)
         and result[i].has_all_needed(sweep.pairs)
-        and is_from_files(result[i], folder, sweep, chosen)
+        and is_from_files(result[i], folder, sweep, area)
     }
   }
 
-  measure_in_rounds(folder, sweeps, chosen)
+  measure_in_rounds(folder, sweeps, area)
 }
 
 // This is apart from `measure` so that its two claims can be proved first, and then joined.
-fn measure_in_rounds(folder: Path, sweeps: [Sweep], chosen: Region?) -> List<Measurement> {
-  claim if succeeds { are_rounds_right(folder, chosen) }
+fn measure_in_rounds(folder: Path, sweeps: [Sweep], area: Area) -> List<Measurement> {
+  claim if succeeds { are_rounds_right(folder, area) }
   claim if succeeds {
     result.size == sweeps.size and every i, sweep in sweeps {
       result[i].is_of(sweep)
@@ -302,21 +306,21 @@ fn measure_in_rounds(folder: Path, sweeps: [Sweep], chosen: Region?) -> List<Mea
   }
 
   with Spares = SpareBuffers {} {
-    measurement.measure(sweeps, pairs => sum_pairs(folder, pairs, chosen))
+    measurement.measure(sweeps, pairs => sum_pairs(folder, pairs, area))
   }
 }
 
-fn sum_pairs(folder: Path, pairs: [FilePair], chosen: Region?) -> List<PairSums> {
+fn sum_pairs(folder: Path, pairs: [FilePair], area: Area) -> List<PairSums> {
   claim if succeeds {
     result.size == pairs.size
-      and every at, files in pairs { are_sums_of_pair(result[at], folder, files, chosen) }
+      and every at, files in pairs { are_sums_of_pair(result[at], folder, files, area) }
   }
 
   cores.map(pairs, pair => {
     var bands = Spares.lend()
     (first, second) = (path_in(folder, pair.first), path_in(folder, pair.second))
     listed = Header { grid: pair.grid, shot: pair.shot }
-    totals = sum_through(edit bands, first, second, chosen, :vector, listed)
+    totals = sum_through(edit bands, first, second, area, :vector, listed)
     Spares.give_back(bands)
     totals
   })

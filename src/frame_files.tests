@@ -2,17 +2,24 @@ import random
 import system { FakeDisk }
 import ./frame { Mosaic, Sensitivity, Shot }
 import ./helpers { pixel_bytes }
+import ./pixel_list { Pixel }
 import ./screen { Pair }
 import ./sums { Sums }
 
 with Fs, Disk, FileInfo, FileControl = FakeDisk.new()
 
-fn pair_of(scene: Scene, grid: Grid, first: [u16], second: [u16], chosen: Region? = none) -> Pair {
+fn pair_of(
+  scene: Scene,
+  grid: Grid,
+  first: [u16],
+  second: [u16],
+  area: Area = Area.whole(),
+) -> Pair {
   shot = Shot { sensitivity: Sensitivity { iso: 100, mode: :low }, scene, micros: 1 }
   header = Header { grid, shot }.encode()
   Fs.files["a"] = concat([header, pixel_bytes(first)])
   Fs.files["b"] = concat([header, pixel_bytes(second)])
-  Pair { scene, black: grid.black, white: grid.white, totals: sum_pair("a", "b", chosen, :vector) }
+  Pair { scene, black: grid.black, white: grid.white, totals: sum_pair("a", "b", area, :vector) }
 }
 
 fn mean(values: [F64]) -> F64 { values.sum() / F64(values.size) }
@@ -68,12 +75,20 @@ fn variance(values: [F64]) -> F64 {
 }
 
 // The rule as its owner wrote it, for one corner of the mosaic.
-fn is_plainly_banded(grid: Grid, first: [u16], second: [u16], corner: Int) -> Bool {
+fn is_plainly_banded(
+  grid: Grid,
+  first: [u16],
+  second: [u16],
+  corner: Int,
+  left_out: Set<Int> = Set(),
+) -> Bool {
   var differences = List<F64>(), row_means = List<F64>(), signals = List<F64>()
-  var rows = 0, clipped = 0
+  var rows = 0, clipped = 0, values = 0
   for y in corner / 2..grid.height by 2 {
     var row = List<F64>()
     for x in corner % 2..grid.width by 2 {
+      if left_out.has(y * grid.width + x) { continue }
+      values += 2
       (a, b) = (first[y * grid.width + x], second[y * grid.width + x])
       count = [a, b].count(pixel => pixel == 0 or pixel >= grid.white)
       clipped += count
@@ -88,7 +103,7 @@ fn is_plainly_banded(grid: Grid, first: [u16], second: [u16], corner: Int) -> Bo
     differences.append(row)
   }
 
-  if 1000 * clipped > first.size / 2 { return false }
+  if 1000 * clipped > values { return false }
   share = variance(row_means) / variance(differences)
   share > 0.1
     and share > 5.0 * F64(rows - 1) / F64(differences.size - 1)
@@ -149,14 +164,26 @@ test "each measured pixel is summed once, in the color that the frame gives it" 
   seed: u32,
 ) {
   var rng = random.new(seed)
-  grid = Grid { width: [4, 10, 140][rng.below(3)], height: 6, mosaic, black: 0, white: 12 }
+  grid = Grid {
+    width: [4, 10, 140][rng.below(3)],
+    height: 6,
+    mosaic,
+    black: 0,
+    white: u16([1, 2, 12][rng.below(3)]),
+  }
+
   region = any_region(edit rng, grid)
+  listed = List.filled_by(rng.below(grid.width), _ => {
+    Pixel { x: u16(rng.below(grid.width)), y: u16(rng.below(grid.height)) }
+  })
+
   first = List.filled_by(grid.width * grid.height, _ => u16(rng.below(16)))
   second = first.map(_ => u16(rng.below(16)))
 
   var expected = PairSums()
   for y in Int(region.top)..region.top + region.height {
     for x in Int(region.left)..region.left + region.width {
+      if listed.has(Pixel { x: u16(x), y: u16(y) }) { continue }
       at = y * grid.width + x
       expected.add(
         mosaic.cell[2 * (y % 2) + x % 2],
@@ -165,10 +192,48 @@ test "each measured pixel is summed once, in the color that the frame gives it" 
     }
   }
 
-  fast = pair_of(scene, grid, first, second, region).totals
-  plain = sum_pair("a", "b", region, :plain)
+  found = Area.of(region, listed)
+  expect (found is none) == Channel.all.any(channel => expected.of_channel(channel).pixels == 0)
+  area = found else return
+  fast = pair_of(scene, grid, first, second, area).totals
+  plain = sum_pair("a", "b", area, :plain)
   for channel in Channel.all {
     expect fast.of_channel(channel) == expected.of_channel(channel)
     expect plain.of_channel(channel) == expected.of_channel(channel)
+  }
+}
+
+// One row of a channel is all listed, and the others lose up to half of their pixels.
+test "bands are judged by the measured pixels alone, whatever the others hold" (
+  mosaic: Mosaic,
+  seed: u32,
+) {
+  var rng = random.new(seed)
+  grid = Grid { width: 50, height: 18, mosaic, black: 100, white: 4000 }
+  region = Region { left: u16(rng.below(3)), top: u16(rng.below(3)), width: 48, height: 16 }
+  shares = List.filled_by(grid.height, _ => rng.float() / 2.0)
+  bands = List.filled_by(grid.height, _ => rng.below(4))
+  (level, noise) = (1100 + rng.below(800), 3 + rng.below(8))
+
+  var listed = List<Pixel>(), left_out = Set<Int>(), first = List<u16>(), second = List<u16>()
+  for at in 0..grid.width * grid.height {
+    (x, y) = (at % grid.width, at / grid.width)
+    is_listed = (y == 5 and x % 2 == 0) or rng.chance(shares[y])
+    if is_listed { listed.push(Pixel { x: u16(x), y: u16(y) }) }
+    if is_listed or not (0 <= x - region.left < 48 and 0 <= y - region.top < 16) {
+      left_out.add(at)
+      first.push(Clipping.all[rng.below(4)].level)
+      second.push(u16(rng.below(65_536)))
+    } else {
+      first.push(u16(level + rng.below(noise) + bands[y]))
+      second.push(u16(level + rng.below(noise)))
+    }
+  }
+
+  area = Area.of(region, listed) else panic("most pixels are left")
+  totals = pair_of(:lit, grid, first, second, area).totals
+  for corner, channel in mosaic.cell {
+    expect totals.banded[Int(channel)] == is_plainly_banded(grid, first, second, corner, left_out)
+    expect totals.clipped_in(channel) == Sums {}
   }
 }

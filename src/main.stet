@@ -1,9 +1,12 @@
 import cli
+import error
 import io
 import ./advice
+import ./area { Area }
 import ./band_sums { Method }
-import ./frame { Side }
+import ./frame { Grid, Side }
 import ./frame_files
+import ./pixel_list
 import ./region { Region }
 import ./report
 import ./sample_files
@@ -16,13 +19,15 @@ type Command =
   | simulate(SimulateOptions)  // photograph a test session with the invented sensor
 
 data AnalyzeOptions {
-  region: Region?,  // measure only this part of the frames
-  exposures: Bool,  // also list each exposure, and what became of it
+  region: Region?,     // measure only this part of the frames
+  defects: cli.File?,  // leave out the pixels that this file lists, with x,y on each line
+  exposures: Bool,     // also list each exposure, and what became of it
 }
 
 data SumsOptions {
-  region: Region?,  // measure only this part of the frames
-  plain: Bool,      // add one pixel at a time, without SIMD
+  region: Region?,     // measure only this part of the frames
+  defects: cli.File?,  // leave out the pixels that this file lists, with x,y on each line
+  plain: Bool,         // add one pixel at a time, without SIMD
 }
 
 data SimulateOptions {
@@ -33,23 +38,31 @@ data SimulateOptions {
 }
 
 Command is cli.Cli
-AnalyzeOptions is cli.Cli { region as "--region X,Y,W,H" }
-SumsOptions is cli.Cli { region as "--region X,Y,W,H" }
+AnalyzeOptions is cli.Cli { region as "--region X,Y,W,H", defects as "--defects FILE" }
+SumsOptions is cli.Cli { region as "--region X,Y,W,H", defects as "--defects FILE" }
 SimulateOptions is cli.Cli { out as "--out FOLDER" }
+
+// `find_grid` gives the frames' size, which is only needed with a region or a list.
+fn read_area<E>(chosen: Region?, list: Path?, find_grid: fn() -> Grid fails E) -> Area {
+  if chosen is none and list is none { return Area.whole() }
+
+  grid = find_grid()
+  region = frame_files.region_in(grid, chosen)
+  path = list else return Area.of(region, []) else panic("a region has a pixel of each channel")
+  Area.of(region, pixel_list.read(path, grid))
+    else fail error.other("{path.display()}: it leaves a channel no pixel to measure")
+}
 
 fn analyze(folder: Path, options: AnalyzeOptions) -> Text {
   found = frame_files.read_catalog(folder)
-  var sections = List<Text>()
-  if options.region is not none {
-    region = frame_files.region_in(frame_files.common_grid(found), options.region)
-    sections.push(report.area_line(region))
-  }
-
+  area = read_area(options.region, options.defects?.path(), () => frame_files.common_grid(found))
   for name in found.unpaired {
     Log.line("noisebench: {name}: left out, since its shot wasn't taken exactly twice")
   }
 
-  measurements = frame_files.measure(folder, found.sweeps, options.region)
+  measurements = frame_files.measure(folder, found.sweeps, area)
+  var sections = List<Text>()
+  if report.area_line(area) is some(line) { sections.push(line) }
   for measured in measurements {
     sections.push(report.figures_table(measured))
     if options.exposures { sections.push(report.exposures_table(measured)) }
@@ -68,7 +81,12 @@ fn run(command: Command) -> Text {
     :analyze(folder, options) => analyze(folder.path(), options)
     :sums(first, second, options) => {
       method: Method = if options.plain { :plain } else { :vector }
-      report.sums_csv(frame_files.sum_pair(first.path(), second.path(), options.region, method))
+      area = read_area(
+        options.region,
+        options.defects?.path(),
+        () => frame_files.read_grid(first.path()),
+      )
+      report.sums_csv(frame_files.sum_pair(first.path(), second.path(), area, method))
     }
     :simulate(options) => {
       grid = simulator.grid(options.width, options.height)

@@ -800,7 +800,7 @@ test "analyze refuses a region if the frames differ in size, and says nothing el
     )
     expect run_command("analyze in").exit_code == 0
     expect run_command("analyze in --region 0,0,2,2") == refusal(
-      `--region needs frames of one size, and those of "ISO 100, low gain" and "ISO 200, low gain" differ`
+      `--region and --defects need frames of one size, and those of "ISO 100, low gain" and "ISO 200, low gain" differ`
     )
   })
 }
@@ -836,4 +836,237 @@ fn frame_names(steps: [Step]) -> List<Text> {
   steps.flat_map(
     step => ["dark-a", "dark-b", "lit-a", "lit-b"].map(end => "in/low-{step.0}-{end}.raw")
   )
+}
+
+// A frame whose white level is 3391 DN above black. `signals` are its rows, in DN above black.
+fn write_signals(name: Str, mosaic: Mosaic, signals: [List<Int>]) {
+  grid = Grid { width: signals[0].size, height: signals.size, mosaic, black: 8256, white: 11_647 }
+  pixels = signals.flat_map(row => row.map(signal => u16(8256 + signal)))
+  write_frame(name, Header { ..one_cell, grid }, pixels)
+}
+
+test "sums leaves out the listed pixels of a region with an odd corner" with scenarios {
+  expected = """
+    channel,pixels,first,second,squared_differences,products,at_white,at_zero
+    R,4,34144,34151,21,291512989,0,0
+    Gr,6,49676,53081,11498927,439397142,1,0
+    Gb,6,45210,53473,68161555,408852356,0,1
+    B,5,43961,43972,31,386610766,0,0
+
+    """
+
+  with_tool(() => {
+    write_signals("a", :grbg, [
+      [-8256, 259, 6, 265, 12, 271, 18, 277],
+      [517, 776, 3391, 782, 529, 788, 535, 794],
+      [10, 269, 16, 275, 0, 281, 28, 287],
+      [527, 786, 533, -8256, 539, 798, 545, 804],
+      [20, 279, 26, 285, 32, 291, 38, 297],
+      [537, 796, 543, 802, 549, 808, 555, 814],
+    ])
+    write_signals("b", :grbg, [
+      [-8256, 259, 6, 265, 12, 271, 18, 277],
+      [517, 777, 3391, 785, 533, 788, 536, 796],
+      [10, 271, 20, 276, 3391, 281, 30, 291],
+      [527, 789, 534, 0, 541, 798, 548, 805],
+      [20, 283, 29, 287, 33, 291, 42, 300],
+      [537, 796, 543, 802, 549, 808, 555, 814],
+    ])
+    write_file(
+      "bad.txt",
+      "# from the data sheet\r\n5,4\r\n\r\n 2 , 1 ,stuck, at white\n7,5,low\n5,4,high\n1,2",
+    )
+    expect run_command("sums a b --region 1,1,6,4 --defects bad.txt{each("", " --plain")}")
+      == CommandResult { stdout: expected }
+  })
+}
+
+test "a list is refused if it's missing, has a bad line or leaves a channel no pixel"
+    with scenarios {
+  command = "{each("sums in/lit2-a.raw in/lit2-b.raw", "analyze in")} --defects bad.txt"
+  with_tool(() => {
+    write_sweep()
+    expect run_command(command) == refusal(`"bad.txt": no such file or folder`)
+    write_file("bad.txt", "7,5\n8,5\n")
+    expect run_command(command) == refusal(`"bad.txt": line 2: that pixel is outside the frames`)
+    write_file("bad.txt", "# note\r\n\r\n1,1\r\n1;2\r\n")
+    expect run_command(command) == refusal(`"bad.txt": line 4: expected x,y`)
+    write_file("bad.txt", "3,3\n")
+    expect run_command(command).exit_code == 0
+    expect run_command("{command} --region 2,3,2,2")
+      == refusal(`"bad.txt": it leaves a channel no pixel to measure`)
+  })
+}
+
+// Each pixel is `signals(x, y)` DN above black, in the first frame and in the second.
+fn write_drawn_pair(
+  scene: Scene,
+  micros: u32,
+  width: Side,
+  height: Side,
+  signals: fn(Int, Int) -> (Int, Int),
+) {
+  header = Header {
+    grid: Grid { width, height, mosaic: :rggb, black: 8256, white: 11_647 },
+    shot: Shot { ..one_cell.shot, scene, micros },
+  }
+
+  pixels = List.filled_by(width * height, at => signals(at % width, at / width))
+  write_frame("in/low-{micros}-{scene.name}-a.raw", header, pixels.map(both => u16(8256 + both.0)))
+  write_frame("in/low-{micros}-{scene.name}-b.raw", header, pixels.map(both => u16(8256 + both.1)))
+}
+
+// For each corner of a cell, how much the frames differ in each four of 16 columns.
+type Swings = [[Int; 4]; 4]
+
+// The region 3,1,16,4 has stuck pixels in two corners. Around it, all is clipped or mismatched.
+fn write_bordered_pair(scene: Scene, micros: u32, signal: Int, swings: Swings) {
+  write_drawn_pair(scene, micros, 22, 6, (column, row) => {
+    (x, y) = (column - 3, row - 1)
+    if row == 0 or (x, y) == (0, 0) or (x, y) == (15, 3) { return (3391, 3391) }
+    if column == 2 { return (-8256, -8256) }
+    if not (0 <= x < 16 and y < 4) { return (0, 512) }
+    swing = swings[2 * (y % 2) + x % 2][x / 4]
+    (signal, if x % 4 < 2 { signal + swing } else { signal - swing })
+  })
+}
+
+test "analyze gives each color its own figures in a region with an odd corner" with scenarios {
+  expected = """
+    Region 3,1,16,4; listed pixels left out: 2
+
+    ISO 100, low gain
+          gain  noise   noise  DSNU  PRNU  usable  usable  range  fitted  limit
+         DN/e-     DN      e-    e-     %      DN      e-  stops
+    R   0.0214   1.46   68.13  0.00  0.00    3364  156933  11.17     7/9  clips in 3072-3391 DN
+    Gr  0.0213   2.19  102.94  0.00  0.00    3364  158048  10.58     7/9  clips in 3072-3391 DN
+    Gb  0.0213   0.73   34.28  0.00  0.00    3365  157964  12.17     7/9  clips in 3072-3391 DN
+    B   0.0218   2.92  134.15  0.00  0.00    3363  154441  10.17     7/9  clips in 3072-3391 DN
+    Left out of one or more channels: clipped at white (1)
+
+    Recommendation
+    ISO 100: use low gain, with 10.17 stops. The other mode has too few valid exposures to compare.
+
+    """
+
+  steps: List<(u32, Int, Swings)> = [
+    (5, 256, [[4, 4, 6, 6], [2, 3, 4, 4], [3, 4, 5, 5], [3, 4, 4, 4]]),
+    (10, 512, [[5, 6, 6, 7], [3, 5, 5, 5], [5, 5, 6, 6], [5, 5, 5, 5]]),
+    (15, 768, [[6, 7, 7, 7], [4, 6, 6, 6], [5, 6, 7, 7], [6, 6, 6, 6]]),
+    (20, 1024, [[6, 8, 8, 8], [6, 6, 7, 7], [6, 6, 8, 8], [6, 7, 7, 7]]),
+    (25, 1280, [[8, 8, 8, 9], [7, 7, 7, 8], [7, 8, 8, 8], [7, 7, 8, 8]]),
+    (30, 1536, [[8, 9, 9, 9], [8, 8, 8, 8], [7, 8, 9, 9], [7, 7, 9, 9]]),
+    (40, 2048, [[10, 10, 10, 10], [8, 8, 10, 10], [8, 10, 10, 10], [9, 9, 9, 10]]),
+    (60, 3072, [[11, 12, 12, 12], [10, 10, 12, 12], [11, 11, 12, 12], [11, 11, 11, 12]]),
+    (80, 3391, [[0, 0, 0, 0], [0, 0, 0, 0], [0, 0, 0, 0], [0, 0, 0, 0]]),
+  ]
+
+  with_tool(() => {
+    for (micros, signal, swings) in steps {
+      write_bordered_pair(:lit, micros, signal, swings)
+      write_bordered_pair(:dark, micros, 0, [
+        [4, 4, 4, 4],
+        [0, 0, 0, 2],
+        [3, 3, 3, 3],
+        [2, 2, 2, 2],
+      ])
+    }
+
+    write_file("bad.txt", "18,4\n3,1\n19,4\n3,1\n")
+    expect run_command("analyze in --region 3,1,16,4 --defects bad.txt")
+      == CommandResult { stdout: expected }
+  })
+}
+
+// It has a stuck pixel, a hot one and a dead one. In the light, one row of Gr blinks.
+fn write_flawed_pair(scene: Scene, step: Step) {
+  (micros, signal, ripple) = step
+  swings = swings_of(ripple)
+  write_drawn_pair(scene, micros, 16, 6, (x, y) => {
+    if (x, y) == (4, 0) { return (3391, 3391) }
+    if (x, y) == (9, 3) { return (0, 0) }
+    level = signal + if (x, y) == (6, 0) { 1024 } else { 0 }
+    blink = if scene is :lit and y == 2 and x % 2 == 1 { 256 } else { 0 }
+    (min(level, 3391), min(level + swings[x] + blink, 3391))
+  })
+}
+
+test "listed pixels count toward no clipping, lighting, bands or figures" with scenarios {
+  expected = """
+    Region 0,0,16,6; listed pixels left out: 11
+
+    ISO 100, low gain
+          gain  noise  noise  DSNU  PRNU  usable  usable  range  fitted  limit
+         DN/e-     DN     e-    e-     %      DN      e-  stops
+    R   0.0213   1.45  67.82  0.00  0.00    3364  157647  11.18     7/9  clips in 3072-3391 DN
+    Gr  0.0216   1.46  67.51  0.00  0.00    3364  155491  11.17     7/9  clips in 3072-3391 DN
+    Gb  0.0212   1.44  68.25  0.00  0.00    3365  158960  11.19     7/9  clips in 3072-3391 DN
+    B   0.0211   1.44  68.51  0.00  0.00    3365  159562  11.19     7/9  clips in 3072-3391 DN
+    Left out of one or more channels: clipped at white (1)
+
+    Recommendation
+    ISO 100: use low gain, with 11.17 stops. The other mode has too few valid exposures to compare.
+
+    """
+
+  steps: List<Step> = [
+    (5, 256, [(1, 3), (3, 4)]),
+    (10, 512, [(4, 5)]),
+    (15, 768, [(4, 6)]),
+    (20, 1024, [(1, 6), (3, 7)]),
+    (25, 1280, [(2, 7), (2, 8)]),
+    (30, 1536, [(2, 7), (2, 9)]),
+    (40, 2048, [(3, 9), (1, 10)]),
+    (60, 3072, [(3, 11), (1, 12)]),
+    (80, 3391, [(4, 0)]),
+  ]
+
+  with_tool(() => {
+    for step in steps {
+      write_flawed_pair(:lit, step)
+      write_flawed_pair(:dark, (step.0, 0, narrow_darkness))
+    }
+
+    write_file(
+      "bad.txt",
+      "4,0,high\n6,0,high\n9,3,low\n1,2\n3,2\n5,2\n7,2\n9,2\n11,2\n13,2\n15,2\n",
+    )
+    expect run_command("analyze in --defects bad.txt") == CommandResult { stdout: expected }
+  })
+}
+
+// Each channel has 500 pixels, so one clipped value is just allowed, until red loses a pixel.
+test "the 1 in 1,000 that may clip is of the pixels that are left" with scenarios {
+  expected = """
+    Region 0,0,20,100; listed pixels left out: 1
+
+    ISO 100, low gain
+         gain  noise  noise  DSNU  PRNU  usable  usable  range  fitted  limit
+        DN/e-     DN     e-    e-     %      DN      e-  stops
+    R       -      -      -     -     -       -       -      -     0/2  too few valid exposures
+    Gr      -      -      -     -     -       -       -      -     0/2  too few valid exposures
+    Gb      -      -      -     -     -       -       -      -     0/2  too few valid exposures
+    B       -      -      -     -     -       -       -      -     0/2  too few valid exposures
+    Left out of one or more channels: no dark pair (2), clipped at white (1)
+
+    Recommendation
+    ISO 100: no mode has enough valid exposures.
+
+    """
+
+  with_tool(() => {
+    for (micros, signal, ripple, clipped_x) in [
+      (5, 256, [(1, 3), (4, 4)], 1),
+      (10, 512, [(1, 5), (4, 5)], 0),
+    ] {
+      swings = swings_of(ripple)
+      write_drawn_pair(:lit, u32(micros), 20, 100, (x, y) => {
+        (if (x, y) == (clipped_x, 0) { 3391 } else { signal }, signal + swings[x])
+      })
+    }
+
+    write_file("bad.txt", "8,8\n")
+    expect run_command("analyze in --defects bad.txt") == CommandResult { stdout: expected }
+    expect not run_command("analyze in").stdout.contains("clipped")
+  })
 }

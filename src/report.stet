@@ -1,10 +1,10 @@
 // The text that the commands print.
 import unicode
 import ./advice { Choice }
+import ./area { Area }
 import ./frame { Channel, Mode }
 import ./measurement { Measurement }
 import ./noise_floor
-import ./region { Region }
 import ./screen { Fault }
 import ./sums { PairSums }
 import ./transfer { Curve, Fate, Figures, min_noise }
@@ -20,7 +20,10 @@ pub fn sums_csv(totals: PairSums) -> Text {
   text
 }
 
-pub fn area_line(region: Region) -> Text { "Region {region}; listed pixels left out: 0\n" }
+// The report's heading, which it only has if a region or a list was given.
+pub fn area_line(area: Area) -> Text? {
+  "Region {try area.region}; listed pixels left out: {area.listed_count()}\n"
+}
 
 // One setting's figures, with a row for each channel.
 pub fn figures_table(measured: Measurement) -> Text {

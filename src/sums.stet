@@ -72,6 +72,20 @@ pub fn Sums.minus(self, other: Sums) -> Sums {
   }
 }
 
+pub fn Sums.times(self, count: Int) -> Sums {
+  claim every term: Term { result.get(term) == @get(term) * count }
+
+  Sums {
+    pixels: @pixels * count,
+    first: @first * count,
+    second: @second * count,
+    squared_differences: @squared_differences * count,
+    products: @products * count,
+    at_white: @at_white * count,
+    at_zero: @at_zero * count,
+  }
+}
+
 // Whether these are the sums of the even columns and of the odd ones, in every second row of a
 // band, from row `top` on.
 pub spec fn are_columns(columns: (Sums, Sums), band: Band, top: Int, height: Int) -> Bool {
