@@ -3,10 +3,12 @@ import ./pixel_list { Pixel }
 import ./region { Region }
 
 // With no region, it's all of each frame, whatever its size. `listed` has the listed columns of
-// each of the region's rows. Both count from the region's corner.
+// each of the region's rows, or is empty if there's no list. Both count from the region's corner.
 pub type Area { pub readonly region: Region?, pub readonly listed: List<List<u16>> }
 
 pub fn Area.whole() -> Area { Area { region: none, listed: [] } }
+
+pub fn Area.within(region: Region) -> Area { Area { region, listed: [] } }
 
 // `pixels` may be in any order, repeated or outside the region. Returns none if they leave a
 // channel no pixel.

@@ -5,6 +5,7 @@ import io
 import ./area { Area }
 import ./band_sums { CellRow, Method }
 import ./catalog { Catalog, Entry, FilePair, Sweep }
+import ./defects { Defect }
 import ./exact { Band, Frames }
 import ./fillers
 import ./frame { Channel, Grid, Header, Scene }
@@ -185,6 +186,41 @@ fn sum_through(
   }
 
   totals
+}
+
+pub fn find_defects(first_path: Path, second_path: Path, chosen: Region?) -> List<Defect> {
+  claim never uses files except [files.read]
+
+  (first_stat, second_stat) = (io.stat(first_path), io.stat(second_path))
+  (first, second) = (io.open(first_path), io.open(second_path))
+  (first_header, second_header) = (read_header(first), read_header(second))
+  grid = first_header.grid
+  region = region_in(grid, chosen)
+
+  // This also refuses two frames whose grids differ.
+  totals = sum_pair(first_path, second_path, Area.within(region), :vector)
+  for channel in Channel.all {
+    if defects.is_too_clipped(totals.of_channel(channel)) {
+      fail error.other(
+        "over 5% of channel {channel.label} is clipped, so good pixels could stand out"
+      )
+    }
+  }
+
+  found = defects.find(grid, region, (from, edit a, edit b) => {
+    read_rows(first, grid, region, from, edit a)
+    read_rows(second, grid, region, from, edit b)
+  })
+
+  if io.stat(first_path) != first_stat or read_header(first) != first_header {
+    fail first.error(:changed)
+  }
+
+  if io.stat(second_path) != second_stat or read_header(second) != second_header {
+    fail second.error(:changed)
+  }
+
+  found
 }
 
 // Hidden files are skipped, since a Mac leaves a ._a.raw beside each a.raw on a memory card.

@@ -16,6 +16,7 @@ import ./simulator
 type Command =
   | analyze(folder: cli.File, AnalyzeOptions)  // report on a folder of .raw frames
   | sums(first: cli.File, second: cli.File, SumsOptions)  // print one pair's integer sums as CSV
+  | defects(first: cli.File, second: cli.File, DefectsOptions)  // list one pair's bad pixels
   | simulate(SimulateOptions)  // photograph a test session with the invented sensor
 
 data AnalyzeOptions {
@@ -30,6 +31,10 @@ data SumsOptions {
   plain: Bool,         // add one pixel at a time, without SIMD
 }
 
+data DefectsOptions {
+  region: Region?,  // search only this part of the frames
+}
+
 data SimulateOptions {
   out: cli.File,  // a new or empty folder for the frames
   width: Side = 256,
@@ -40,6 +45,7 @@ data SimulateOptions {
 Command is cli.Cli
 AnalyzeOptions is cli.Cli { region as "--region X,Y,W,H", defects as "--defects FILE" }
 SumsOptions is cli.Cli { region as "--region X,Y,W,H", defects as "--defects FILE" }
+DefectsOptions is cli.Cli { region as "--region X,Y,W,H" }
 SimulateOptions is cli.Cli { out as "--out FOLDER" }
 
 // `find_grid` gives the frames' size, which is only needed with a region or a list.
@@ -48,7 +54,7 @@ fn read_area<E>(chosen: Region?, list: Path?, find_grid: fn() -> Grid fails E) -
 
   grid = find_grid()
   region = frame_files.region_in(grid, chosen)
-  path = list else return Area.of(region, []) else panic("a region has a pixel of each channel")
+  path = list else return Area.within(region)
   Area.of(region, pixel_list.read(path, grid))
     else fail error.other("{path.display()}: it leaves a channel no pixel to measure")
 }
@@ -88,6 +94,8 @@ fn run(command: Command) -> Text {
       )
       report.sums_csv(frame_files.sum_pair(first.path(), second.path(), area, method))
     }
+    :defects(first, second, options) =>
+      report.defect_lines(frame_files.find_defects(first.path(), second.path(), options.region))
     :simulate(options) => {
       grid = simulator.grid(options.width, options.height)
       count = sample_files.write_session(options.out.path(), grid, options.seed)

@@ -2,6 +2,7 @@
 import unicode
 import ./advice { Choice }
 import ./area { Area }
+import ./defects { Defect }
 import ./frame { Channel, Mode }
 import ./measurement { Measurement }
 import ./noise_floor
@@ -15,6 +16,16 @@ pub fn sums_csv(totals: PairSums) -> Text {
     row = totals.of_channel(channel)
     text.add("{channel.label},{row.pixels},{row.first},{row.second},{row.squared_differences},")
     text.add("{row.products},{row.at_white},{row.at_zero}\n")
+  }
+
+  text
+}
+
+// This is a list that --defects reads.
+pub fn defect_lines(found: [Defect]) -> Text {
+  var text = ""
+  for defect in found {
+    text.add("{defect.pixel.x},{defect.pixel.y},{defect.kind.name}\n")
   }
 
   text
