@@ -23,14 +23,14 @@ pub spec fn adds_all(totals: PairSums, earlier: PairSums, band: Band) -> Bool {
 }
 
 // Whether this has a channel's unclipped pixels in a band of two rows.
-spec fn is_row_of(row: CellRow, band: Band, channel: Channel) -> Bool {
+pub spec fn is_row_of(row: CellRow, band: Band, channel: Channel) -> Bool {
   RowSums { pixels, gap } = row[Int(channel)]
   pixels == band.unclipped(channel, :pixels)
     and gap == band.unclipped(channel, :first) - band.unclipped(channel, :second)
 }
 
 // Whether these have each of a channel's rows in the band, in order.
-spec fn are_rows_of(rows: [CellRow], band: Band, channel: Channel) -> Bool {
+pub spec fn are_rows_of(rows: [CellRow], band: Band, channel: Channel) -> Bool {
   band.first.size == rows.size * 4 * band.grid.width
     and every y, row in rows { is_row_of(row, band.cell_rows(y, y + 1), channel) }
 }
@@ -42,15 +42,18 @@ pub spec fn has_rows(totals: PairSums, rows: [CellRow], band: Band) -> Bool {
   }
 }
 
-// Whether these have a channel's unclipped pixels in each two of the frames' measured rows.
+// Whether this has a channel's measured, unclipped pixels in the region's row of cells `y`.
+pub spec fn is_measured_row(row: CellRow, frames: Frames, channel: Channel, y: Int) -> Bool {
+  RowSums { pixels, gap } = row[Int(channel)]
+  (from, to) = (2 * y, 2 * y + 2)
+  pixels == frames.unclipped(channel, :pixels, from, to)
+    and gap
+      == frames.unclipped(channel, :first, from, to) - frames.unclipped(channel, :second, from, to)
+}
+
 pub spec fn are_measured_rows(rows: [CellRow], frames: Frames, channel: Channel) -> Bool {
-  2 * rows.size == frames.region().height and every y, row in rows {
-    RowSums { pixels, gap } = row[Int(channel)]
-    pixels == frames.unclipped(channel, :pixels, 2 * y, 2 * y + 2)
-      and gap
-        == frames.unclipped(channel, :first, 2 * y, 2 * y + 2)
-          - frames.unclipped(channel, :second, 2 * y, 2 * y + 2)
-  }
+  2 * rows.size == frames.region().height
+    and every y, row in rows { is_measured_row(row, frames, channel, y) }
 }
 
 // Whether `totals` says that a channel is banded just if its measured, unclipped pixels are.
@@ -215,12 +218,25 @@ pub fn find_banding(edit totals: PairSums, rows: [CellRow], grid: Grid) {
       totals.of_channel(other) == (old totals).of_channel(other)
         and totals.clipped_in(other) == (old totals).clipped_in(other)
         and if Int(other) < at {
-          totals.banded[Int(other)] == is_due(old totals, rows, grid, other)
+          totals.banded[Int(other)] == is_due(old totals, rows, grid.black, other)
         }
     }
 
     own = rows.map(row => row[Int(channel)])
     totals.banded[at] =
       flicker.is_banded(own, grid.width / 2, totals.unclipped(channel), grid.black)
+  }
+
+  prove every frames: Frames {
+    every channel: Channel {
+      if frames.whole.grid.black == grid.black
+          and totals.has_pixels_of(frames)
+          and totals.has_clipped_of(frames, channel)
+          and are_measured_rows(rows, frames, channel) {
+        knows_banding(totals, frames, channel)
+      }
+    }
+  } by {
+    rows_show_banding(totals, rows, frames, channel)
   }
 }

@@ -19,12 +19,12 @@ pub data Defect { pixel: Pixel, kind: Kind }
 // offsets, and with them the limit, so that good pixels could stand out.
 pub fn is_too_clipped(sums: Sums) -> Bool { 20 * (sums.at_white + sums.at_zero) > 2 * sums.pixels }
 
-// `read(from, a, b)` fills `a` and `b` with whole rows of each frame, from the region's row `from`
-// on, and crops them to the region. The result is by row and then column.
+// `read(from, count, a, b)` fills `a` and `b` with whole rows of each frame, from the region's row
+// `from` on, and crops them to the region. The result is by row and then column.
 pub fn find<E>(
   grid: Grid,
   region: Region,
-  read: fn(Int, edit [u8], edit [u8]) fails E,
+  read: fn(Int, Int, edit [u8], edit [u8]) fails E,
 ) -> List<Defect> {
   var first = Tally(), second = Tally()
   each_row(grid, region, read, (y, a, b) => {
@@ -56,7 +56,7 @@ fn kind_of(offset: Int, limit: Int) -> Kind? {
 fn each_row<E>(
   grid: Grid,
   region: Region,
-  read: fn(Int, edit [u8], edit [u8]) fails E,
+  read: fn(Int, Int, edit [u8], edit [u8]) fails E,
   visit: fn(Size, [i32], [i32]),
 ) {
   var first = List.filled((band_rows + 4) * grid.row_bytes(), u8(0)), second = copy first
@@ -65,7 +65,7 @@ fn each_row<E>(
     end = min(start + band_rows, region.height)
     (from, to) = (max(start - 2, 0), min(end + 2, region.height))
     (size, kept) = ((to - from) * grid.row_bytes(), (to - from) * 2 * region.width)
-    read(from, edit first[..size], edit second[..size])
+    read(from, to - from, edit first[..size], edit second[..size])
     for y in start..end {
       offsets.find(edit a, first[..kept], y - from)
       offsets.find(edit b, second[..kept], y - from)

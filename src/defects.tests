@@ -3,7 +3,7 @@ import ./helpers { lower_median, pixel_bytes, plain_offset }
 
 fn found_in(grid: Grid, region: Region, first: [u16], second: [u16]) -> List<Defect> {
   (first_bytes, second_bytes) = (pixel_bytes(first), pixel_bytes(second))
-  find(grid, region, (from, edit a, edit b) => {
+  find(grid, region, (from, _, edit a, edit b) => {
     at = (region.top + from) * grid.row_bytes()
     a.copy_from(first_bytes[at..at + a.size])
     b.copy_from(second_bytes[at..at + b.size])

@@ -94,7 +94,7 @@ pub spec fn Band.cell_rows(self, from: Int, to: Int) -> Band {
   Band { ..self, first: @first[start..end], second: @second[start..end] }
 }
 
-spec fn row_of(bytes: [u8], size: Int, y: Int) -> [u8] {
+pub spec fn row_of(bytes: [u8], size: Int, y: Int) -> [u8] {
   at = y * size
   if 0 <= at <= at + size <= bytes.size { bytes[at..at + size] } else { [] }
 }
@@ -144,13 +144,13 @@ pub spec fn corner_of(mosaic: Mosaic, channel: Channel) -> Int {
 // its region.
 pub spec data Frames { whole: Band, area: Area }
 
-pub spec fn Frames.region(self) -> Region { @area.region else Region.whole(@whole.grid) }
+pub spec fn Frames.region(self) -> Region { @area.region_of(@whole.grid) }
 
 pub spec fn Frames.clipped(self) -> Frames { Frames { ..self, whole: @whole.clipped() } }
 
 // The sum over a color's measured pixels, among the first `width` of a row. Their colors are those
 // that the whole frame's mosaic gives them.
-spec fn Frames.row_total(self, channel: Channel, term: Term, y: Int, width: Int) -> Int {
+pub spec fn Frames.row_total(self, channel: Channel, term: Term, y: Int, width: Int) -> Int {
   if width <= 0 or y < 0 { return 0 }
   x = width - 1
   (column, row) = (@region().left + x, @region().top + y)
@@ -162,6 +162,8 @@ spec fn Frames.row_total(self, channel: Channel, term: Term, y: Int, width: Int)
 
 // The same for all of the rows in `from..to`.
 pub spec fn Frames.total(self, channel: Channel, term: Term, from: Int, to: Int) -> Int {
+  decreases to - from
+
   if to <= from { return 0 }
   @total(channel, term, from, to - 1) + @row_total(channel, term, to - 1, @region().width)
 }
@@ -172,6 +174,24 @@ pub spec fn Frames.of_channel(self, channel: Channel, term: Term) -> Int {
 
 pub spec fn Frames.unclipped(self, channel: Channel, term: Term, from: Int, to: Int) -> Int {
   @total(channel, term, from, to) - @clipped().total(channel, term, from, to)
+}
+
+// Whether two pairs differ only in pixels that are outside the region, or listed.
+pub spec fn Frames.has_measured_pixels_of(self, other: Frames) -> Bool {
+  region = @region()
+  identical(@area, other.area)
+    and @whole.grid == other.whole.grid
+    and @whole.over == other.whole.over
+    and every y in 0..region.height {
+      every x in 0..region.width {
+        @area.is_listed(x, y) or @values_at(x, y) == other.values_at(x, y)
+      }
+    }
+}
+
+spec fn Frames.values_at(self, x: Int, y: Int) -> (u16, u16) {
+  (row, column) = (@whole.row(@region().top + y), @region().left + x)
+  (pixel_at(row.first, column), pixel_at(row.second, column))
 }
 
 // Whether each pixel differs between the frames by as much in one band as in the other, and the

@@ -1,4 +1,6 @@
 // Reads frames from the disk, a band of rows at a time, so that memory hardly grows with them.
+part proofs/frame_files
+
 import cores
 import error
 import io
@@ -6,7 +8,7 @@ import ./area { Area }
 import ./band_sums { CellRow, Method }
 import ./catalog { Catalog, Entry, FilePair, Sweep }
 import ./defects { Defect }
-import ./exact { Band, Frames }
+import ./exact { Band, Frames, Term }
 import ./fillers
 import ./frame { Channel, Grid, Header, Scene }
 import ./measurement { Measurement }
@@ -34,16 +36,22 @@ spec fn is_lit(contents: [u8]) -> Bool {
 // Whether `totals` has each measured pixel of two frames once, in its own channel, and also just
 // the clipped ones of each channel that isn't too clipped to be used. If the frames are lit, it
 // also knows whether each such channel is banded.
+spec fn are_measured(totals: PairSums, frames: Frames, are_lit: Bool) -> Bool {
+  opaque
+
+  totals.has_pixels_of(frames) and every channel: Channel {
+    screen.has_clipping(totals.of_channel(channel))
+      or (totals.has_clipped_of(frames, channel)
+        and if are_lit { band_sums.knows_banding(totals, frames, channel) })
+  }
+}
+
 spec fn are_sums_of(totals: PairSums, first: [u8], second: [u8], area: Area) -> Bool {
   any grid: Grid {
-    has_grid(first, grid) and has_grid(second, grid) and {
-      frames = frames_of(grid, first, second, area)
-      totals.has_pixels_of(frames) and every channel: Channel {
-        screen.has_clipping(totals.of_channel(channel))
-          or (totals.has_clipped_of(frames, channel)
-            and if is_lit(first) { band_sums.knows_banding(totals, frames, channel) })
-      }
-    }
+    has_grid(first, grid)
+      and has_grid(second, grid)
+      and area.region_of(grid).fits(grid)
+      and are_measured(totals, frames_of(grid, first, second, area), is_lit(first))
   }
 }
 
@@ -98,10 +106,32 @@ fn read_band(file: io.File, at: Int, edit band: [u8]) {
   if file.read_at(at, edit band) != band.size { fail file.error(:changed) }
 }
 
-// Fills `band` with whole rows, from the region's row `from` on, and then crops them to the region.
-fn read_rows(file: io.File, grid: Grid, region: Region, from: Int, edit band: [u8]) {
+// Reads `count` whole rows into `band`, from the region's row `from` on. It leaves their cutout at
+// the front: the region's part of each row, with fillers for the listed pixels.
+fn read_cutout(file: io.File, grid: Grid, area: Area, from: Size, count: Size, edit band: [u8]) {
+  require count > 0, band.size == count * grid.row_bytes()
+  spec kept = count * (2 * area.region_of(grid).width)
+  claim if succeeds { kept <= band.size }
+  claim every contents: List<u8> {
+    if succeeds and io.holds(file.name, contents) {
+      fillers.is_cutout(band[..kept], pixels_of(contents), grid, area, from, from + count)
+    }
+  }
+
+  region = region_in(grid, area.region)
   read_band(file, frame.header_size + (region.top + from) * grid.row_bytes(), edit band)
+  spec read = band
   region.crop(edit band, grid)
+  spec cropped = band
+  fillers.put_in(edit band[..count * (2 * region.width)], area, region.width, from)
+  prove band.size / grid.row_bytes() == count and kept / (2 * region.width) == count
+  prove every contents: List<u8> {
+    if io.holds(file.name, contents) {
+      fillers.is_cutout(band[..kept], pixels_of(contents), grid, area, from, from + count)
+    }
+  } by {
+    fillers.make_cutout(read, cropped, band[..kept], pixels_of(contents), grid, area, from, count)
+  }
 }
 
 // Whether `totals` are the exact sums of whatever these files hold, if nothing changes them
@@ -126,15 +156,15 @@ pub fn sum_pair(first_path: Path, second_path: Path, area: Area, method: Method)
   sum_through(edit bands, first_path, second_path, area, method)
 }
 
-// `bands` is the buffer to read into, which grows if it has to. `listed` is the header that both
-// files had when they were cataloged.
+// `bands` is the buffer to read into, which grows if it has to. `cataloged` is the header that both
+// files had in the catalog.
 fn sum_through(
   edit bands: List<u8>,
   first_path: Path,
   second_path: Path,
   area: Area,
   method: Method,
-  listed: Header? = none,
+  cataloged: Header? = none,
 ) -> PairSums {
   claim if succeeds {
     are_sums_of_files(result, first_path.display(), second_path.display(), area)
@@ -153,39 +183,167 @@ fn sum_through(
   step = 2 * (band_bytes / (2 * grid.row_bytes())).clamp(1, region.height / 2)
   bands.grow_to(2 * step * grid.row_bytes(), 0)
   var totals = PairSums(), rows = List<CellRow>(), from = 0
+  spec var seen = Band { grid: inner, first: [], second: [] }
   while from < region.height {
-    count = min(step, region.height - from)
-    (size, kept) = (count * grid.row_bytes(), count * inner.row_bytes())
-    read_rows(first, grid, region, from, edit bands[..size])
-    read_rows(second, grid, region, from, edit bands[size..2 * size])
-    fillers.put_in(edit bands[..kept], area, region.width, from)
-    fillers.put_in(edit bands[size..size + kept], area, region.width, from)
-    (a, b) = (bands[..kept], bands[size..size + kept])
-    match shot.scene {
-      :dark => band_sums.add_band(edit totals, inner, a, b, method)
-      :lit => rows.append(band_sums.add_rows(edit totals, inner, a, b, method))
+    invariant 0 <= from <= region.height, from % 2 == 0, is_band_of(seen, inner, from)
+    invariant band_sums.adds_all(totals, PairSums(), seen)
+    invariant if shot.scene is :lit {
+      2 * rows.size == from and band_sums.has_rows(totals, rows, seen)
     }
 
+    invariant is_read_from(seen.first, first.name, grid, area, from)
+    invariant is_read_from(seen.second, second.name, grid, area, from)
+
+    count = min(step, region.height - from)
+    (size, kept) = (count * grid.row_bytes(), count * inner.row_bytes())
+    read_cutout(first, grid, area, from, count, edit bands[..size])
+    read_cutout(second, grid, area, from, count, edit bands[size..2 * size])
+    (a, b) = (bands[..size][..kept], bands[size..2 * size][..kept])
+    spec earlier = totals
+    spec band = Band { grid: inner, first: a, second: b }
+    spec joined = Band { grid: inner, first: seen.first + a, second: seen.second + b }
+    prove count % 2 == 0 and is_band_of(band, inner, count)
+    proof bands_join(seen, band, joined, from, count)
+    match shot.scene {
+      :dark => band_sums.add_band(edit totals, inner, a, b, method)
+      :lit => {
+        added = band_sums.add_rows(edit totals, inner, a, b, method)
+        proof band_sums.rows_join(earlier, totals, rows, added, seen, band, joined)
+        prove 2 * added.size == count
+        rows.append(added)
+      }
+    }
+
+    proof band_sums.sums_join(PairSums(), earlier, totals, seen, band, joined, from / 2)
+    prove every contents: List<u8> {
+      if io.holds(first.name, contents) {
+        fillers.is_cutout(joined.first, pixels_of(contents), grid, area, 0, from + count)
+      }
+    } by {
+      fillers.cutouts_join(seen.first, a, pixels_of(contents), grid, area, from, from + count)
+    }
+
+    prove every contents: List<u8> {
+      if io.holds(second.name, contents) {
+        fillers.is_cutout(joined.second, pixels_of(contents), grid, area, 0, from + count)
+      }
+    } by {
+      fillers.cutouts_join(seen.second, b, pixels_of(contents), grid, area, from, from + count)
+    }
+
+    spec seen = joined
     from += count
   }
 
-  fillers.take_out_of_totals(edit totals, area, inner)
-  if shot.scene is :lit {
-    fillers.take_out_of_rows(edit rows, area, inner)
-    band_sums.find_banding(edit totals, rows, inner)
+  finish(edit totals, rows, area, inner, shot.scene, proof_only(seen))
+  prove every a: List<u8> {
+    every b: List<u8> {
+      if io.holds(first.name, a) and io.holds(second.name, b) { are_sums_of(totals, a, b, area) }
+    }
+  } by {
+    prove has_grid(a, grid) and has_grid(b, grid) and is_lit(a) == (shot.scene is :lit)
+    prove fillers.shows(seen, frames_of(grid, a, b, area), 0, inner.height)
+    prove are_measured(totals, frames_of(grid, a, b, area), is_lit(a))
   }
 
   if io.stat(first_path) != first_stat { fail first.error(:changed) }
   if io.stat(second_path) != second_stat { fail second.error(:changed) }
 
-  // Sums of another shot would be filed under the listed one. This comes after the pixels, so that
-  // it also sees a file that was rewritten while they were read, and kept its modification time.
-  if listed is some(header) {
+  // Sums of another shot would be filed under the cataloged one. This comes after the pixels, so
+  // that it also sees a file that was rewritten while they were read, and kept its modification
+  // time.
+  if cataloged is some(header) {
     if read_header(first) != header { fail first.error(:changed) }
     if read_header(second) != header { fail second.error(:changed) }
   }
 
   totals
+}
+
+// Takes the fillers out of the sums of a whole cutout, and then looks for bands in what's left.
+fn finish(
+  edit totals: PairSums,
+  take rows: List<CellRow>,
+  area: Area,
+  grid: Grid,
+  scene: Scene,
+  cutout: ProofOnly<Band>,
+) {
+  proved require cutout.grid == grid, cutout.over is :every_pixel
+  proved require area.listed.is_empty() or area.listed.size == grid.height
+  proved require band_sums.adds_all(totals, PairSums(), cutout)
+  proved require if scene is :lit {
+    2 * rows.size == grid.height and band_sums.has_rows(totals, rows, cutout)
+  }
+
+  claim every frames: Frames {
+    if identical(frames.area, area) and fillers.shows(cutout, frames, 0, grid.height) {
+      are_measured(totals, frames, scene is :lit)
+    }
+  }
+
+  fillers.take_out_of_totals(edit totals, area, grid)
+  if scene is :lit {
+    fillers.take_out_of_rows(edit rows, area, grid)
+    band_sums.find_banding(edit totals, rows, grid)
+  }
+
+  prove fillers.are_without_fillers(totals, old totals, area, grid)
+  prove every frames: Frames {
+    if identical(frames.area, area) and fillers.shows(cutout, frames, 0, grid.height) {
+      are_measured(totals, frames, scene is :lit)
+    }
+  } by {
+    prove every channel: Channel {
+      every term: Term {
+        totals.get(channel, term) == frames.of_channel(channel, term)
+      }
+    } by {
+      fillers.totals_are_measured(totals, old totals, cutout, frames, channel)
+    }
+
+    prove every channel: Channel {
+      if not screen.has_clipping(totals.of_channel(channel)) {
+        totals.has_clipped_of(frames, channel)
+          and if scene is :lit { band_sums.are_measured_rows(rows, frames, channel) }
+      }
+    } by {
+      fillers.totals_are_measured(totals, old totals, cutout, frames, channel)
+      if scene is :lit {
+        fillers.rows_are_measured(rows, old rows, cutout, frames, channel)
+      }
+    }
+  }
+}
+
+// No pixel that's outside the region or on the list changes anything that a figure rests on. What's
+// kept of the clipped pixels and bands of a channel that's too clipped is never used.
+pub proof fn other_pixels_change_nothing(
+  totals: PairSums,
+  frames: Frames,
+  other_totals: PairSums,
+  other: Frames,
+  are_lit: Bool,
+  channel: Channel,
+) {
+  require are_measured(totals, frames, are_lit), are_measured(other_totals, other, are_lit)
+  require frames.has_measured_pixels_of(other)
+  claim totals.of_channel(channel) == other_totals.of_channel(channel)
+  claim screen.has_clipping(totals.of_channel(channel))
+    or (totals.clipped_in(channel) == other_totals.clipped_in(channel)
+      and if are_lit {
+        totals.banded[Int(channel)] == other_totals.banded[Int(channel)]
+      })
+
+  exact.same_totals(frames, other, channel)
+  prove every term: Term { totals.get(channel, term) == other_totals.get(channel, term) }
+  sums.same_terms(totals.of_channel(channel), other_totals.of_channel(channel))
+  if not screen.has_clipping(totals.of_channel(channel)) {
+    sums.same_terms(totals.clipped_in(channel), other_totals.clipped_in(channel))
+    if are_lit {
+      band_sums.same_banding(totals, frames, other_totals, other, channel)
+    }
+  }
 }
 
 pub fn find_defects(first_path: Path, second_path: Path, chosen: Region?) -> List<Defect> {
@@ -196,9 +354,10 @@ pub fn find_defects(first_path: Path, second_path: Path, chosen: Region?) -> Lis
   (first_header, second_header) = (read_header(first), read_header(second))
   grid = first_header.grid
   region = region_in(grid, chosen)
+  area = Area.within(region)
 
   // This also refuses two frames whose grids differ.
-  totals = sum_pair(first_path, second_path, Area.within(region), :vector)
+  totals = sum_pair(first_path, second_path, area, :vector)
   for channel in Channel.all {
     if defects.is_too_clipped(totals.of_channel(channel)) {
       fail error.other(
@@ -207,9 +366,9 @@ pub fn find_defects(first_path: Path, second_path: Path, chosen: Region?) -> Lis
     }
   }
 
-  found = defects.find(grid, region, (from, edit a, edit b) => {
-    read_rows(first, grid, region, from, edit a)
-    read_rows(second, grid, region, from, edit b)
+  found = defects.find(grid, region, (from, count, edit a, edit b) => {
+    read_cutout(first, grid, area, from, count, edit a)
+    read_cutout(second, grid, area, from, count, edit b)
   })
 
   if io.stat(first_path) != first_stat or read_header(first) != first_header {
@@ -355,8 +514,8 @@ fn sum_pairs(folder: Path, pairs: [FilePair], area: Area) -> List<PairSums> {
   cores.map(pairs, pair => {
     var bands = Spares.lend()
     (first, second) = (path_in(folder, pair.first), path_in(folder, pair.second))
-    listed = Header { grid: pair.grid, shot: pair.shot }
-    totals = sum_through(edit bands, first, second, area, :vector, listed)
+    cataloged = Header { grid: pair.grid, shot: pair.shot }
+    totals = sum_through(edit bands, first, second, area, :vector, cataloged)
     Spares.give_back(bands)
     totals
   })

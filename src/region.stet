@@ -1,4 +1,5 @@
 // The rectangle of a frame that's measured.
+import ./exact { row_of }
 import ./frame { Grid, Mosaic, Side }
 
 // It has whole 2x2 cells, but they needn't line up with the frame's.
@@ -50,13 +51,33 @@ pub fn Region.grid_in(self, outer: Grid) -> Grid {
   Grid { ..outer, width: @width, height: @height, mosaic }
 }
 
+// Whether row `y` of `cropped` is the region's part of a whole row.
+pub spec fn Region.has_part_of(self, cropped: [u8], y: Int, whole_row: [u8]) -> Bool {
+  opaque
+
+  (start, end) = (2 * @left, 2 * (@left + @width))
+  end <= whole_row.size and row_of(cropped, 2 * @width, y) == whole_row[start..end]
+}
+
 // `band` has whole rows of a frame. This moves the region's part of each to the front, in order.
 pub fn Region.crop(self, edit band: [u8], grid: Grid) {
   require @fits(grid)
+  claim every y in 0..band.size / grid.row_bytes() {
+    @has_part_of(band, y, row_of(old band, grid.row_bytes(), y))
+  }
 
   if @width == grid.width { return }
   (outer, inner) = (grid.row_bytes(), 2 * @width)
   for y in 0..band.size / outer {
+    invariant y * inner <= y * outer <= band.size, band[y * outer..] == (old band)[y * outer..]
+    invariant every above in 0..y { @has_part_of(band, above, row_of(old band, outer, above)) }
+
+    spec earlier = band
     band.copy_items(y * outer + 2 * Int(@left), y * inner, inner)
+    prove every above in 0..y { row_of(band, inner, above) == row_of(earlier, inner, above) } by {
+      exact.row_is_kept(earlier, band, inner, y, above)
+    }
+
+    prove @has_part_of(band, y, row_of(old band, outer, y))
   }
 }

@@ -82,6 +82,48 @@ spec fn unclipped(totals: PairSums, channel: Channel, term: Term) -> Int {
 }
 
 // What the rule says of a channel that has these rows and totals.
-spec fn is_due(totals: PairSums, rows: [CellRow], grid: Grid, channel: Channel) -> Bool {
-  has_bands(rows, channel, grid.black, term => unclipped(totals, channel, term))
+spec fn is_due(totals: PairSums, rows: [CellRow], black: u16, channel: Channel) -> Bool {
+  has_bands(rows, channel, black, term => unclipped(totals, channel, term))
+}
+
+proof fn rows_show_banding(totals: PairSums, rows: [CellRow], frames: Frames, channel: Channel) {
+  require are_measured_rows(rows, frames, channel)
+  require totals.has_pixels_of(frames), totals.has_clipped_of(frames, channel)
+  require totals.banded[Int(channel)] == is_due(totals, rows, frames.whole.grid.black, channel)
+  claim knows_banding(totals, frames, channel)
+
+  // The totals that were judged are the frames' own, less their clipped pixels.
+  prove every term: Term {
+    unclipped(totals, channel, term) == frames.unclipped(channel, term, 0, frames.region().height)
+  }
+}
+
+pub proof fn same_banding(
+  totals: PairSums,
+  frames: Frames,
+  other_totals: PairSums,
+  other: Frames,
+  channel: Channel,
+) {
+  require knows_banding(totals, frames, channel), knows_banding(other_totals, other, channel)
+  require exact.have_same_totals(frames, other, channel)
+  require frames.region() == other.region(), frames.whole.grid == other.whole.grid
+  claim totals.banded[Int(channel)] == other_totals.banded[Int(channel)]
+
+  prove every term: Term {
+    height = frames.region().height
+    frames.unclipped(channel, term, 0, height) == other.unclipped(channel, term, 0, height)
+  }
+
+  prove every a: List<CellRow> {
+    every b: List<CellRow> {
+      if are_measured_rows(a, frames, channel) and are_measured_rows(b, other, channel) {
+        a.map(row => row[Int(channel)]) == b.map(row => row[Int(channel)])
+      }
+    }
+  } by {
+    prove every y in 0..a.size { a[y][Int(channel)] == b[y][Int(channel)] } by {
+      prove is_measured_row(a[y], frames, channel, y) and is_measured_row(b[y], other, channel, y)
+    }
+  }
 }

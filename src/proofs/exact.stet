@@ -55,10 +55,25 @@ proof fn totals_add_up(
   }
 }
 
-proof fn row_of_joined(upper: [u8], lower: [u8], size: Int, cut: Int, y: Int) {
+pub proof fn row_of_joined(upper: [u8], lower: [u8], size: Int, cut: Int, y: Int) {
   require size > 0, y >= 0, upper.size == cut * size
   claim row_of(upper + lower, size, y)
     == if y < cut { row_of(upper, size, y) } else { row_of(lower, size, y - cut) }
+}
+
+pub proof fn row_of_slice(bytes: [u8], size: Int, from: Int, count: Int, y: Int) {
+  require size > 0, from >= 0, 0 <= y < count, (from + count) * size <= bytes.size
+  claim row_of(bytes[from * size..(from + count) * size], size, y) == row_of(bytes, size, from + y)
+}
+
+// Rewriting what comes after some rows leaves each of them as it was.
+pub proof fn row_is_kept(earlier: [u8], later: [u8], size: Int, rows: Int, y: Int) {
+  require size > 0, 0 <= y < rows, rows * size <= min(earlier.size, later.size)
+  require later[..rows * size] == earlier[..rows * size]
+  claim row_of(later, size, y) == row_of(earlier, size, y)
+
+  row_of_slice(earlier, size, 0, rows, y)
+  row_of_slice(later, size, 0, rows, y)
 }
 
 pub proof fn pattern_cancels(a: Band, b: Band, channel: Channel) {
@@ -138,4 +153,62 @@ proof fn corner_size(band: Band, top: Int, parity: Int, cell_rows: Int) {
   claim 2 * band.total(:pixels, top, parity, 2 * cell_rows) == band.grid.width * cell_rows
 
   if cell_rows > 0 { corner_size(band, top, parity, cell_rows - 1) }
+}
+
+pub spec fn have_same_totals(a: Frames, b: Frames, channel: Channel) -> Bool {
+  every term: Term {
+    every to in 0..a.region().height + 1 {
+      every from in 0..to + 1 {
+        a.total(channel, term, from, to) == b.total(channel, term, from, to)
+          and a.clipped().total(channel, term, from, to)
+            == b.clipped().total(channel, term, from, to)
+      }
+    }
+  }
+}
+
+pub proof fn same_totals(a: Frames, b: Frames, channel: Channel) {
+  require a.has_measured_pixels_of(b)
+  claim have_same_totals(a, b, channel)
+
+  prove every y in 0..a.region().height {
+    every x in 0..a.region().width {
+      a.clipped().values_at(x, y) == a.values_at(x, y)
+        and b.clipped().values_at(x, y) == b.values_at(x, y)
+    }
+  }
+
+  prove a.clipped().has_measured_pixels_of(b.clipped())
+  prove every term: Term {
+    every to in 0..a.region().height + 1 {
+      every from in 0..to + 1 {
+        a.total(channel, term, from, to) == b.total(channel, term, from, to)
+          and a.clipped().total(channel, term, from, to)
+            == b.clipped().total(channel, term, from, to)
+      }
+    }
+  } by {
+    same_rows(a, b, channel, term, from, to)
+    same_rows(a.clipped(), b.clipped(), channel, term, from, to)
+  }
+}
+
+proof fn same_rows(a: Frames, b: Frames, channel: Channel, term: Term, from: Int, to: Int) {
+  require a.has_measured_pixels_of(b), 0 <= from <= to <= a.region().height
+  claim a.total(channel, term, from, to) == b.total(channel, term, from, to)
+
+  if to > from {
+    same_rows(a, b, channel, term, from, to - 1)
+    same_columns(a, b, channel, term, to - 1, a.region().width)
+  }
+}
+
+proof fn same_columns(a: Frames, b: Frames, channel: Channel, term: Term, y: Int, width: Int) {
+  require a.has_measured_pixels_of(b), 0 <= y < a.region().height, width <= a.region().width
+  claim a.row_total(channel, term, y, width) == b.row_total(channel, term, y, width)
+
+  if width > 0 {
+    same_columns(a, b, channel, term, y, width - 1)
+    prove a.area.is_listed(width - 1, y) or a.values_at(width - 1, y) == b.values_at(width - 1, y)
+  }
 }

@@ -24,3 +24,8 @@ pub proof fn known_total_fits(total: Sums, a: Sums, b: Sums) {
   require every term: Term { total.get(term) == a.get(term) + b.get(term) }
   claim can_add(a, b)
 }
+
+pub proof fn same_terms(a: Sums, b: Sums) {
+  require every term: Term { a.get(term) == b.get(term) }
+  claim a == b
+}
