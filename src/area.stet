@@ -63,7 +63,6 @@ pub fn Area.of(region: Region, pixels: [Pixel]) -> Area? {
   }
 
   for y in 0..region.height {
-    invariant listed.size == region.height, has_just(listed, region, pixels)
     invariant every above in 0..y { are_in_order(listed[above], region.width) }
 
     put_in_order(edit listed[y])

@@ -26,29 +26,14 @@ pub fn put_in(edit band: [u8], area: Area, width: Size, from: Size) {
     invariant y * size <= band.size, band[y * size..] == (old band)[y * size..]
     invariant every above in 0..y { has_fillers(band, old band, area, width, from, above) }
 
-    spec earlier = band
     put_in_row(edit band[y * size..(y + 1) * size], area.listed[from + y])
-    prove every above in 0..y { row_of(band, size, above) == row_of(earlier, size, above) } by {
-      exact.row_is_kept(earlier, band, size, y, above)
-    }
-
-    prove row_of(earlier, size, y) == row_of(old band, size, y)
-    prove has_fillers(band, old band, area, width, from, y)
-  }
-
-  prove every y in max(area.listed.size - from, 0)..band.size / size {
-    row_of(band, size, y) == row_of(old band, size, y)
   }
 }
 
 fn put_in_row(edit row: [u8], columns: [u16]) {
   claim is_filled(row, old row, columns)
 
-  for at, x in columns {
-    invariant is_filled(row, old row, columns[..at])
-
-    row.store_le16(2 * Int(x), filler)
-  }
+  for x in columns { row.store_le16(2 * Int(x), filler) }
 }
 
 // `grid` is the region's own.
@@ -58,7 +43,6 @@ pub fn take_out_of_totals(edit totals: PairSums, area: Area, grid: Grid) {
 
   one = Sums.of_pixel(filler, filler, grid.white)
   for corner, channel in grid.mosaic.cell {
-    invariant every other: Channel { totals.clipped_in(other) == (old totals).clipped_in(other) }
     invariant every other: Channel {
       every term: Term {
         own = corner_of(grid.mosaic, other)
@@ -69,14 +53,8 @@ pub fn take_out_of_totals(edit totals: PairSums, area: Area, grid: Grid) {
     }
 
     count = count_in_corner(area.listed, corner)
-    prove corner_of(grid.mosaic, channel) == corner
     prove count == listed_in(area.listed, corner, 0, grid.height)
-    taken = one.times(-count)
-    prove every term: Term {
-      taken.get(term) == -share(term, :every_pixel, grid.white, count)
-    }
-
-    totals.add(channel, taken)
+    totals.add(channel, one.times(-count))
   }
 }
 
@@ -85,17 +63,7 @@ pub fn take_out_of_rows(edit rows: [CellRow], area: Area, grid: Grid) {
   proved require area.listed.is_empty() or area.listed.size == 2 * rows.size
   claim every y, row in rows { is_without_fillers(row, (old rows)[y], area, grid, y) }
 
-  for y in 0..area.listed.size / 2 {
-    invariant every at, row in rows {
-      if at < y {
-        is_without_fillers(row, (old rows)[at], area, grid, at)
-      } else {
-        row == (old rows)[at]
-      }
-    }
-
-    take_out_of_row(edit rows[y], area, grid, y)
-  }
+  for y in 0..area.listed.size / 2 { take_out_of_row(edit rows[y], area, grid, y) }
 }
 
 fn take_out_of_row(edit row: CellRow, area: Area, grid: Grid, y: Size) {

@@ -288,7 +288,6 @@ fn finish(
     band_sums.find_banding(edit totals, rows, grid)
   }
 
-  prove fillers.are_without_fillers(totals, old totals, area, grid)
   prove every frames: Frames {
     if identical(frames.area, area) and fillers.shows(cutout, frames, 0, grid.height) {
       are_measured(totals, frames, scene is :lit)
@@ -337,6 +336,8 @@ pub proof fn other_pixels_change_nothing(
 
   exact.same_totals(frames, other, channel)
   prove every term: Term { totals.get(channel, term) == other_totals.get(channel, term) }
+
+  // Sums are equal if all of their terms are.
   sums.same_terms(totals.of_channel(channel), other_totals.of_channel(channel))
   if not screen.has_clipping(totals.of_channel(channel)) {
     sums.same_terms(totals.clipped_in(channel), other_totals.clipped_in(channel))

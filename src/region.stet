@@ -69,15 +69,8 @@ pub fn Region.crop(self, edit band: [u8], grid: Grid) {
   if @width == grid.width { return }
   (outer, inner) = (grid.row_bytes(), 2 * @width)
   for y in 0..band.size / outer {
-    invariant y * inner <= y * outer <= band.size, band[y * outer..] == (old band)[y * outer..]
     invariant every above in 0..y { @has_part_of(band, above, row_of(old band, outer, above)) }
 
-    spec earlier = band
     band.copy_items(y * outer + 2 * Int(@left), y * inner, inner)
-    prove every above in 0..y { row_of(band, inner, above) == row_of(earlier, inner, above) } by {
-      exact.row_is_kept(earlier, band, inner, y, above)
-    }
-
-    prove @has_part_of(band, y, row_of(old band, outer, y))
   }
 }

@@ -110,20 +110,11 @@ pub proof fn same_banding(
   require frames.region() == other.region(), frames.whole.grid == other.whole.grid
   claim totals.banded[Int(channel)] == other_totals.banded[Int(channel)]
 
-  prove every term: Term {
-    height = frames.region().height
-    frames.unclipped(channel, term, 0, height) == other.unclipped(channel, term, 0, height)
-  }
-
   prove every a: List<CellRow> {
     every b: List<CellRow> {
       if are_measured_rows(a, frames, channel) and are_measured_rows(b, other, channel) {
         a.map(row => row[Int(channel)]) == b.map(row => row[Int(channel)])
       }
-    }
-  } by {
-    prove every y in 0..a.size { a[y][Int(channel)] == b[y][Int(channel)] } by {
-      prove is_measured_row(a[y], frames, channel, y) and is_measured_row(b[y], other, channel, y)
     }
   }
 }

@@ -55,7 +55,7 @@ proof fn totals_add_up(
   }
 }
 
-pub proof fn row_of_joined(upper: [u8], lower: [u8], size: Int, cut: Int, y: Int) {
+proof fn row_of_joined(upper: [u8], lower: [u8], size: Int, cut: Int, y: Int) {
   require size > 0, y >= 0, upper.size == cut * size
   claim row_of(upper + lower, size, y)
     == if y < cut { row_of(upper, size, y) } else { row_of(lower, size, y - cut) }
@@ -64,16 +64,6 @@ pub proof fn row_of_joined(upper: [u8], lower: [u8], size: Int, cut: Int, y: Int
 pub proof fn row_of_slice(bytes: [u8], size: Int, from: Int, count: Int, y: Int) {
   require size > 0, from >= 0, 0 <= y < count, (from + count) * size <= bytes.size
   claim row_of(bytes[from * size..(from + count) * size], size, y) == row_of(bytes, size, from + y)
-}
-
-// Rewriting what comes after some rows leaves each of them as it was.
-pub proof fn row_is_kept(earlier: [u8], later: [u8], size: Int, rows: Int, y: Int) {
-  require size > 0, 0 <= y < rows, rows * size <= min(earlier.size, later.size)
-  require later[..rows * size] == earlier[..rows * size]
-  claim row_of(later, size, y) == row_of(earlier, size, y)
-
-  row_of_slice(earlier, size, 0, rows, y)
-  row_of_slice(later, size, 0, rows, y)
 }
 
 pub proof fn pattern_cancels(a: Band, b: Band, channel: Channel) {
@@ -178,7 +168,6 @@ pub proof fn same_totals(a: Frames, b: Frames, channel: Channel) {
     }
   }
 
-  prove a.clipped().has_measured_pixels_of(b.clipped())
   prove every term: Term {
     every to in 0..a.region().height + 1 {
       every from in 0..to + 1 {
@@ -207,8 +196,5 @@ proof fn same_columns(a: Frames, b: Frames, channel: Channel, term: Term, y: Int
   require a.has_measured_pixels_of(b), 0 <= y < a.region().height, width <= a.region().width
   claim a.row_total(channel, term, y, width) == b.row_total(channel, term, y, width)
 
-  if width > 0 {
-    same_columns(a, b, channel, term, y, width - 1)
-    prove a.area.is_listed(width - 1, y) or a.values_at(width - 1, y) == b.values_at(width - 1, y)
-  }
+  if width > 0 { same_columns(a, b, channel, term, y, width - 1) }
 }

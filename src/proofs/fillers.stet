@@ -78,32 +78,8 @@ pub proof fn make_cutout(
   prove every y in 0..count {
     is_cutout_row(row_of(filled, inner, y), pixels, grid, area, from + y)
   } by {
-    exact.row_of_slice(pixels, outer, region.top + from, count, y)
     exact.row_of_slice(cropped, inner, 0, count, y)
-    prove region.has_part_of(cropped, y, row_of(read, outer, y))
-    prove has_fillers(filled, cropped[..count * inner], area, region.width, from, y)
-    make_cutout_row(
-      row_of(filled, inner, y),
-      row_of(cropped, inner, y),
-      pixels,
-      grid,
-      area,
-      from + y,
-    )
   }
-}
-
-proof fn make_cutout_row(row: [u8], cropped: [u8], pixels: [u8], grid: Grid, area: Area, y: Int) {
-  spec region = area.region_of(grid)
-  spec whole_row = row_of(pixels, grid.row_bytes(), region.top + y)
-
-  require 2 * (region.left + region.width) <= whole_row.size
-  require cropped == whole_row[2 * region.left..2 * (region.left + region.width)]
-  require is_filled(row, cropped, columns_of(area.listed, y))
-
-  claim is_cutout_row(row, pixels, grid, area, y)
-
-  prove every x in 0..region.width { pixel_at(cropped, x) == pixel_at(whole_row, region.left + x) }
 }
 
 pub proof fn cutouts_join(
@@ -118,16 +94,6 @@ pub proof fn cutouts_join(
   require is_cutout(upper, pixels, grid, area, 0, cut),
     is_cutout(lower, pixels, grid, area, cut, to)
   claim is_cutout(upper + lower, pixels, grid, area, 0, to)
-
-  spec size = 2 * area.region_of(grid).width
-  prove every y in 0..to {
-    is_cutout_row(row_of(upper + lower, size, y), pixels, grid, area, y)
-  } by {
-    exact.row_of_joined(upper, lower, size, cut, y)
-    prove if y >= cut {
-      is_cutout_row(row_of(lower, size, y - cut), pixels, grid, area, cut + (y - cut))
-    }
-  }
 }
 
 proof fn part_of_cutout(
@@ -145,12 +111,6 @@ proof fn part_of_cutout(
 
   claim 0 <= from * size <= to * size <= bytes.size
   claim is_cutout(bytes[from * size..to * size], pixels, grid, area, from, to)
-
-  prove every y in 0..to - from {
-    is_cutout_row(row_of(bytes[from * size..to * size], size, y), pixels, grid, area, from + y)
-  } by {
-    exact.row_of_slice(bytes, size, from, to - from, y)
-  }
 }
 
 // Whether a band is the cutout of the frames' rows in `from..to`.
@@ -287,9 +247,6 @@ proof fn cutout_adds_up(band: Band, frames: Frames, channel: Channel, from: Int,
   } by {
     rows_add_up(band, frames, channel, term, from, to, to - from)
   }
-
-  prove band.first.size == (to - from) * (2 * band.grid.width)
-  prove band.height() == to - from
 }
 
 pub spec fn are_without_fillers(
@@ -351,15 +308,14 @@ pub proof fn totals_are_measured(
   cutout_adds_up(cutout, frames, channel, 0, grid.height)
   cutout_adds_up(cutout.clipped(), frames.clipped(), channel, 0, grid.height)
   exact.channel_size(cutout, channel)
-  prove 4 * listed_in(frames.area.listed, corner, 0, grid.height) < grid.width * grid.height
-  prove 0 < 4 * totals.get(channel, :pixels) <= grid.width * grid.height
   if grid.white <= filler {
     all_are_clipped(cutout, corner / 2, corner % 2, grid.height)
     prove totals.get(channel, :at_white) + totals.get(channel, :at_zero)
       >= 2 * totals.get(channel, :pixels)
   } else {
+    // The fillers weren't counted as clipped.
     prove totals.get(channel, :at_white) == filled.get(channel, :at_white)
-    prove totals.get(channel, :at_zero) == filled.get(channel, :at_zero)
+      and totals.get(channel, :at_zero) == filled.get(channel, :at_zero)
   }
 }
 
@@ -425,8 +381,6 @@ proof fn row_is_measured(
   spec (from, to, size) = (2 * y, 2 * y + 2, 2 * grid.width)
   part_of_cutout(cutout.first, whole.first, whole.grid, frames.area, from, to, grid.height)
   part_of_cutout(cutout.second, whole.second, whole.grid, frames.area, from, to, grid.height)
-  prove band.first == cutout.first[from * size..to * size]
-  prove band.second == cutout.second[from * size..to * size]
   cutout_adds_up(band, frames, channel, from, to)
   cutout_adds_up(band.clipped(), frames.clipped(), channel, from, to)
 }

@@ -22,6 +22,4 @@ proof fn bands_join(upper: Band, lower: Band, whole: Band, above: Int, below: In
   require whole.first == upper.first + lower.first, whole.second == upper.second + lower.second
   claim is_band_of(whole, whole.grid, above + below), exact.is_cut(upper, lower, whole, above)
   claim lower.fits_a_frame(), lower.first.size % (2 * whole.grid.row_bytes()) == 0
-
-  prove lower.first.size == below / 2 * (2 * whole.grid.row_bytes())
 }
