@@ -8,6 +8,8 @@ Reduces pairs of evenly lit test frames to a camera sensor's gain, noise floor a
     tmp/noisebench analyze tmp/frames --exposures    # also what became of each exposure
     tmp/noisebench sums tmp/frames/iso100-low-012000us-lit-?.raw    # --plain leaves out SIMD
 
+For a real module, first choose a region and list its bad pixels, as "A lens and bad pixels" shows.
+
 The report ends like this:
 
     ISO 800, high gain
@@ -37,6 +39,35 @@ The gain can be several percent off in such a channel. The recommendation, its m
 
 The exit code is 0 for a report, even one that can recommend nothing, 2 for a bad command line or file, and 3 if output was lost.
 
+## A lens and bad pixels
+A lens's falloff reads as PRNU, and so do focus pixels. Stuck pixels can void a whole session. So measure a small, evenly lit region, without its bad pixels. Find those in a long dark pair, which shows hot ones, and in a moderately lit pair, which shows dead and dim ones, and join the two lists:
+
+    region=64,48,128,96
+    tmp/noisebench defects tmp/frames/iso100-low-060477us-dark-?.raw --region $region > tmp/bad.txt
+    tmp/noisebench defects tmp/frames/iso100-low-012000us-lit-?.raw --region $region >> tmp/bad.txt
+    tmp/noisebench analyze tmp/frames --region $region --defects tmp/bad.txt
+
+With either option, the report begins with a line that counts the distinct listed pixels in the region. The invented sensor has no bad ones, so here it's:
+
+    Region 64,48,128,96; listed pixels left out: 0
+
+`--region X,Y,W,H` is the left column and the top row, from 0, and then the width and the height, which are even and at least 2. X and Y may be odd, and each pixel keeps its color. The default is the whole frame. Pixels outside the region or on the list count nowhere: not in sums, pixel counts, clipping, lighting or bands. `sums` takes both options too.
+
+A list has `x,y` on each line, in the whole frame's columns and rows. A comma and any text may follow. Spaces around the numbers, CRLF, blank lines and lines that start with `#` are allowed, and order and repeats don't matter:
+
+    # from the data sheet
+    70,51
+    112,80,high
+    113,97,low
+
+`defects` prints such a list, by row and then column, or nothing if it finds none. It compares each pixel with the median of its neighbors of the same color in the region. A pixel is `high` or `low` if it's off that way in both frames, by over 10 times its channel's median offset and over 10 DN. So a cosmic ray isn't listed.
+
+These are refused, with exit code 2:
+- A region that's malformed, or doesn't fit in the frames.
+- A list that can't be read, has a line that's malformed or outside the frames, or leaves a channel no pixel.
+- `analyze` with either option, if the folder's frames differ in size.
+- `defects`, if over 5% of any channel's values in the region are clipped, since good pixels could then stand out. Try a dimmer pair.
+
 ## Frames
 At each ISO and mode, photograph darkness and the light at each exposure time, twice each, until every color has saturated. Steps of a third of a stop work well. Use a light that doesn't flicker, since a pair with bands is left out, and faint ones go unseen. Put the frames in one folder, under any names that end in `.raw`. All numbers are unsigned and little-endian.
 
@@ -54,13 +85,18 @@ At each ISO and mode, photograph darkness and the light at each exposure time, t
 
 A session of 576 frames of 12 megapixels (14 GB, already cached) took 0.5 to 0.8 s and about 6 MB on four cores. About 80% of that is the system reading the files out of its cache, and 2% is looking for bands. Pixels of over 14 bits are summed more slowly, and take about half as long again in all. With 1 pixel in 10,000 stuck, searching for them adds up to about 5%, and more without AVX-512.
 
+A list of 3% of those frames' pixels adds about 30% to the time, and 3 MB. Only a region's rows are read, so a small one is quicker. `defects` takes 0.06 s and 6 MB for such a pair, and took 22 s and 17 MB for the largest, of 65,534 pixels a side.
+
 ## Limits
 The figures here are from a simulated session of 512 by 384 pixels. NOTES.md has the rules.
+- Falloff within the region still counts as PRNU. With the corners at half the light, a PRNU of 1% read 13.2%. It read 3.0% in a central region of half the width and height, and 1.2% in one of a quarter.
+- `defects` misses mild defects, since its limit is about 7 times the noise and fixed variation. At 2,400 e-, it listed a pixel that was 20% dim, and not one that was 18%.
+- `defects` misses the insides of clusters, where a pixel's neighbors are as bad as it is. Of a dim patch of 6 by 6, it listed only the four cells at the corners. Add the rest to the list by hand.
 - Bands too faint to be caught still raise the gain a little. With bands of 0.5% in every lit frame it read 2% high, and with 1% it read 4% high, from the dim pairs that passed.
 - Losing banded pairs can shorten the range that's seen, or leave a mode too few exposures.
 - A real kink that returns to the line is taken for the lamp.
 - Only the three shortest usable dark pairs are compared. If all three are spoiled, so is the noise floor.
-- A hot pixel that clips in the light but not in darkness makes PRNU read low. Five took it from 1.01% to 0.00.
+- A hot pixel that clips in the light but not in darkness makes PRNU read low, unless it's listed. Five took it from 1.01% to 0.00.
 - The line goes through zero, so shutter lag can leave a mode too few valid exposures, as 50 microseconds did in a sweep from 320.
 - A bend's estimate reads up to 7% low with steps of a third of a stop, and 28% with whole stops, though its interval held the truth.
 - Noise just over 0.5 DN may be mostly rounding.
@@ -73,13 +109,15 @@ The proofs are about runs that finish. Those about files suppose that no file ch
 
 **Sums.** src/exact.stet says what each sum means. It's proved that:
 - The SIMD sums and clipped counts equal the plain ones, in both kinds of vector code, for frames of any size.
-- A pair's sums have each pixel of its two files once, in the channel that has its corner of the mosaic, however the files are cut into bands.
-- The same goes for the sums of the pixels that are clipped in either frame, in each channel that isn't too clipped to use.
-- In each such channel of a lit pair, bands are found just if the row sums of its unclipped pixels meet NOTES.md's rule, with no rounding.
+- A pair's sums have each measured pixel of its two files once, and no other pixel, however the files are cut into bands. That's each one in the region and off the list, for any region and list, with SIMD or without. It's in the channel that has its corner of the whole frame's mosaic.
+- The same goes for the sums of the measured pixels that are clipped in either frame, in each channel that isn't too clipped to use.
+- In each such channel of a lit pair, bands are found just if the row sums of its measured, unclipped pixels meet NOTES.md's rule, with no rounding.
+- So changing pixels that are outside the region or on the list changes none of these, and the figures and the advice are worked out from these alone.
+- The pixels that are left out of a region are just those that were read from the list, whatever their order or repeats, and each channel keeps at least one.
 - Those sums are only filed under the ISO, mode, time, scene and levels that both files' headers give.
 - A header's fields are read as the table above says, and no header can crash the decoder.
 
-Only tested: that the rule on bands, which is proved in terms of sums, gives the variances that NOTES.md describes, which color each mosaic has in each corner, that every shot taken twice is found and paired, that the quicker vector code takes on the bands that it should, and that a pair which is rewritten during a run is never used half old and half new, if its modification time shows the change. The built program's sums are also compared with Python's.
+Only tested: reading the region and the list from their text and passing them on, the refusals, the count in the report's first line, that the rule on bands, which is proved in terms of sums, gives the variances that NOTES.md describes, which color each mosaic has in each corner, that every shot taken twice is found and paired, that the quicker vector code takes on the bands that it should, and that a pair which is rewritten during a run is never used half old and half new, if its modification time shows the change. The built program's sums are also compared with Python's.
 
 **Fits.** It's proved that:
 - A pair, lit or dark, passes a channel's screen just if at most 1 in 1,000 of that channel's pixels are clipped, no channel shows mismatched lighting, by its means or by bands, the channel has some random noise, and, if it's lit, neither frame has over 1% more signal in that channel.
@@ -100,6 +138,8 @@ Only tested: the formulas for the gain, the noise, the limit, DSNU and PRNU, whi
 - When two modes are compared, the one that's passed over never has over 0.1 stop more range.
 
 Only tested: that a slight lead keeps the mode in use, when the warning is given, laying the rows out as tables, and the recommendation's sentences, with their numbers and their note about 0.5 DN.
+
+**Finding bad pixels** is only tested, against plain versions of its rule in Stet and in Python. One step is proved: the vector code's median of eight values is the lower middle one.
 
 **Your frames.** The compiler checks that the only files opened for writing are new ones.
 
