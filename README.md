@@ -112,7 +112,7 @@ The proofs are about runs that finish. Those about files suppose that no file ch
 - A pair's sums have each measured pixel of its two files once, and no other pixel, however the files are cut into bands. That's each one in the region and off the list, for any region and list, with SIMD or without. It's in the channel that has its corner of the whole frame's mosaic.
 - The same goes for the sums of the measured pixels that are clipped in either frame, in each channel that isn't too clipped to use.
 - In each such channel of a lit pair, bands are found just if the row sums of its measured, unclipped pixels meet NOTES.md's rule, with no rounding.
-- So changing pixels that are outside the region or on the list changes none of these, and the figures and the advice are worked out from these alone.
+- So changing pixels that are outside the region or on the list changes none of these, which are all that the fits below take from the pixels.
 - The pixels that are left out of a region are just those that were read from the list, whatever their order or repeats, and each channel keeps at least one.
 - Those sums are only filed under the ISO, mode, time, scene and levels that both files' headers give.
 - A header's fields are read as the table above says, and no header can crash the decoder.
