@@ -1,7 +1,7 @@
 # Notes
 
 ## Open questions
-None.
+- What should `--csv` give for a noise floor under 0.5 DN? The report has `<0.50` and `>10.67`, which aren't plain numbers, and bare `0.50` and `10.67` would chart as measurements, against rules 9 and 16. So `noise_dn`, `noise_e`, `dsnu_e` and `range_stops` are empty, and `note` gives the bounds after the limit. A chart has a gap there.
 
 ## Rules that must always hold
 1. The fast sums and clipped pixel counts are exactly those that the plain version gives.
@@ -18,6 +18,8 @@ None.
 12. A banded pair never enters a fit or has a say in a limit.
 13. A pixel that's outside the region, or on the list, never changes a sum, a figure or the advice.
 14. With any region and list, colors stay separate, and the fast sums are exactly the plain ones.
+15. Every row of `analyze --csv` has 13 cells, and a figure's cell is a plain number or empty.
+16. The CSV never disagrees with the report on the same frames and options, in a figure or in the mode that's recommended.
 
 ## Other rules
 - Only pixels in the region and off the list are measured. The rules below on clipping, lighting, bands and figures apply to what's left of each channel.
@@ -45,6 +47,7 @@ None.
 - A range ends by clipping only if a linear exposure reached 40% of the way to white, and a longer one clipped. If there's no such end and no bend, the limit is "not reached", and the range is only what was seen.
 - The gain is fitted to linear exposures up to 70% of the usable range. One whose variance is off the median trend by over 10% plus five standard errors is left out.
 - The advice starts in low gain, and switches only for over 0.1 stop more range, or if only the other mode is valid. It warns if the limits' intervals leave room for the other mode to lead by that much.
+- `analyze --csv` prints only a heading and a row for each channel of each setting, in the report's order, with no comma or quotes in a cell. A channel with too few valid exposures has no figures. `recommended` is `yes` just in the four rows of the mode that the advice chooses at that ISO. With `--exposures`, it's refused.
 - A shot that wasn't taken exactly twice is left out, and its files are named on standard error.
 - A damaged frame stops the run, and so do frames of one setting that differ in size, mosaic or levels, and a link that leads out of the folder. Hidden files and subfolders aren't searched.
 - A frame that's cut short or given another header during a run stops it, unless its pixels have been read by then or aren't needed. So does one that's rewritten while its pair is being read, if its modification time shows that.
