@@ -79,18 +79,33 @@ spec fn shows_noise(cells: [Text], figures: Figures) -> Bool {
 fn figure_cells(figures: Figures) -> List<Text> {
   claim shows_noise(result, figures)
 
+  readings(figures).map(reading => match reading {
+    :measured(number) => number
+    :under(number) => "<{number}"
+    :over(number) => ">{number}"
+    :unknown => "-"
+  })
+}
+
+// A figure that has been rounded for print, and whether it's only a bound.
+type Reading = measured(Text) | under(Text) | over(Text) | unknown
+
+// A channel's eight figures, in the order of their columns.
+fn readings(figures: Figures) -> List<Reading> {
   gain = figures.gain()
   is_bound = figures.is_noise_a_bound()
-  (under, over) = if is_bound { ("<", ">") } else { ("", "") }
+  noise = figures.noise_floor().to_fixed(2)
+  electrons = (figures.noise_floor() / gain).to_fixed(2)
+  stops = figures.dynamic_range().to_fixed(2)
   [
-    gain.to_fixed(4),
-    "{under}{figures.noise_floor().to_fixed(2)}",
-    "{under}{(figures.noise_floor() / gain).to_fixed(2)}",
-    if is_bound { "-" } else { (figures.offset_variation() / gain).to_fixed(2) },
-    (100.0 * figures.response_variation()).to_fixed(2),
-    figures.limit.signal.to_fixed(0),
-    (figures.limit.signal / gain).to_fixed(0),
-    "{over}{figures.dynamic_range().to_fixed(2)}",
+    :measured(gain.to_fixed(4)),
+    if is_bound { :under(noise) } else { :measured(noise) },
+    if is_bound { :under(electrons) } else { :measured(electrons) },
+    if is_bound { :unknown } else { :measured((figures.offset_variation() / gain).to_fixed(2)) },
+    :measured((100.0 * figures.response_variation()).to_fixed(2)),
+    :measured(figures.limit.signal.to_fixed(0)),
+    :measured((figures.limit.signal / gain).to_fixed(0)),
+    if is_bound { :over(stops) } else { :measured(stops) },
   ]
 }
 
