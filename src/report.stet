@@ -3,12 +3,14 @@ import unicode
 import ./advice { Choice }
 import ./area { Area }
 import ./defects { Defect }
-import ./frame { Channel, Mode }
+import ./frame { Channel, Mode, Sensitivity }
 import ./measurement { Measurement }
 import ./noise_floor
 import ./screen { Fault }
 import ./sums { PairSums }
 import ./transfer { Curve, Fate, Figures, min_noise }
+
+const too_few = "too few valid exposures"
 
 pub fn sums_csv(totals: PairSums) -> Text {
   var text = "channel,pixels,first,second,squared_differences,products,at_white,at_zero\n"
@@ -56,7 +58,7 @@ fn figures_row(channel: Channel, curve: Curve) -> List<Text> {
   var row: List<Text> = [channel.label]
   row.append(curve.figures.map(figure_cells) else List.filled(8, "-"))
   row.push("{curve.fates.count(fate => fate is :fitted)}/{curve.fates.size}")
-  row.push(curve.figures.map(limit_text) else "too few valid exposures")
+  row.push(curve.figures.map(limit_text) else too_few)
   row
 }
 
@@ -116,6 +118,41 @@ fn limit_text(figures: Figures) -> Text {
     :clips => "clips in {low}-{high} DN"
     :not_reached => "not reached by {low} DN"
   }
+}
+
+// The report's figures for a spreadsheet, with a row for each channel of each setting.
+pub fn figures_csv(measurements: [Measurement], choices: [Choice]) -> Text {
+  var text = "iso,mode,channel,gain_dn_per_e,noise_dn,noise_e,dsnu_e,prnu_percent,"
+  text.add("usable_dn,usable_e,range_stops,recommended,note\n")
+  for measured in measurements {
+    for channel in Channel.all {
+      row = csv_row(measured.sensitivity, channel, measured.curve(channel), choices)
+      text.add("{row.join(",")}\n")
+    }
+  }
+
+  text
+}
+
+fn csv_row(setting: Sensitivity, channel: Channel, curve: Curve, choices: [Choice]) -> List<Text> {
+  is_chosen = choices.any(choice => choice.iso == setting.iso and choice.pick?.mode == setting.mode)
+  var row: List<Text> = ["{setting.iso}", setting.mode.name, channel.label]
+  row.append(curve.figures.map(csv_cells) else List.filled(8, ""))
+  row.push(if is_chosen { "yes" } else { "no" })
+  row.push(curve.figures.map(csv_note) else too_few)
+  row
+}
+
+// A bound would be charted as if it had been measured, so it only goes in the note.
+fn csv_cells(figures: Figures) -> List<Text> {
+  readings(figures).map(reading => if reading is :measured(number) { number } else { "" })
+}
+
+fn csv_note(figures: Figures) -> Text {
+  limit = limit_text(figures)
+  [_, :under(noise), :under(electrons), _, _, _, _, :over(stops)] =
+    readings(figures) else return limit
+  "{limit}. Noise is under {noise} DN ({electrons} e-) and range is over {stops} stops."
 }
 
 // Counts the exposures that something was wrong with, in any channel. Being near or past the limit

@@ -1,8 +1,9 @@
-// Holds the printed report to a plain model, for sensors whose noise is on either side of 0.5 DN.
+// Holds the printed report to a plain model, and the CSV to the report, for sensors whose noise is
+// on either side of 0.5 DN.
 import ./exposure { Exposure }
-import ./frame { Sensitivity }
 import ./helpers { ideal_pair, ideal_sums }
 import ./screen { Pair }
+import ./sums { Sums }
 
 table Darkness    | noise: F64 {
   silent          | 0.01
@@ -98,4 +99,62 @@ test "the advice and its warning count noise under 0.5 DN as 0.5, and say so" (
 
   choices = advice.recommend([low.measure(:low), high.measure(:high)])
   expect recommendation(choices) == "{expected}\n"
+}
+
+// One setting's sweep. A channel that's `spoiled` is clipped in every dark pair.
+data Shoot { sensor: Sensor, spoiled: Channel? }
+
+fn Shoot.measure(self, iso: u16, mode: Mode) -> Measurement {
+  var measured = Measurement { ..@sensor.measure(mode), sensitivity: Sensitivity { iso, mode } }
+  channel = @spoiled else return measured
+  for edit one in measured.exposures {
+    if edit one.dark is some(pair) { pair.totals.add(channel, Sums { at_zero: 2001 }) }
+  }
+
+  measured
+}
+
+fn is_plain_number(cell: Str) -> Bool {
+  (whole, fraction) = cell.trim_prefix("-").cut('.')
+  whole.to_u64() is not none and (fraction else "0").to_u64() is not none
+}
+
+// What a reader would copy into a spreadsheet from a row of the report, with its note last.
+fn retyped(report_row: Str) -> (List<Text>, Text) {
+  words = report_row.words().map(word => "{word}")
+  var note = words[10..].join(" ")
+  if words[2].starts_with("<") {
+    note.add(". Noise is under {words[2][1..]} DN ({words[3][1..]} e-)")
+    note.add(" and range is over {words[8][1..]} stops.")
+  }
+
+  (words[1..9].map(word => if is_plain_number(word) { word } else { "" }), note)
+}
+
+// `shoots` are low and high gain at each of three ISOs, and any may be missing.
+test "the CSV has just the report's plain numbers, and its choice of mode" (shoots: [Shoot?; 6]) {
+  var measurements = List<Measurement>()
+  for at, planned in shoots {
+    shoot = planned else continue
+    measurements.push(shoot.measure(u16(100 << (at / 2)), Mode.all[at % 2]))
+  }
+
+  choices = advice.recommend(measurements)
+  sentences = recommendation(choices).lines().map(line => "{line}")
+  var expected = List<Text>()
+  for measured in measurements {
+    Sensitivity { iso, mode } = measured.sensitivity
+    is_advised =
+      sentences.any(line => line.starts_with("ISO {iso}:") and line.contains("{mode.name} gain"))
+    for at, label in ["R", "Gr", "Gb", "B"] {
+      (cells, note) = retyped(figures_table(measured).lines()[3 + at])
+      answer = if is_advised { "yes" } else { "no" }
+      expected.push("{iso},{mode.name},{label},{cells.join(",")},{answer},{note}")
+    }
+  }
+
+  csv = figures_csv(measurements, choices)
+  expect csv.lines()[1..].map(line => "{line}") == expected
+  expect csv.ends_with("\n") and not csv.contains("\"")
+  for line in csv.lines() { expect line.count(",") == 12 }
 }
