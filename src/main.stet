@@ -23,7 +23,8 @@ data AnalyzeOptions {
   region: Region?,     // measure only this part of the frames
   defects: cli.File?,  // leave out the pixels that this file lists, with x,y on each line
   exposures: Bool,     // also list each exposure, and what became of it
-}
+  csv: Bool,           // print the figures as CSV, in place of the report
+} where not (csv and exposures), "--csv can't be used with --exposures"
 
 data SumsOptions {
   region: Region?,     // measure only this part of the frames
@@ -67,6 +68,9 @@ fn analyze(folder: Path, options: AnalyzeOptions) -> Text {
   }
 
   measurements = frame_files.measure(folder, found.sweeps, area)
+  choices = advice.recommend(measurements)
+  if options.csv { return report.figures_csv(measurements, choices) }
+
   var sections = List<Text>()
   if report.area_line(area) is some(line) { sections.push(line) }
   for measured in measurements {
@@ -74,7 +78,7 @@ fn analyze(folder: Path, options: AnalyzeOptions) -> Text {
     if options.exposures { sections.push(report.exposures_table(measured)) }
   }
 
-  sections.push(report.recommendation(advice.recommend(measurements)))
+  sections.push(report.recommendation(choices))
   sections.join("\n")
 }
 

@@ -483,16 +483,16 @@ fn retouch(name: Str, change: fn(Int, Int, Int) -> Int) {
 }
 
 // A pair of four rows, whose first frame is flat. White is 3391 DN above black.
-fn write_rippled_pair(scene: Scene, step: Step, mode: Mode = :low) {
+fn write_rippled_pair(scene: Scene, step: Step, mode: Mode = :low, iso: u16 = 100) {
   (micros, signal, ripple) = step
   level = 8256 + signal
   row = swings_of(ripple).map(swing => u16(level + swing))
   header = Header {
     grid: Grid { width: row.size, height: 4, mosaic: :rggb, black: 8256, white: 11_647 },
-    shot: Shot { sensitivity: Sensitivity { iso: 100, mode }, scene, micros },
+    shot: Shot { sensitivity: Sensitivity { iso, mode }, scene, micros },
   }
 
-  stem = "in/{mode.name}-{micros}-{scene.name}"
+  stem = "in/{if iso == 100 { "" } else { "iso{iso}-" }}{mode.name}-{micros}-{scene.name}"
   write_frame("{stem}-a.raw", header, List.filled(4 * row.size, u16(level)))
   write_frame("{stem}-b.raw", header, row + row + row + row)
 }
@@ -1178,5 +1178,310 @@ test "defects never lists from a pair that's half old and half new" with scenari
     expect is_refused
       or during == CommandResult { stdout: "3,3,high\n" }
       or during == run_command("defects a b")
+  })
+}
+
+const csv_heading = "iso,mode,channel,gain_dn_per_e,noise_dn,noise_e,dsnu_e,prnu_percent,usable_dn,usable_e,range_stops,recommended,note"
+
+// The greens have fixed variation, of 1 DN in darkness and 10 DN in the light.
+fn write_patterned_pair(scene: Scene, micros: u32, signal: Int, swings: Swings) {
+  depth = if signal == 3391 { 0 } else if scene is :lit { 10 } else { 1 }
+  write_drawn_pair(scene, micros, 16, 4, (x, y) => {
+    level = signal + (x + y) % 2 * if y < 2 { depth } else { -depth }
+    swing = swings[2 * (y % 2) + x % 2][x / 4]
+    (level, if x % 4 < 2 { level + swing } else { level - swing })
+  })
+}
+
+test "the CSV gives each color its own figures" with scenarios {
+  expected = """
+    {csv_heading}
+    100,low,R,0.0216,1.46,67.51,0.00,0.00,3364,155491,11.17,yes,clips in 3072-3391 DN
+    100,low,Gr,0.0213,2.19,102.94,48.53,0.50,3346,157237,10.58,yes,clips in 3072-3391 DN
+    100,low,Gb,0.0216,1.03,47.83,47.83,0.50,3347,155001,11.66,yes,clips in 3072-3391 DN
+    100,low,B,0.0214,2.92,136.66,0.00,0.00,3363,157335,10.17,yes,clips in 3072-3391 DN
+
+    """
+
+  steps: List<(u32, Int, Swings)> = [
+    (5, 256, [[3, 4, 4, 4], [3, 4, 5, 5], [3, 3, 4, 4], [4, 4, 6, 6]]),
+    (10, 512, [[5, 5, 5, 5], [5, 5, 6, 6], [4, 5, 5, 5], [5, 6, 6, 7]]),
+    (15, 768, [[6, 6, 6, 6], [5, 6, 7, 7], [5, 6, 6, 6], [6, 7, 7, 7]]),
+    (20, 1024, [[6, 7, 7, 7], [6, 6, 8, 8], [5, 7, 7, 7], [6, 8, 8, 8]]),
+    (25, 1280, [[7, 7, 8, 8], [7, 8, 8, 8], [6, 7, 8, 8], [8, 8, 8, 9]]),
+    (30, 1536, [[7, 7, 9, 9], [7, 8, 9, 9], [8, 8, 8, 8], [8, 9, 9, 9]]),
+    (40, 2048, [[9, 9, 9, 10], [8, 10, 10, 10], [9, 9, 9, 10], [10, 10, 10, 10]]),
+    (60, 3072, [[11, 11, 11, 12], [11, 11, 12, 12], [11, 11, 11, 12], [11, 12, 12, 12]]),
+    (80, 3391, [[0; 4]; 4]),
+  ]
+
+  with_tool(() => {
+    for (micros, signal, swings) in steps {
+      write_patterned_pair(:lit, micros, signal, swings)
+      write_patterned_pair(:dark, micros, 0, [[2; 4], [3; 4], [0, 0, 2, 2], [4; 4]])
+    }
+
+    expect run_command("analyze in --csv") == CommandResult { stdout: expected }
+  })
+}
+
+// How much the frames differ in each four of 16 columns, in every channel.
+type Swing = [Int; 4]
+
+// A sweep of up to nine exposures, of which the ninth clips. `lit` has a swing for each.
+fn write_setting(iso: u16, mode: Mode, darkness: Swing, lit: [Swing]) {
+  for at, swing in lit {
+    (micros, signal, _) = wide_steps[at]
+    write_rippled_pair(:lit, (micros, signal, swing.map(size => (1, size))), mode, iso)
+    write_rippled_pair(:dark, (micros, 0, darkness.map(size => (1, size))), mode, iso)
+  }
+}
+
+const quiet_swings: List<Swing> = [
+  [3, 4, 4, 4],
+  [5, 5, 5, 5],
+  [6, 6, 6, 6],
+  [6, 7, 7, 7],
+  [7, 7, 8, 8],
+  [7, 7, 9, 9],
+  [9, 9, 9, 10],
+  [11, 11, 11, 12],
+  [0; 4],
+]
+
+const noisy_swings: List<Swing> = [
+  [3, 4, 5, 5],
+  [5, 5, 6, 6],
+  [5, 6, 7, 7],
+  [6, 6, 8, 8],
+  [7, 8, 8, 8],
+  [7, 8, 9, 9],
+  [8, 10, 10, 10],
+  [11, 11, 12, 12],
+  [0; 4],
+]
+
+// At ISO 1600, low gain's lead is too slight for a switch back.
+test "the CSV is in order of ISO, and marks the mode that the advice chooses" with scenarios {
+  expected = """
+    {csv_heading}
+    50,low,R,0.0216,1.46,67.51,0.00,0.00,3364,155491,11.17,yes,clips in 3072-3391 DN
+    50,low,Gr,0.0216,1.46,67.51,0.00,0.00,3364,155491,11.17,yes,clips in 3072-3391 DN
+    50,low,Gb,0.0216,1.46,67.51,0.00,0.00,3364,155491,11.17,yes,clips in 3072-3391 DN
+    50,low,B,0.0216,1.46,67.51,0.00,0.00,3364,155491,11.17,yes,clips in 3072-3391 DN
+    50,high,R,0.0425,2.19,51.49,0.00,0.00,3353,78805,10.58,no,clips in 3072-3391 DN
+    50,high,Gr,0.0425,2.19,51.49,0.00,0.00,3353,78805,10.58,no,clips in 3072-3391 DN
+    50,high,Gb,0.0425,2.19,51.49,0.00,0.00,3353,78805,10.58,no,clips in 3072-3391 DN
+    50,high,B,0.0425,2.19,51.49,0.00,0.00,3353,78805,10.58,no,clips in 3072-3391 DN
+    800,low,R,0.0214,2.92,136.66,0.00,0.00,3363,157335,10.17,no,clips in 3072-3391 DN
+    800,low,Gr,0.0214,2.92,136.66,0.00,0.00,3363,157335,10.17,no,clips in 3072-3391 DN
+    800,low,Gb,0.0214,2.92,136.66,0.00,0.00,3363,157335,10.17,no,clips in 3072-3391 DN
+    800,low,B,0.0214,2.92,136.66,0.00,0.00,3363,157335,10.17,no,clips in 3072-3391 DN
+    800,high,R,0.0428,1.46,34.10,0.00,0.00,3354,78299,11.16,yes,clips in 3072-3391 DN
+    800,high,Gr,0.0428,1.46,34.10,0.00,0.00,3354,78299,11.16,yes,clips in 3072-3391 DN
+    800,high,Gb,0.0428,1.46,34.10,0.00,0.00,3354,78299,11.16,yes,clips in 3072-3391 DN
+    800,high,B,0.0428,1.46,34.10,0.00,0.00,3354,78299,11.16,yes,clips in 3072-3391 DN
+    1600,low,R,0.0216,2.76,127.38,0.00,0.00,3363,155396,10.25,no,clips in 3072-3391 DN
+    1600,low,Gr,0.0216,2.76,127.38,0.00,0.00,3363,155396,10.25,no,clips in 3072-3391 DN
+    1600,low,Gb,0.0216,2.76,127.38,0.00,0.00,3363,155396,10.25,no,clips in 3072-3391 DN
+    1600,low,B,0.0216,2.76,127.38,0.00,0.00,3363,155396,10.25,no,clips in 3072-3391 DN
+    1600,high,R,0.0430,2.92,67.88,0.00,0.00,3352,77897,10.16,yes,clips in 3072-3391 DN
+    1600,high,Gr,0.0430,2.92,67.88,0.00,0.00,3352,77897,10.16,yes,clips in 3072-3391 DN
+    1600,high,Gb,0.0430,2.92,67.88,0.00,0.00,3352,77897,10.16,yes,clips in 3072-3391 DN
+    1600,high,B,0.0430,2.92,67.88,0.00,0.00,3352,77897,10.16,yes,clips in 3072-3391 DN
+
+    """
+
+  with_tool(() => {
+    write_setting(50, :low, [2; 4], quiet_swings)
+    write_setting(50, :high, [3; 4], [
+      [5, 5, 6, 6],
+      [6, 6, 8, 8],
+      [7, 8, 9, 9],
+      [8, 10, 10, 10],
+      [9, 11, 11, 11],
+      [11, 11, 12, 12],
+      [12, 12, 14, 14],
+      [16, 16, 16, 16],
+      [0; 4],
+    ])
+    write_setting(800, :low, [4; 4], [
+      [4, 4, 6, 6],
+      [5, 6, 6, 7],
+      [6, 7, 7, 7],
+      [6, 8, 8, 8],
+      [8, 8, 8, 9],
+      [8, 9, 9, 9],
+      [10, 10, 10, 10],
+      [11, 12, 12, 12],
+      [0; 4],
+    ])
+    write_setting(800, :high, [2; 4], [
+      [5, 5, 5, 5],
+      [6, 7, 7, 7],
+      [7, 7, 9, 9],
+      [9, 9, 9, 10],
+      [9, 10, 11, 11],
+      [11, 11, 11, 12],
+      [13, 13, 13, 13],
+      [15, 16, 16, 16],
+      [0; 4],
+    ])
+    write_setting(
+      1600,
+      :low,
+      [3, 4, 4, 4],
+      [
+        [5, 5, 5, 5],
+        [6, 6, 6, 6],
+        [6, 7, 7, 7],
+        [7, 7, 8, 8],
+        [7, 7, 9, 9],
+        [8, 9, 9, 9],
+        [9, 10, 10, 10],
+        [11, 12, 12, 12],
+        [0; 4],
+      ],
+    )
+    write_setting(1600, :high, [4; 4], [
+      [5, 6, 6, 7],
+      [6, 8, 8, 8],
+      [8, 9, 9, 9],
+      [10, 10, 10, 10],
+      [11, 11, 11, 11],
+      [11, 12, 12, 12],
+      [13, 13, 14, 14],
+      [16, 16, 16, 17],
+      [0; 4],
+    ])
+    expect run_command("analyze in --csv") == CommandResult { stdout: expected }
+  })
+}
+
+test "a channel with too few valid exposures has empty cells, and its mode isn't marked"
+    with scenarios {
+  expected = """
+    {csv_heading}
+    100,low,R,0.0213,2.19,102.94,0.00,0.00,3364,158048,10.58,yes,clips in 3072-3391 DN
+    100,low,Gr,0.0213,2.19,102.94,0.00,0.00,3364,158048,10.58,yes,clips in 3072-3391 DN
+    100,low,Gb,0.0213,2.19,102.94,0.00,0.00,3364,158048,10.58,yes,clips in 3072-3391 DN
+    100,low,B,0.0213,2.19,102.94,0.00,0.00,3364,158048,10.58,yes,clips in 3072-3391 DN
+    100,high,R,0.0216,1.46,67.51,0.00,0.00,3364,155491,11.17,no,clips in 3072-3391 DN
+    100,high,Gr,0.0216,1.46,67.51,0.00,0.00,3364,155491,11.17,no,clips in 3072-3391 DN
+    100,high,Gb,0.0216,1.46,67.51,0.00,0.00,3364,155491,11.17,no,clips in 3072-3391 DN
+    100,high,B,,,,,,,,,no,too few valid exposures
+    800,low,R,,,,,,,,,no,too few valid exposures
+    800,low,Gr,,,,,,,,,no,too few valid exposures
+    800,low,Gb,,,,,,,,,no,too few valid exposures
+    800,low,B,,,,,,,,,no,too few valid exposures
+
+    """
+
+  with_tool(() => {
+    write_setting(100, :low, [3; 4], noisy_swings)
+    write_setting(100, :high, [2; 4], quiet_swings)
+    write_setting(800, :low, [2; 4], quiet_swings[..3])
+    for micros in [20, 25, 30, 40, 60] {
+      for name in ["in/high-{micros}-lit-a.raw", "in/high-{micros}-lit-b.raw"] {
+        retouch(name, (x, y, pixel) => if x % 2 == 1 and y % 2 == 1 { 11_647 } else { pixel })
+      }
+    }
+
+    expect run_command("analyze in --csv") == CommandResult { stdout: expected }
+  })
+}
+
+test "the CSV notes each kind of limit, and an unpaired frame stays out of it" with scenarios {
+  expected = """
+    {csv_heading}
+    100,low,R,0.0218,1.46,66.86,0.00,0.00,2099,96094,10.49,yes,bends in 2048-2304 DN
+    100,low,Gr,0.0218,1.46,66.86,0.00,0.00,2099,96094,10.49,yes,bends in 2048-2304 DN
+    100,low,Gb,0.0218,1.46,66.86,0.00,0.00,2099,96094,10.49,yes,bends in 2048-2304 DN
+    100,low,B,0.0218,1.46,66.86,0.00,0.00,2099,96094,10.49,yes,bends in 2048-2304 DN
+    100,high,R,0.0214,2.19,102.26,0.00,0.00,2048,95595,9.87,no,not reached by 2048 DN
+    100,high,Gr,0.0214,2.19,102.26,0.00,0.00,2048,95595,9.87,no,not reached by 2048 DN
+    100,high,Gb,0.0214,2.19,102.26,0.00,0.00,2048,95595,9.87,no,not reached by 2048 DN
+    100,high,B,0.0214,2.19,102.26,0.00,0.00,2048,95595,9.87,no,not reached by 2048 DN
+
+    """
+
+  with_tool(() => {
+    write_setting(100, :low, [2; 4], quiet_swings[..7])
+    write_rippled_pair(:lit, (50, 2304, [(1, 9), (3, 10)]))
+    write_rippled_pair(:dark, (50, 0, narrow_darkness))
+    write_setting(100, :high, [3; 4], noisy_swings[..7])
+    (header, pixels) = read_frame("in/low-5-dark-a.raw")
+    write_frame(
+      "in/extra.raw",
+      Header { ..header, shot: Shot { ..header.shot, micros: 77 } },
+      pixels,
+    )
+    expect run_command("analyze in --csv") == CommandResult {
+      stdout: expected,
+      stderr: "noisebench: extra.raw: left out, since its shot wasn't taken exactly twice\n",
+    }
+  })
+}
+
+test "the CSV of a region and a list has no line about them" with scenarios {
+  expected = """
+    {csv_heading}
+    100,low,R,0.0214,1.46,68.13,0.00,0.00,3364,156933,11.17,yes,clips in 3072-3391 DN
+    100,low,Gr,0.0213,2.19,102.94,0.00,0.00,3364,158048,10.58,yes,clips in 3072-3391 DN
+    100,low,Gb,0.0216,1.03,47.83,0.00,0.00,3364,155811,11.67,yes,clips in 3072-3391 DN
+    100,low,B,0.0218,2.92,134.15,0.00,0.00,3363,154441,10.17,yes,clips in 3072-3391 DN
+
+    """
+
+  steps: List<(u32, Int, Swings)> = [
+    (5, 256, [[4, 4, 6, 6], [3, 3, 4, 4], [3, 4, 5, 5], [3, 4, 4, 4]]),
+    (10, 512, [[5, 6, 6, 7], [4, 5, 5, 5], [5, 5, 6, 6], [5, 5, 5, 5]]),
+    (15, 768, [[6, 7, 7, 7], [5, 6, 6, 6], [5, 6, 7, 7], [6, 6, 6, 6]]),
+    (20, 1024, [[6, 8, 8, 8], [5, 7, 7, 7], [6, 6, 8, 8], [6, 7, 7, 7]]),
+    (25, 1280, [[8, 8, 8, 9], [6, 7, 8, 8], [7, 8, 8, 8], [7, 7, 8, 8]]),
+    (30, 1536, [[8, 9, 9, 9], [8, 8, 8, 8], [7, 8, 9, 9], [7, 7, 9, 9]]),
+    (40, 2048, [[10, 10, 10, 10], [9, 9, 9, 10], [8, 10, 10, 10], [9, 9, 9, 10]]),
+    (60, 3072, [[11, 12, 12, 12], [11, 11, 11, 12], [11, 11, 12, 12], [11, 11, 11, 12]]),
+    (80, 3391, [[0; 4]; 4]),
+  ]
+
+  with_tool(() => {
+    for (micros, signal, swings) in steps {
+      write_bordered_pair(:lit, micros, signal, swings)
+      write_bordered_pair(:dark, micros, 0, [[4; 4], [0, 0, 2, 2], [3; 4], [2; 4]])
+    }
+
+    write_file("bad.txt", "18,4\n3,1\n19,4\n3,1\n")
+    expect run_command("analyze in --csv --region 3,1,16,4 --defects bad.txt")
+      == CommandResult { stdout: expected }
+  })
+}
+
+test "a bound is never in a figure's cell, though noise of exactly 0.5 DN is" with scenarios {
+  expected = """
+    {csv_heading}
+    100,low,R,0.0384,0.71,18.42,0.00,0.00,813,21185,10.17,yes,clips in 800-831 DN
+    100,low,Gr,0.0392,0.50,12.76,0.00,0.00,813,20748,10.67,yes,clips in 800-831 DN
+    100,low,Gb,0.0384,0.71,18.42,0.00,0.00,813,21185,10.17,yes,clips in 800-831 DN
+    100,low,B,0.0396,,,,0.00,813,20537,,yes,clips in 800-831 DN. Noise is under 0.50 DN (12.63 e-) and range is over 10.67 stops.
+
+    """
+
+  with_tool(() => {
+    write_10_bit_sweep(:low, [noise_71, noise_50, noise_71, noise_35])
+    expect run_command("analyze in --csv") == CommandResult { stdout: expected }
+  })
+}
+
+test "--csv is refused with --exposures, and a refused run prints no heading" with scenarios {
+  with_tool(() => {
+    write_setting(100, :low, [2; 4], quiet_swings[..2])
+    both = run_command("analyze in {each("--csv --exposures", "--exposures --csv")}")
+    expect both.exit_code == 2 and both.stdout == ""
+    expect both.stderr.contains("--csv can't be used with --exposures")
+
+    write_file("in/short.raw", "NBR1")
+    expect run_command("analyze in --csv")
+      == refusal(`"in/short.raw": it doesn't begin with a frame's header`)
   })
 }
