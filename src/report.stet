@@ -135,12 +135,38 @@ pub fn figures_csv(measurements: [Measurement], choices: [Choice]) -> Text {
 }
 
 fn csv_row(setting: Sensitivity, channel: Channel, curve: Curve, choices: [Choice]) -> List<Text> {
+  claim result.size == 13
+  claim result[0] == "{setting.iso}", result[1] == setting.mode.name, result[2] == channel.label
+  claim result[11] == if is_picked(choices, setting) { "yes" } else { "no" }
+
   is_chosen = choices.any(choice => choice.iso == setting.iso and choice.pick?.mode == setting.mode)
   var row: List<Text> = ["{setting.iso}", setting.mode.name, channel.label]
   row.append(curve.figures.map(csv_cells) else List.filled(8, ""))
   row.push(if is_chosen { "yes" } else { "no" })
   row.push(curve.figures.map(csv_note) else too_few)
   row
+}
+
+spec fn is_picked(choices: [Choice], setting: Sensitivity) -> Bool {
+  any choice in choices {
+    choice.iso == setting.iso and choice.pick is some(pick) and pick.mode == setting.mode
+  }
+}
+
+// Each figure's cell is the report's, or else empty. It's empty just if the channel has no figures,
+// or if it's one of the four that a noise floor under 0.5 DN leaves unmeasured.
+pub proof fn csv_agrees_with_report(
+  setting: Sensitivity,
+  channel: Channel,
+  curve: Curve,
+  choices: [Choice],
+) {
+  claim every at in 0..8 {
+    is_measured =
+      curve.figures is some(figures) and (figures.is_measurable() or at is not 1 | 2 | 3 | 7)
+    csv_row(setting, channel, curve, choices)[3 + at]
+      == if is_measured { figures_row(channel, curve)[1 + at] } else { "" }
+  }
 }
 
 // A bound would be charted as if it had been measured, so it only goes in the note.
