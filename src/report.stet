@@ -124,9 +124,11 @@ fn limit_text(figures: Figures) -> Text {
 pub fn figures_csv(measurements: [Measurement], choices: [Choice]) -> Text {
   var text = "iso,mode,channel,gain_dn_per_e,noise_dn,noise_e,dsnu_e,prnu_percent,"
   text.add("usable_dn,usable_e,range_stops,recommended,note\n")
+  chosen = chosen_settings(choices)
   for measured in measurements {
+    is_chosen = chosen.has(measured.sensitivity)
     for channel in Channel.all {
-      row = csv_row(measured.sensitivity, channel, measured.curve(channel), choices)
+      row = csv_row(measured.sensitivity, channel, measured.curve(channel), is_chosen)
       text.add("{row.join(",")}\n")
     }
   }
@@ -134,23 +136,31 @@ pub fn figures_csv(measurements: [Measurement], choices: [Choice]) -> Text {
   text
 }
 
-fn csv_row(setting: Sensitivity, channel: Channel, curve: Curve, choices: [Choice]) -> List<Text> {
+fn chosen_settings(choices: [Choice]) -> Set<Sensitivity> {
+  claim every setting: Sensitivity {
+    result.has(setting) == any choice in choices {
+      choice.iso == setting.iso and choice.pick is some(pick) and pick.mode == setting.mode
+    }
+  }
+
+  var chosen = Set<Sensitivity>()
+  for choice in choices {
+    if choice.pick is some(pick) { chosen.add(Sensitivity { iso: choice.iso, mode: pick.mode }) }
+  }
+
+  chosen
+}
+
+fn csv_row(setting: Sensitivity, channel: Channel, curve: Curve, is_chosen: Bool) -> List<Text> {
   claim result.size == 13
   claim result[0] == "{setting.iso}", result[1] == setting.mode.name, result[2] == channel.label
-  claim result[11] == if is_picked(choices, setting) { "yes" } else { "no" }
+  claim result[11] == if is_chosen { "yes" } else { "no" }
 
-  is_chosen = choices.any(choice => choice.iso == setting.iso and choice.pick?.mode == setting.mode)
   var row: List<Text> = ["{setting.iso}", setting.mode.name, channel.label]
   row.append(curve.figures.map(csv_cells) else List.filled(8, ""))
   row.push(if is_chosen { "yes" } else { "no" })
   row.push(curve.figures.map(csv_note) else too_few)
   row
-}
-
-spec fn is_picked(choices: [Choice], setting: Sensitivity) -> Bool {
-  any choice in choices {
-    choice.iso == setting.iso and choice.pick is some(pick) and pick.mode == setting.mode
-  }
 }
 
 // Each figure's cell is the report's, or else empty. It's empty just if the channel has no figures,
@@ -159,12 +169,12 @@ pub proof fn csv_agrees_with_report(
   setting: Sensitivity,
   channel: Channel,
   curve: Curve,
-  choices: [Choice],
+  is_chosen: Bool,
 ) {
   claim every at in 0..8 {
     is_measured =
       curve.figures is some(figures) and (figures.is_measurable() or at is not 1 | 2 | 3 | 7)
-    csv_row(setting, channel, curve, choices)[3 + at]
+    csv_row(setting, channel, curve, is_chosen)[3 + at]
       == if is_measured { figures_row(channel, curve)[1 + at] } else { "" }
   }
 }
