@@ -6,6 +6,7 @@ Reduces pairs of evenly lit test frames to a camera sensor's gain, noise floor a
     tmp/noisebench simulate --out tmp/frames         # a session from the invented sensor
     tmp/noisebench analyze tmp/frames
     tmp/noisebench analyze tmp/frames --exposures    # also what became of each exposure
+    tmp/noisebench analyze tmp/frames --csv          # the figures, for a spreadsheet
     tmp/noisebench sums tmp/frames/iso100-low-012000us-lit-?.raw    # --plain leaves out SIMD
 
 For a real module, first choose a region and list its bad pixels, as "A lens and bad pixels" shows.
@@ -38,6 +39,22 @@ Whole pixel values can't settle a noise floor under 0.5 DN, as a quiet 10-bit se
 The gain can be several percent off in such a channel. The recommendation, its margin and its warning use the range so counted, and the ISO's line ends with `Noise under 0.5 DN was counted as 0.5.`
 
 The exit code is 0 for a report, even one that can recommend nothing, 2 for a bad command line or file, and 3 if output was lost.
+
+## For a spreadsheet
+`analyze --csv` prints only a heading and a row for each channel of each setting, in the report's order. It works with `--region` and `--defects`, and is refused with `--exposures`. The rows for the table above are:
+
+    iso,mode,channel,gain_dn_per_e,noise_dn,noise_e,dsnu_e,prnu_percent,usable_dn,usable_e,range_stops,recommended,note
+    800,high,R,1.2575,1.59,1.26,1.50,1.02,3596,2859,11.14,yes,clips in 3048-3839 DN
+    800,high,Gr,1.1931,1.53,1.28,1.50,0.98,3598,3015,11.20,yes,clips in 3048-3839 DN
+    800,high,Gb,1.1901,1.53,1.29,1.50,1.00,3597,3022,11.19,yes,clips in 3048-3839 DN
+    800,high,B,1.1467,1.47,1.28,1.50,0.97,3601,3141,11.26,yes,clips in 2895-3648 DN
+
+The eight figures are the report's, and each cell has a plain number or nothing. `recommended` is `yes` in the four rows of the mode that's chosen at that ISO, and `note` is what the report has under `limit`. The warning that more exposures could change the choice is only in the report.
+
+A channel with too few valid exposures has no figures. One whose noise floor is under 0.5 DN has no noise, DSNU or range, since a bound would chart as a measurement. Its note gives the bounds, and its mode can still be recommended:
+
+    100,low,R,0.0398,,,,0.00,813,20416,,yes,clips in 800-831 DN. Noise is under 0.50 DN (12.55 e-) and range is over 10.67 stops.
+    100,high,R,,,,,,,,,no,too few valid exposures
 
 ## A lens and bad pixels
 A lens's falloff reads as PRNU, and so do focus pixels. Stuck pixels can void a whole session. So measure a small, evenly lit region, without its bad pixels. Find those in a long dark pair, which shows hot ones, and in a moderately lit pair, which shows dead and dim ones, and join the two lists:
@@ -138,6 +155,13 @@ Only tested: the formulas for the gain, the noise, the limit, DSNU and PRNU, whi
 - When two modes are compared, the one that's passed over never has over 0.1 stop more range.
 
 Only tested: that a slight lead keeps the mode in use, when the warning is given, laying the rows out as tables, and the recommendation's sentences, with their numbers and their note about 0.5 DN.
+
+**CSV.** It's proved that:
+- A row is made of 13 cells, and begins with its ISO, mode and channel.
+- Each figure's cell has just what the report's row has for the same fit, or else is empty. All eight are empty if the channel has no figures, the two of noise, DSNU and the range are if its noise floor is a bound, and the rest are the report's.
+- The settings that count as recommended are just those that the advice chose.
+
+Only tested: that a printed figure is a plain number, that no cell has a comma or quotes, the note, the heading, the refusal, and putting the rows together, each with its own setting's fit and its `yes` or `no`. The whole CSV is compared with the printed report, on generated sensors and in the built program.
 
 **Finding bad pixels** is only tested, against plain versions of its rule in Stet and in Python. One step is proved: the vector code's median of eight values is the lower middle one.
 
