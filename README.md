@@ -126,18 +126,22 @@ The proofs are about runs that finish. Those about files suppose that no file ch
 
 **Sums.** src/exact.stet says what each sum means. It's proved that:
 - The SIMD sums and clipped counts equal the plain ones, in both kinds of vector code, for frames of any size.
-- A pair's sums have each measured pixel of its two files once, and no other pixel, however the files are cut into bands. That's each one in the region and off the list, for any region and list, with SIMD or without. It's in the channel that has its corner of the whole frame's mosaic.
+- A pair's sums count each measured pixel once, and no other pixel. A pixel is measured if it's in the region and off the list. It counts toward the color that the whole frame's mosaic gives it. That holds for any region and list, with SIMD or without.
 - The same goes for the sums of the measured pixels that are clipped in either frame, in each channel that isn't too clipped to use.
 - In each such channel of a lit pair, bands are found just if the row sums of its measured, unclipped pixels meet NOTES.md's rule, with no rounding.
 - So changing pixels that are outside the region or on the list changes none of these, which are all that the fits below take from the pixels.
-- The pixels that are left out of a region are just those that were read from the list, whatever their order or repeats, and each channel keeps at least one.
-- Those sums are only filed under the ISO, mode, time, scene and levels that both files' headers give.
+- The pixels that are left out of a region are just the listed ones, whatever their order or repeats, and each channel keeps at least one.
+- A pair's sums are only filed under the ISO, mode, time, scene and levels that both files' headers give.
 - A header's fields are read as the table above says, and no header can crash the decoder.
 
 Only tested: reading the region and the list from their text and passing them on, the refusals, the count in the report's first line, that the rule on bands, which is proved in terms of sums, gives the variances that NOTES.md describes, which color each mosaic has in each corner, that every shot taken twice is found and paired, that the quicker vector code takes on the bands that it should, and that a pair which is rewritten during a run is never used half old and half new, if its modification time shows the change. The built program's sums are also compared with Python's.
 
 **Fits.** It's proved that:
-- A pair, lit or dark, passes a channel's screen just if at most 1 in 1,000 of that channel's pixels are clipped, no channel shows mismatched lighting, by its means or by bands, the channel has some random noise, and, if it's lit, neither frame has over 1% more signal in that channel.
+- A pair, lit or dark, passes the checks for a channel just if all of these hold:
+  - At most 1 in 1,000 of that channel's values are clipped, counting both frames together.
+  - No channel shows mismatched lighting, by its means or by bands.
+  - The channel has some random noise.
+  - If the pair is lit, neither frame has over 1% more signal than the other in that channel.
 - A pair that passes gives the channel the exact sums of its unclipped pixels.
 - The points that a channel's gain is fitted to are its own sums, from pairs that passed.
 - Its noise floor comes from its own sums, in one of the three shortest dark pairs that passed. That's the shortest with at most 5% more noise than each of the three, and no shorter exposure is fitted.
@@ -146,22 +150,22 @@ Only tested: reading the region and the list from their text and passing them on
 - The only pairs left unread are dark ones, and no sums that they could have would change a figure, or what became of an exposure.
 - Adding any fixed pattern to both frames leaves their random noise as it was, unless it changes which pixels are clipped.
 
-Only tested: the formulas for the gain, the noise, the limit, DSNU and PRNU, which are held to ideal data and to the simulated sensor's true values, and which of the exposures that passed are then left out as too dim, off the line or off the trend. That includes where the line is drawn, and which runs off it end the range. So nothing proves that a good sweep gets figures, or that a limit's interval holds the true one.
+Only tested: the formulas for the gain, the noise, the limit, DSNU and PRNU, which are held to ideal data and to the simulated sensor's true values, and which of the exposures that passed are then left out as too dim, off the line or off the trend. That includes where the line is drawn, and which runs off it end the range. So nothing proves that a good sweep gets figures, or that a limit's interval holds the true one. The checks for mismatched lighting only compare a pair's two frames, so a pair whose frames are both too dim or too bright passes them, and can move a limit.
 
 **Ranges and advice.** It's proved that:
 - A noise floor under 0.5 DN counts as 0.5, and any other as it was measured, in a channel's printed range and in each range that the advice and its warning compare. A mode's range is its worst channel's.
 - A channel's row has `<`, `>` and no DSNU if its noise floor is a bound, and otherwise the noise and the range as they were measured.
-- A mode is only chosen for an ISO if each of its four channels has at least 5 exposures in its noise fit there. Every ISO gets a choice, which weighs every such mode.
-- When two modes are compared, the one that's passed over never has over 0.1 stop more range.
+- A mode is only chosen for an ISO if each of its four channels has at least 5 exposures in its noise fit there. Every such mode is weighed, and if an ISO has one, a mode is chosen.
+- When two modes are compared, the one that's passed over never has over 0.1 stop more range, by the estimates above. Its true range may be more.
 
 Only tested: that a slight lead keeps the mode in use, when the warning is given, laying the rows out as tables, and the recommendation's sentences, with their numbers and their note about 0.5 DN.
 
 **CSV.** It's proved that:
 - A row is made of 13 cells, and begins with its ISO, mode and channel.
-- Each figure's cell has just what the report's row has for the same fit, or else is empty. All eight are empty if the channel has no figures, the two of noise, DSNU and the range are if its noise floor is a bound, and the rest are the report's.
-- The settings that count as recommended are just those that the advice chose.
+- Each figure's cell is the same as the report's, with two exceptions. A channel with no figures has all eight empty. One whose noise floor is under 0.5 DN has its noise, DSNU and range empty.
+- The list of recommended settings, from which `yes` and `no` are filled in, is just what the advice chose.
 
-Only tested: that a printed figure is a plain number, that no cell has a comma or quotes, the note, the heading, the refusal, and putting the rows together, each with its own setting's fit and its `yes` or `no`. The whole CSV is compared with the printed report, on generated sensors and in the built program.
+Only tested: that each row gets its own setting's figures and its own `yes` or `no`, that each figure is under the right heading, that it's a plain number, that no cell has a comma or quotes, the note, and the refusal of `--exposures`. The whole CSV is compared with the printed report, on generated sensors and in the built program.
 
 **Finding bad pixels** is only tested, against plain versions of its rule in Stet and in Python. One step is proved: the vector code's median of eight values is the lower middle one.
 
