@@ -43,3 +43,48 @@ Each of these follows the rules as they're written, or a common convention, and 
 6. **Should one oddly quiet dark pair set the noise floor?** If one of the three shortest has 0.67 DN and every other dark pair 1.5, the other two are blamed for extra noise, and 11.2 stops read 12.4.
 
 README.md's limits on falloff, clusters, faint bands, unlisted hot pixels, coarse steps and three spoiled dark pairs were seen, about as it describes them. The owner has accepted those already.
+
+## 2027-01-08, at 0d2b8c2
+One minor bug, and seven more questions for the owner. The code hasn't changed since the review above, so its bug and its questions are still open.
+
+### Tried
+- Regions from 4 by 4 to 128 by 96, all over the simulated session, against the sensor's true figures.
+- 260 sweeps of unspoiled sensors from a separate simulator, at 8 to 14 bits, over 6 to 12 stops, with 1 to 6 steps a stop. None crashed. The gain was within 8% wherever the noise floor was measurable, and at worst 13% off where it wasn't. About one in five had a channel with no figures. Most of those were too quiet for whole pixel values, or had a well of only 300 e-.
+- Shifted bit depths, a black level that drifts, knees, a converter that stops short of white, row noise in darkness, a light leak, a shadow, and exposures of up to 50 minutes.
+- `sums` of very wide and very tall frames, with odd regions and a whole row listed. It matched Python, both here and under valgrind, which has no AVX-512.
+- A 12-megapixel sweep with falloff, and a list of all that's outside a circle (1.2 million pixels, 0.2 s). `defects` listed no good pixel in it.
+- Odd paths, options and lists, and closed or full outputs. Each worked, or ended with a message.
+
+### Bug: a small region makes the gain read low
+**Input.** This measures the simulated session in tiles of 16 by 16, and averages each gain over its true value:
+
+    tmp/noisebench simulate --out tmp/frames
+    for y in $(seq 0 16 176); do for x in $(seq 0 16 240); do
+        tmp/noisebench analyze tmp/frames --region $x,$y,16,16 --csv
+    done; done | awk -F, '$4 + 0 > 0 {
+        sum += $4 / (0.0015 * $1 * ($3 == "R" ? 1.05 : $3 == "B" ? 0.95 : 1)); n++
+    } END { print sum / n }'
+
+**Right answer.** Close to 1. The tiles are the same evenly lit pixels that give the true gain as a whole frame, so fewer of them should scatter the gain, and not shift it. The plain mean of added variance over signal, in the very exposures that `--exposures` lists as `fitted`, is 0.993 of the truth.
+
+**What it did.** It prints 0.937, and 84% of the gains are too low. Every figure in electrons is then too high. Nothing warns of it, and README.md advises a small region without giving a least size.
+
+| Region | Gain, of the truth | The plain mean |
+|-|-|-|
+| 16 by 4, as in the region ticket's example | 0.748 | 0.945 |
+| 16 by 16 | 0.937 | 0.993 |
+| 32 by 32 | 0.984 | 1.000 |
+| 64 by 64 | 0.995 | 1.000 |
+| 128 by 96, as in README.md | 0.998 | 0.999 |
+
+So it hardly matters from 64 by 64 up. Stops don't depend on the gain.
+
+### For the owner to decide
+Each of these follows the rules as they're written. Unless it says otherwise, the sensor has 12 bits, 0.3 DN/e- and 11.53 stops.
+1. **Should the 0.5 DN limit be half of the frames' real step?** If 10-bit values are stored shifted up to 16 bits, the impossible range of the quiet-sensor ticket comes back. That ticket's sensor reads `>10.85` stops as it is. With pixels and levels times 64, Gr read 0.44 e- of noise for a true 3.2, and 15.64 stops, as plain measurements. Times 4, it read `>12.85`.
+2. **Should the line be drawn through exposures that are past a knee?** With evenly spaced times, most of them can be. A sensor that's linear to 900 DN, and then has 90% of the slope, rightly read `bends in 906-1119 DN` and 9.79 stops with thirds of a stop. With steps of 150 us, it read `bends in 1832-1872 DN`, 10.53 stops and a gain of 0.246, and its linear exposures were left out as off the line. With 80% of the slope, it got no figures.
+3. **Should a drift in black between the dark and lit pairs be noticed?** It acts like shutter lag, but README.md doesn't name it. With black 2 DN higher in the lit frames, and a sweep from 2 DN, blue read `bends in 117-147 DN` and the mode 6.88 stops. A drift of 1 DN did no harm.
+4. **Should a longer dark pair be checked for light?** Only the three shortest are compared. A leak of about 100 DN into both dark frames of green's last unclipped exposure turned `clips in 3629-3839 DN` into `bends in 2880-3524 DN`, and the mode had 11.38 stops. A larger leak gave 11.17.
+5. **Should PRNU rest on one pair?** A shadow that took a quarter of the light from a sixteenth of both frames, in green's brightest fitted exposure alone, made its PRNU 6.23% for a true 1%. The pair was still `fitted`.
+6. **Should a sensor's own row noise make dark pairs `mismatched lighting`?** NOTES.md says that it belongs in the noise floor, but it also moves a frame's mean by over half a DN. At 16 bits and 1024 by 384, with 6 DN of row noise beside 19 of other read noise, 15 dark pairs were left out and the mode got no figures.
+7. **Should a few very dim exposures be able to void a channel?** In a sweep of the quiet 10-bit sensor from 25 us, blue's first exposure (0.5 DN) was on the line by chance, and rounding put the next few off it. All the rest, up to 813 DN, were `past the linear limit`, so the mode couldn't be recommended. It's rare: 1 of 40 more such sweeps lost a channel's limit. One quiet 8-bit sensor among the 260 got a false `bends in 90-143 DN`.
