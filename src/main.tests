@@ -482,6 +482,10 @@ fn retouch(name: Str, change: fn(Int, Int, Int) -> Int) {
   }))
 }
 
+fn stem_of(iso: u16, mode: Mode, micros: u32, scene: Scene) -> Text {
+  "in/{if iso == 100 { "" } else { "iso{iso}-" }}{mode.name}-{micros}-{scene.name}"
+}
+
 // A pair of four rows, whose first frame is flat. White is 3391 DN above black.
 fn write_rippled_pair(scene: Scene, step: Step, mode: Mode = :low, iso: u16 = 100) {
   (micros, signal, ripple) = step
@@ -492,7 +496,7 @@ fn write_rippled_pair(scene: Scene, step: Step, mode: Mode = :low, iso: u16 = 10
     shot: Shot { sensitivity: Sensitivity { iso, mode }, scene, micros },
   }
 
-  stem = "in/{if iso == 100 { "" } else { "iso{iso}-" }}{mode.name}-{micros}-{scene.name}"
+  stem = stem_of(iso, mode, micros, scene)
   write_frame("{stem}-a.raw", header, List.filled(4 * row.size, u16(level)))
   write_frame("{stem}-b.raw", header, row + row + row + row)
 }
@@ -1483,5 +1487,53 @@ test "--csv is refused with --exposures, and a refused run prints no heading" wi
     write_file("in/short.raw", "NBR1")
     expect run_command("analyze in --csv")
       == refusal(`"in/short.raw": it doesn't begin with a frame's header`)
+  })
+}
+
+// A low-gain pair of 16 by 4, in which each channel has its own swings.
+fn write_swung_pair(scene: Scene, micros: u32, signal: Int, swings: Swings, iso: u16 = 100) {
+  write_rippled_pair(scene, (micros, signal, [(4, 0)]), :low, iso)
+  retouch("{stem_of(iso, :low, micros, scene)}-b.raw", (x, y, pixel) => {
+    swing = swings[2 * (y % 2) + x % 2][x / 4]
+    if x % 4 < 2 { pixel + swing } else { pixel - swing }
+  })
+}
+
+// Blue's variances are close to their trend, and the other channels' are scattered around it.
+test "an exposure whose variance is low by chance gets no more weight for it" with scenarios {
+  expected = """
+    ISO 100, low gain
+          gain  noise  noise  DSNU  PRNU  usable  usable  range  fitted  limit
+         DN/e-     DN     e-    e-     %      DN      e-  stops
+    R   0.0233   1.46  62.79  0.00  0.00    3360  144434  11.17     7/9  clips in 3072-3391 DN
+    Gr  0.0191   1.46  76.59  0.00  0.00    3370  176725  11.17     7/9  clips in 3072-3391 DN
+    Gb  0.0222   1.46  65.91  0.00  0.00    3362  151696  11.17     7/9  clips in 3072-3391 DN
+    B   0.0216   1.46  67.47  0.00  0.00    3364  155415  11.17     7/9  clips in 3072-3391 DN
+    Left out of one or more channels: clipped at white (1)
+
+    Recommendation
+    ISO 100: use low gain, with 11.17 stops. The other mode has too few valid exposures to compare.
+
+    """
+
+  steps: List<(u32, Int, Swings)> = [
+    (5, 256, [[2, 2, 4, 4], [4, 4, 4, 5], [3, 3, 4, 4], [3, 4, 4, 4]]),
+    (10, 512, [[5, 6, 6, 6], [3, 4, 4, 5], [4, 5, 6, 6], [5, 5, 5, 5]]),
+    (15, 768, [[4, 5, 5, 5], [6, 7, 7, 7], [4, 5, 6, 6], [6, 6, 6, 6]]),
+    (20, 1024, [[7, 8, 8, 8], [4, 5, 6, 6], [6, 7, 8, 8], [6, 7, 7, 7]]),
+    (25, 1280, [[6, 6, 6, 6], [8, 9, 9, 9], [6, 7, 7, 7], [7, 7, 8, 8]]),
+    (30, 1536, [[9, 9, 10, 10], [5, 6, 7, 7], [8, 9, 9, 9], [7, 7, 9, 9]]),
+    (40, 2048, [[11, 11, 11, 11], [6, 7, 8, 8], [9, 9, 11, 11], [9, 9, 9, 10]]),
+    (60, 3072, [[12, 13, 14, 14], [8, 9, 9, 9], [11, 12, 13, 13], [11, 11, 11, 12]]),
+    (80, 3391, [[0; 4]; 4]),
+  ]
+
+  with_tool(() => {
+    for (micros, signal, swings) in steps {
+      write_swung_pair(:lit, micros, signal, swings)
+      write_swung_pair(:dark, micros, 0, [[2; 4]; 4])
+    }
+
+    expect run_command("analyze in") == CommandResult { stdout: expected }
   })
 }
