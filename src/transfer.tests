@@ -153,3 +153,32 @@ test "the fit recovers the simulated sensor's true figures" {
     expect is_near(figures.limit.signal, gain * 5530.0, 0.02)
   }
 }
+
+// How far a variance is off by chance, in percent. With 64 pixels, its standard error is 18%.
+type Scatter = Int where -25 <= it <= 25
+
+// The gain that 64 pixels a channel give, if it's truly 0.5.
+fn scattered_gain(scatter: [Int]) -> F64 {
+  exposures = List.filled_by(scatter.size, at => {
+    signal = 400 * (at + 1)
+    variance = 4 + signal * (100 + scatter[at]) / 200
+    Exposure {
+      micros: u32(at + 1),
+      dark: ideal_pair(:dark, sums_of_64(100, 4)),
+      lit: ideal_pair(:lit, sums_of_64(100 + signal, variance)),
+    }
+  })
+
+  figures_of(exposures).gain()
+}
+
+fn sums_of_64(mean: Int, variance: Int) -> Sums {
+  Sums { pixels: 64, first: 64 * mean, second: 64 * mean, squared_differences: 126 * variance }
+}
+
+// Chance is as likely to give either sweep, so a fair fit's two errors cancel.
+test "scatter raises the gain by as much as its opposite lowers it" (scatter: [Scatter; 9]) {
+  one = scattered_gain(scatter.map(percent => Int(percent)))
+  opposite = scattered_gain(scatter.map(percent => -Int(percent)))
+  expect is_near((one + opposite) / 2.0, 0.5, 0.002)
+}
