@@ -45,7 +45,7 @@
 - A run of a channel's usable exposures that are over 2% off the line is left out if at least as many in a row directly follow it on the line, or if no exposure before it is on the line. Any other run ends the linear range.
 - A bend's interval ends at the next exposure's signal. But if the output then falls by over 2%, it ends where the line would be at that exposure, or at white.
 - A range ends by clipping only if a linear exposure reached 40% of the way to white, and a longer one clipped. If there's no such end and no bend, the limit is "not reached", and the range is only what was seen.
-- The gain is fitted to linear exposures up to 70% of the usable range. One whose variance is off the median trend by over 10% plus five standard errors is left out.
+- The gain is fitted to linear exposures up to 70% of the usable range. One whose variance is off the median trend by over 10% plus five standard errors is left out. Each of the rest is weighted by the standard error that it would have on that trend.
 - The advice starts in low gain, and switches only for over 0.1 stop more range, or if only the other mode is valid. It warns if the limits' intervals leave room for the other mode to lead by that much.
 - `analyze --csv` prints only a heading and a row for each channel of each setting, in the report's order, with no comma or quotes in a cell. A channel with too few valid exposures has no figures. `recommended` is `yes` just in the four rows of the mode that the advice chooses at that ISO. With `--exposures`, it's refused.
 - A shot that wasn't taken exactly twice is left out, and its files are named on standard error.

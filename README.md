@@ -16,10 +16,10 @@ The report ends like this:
     ISO 800, high gain
           gain  noise  noise  DSNU  PRNU  usable  usable  range  fitted  limit
          DN/e-     DN     e-    e-     %      DN      e-  stops
-    R   1.2575   1.59   1.26  1.50  1.02    3596    2859  11.14   13/18  clips in 3048-3839 DN
-    Gr  1.1931   1.53   1.28  1.50  0.98    3598    3015  11.20   11/18  clips in 3048-3839 DN
-    Gb  1.1901   1.53   1.29  1.50  1.00    3597    3022  11.19   11/18  clips in 3048-3839 DN
-    B   1.1467   1.47   1.28  1.50  0.97    3601    3141  11.26   14/18  clips in 2895-3648 DN
+    R   1.2578   1.59   1.26  1.50  1.02    3596    2859  11.14   13/18  clips in 3048-3839 DN
+    Gr  1.1934   1.53   1.28  1.50  0.98    3598    3015  11.20   11/18  clips in 3048-3839 DN
+    Gb  1.1904   1.53   1.29  1.50  1.00    3597    3021  11.19   11/18  clips in 3048-3839 DN
+    B   1.1471   1.47   1.28  1.50  0.97    3601    3139  11.26   14/18  clips in 2895-3648 DN
     Left out of one or more channels: mismatched lighting (1), clipped at white (5)
 
     Recommendation
@@ -44,10 +44,10 @@ The exit code is 0 for a report, even one that can recommend nothing, 2 for a ba
 `analyze --csv` prints only a heading and a row for each channel of each setting, in the report's order. It works with `--region` and `--defects`, and is refused with `--exposures`. The rows for the table above are:
 
     iso,mode,channel,gain_dn_per_e,noise_dn,noise_e,dsnu_e,prnu_percent,usable_dn,usable_e,range_stops,recommended,note
-    800,high,R,1.2575,1.59,1.26,1.50,1.02,3596,2859,11.14,yes,clips in 3048-3839 DN
-    800,high,Gr,1.1931,1.53,1.28,1.50,0.98,3598,3015,11.20,yes,clips in 3048-3839 DN
-    800,high,Gb,1.1901,1.53,1.29,1.50,1.00,3597,3022,11.19,yes,clips in 3048-3839 DN
-    800,high,B,1.1467,1.47,1.28,1.50,0.97,3601,3141,11.26,yes,clips in 2895-3648 DN
+    800,high,R,1.2578,1.59,1.26,1.50,1.02,3596,2859,11.14,yes,clips in 3048-3839 DN
+    800,high,Gr,1.1934,1.53,1.28,1.50,0.98,3598,3015,11.20,yes,clips in 3048-3839 DN
+    800,high,Gb,1.1904,1.53,1.29,1.50,1.00,3597,3021,11.19,yes,clips in 3048-3839 DN
+    800,high,B,1.1471,1.47,1.28,1.50,0.97,3601,3139,11.26,yes,clips in 2895-3648 DN
 
 The eight figures are the report's, and each cell has a plain number or nothing. `recommended` is `yes` in the four rows of the mode that's chosen at that ISO, and `note` is what the report has under `limit`. The warning that more exposures could change the choice is only in the report.
 

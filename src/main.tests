@@ -289,10 +289,10 @@ test "noise of exactly 0.5 DN is an ordinary measurement" with scenarios {
     ISO 100, low gain
           gain  noise  noise  DSNU  PRNU  usable  usable  range  fitted  limit
          DN/e-     DN     e-    e-     %      DN      e-  stops
-    R   0.0392   0.50  12.76  0.00  0.00     813   20748  10.67     5/7  clips in 800-831 DN
-    Gr  0.0392   0.50  12.76  0.00  0.00     813   20748  10.67     5/7  clips in 800-831 DN
-    Gb  0.0392   0.50  12.76  0.00  0.00     813   20748  10.67     5/7  clips in 800-831 DN
-    B   0.0392   0.50  12.76  0.00  0.00     813   20748  10.67     5/7  clips in 800-831 DN
+    R   0.0392   0.50  12.76  0.00  0.00     813   20746  10.67     5/7  clips in 800-831 DN
+    Gr  0.0392   0.50  12.76  0.00  0.00     813   20746  10.67     5/7  clips in 800-831 DN
+    Gb  0.0392   0.50  12.76  0.00  0.00     813   20746  10.67     5/7  clips in 800-831 DN
+    B   0.0392   0.50  12.76  0.00  0.00     813   20746  10.67     5/7  clips in 800-831 DN
     Left out of one or more channels: clipped at white (1)
 
     Recommendation
@@ -311,10 +311,10 @@ test "one quiet channel is marked alone, and noted even if it isn't the worst" w
     ISO 100, low gain
           gain  noise   noise  DSNU  PRNU  usable  usable   range  fitted  limit
          DN/e-     DN      e-    e-     %      DN      e-   stops
-    R   0.0384   0.71   18.42  0.00  0.00     813   21185   10.17     5/7  clips in 800-831 DN
-    Gr  0.0392   0.50   12.76  0.00  0.00     813   20748   10.67     5/7  clips in 800-831 DN
-    Gb  0.0384   0.71   18.42  0.00  0.00     813   21185   10.17     5/7  clips in 800-831 DN
-    B   0.0396  <0.50  <12.63     -  0.00     813   20537  >10.67     5/7  clips in 800-831 DN
+    R   0.0384   0.71   18.41  0.00  0.00     813   21175   10.17     5/7  clips in 800-831 DN
+    Gr  0.0392   0.50   12.76  0.00  0.00     813   20746   10.67     5/7  clips in 800-831 DN
+    Gb  0.0384   0.71   18.41  0.00  0.00     813   21175   10.17     5/7  clips in 800-831 DN
+    B   0.0396  <0.50  <12.63     -  0.00     813   20536  >10.67     5/7  clips in 800-831 DN
     Left out of one or more channels: clipped at white (1)
 
     Recommendation
@@ -333,10 +333,10 @@ test "a difference in noise under 0.5 DN doesn't choose the mode" with scenarios
     ISO 100, low gain
           gain  noise   noise  DSNU  PRNU  usable  usable   range  fitted  limit
          DN/e-     DN      e-    e-     %      DN      e-   stops
-    R   0.0396  <0.50  <12.63     -  0.00     813   20537  >10.67     5/7  clips in 800-831 DN
-    Gr  0.0396  <0.50  <12.63     -  0.00     813   20537  >10.67     5/7  clips in 800-831 DN
-    Gb  0.0396  <0.50  <12.63     -  0.00     813   20537  >10.67     5/7  clips in 800-831 DN
-    B   0.0396  <0.50  <12.63     -  0.00     813   20537  >10.67     5/7  clips in 800-831 DN
+    R   0.0396  <0.50  <12.63     -  0.00     813   20536  >10.67     5/7  clips in 800-831 DN
+    Gr  0.0396  <0.50  <12.63     -  0.00     813   20536  >10.67     5/7  clips in 800-831 DN
+    Gb  0.0396  <0.50  <12.63     -  0.00     813   20536  >10.67     5/7  clips in 800-831 DN
+    B   0.0396  <0.50  <12.63     -  0.00     813   20536  >10.67     5/7  clips in 800-831 DN
     Left out of one or more channels: clipped at white (1)
 
     ISO 100, high gain
@@ -365,10 +365,10 @@ test "a quiet mode can still win with its noise counted as 0.5 DN" with scenario
     ISO 100, low gain
           gain  noise  noise  DSNU  PRNU  usable  usable  range  fitted  limit
          DN/e-     DN     e-    e-     %      DN      e-  stops
-    R   0.0384   0.71  18.42  0.00  0.00     813   21185  10.17     5/7  clips in 800-831 DN
-    Gr  0.0384   0.71  18.42  0.00  0.00     813   21185  10.17     5/7  clips in 800-831 DN
-    Gb  0.0384   0.71  18.42  0.00  0.00     813   21185  10.17     5/7  clips in 800-831 DN
-    B   0.0384   0.71  18.42  0.00  0.00     813   21185  10.17     5/7  clips in 800-831 DN
+    R   0.0384   0.71  18.41  0.00  0.00     813   21175  10.17     5/7  clips in 800-831 DN
+    Gr  0.0384   0.71  18.41  0.00  0.00     813   21175  10.17     5/7  clips in 800-831 DN
+    Gb  0.0384   0.71  18.41  0.00  0.00     813   21175  10.17     5/7  clips in 800-831 DN
+    B   0.0384   0.71  18.41  0.00  0.00     813   21175  10.17     5/7  clips in 800-831 DN
     Left out of one or more channels: clipped at white (1)
 
     ISO 100, high gain
@@ -397,10 +397,10 @@ test "darkness with no noise is left out, and a mode with no stops adds no note"
     ISO 100, low gain
           gain  noise  noise  DSNU  PRNU  usable  usable  range  fitted  limit
          DN/e-     DN     e-    e-     %      DN      e-  stops
-    R   0.0384   0.71  18.42  0.00  0.00     813   21185  10.17     5/7  clips in 800-831 DN
-    Gr  0.0384   0.71  18.42  0.00  0.00     813   21185  10.17     5/7  clips in 800-831 DN
-    Gb  0.0384   0.71  18.42  0.00  0.00     813   21185  10.17     5/7  clips in 800-831 DN
-    B   0.0384   0.71  18.42  0.00  0.00     813   21185  10.17     5/7  clips in 800-831 DN
+    R   0.0384   0.71  18.41  0.00  0.00     813   21175  10.17     5/7  clips in 800-831 DN
+    Gr  0.0384   0.71  18.41  0.00  0.00     813   21175  10.17     5/7  clips in 800-831 DN
+    Gb  0.0384   0.71  18.41  0.00  0.00     813   21175  10.17     5/7  clips in 800-831 DN
+    B   0.0384   0.71  18.41  0.00  0.00     813   21175  10.17     5/7  clips in 800-831 DN
     Left out of one or more channels: clipped at white (1)
 
     ISO 100, high gain
@@ -513,10 +513,10 @@ test "a first exposure that's far brighter than the rest is left out as a stray"
     ISO 100, low gain
           gain  noise  noise  DSNU  PRNU  usable  usable  range  fitted  limit
          DN/e-     DN     e-    e-     %      DN      e-  stops
-    R   0.0217   1.46  67.42  0.00  0.00    3364  155279  11.17     6/8  clips in 2048-3391 DN
-    Gr  0.0217   1.46  67.42  0.00  0.00    3364  155279  11.17     6/8  clips in 2048-3391 DN
-    Gb  0.0217   1.46  67.42  0.00  0.00    3364  155279  11.17     6/8  clips in 2048-3391 DN
-    B   0.0217   1.46  67.42  0.00  0.00    3364  155279  11.17     6/8  clips in 2048-3391 DN
+    R   0.0217   1.46  67.38  0.00  0.00    3364  155199  11.17     6/8  clips in 2048-3391 DN
+    Gr  0.0217   1.46  67.38  0.00  0.00    3364  155199  11.17     6/8  clips in 2048-3391 DN
+    Gb  0.0217   1.46  67.38  0.00  0.00    3364  155199  11.17     6/8  clips in 2048-3391 DN
+    B   0.0217   1.46  67.38  0.00  0.00    3364  155199  11.17     6/8  clips in 2048-3391 DN
     Left out of one or more channels: signal off the line (1), clipped at white (1)
 
     Recommendation
@@ -536,10 +536,10 @@ test "a dip in the lamp is left out, and doesn't end the range" with scenarios {
     ISO 100, low gain
           gain  noise  noise  DSNU  PRNU  usable  usable  range  fitted  limit
          DN/e-     DN     e-    e-     %      DN      e-  stops
-    R   0.0217   1.46  67.22  0.00  0.00    3364  154827  11.17    6/10  clips in 3072-3391 DN
-    Gr  0.0217   1.46  67.22  0.00  0.00    3364  154827  11.17    6/10  clips in 3072-3391 DN
-    Gb  0.0217   1.46  67.22  0.00  0.00    3364  154827  11.17    6/10  clips in 3072-3391 DN
-    B   0.0217   1.46  67.22  0.00  0.00    3364  154827  11.17    6/10  clips in 3072-3391 DN
+    R   0.0217   1.46  67.19  0.00  0.00    3364  154768  11.17    6/10  clips in 3072-3391 DN
+    Gr  0.0217   1.46  67.19  0.00  0.00    3364  154768  11.17    6/10  clips in 3072-3391 DN
+    Gb  0.0217   1.46  67.19  0.00  0.00    3364  154768  11.17    6/10  clips in 3072-3391 DN
+    B   0.0217   1.46  67.19  0.00  0.00    3364  154768  11.17    6/10  clips in 3072-3391 DN
     Left out of one or more channels: signal off the line (2), clipped at white (1)
 
     Recommendation
@@ -560,10 +560,10 @@ test "two exposures off the line end the range if only one follows on it" with s
     ISO 100, low gain
           gain  noise  noise  DSNU  PRNU  usable  usable  range  fitted  limit
          DN/e-     DN     e-    e-     %      DN      e-  stops
-    R   0.0217   1.46  67.28  0.00  0.00    2238  103082  10.58    6/12  bends in 2048-2254 DN
-    Gr  0.0217   1.46  67.28  0.00  0.00    2238  103082  10.58    6/12  bends in 2048-2254 DN
-    Gb  0.0217   1.46  67.28  0.00  0.00    2238  103082  10.58    6/12  bends in 2048-2254 DN
-    B   0.0217   1.46  67.28  0.00  0.00    2238  103082  10.58    6/12  bends in 2048-2254 DN
+    R   0.0217   1.46  67.25  0.00  0.00    2238  103035  10.58    6/12  bends in 2048-2254 DN
+    Gr  0.0217   1.46  67.25  0.00  0.00    2238  103035  10.58    6/12  bends in 2048-2254 DN
+    Gb  0.0217   1.46  67.25  0.00  0.00    2238  103035  10.58    6/12  bends in 2048-2254 DN
+    B   0.0217   1.46  67.25  0.00  0.00    2238  103035  10.58    6/12  bends in 2048-2254 DN
     Left out of one or more channels: clipped at white (1)
 
     Recommendation
@@ -584,10 +584,10 @@ test "a dark pair with over 5% extra noise is left out of that channel alone" wi
     ISO 100, low gain
           gain  noise  noise  DSNU  PRNU  usable  usable  range  fitted  limit
          DN/e-     DN     e-    e-     %      DN      e-  stops
-    R   0.0203   1.43  70.17  0.00  0.00    3365  165646  11.21     6/9  clips in 3072-3391 DN
-    Gr  0.0203   1.48  73.05  0.00  0.00    3365  166074  11.15     7/9  clips in 3072-3391 DN
+    R   0.0203   1.43  70.17  0.00  0.00    3365  165645  11.21     6/9  clips in 3072-3391 DN
+    Gr  0.0203   1.48  73.04  0.00  0.00    3365  166058  11.15     7/9  clips in 3072-3391 DN
     Gb  0.0203   1.43  70.16  0.00  0.00    3365  165629  11.21     7/9  clips in 3072-3391 DN
-    B   0.0203   1.43  70.17  0.00  0.00    3365  165646  11.21     6/9  clips in 3072-3391 DN
+    B   0.0203   1.43  70.17  0.00  0.00    3365  165645  11.21     6/9  clips in 3072-3391 DN
     Left out of one or more channels: extra noise in the dark pair (1), clipped at white (1)
 
     Recommendation
@@ -614,19 +614,19 @@ test "two dark pairs that were shot with the cap off don't choose the mode" with
     ISO 100, low gain
           gain  noise   noise  DSNU  PRNU  usable  usable  range  fitted  limit
          DN/e-     DN      e-    e-     %      DN      e-  stops
-    R   0.0213   2.19  102.94  0.00  0.00    3364  158048  10.58     7/9  clips in 3072-3391 DN
-    Gr  0.0213   2.19  102.94  0.00  0.00    3364  158048  10.58     7/9  clips in 3072-3391 DN
-    Gb  0.0213   2.19  102.94  0.00  0.00    3364  158048  10.58     7/9  clips in 3072-3391 DN
-    B   0.0213   2.19  102.94  0.00  0.00    3364  158048  10.58     7/9  clips in 3072-3391 DN
+    R   0.0213   2.19  102.87  0.00  0.00    3364  157942  10.58     7/9  clips in 3072-3391 DN
+    Gr  0.0213   2.19  102.87  0.00  0.00    3364  157942  10.58     7/9  clips in 3072-3391 DN
+    Gb  0.0213   2.19  102.87  0.00  0.00    3364  157942  10.58     7/9  clips in 3072-3391 DN
+    B   0.0213   2.19  102.87  0.00  0.00    3364  157942  10.58     7/9  clips in 3072-3391 DN
     Left out of one or more channels: clipped at white (1)
 
     ISO 100, high gain
           gain  noise  noise  DSNU  PRNU  usable  usable  range  fitted  limit
          DN/e-     DN     e-    e-     %      DN      e-  stops
-    R   0.0216   1.46  67.51  0.00  0.00    3364  155502  11.17    6/10  clips in 3072-3391 DN
-    Gr  0.0216   1.46  67.51  0.00  0.00    3364  155502  11.17    6/10  clips in 3072-3391 DN
-    Gb  0.0216   1.46  67.51  0.00  0.00    3364  155502  11.17    6/10  clips in 3072-3391 DN
-    B   0.0216   1.46  67.51  0.00  0.00    3364  155502  11.17    6/10  clips in 3072-3391 DN
+    R   0.0216   1.46  67.48  0.00  0.00    3364  155429  11.17    6/10  clips in 3072-3391 DN
+    Gr  0.0216   1.46  67.48  0.00  0.00    3364  155429  11.17    6/10  clips in 3072-3391 DN
+    Gb  0.0216   1.46  67.48  0.00  0.00    3364  155429  11.17    6/10  clips in 3072-3391 DN
+    B   0.0216   1.46  67.48  0.00  0.00    3364  155429  11.17    6/10  clips in 3072-3391 DN
     Left out of one or more channels: extra noise in the dark pair (2), clipped at white (1)
 
     Recommendation
@@ -667,10 +667,10 @@ test "bands in one channel take a pair out of all four" with scenarios {
     ISO 100, low gain
           gain  noise  noise  DSNU  PRNU  usable  usable  range  fitted  limit
          DN/e-     DN     e-    e-     %      DN      e-  stops
-    R   0.0206   1.43  69.13  0.00  0.00    3365  163191  11.21     6/9  clips in 3072-3391 DN
-    Gr  0.0206   1.43  69.13  0.00  0.00    3365  163191  11.21     6/9  clips in 3072-3391 DN
-    Gb  0.0206   1.43  69.13  0.00  0.00    3365  163191  11.21     6/9  clips in 3072-3391 DN
-    B   0.0206   1.43  69.13  0.00  0.00    3365  163191  11.21     6/9  clips in 3072-3391 DN
+    R   0.0207   1.43  68.97  0.00  0.00    3365  162826  11.21     6/9  clips in 3072-3391 DN
+    Gr  0.0207   1.43  68.97  0.00  0.00    3365  162826  11.21     6/9  clips in 3072-3391 DN
+    Gb  0.0207   1.43  68.97  0.00  0.00    3365  162826  11.21     6/9  clips in 3072-3391 DN
+    B   0.0207   1.43  68.97  0.00  0.00    3365  162826  11.21     6/9  clips in 3072-3391 DN
     Left out of one or more channels: mismatched lighting (1), clipped at white (1)
 
     Recommendation
@@ -731,10 +731,10 @@ test "a banded pair whose greens are clipped has no say in their limit" with sce
     ISO 100, low gain
           gain  noise  noise  DSNU  PRNU  usable  usable  range  fitted  limit
          DN/e-     DN     e-    e-     %      DN      e-  stops
-    R   0.0224   1.46  65.21  0.00  0.00    3072  137152  11.04     6/9  not reached by 3072 DN
-    Gr  0.0224   1.46  65.21  0.00  0.00    3072  137152  11.04     6/9  not reached by 3072 DN
-    Gb  0.0224   1.46  65.21  0.00  0.00    3072  137152  11.04     6/9  not reached by 3072 DN
-    B   0.0224   1.46  65.21  0.00  0.00    3072  137152  11.04     6/9  not reached by 3072 DN
+    R   0.0230   1.46  63.41  0.00  0.00    3072  133368  11.04     6/9  not reached by 3072 DN
+    Gr  0.0230   1.46  63.41  0.00  0.00    3072  133368  11.04     6/9  not reached by 3072 DN
+    Gb  0.0230   1.46  63.41  0.00  0.00    3072  133368  11.04     6/9  not reached by 3072 DN
+    B   0.0230   1.46  63.41  0.00  0.00    3072  133368  11.04     6/9  not reached by 3072 DN
     Left out of one or more channels: mismatched lighting (2)
 
     Recommendation
@@ -942,10 +942,10 @@ test "analyze gives each color its own figures in a region with an odd corner" w
     ISO 100, low gain
           gain  noise   noise  DSNU  PRNU  usable  usable  range  fitted  limit
          DN/e-     DN      e-    e-     %      DN      e-  stops
-    R   0.0214   1.46   68.13  0.00  0.00    3364  156933  11.17     7/9  clips in 3072-3391 DN
-    Gr  0.0213   2.19  102.94  0.00  0.00    3364  158048  10.58     7/9  clips in 3072-3391 DN
-    Gb  0.0213   0.73   34.28  0.00  0.00    3365  157964  12.17     7/9  clips in 3072-3391 DN
-    B   0.0218   2.92  134.15  0.00  0.00    3363  154441  10.17     7/9  clips in 3072-3391 DN
+    R   0.0215   1.46   68.07  0.00  0.00    3364  156791  11.17     7/9  clips in 3072-3391 DN
+    Gr  0.0213   2.19  102.87  0.00  0.00    3364  157942  10.58     7/9  clips in 3072-3391 DN
+    Gb  0.0213   0.73   34.26  0.00  0.00    3365  157869  12.17     7/9  clips in 3072-3391 DN
+    B   0.0218   2.92  134.10  0.00  0.00    3363  154389  10.17     7/9  clips in 3072-3391 DN
     Left out of one or more channels: clipped at white (1)
 
     Recommendation
@@ -1002,10 +1002,10 @@ test "listed pixels count toward no clipping, lighting, bands or figures" with s
     ISO 100, low gain
           gain  noise  noise  DSNU  PRNU  usable  usable  range  fitted  limit
          DN/e-     DN     e-    e-     %      DN      e-  stops
-    R   0.0213   1.45  67.82  0.00  0.00    3364  157647  11.18     7/9  clips in 3072-3391 DN
-    Gr  0.0216   1.46  67.51  0.00  0.00    3364  155491  11.17     7/9  clips in 3072-3391 DN
-    Gb  0.0212   1.44  68.25  0.00  0.00    3365  158960  11.19     7/9  clips in 3072-3391 DN
-    B   0.0211   1.44  68.51  0.00  0.00    3365  159562  11.19     7/9  clips in 3072-3391 DN
+    R   0.0214   1.45  67.79  0.00  0.00    3364  157574  11.18     7/9  clips in 3072-3391 DN
+    Gr  0.0216   1.46  67.47  0.00  0.00    3364  155415  11.17     7/9  clips in 3072-3391 DN
+    Gb  0.0212   1.44  68.22  0.00  0.00    3365  158882  11.19     7/9  clips in 3072-3391 DN
+    B   0.0211   1.44  68.47  0.00  0.00    3365  159460  11.19     7/9  clips in 3072-3391 DN
     Left out of one or more channels: clipped at white (1)
 
     Recommendation
@@ -1200,10 +1200,10 @@ fn write_patterned_pair(scene: Scene, micros: u32, signal: Int, swings: Swings) 
 test "the CSV gives each color its own figures" with scenarios {
   expected = """
     {csv_heading}
-    100,low,R,0.0216,1.46,67.51,0.00,0.00,3364,155491,11.17,yes,clips in 3072-3391 DN
-    100,low,Gr,0.0213,2.19,102.94,48.53,0.50,3346,157237,10.58,yes,clips in 3072-3391 DN
-    100,low,Gb,0.0216,1.03,47.83,47.83,0.50,3347,155001,11.66,yes,clips in 3072-3391 DN
-    100,low,B,0.0214,2.92,136.66,0.00,0.00,3363,157335,10.17,yes,clips in 3072-3391 DN
+    100,low,R,0.0216,1.46,67.47,0.00,0.00,3364,155415,11.17,yes,clips in 3072-3391 DN
+    100,low,Gr,0.0213,2.19,102.87,48.49,0.50,3346,157131,10.58,yes,clips in 3072-3391 DN
+    100,low,Gb,0.0216,1.03,47.83,47.83,0.50,3347,154979,11.66,yes,clips in 3072-3391 DN
+    100,low,B,0.0214,2.92,136.59,0.00,0.00,3363,157253,10.17,yes,clips in 3072-3391 DN
 
     """
 
@@ -1269,30 +1269,30 @@ const noisy_swings: List<Swing> = [
 test "the CSV is in order of ISO, and marks the mode that the advice chooses" with scenarios {
   expected = """
     {csv_heading}
-    50,low,R,0.0216,1.46,67.51,0.00,0.00,3364,155491,11.17,yes,clips in 3072-3391 DN
-    50,low,Gr,0.0216,1.46,67.51,0.00,0.00,3364,155491,11.17,yes,clips in 3072-3391 DN
-    50,low,Gb,0.0216,1.46,67.51,0.00,0.00,3364,155491,11.17,yes,clips in 3072-3391 DN
-    50,low,B,0.0216,1.46,67.51,0.00,0.00,3364,155491,11.17,yes,clips in 3072-3391 DN
-    50,high,R,0.0425,2.19,51.49,0.00,0.00,3353,78805,10.58,no,clips in 3072-3391 DN
-    50,high,Gr,0.0425,2.19,51.49,0.00,0.00,3353,78805,10.58,no,clips in 3072-3391 DN
-    50,high,Gb,0.0425,2.19,51.49,0.00,0.00,3353,78805,10.58,no,clips in 3072-3391 DN
-    50,high,B,0.0425,2.19,51.49,0.00,0.00,3353,78805,10.58,no,clips in 3072-3391 DN
-    800,low,R,0.0214,2.92,136.66,0.00,0.00,3363,157335,10.17,no,clips in 3072-3391 DN
-    800,low,Gr,0.0214,2.92,136.66,0.00,0.00,3363,157335,10.17,no,clips in 3072-3391 DN
-    800,low,Gb,0.0214,2.92,136.66,0.00,0.00,3363,157335,10.17,no,clips in 3072-3391 DN
-    800,low,B,0.0214,2.92,136.66,0.00,0.00,3363,157335,10.17,no,clips in 3072-3391 DN
-    800,high,R,0.0428,1.46,34.10,0.00,0.00,3354,78299,11.16,yes,clips in 3072-3391 DN
-    800,high,Gr,0.0428,1.46,34.10,0.00,0.00,3354,78299,11.16,yes,clips in 3072-3391 DN
-    800,high,Gb,0.0428,1.46,34.10,0.00,0.00,3354,78299,11.16,yes,clips in 3072-3391 DN
-    800,high,B,0.0428,1.46,34.10,0.00,0.00,3354,78299,11.16,yes,clips in 3072-3391 DN
-    1600,low,R,0.0216,2.76,127.38,0.00,0.00,3363,155396,10.25,no,clips in 3072-3391 DN
-    1600,low,Gr,0.0216,2.76,127.38,0.00,0.00,3363,155396,10.25,no,clips in 3072-3391 DN
-    1600,low,Gb,0.0216,2.76,127.38,0.00,0.00,3363,155396,10.25,no,clips in 3072-3391 DN
-    1600,low,B,0.0216,2.76,127.38,0.00,0.00,3363,155396,10.25,no,clips in 3072-3391 DN
-    1600,high,R,0.0430,2.92,67.88,0.00,0.00,3352,77897,10.16,yes,clips in 3072-3391 DN
-    1600,high,Gr,0.0430,2.92,67.88,0.00,0.00,3352,77897,10.16,yes,clips in 3072-3391 DN
-    1600,high,Gb,0.0430,2.92,67.88,0.00,0.00,3352,77897,10.16,yes,clips in 3072-3391 DN
-    1600,high,B,0.0430,2.92,67.88,0.00,0.00,3352,77897,10.16,yes,clips in 3072-3391 DN
+    50,low,R,0.0216,1.46,67.47,0.00,0.00,3364,155415,11.17,yes,clips in 3072-3391 DN
+    50,low,Gr,0.0216,1.46,67.47,0.00,0.00,3364,155415,11.17,yes,clips in 3072-3391 DN
+    50,low,Gb,0.0216,1.46,67.47,0.00,0.00,3364,155415,11.17,yes,clips in 3072-3391 DN
+    50,low,B,0.0216,1.46,67.47,0.00,0.00,3364,155415,11.17,yes,clips in 3072-3391 DN
+    50,high,R,0.0426,2.19,51.46,0.00,0.00,3353,78762,10.58,no,clips in 3072-3391 DN
+    50,high,Gr,0.0426,2.19,51.46,0.00,0.00,3353,78762,10.58,no,clips in 3072-3391 DN
+    50,high,Gb,0.0426,2.19,51.46,0.00,0.00,3353,78762,10.58,no,clips in 3072-3391 DN
+    50,high,B,0.0426,2.19,51.46,0.00,0.00,3353,78762,10.58,no,clips in 3072-3391 DN
+    800,low,R,0.0214,2.92,136.59,0.00,0.00,3363,157253,10.17,no,clips in 3072-3391 DN
+    800,low,Gr,0.0214,2.92,136.59,0.00,0.00,3363,157253,10.17,no,clips in 3072-3391 DN
+    800,low,Gb,0.0214,2.92,136.59,0.00,0.00,3363,157253,10.17,no,clips in 3072-3391 DN
+    800,low,B,0.0214,2.92,136.59,0.00,0.00,3363,157253,10.17,no,clips in 3072-3391 DN
+    800,high,R,0.0428,1.46,34.09,0.00,0.00,3354,78282,11.16,yes,clips in 3072-3391 DN
+    800,high,Gr,0.0428,1.46,34.09,0.00,0.00,3354,78282,11.16,yes,clips in 3072-3391 DN
+    800,high,Gb,0.0428,1.46,34.09,0.00,0.00,3354,78282,11.16,yes,clips in 3072-3391 DN
+    800,high,B,0.0428,1.46,34.09,0.00,0.00,3354,78282,11.16,yes,clips in 3072-3391 DN
+    1600,low,R,0.0217,2.76,127.29,0.00,0.00,3363,155281,10.25,no,clips in 3072-3391 DN
+    1600,low,Gr,0.0217,2.76,127.29,0.00,0.00,3363,155281,10.25,no,clips in 3072-3391 DN
+    1600,low,Gb,0.0217,2.76,127.29,0.00,0.00,3363,155281,10.25,no,clips in 3072-3391 DN
+    1600,low,B,0.0217,2.76,127.29,0.00,0.00,3363,155281,10.25,no,clips in 3072-3391 DN
+    1600,high,R,0.0431,2.92,67.85,0.00,0.00,3352,77871,10.16,yes,clips in 3072-3391 DN
+    1600,high,Gr,0.0431,2.92,67.85,0.00,0.00,3352,77871,10.16,yes,clips in 3072-3391 DN
+    1600,high,Gb,0.0431,2.92,67.85,0.00,0.00,3352,77871,10.16,yes,clips in 3072-3391 DN
+    1600,high,B,0.0431,2.92,67.85,0.00,0.00,3352,77871,10.16,yes,clips in 3072-3391 DN
 
     """
 
@@ -1366,13 +1366,13 @@ test "a channel with too few valid exposures has empty cells, and its mode isn't
     with scenarios {
   expected = """
     {csv_heading}
-    100,low,R,0.0213,2.19,102.94,0.00,0.00,3364,158048,10.58,yes,clips in 3072-3391 DN
-    100,low,Gr,0.0213,2.19,102.94,0.00,0.00,3364,158048,10.58,yes,clips in 3072-3391 DN
-    100,low,Gb,0.0213,2.19,102.94,0.00,0.00,3364,158048,10.58,yes,clips in 3072-3391 DN
-    100,low,B,0.0213,2.19,102.94,0.00,0.00,3364,158048,10.58,yes,clips in 3072-3391 DN
-    100,high,R,0.0216,1.46,67.51,0.00,0.00,3364,155491,11.17,no,clips in 3072-3391 DN
-    100,high,Gr,0.0216,1.46,67.51,0.00,0.00,3364,155491,11.17,no,clips in 3072-3391 DN
-    100,high,Gb,0.0216,1.46,67.51,0.00,0.00,3364,155491,11.17,no,clips in 3072-3391 DN
+    100,low,R,0.0213,2.19,102.87,0.00,0.00,3364,157942,10.58,yes,clips in 3072-3391 DN
+    100,low,Gr,0.0213,2.19,102.87,0.00,0.00,3364,157942,10.58,yes,clips in 3072-3391 DN
+    100,low,Gb,0.0213,2.19,102.87,0.00,0.00,3364,157942,10.58,yes,clips in 3072-3391 DN
+    100,low,B,0.0213,2.19,102.87,0.00,0.00,3364,157942,10.58,yes,clips in 3072-3391 DN
+    100,high,R,0.0216,1.46,67.47,0.00,0.00,3364,155415,11.17,no,clips in 3072-3391 DN
+    100,high,Gr,0.0216,1.46,67.47,0.00,0.00,3364,155415,11.17,no,clips in 3072-3391 DN
+    100,high,Gb,0.0216,1.46,67.47,0.00,0.00,3364,155415,11.17,no,clips in 3072-3391 DN
     100,high,B,,,,,,,,,no,too few valid exposures
     800,low,R,,,,,,,,,no,too few valid exposures
     800,low,Gr,,,,,,,,,no,too few valid exposures
@@ -1398,14 +1398,14 @@ test "a channel with too few valid exposures has empty cells, and its mode isn't
 test "the CSV notes each kind of limit, and an unpaired frame stays out of it" with scenarios {
   expected = """
     {csv_heading}
-    100,low,R,0.0218,1.46,66.86,0.00,0.00,2099,96094,10.49,yes,bends in 2048-2304 DN
-    100,low,Gr,0.0218,1.46,66.86,0.00,0.00,2099,96094,10.49,yes,bends in 2048-2304 DN
-    100,low,Gb,0.0218,1.46,66.86,0.00,0.00,2099,96094,10.49,yes,bends in 2048-2304 DN
-    100,low,B,0.0218,1.46,66.86,0.00,0.00,2099,96094,10.49,yes,bends in 2048-2304 DN
-    100,high,R,0.0214,2.19,102.26,0.00,0.00,2048,95595,9.87,no,not reached by 2048 DN
-    100,high,Gr,0.0214,2.19,102.26,0.00,0.00,2048,95595,9.87,no,not reached by 2048 DN
-    100,high,Gb,0.0214,2.19,102.26,0.00,0.00,2048,95595,9.87,no,not reached by 2048 DN
-    100,high,B,0.0214,2.19,102.26,0.00,0.00,2048,95595,9.87,no,not reached by 2048 DN
+    100,low,R,0.0218,1.46,66.85,0.00,0.00,2099,96074,10.49,yes,bends in 2048-2304 DN
+    100,low,Gr,0.0218,1.46,66.85,0.00,0.00,2099,96074,10.49,yes,bends in 2048-2304 DN
+    100,low,Gb,0.0218,1.46,66.85,0.00,0.00,2099,96074,10.49,yes,bends in 2048-2304 DN
+    100,low,B,0.0218,1.46,66.85,0.00,0.00,2099,96074,10.49,yes,bends in 2048-2304 DN
+    100,high,R,0.0214,2.19,102.20,0.00,0.00,2048,95532,9.87,no,not reached by 2048 DN
+    100,high,Gr,0.0214,2.19,102.20,0.00,0.00,2048,95532,9.87,no,not reached by 2048 DN
+    100,high,Gb,0.0214,2.19,102.20,0.00,0.00,2048,95532,9.87,no,not reached by 2048 DN
+    100,high,B,0.0214,2.19,102.20,0.00,0.00,2048,95532,9.87,no,not reached by 2048 DN
 
     """
 
@@ -1430,10 +1430,10 @@ test "the CSV notes each kind of limit, and an unpaired frame stays out of it" w
 test "the CSV of a region and a list has no line about them" with scenarios {
   expected = """
     {csv_heading}
-    100,low,R,0.0214,1.46,68.13,0.00,0.00,3364,156933,11.17,yes,clips in 3072-3391 DN
-    100,low,Gr,0.0213,2.19,102.94,0.00,0.00,3364,158048,10.58,yes,clips in 3072-3391 DN
-    100,low,Gb,0.0216,1.03,47.83,0.00,0.00,3364,155811,11.67,yes,clips in 3072-3391 DN
-    100,low,B,0.0218,2.92,134.15,0.00,0.00,3363,154441,10.17,yes,clips in 3072-3391 DN
+    100,low,R,0.0215,1.46,68.07,0.00,0.00,3364,156791,11.17,yes,clips in 3072-3391 DN
+    100,low,Gr,0.0213,2.19,102.87,0.00,0.00,3364,157942,10.58,yes,clips in 3072-3391 DN
+    100,low,Gb,0.0216,1.03,47.83,0.00,0.00,3364,155789,11.67,yes,clips in 3072-3391 DN
+    100,low,B,0.0218,2.92,134.10,0.00,0.00,3363,154389,10.17,yes,clips in 3072-3391 DN
 
     """
 
@@ -1464,10 +1464,10 @@ test "the CSV of a region and a list has no line about them" with scenarios {
 test "a bound is never in a figure's cell, though noise of exactly 0.5 DN is" with scenarios {
   expected = """
     {csv_heading}
-    100,low,R,0.0384,0.71,18.42,0.00,0.00,813,21185,10.17,yes,clips in 800-831 DN
-    100,low,Gr,0.0392,0.50,12.76,0.00,0.00,813,20748,10.67,yes,clips in 800-831 DN
-    100,low,Gb,0.0384,0.71,18.42,0.00,0.00,813,21185,10.17,yes,clips in 800-831 DN
-    100,low,B,0.0396,,,,0.00,813,20537,,yes,clips in 800-831 DN. Noise is under 0.50 DN (12.63 e-) and range is over 10.67 stops.
+    100,low,R,0.0384,0.71,18.41,0.00,0.00,813,21175,10.17,yes,clips in 800-831 DN
+    100,low,Gr,0.0392,0.50,12.76,0.00,0.00,813,20746,10.67,yes,clips in 800-831 DN
+    100,low,Gb,0.0384,0.71,18.41,0.00,0.00,813,21175,10.17,yes,clips in 800-831 DN
+    100,low,B,0.0396,,,,0.00,813,20536,,yes,clips in 800-831 DN. Noise is under 0.50 DN (12.63 e-) and range is over 10.67 stops.
 
     """
 

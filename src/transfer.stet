@@ -24,6 +24,7 @@ pub type Fate = fitted | odd_noise | near_limit | past_limit | off_line | omitte
 
 pub type Figures {
   fitted: List<Point>,
+  trend_gain: F64,  // The median that the points were judged by.
   darkness: Clean,  // The dark pair that gives the noise floor.
   pub readonly limit: Limit,
 }
@@ -85,8 +86,12 @@ pub fn fit(exposures: [Exposure], channel: Channel, white: u16) -> Curve {
   if fitted.size < min_exposures { return Curve { fates, figures: none } }
 
   response = trend.response else panic("a fitted point is on the line")
+  trend_gain = trend.gain else panic("a fitted point is on the trend")
   darkness = noise_floor.find(exposures, channel) else panic("a fitted point has a dark pair")
-  Curve { fates, figures: Figures { fitted, darkness: darkness.sums, limit: response.limit } }
+  Curve {
+    fates,
+    figures: Figures { fitted, trend_gain, darkness: darkness.sums, limit: response.limit },
+  }
 }
 
 pub spec fn valid_count(exposures: [Exposure], channel: Channel) -> Int {
@@ -194,7 +199,8 @@ fn variance_error(point: Point, shot_variance: F64) -> F64 {
 pub fn Figures.gain(self) -> F64 {
   var numerator = 0.0, denominator = 0.0
   for point in @fitted {
-    weight = variance_error(point, point.shot_variance()).powi(-2)
+    // A weight from the point's own variance would favor those that are low by chance.
+    weight = variance_error(point, point.signal() * @trend_gain).powi(-2)
     numerator += weight * point.signal() * point.shot_variance()
     denominator += weight * point.signal() * point.signal()
   }
