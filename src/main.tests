@@ -1537,3 +1537,123 @@ test "an exposure whose variance is low by chance gets no more weight for it" wi
     expect run_command("analyze in") == CommandResult { stdout: expected }
   })
 }
+
+// An exposure's time, its signal in DN, and its lit pair's swing.
+type Swung = (u32, Int, Swing)
+
+// Adds exposures at ISO 100, each with its dark pair.
+fn write_exposures(mode: Mode, darkness: Swing, exposures: [Swung]) {
+  for (micros, signal, swing) in exposures {
+    write_rippled_pair(:lit, (micros, signal, swing.map(size => (1, size))), mode)
+    write_rippled_pair(:dark, (micros, 0, darkness.map(size => (1, size))), mode)
+  }
+}
+
+test "a dim pair after the range has clipped makes no bend, and doesn't choose the mode"
+    with scenarios {
+  expected = """
+    ISO 100, low gain
+          gain  noise  noise  DSNU  PRNU  usable  usable  range  fitted  limit
+         DN/e-     DN     e-    e-     %      DN      e-  stops
+    R   0.0216   1.46  67.47  0.00  0.00    3364  155415  11.17    7/10  clips in 3072-3391 DN
+    Gr  0.0216   1.46  67.47  0.00  0.00    3364  155415  11.17    7/10  clips in 3072-3391 DN
+    Gb  0.0216   1.46  67.47  0.00  0.00    3364  155415  11.17    7/10  clips in 3072-3391 DN
+    B   0.0216   1.46  67.47  0.00  0.00    3364  155415  11.17    7/10  clips in 3072-3391 DN
+    Left out of one or more channels: clipped at white (1)
+
+    ISO 100, high gain
+          gain  noise  noise  DSNU  PRNU  usable  usable  range  fitted  limit
+         DN/e-     DN     e-    e-     %      DN      e-  stops
+    R   0.0210   1.63  77.67  0.00  0.00    3364  160009  11.01    7/10  clips in 3072-3391 DN
+    Gr  0.0210   1.63  77.67  0.00  0.00    3364  160009  11.01    7/10  clips in 3072-3391 DN
+    Gb  0.0210   1.63  77.67  0.00  0.00    3364  160009  11.01    7/10  clips in 3072-3391 DN
+    B   0.0210   1.63  77.67  0.00  0.00    3364  160009  11.01    7/10  clips in 3072-3391 DN
+    Left out of one or more channels: clipped at white (2)
+
+    Recommendation
+    ISO 100: use low gain, with 11.17 stops against 11.01.
+
+    """
+
+  with_tool(() => {
+    write_setting(100, :low, [2; 4], quiet_swings)
+    write_exposures(:low, [2; 4], [(100, 1280, [7, 7, 8, 8])])
+    write_setting(100, :high, [1, 1, 3, 3], quiet_swings[..6])
+    write_exposures(
+      :high,
+      [1, 1, 3, 3],
+      [
+        (40, 2048, [8, 9, 10, 10]),
+        (60, 3072, [10, 11, 12, 12]),
+        (80, 3391, [0; 4]),
+        (100, 3391, [0; 4]),
+      ],
+    )
+    expect run_command("analyze in") == CommandResult { stdout: expected }
+    expect run_command("analyze in --exposures").stdout
+      .contains("\nGr      100     1280.0      5.49  past the linear limit\n")
+  })
+}
+
+// Low gain also clips once while it's still linear. High gain's line stops short of 40% of white.
+test "a dim pair after clipping neither widens a real bend nor ends a short line" with scenarios {
+  expected = """
+    ISO 100, low gain
+          gain  noise  noise  DSNU  PRNU  usable  usable  range  fitted  limit
+         DN/e-     DN     e-    e-     %      DN      e-  stops
+    R   0.0217   1.46  67.30  0.00  0.00    2621  120795  10.81    6/12  bends in 2560-2816 DN
+    Gr  0.0217   1.46  67.30  0.00  0.00    2621  120795  10.81    6/12  bends in 2560-2816 DN
+    Gb  0.0217   1.46  67.30  0.00  0.00    2621  120795  10.81    6/12  bends in 2560-2816 DN
+    B   0.0217   1.46  67.30  0.00  0.00    2621  120795  10.81    6/12  bends in 2560-2816 DN
+    Left out of one or more channels: clipped at white (2)
+
+    ISO 100, high gain
+          gain  noise  noise  DSNU  PRNU  usable  usable  range  fitted  limit
+         DN/e-     DN     e-    e-     %      DN      e-  stops
+    R   0.0210   1.44  68.37  0.00  0.00    1280   60908   9.80     5/8  not reached by 1280 DN
+    Gr  0.0210   1.44  68.37  0.00  0.00    1280   60908   9.80     5/8  not reached by 1280 DN
+    Gb  0.0210   1.44  68.37  0.00  0.00    1280   60908   9.80     5/8  not reached by 1280 DN
+    B   0.0210   1.44  68.37  0.00  0.00    1280   60908   9.80     5/8  not reached by 1280 DN
+    Left out of one or more channels: clipped at white (1)
+
+    Recommendation
+    ISO 100: use low gain, with 10.81 stops against 9.80. More exposures near the limit could change that.
+
+    """
+
+  with_tool(() => {
+    write_setting(100, :low, [2; 4], quiet_swings)
+    write_exposures(:low, [2; 4], [
+      (20, 3391, [0; 4]),
+      (35, 1792, [8, 9, 9, 9]),
+      (50, 2560, [9, 10, 11, 11]),
+      (60, 2816, [10, 11, 11, 11]),
+      (100, 768, [6; 4]),
+    ])
+    write_exposures(:high, [2; 4], [
+      (8, 256, [3, 4, 4, 4]),
+      (9, 288, [4; 4]),
+      (15, 480, [4, 5, 5, 5]),
+      (16, 512, [5; 4]),
+      (24, 768, [6; 4]),
+      (40, 1280, [7, 7, 8, 8]),
+      (120, 3391, [0; 4]),
+      (127, 2048, [9, 9, 9, 10]),
+    ])
+
+    // High gain's frames have eight rows.
+    for micros in [8, 9, 15, 16, 24, 40, 120, 127] {
+      for end in ["dark-a", "dark-b", "lit-a", "lit-b"] {
+        name = "in/high-{micros}-{end}.raw"
+        (header, pixels) = read_frame(name)
+        write_frame(
+          name,
+          Header { ..header, grid: Grid { ..header.grid, height: 8 } },
+          pixels + pixels,
+        )
+      }
+    }
+
+    expect run_command("analyze in") == CommandResult { stdout: expected }
+  })
+}
