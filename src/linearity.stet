@@ -25,6 +25,14 @@ pub data Response { rate: F64, last_micros: u32, limit: Limit }
 // `points` and `clipped_times`, which are the exposures that reached white, are in order of time.
 // Returns none if the points show no line.
 pub fn find_response(points: [Point], white: u16, clipped_times: [u32]) -> Response? {
+  // A bend is only ever seen in an exposure that comes before the range has clipped.
+  claim if result is some(response) and response.limit.ending is :bends {
+    any point in points {
+      point.micros > response.last_micros
+        and every micros in clipped_times { not (response.last_micros < micros < point.micros) }
+    }
+  }
+
   brightest = (try points.max_by(point => point.signal())).signal()
   top = reference_part * brightest
 

@@ -126,6 +126,13 @@ fn times_at_white(exposures: [Exposure], channel: Channel) -> List<u32> {
     }
   }
 
+  // No exposure that's listed as clipped at white is missed.
+  claim every one in exposures {
+    if one.lit is some(pair) and pair.screen(channel) fails :clipped_at_white {
+      result.has(one.micros)
+    }
+  }
+
   exposures.filter_map(one => time_at_white(one, channel))
 }
 

@@ -182,3 +182,38 @@ test "scatter raises the gain by as much as its opposite lowers it" (scatter: [S
   opposite = scattered_gain(scatter.map(percent => -Int(percent)))
   expect is_near((one + opposite) / 2.0, 0.5, 0.002)
 }
+
+// A share of the signal that the last linear exposure has. These keep an exposure off the line.
+type Share = Int where 30 <= it <= 103
+
+// The line may reach 40% of white or not, and may bend before it clips. What follows the clipping
+// is dim, or clipped again.
+test "exposures after the first that clips have no say in the limit" (
+  bent: [Share?; 2],
+  later: [Share?; 4],
+) {
+  step = each(100.0, 200.0)
+  var exposures = List.filled_by(12, at => ideal_exposure(u32(at + 1), step * F64(at + 1)))
+  for share in bent.filter_map(share => share) { push_exposure(edit exposures, step, share) }
+  push_exposure(edit exposures, step, none)
+  limit = figures_of(exposures).limit
+
+  for share in later {
+    push_exposure(edit exposures, step, share)
+    expect figures_of(exposures).limit == limit
+    expect fit(exposures, :red, 4095).fates.last()
+      == if share is none { :omitted(:lit(:clipped_at_white)) } else { :past_limit }
+  }
+}
+
+// Adds the next exposure, which has a share of twelve steps' signal, or else clips.
+fn push_exposure(edit exposures: List<Exposure>, step: F64, share: Share?) {
+  micros = u32(exposures.size + 1)
+  exposures.push(match share {
+    some(percent) => ideal_exposure(micros, 12.0 * step * F64(percent) / 100.0)
+    none => Exposure {
+      micros,
+      lit: ideal_pair(:lit, Sums { ..ideal_sums(4095.0, 0.0), at_white: 2_000_000 }),
+    }
+  })
+}
