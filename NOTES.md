@@ -20,6 +20,7 @@
 14. With any region and list, colors stay separate, and the fast sums are exactly the plain ones.
 15. Every row of `analyze --csv` has 13 cells, and a figure's cell is a plain number or empty.
 16. The CSV never disagrees with the report on the same frames and options, in a figure or in the mode that's recommended.
+17. If a channel clips at white after its last linear exposure, no longer exposure is ever taken for a bend.
 
 ## Other rules
 - Only pixels in the region and off the list are measured. The rules below on clipping, lighting, bands and figures apply to what's left of each channel.
@@ -43,6 +44,7 @@
 - A pixel that's at zero, or at or over white, in either frame doesn't count toward that pair's signal, random noise or fixed variation. It only counts in comparing the frames' lighting if its whole channel is left out as clipped.
 - The response's line goes through zero, at the median rate of the exposures below 70% of the brightest usable one, apart from any that are longer than all those above it. If that leaves none, all those below 70% are used.
 - A run of a channel's usable exposures that are over 2% off the line is left out if at least as many in a row directly follow it on the line, or if no exposure before it is on the line. Any other run ends the linear range.
+- Take a channel's first exposure that's `clipped at white` after its last linear one. Longer exposures have no say in the limit's ending, estimate or interval, and usable ones are listed as `past the linear limit`. They still count in finding the line and its last linear exposure.
 - A bend's interval ends at the next exposure's signal. But if the output then falls by over 2%, it ends where the line would be at that exposure, or at white.
 - A range ends by clipping only if a linear exposure reached 40% of the way to white, and a longer one clipped. If there's no such end and no bend, the limit is "not reached", and the range is only what was seen.
 - The gain is fitted to linear exposures up to 70% of the usable range. One whose variance is off the median trend by over 10% plus five standard errors is left out. Each of the rest is weighted by the standard error that it would have on that trend.

@@ -44,13 +44,16 @@ pub fn find_response(points: [Point], white: u16, clipped_times: [u32]) -> Respo
   if reference.is_empty() { reference = points.filter(point => point.signal() <= top) }
   rate = try median(reference.map(point => point.signal() / F64(point.micros)))
 
-  end = try end_of_line(points, rate)
-  last = points[end]
+  last = points[try end_of_line(points, rate)]
   ceiling = max(F64(white) - last.dark.mean(), last.signal())
-  limit = if end + 1 < points.size {
-    bend_after(last, points[end + 1..], rate, ceiling)
+
+  // Once the channel has clipped, its range is over, whatever longer exposures show.
+  clipped_micros = clipped_times.filter(micros => micros > last.micros).min()
+  later = points.filter(point => last.micros < point.micros <= (clipped_micros else point.micros))
+  limit = if later.is_empty() {
+    limit_beyond(last, rate, ceiling, clipped_micros)
   } else {
-    limit_beyond(last, rate, ceiling, clipped_times.first_where(micros => micros > last.micros))
+    bend_after(last, later, rate, ceiling)
   }
 
   Response { rate, last_micros: last.micros, limit }
@@ -92,7 +95,7 @@ fn bend_after(last: Point, later: [Point], rate: F64, ceiling: F64) -> Limit {
   Limit { ending: :bends, signal, at_least, at_most }
 }
 
-// No point is past the line's end. Of a clipped exposure, only its time is used.
+// No point shows a bend. Of a clipped exposure, only its time is used.
 fn limit_beyond(last: Point, rate: F64, ceiling: F64, clipped_micros: u32?) -> Limit {
   at_least = last.signal()
   if clipped_micros is some(micros) and at_least >= witnessed_part * ceiling {
