@@ -29,3 +29,8 @@ test "a file may be empty, or have CRLF, a byte-order mark and no last newline" 
   Fs.files["list"] = concat([[0xef, 0xbb, 0xbf], "1,2\r\n\r\n# note\r\n0,0,high\n1,2"])
   expect read("list", sensor) == [Pixel { x: 1, y: 2 }, Pixel { x: 0, y: 0 }, Pixel { x: 1, y: 2 }]
 }
+
+test "a lone CR ends a line" {
+  Fs.files["list"] = concat([each("", "# from a spreadsheet\r"), "1,2,high\r3,4,low\r"])
+  expect read("list", sensor) == [Pixel { x: 1, y: 2 }, Pixel { x: 3, y: 4 }]
+}
