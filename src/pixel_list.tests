@@ -34,3 +34,46 @@ test "a lone CR ends a line" {
   Fs.files["list"] = concat([each("", "# from a spreadsheet\r"), "1,2,high\r3,4,low\r"])
   expect read("list", sensor) == [Pixel { x: 1, y: 2 }, Pixel { x: 3, y: 4 }]
 }
+
+table LineEnd | text: Str {
+  lf          | "\n"
+  crlf        | "\r\n"
+  cr          | "\r"
+}
+
+type Content = bare | noted | comment | blank
+
+// Returns a list with these lines, and the pixels that it has.
+fn list_of(lines: [(Content, LineEnd)]) -> (Text, List<Pixel>) {
+  var text = "", pixels = List<Pixel>()
+  for at, (content, end) in lines {
+    pixel = Pixel { x: u16(at % 8), y: u16(at / 8 % 6) }
+    if content is :bare | :noted { pixels.push(pixel) }
+    text.add(match content {
+      :bare => "{pixel.x},{pixel.y}"
+      :noted => "{pixel.x},{pixel.y},high"
+      :comment => "# 1,1"
+
+      // An empty line between a CR and an LF would make them one line end.
+      :blank => if text.ends_with("\r") and end is :lf { " " } else { "" }
+    })
+
+    text.add(end.text)
+  }
+
+  (text, pixels)
+}
+
+test "every line is read and counted, however the lines end" (lines: List<(Content, LineEnd)>) {
+  (text, pixels) = list_of(lines)
+  Fs.files["list"] = concat([text])
+  expect read("list", sensor) == pixels
+
+  Fs.files["list"] = concat([text, "x", each("", "\r", "\n", "\r\n", "\r1,1")])
+  expect message_for("list") == `"list": line ` + "{lines.size + 1}: expected x,y"
+}
+
+fn message_for(path: Path) -> Text {
+  _ = read(path, sensor) catch e { return "{e}" }
+  ""
+}
