@@ -24,7 +24,7 @@
 
 ## Other rules
 - Only pixels in the region and off the list are measured. The rules below on clipping, lighting, bands and figures apply to what's left of each channel.
-- A region is four plain numbers, with no signs or spaces. In a list, a tab counts as a space, a `#` may be indented, a byte-order mark is skipped, and the text after a pixel needn't be UTF-8.
+- A region is four plain numbers, with no signs or spaces. In a list, a tab counts as a space, a `#` may be indented, a byte-order mark is skipped, and the text after a pixel needn't be UTF-8. A message's line number counts each LF, CRLF and lone CR as one line end.
 - A listed pixel has to be in the frames, but needn't be in the region. A list is refused if it leaves a channel no pixel in the region.
 - With `--region` or `--defects`, all of a folder's frames must have one size, even those that aren't paired. Settings may still differ in mosaic and levels.
 - `defects` takes each channel of each frame separately, using only the region. A pixel's offset is its value less the median of its neighbors, which are 2 columns, 2 rows or both away. With none, it's never listed. The limit is 10 times the median of the offsets' absolute values, but at least 10 DN. The median of an even count is the lower middle value, and clipped pixels count like any other. A pixel is `high` if its offset is over the limit in both frames, and `low` if it's under minus the limit in both.

@@ -70,7 +70,7 @@ With either option, the report begins with a line that counts the distinct liste
 
 `--region X,Y,W,H` is the left column and the top row, from 0, and then the width and the height, which are even and at least 2. X and Y may be odd, and each pixel keeps its color. The default is the whole frame. Pixels outside the region or on the list count nowhere: not in sums, pixel counts, clipping, lighting or bands. `sums` takes both options too.
 
-A list has `x,y` on each line, in the whole frame's columns and rows. A comma and any text may follow. Spaces around the numbers, CRLF, blank lines and lines that start with `#` are allowed, and order and repeats don't matter:
+A list has `x,y` on each line, in the whole frame's columns and rows. A comma and any text may follow. Lines may end in LF, CRLF or CR. Spaces around the numbers, blank lines and lines that start with `#` are allowed, and order and repeats don't matter:
 
     # from the data sheet
     70,51

@@ -29,13 +29,16 @@ fn parse_line(line: [u8], grid: Grid) -> Pixel? {
 // The pixels are in the file's order, with any repeats.
 pub fn read(path: Path, grid: Grid) -> List<Pixel> {
   var pixels = List<Pixel>(), number = 0
-  io.reader(path).each_line(line => {
-    number += 1
-    found = parse_line(line, grid) catch e {
-      fail error.other("{path.display()}: line {number}: {e.message}")
-    }
+  io.reader(path).each_line(lines => {
+    // The reader only ends a line at LF or CRLF, and a lone CR ends one too.
+    for line in lines.split('\r') {
+      number += 1
+      found = parse_line(line, grid) catch e {
+        fail error.other("{path.display()}: line {number}: {e.message}")
+      }
 
-    if found is some(pixel) { pixels.push(pixel) }
+      if found is some(pixel) { pixels.push(pixel) }
+    }
   })
 
   pixels
