@@ -1657,3 +1657,45 @@ test "a dim pair after clipping neither widens a real bend nor ends a short line
     expect run_command("analyze in") == CommandResult { stdout: expected }
   })
 }
+
+// A pair of 8 by 6, in which leaving out any pixel changes the sums in its own way.
+fn write_ramps() {
+  for (name, twist) in [("a", 0), ("b", 1)] {
+    write_signals(
+      name,
+      :rggb,
+      List.filled_by(6, y => List.filled_by(8, x => (7 * x + 3 * y + twist * x * y) % 50)),
+    )
+  }
+}
+
+test "sums leaves out the pixels of two lists, and one that's on both only once" with scenarios {
+  expected = """
+    channel,pixels,first,second,squared_differences,products,at_white,at_zero
+    R,11,91090,91062,3320,754076564,0,0
+    Gr,10,82808,82832,2776,685915974,0,0
+    Gb,11,91031,91083,2424,753762459,0,0
+    B,11,91030,91065,4859,753604082,0,0
+
+    """
+
+  with_tool(() => {
+    write_ramps()
+    write_file("dark.txt", "0,0,high\n5,4,high")
+    write_file("lit.txt", "# from a spreadsheet\r1,2,high\r3,3,low\r\r5,4\r\n6,1,low\r")
+    expect run_command("sums a b --defects dark.txt --defects lit.txt")
+      == CommandResult { stdout: expected }
+  })
+}
+
+test "a second --region is refused" with scenarios {
+  command = each("analyze in", "sums a b", "defects a b")
+  second = each("--region 2,2,6,4", "--region=0,0,4,4")
+  with_tool(() => {
+    write_sweep()
+    write_ramps()
+    outcome = run_command("{command} --region 0,0,4,4 {second}")
+    expect outcome.exit_code == 2 and outcome.stdout == ""
+    expect outcome.stderr.contains("--region was given twice")
+  })
+}
