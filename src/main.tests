@@ -1699,3 +1699,53 @@ test "a second --region is refused" with scenarios {
     expect outcome.stderr.contains("--region was given twice")
   })
 }
+
+type Coordinate = Int where 0 <= it < 8
+
+// Twelve pixels are too few to empty a channel. A list may have none, or share some with another.
+test "several lists leave out what one list of all their pixels does" (
+  lists: [[(Coordinate, Coordinate)?; 4]; 3],
+) with scenarios {
+  command = each("sums in/lit2-a.raw in/lit2-b.raw", "analyze in")
+  with_tool(() => {
+    write_sweep()
+    var joined = "", options = ""
+    for at, places in lists {
+      text = places.filter_map(place => place).map(((x, y)) => "{x},{y}").join("\n")
+      write_file("{at}.txt", text)
+      joined.add("{text}\n")
+      options.add(" --defects {at}.txt")
+    }
+
+    write_file("all.txt", joined)
+    expected = run_command("{command} --defects all.txt")
+    expect expected.exit_code == 0
+    expect run_command("{command}{options}") == expected
+  })
+}
+
+test "each of several lists is checked, and so is what they leave together" with scenarios {
+  command = each("sums in/lit2-a.raw in/lit2-b.raw", "analyze in")
+  (first, second) = each(("bad.txt", "good.txt"), ("good.txt", "bad.txt"))
+  both = "{command} --region 0,0,4,2 --defects {first} --defects {second}"
+  with_tool(() => {
+    write_sweep()
+    write_file("good.txt", "# note\n0,0\n")
+    expect run_command(both) == refusal(`"bad.txt": no such file or folder`)
+    write_file("bad.txt", "8,5\n")
+    expect run_command(both) == refusal(`"bad.txt": line 1: that pixel is outside the frames`)
+    write_file("bad.txt", "1,1\r1;2\r")
+    expect run_command(both) == refusal(`"bad.txt": line 2: expected x,y`)
+    write_file("bad.txt", "2,0\n")
+    expect run_command(both)
+      == refusal("\"{first}, {second}\": together they leave a channel no pixel to measure")
+  })
+}
+
+test "no other option's first value is dropped for a second" with scenarios {
+  option = each("--out", "--width", "--height", "--seed")
+  with_tool(() => {
+    outcome = run_command("simulate --out new --width 2 --height 2 --seed 2 {option} 4")
+    expect outcome.exit_code == 2 and outcome.stderr.contains("{option} was given twice")
+  })
+}
