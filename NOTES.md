@@ -16,16 +16,16 @@
 10. A noise floor of 0.5 DN or more is used and printed as it was measured.
 11. A noise floor is never taken from a pair over 5% noisier than another of its channel's three shortest usable dark pairs.
 12. A banded pair never enters a fit or has a say in a limit.
-13. A pixel that's outside the region, or on the list, never changes a sum, a figure or the advice.
+13. A pixel that's outside the region, or on any list that I give, never changes a sum, a figure or the advice.
 14. With any region and list, colors stay separate, and the fast sums are exactly the plain ones.
 15. Every row of `analyze --csv` has 13 cells, and a figure's cell is a plain number or empty.
 16. The CSV never disagrees with the report on the same frames and options, in a figure or in the mode that's recommended.
 17. If a channel clips at white after its last linear exposure, no longer exposure is ever taken for a bend.
 
 ## Other rules
-- Only pixels in the region and off the list are measured. The rules below on clipping, lighting, bands and figures apply to what's left of each channel.
+- Only pixels in the region and off every list are measured. The rules below on clipping, lighting, bands and figures apply to what's left of each channel.
 - A region is four plain numbers, with no signs or spaces. In a list, a tab counts as a space, a `#` may be indented, a byte-order mark is skipped, and the text after a pixel needn't be UTF-8. A message's line number counts each LF, CRLF and lone CR as one line end.
-- A listed pixel has to be in the frames, but needn't be in the region. A list is refused if it leaves a channel no pixel in the region.
+- A listed pixel has to be in the frames, but needn't be in the region. The lists are refused, and all named, if together they leave a channel no pixel in the region.
 - With `--region` or `--defects`, all of a folder's frames must have one size, even those that aren't paired. Settings may still differ in mosaic and levels.
 - `defects` takes each channel of each frame separately, using only the region. A pixel's offset is its value less the median of its neighbors, which are 2 columns, 2 rows or both away. With none, it's never listed. The limit is 10 times the median of the offsets' absolute values, but at least 10 DN. The median of an even count is the lower middle value, and clipped pixels count like any other. A pixel is `high` if its offset is over the limit in both frames, and `low` if it's under minus the limit in both.
 - `defects` refuses a pair if over 5% of any channel's values in the region are at zero, or at or over white, counting both frames together.

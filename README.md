@@ -57,18 +57,18 @@ A channel with too few valid exposures has no figures. One whose noise floor is 
     100,high,R,,,,,,,,,no,too few valid exposures
 
 ## A lens and bad pixels
-A lens's falloff reads as PRNU, and so do focus pixels. Stuck pixels can void a whole session. So measure a small, evenly lit region, without its bad pixels. Find those in a long dark pair, which shows hot ones, and in a moderately lit pair, which shows dead and dim ones, and join the two lists:
+A lens's falloff reads as PRNU, and so do focus pixels. Stuck pixels can void a whole session. So measure a small, evenly lit region, without its bad pixels. Find those in a long dark pair, which shows hot ones, and in a moderately lit pair, which shows dead and dim ones, and give both lists:
 
     region=64,48,128,96
-    tmp/noisebench defects tmp/frames/iso100-low-060477us-dark-?.raw --region $region > tmp/bad.txt
-    tmp/noisebench defects tmp/frames/iso100-low-012000us-lit-?.raw --region $region >> tmp/bad.txt
-    tmp/noisebench analyze tmp/frames --region $region --defects tmp/bad.txt
+    tmp/noisebench defects tmp/frames/iso100-low-060477us-dark-?.raw --region $region > tmp/dark.txt
+    tmp/noisebench defects tmp/frames/iso100-low-012000us-lit-?.raw --region $region > tmp/lit.txt
+    tmp/noisebench analyze tmp/frames --region $region --defects tmp/dark.txt --defects tmp/lit.txt
 
 With either option, the report begins with a line that counts the distinct listed pixels in the region. The invented sensor has no bad ones, so here it's:
 
     Region 64,48,128,96; listed pixels left out: 0
 
-`--region X,Y,W,H` is the left column and the top row, from 0, and then the width and the height, which are even and at least 2. X and Y may be odd, and each pixel keeps its color. The default is the whole frame. Pixels outside the region or on the list count nowhere: not in sums, pixel counts, clipping, lighting or bands. `sums` takes both options too.
+`--region X,Y,W,H` is the left column and the top row, from 0, and then the width and the height, which are even and at least 2. X and Y may be odd, and each pixel keeps its color. The default is the whole frame. Pixels outside the region or on any list count nowhere: not in sums, pixel counts, clipping, lighting or bands. `sums` takes both options too.
 
 A list has `x,y` on each line, in the whole frame's columns and rows. A comma and any text may follow. Lines may end in LF, CRLF or CR. Spaces around the numbers, blank lines and lines that start with `#` are allowed, and order and repeats don't matter:
 
@@ -81,7 +81,9 @@ A list has `x,y` on each line, in the whole frame's columns and rows. A comma an
 
 These are refused, with exit code 2:
 - A region that's malformed, or doesn't fit in the frames.
-- A list that can't be read, has a line that's malformed or outside the frames, or leaves a channel no pixel.
+- A list that can't be read, or has a line that's malformed or outside the frames.
+- Lists that leave a channel no pixel, alone or together.
+- A second `--region`, or a second value for any other option but `--defects`.
 - `analyze` with either option, if the folder's frames differ in size.
 - `defects`, if over 5% of any channel's values in the region are clipped, since good pixels could then stand out. Try a dimmer pair.
 

@@ -6,7 +6,7 @@ import ./area { Area }
 import ./band_sums { Method }
 import ./frame { Grid, Side }
 import ./frame_files
-import ./pixel_list
+import ./pixel_list { Pixel }
 import ./region { Region }
 import ./report
 import ./sample_files
@@ -20,16 +20,16 @@ type Command =
   | simulate(SimulateOptions)  // photograph a test session with the invented sensor
 
 data AnalyzeOptions {
-  region: Region?,     // measure only this part of the frames
-  defects: cli.File?,  // leave out the pixels that this file lists, with x,y on each line
-  exposures: Bool,     // also list each exposure, and what became of it
-  csv: Bool,           // print the figures as CSV, in place of the report
+  region: Region?,          // measure only this part of the frames
+  defects: List<cli.File>,  // leave out the pixels that these files list, with x,y on each line
+  exposures: Bool,          // also list each exposure, and what became of it
+  csv: Bool,                // print the figures as CSV, in place of the report
 } where not (csv and exposures), "--csv can't be used with --exposures"
 
 data SumsOptions {
-  region: Region?,     // measure only this part of the frames
-  defects: cli.File?,  // leave out the pixels that this file lists, with x,y on each line
-  plain: Bool,         // add one pixel at a time, without SIMD
+  region: Region?,          // measure only this part of the frames
+  defects: List<cli.File>,  // leave out the pixels that these files list, with x,y on each line
+  plain: Bool,              // add one pixel at a time, without SIMD
 }
 
 data DefectsOptions {
@@ -50,19 +50,30 @@ DefectsOptions is cli.Cli { region as "--region X,Y,W,H" }
 SimulateOptions is cli.Cli { out as "--out FOLDER" }
 
 // `find_grid` gives the frames' size, which is only needed with a region or a list.
-fn read_area<E>(chosen: Region?, list: Path?, find_grid: fn() -> Grid fails E) -> Area {
-  if chosen is none and list is none { return Area.whole() }
+fn read_area<E>(chosen: Region?, lists: [cli.File], find_grid: fn() -> Grid fails E) -> Area {
+  if chosen is none and lists.is_empty() { return Area.whole() }
 
   grid = find_grid()
   region = frame_files.region_in(grid, chosen)
-  path = list else return Area.within(region)
-  Area.of(region, pixel_list.read(path, grid))
-    else fail error.other("{path.display()}: it leaves a channel no pixel to measure")
+  if lists.is_empty() { return Area.within(region) }
+
+  var pixels = List<Pixel>()
+  for list in lists { pixels.append(pixel_list.read(list.path(), grid)) }
+  Area.of(region, pixels) else fail nothing_left(lists)
+}
+
+fn nothing_left(lists: [cli.File]) -> error.Error {
+  names = lists.map(list => "{list.path().display()}").join(", ")
+  if lists.size == 1 {
+    error.other("{names}: it leaves a channel no pixel to measure")
+  } else {
+    error.other("{names}: together they leave a channel no pixel to measure")
+  }
 }
 
 fn analyze(folder: Path, options: AnalyzeOptions) -> Text {
   found = frame_files.read_catalog(folder)
-  area = read_area(options.region, options.defects?.path(), () => frame_files.common_grid(found))
+  area = read_area(options.region, options.defects, () => frame_files.common_grid(found))
   for name in found.unpaired {
     Log.line("noisebench: {name}: left out, since its shot wasn't taken exactly twice")
   }
@@ -91,11 +102,7 @@ fn run(command: Command) -> Text {
     :analyze(folder, options) => analyze(folder.path(), options)
     :sums(first, second, options) => {
       method: Method = if options.plain { :plain } else { :vector }
-      area = read_area(
-        options.region,
-        options.defects?.path(),
-        () => frame_files.read_grid(first.path()),
-      )
+      area = read_area(options.region, options.defects, () => frame_files.read_grid(first.path()))
       report.sums_csv(frame_files.sum_pair(first.path(), second.path(), area, method))
     }
     :defects(first, second, options) =>
@@ -109,7 +116,7 @@ fn run(command: Command) -> Text {
 }
 
 fn main() -> u8 {
-  command = cli.read<Command>("noisebench") catch e { return cli.report(e) }
+  command = cli.read<Command>("noisebench", reject_repeats: true) catch e { return cli.report(e) }
   output = run(command) catch e { return io.report(2, "noisebench: {e}") }
   io.with_stdout(add => add(output)) catch e {
     return io.report(3, "noisebench: the output is incomplete: {e}")
