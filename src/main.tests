@@ -1,4 +1,5 @@
 // These tests run the real main on a simulated machine.
+import arrays
 import sim
 import server/scenarios { CommandResult, read_file, read_file_bytes, run_command, write_file }
 import ./frame { Grid, Header, Mode, Mosaic, Scene, Sensitivity, Shot, Side }
@@ -1747,5 +1748,128 @@ test "no other option's first value is dropped for a second" with scenarios {
   with_tool(() => {
     outcome = run_command("simulate --out new --width 2 --height 2 --seed 2 {option} 4")
     expect outcome.exit_code == 2 and outcome.stderr.contains("{option} was given twice")
+  })
+}
+
+// How a quiet sensor's lit pairs swing, in steps. Its dark pairs swing by `[0, 0, 0, 1]`.
+const stepped_swings: List<Swing> = [
+  [0, 0, 1, 1],
+  [0, 1, 1, 1],
+  [0, 0, 0, 2],
+  [0, 0, 1, 2],
+  [0, 1, 1, 2],
+  [1, 1, 1, 2],
+  [0, 1, 2, 2],
+  [1, 2, 2, 2],
+  [0; 4],
+]
+
+// The same for one whose dark pairs swing by `[0, 0, 1, 1]`.
+const noisier_stepped_swings: List<Swing> = [
+  [0, 1, 1, 1],
+  [0, 0, 0, 2],
+  [0, 0, 1, 2],
+  [0, 1, 1, 2],
+  [1, 1, 1, 2],
+  [0, 0, 2, 2],
+  [1, 1, 2, 2],
+  [1, 2, 2, 2],
+  [0; 4],
+]
+
+fn times(swing: Swing, size: Int) -> Swing { arrays.map(swing, steps => steps * size) }
+
+// At ISO 100 the step is 16. At 800, the channels' values are 1, 2, 4 and 3 DN apart.
+test "noise under half a channel's step is a bound, and the largest is noted" with scenarios {
+  expected = """
+    ISO 100, low gain
+          gain  noise   noise  DSNU  PRNU  usable  usable  range  fitted  limit
+         DN/e-     DN      e-    e-     %      DN      e-  stops
+    R   0.1333  <8.00  <60.00     -  0.00    3323   24920  >8.70     6/9  clips in 3072-3391 DN
+    Gr  0.1333  <8.00  <60.00     -  0.00    3323   24920  >8.70     6/9  clips in 3072-3391 DN
+    Gb  0.1333  <8.00  <60.00     -  0.00    3323   24920  >8.70     6/9  clips in 3072-3391 DN
+    B   0.1333  <8.00  <60.00     -  0.00    3323   24920  >8.70     6/9  clips in 3072-3391 DN
+    Left out of one or more channels: too dim (1), clipped at white (1)
+
+    ISO 100, high gain
+          gain  noise  noise  DSNU  PRNU  usable  usable  range  fitted  limit
+         DN/e-     DN     e-    e-     %      DN      e-  stops
+    R   0.1333   8.26  61.97  0.00  0.00    3323   24920   8.65     6/9  clips in 3072-3391 DN
+    Gr  0.1333   8.26  61.97  0.00  0.00    3323   24920   8.65     6/9  clips in 3072-3391 DN
+    Gb  0.1333   8.26  61.97  0.00  0.00    3323   24920   8.65     6/9  clips in 3072-3391 DN
+    B   0.1333   8.26  61.97  0.00  0.00    3323   24920   8.65     6/9  clips in 3072-3391 DN
+    Left out of one or more channels: too dim (1), clipped at white (1)
+
+    ISO 800, low gain
+          gain  noise    noise  DSNU  PRNU  usable   usable   range  fitted  limit
+         DN/e-     DN       e-    e-     %      DN       e-   stops
+    R   0.0005  <0.50  <960.00     -  0.00    3387  6502514  >12.73     7/9  clips in 3072-3391 DN
+    Gr  0.0021  <1.00  <480.00     -  0.00    3382  1623577  >11.72     7/9  clips in 3072-3391 DN
+    Gb  0.0083  <2.00  <240.00     -  0.00    3374   404868  >10.72     7/9  clips in 3072-3391 DN
+    B   0.0047   1.10   233.69  0.00  0.00    3378   720678   11.59     7/9  clips in 3072-3391 DN
+    Left out of one or more channels: clipped at white (1)
+
+    Recommendation
+    ISO 100: use low gain, with 8.70 stops against 8.65. Noise under 8 DN was counted as 8.
+    ISO 800: stay in low gain, with 10.72 stops. The other mode has too few valid exposures to compare. Noise under 2 DN was counted as 2.
+
+    """
+
+  with_tool(() => {
+    write_setting(100, :low, [0, 0, 0, 16], stepped_swings.map(swing => times(swing, 16)))
+    write_setting(100, :high, [0, 0, 16, 16], noisier_stepped_swings.map(swing => times(swing, 16)))
+    for at, swing in stepped_swings {
+      (micros, signal, _) = wide_steps[at]
+      sizes = [1, 2, 4, 3]
+      write_swung_pair(:lit, micros, signal, arrays.map(sizes, size => times(swing, size)), 800)
+      write_swung_pair(:dark, micros, 0, arrays.map(sizes, size => [0, 0, 0, size]), 800)
+    }
+
+    expect run_command("analyze in") == CommandResult { stdout: expected }
+  })
+}
+
+// The region 3,1,16,4 has a step of 16, but for the pixel 3,2. Around it, the differences are odd.
+fn write_stepped_pair(scene: Scene, micros: u32, signal: Int, blue: Swing, others: Swing) {
+  write_drawn_pair(scene, micros, 22, 6, (column, row) => {
+    (x, y) = ((column - 3).floor_mod(16), (row - 1).floor_mod(4))
+    swing = 16 * if x % 2 == 0 and y % 2 == 0 { blue[x / 4] } else { others[x / 4] }
+    is_measured = (column, row) == (x + 3, y + 1) and (column, row) != (3, 2)
+    (signal, signal + (if x % 4 < 2 { swing } else { -swing }) - Int(not is_measured))
+  })
+}
+
+test "only the measured pixels count toward the step, and the CSV notes its bound" with scenarios {
+  expected = """
+    {csv_heading}
+    100,low,R,0.1333,,,,0.00,3323,24920,,yes,clips in 3072-3391 DN. Noise is under 8.00 DN (60.00 e-) and range is over 8.70 stops.
+    100,low,Gr,0.1416,,,,0.00,3321,23447,,yes,clips in 3071-3391 DN. Noise is under 8.00 DN (56.48 e-) and range is over 8.70 stops.
+    100,low,Gb,0.1333,,,,0.00,3323,24920,,yes,clips in 3072-3391 DN. Noise is under 8.00 DN (60.00 e-) and range is over 8.70 stops.
+    100,low,B,0.1381,10.12,73.26,0.00,0.00,3315,24000,8.36,yes,clips in 3072-3391 DN
+
+    """
+
+  blue: List<Swing> = [
+    [0, 0, 0, 2],
+    [0, 0, 1, 2],
+    [0, 1, 1, 2],
+    [1, 1, 1, 2],
+    [0, 0, 2, 2],
+    [0, 1, 2, 2],
+    [0, 2, 2, 2],
+    [2; 4],
+    [0; 4],
+  ]
+
+  with_tool(() => {
+    for at, swing in stepped_swings {
+      (micros, signal, _) = wide_steps[at]
+      write_stepped_pair(:lit, micros, signal, blue[at], swing)
+      write_stepped_pair(:dark, micros, 0, [0, 1, 1, 1], [0, 0, 0, 1])
+    }
+
+    write_file("bad.txt", "3,2\n")
+    expect run_command("analyze in --csv --region 3,1,16,4 --defects bad.txt")
+      == CommandResult { stdout: expected }
   })
 }
