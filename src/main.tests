@@ -1873,3 +1873,54 @@ test "only the measured pixels count toward the step, and the CSV notes its boun
       == CommandResult { stdout: expected }
   })
 }
+
+type Shift = Int where 1 <= it <= 6
+
+table DarkNoise | differences: Differences {
+  least         | noise_24
+  little        | noise_35
+  half          | noise_50
+  more          | noise_71
+}
+
+// Each row's range, with any mark, and each line of advice up to its note.
+fn ranges_in(report: Str) -> List<Text> {
+  report.lines().filter_map(line => {
+    if line.contains(" stops") and line.starts_with("ISO") { return "{line.cut_text(" Noise").0}" }
+    if line.ends_with(" DN") { "{try line.words().get(8)}" } else { none }
+  })
+}
+
+test "shifting a sensor's pixels and levels changes no range, mark or advice" (
+  darkness: [[DarkNoise; 4]; 2],
+  shift: Shift,
+) with scenarios {
+  with_tool(() => {
+    for at, mode in Mode.all {
+      write_10_bit_sweep(mode, arrays.map(darkness[at], noise => noise.differences))
+    }
+
+    unshifted = ranges_in(run_command("analyze in").stdout)
+    for mode in Mode.all {
+      for micros in [20, 25, 30, 50, 55, 80, 100] {
+        for end in ["dark-a", "dark-b", "lit-a", "lit-b"] {
+          shift_frame("in/{mode.name}-{micros}-{end}.raw", shift)
+        }
+      }
+    }
+
+    expect unshifted.size == 9
+    expect ranges_in(run_command("analyze in").stdout) == unshifted
+  })
+}
+
+fn shift_frame(name: Str, shift: Shift) {
+  (header, pixels) = read_frame(name)
+  grid = Grid {
+    ..header.grid,
+    black: header.grid.black << shift,
+    white: header.grid.white << shift,
+  }
+
+  write_frame(name, Header { ..header, grid }, pixels.map(pixel => pixel << shift))
+}
