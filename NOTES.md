@@ -27,6 +27,7 @@
 - A region is four plain numbers, with no signs or spaces. In a list, a tab counts as a space, a `#` may be indented, a byte-order mark is skipped, and the text after a pixel needn't be UTF-8. A message's line number counts each LF, CRLF and lone CR as one line end.
 - A listed pixel has to be in the frames, but needn't be in the region. The lists are refused, and all named, if together they leave a channel no pixel in the region.
 - With `--region` or `--defects`, all of a folder's frames must have one size, even those that aren't paired. Settings may still differ in mosaic and levels.
+- A channel's step in a pair is the largest power of two that divides every difference between the two frames, or 1 if they don't differ. Only its measured pixels count, and none that's clipped in either frame.
 - `defects` takes each channel of each frame separately, using only the region. A pixel's offset is its value less the median of its neighbors, which are 2 columns, 2 rows or both away. With none, it's never listed. The limit is 10 times the median of the offsets' absolute values, but at least 10 DN. The median of an even count is the lower middle value, and clipped pixels count like any other. A pixel is `high` if its offset is over the limit in both frames, and `low` if it's under minus the limit in both.
 - `defects` refuses a pair if over 5% of any channel's values in the region are at zero, or at or over white, counting both frames together.
 - An exposure is clipped in a channel if more than 1 in 1,000 of that channel's pixels are, so that one stuck pixel doesn't void a session.

@@ -14,6 +14,7 @@ import ./frame { Channel, Grid, Header, Scene }
 import ./measurement { Measurement }
 import ./region { Region }
 import ./screen
+import ./steps { StepSearch }
 import ./sums { PairSums }
 
 // A band of each frame stays in the core's cache between being read and being summed.
@@ -182,7 +183,7 @@ fn sum_through(
   // A band is whole pairs of rows, so that each starts on an even row of the region.
   step = 2 * (band_bytes / (2 * grid.row_bytes())).clamp(1, region.height / 2)
   bands.grow_to(2 * step * grid.row_bytes(), 0)
-  var totals = PairSums(), rows = List<CellRow>(), from = 0
+  var totals = PairSums(), rows = List<CellRow>(), search = StepSearch(), from = 0
   spec var seen = Band { grid: inner, first: [], second: [] }
   while from < region.height {
     invariant 0 <= from <= region.height, from % 2 == 0, is_band_of(seen, inner, from)
@@ -205,7 +206,10 @@ fn sum_through(
     prove count % 2 == 0 and is_band_of(band, inner, count)
     proof bands_join(seen, band, joined, from, count)
     match shot.scene {
-      :dark => band_sums.add_band(edit totals, inner, a, b, method)
+      :dark => {
+        band_sums.add_band(edit totals, inner, a, b, method)
+        search.add_band(inner, a, b)
+      }
       :lit => {
         added = band_sums.add_rows(edit totals, inner, a, b, method)
         proof band_sums.rows_join(earlier, totals, rows, added, seen, band, joined)
@@ -235,6 +239,8 @@ fn sum_through(
     from += count
   }
 
+  // Fillers are the same in both frames, so they have no say in a step.
+  totals.steps = search.by_channel(inner.mosaic)
   finish(edit totals, rows, area, inner, shot.scene, proof_only(seen))
   prove every a: List<u8> {
     every b: List<u8> {

@@ -1,7 +1,7 @@
 import random
 import system { FakeDisk }
 import ./frame { Mosaic, Sensitivity, Shot }
-import ./helpers { pixel_bytes }
+import ./helpers { pixel_bytes, plain_step }
 import ./pixel_list { Pixel }
 import ./screen { Pair }
 import ./sums { Sums }
@@ -235,5 +235,47 @@ test "bands are judged by the measured pixels alone, whatever the others hold" (
   for corner, channel in mosaic.cell {
     expect totals.banded[Int(channel)] == is_plainly_banded(grid, first, second, corner, left_out)
     expect totals.clipped_in(channel) == Sums {}
+  }
+}
+
+// Each corner has its own shift, and few of its pixels differ, so any one may decide its step.
+// The levels are any at all, and so are the differences of the pixels that mustn't count.
+test "a dark pair's steps are those of its measured, unclipped pixels" (mosaic: Mosaic, seed: u32) {
+  var rng = random.new(seed)
+  grid = Grid { width: [4, 10, 140][rng.below(3)], height: 8, mosaic, black: 0, white: 65_000 }
+  region = any_region(edit rng, grid)
+  (shifts, share) = (List.filled_by(4, _ => rng.below(16)), rng.float().powi(3))
+
+  var listed = List<Pixel>(), first = List<u16>(), second = List<u16>()
+  var measured = List.filled(4, List<(u16, u16)>())
+  for at in 0..grid.width * grid.height {
+    (x, y) = (at % grid.width, at / grid.width)
+    corner = 2 * (y % 2) + x % 2
+    is_listed = rng.chance(0.1)
+    if is_listed { listed.push(Pixel { x: u16(x), y: u16(y) }) }
+    is_measured =
+      not is_listed and 0 <= x - region.left < region.width and 0 <= y - region.top < region.height
+
+    a = u16(rng.below(65_536))
+    b = if not is_measured {
+      u16(rng.below(65_536))
+    } else if rng.chance(0.1) {
+      u16([0, 65_000, 65_535][rng.below(3)])
+    } else if rng.chance(share) {
+      u16.wrap(a + (rng.below(5) << shifts[corner]))
+    } else {
+      a
+    }
+
+    values = if rng.chance(0.5) { (a, b) } else { (b, a) }
+    first.push(values.0)
+    second.push(values.1)
+    if is_measured { measured[corner].push(values) }
+  }
+
+  area = Area.of(region, listed) else return
+  totals = pair_of(:dark, grid, first, second, area).totals
+  for corner, channel in mosaic.cell {
+    expect totals.steps[Int(channel)].dn() == plain_step(measured[corner], grid.white)
   }
 }

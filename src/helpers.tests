@@ -76,3 +76,14 @@ pub fn plain_offset(pixels: [u16], width: Int, x: Int, y: Int) -> Int {
     .map(((right, down)) => Int(pixels[(y + down) * width + x + right]))
   if neighbors.is_empty() { 0 } else { pixels[y * width + x] - lower_median(neighbors) }
 }
+
+// A channel's step, as the rule's owner wrote it, given its measured pixels' values in each frame.
+pub fn plain_step(values: [(u16, u16)], white: u16) -> Int {
+  unclipped = values.filter(((a, b)) => 0 < a < white and 0 < b < white)
+  differences = unclipped.map(((a, b)) => Int(a) - b)
+  if differences.all(difference => difference == 0) { return 1 }
+
+  var step = 1
+  while differences.all(difference => difference % (2 * step) == 0) { step *= 2 }
+  step
+}

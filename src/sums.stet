@@ -3,6 +3,7 @@ part proofs/sums
 
 import ./exact { Band, Frames, Term, corner_of }
 import ./frame { Channel, Grid }
+import ./steps { Step }
 
 // A channel has under 2^30 pixels and a term is under 2^32, so every sum fits in an Int.
 pub data Sums {
@@ -97,8 +98,13 @@ pub spec fn are_columns(columns: (Sums, Sums), band: Band, top: Int, height: Int
 
 // `channels` has every pixel. `clipped` has those that are clipped in either frame, but may lack
 // some in a channel that has too many to be used. `banded` says whether the rest show flicker's
-// bands, and means nothing in such a channel.
-pub type PairSums { channels: [Sums; 4], clipped: [Sums; 4], pub banded: [Bool; 4] = [false; 4] }
+// bands, and means nothing in such a channel. `steps` are only found for a dark pair.
+pub type PairSums {
+  channels: [Sums; 4],
+  clipped: [Sums; 4],
+  pub banded: [Bool; 4] = [false; 4],
+  pub steps: [Step; 4] = [Step {}; 4],
+}
 
 pub fn PairSums.new() -> PairSums { PairSums { channels: [Sums {}; 4], clipped: [Sums {}; 4] } }
 
