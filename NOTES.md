@@ -1,8 +1,5 @@
 # Notes
 
-## Open questions
-- What should `--csv` give for a noise floor under 0.5 DN? The report has `<0.50` and `>10.67`, which aren't plain numbers, and bare `0.50` and `10.67` would chart as measurements, against rules 9 and 16. So `noise_dn`, `noise_e`, `dsnu_e` and `range_stops` are empty, and `note` gives the bounds after the limit. A chart has a gap there.
-
 ## Rules that must always hold
 1. The fast sums and clipped pixel counts are exactly those that the plain version gives.
 2. A clipped exposure never enters a fit.
@@ -11,9 +8,9 @@
 5. A mode with too few valid exposures is never recommended.
 6. Fixed pixel variation is never counted as random noise.
 7. My frames are never changed or overwritten.
-8. No range that's printed or compared rests on a noise floor under 0.5 DN.
+8. No range that's printed or compared rests on a noise floor under half its step.
 9. A noise floor that's only a bound never looks like a measurement.
-10. A noise floor of 0.5 DN or more is used and printed as it was measured.
+10. A noise floor of half its step or more is used and printed as it was measured.
 11. A noise floor is never taken from a pair over 5% noisier than another of its channel's three shortest usable dark pairs.
 12. A banded pair never enters a fit or has a say in a limit.
 13. A pixel that's outside the region, or on any list that I give, never changes a sum, a figure or the advice.
@@ -40,8 +37,8 @@
 - A pair with no random noise, such as a file and its copy, is left out.
 - A lit pair needs a usable dark pair of the same exposure time.
 - A channel's three shortest usable dark pairs are compared, or all if it has fewer. Its noise floor and DSNU come from the shortest whose noise is at most 5% over the quietest's. Any shorter one is then unusable in that channel alone, as `extra noise in the dark pair`, and no fourth pair takes its place. A fault of that exposure's lit pair is named first, as with any dark pair.
-- The 0.5 DN limit is applied before rounding for print, so 0.499 DN shows as `<0.50`, and exactly 0.5 as `0.50`. The gain, PRNU, the usable signal, the exposure listing and the choice of pairs use the noise as it was measured.
-- An ISO's line notes the 0.5 DN limit if it applied to any channel of a mode whose stops the line prints, even one that isn't the worst. The line's numbers carry no `>`.
+- A channel's noise bound is half the step of the dark pair that gives its noise floor. It's applied before rounding for print, so with a step of 1, 0.499 DN shows as `<0.50`, and exactly 0.5 as `0.50`. The gain, PRNU, the usable signal, the exposure listing and the choice of pairs use the noise as it was measured.
+- An ISO's line notes the largest noise bound that applied to any channel of a mode whose stops the line prints, even one that isn't the worst. The line's numbers carry no `>`.
 - A pixel that's at zero, or at or over white, in either frame doesn't count toward that pair's signal, random noise or fixed variation. It only counts in comparing the frames' lighting if its whole channel is left out as clipped.
 - The response's line goes through zero, at the median rate of the exposures below 70% of the brightest usable one, apart from any that are longer than all those above it. If that leaves none, all those below 70% are used.
 - A run of a channel's usable exposures that are over 2% off the line is left out if at least as many in a row directly follow it on the line, or if no exposure before it is on the line. Any other run ends the linear range.

@@ -30,13 +30,13 @@ The report ends like this:
 
 DN is a raw pixel value, and e- is electrons. `noise` is the random noise in darkness. DSNU and PRNU are the fixed variation between pixels, in darkness and in their response to light. `usable` is the signal at which the response bends by 2% or clips. It's an estimate within the interval under `limit`, which closer exposures narrow. `range` is the dynamic range, from `noise` up to `usable`.
 
-Whole pixel values can't settle a noise floor under 0.5 DN, as a quiet 10-bit sensor may have, so it's counted as 0.5 DN. That channel's row shows bounds, and no DSNU:
+Pixel values can't settle a noise floor under half a step, as a quiet 10-bit sensor may have, so it's counted as half a step. The step is usually 1 DN, and is 64 if 10-bit values are stored shifted up to 16 bits. It's found for each channel, as the largest power of two that divides all the differences in its dark pair. Such a channel's row shows bounds, and no DSNU:
 
           gain  noise   noise  DSNU  PRNU  usable  usable   range  fitted  limit
          DN/e-     DN      e-    e-     %      DN      e-   stops
     R   0.0398  <0.50  <12.55     -  0.00     813   20416  >10.67     5/7  clips in 800-831 DN
 
-The gain can be several percent off in such a channel. The recommendation, its margin and its warning use the range so counted, and the ISO's line ends with `Noise under 0.5 DN was counted as 0.5.`
+The gain can be several percent off in such a channel. The recommendation, its margin and its warning use the range so counted, and the ISO's line ends with the largest bound, as in `Noise under 0.5 DN was counted as 0.5.`
 
 The exit code is 0 for a report, even one that can recommend nothing, 2 for a bad command line or file, and 3 if output was lost.
 
@@ -51,7 +51,7 @@ The exit code is 0 for a report, even one that can recommend nothing, 2 for a ba
 
 The eight figures are the report's, and each cell has a plain number or nothing. `recommended` is `yes` in the four rows of the mode that's chosen at that ISO, and `note` is what the report has under `limit`. The warning that more exposures could change the choice is only in the report.
 
-A channel with too few valid exposures has no figures. One whose noise floor is under 0.5 DN has no noise, DSNU or range, since a bound would chart as a measurement. Its note gives the bounds, and its mode can still be recommended:
+A channel with too few valid exposures has no figures. One whose noise floor is under half a step has no noise, DSNU or range, since a bound would chart as a measurement. Its note gives the bounds, and its mode can still be recommended:
 
     100,low,R,0.0398,,,,0.00,813,20416,,yes,clips in 800-831 DN. Noise is under 0.50 DN (12.55 e-) and range is over 10.67 stops.
     100,high,R,,,,,,,,,no,too few valid exposures

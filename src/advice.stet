@@ -2,6 +2,7 @@
 import ./frame { Channel, Mode, Sensitivity }
 import ./linearity { Limit }
 import ./measurement { Measurement }
+import ./steps { Step }
 import ./transfer { Figures }
 
 // A smaller lead than this, in stops, isn't worth a switch.
@@ -13,8 +14,8 @@ pub data Rating {
   stops: F64,
   at_least: F64,
   at_most: F64,
-  // Whether any channel's noise floor is only a bound, even if it isn't the worst channel.
-  has_noise_bound: Bool,
+  // The largest step of any channel whose noise floor is only a bound, even if it isn't the worst.
+  bound_step: Step?,
 }
 
 // `pick` is none if neither mode has enough valid exposures, and `rival` is none unless both do.
@@ -32,7 +33,7 @@ pub fn recommend(measurements: [Measurement]) -> List<Choice> {
     if choice.pick is some(pick) { is_well_measured(measurements, choice.iso, pick.mode) }
   }
 
-  // Every range that's compared counts a noise floor under 0.5 DN as 0.5.
+  // Every range that's compared counts a noise floor under half its step as that much.
   claim every choice in result {
     is_counted(choice.pick, measurements, choice.iso)
       and is_counted(choice.rival, measurements, choice.iso)
@@ -110,14 +111,23 @@ spec fn is_counted(found: Rating?, measurements: [Measurement], iso: u16) -> Boo
   }
 }
 
-// Whether each of its ranges is the least of these channels', and it notes any that's a bound.
+// Whether each of its ranges is the least of these channels', and it notes their largest bound.
 spec fn Rating.is_of(self, measured: Measurement, channels: [Channel]) -> Bool {
   identical(@stops, least_stops(measured, channels, limit => limit.signal))
     and identical(@at_least, least_stops(measured, channels, limit => limit.at_least))
     and identical(@at_most, least_stops(measured, channels, limit => limit.at_most))
-    and @has_noise_bound == any channel in channels {
-      figures_of(measured, channel) is some(figures) and not figures.is_measurable()
+    and (@bound_step is none
+      or any channel in channels { bound_step_of(measured, channel) == @bound_step })
+    and every channel in channels {
+      if bound_step_of(measured, channel) is some(own) {
+        @bound_step is some(noted) and noted.shift >= own.shift
+      }
     }
+}
+
+spec fn bound_step_of(measured: Measurement, channel: Channel) -> Step? {
+  figures = try figures_of(measured, channel)
+  if figures.is_measurable() { none } else { figures.step() }
 }
 
 spec fn least_stops(measured: Measurement, channels: [Channel], top: fn(Limit) -> F64) -> F64 {
@@ -172,7 +182,7 @@ fn rate(measured: Measurement) -> Rating? {
   }
 
   var stops = F64.infinity(), at_least = F64.infinity(), at_most = F64.infinity()
-  var has_noise_bound = false
+  var bound_step: Step? = none
   for at, channel in Channel.all {
     invariant every done in Channel.all[..at] {
       transfer.valid_count(measured.exposures, done) >= 5 and has_fit(measured, done)
@@ -183,15 +193,15 @@ fn rate(measured: Measurement) -> Rating? {
       stops,
       at_least,
       at_most,
-      has_noise_bound,
+      bound_step,
     }.is_of(measured, Channel.all[..at])
 
     figures = try figures_of(measured, channel)
     stops = min(stops, figures.dynamic_range())
     at_least = min(at_least, figures.stops_to(figures.limit.at_least))
     at_most = min(at_most, figures.stops_to(figures.limit.at_most))
-    if figures.is_noise_a_bound() { has_noise_bound = true }
+    if figures.is_noise_a_bound() { bound_step = steps.larger(bound_step, figures.step()) }
   }
 
-  Rating { mode: measured.sensitivity.mode, stops, at_least, at_most, has_noise_bound }
+  Rating { mode: measured.sensitivity.mode, stops, at_least, at_most, bound_step }
 }

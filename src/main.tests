@@ -941,16 +941,16 @@ test "analyze gives each color its own figures in a region with an odd corner" w
     Region 3,1,16,4; listed pixels left out: 2
 
     ISO 100, low gain
-          gain  noise   noise  DSNU  PRNU  usable  usable  range  fitted  limit
-         DN/e-     DN      e-    e-     %      DN      e-  stops
-    R   0.0215   1.46   68.07  0.00  0.00    3364  156791  11.17     7/9  clips in 3072-3391 DN
-    Gr  0.0213   2.19  102.87  0.00  0.00    3364  157942  10.58     7/9  clips in 3072-3391 DN
-    Gb  0.0213   0.73   34.26  0.00  0.00    3365  157869  12.17     7/9  clips in 3072-3391 DN
-    B   0.0218   2.92  134.10  0.00  0.00    3363  154389  10.17     7/9  clips in 3072-3391 DN
+          gain  noise   noise  DSNU  PRNU  usable  usable   range  fitted  limit
+         DN/e-     DN      e-    e-     %      DN      e-   stops
+    R   0.0215   1.46   68.07  0.00  0.00    3364  156791   11.17     7/9  clips in 3072-3391 DN
+    Gr  0.0213   2.19  102.87  0.00  0.00    3364  157942   10.58     7/9  clips in 3072-3391 DN
+    Gb  0.0213  <1.00  <46.92     -  0.00    3365  157869  >11.72     7/9  clips in 3072-3391 DN
+    B   0.0218   2.92  134.10  0.00  0.00    3363  154389   10.17     7/9  clips in 3072-3391 DN
     Left out of one or more channels: clipped at white (1)
 
     Recommendation
-    ISO 100: use low gain, with 10.17 stops. The other mode has too few valid exposures to compare.
+    ISO 100: use low gain, with 10.17 stops. The other mode has too few valid exposures to compare. Noise under 1 DN was counted as 1.
 
     """
 

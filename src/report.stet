@@ -7,6 +7,7 @@ import ./frame { Channel, Mode, Sensitivity }
 import ./measurement { Measurement }
 import ./noise_floor
 import ./screen { Fault }
+import ./steps
 import ./sums { PairSums }
 import ./transfer { Curve, Fate, Figures, min_noise }
 
@@ -62,7 +63,8 @@ fn figures_row(channel: Channel, curve: Curve) -> List<Text> {
   row
 }
 
-// Whether the noise and the range are shown as they were measured, or else as bounds from 0.5 DN.
+// Whether the noise and the range are shown as they were measured, or else as bounds from half a
+// step.
 spec fn shows_noise(cells: [Text], figures: Figures) -> Bool {
   [_, noise, electrons, dsnu, _, _, _, range] = cells else return false
   stops = figures.counted_stops(figures.limit.signal).to_fixed(2)
@@ -71,7 +73,7 @@ spec fn shows_noise(cells: [Text], figures: Figures) -> Bool {
       and electrons == (figures.raw_noise() / figures.gain()).to_fixed(2)
       and range == stops
   } else {
-    noise == "<{0.5.to_fixed(2)}"
+    noise == "<{figures.half_step().to_fixed(2)}"
       and electrons.starts_with("<")
       and dsnu == "-"
       and range == ">{stops}"
@@ -164,7 +166,7 @@ fn csv_row(setting: Sensitivity, channel: Channel, curve: Curve, is_chosen: Bool
 }
 
 // Each figure's cell is the report's, or else empty. It's empty just if the channel has no figures,
-// or if it's one of the four that a noise floor under 0.5 DN leaves unmeasured.
+// or if it's one of the four that a noise floor under half its step leaves unmeasured.
 pub proof fn csv_agrees_with_report(
   setting: Sensitivity,
   channel: Channel,
@@ -274,14 +276,11 @@ fn choice_text(choice: Choice, current: Mode?) -> Text {
 
 fn noise_note(choice: Choice) -> Text {
   claim result.is_empty()
-    == not ((choice.pick is some(pick) and pick.has_noise_bound)
-      or (choice.rival is some(rival) and rival.has_noise_bound))
+    == not ((choice.pick is some(pick) and pick.bound_step is not none)
+      or (choice.rival is some(rival) and rival.bound_step is not none))
 
-  if choice.pick?.has_noise_bound == true or choice.rival?.has_noise_bound == true {
-    " Noise under {min_noise} DN was counted as {min_noise}."
-  } else {
-    ""
-  }
+  step = steps.larger(choice.pick?.bound_step, choice.rival?.bound_step) else return ""
+  " Noise under {min_noise(step)} DN was counted as {min_noise(step)}."
 }
 
 // The first and last columns are words, and those between are numbers.

@@ -1,10 +1,13 @@
 // Holds the printed report to a plain model, and the CSV to the report, for sensors whose noise is
-// on either side of 0.5 DN.
+// on either side of half a step.
 import ./exposure { Exposure }
-import ./helpers { ideal_pair, ideal_sums }
+import ./frame { Scene }
+import ./helpers { ideal_sums }
 import ./screen { Pair }
+import ./steps { Step }
 import ./sums { Sums }
 
+// In steps.
 table Darkness    | noise: F64 {
   silent          | 0.01
   quiet           | 0.3
@@ -22,35 +25,48 @@ table Reach | top: F64 {
   white     | 3900.0
 }
 
-// `darkness` has an item for each channel. Unless a sweep saturates, its limit isn't reached.
-data Sensor { darkness: [Darkness; 4], reach: Reach, saturates: Bool }
+type Shift = Int where 0 <= it <= 4
+
+// `darkness` and `shifts` have an item for each channel. Unless a sweep saturates, its limit isn't
+// reached.
+data Sensor { darkness: [Darkness; 4], shifts: [Shift; 4], reach: Reach, saturates: Bool }
+
+// These are in DN.
+fn Sensor.step(self, channel: Channel) -> F64 { 2.0.powi(@shifts[Int(channel)]) }
+fn Sensor.noise(self, channel: Channel) -> F64 { @darkness[Int(channel)].noise * @step(channel) }
+
+// It's 0 if the channel's noise is a measurement.
+fn Sensor.bound(self, channel: Channel) -> F64 {
+  if @darkness[Int(channel)].noise < 0.5 { @step(channel) / 2.0 } else { 0.0 }
+}
 
 fn Sensor.measure(self, mode: Mode) -> Measurement {
   exposures = List.filled_by(if @saturates { 9 } else { 8 }, at => {
     signal = @reach.top * F64(min(at + 1, 8)) / 8.0
-    Exposure {
-      micros: u32(at + 1),
-      dark: @dark_pair(),
-      lit: ideal_pair(:lit, ideal_sums(100.0 + signal, 4.0 + signal)),
-    }
+    Exposure { micros: u32(at + 1), dark: @pair(:dark, 0.0), lit: @pair(:lit, signal) }
   })
 
   Measurement { sensitivity: Sensitivity { iso: 100, mode }, white: 4095, exposures }
 }
 
-fn Sensor.dark_pair(self) -> Pair {
+fn Sensor.pair(self, scene: Scene, signal: F64) -> Pair {
   var totals = PairSums()
   for channel in Channel.all {
-    totals.add(channel, ideal_sums(100.0, @darkness[Int(channel)].noise.powi(2)))
+    totals.add(channel, ideal_sums(100.0 + signal, @noise(channel).powi(2) + signal))
+    if scene is :dark {
+      totals.steps[Int(channel)] = Step { shift: @shifts[Int(channel)] }
+    }
   }
 
-  Pair { scene: :dark, black: 100, white: 4095, totals }
+  Pair { scene, black: 100, white: 4095, totals }
 }
 
-fn Darkness.stops_to(self, signal: F64) -> F64 { (signal / max(@noise, 0.5)).log2() }
+fn Sensor.stops_in(self, channel: Channel, signal: F64) -> F64 {
+  (signal / max(@noise(channel), @step(channel) / 2.0)).log2()
+}
 
 fn Sensor.stops_to(self, signal: F64) -> F64 {
-  @darkness.map(darkness => darkness.stops_to(signal)).min() else panic("there are four")
+  Channel.all.map(channel => @stops_in(channel, signal)).min() else panic("there are four")
 }
 
 fn Sensor.stops(self) -> F64 { @stops_to(@reach.top) }
@@ -59,19 +75,17 @@ fn Sensor.most_stops(self) -> F64 {
   if @saturates { @stops() } else { @stops_to(3995.0) }
 }
 
-fn Sensor.is_quiet(self) -> Bool { @darkness.any(darkness => darkness.noise < 0.5) }
-
-test "a row shows bounds just where its channel's noise is under 0.5 DN" (sensor: Sensor) {
+test "a row shows bounds just where its channel's noise is under half a step" (sensor: Sensor) {
   measured = sensor.measure(:low)
   rows = figures_table(measured).lines()
   for channel in Channel.all {
-    darkness = sensor.darkness[Int(channel)]
+    (noise, bound) = (sensor.noise(channel), sensor.bound(channel))
     gain = measured.curve(channel).figures?.gain() else panic("there should be a fit")
-    stops = darkness.stops_to(sensor.reach.top).to_fixed(2)
-    expected = if darkness.noise < 0.5 {
-      "<0.50 <{(0.5 / gain).to_fixed(2)} - >{stops}"
+    stops = sensor.stops_in(channel, sensor.reach.top).to_fixed(2)
+    expected = if bound > 0.0 {
+      "<{bound.to_fixed(2)} <{(bound / gain).to_fixed(2)} - >{stops}"
     } else {
-      "{darkness.noise.to_fixed(2)} {(darkness.noise / gain).to_fixed(2)} 0.00 {stops}"
+      "{noise.to_fixed(2)} {(noise / gain).to_fixed(2)} 0.00 {stops}"
     }
 
     cells = rows[3 + Int(channel)].words().list()
@@ -79,7 +93,7 @@ test "a row shows bounds just where its channel's noise is under 0.5 DN" (sensor
   }
 }
 
-test "the advice and its warning count noise under 0.5 DN as 0.5, and say so" (
+test "the advice and its warning count noise under half a step as that, and say so" (
   low: Sensor,
   high: Sensor,
 ) {
@@ -95,7 +109,14 @@ test "the advice and its warning count noise under 0.5 DN as 0.5, and say so" (
     expected.add(" More exposures near the limit could change that.")
   }
 
-  if low.is_quiet() or high.is_quiet() { expected.add(" Noise under 0.5 DN was counted as 0.5.") }
+  var bound = 0.0
+  for channel in Channel.all {
+    bound = max(bound, max(low.bound(channel), high.bound(channel)))
+  }
+
+  if bound > 0.0 {
+    expected.add(" Noise under {bound} DN was counted as {bound}.")
+  }
 
   choices = advice.recommend([low.measure(:low), high.measure(:high)])
   expect recommendation(choices) == "{expected}\n"

@@ -3,6 +3,7 @@
 import big
 import ./exact { Band, Term }
 import ./frame { Channel, Scene }
+import ./steps { Step }
 import ./sums { PairSums, Sums }
 
 pub data Pair { scene: Scene, black: u16, white: u16, totals: PairSums }
@@ -10,7 +11,8 @@ pub data Pair { scene: Scene, black: u16, white: u16, totals: PairSums }
 pub type Fault = mismatched | clipped_at_white | clipped_at_zero | no_noise | too_dim | extra_noise
 
 // `sums` leave out each pixel that's clipped in either frame, since even one can swamp a variance.
-pub type Clean { sums: Sums, with_clipped: Sums, scene: Scene, black: u16 }
+// `step` only means something in darkness.
+pub type Clean { sums: Sums, with_clipped: Sums, scene: Scene, black: u16, pub readonly step: Step }
   // At most 1 in 1,000 of the two frames' pixels are clipped.
   claim 1000 * (@with_clipped.at_white + @with_clipped.at_zero) <= 2 * @with_clipped.pixels
   // Neither lit frame has more than 1% more light than the other.
@@ -30,6 +32,7 @@ pub spec fn Clean.is_from(self, pair: Pair, channel: Channel) -> Bool {
     and @with_clipped == pair.totals.of_channel(channel)
     and @scene == pair.scene
     and @black == pair.black
+    and @step == pair.totals.steps[Int(channel)]
     and every term: Term {
       @sums.get(term) == @with_clipped.get(term) - pair.totals.clipped_in(channel).get(term)
     }
@@ -152,7 +155,8 @@ pub fn Pair.screen(self, channel: Channel) -> Clean {
   // Noise could explain this gap, but it could hide a change of lighting too.
   if @scene is :lit and not @means_agree(sums) { fail Fault.too_dim }
 
-  Clean { sums, with_clipped: own, scene: @scene, black: @black }
+  step = @totals.steps[Int(channel)]
+  Clean { sums, with_clipped: own, scene: @scene, black: @black, step }
 }
 
 fn is_clipped(sums: Sums) -> Bool {

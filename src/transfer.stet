@@ -7,11 +7,9 @@ import ./frame { Channel }
 import ./linearity { Limit, Response }
 import ./noise_floor
 import ./screen { Clean }
+import ./steps { Step }
 
 pub const min_exposures = 5
-
-// In DN. Whole pixel values can't settle a noise floor that's smaller.
-pub const min_noise = 0.5
 
 // Saturation squeezes the noise well before it bends the mean, so the fit stops short of the limit.
 const fitted_part = 0.7
@@ -218,25 +216,33 @@ pub fn Figures.gain(self) -> F64 {
 // The random noise in darkness, in DN, however small it is.
 pub spec fn Figures.raw_noise(self) -> F64 { @darkness.random_variance().sqrt() }
 
-pub spec fn Figures.is_measurable(self) -> Bool { @raw_noise() >= 0.5 }
+// In DN, for the dark pair that gives the noise floor.
+pub spec fn Figures.half_step(self) -> F64 { F64(1 << @darkness.step.shift) / 2.0 }
 
-// The range up to a signal, from the noise as it was measured or from 0.5 DN, whichever is more.
+pub spec fn Figures.is_measurable(self) -> Bool { @raw_noise() >= @half_step() }
+
+// The range up to a signal, from the noise as it was measured or half a step, whichever is more.
 pub spec fn Figures.counted_stops(self, signal: F64) -> F64 {
-  (signal / if @is_measurable() { @raw_noise() } else { 0.5 }).log2()
+  (signal / if @is_measurable() { @raw_noise() } else { @half_step() }).log2()
 }
+
+pub fn Figures.step(self) -> Step { @darkness.step }
+
+// In DN. Values that are a step apart can't settle a noise floor that's smaller.
+pub fn min_noise(step: Step) -> F64 { F64(step.dn()) / 2.0 }
 
 // In DN, or none if it's too small to measure.
 fn Figures.measured_noise(self) -> F64? {
   noise = @darkness.random_variance().sqrt()
-  if noise >= min_noise { noise } else { none }
+  if noise >= min_noise(@step()) { noise } else { none }
 }
 
 // In DN. Noise that's too small to measure counts as `min_noise`.
 pub fn Figures.noise_floor(self) -> F64 {
-  claim result >= 0.5
-  claim identical(result, if @is_measurable() { @raw_noise() } else { 0.5 })
+  claim result >= @half_step(), result >= 0.5
+  claim identical(result, if @is_measurable() { @raw_noise() } else { @half_step() })
 
-  @measured_noise() else min_noise
+  @measured_noise() else min_noise(@step())
 }
 
 // If so, the noise floor is only an upper bound, the range a lower one, and DSNU is unknown.
