@@ -1077,8 +1077,8 @@ test "the 1 in 1,000 that may clip is of the pixels that are left" with scenario
 }
 
 // A dark frame that's flat, but for these `(x, y, signal)`.
-fn write_spots(name: Str, spots: [(Int, Int, Int)]) {
-  var signals = List.filled(10, List.filled(12, 0))
+fn write_spots(name: Str, spots: [(Int, Int, Int)], width: Side = 12, height: Side = 10) {
+  var signals = List.filled(height, List.filled(width, 0))
   for (x, y, signal) in spots { signals[y][x] = signal }
   write_signals(name, :rggb, signals)
 }
@@ -1923,4 +1923,14 @@ fn shift_frame(name: Str, shift: Shift) {
   }
 
   write_frame(name, Header { ..header, grid }, pixels.map(pixel => pixel << shift))
+}
+
+// Blue's step is 1, and the others' is 4. A pixel that's clipped in one frame has no say in it.
+test "defects lists only what's over 10 of its channel's steps" with scenarios {
+  both = [(2, 2, 12), (8, 2, 40), (5, 4, -44), (12, 6, 44), (3, 7, 12), (11, 8, -12), (6, 9, 16)]
+  with_tool(() => {
+    write_spots("a", both + [(4, 10, 3391)], 16, 12)
+    write_spots("b", both + [(14, 0, 4), (15, 0, 4), (14, 1, 4), (15, 1, 1)], 16, 12)
+    expect run_command("defects a b") == CommandResult { stdout: "5,4,low\n12,6,high\n3,7,high\n" }
+  })
 }
