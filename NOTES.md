@@ -25,7 +25,7 @@
 - A listed pixel has to be in the frames, but needn't be in the region. The lists are refused, and all named, if together they leave a channel no pixel in the region.
 - With `--region` or `--defects`, all of a folder's frames must have one size, even those that aren't paired. Settings may still differ in mosaic and levels.
 - A channel's step in a pair is the largest power of two that divides every difference between the two frames, or 1 if they don't differ. Only its measured pixels count, and none that's clipped in either frame.
-- `defects` takes each channel of each frame separately, using only the region. A pixel's offset is its value less the median of its neighbors, which are 2 columns, 2 rows or both away. With none, it's never listed. The limit is 10 times the median of the offsets' absolute values, but at least 10 DN. The median of an even count is the lower middle value, and clipped pixels count like any other. A pixel is `high` if its offset is over the limit in both frames, and `low` if it's under minus the limit in both.
+- `defects` takes each channel of each frame separately, using only the region. A pixel's offset is its value less the median of its neighbors, which are 2 columns, 2 rows or both away. With none, it's never listed. The limit is 10 times the median of the offsets' absolute values, but at least 10 steps. The median of an even count is the lower middle value, and clipped pixels count like any other. A pixel is `high` if its offset is over the limit in both frames, and `low` if it's under minus the limit in both.
 - `defects` refuses a pair if over 5% of any channel's values in the region are at zero, or at or over white, counting both frames together.
 - An exposure is clipped in a channel if more than 1 in 1,000 of that channel's pixels are, so that one stuck pixel doesn't void a session.
 - Clipping takes an exposure out of that channel alone, since green usually clips before red's and blue's limits can be seen. Mismatched lighting is the lamp's fault, so it takes a pair out of all four, and such a pair never counts as clipped.

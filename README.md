@@ -77,7 +77,7 @@ A list has `x,y` on each line, in the whole frame's columns and rows. A comma an
     112,80,high
     113,97,low
 
-`defects` prints such a list, by row and then column, or nothing if it finds none. It compares each pixel with the median of its neighbors of the same color in the region. A pixel is `high` or `low` if it's off that way in both frames, by over 10 times its channel's median offset and over 10 DN. So a cosmic ray isn't listed.
+`defects` prints such a list, by row and then column, or nothing if it finds none. It compares each pixel with the median of its neighbors of the same color in the region. A pixel is `high` or `low` if it's off that way in both frames, by over 10 times its channel's median offset and over 10 steps. So a cosmic ray isn't listed.
 
 These are refused, with exit code 2:
 - A region that's malformed, or doesn't fit in the frames.

@@ -4,10 +4,11 @@ import ./frame { Grid }
 import ./offsets
 import ./pixel_list { Pixel }
 import ./region { Region }
+import ./steps { StepSearch }
 import ./sums { Sums }
 
 const limit_in_medians = 10
-const min_limit = 10  // DN
+const min_limit_in_steps = 10
 
 // A band is read with two more rows on each side, which this many make up for.
 const band_rows = 32
@@ -26,13 +27,23 @@ pub fn find<E>(
   region: Region,
   read: fn(Int, Int, edit [u8], edit [u8]) fails E,
 ) -> List<Defect> {
-  var first = Tally(), second = Tally()
-  each_row(grid, region, read, (y, a, b) => {
-    first.add_row(a, y)
-    second.add_row(b, y)
-  })
+  inner = region.grid_in(grid)
+  var first = Tally(), second = Tally(), search = StepSearch()
+  each_row(
+    grid,
+    region,
+    (from, count, edit a, edit b) => {
+      read(from, count, edit a, edit b)
+      kept = count * inner.row_bytes()
+      search.add_band(inner, a[..kept], b[..kept])
+    },
+    (y, a, b) => {
+      first.add_row(a, y)
+      second.add_row(b, y)
+    },
+  )
 
-  (first_limits, second_limits) = (first.limits(), second.limits())
+  (first_limits, second_limits) = (first.limits(search), second.limits(search))
   var found = List<Defect>()
   each_row(grid, region, read, (y, a, b) => {
     for x, offset in a {
@@ -88,8 +99,13 @@ fn Tally.add_row(edit self, row: [i32], y: Size) {
   }
 }
 
-fn Tally.limits(self) -> List<Int> {
-  @counts.map(counts => max(limit_in_medians * median(counts), min_limit))
+fn Tally.limits(self, search: StepSearch) -> List<Int> {
+  List.filled_by(4, corner => {
+    max(
+      limit_in_medians * median(@counts[corner]),
+      min_limit_in_steps * search.step_of(corner).dn(),
+    )
+  })
 }
 
 // `counts` says how often each value occurs. The median of an even number is the lower middle one.
