@@ -54,9 +54,11 @@ pub fn recommend(measurements: [Measurement]) -> List<Choice> {
   prove every measured in measurements { isos.has(measured.sensitivity.iso) }
   for at, iso in isos {
     invariant choices.size == at, every done in 0..at { choices[done].iso == isos[done] }
+    invariant every done in choices { done.weighs_every_valid_mode(measurements) }
 
     other: Mode = if current is :low { :high } else { :low }
     choice = choose(iso, rating_at(measurements, iso, current), rating_at(measurements, iso, other))
+    prove choice.weighs_every_valid_mode(measurements)
     if choice.pick is some(pick) { current = pick.mode }
     choices.push(choice)
   }

@@ -5,6 +5,7 @@ part proofs/exact
 import ./area { Area }
 import ./frame { Channel, Grid, Mosaic }
 import ./region { Region }
+import ./steps { Shift, Step }
 
 // The sums that are kept for each channel.
 pub type Term = pixels | first | second | squared_differences | products | at_white | at_zero
@@ -211,3 +212,49 @@ spec fn Row.has_noise_of(self, other: Row, x: Int) -> Bool {
 }
 
 spec fn Row.difference_at(self, x: Int) -> Int { Int(pixel_at(@first, x)) - pixel_at(@second, x) }
+
+// Whether a pixel's difference is a multiple of 2^shift, unless it's clipped in either frame.
+pub spec fn Row.is_in_steps_at(self, shift: Shift, x: Int) -> Bool {
+  opaque
+
+  @is_clipped_at(x) or @difference_at(x) % (1 << shift) == 0
+}
+
+// The same for all of the even or the odd columns.
+pub spec fn Row.is_in_steps(self, shift: Shift, parity: Int) -> Bool {
+  opaque
+
+  every x in 0..@width() { x % 2 != parity or @is_in_steps_at(shift, x) }
+}
+
+// The same for one corner of each 2x2 cell, in the first `height` rows.
+pub spec fn Band.is_in_steps(self, shift: Shift, corner: Int, height: Int) -> Bool {
+  every y in 0..height {
+    y % 2 != corner / 2 or @row(y).is_in_steps(shift, corner % 2)
+  }
+}
+
+// The same for a color's measured pixels.
+pub spec fn Frames.is_in_steps(self, channel: Channel, shift: Shift) -> Bool {
+  opaque
+
+  every y in 0..@region().height {
+    every x in 0..@region().width { @is_in_steps_at(channel, shift, x, y) }
+  }
+}
+
+pub spec fn Frames.is_in_steps_at(self, channel: Channel, shift: Shift, x: Int, y: Int) -> Bool {
+  opaque
+
+  (column, row) = (@region().left + x, @region().top + y)
+  @whole.grid.mosaic.cell[2 * row.floor_mod(2) + column.floor_mod(2)] != channel
+    or @area.is_listed(x, y)
+    or @whole.row(row).is_in_steps_at(shift, column)
+}
+
+// Whether this is the largest power of two that divides those differences, or 1 if they're all 0,
+// which is the only one that 2^16 divides.
+pub spec fn Frames.has_step(self, channel: Channel, step: Step) -> Bool {
+  if @is_in_steps(channel, 16) { return step.shift == 0 }
+  every shift: Shift { @is_in_steps(channel, shift) == (shift <= step.shift) }
+}

@@ -11,6 +11,7 @@ import ./flicker { RowSums }
 import ./frame { Channel, Grid }
 import ./region { Region }
 import ./screen
+import ./steps { Shift, StepSearch }
 import ./sums { PairSums, Sums }
 
 // This isn't clipped, unless the white level is so low that every pixel is.

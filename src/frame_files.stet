@@ -36,15 +36,21 @@ spec fn is_lit(contents: [u8]) -> Bool {
 
 // Whether `totals` has each measured pixel of two frames once, in its own channel, and also just
 // the clipped ones of each channel that isn't too clipped to be used. If the frames are lit, it
-// also knows whether each such channel is banded.
+// also knows whether each such channel is banded, and if they're dark, each channel's step.
 spec fn are_measured(totals: PairSums, frames: Frames, are_lit: Bool) -> Bool {
   opaque
 
-  totals.has_pixels_of(frames) and every channel: Channel {
-    screen.has_clipping(totals.of_channel(channel))
-      or (totals.has_clipped_of(frames, channel)
-        and if are_lit { band_sums.knows_banding(totals, frames, channel) })
-  }
+  totals.has_pixels_of(frames)
+    and (are_lit or has_steps(totals, frames))
+    and every channel: Channel {
+      screen.has_clipping(totals.of_channel(channel))
+        or (totals.has_clipped_of(frames, channel)
+          and if are_lit { band_sums.knows_banding(totals, frames, channel) })
+    }
+}
+
+spec fn has_steps(totals: PairSums, frames: Frames) -> Bool {
+  every channel: Channel { frames.has_step(channel, totals.steps[Int(channel)]) }
 }
 
 spec fn are_sums_of(totals: PairSums, first: [u8], second: [u8], area: Area) -> Bool {
@@ -192,6 +198,7 @@ fn sum_through(
       2 * rows.size == from and band_sums.has_rows(totals, rows, seen)
     }
 
+    invariant if shot.scene is :dark { search.is_of(seen) }
     invariant is_read_from(seen.first, first.name, grid, area, from)
     invariant is_read_from(seen.second, second.name, grid, area, from)
 
@@ -209,6 +216,7 @@ fn sum_through(
       :dark => {
         band_sums.add_band(edit totals, inner, a, b, method)
         search.add_band(inner, a, b)
+        proof exact.steps_join(seen, band, joined, from)
       }
       :lit => {
         added = band_sums.add_rows(edit totals, inner, a, b, method)
@@ -239,9 +247,7 @@ fn sum_through(
     from += count
   }
 
-  // Fillers are the same in both frames, so they have no say in a step.
-  totals.steps = search.by_channel(inner.mosaic)
-  finish(edit totals, rows, area, inner, shot.scene, proof_only(seen))
+  finish(edit totals, rows, search, area, inner, shot.scene, proof_only(seen))
   prove every a: List<u8> {
     every b: List<u8> {
       if io.holds(first.name, a) and io.holds(second.name, b) { are_sums_of(totals, a, b, area) }
@@ -266,10 +272,12 @@ fn sum_through(
   totals
 }
 
-// Takes the fillers out of the sums of a whole cutout, and then looks for bands in what's left.
+// Takes the fillers out of the sums of a whole cutout, and then notes the bands or the steps of
+// what's left.
 fn finish(
   edit totals: PairSums,
   take rows: List<CellRow>,
+  search: StepSearch,
   area: Area,
   grid: Grid,
   scene: Scene,
@@ -280,6 +288,8 @@ fn finish(
   proved require band_sums.adds_all(totals, PairSums(), cutout)
   proved require if scene is :lit {
     2 * rows.size == grid.height and band_sums.has_rows(totals, rows, cutout)
+  } else {
+    search.is_of(cutout)
   }
 
   claim every frames: Frames {
@@ -292,6 +302,9 @@ fn finish(
   if scene is :lit {
     fillers.take_out_of_rows(edit rows, area, grid)
     band_sums.find_banding(edit totals, rows, grid)
+  } else {
+    // Fillers are the same in both frames, so they had no say in a step.
+    totals.steps = search.by_channel(grid.mosaic)
   }
 
   prove every frames: Frames {
@@ -318,6 +331,12 @@ fn finish(
         fillers.rows_are_measured(rows, old rows, cutout, frames, channel)
       }
     }
+
+    prove every channel: Channel {
+      if scene is :dark { frames.has_step(channel, totals.steps[Int(channel)]) }
+    } by {
+      if scene is :dark { fillers.steps_are_measured(search, cutout, frames, channel) }
+    }
   }
 }
 
@@ -339,6 +358,18 @@ pub proof fn other_pixels_change_nothing(
       and if are_lit {
         totals.banded[Int(channel)] == other_totals.banded[Int(channel)]
       })
+
+  claim are_lit or totals.steps[Int(channel)] == other_totals.steps[Int(channel)]
+
+  if not are_lit {
+    exact.same_step(
+      frames,
+      other,
+      channel,
+      totals.steps[Int(channel)],
+      other_totals.steps[Int(channel)],
+    )
+  }
 
   exact.same_totals(frames, other, channel)
   prove every term: Term { totals.get(channel, term) == other_totals.get(channel, term) }

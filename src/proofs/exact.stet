@@ -198,3 +198,60 @@ proof fn same_columns(a: Frames, b: Frames, channel: Channel, term: Term, y: Int
 
   if width > 0 { same_columns(a, b, channel, term, y, width - 1) }
 }
+
+pub proof fn same_step(a: Frames, b: Frames, channel: Channel, one: Step, other: Step) {
+  require a.has_measured_pixels_of(b), a.has_step(channel, one), b.has_step(channel, other)
+  claim one == other
+
+  prove every shift: Shift {
+    a.is_in_steps(channel, shift) == b.is_in_steps(channel, shift)
+  } by {
+    prove every y in 0..a.region().height {
+      every x in 0..a.region().width {
+        a.is_in_steps_at(channel, shift, x, y) == b.is_in_steps_at(channel, shift, x, y)
+      }
+    }
+  }
+
+  prove a.is_in_steps(channel, one.shift) == b.is_in_steps(channel, one.shift)
+  prove a.is_in_steps(channel, other.shift) == b.is_in_steps(channel, other.shift)
+}
+
+// A band is in steps just if both of its parts are.
+pub proof fn steps_join(upper: Band, lower: Band, whole: Band, cut: Int) {
+  require is_cut(upper, lower, whole, cut), cut % 2 == 0
+  claim every shift: Shift {
+    every corner in 0..4 {
+      whole.is_in_steps(shift, corner, whole.height())
+        == (upper.is_in_steps(shift, corner, upper.height())
+          and lower.is_in_steps(shift, corner, lower.height()))
+    }
+  } by {
+    steps_join_in_rows(upper, lower, whole, cut, shift, corner, whole.height())
+  }
+
+  prove upper.height() == cut and whole.height() == cut + lower.height()
+}
+
+proof fn steps_join_in_rows(
+  upper: Band,
+  lower: Band,
+  whole: Band,
+  cut: Int,
+  shift: Shift,
+  corner: Int,
+  height: Int,
+) {
+  require is_cut(upper, lower, whole, cut), cut % 2 == 0, height >= 0
+  claim whole.is_in_steps(shift, corner, height)
+    == (upper.is_in_steps(shift, corner, min(height, cut))
+      and lower.is_in_steps(shift, corner, height - cut))
+
+  if height > 0 {
+    spec y = height - 1
+    steps_join_in_rows(upper, lower, whole, cut, shift, corner, y)
+    row_of_joined(upper.first, lower.first, 2 * whole.grid.width, cut, y)
+    row_of_joined(upper.second, lower.second, 2 * whole.grid.width, cut, y)
+    prove whole.row(y) == if y < cut { upper.row(y) } else { lower.row(y - cut) }
+  }
+}

@@ -384,3 +384,62 @@ proof fn row_is_measured(
   cutout_adds_up(band, frames, channel, from, to)
   cutout_adds_up(band.clipped(), frames.clipped(), channel, from, to)
 }
+
+// Fillers are the same in both frames, so a cutout's steps are those of the measured pixels.
+pub proof fn steps_are_measured(
+  search: StepSearch,
+  cutout: Band,
+  frames: Frames,
+  channel: Channel,
+) {
+  spec corner = corner_of(cutout.grid.mosaic, channel)
+
+  require shows(cutout, frames, 0, cutout.grid.height), search.is_of(cutout)
+
+  claim frames.has_step(channel, search.step_of(corner))
+
+  prove cutout.height() == cutout.grid.height
+  prove every shift: Shift {
+    frames.is_in_steps(channel, shift) == search.allows(shift, corner)
+  } by {
+    cutout_is_in_steps(cutout, frames, channel, shift)
+  }
+}
+
+proof fn cutout_is_in_steps(cutout: Band, frames: Frames, channel: Channel, shift: Shift) {
+  spec corner = corner_of(cutout.grid.mosaic, channel)
+
+  require shows(cutout, frames, 0, cutout.grid.height)
+
+  claim frames.is_in_steps(channel, shift) == cutout.is_in_steps(shift, corner, cutout.grid.height)
+
+  prove every y in 0..cutout.grid.height {
+    (y % 2 != corner / 2 or cutout.row(y).is_in_steps(shift, corner % 2))
+      == every x in 0..cutout.grid.width { frames.is_in_steps_at(channel, shift, x, y) }
+  } by {
+    row_is_in_steps(cutout.row(y), frames, channel, shift, y)
+  }
+}
+
+proof fn row_is_in_steps(row: Row, frames: Frames, channel: Channel, shift: Shift, y: Int) {
+  spec whole = frames.whole
+  spec region = frames.region()
+  spec corner = corner_of(region.grid_in(whole.grid).mosaic, channel)
+
+  require row.white == whole.grid.white, row.width() == region.width, y >= 0
+  require is_cutout_row(row.first, whole.first, whole.grid, frames.area, y)
+  require is_cutout_row(row.second, whole.second, whole.grid, frames.area, y)
+
+  claim (y % 2 != corner / 2 or row.is_in_steps(shift, corner % 2))
+    == every x in 0..region.width { frames.is_in_steps_at(channel, shift, x, y) }
+
+  prove every x in 0..region.width {
+    frames.is_in_steps_at(channel, shift, x, y)
+      == (y % 2 != corner / 2 or x % 2 != corner % 2 or row.is_in_steps_at(shift, x))
+  } by {
+    color_is_kept(region, whole.grid, channel, x, y)
+    prove row.is_in_steps_at(shift, x)
+      == (frames.area.is_listed(x, y)
+        or whole.row(region.top + y).is_in_steps_at(shift, region.left + x))
+  }
+}
