@@ -115,6 +115,8 @@ spec fn is_counted(found: Rating?, measurements: [Measurement], iso: u16) -> Boo
 
 // Whether each of its ranges is the least of these channels', and it notes their largest bound.
 spec fn Rating.is_of(self, measured: Measurement, channels: [Channel]) -> Bool {
+  opaque
+
   identical(@stops, least_stops(measured, channels, limit => limit.signal))
     and identical(@at_least, least_stops(measured, channels, limit => limit.at_least))
     and identical(@at_most, least_stops(measured, channels, limit => limit.at_most))

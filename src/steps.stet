@@ -83,8 +83,6 @@ fn row_shifts(first: [u8], second: [u8], white: u16, even: Shift, odd: Shift) ->
   spec row = Row { first, second, white }
   claim is_lowered(result.0, even, row, 0), is_lowered(result.1, odd, row, 1)
 
-  proof smaller_steps_suit(row, even, 0)
-  proof smaller_steps_suit(row, odd, 1)
   if (even == 0 and odd == 0) or have_same_low_bits(first, second, even, odd) { return (even, odd) }
   (lowered(first, second, white, 0, even), lowered(first, second, white, 1, odd))
 }
@@ -113,7 +111,6 @@ simd fn have_same_low_bits(first: [u8], second: [u8], even: Shift, odd: Shift) -
     changed |= (first.load_le32(4 * cell) ^ second.load_le32(4 * cell)) & mask
   }
 
-  proof if changed == 0 { same_low_bits_are_in_steps(first, second, even, odd) }
   changed == 0
 }
 
@@ -123,16 +120,7 @@ fn lowered(first: [u8], second: [u8], white: u16, parity: u16, most: Shift) -> S
   claim is_lowered(result, most, row, parity)
 
   var shift: Shift = most
-  while shift > 0 and not is_in_steps(first, second, white, parity, shift) {
-    invariant shift <= most,
-      every larger: Shift {
-        not (shift < larger <= most and row.is_in_steps(larger, parity))
-      }
-
-    shift -= 1
-  }
-
-  proof smaller_steps_suit(row, shift, parity)
+  while shift > 0 and not is_in_steps(first, second, white, parity, shift) { shift -= 1 }
   shift
 }
 
@@ -145,14 +133,13 @@ simd fn is_in_steps(first: [u8], second: [u8], white: u16, parity: u16, shift: S
   mask = low_bits(shift)
   var remainders: u16 = 0
   for x in 0..first.size / 2 {
+    // A bit is set just if a pixel so far is off the step.
     invariant (remainders == 0)
       == every done in 0..x { done % 2 != parity or row.is_in_steps_at(shift, done) }
 
     (a, b) = (first.load_le16(2 * x), second.load_le16(2 * x))
     is_counted = (u16.wrap(x) & 1) == parity and min(a, b) > 0 and max(a, b) < white
     proof mask_finds_remainder(a, b, shift)
-    prove row.is_in_steps_at(shift, x)
-      == (min(a, b) == 0 or max(a, b) >= white or ((a -% b) & mask) == 0)
     remainders |= if is_counted { (a -% b) & mask } else { 0 }
   }
 

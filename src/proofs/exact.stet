@@ -212,9 +212,6 @@ pub proof fn same_step(a: Frames, b: Frames, channel: Channel, one: Step, other:
       }
     }
   }
-
-  prove a.is_in_steps(channel, one.shift) == b.is_in_steps(channel, one.shift)
-  prove a.is_in_steps(channel, other.shift) == b.is_in_steps(channel, other.shift)
 }
 
 // A band is in steps just if both of its parts are.
@@ -250,8 +247,6 @@ proof fn steps_join_in_rows(
   if height > 0 {
     spec y = height - 1
     steps_join_in_rows(upper, lower, whole, cut, shift, corner, y)
-    row_of_joined(upper.first, lower.first, 2 * whole.grid.width, cut, y)
-    row_of_joined(upper.second, lower.second, 2 * whole.grid.width, cut, y)
     prove whole.row(y) == if y < cut { upper.row(y) } else { lower.row(y - cut) }
   }
 }

@@ -398,7 +398,6 @@ pub proof fn steps_are_measured(
 
   claim frames.has_step(channel, search.step_of(corner))
 
-  prove cutout.height() == cutout.grid.height
   prove every shift: Shift {
     frames.is_in_steps(channel, shift) == search.allows(shift, corner)
   } by {
@@ -438,8 +437,5 @@ proof fn row_is_in_steps(row: Row, frames: Frames, channel: Channel, shift: Shif
       == (y % 2 != corner / 2 or x % 2 != corner % 2 or row.is_in_steps_at(shift, x))
   } by {
     color_is_kept(region, whole.grid, channel, x, y)
-    prove row.is_in_steps_at(shift, x)
-      == (frames.area.is_listed(x, y)
-        or whole.row(region.top + y).is_in_steps_at(shift, region.left + x))
   }
 }

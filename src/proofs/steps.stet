@@ -1,4 +1,4 @@
-// Why masks of low bits, and a search from the largest step down, find the steps of exact.stet.
+// What a search for steps has found so far, and why a mask of low bits tests for a multiple.
 part of steps
 
 // Whether this has seen what `earlier` had, and the band's first `height` rows.
@@ -18,36 +18,11 @@ spec fn is_lowered(found: Shift, most: Shift, row: Row, parity: Int) -> Bool {
   }
 }
 
-proof fn smaller_steps_suit(row: Row, shift: Shift, parity: Int) {
-  claim if shift == 0 or row.is_in_steps(shift, parity) {
-    every smaller: Shift { smaller > shift or row.is_in_steps(smaller, parity) }
-  } by {
-    prove every smaller: Shift {
-      every x in 0..row.width() {
-        if smaller <= shift and (shift == 0 or row.is_in_steps_at(shift, x)) {
-          row.is_in_steps_at(smaller, x)
-        }
-      }
-    } by {
-      smaller_step_divides(pixel_at(row.first, x), pixel_at(row.second, x), shift, smaller)
-    }
-  }
-}
-
 spec fn is_multiple(a: u16, b: u16, shift: Shift) -> Bool { (Int(a) - b) % (1 << shift) == 0 }
 
-proof fn smaller_step_divides(a: u16, b: u16, shift: Shift, smaller: Shift) {
-  claim if smaller <= shift and (shift == 0 or is_multiple(a, b, shift)) {
-    is_multiple(a, b, smaller)
-  }
-
-  mask_finds_remainder(a, b, shift)
-  mask_finds_remainder(a, b, smaller)
-}
-
 proof fn mask_finds_remainder(a: u16, b: u16, shift: Shift) {
-  claim is_multiple(a, b, shift) == (((a -% b) & low_bits(shift)) == 0) by { cases shift }
-  claim is_multiple(a, b, shift) == (((a ^ b) & low_bits(shift)) == 0) by { cases shift }
+  claim is_multiple(a, b, shift) == (((a -% b) & low_bits(shift)) == 0)
+  claim is_multiple(a, b, shift) == (((a ^ b) & low_bits(shift)) == 0)
 }
 
 spec fn has_same_low_bits(first: [u8], second: [u8], shift: Shift, x: Int) -> Bool {
@@ -66,27 +41,12 @@ proof fn cell_has_same_low_bits(first: [u8], second: [u8], even: Shift, odd: Shi
   }
 
   spec (a, b) = (first.load_le32(4 * cell), second.load_le32(4 * cell))
-  prove pixel_at(first, 2 * cell) == a % 65_536 and pixel_at(first, 2 * cell + 1) == a / 65_536
-  prove pixel_at(second, 2 * cell) == b % 65_536 and pixel_at(second, 2 * cell + 1) == b / 65_536
   halves_are_masked(a, b, low_bits(even), low_bits(odd))
-  mask_finds_remainder(pixel_at(first, 2 * cell), pixel_at(second, 2 * cell), even)
-  mask_finds_remainder(pixel_at(first, 2 * cell + 1), pixel_at(second, 2 * cell + 1), odd)
 }
 
 proof fn halves_are_masked(a: u32, b: u32, low: u16, high: u16) {
   claim if ((a ^ b) & (u32(low) | (u32(high) << 16))) == 0 {
     ((u16(a % 65_536) ^ u16(b % 65_536)) & low) == 0
       and ((u16(a / 65_536) ^ u16(b / 65_536)) & high) == 0
-  }
-}
-
-proof fn same_low_bits_are_in_steps(first: [u8], second: [u8], even: Shift, odd: Shift) {
-  require every x in 0..first.size / 2 {
-    has_same_low_bits(first, second, if x % 2 == 0 { even } else { odd }, x)
-  }
-
-  claim every white: u16 {
-    row = Row { first, second, white }
-    row.is_in_steps(even, 0) and row.is_in_steps(odd, 1)
   }
 }
