@@ -57,7 +57,7 @@ A channel with too few valid exposures has no figures. One whose noise floor is 
     100,high,R,,,,,,,,,no,too few valid exposures
 
 ## A lens and bad pixels
-A lens's falloff reads as PRNU, and so do focus pixels. Stuck pixels can void a whole session. So measure a small, evenly lit region, without its bad pixels. Find those in a long dark pair, which shows hot ones, and in a moderately lit pair, which shows dead and dim ones, and give both lists:
+A lens's falloff reads as PRNU, and so do focus pixels. Stuck pixels can void a whole session. So measure a small, evenly lit region, of at least 64 by 64, without its bad pixels. Find those in a long dark pair, which shows hot ones, and in a moderately lit pair, which shows dead and dim ones, and give both lists:
 
     region=64,48,128,96
     tmp/noisebench defects tmp/frames/iso100-low-060477us-dark-?.raw --region $region > tmp/dark.txt
@@ -102,23 +102,33 @@ At each ISO and mode, photograph darkness and the light at each exposure time, t
 | 20 | 4 | Exposure time in microseconds |
 | 24 | 2 each | The pixels, row by row |
 
-A session of 576 frames of 12 megapixels (14 GB, already cached) took 0.5 to 0.8 s and about 6 MB on four cores. About 80% of that is the system reading the files out of its cache, and 2% is looking for bands. Pixels of over 14 bits are summed more slowly, and take about half as long again in all. With 1 pixel in 10,000 stuck, searching for them adds up to about 5%, and more without AVX-512.
+A session of 576 frames of 12 megapixels (14 GB, already cached) took 0.5 to 0.8 s and about 6 MB on four cores. About 80% of that is the system reading the files out of its cache, and 2% is looking for bands. Pixels of over 14 bits are summed more slowly, and take about half as long again in all. Finding the step of shifted values adds up to about 5%. With 1 pixel in 10,000 stuck, searching for them adds up to about 5%, and more without AVX-512.
 
 A list of 3% of those frames' pixels adds about 30% to the time, and 3 MB. Only a region's rows are read, so a small one is quicker. `defects` takes 0.06 s and 6 MB for such a pair, and took 22 s and 17 MB for the largest, of 65,534 pixels a side.
 
 ## Limits
 The figures here are from a simulated session of 512 by 384 pixels. NOTES.md has the rules.
 - Falloff within the region still counts as PRNU. With the corners at half the light, a PRNU of 1% read 13.2%. It read 3.0% in a central region of half the width and height, and 1.2% in one of a quarter.
+- Use a region of at least 64 by 64. Smaller ones scatter the gain, and tiles of 16 by 16 also average about 1% low.
 - `defects` misses mild defects, since its limit is about 7 times the noise and fixed variation. At 2,400 e-, it listed a pixel that was 20% dim, and not one that was 18%.
 - `defects` misses the insides of clusters, where a pixel's neighbors are as bad as it is. Of a dim patch of 6 by 6, it listed only the four cells at the corners. Add the rest to the list by hand.
 - Bands too faint to be caught still raise the gain a little. With bands of 0.5% in every lit frame it read 2% high, and with 1% it read 4% high, from the dim pairs that passed.
 - Losing banded pairs can shorten the range that's seen, or leave a mode too few exposures.
 - A real kink that returns to the line is taken for the lamp.
-- Only the three shortest usable dark pairs are compared. If all three are spoiled, so is the noise floor.
+- Only the three shortest usable dark pairs are compared. If all three are spoiled, so is the noise floor. If one is oddly quiet, it sets the floor, and the range reads high.
+- A light leak into both frames of a longer dark pair goes unseen, and can give a false bend.
+- Strong row noise can make dark pairs `mismatched lighting`, and leave a mode no figures.
+- PRNU rests on the brightest fitted pair alone, so a shadow in both of its frames reads as PRNU.
 - A hot pixel that clips in the light but not in darkness makes PRNU read low, unless it's listed. Five took it from 1.01% to 0.00.
-- The line goes through zero, so shutter lag can leave a mode too few valid exposures, as 50 microseconds did in a sweep from 320.
+- The line goes through zero, so shutter lag can leave a mode too few valid exposures, as 50 microseconds did in a sweep from 320. A little less lag can give a false bend instead, and the wrong mode.
+- A drift in black between the dark and lit pairs acts like lag. In a sweep that starts very dim, 2 DN gave a false bend.
+- With evenly spaced times, the line may be drawn through exposures that are past a knee, so the range reads high and the gain low.
+- Rounding can put a quiet sensor's dimmest exposures off the line, which occasionally voids a channel or gives a false bend.
+- Where a channel saturates below white, its own row noise can pass for bands, and the other channels lose those pairs.
 - A bend's estimate reads up to 7% low with steps of a third of a stop, and 28% with whole stops, though its interval held the truth.
-- Noise just over 0.5 DN may be mostly rounding.
+- Noise just over half a step may be mostly rounding.
+- Values that are scaled by anything but a plain shift can escape the step. A quiet sensor's range may then read too high, as a measurement, and `defects` may list good pixels. One measured pixel that's off the step, as a camera's own correction may leave, does the same to its channel.
+- The CSV doesn't say when its choice of mode is in doubt. Only the report does.
 - A dark pair with no random noise is left out, even if the sensor really is that quiet.
 - A frame that's rewritten during a run may go unnoticed, if its size, header and modification time don't show it.
 - A dark pair that can't change the report may go unread, and then its disk errors go unseen.
@@ -128,15 +138,16 @@ The proofs are about runs that finish. Those about files suppose that no file ch
 
 **Sums.** src/exact.stet says what each sum means. It's proved that:
 - The SIMD sums and clipped counts equal the plain ones, in both kinds of vector code, for frames of any size.
-- A pair's sums count each measured pixel once, and no other pixel. A pixel is measured if it's in the region and off the list. It counts toward the color that the whole frame's mosaic gives it. That holds for any region and list, with SIMD or without.
+- A pair's sums count each measured pixel once, and no other pixel. A pixel is measured if it's in the region and off every list. It counts toward the color that the whole frame's mosaic gives it. That holds for any region and list, with SIMD or without.
 - The same goes for the sums of the measured pixels that are clipped in either frame, in each channel that isn't too clipped to use.
 - In each such channel of a lit pair, bands are found just if the row sums of its measured, unclipped pixels meet NOTES.md's rule, with no rounding.
-- So changing pixels that are outside the region or on the list changes none of these, which are all that the fits below take from the pixels.
+- In a dark pair, each channel's step is the largest power of two that divides the differences of its measured, unclipped pixels, or 1 if they don't differ.
+- So changing pixels that are outside the region or on a list changes none of these, which are all that the fits below take from the pixels.
 - The pixels that are left out of a region are just the listed ones, whatever their order or repeats, and each channel keeps at least one.
 - A pair's sums are only filed under the ISO, mode, time, scene and levels that both files' headers give.
 - A header's fields are read as the table above says, and no header can crash the decoder.
 
-Only tested: reading the region and the list from their text and passing them on, the refusals, the count in the report's first line, that the rule on bands, which is proved in terms of sums, gives the variances that NOTES.md describes, which color each mosaic has in each corner, that every shot taken twice is found and paired, that the quicker vector code takes on the bands that it should, and that a pair which is rewritten during a run is never used half old and half new, if its modification time shows the change. The built program's sums are also compared with Python's.
+Only tested: reading the region and the lists from their text, joining the lists and passing them on, the refusals, the count in the report's first line, that the rule on bands, which is proved in terms of sums, gives the variances that NOTES.md describes, which color each mosaic has in each corner, that every shot taken twice is found and paired, that the quicker vector code takes on the bands that it should, and that a pair which is rewritten during a run is never used half old and half new, if its modification time shows the change. The built program's sums are also compared with Python's.
 
 **Fits.** It's proved that:
 - A pair, lit or dark, passes the checks for a channel just if all of these hold:
@@ -146,30 +157,31 @@ Only tested: reading the region and the list from their text and passing them on
   - If the pair is lit, neither frame has over 1% more signal than the other in that channel.
 - A pair that passes gives the channel the exact sums of its unclipped pixels.
 - The points that a channel's gain is fitted to are its own sums, from pairs that passed.
-- Its noise floor comes from its own sums, in one of the three shortest dark pairs that passed. That's the shortest with at most 5% more noise than each of the three, and no shorter exposure is fitted.
+- Its noise floor and its step are its own, from one of the three shortest dark pairs that passed. That's the shortest with at most 5% more noise than each of the three, and no shorter exposure is fitted.
 - Its limit rests only on its own sums from pairs that passed, the white level, and the times of exposures that clipped in that channel and weren't mismatched.
 - So a lit pair that's banded in an unclipped channel is in no channel's fit or limit.
+- If a channel clips at white after its last linear exposure, it only `bends` if a usable exposure lies between the two.
 - The only pairs left unread are dark ones, and no sums that they could have would change a figure, or what became of an exposure.
 - Adding any fixed pattern to both frames leaves their random noise as it was, unless it changes which pixels are clipped.
 
-Only tested: the formulas for the gain, the noise, the limit, DSNU and PRNU, which are held to ideal data and to the simulated sensor's true values, and which of the exposures that passed are then left out as too dim, off the line or off the trend. That includes where the line is drawn, and which runs off it end the range. So nothing proves that a good sweep gets figures, or that a limit's interval holds the true one. The checks for mismatched lighting only compare a pair's two frames, so a pair whose frames are both too dim or too bright passes them, and can move a limit.
+Only tested: the formulas for the gain, the noise, the limit, DSNU and PRNU, which are held to ideal data and to the simulated sensor's true values, and which of the exposures that passed are then left out as too dim, off the line or off the trend. That includes where the line is drawn, which runs off it end the range, that exposures after the clipping don't move a limit's estimate or interval, and that scatter doesn't bias the gain. So nothing proves that a good sweep gets figures, or that a limit's interval holds the true one. The checks for mismatched lighting only compare a pair's two frames, so a pair whose frames are both too dim or too bright passes them, and can move a limit.
 
 **Ranges and advice.** It's proved that:
-- A noise floor under 0.5 DN counts as 0.5, and any other as it was measured, in a channel's printed range and in each range that the advice and its warning compare. A mode's range is its worst channel's.
+- A noise floor under half its step counts as half a step, and any other as it was measured, in a channel's printed range and in each range that the advice and its warning compare. A mode's range is its worst channel's.
 - A channel's row has `<`, `>` and no DSNU if its noise floor is a bound, and otherwise the noise and the range as they were measured.
 - A mode is only chosen for an ISO if each of its four channels has at least 5 exposures in its noise fit there. Every such mode is weighed, and if an ISO has one, a mode is chosen.
 - When two modes are compared, the one that's passed over never has over 0.1 stop more range, by the estimates above. Its true range may be more.
 
-Only tested: that a slight lead keeps the mode in use, when the warning is given, laying the rows out as tables, and the recommendation's sentences, with their numbers and their note about 0.5 DN.
+Only tested: that a slight lead keeps the mode in use, when the warning is given, laying the rows out as tables, and the recommendation's sentences, with their numbers and their note of the largest bound.
 
 **CSV.** It's proved that:
 - A row is made of 13 cells, and begins with its ISO, mode and channel.
-- Each figure's cell is the same as the report's, with two exceptions. A channel with no figures has all eight empty. One whose noise floor is under 0.5 DN has its noise, DSNU and range empty.
+- Each figure's cell is the same as the report's, with two exceptions. A channel with no figures has all eight empty. One whose noise floor is under half its step has its noise, DSNU and range empty.
 - The list of recommended settings, from which `yes` and `no` are filled in, is just what the advice chose.
 
 Only tested: that each row gets its own setting's figures and its own `yes` or `no`, that each figure is under the right heading, that it's a plain number, that no cell has a comma or quotes, the note, and the refusal of `--exposures`. The whole CSV is compared with the printed report, on generated sensors and in the built program.
 
-**Finding bad pixels** is only tested, against plain versions of its rule in Stet and in Python. One step is proved: the vector code's median of eight values is the lower middle one.
+**Finding bad pixels** is only tested, against plain versions of its rule in Stet and, for unshifted values, in Python. Two parts are proved: the vector code's median of eight values is the lower middle one, and the search for steps is right for the rows that it's given.
 
 **Your frames.** The compiler checks that the only files opened for writing are new ones.
 
