@@ -1,5 +1,4 @@
 // These tests run the real main on a simulated machine.
-import arrays
 import sim
 import server/scenarios { CommandResult, read_file, read_file_bytes, run_command, write_file }
 import ./frame { Grid, Header, Mode, Mosaic, Scene, Sensitivity, Shot, Side }
@@ -1777,7 +1776,13 @@ const noisier_stepped_swings: List<Swing> = [
   [0; 4],
 ]
 
-fn times(swing: Swing, size: Int) -> Swing { arrays.map(swing, steps => steps * size) }
+fn times(swing: Swing, size: Int) -> Swing {
+  [swing[0] * size, swing[1] * size, swing[2] * size, swing[3] * size]
+}
+
+fn spread_by_channel(swing: Swing) -> Swings {
+  [swing, times(swing, 2), times(swing, 4), times(swing, 3)]
+}
 
 // At ISO 100 the step is 16. At 800, the channels' values are 1, 2, 4 and 3 DN apart.
 test "noise under half a channel's step is a bound, and the largest is noted" with scenarios {
@@ -1820,9 +1825,8 @@ test "noise under half a channel's step is a bound, and the largest is noted" wi
     write_setting(100, :high, [0, 0, 16, 16], noisier_stepped_swings.map(swing => times(swing, 16)))
     for at, swing in stepped_swings {
       (micros, signal, _) = wide_steps[at]
-      sizes = [1, 2, 4, 3]
-      write_swung_pair(:lit, micros, signal, arrays.map(sizes, size => times(swing, size)), 800)
-      write_swung_pair(:dark, micros, 0, arrays.map(sizes, size => [0, 0, 0, size]), 800)
+      write_swung_pair(:lit, micros, signal, spread_by_channel(swing), 800)
+      write_swung_pair(:dark, micros, 0, spread_by_channel([0, 0, 0, 1]), 800)
     }
 
     expect run_command("analyze in") == CommandResult { stdout: expected }
@@ -1897,7 +1901,8 @@ test "shifting a sensor's pixels and levels changes no range, mark or advice" (
 ) with scenarios {
   with_tool(() => {
     for at, mode in Mode.all {
-      write_10_bit_sweep(mode, arrays.map(darkness[at], noise => noise.differences))
+      [r, gr, gb, b] = darkness[at]
+      write_10_bit_sweep(mode, [r.differences, gr.differences, gb.differences, b.differences])
     }
 
     unshifted = ranges_in(run_command("analyze in").stdout)
