@@ -54,11 +54,9 @@ pub fn recommend(measurements: [Measurement]) -> List<Choice> {
   prove every measured in measurements { isos.has(measured.sensitivity.iso) }
   for at, iso in isos {
     invariant choices.size == at, every done in 0..at { choices[done].iso == isos[done] }
-    invariant every done in choices { done.weighs_every_valid_mode(measurements) }
 
     other: Mode = if current is :low { :high } else { :low }
     choice = choose(iso, rating_at(measurements, iso, current), rating_at(measurements, iso, other))
-    prove choice.weighs_every_valid_mode(measurements)
     if choice.pick is some(pick) { current = pick.mode }
     choices.push(choice)
   }
@@ -115,23 +113,21 @@ spec fn is_counted(found: Rating?, measurements: [Measurement], iso: u16) -> Boo
 
 // Whether each of its ranges is the least of these channels', and it notes their largest bound.
 spec fn Rating.is_of(self, measured: Measurement, channels: [Channel]) -> Bool {
-  opaque
-
   identical(@stops, least_stops(measured, channels, limit => limit.signal))
     and identical(@at_least, least_stops(measured, channels, limit => limit.at_least))
     and identical(@at_most, least_stops(measured, channels, limit => limit.at_most))
-    and (@bound_step is none
-      or any channel in channels { bound_step_of(measured, channel) == @bound_step })
-    and every channel in channels {
-      if bound_step_of(measured, channel) is some(own) {
-        @bound_step is some(noted) and noted.shift >= own.shift
-      }
-    }
+    and @bound_step == largest_bound_step(measured, channels)
 }
 
-spec fn bound_step_of(measured: Measurement, channel: Channel) -> Step? {
-  figures = try figures_of(measured, channel)
-  if figures.is_measurable() { none } else { figures.step() }
+spec fn largest_bound_step(measured: Measurement, channels: [Channel]) -> Step? {
+  channel = try channels.last()
+  others = largest_bound_step(measured, channels[..channels.size - 1])
+  figures = figures_of(measured, channel) else return others
+  if figures.is_measurable() or (others is some(step) and step.shift >= figures.step().shift) {
+    others
+  } else {
+    figures.step()
+  }
 }
 
 spec fn least_stops(measured: Measurement, channels: [Channel], top: fn(Limit) -> F64) -> F64 {
