@@ -11,8 +11,9 @@ pub data RowSums { pixels: Int, gap: Int }
 // The same for all of its rows. `levels` is the sum of both frames' pixels.
 pub spec data Overall { pixels: Int, gap: Int, squared_differences: Int, levels: Int }
 
-// The rule of NOTES.md, for a channel that has these rows, and these sums in all. V is the variance
-// of the pixels' differences once each is replaced by its row's mean.
+// The rule on bands, under "Mismatched lighting" in NOTES.md, for a channel that has these rows,
+// and these sums in all. V is the variance of the pixels' differences once each is replaced by its
+// row's mean.
 pub spec fn has_bands(rows: [RowSums], sums: Overall, black: u16) -> Bool {
   opaque
 

@@ -38,7 +38,8 @@ pub spec fn Clean.is_from(self, pair: Pair, channel: Channel) -> Bool {
     }
 }
 
-// The rules of NOTES.md. They share no helper with the code below, so that a slip in one shows.
+// The checks that README.md lists under "Fits", and the rules of NOTES.md on mismatched lighting.
+// They share no helper with the code below, so that a slip in one shows.
 pub spec fn Pair.is_usable(self, channel: Channel) -> Bool {
   opaque
 
