@@ -15,6 +15,33 @@ fn write_frame(name: Str, header: Header, pixels: [u16]) {
   write_file(name, concat([header.encode(), pixel_bytes(pixels)]))
 }
 
+const low_gain = Sensitivity { iso: 100, mode: :low }
+const high_gain = Sensitivity { iso: 100, mode: :high }
+
+// The levels that most tests use. A signal is in DN above black, and the full one clips.
+const black = 8256
+const white = 11_647
+const full_signal = white - black
+
+fn grid_of(width: Side, height: Side, mosaic: Mosaic = :rggb) -> Grid {
+  Grid { width, height, mosaic, black, white }
+}
+
+// Writes a pair to the folder `in`, under names such as low-5-lit-a.raw. `signals(x, y)` gives a
+// pixel's signal in the first frame and in the second.
+fn write_pair(shot: Shot, grid: Grid, signals: fn(Int, Int) -> (Int, Int)) {
+  Sensitivity { iso, mode } = shot.sensitivity
+  stem = "in/{if iso == 100 { "" } else { "iso{iso}-" }}{mode.name}-{shot.micros}-{shot.scene.name}"
+  pixels = List.filled_by(grid.width * grid.height, at => signals(at % grid.width, at / grid.width))
+  write_frame("{stem}-a.raw", Header { grid, shot }, pixels.map(both => u16(both.0 + grid.black)))
+  write_frame("{stem}-b.raw", Header { grid, shot }, pixels.map(both => u16(both.1 + grid.black)))
+}
+
+// Of each four columns, two swing up and two swing down, so each color gets one of each.
+fn swing_at(x: Int, size: Int) -> Int {
+  if x % 4 < 2 { size } else { -size }
+}
+
 fn refusal(message: Str) -> CommandResult {
   CommandResult { exit_code: 2, stderr: "noisebench: {message}\n" }
 }
@@ -79,23 +106,24 @@ test "simulate refuses a folder that's in use, and an odd size" with scenarios {
   })
 }
 
-// A pair in which each pixel is `noise` above the level in one frame, and below in the other.
-fn write_pair(stem: Str, shot: Shot, level: Int, noise: Int, side: Side = 8) {
-  grid = Grid { width: side, height: side, mosaic: :rggb, black: 64, white: 4095 }
-  for (suffix, swing) in [("a", noise), ("b", -noise)] {
-    pixels =
-      List.filled_by(side * side, at => u16(if at % 4 < 2 { level + swing } else { level - swing }))
-    write_frame("{stem}-{suffix}.raw", Header { grid, shot }, pixels)
-  }
+fn square_grid(side: Side) -> Grid {
+  Grid { width: side, height: side, mosaic: :rggb, black: 64, white: 4095 }
 }
 
-// A step's variance is 32/15 of its square, so the gain is 32/750 and the noise floor is 1.46 DN.
-fn write_sweep(side: Side = 8) {
-  for step in 2..=8 {
-    micros = step * step - 1
-    lit = Shot { ..one_cell.shot, micros: u32(micros) }
-    write_pair("in/lit{step}", lit, 64 + 50 * micros, step, side)
-    write_pair("in/dark{step}", Shot { ..lit, scene: :dark }, 64, 1, side)
+// Each pixel is `noise` above the signal in one frame, and as far below it in the other.
+fn write_mirrored_pair(scene: Scene, micros: u32, signal: Int, noise: Int, side: Side = 8) {
+  write_pair(Shot { sensitivity: low_gain, scene, micros }, square_grid(side), (x, _) => {
+    (signal + swing_at(x, noise), signal - swing_at(x, noise))
+  })
+}
+
+// A pair's variance is 32/15 of its noise's square, so the gain is 32/750 and the noise floor is
+// 1.46 DN. The times are 3, 8, 15 and so on, up to 63.
+fn write_hand_worked_sweep(side: Side = 8) {
+  for noise in 2..=8 {
+    micros = noise * noise - 1
+    write_mirrored_pair(:lit, u32(micros), 50 * micros, noise, side)
+    write_mirrored_pair(:dark, u32(micros), 0, 1, side)
   }
 }
 
@@ -115,9 +143,9 @@ test "analyze reports a sweep that was worked out by hand" with scenarios {
     """
 
   with_tool(() => {
-    write_sweep()
+    write_hand_worked_sweep()
     write_file("in/notes.txt", "not a frame")
-    write_file("in/._lit2-a.raw", "nor is this")
+    write_file("in/._low-3-lit-a.raw", "nor is this")
     expect run_command("analyze in") == CommandResult { stdout: expected }
     expect run_command("analyze in --exposures").stdout
       .contains("\nGb       63     3150.0     11.68  linear, but near the limit\n")
@@ -127,8 +155,8 @@ test "analyze reports a sweep that was worked out by hand" with scenarios {
 test "one clipped pixel in darkness adds nothing to the noise floor or DSNU" with scenarios {
   (first, second) = each((4095, 4095), (4200, 4200), (4095, 63), (65, 0))
   with_tool(() => {
-    write_sweep(side: 64)
-    for (name, pixel) in [("in/dark2-a.raw", first), ("in/dark2-b.raw", second)] {
+    write_hand_worked_sweep(side: 64)
+    for (name, pixel) in [("in/low-3-dark-a.raw", first), ("in/low-3-dark-b.raw", second)] {
       var contents = read_file_bytes(name) else panic("it was just written")
       contents.store_le16(frame.header_size, u16(pixel))
       write_file(name, contents)
@@ -141,7 +169,7 @@ test "one clipped pixel in darkness adds nothing to the noise floor or DSNU" wit
 
 test "analyze passes over a subfolder, whatever its name" with scenarios {
   with_tool(() => {
-    write_sweep()
+    write_hand_worked_sweep()
     before = run_command("analyze in")
     write_frame("in/{each("old", "old.raw", "OLD.RAW")}/a.raw", one_cell, [1, 2, 3, 4])
     expect run_command("analyze in") == before
@@ -150,8 +178,11 @@ test "analyze passes over a subfolder, whatever its name" with scenarios {
 
 test "analyze leaves out a shot that was taken three times, and says so" with scenarios {
   with_tool(() => {
-    write_sweep()
-    write_file("in/extra.raw", read_file_bytes("in/lit3-a.raw") else panic("it was just written"))
+    write_hand_worked_sweep()
+    write_file(
+      "in/extra.raw",
+      read_file_bytes("in/low-8-lit-a.raw") else panic("it was just written"),
+    )
     outcome = run_command("analyze in")
     expect outcome.exit_code == 0
     expect outcome.stderr.count("left out, since its shot wasn't taken exactly twice\n") == 3
@@ -166,13 +197,13 @@ test "analyze refuses a folder that's missing, empty, damaged or mixed" with sce
     expect run_command("analyze in") == refusal(`"in": no such file or folder`)
     write_file("in/notes.txt", "")
     expect run_command("analyze in") == refusal("the folder has no .raw frames")
-    write_sweep()
+    write_hand_worked_sweep()
     write_file("in/x.raw", "")
     expect run_command("analyze in")
       == refusal(`"in/x.raw": it doesn't begin with a frame's header`)
     write_frame("in/x.raw", one_cell, [1, 2, 3, 4])
     expect run_command("analyze in")
-      == refusal(`"x.raw": its size, mosaic or levels aren't those of dark2-a.raw`)
+      == refusal(`"x.raw": its size, mosaic or levels aren't those of low-3-dark-a.raw`)
   })
 }
 
@@ -182,18 +213,20 @@ type Rewrite = cut_short | other_time | other_levels | other_pixels
 test "a pair that's rewritten during a run is never used half old and half new" with scenarios {
   set_time_limit(120s)
   (rewrite, operation) = (each(Rewrite.all), each(1..=60))
-  (lit, dark) = (one_cell.shot, Shot { ..one_cell.shot, scene: :dark })
-  grid = Grid { width: 8, height: 8, mosaic: :rggb, black: 64, white: 4095 }
+  (lit, grid) = (Shot { sensitivity: low_gain, scene: :lit, micros: 1000 }, square_grid(8))
   with_tool(() => {
-    write_pair("in/dark", dark, 64, 1)
-    write_pair("in/lit", lit, 1064, 2)
+    write_mirrored_pair(:dark, 1000, 0, 1)
+    write_mirrored_pair(:lit, 1000, 1000, 2)
     before = run_command("analyze in --exposures")
     (during, rewritten) = sim.pause_at_file_operation(
       operation,
       1m,
       () => run_command("analyze in --exposures"),
       _ => {
-        for (name, first_pixel) in [("in/lit-a.raw", 2066), ("in/lit-b.raw", 2062)] {
+        for (name, first_pixel) in [
+          ("in/low-1000-lit-a.raw", 2066),
+          ("in/low-1000-lit-b.raw", 2062),
+        ] {
           pixels = List.filled_by(64, at => u16(if at == 0 { first_pixel } else { 2064 }))
           match rewrite {
             :cut_short => write_frame(name, Header { grid, shot: lit }, pixels[..60])
@@ -231,34 +264,29 @@ const noise_50: Differences = [0, 0, 0, 0, 1, -1, 1, -1, 0]
 const noise_71: Differences = [1, -1, 1, -1, 1, -1, 1, -1, 0]
 
 // A 6x6 pair whose first frame is flat.
-fn write_10_bit_pair(shot: Shot, level: Int, by_channel: [Differences; 4]) {
+fn write_10_bit_pair(shot: Shot, signal: Int, by_channel: [Differences; 4]) {
   grid = Grid { width: 6, height: 6, mosaic: :rggb, black: 64, white: 895 }
-  second = List.filled_by(36, at => {
-    (x, y) = (at % 6, at / 6)
-    u16(level + by_channel[2 * (y % 2) + x % 2][3 * (y / 2) + x / 2])
+  write_pair(shot, grid, (x, y) => {
+    (signal, signal + by_channel[2 * (y % 2) + x % 2][3 * (y / 2) + x / 2])
   })
-
-  stem = "in/{shot.sensitivity.mode.name}-{shot.micros}-{shot.scene.name}"
-  write_frame("{stem}-a.raw", Header { grid, shot }, List.filled(36, u16(level)))
-  write_frame("{stem}-b.raw", Header { grid, shot }, second)
 }
 
 // The gain is about 0.04 DN/e-, and the last exposure clips. `darkness` is for R, Gr, Gb and B.
 fn write_10_bit_sweep(mode: Mode, darkness: [Differences; 4]) {
-  steps: List<(u32, Int, Differences)> = [
-    (20, 264, [4, -4, 4, -4, 4, -4, 4, -4, 0]),
-    (25, 314, [2, -2, 2, -2, 6, -6, 6, -6, 0]),
-    (30, 364, [0, 0, 4, -4, 4, -4, 8, -8, 0]),
-    (50, 564, [4, -4, 4, -4, 8, -8, 8, -8, 0]),
-    (55, 614, [2, -2, 6, -6, 6, -6, 10, -10, 0]),
-    (80, 864, [8, -8, 8, -8, 8, -8, 8, -8, 0]),
-    (100, 895, noise_0),
+  exposures: List<(u32, Int, Differences)> = [
+    (20, 200, [4, -4, 4, -4, 4, -4, 4, -4, 0]),
+    (25, 250, [2, -2, 2, -2, 6, -6, 6, -6, 0]),
+    (30, 300, [0, 0, 4, -4, 4, -4, 8, -8, 0]),
+    (50, 500, [4, -4, 4, -4, 8, -8, 8, -8, 0]),
+    (55, 550, [2, -2, 6, -6, 6, -6, 10, -10, 0]),
+    (80, 800, [8, -8, 8, -8, 8, -8, 8, -8, 0]),
+    (100, 831, noise_0),
   ]
 
-  for (micros, level, differences) in steps {
+  for (micros, signal, differences) in exposures {
     lit = Shot { sensitivity: Sensitivity { iso: 100, mode }, scene: :lit, micros }
-    write_10_bit_pair(lit, level, [differences; 4])
-    write_10_bit_pair(Shot { ..lit, scene: :dark }, 64, darkness)
+    write_10_bit_pair(lit, signal, [differences; 4])
+    write_10_bit_pair(Shot { ..lit, scene: :dark }, 0, darkness)
   }
 }
 
@@ -443,7 +471,7 @@ const narrow_steps: List<Step> = [
   (35, 1792, [(1, 8), (3, 9)]),
   (40, 2048, [(3, 9), (1, 10)]),
   (60, 3072, [(3, 11), (1, 12)]),
-  (80, 3391, [(4, 0)]),
+  (80, full_signal, [(4, 0)]),
 ]
 
 const wide_darkness: Ripple = [(10, 1), (6, 3)]
@@ -457,13 +485,11 @@ const wide_steps: List<Step> = [
   (30, 1536, [(3, 7), (9, 8), (4, 9)]),
   (40, 2048, [(1, 8), (10, 9), (5, 10)]),
   (60, 3072, [(1, 10), (10, 11), (5, 12)]),
-  (80, 3391, [(16, 0)]),
+  (80, full_signal, [(16, 0)]),
 ]
 
 fn swings_of(ripple: Ripple) -> List<Int> {
-  ripple.flat_map(((count, swing)) => {
-    List.filled_by(4 * count, x => if x % 4 < 2 { swing } else { -swing })
-  })
+  ripple.flat_map(((count, swing)) => { List.filled_by(4 * count, x => swing_at(x, swing)) })
 }
 
 fn read_frame(name: Str) -> (Header, List<u16>) {
@@ -482,23 +508,12 @@ fn retouch(name: Str, change: fn(Int, Int, Int) -> Int) {
   }))
 }
 
-fn stem_of(iso: u16, mode: Mode, micros: u32, scene: Scene) -> Text {
-  "in/{if iso == 100 { "" } else { "iso{iso}-" }}{mode.name}-{micros}-{scene.name}"
-}
-
-// A pair of four rows, whose first frame is flat. White is 3391 DN above black.
+// A pair of four rows, whose first frame is flat.
 fn write_rippled_pair(scene: Scene, step: Step, mode: Mode = :low, iso: u16 = 100) {
   (micros, signal, ripple) = step
-  level = 8256 + signal
-  row = swings_of(ripple).map(swing => u16(level + swing))
-  header = Header {
-    grid: Grid { width: row.size, height: 4, mosaic: :rggb, black: 8256, white: 11_647 },
-    shot: Shot { sensitivity: Sensitivity { iso, mode }, scene, micros },
-  }
-
-  stem = stem_of(iso, mode, micros, scene)
-  write_frame("{stem}-a.raw", header, List.filled(4 * row.size, u16(level)))
-  write_frame("{stem}-b.raw", header, row + row + row + row)
+  row = swings_of(ripple)
+  shot = Shot { sensitivity: Sensitivity { iso, mode }, scene, micros }
+  write_pair(shot, grid_of(row.size, 4), (x, _) => (signal, signal + row[x]))
 }
 
 fn write_rippled_sweep(steps: [Step], darkness: Ripple, mode: Mode = :low) {
@@ -600,7 +615,7 @@ test "a dark pair with over 5% extra noise is left out of that channel alone" wi
   with_tool(() => {
     write_rippled_sweep(wide_steps, wide_darkness)
     retouch("in/low-5-dark-b.raw", (x, y, _) => {
-      8256 + swings[2 * (y % 2) + x % 2][x] + if x + y == 0 { 512 } else { 0 }
+      black + swings[2 * (y % 2) + x % 2][x] + if x + y == 0 { 512 } else { 0 }
     })
 
     expect run_command("analyze in") == CommandResult { stdout: expected }
@@ -643,7 +658,7 @@ test "two dark pairs that were shot with the cap off don't choose the mode" with
     (30, 1536, [(1, 7), (1, 8), (2, 9)]),
     (40, 2048, [(1, 8), (3, 10)]),
     (60, 3072, [(2, 11), (2, 12)]),
-    (80, 3391, [(4, 0)]),
+    (80, full_signal, [(4, 0)]),
   ]
 
   with_tool(() => {
@@ -747,7 +762,7 @@ test "a banded pair whose greens are clipped has no say in their limit" with sce
     write_rippled_pair(:lit, (80, 3072, [(4, 13)]))
     for (micros, height) in [(15, 6), (20, 4), (80, 20)] { add_bands(u32(micros), :lit, height) }
     for name in ["in/low-80-lit-a.raw", "in/low-80-lit-b.raw"] {
-      retouch(name, (x, y, pixel) => if (x + y) % 2 == 1 { 11_647 } else { pixel })
+      retouch(name, (x, y, pixel) => if (x + y) % 2 == 1 { white } else { pixel })
     }
 
     expect run_command("analyze in") == CommandResult { stdout: expected }
@@ -781,7 +796,7 @@ test "sums measures only the region, and refuses one that's malformed or doesn't
 // The stray frame is another setting's, which may have its own mosaic and levels.
 test "analyze refuses a region if the frames differ in size, and says nothing else" with scenarios {
   with_tool(() => {
-    write_sweep()
+    write_hand_worked_sweep()
     write_frame(
       "in/stray.raw",
       Header {
@@ -842,10 +857,10 @@ fn frame_names(steps: [Step]) -> List<Text> {
   )
 }
 
-// A frame whose white level is 3391 DN above black. `signals` are its rows, in DN above black.
+// Writes one frame, whose rows have these signals.
 fn write_signals(name: Str, mosaic: Mosaic, signals: [List<Int>]) {
-  grid = Grid { width: signals[0].size, height: signals.size, mosaic, black: 8256, white: 11_647 }
-  pixels = signals.flat_map(row => row.map(signal => u16(8256 + signal)))
+  grid = grid_of(signals[0].size, signals.size, mosaic)
+  pixels = signals.flat_map(row => row.map(signal => u16(black + signal)))
   write_frame(name, Header { ..one_cell, grid }, pixels)
 }
 
@@ -861,17 +876,17 @@ test "sums leaves out the listed pixels of a region with an odd corner" with sce
 
   with_tool(() => {
     write_signals("a", :grbg, [
-      [-8256, 259, 6, 265, 12, 271, 18, 277],
-      [517, 776, 3391, 782, 529, 788, 535, 794],
+      [-black, 259, 6, 265, 12, 271, 18, 277],
+      [517, 776, full_signal, 782, 529, 788, 535, 794],
       [10, 269, 16, 275, 0, 281, 28, 287],
-      [527, 786, 533, -8256, 539, 798, 545, 804],
+      [527, 786, 533, -black, 539, 798, 545, 804],
       [20, 279, 26, 285, 32, 291, 38, 297],
       [537, 796, 543, 802, 549, 808, 555, 814],
     ])
     write_signals("b", :grbg, [
-      [-8256, 259, 6, 265, 12, 271, 18, 277],
-      [517, 777, 3391, 785, 533, 788, 536, 796],
-      [10, 271, 20, 276, 3391, 281, 30, 291],
+      [-black, 259, 6, 265, 12, 271, 18, 277],
+      [517, 777, full_signal, 785, 533, 788, 536, 796],
+      [10, 271, 20, 276, full_signal, 281, 30, 291],
       [527, 789, 534, 0, 541, 798, 548, 805],
       [20, 283, 29, 287, 33, 291, 42, 300],
       [537, 796, 543, 802, 549, 808, 555, 814],
@@ -887,9 +902,9 @@ test "sums leaves out the listed pixels of a region with an odd corner" with sce
 
 test "a list is refused if it's missing, has a bad line or leaves a channel no pixel"
     with scenarios {
-  command = "{each("sums in/lit2-a.raw in/lit2-b.raw", "analyze in")} --defects bad.txt"
+  command = "{each("sums in/low-3-lit-a.raw in/low-3-lit-b.raw", "analyze in")} --defects bad.txt"
   with_tool(() => {
-    write_sweep()
+    write_hand_worked_sweep()
     expect run_command(command) == refusal(`"bad.txt": no such file or folder`)
     write_file("bad.txt", "7,5\n8,5\n")
     expect run_command(command) == refusal(`"bad.txt": line 2: that pixel is outside the frames`)
@@ -902,36 +917,18 @@ test "a list is refused if it's missing, has a bad line or leaves a channel no p
   })
 }
 
-// Each pixel is `signals(x, y)` DN above black, in the first frame and in the second.
-fn write_drawn_pair(
-  scene: Scene,
-  micros: u32,
-  width: Side,
-  height: Side,
-  signals: fn(Int, Int) -> (Int, Int),
-) {
-  header = Header {
-    grid: Grid { width, height, mosaic: :rggb, black: 8256, white: 11_647 },
-    shot: Shot { ..one_cell.shot, scene, micros },
-  }
-
-  pixels = List.filled_by(width * height, at => signals(at % width, at / width))
-  write_frame("in/low-{micros}-{scene.name}-a.raw", header, pixels.map(both => u16(8256 + both.0)))
-  write_frame("in/low-{micros}-{scene.name}-b.raw", header, pixels.map(both => u16(8256 + both.1)))
-}
-
 // For each corner of a cell, how much the frames differ in each four of 16 columns.
 type Swings = [[Int; 4]; 4]
 
 // The region 3,1,16,4 has stuck pixels in two corners. Around it, all is clipped or mismatched.
 fn write_bordered_pair(scene: Scene, micros: u32, signal: Int, swings: Swings) {
-  write_drawn_pair(scene, micros, 22, 6, (column, row) => {
+  write_pair(Shot { sensitivity: low_gain, scene, micros }, grid_of(22, 6), (column, row) => {
     (x, y) = (column - 3, row - 1)
-    if row == 0 or (x, y) == (0, 0) or (x, y) == (15, 3) { return (3391, 3391) }
-    if column == 2 { return (-8256, -8256) }
+    if row == 0 or (x, y) == (0, 0) or (x, y) == (15, 3) { return (full_signal, full_signal) }
+    if column == 2 { return (-black, -black) }
     if not (0 <= x < 16 and y < 4) { return (0, 512) }
     swing = swings[2 * (y % 2) + x % 2][x / 4]
-    (signal, if x % 4 < 2 { signal + swing } else { signal - swing })
+    (signal, signal + swing_at(x, swing))
   })
 }
 
@@ -962,7 +959,7 @@ test "analyze gives each color its own figures in a region with an odd corner" w
     (30, 1536, [[8, 9, 9, 9], [8, 8, 8, 8], [7, 8, 9, 9], [7, 7, 9, 9]]),
     (40, 2048, [[10, 10, 10, 10], [8, 8, 10, 10], [8, 10, 10, 10], [9, 9, 9, 10]]),
     (60, 3072, [[11, 12, 12, 12], [10, 10, 12, 12], [11, 11, 12, 12], [11, 11, 11, 12]]),
-    (80, 3391, [[0, 0, 0, 0], [0, 0, 0, 0], [0, 0, 0, 0], [0, 0, 0, 0]]),
+    (80, full_signal, [[0, 0, 0, 0], [0, 0, 0, 0], [0, 0, 0, 0], [0, 0, 0, 0]]),
   ]
 
   with_tool(() => {
@@ -986,12 +983,12 @@ test "analyze gives each color its own figures in a region with an odd corner" w
 fn write_flawed_pair(scene: Scene, step: Step) {
   (micros, signal, ripple) = step
   swings = swings_of(ripple)
-  write_drawn_pair(scene, micros, 16, 6, (x, y) => {
-    if (x, y) == (4, 0) { return (3391, 3391) }
+  write_pair(Shot { sensitivity: low_gain, scene, micros }, grid_of(16, 6), (x, y) => {
+    if (x, y) == (4, 0) { return (full_signal, full_signal) }
     if (x, y) == (9, 3) { return (0, 0) }
     level = signal + if (x, y) == (6, 0) { 1024 } else { 0 }
     blink = if scene is :lit and y == 2 and x % 2 == 1 { 256 } else { 0 }
-    (min(level, 3391), min(level + swings[x] + blink, 3391))
+    (min(level, full_signal), min(level + swings[x] + blink, full_signal))
   })
 }
 
@@ -1022,7 +1019,7 @@ test "listed pixels count toward no clipping, lighting, bands or figures" with s
     (30, 1536, [(2, 7), (2, 9)]),
     (40, 2048, [(3, 9), (1, 10)]),
     (60, 3072, [(3, 11), (1, 12)]),
-    (80, 3391, [(4, 0)]),
+    (80, full_signal, [(4, 0)]),
   ]
 
   with_tool(() => {
@@ -1064,8 +1061,9 @@ test "the 1 in 1,000 that may clip is of the pixels that are left" with scenario
       (10, 512, [(1, 5), (4, 5)], 0),
     ] {
       swings = swings_of(ripple)
-      write_drawn_pair(:lit, u32(micros), 20, 100, (x, y) => {
-        (if (x, y) == (clipped_x, 0) { 3391 } else { signal }, signal + swings[x])
+      shot = Shot { sensitivity: low_gain, scene: :lit, micros: u32(micros) }
+      write_pair(shot, grid_of(20, 100), (x, y) => {
+        (if (x, y) == (clipped_x, 0) { full_signal } else { signal }, signal + swings[x])
       })
     }
 
@@ -1083,7 +1081,7 @@ fn write_spots(name: Str, spots: [(Int, Int, Int)], width: Side = 12, height: Si
 }
 
 test "defects lists what's over the limit in both frames, and on the same side" with scenarios {
-  both = [(0, 0, 512), (7, 0, -8256), (2, 4, 11), (8, 9, -10), (11, 9, 3391)]
+  both = [(0, 0, 512), (7, 0, -black), (2, 4, 11), (8, 9, -10), (11, 9, full_signal)]
   with_tool(() => {
     write_spots("a", both + [(6, 2, 11), (9, 4, 768), (4, 5, -11), (3, 7, 40)])
     write_spots("b", both + [(6, 2, 10), (4, 5, -12), (3, 7, -40)])
@@ -1153,8 +1151,9 @@ const sloped_second = """
 test "defects searches only the region, and refuses one that's over 5% clipped" with scenarios {
   with_tool(() => {
     for (name, rows) in [("a", sloped_first), ("b", sloped_second)] {
-      write_signals(name, :gbrg, rows.lines()
-        .map(row => { [3391, 3391] + row.words().filter_map(word => word.to_int()) }))
+      write_signals(name, :gbrg, rows.lines().map(row => {
+        [full_signal, full_signal] + row.words().filter_map(word => word.to_int())
+      }))
     }
 
     expect run_command("defects a b --region 3,1,14,12")
@@ -1189,11 +1188,11 @@ const csv_heading = "iso,mode,channel,gain_dn_per_e,noise_dn,noise_e,dsnu_e,prnu
 
 // The greens have fixed variation, of 1 DN in darkness and 10 DN in the light.
 fn write_patterned_pair(scene: Scene, micros: u32, signal: Int, swings: Swings) {
-  depth = if signal == 3391 { 0 } else if scene is :lit { 10 } else { 1 }
-  write_drawn_pair(scene, micros, 16, 4, (x, y) => {
+  depth = if signal == full_signal { 0 } else if scene is :lit { 10 } else { 1 }
+  write_pair(Shot { sensitivity: low_gain, scene, micros }, grid_of(16, 4), (x, y) => {
     level = signal + (x + y) % 2 * if y < 2 { depth } else { -depth }
     swing = swings[2 * (y % 2) + x % 2][x / 4]
-    (level, if x % 4 < 2 { level + swing } else { level - swing })
+    (level, level + swing_at(x, swing))
   })
 }
 
@@ -1216,7 +1215,7 @@ test "the CSV gives each color its own figures" with scenarios {
     (30, 1536, [[7, 7, 9, 9], [7, 8, 9, 9], [8, 8, 8, 8], [8, 9, 9, 9]]),
     (40, 2048, [[9, 9, 9, 10], [8, 10, 10, 10], [9, 9, 9, 10], [10, 10, 10, 10]]),
     (60, 3072, [[11, 11, 11, 12], [11, 11, 12, 12], [11, 11, 11, 12], [11, 12, 12, 12]]),
-    (80, 3391, [[0; 4]; 4]),
+    (80, full_signal, [[0; 4]; 4]),
   ]
 
   with_tool(() => {
@@ -1387,7 +1386,7 @@ test "a channel with too few valid exposures has empty cells, and its mode isn't
     write_setting(800, :low, [2; 4], quiet_swings[..3])
     for micros in [20, 25, 30, 40, 60] {
       for name in ["in/high-{micros}-lit-a.raw", "in/high-{micros}-lit-b.raw"] {
-        retouch(name, (x, y, pixel) => if x % 2 == 1 and y % 2 == 1 { 11_647 } else { pixel })
+        retouch(name, (x, y, pixel) => if x % 2 == 1 and y % 2 == 1 { white } else { pixel })
       }
     }
 
@@ -1446,7 +1445,7 @@ test "the CSV of a region and a list has no line about them" with scenarios {
     (30, 1536, [[8, 9, 9, 9], [8, 8, 8, 8], [7, 8, 9, 9], [7, 7, 9, 9]]),
     (40, 2048, [[10, 10, 10, 10], [9, 9, 9, 10], [8, 10, 10, 10], [9, 9, 9, 10]]),
     (60, 3072, [[11, 12, 12, 12], [11, 11, 11, 12], [11, 11, 12, 12], [11, 11, 11, 12]]),
-    (80, 3391, [[0; 4]; 4]),
+    (80, full_signal, [[0; 4]; 4]),
   ]
 
   with_tool(() => {
@@ -1492,10 +1491,9 @@ test "--csv is refused with --exposures, and a refused run prints no heading" wi
 
 // A low-gain pair of 16 by 4, in which each channel has its own swings.
 fn write_swung_pair(scene: Scene, micros: u32, signal: Int, swings: Swings, iso: u16 = 100) {
-  write_rippled_pair(scene, (micros, signal, [(4, 0)]), :low, iso)
-  retouch("{stem_of(iso, :low, micros, scene)}-b.raw", (x, y, pixel) => {
-    swing = swings[2 * (y % 2) + x % 2][x / 4]
-    if x % 4 < 2 { pixel + swing } else { pixel - swing }
+  shot = Shot { sensitivity: Sensitivity { iso, mode: :low }, scene, micros }
+  write_pair(shot, grid_of(16, 4), (x, y) => {
+    (signal, signal + swing_at(x, swings[2 * (y % 2) + x % 2][x / 4]))
   })
 }
 
@@ -1525,7 +1523,7 @@ test "an exposure whose variance is low by chance gets no more weight for it" wi
     (30, 1536, [[9, 9, 10, 10], [5, 6, 7, 7], [8, 9, 9, 9], [7, 7, 9, 9]]),
     (40, 2048, [[11, 11, 11, 11], [6, 7, 8, 8], [9, 9, 11, 11], [9, 9, 9, 10]]),
     (60, 3072, [[12, 13, 14, 14], [8, 9, 9, 9], [11, 12, 13, 13], [11, 11, 11, 12]]),
-    (80, 3391, [[0; 4]; 4]),
+    (80, full_signal, [[0; 4]; 4]),
   ]
 
   with_tool(() => {
@@ -1585,8 +1583,8 @@ test "a dim pair after the range has clipped makes no bend, and doesn't choose t
       [
         (40, 2048, [8, 9, 10, 10]),
         (60, 3072, [10, 11, 12, 12]),
-        (80, 3391, [0; 4]),
-        (100, 3391, [0; 4]),
+        (80, full_signal, [0; 4]),
+        (100, full_signal, [0; 4]),
       ],
     )
     expect run_command("analyze in") == CommandResult { stdout: expected }
@@ -1624,7 +1622,7 @@ test "a dim pair after clipping neither widens a real bend nor ends a short line
   with_tool(() => {
     write_setting(100, :low, [2; 4], quiet_swings)
     write_exposures(:low, [2; 4], [
-      (20, 3391, [0; 4]),
+      (20, full_signal, [0; 4]),
       (35, 1792, [8, 9, 9, 9]),
       (50, 2560, [9, 10, 11, 11]),
       (60, 2816, [10, 11, 11, 11]),
@@ -1637,7 +1635,7 @@ test "a dim pair after clipping neither widens a real bend nor ends a short line
       (16, 512, [5; 4]),
       (24, 768, [6; 4]),
       (40, 1280, [7, 7, 8, 8]),
-      (120, 3391, [0; 4]),
+      (120, full_signal, [0; 4]),
       (127, 2048, [9, 9, 9, 10]),
     ])
 
@@ -1692,7 +1690,7 @@ test "a second --region is refused" with scenarios {
   command = each("analyze in", "sums a b", "defects a b")
   second = each("--region 2,2,6,4", "--region=0,0,4,4")
   with_tool(() => {
-    write_sweep()
+    write_hand_worked_sweep()
     write_ramps()
     outcome = run_command("{command} --region 0,0,4,4 {second}")
     expect outcome.exit_code == 2 and outcome.stdout == ""
@@ -1706,9 +1704,9 @@ type Coordinate = Int where 0 <= it < 8
 test "several lists leave out what one list of all their pixels does" (
   lists: [[(Coordinate, Coordinate)?; 4]; 3],
 ) with scenarios {
-  command = each("sums in/lit2-a.raw in/lit2-b.raw", "analyze in")
+  command = each("sums in/low-3-lit-a.raw in/low-3-lit-b.raw", "analyze in")
   with_tool(() => {
-    write_sweep()
+    write_hand_worked_sweep()
     var joined = "", options = ""
     for at, places in lists {
       text = places.filter_map(place => place).map(((x, y)) => "{x},{y}").join("\n")
@@ -1725,11 +1723,11 @@ test "several lists leave out what one list of all their pixels does" (
 }
 
 test "each of several lists is checked, and so is what they leave together" with scenarios {
-  command = each("sums in/lit2-a.raw in/lit2-b.raw", "analyze in")
+  command = each("sums in/low-3-lit-a.raw in/low-3-lit-b.raw", "analyze in")
   (first, second) = each(("bad.txt", "good.txt"), ("good.txt", "bad.txt"))
   both = "{command} --region 0,0,4,2 --defects {first} --defects {second}"
   with_tool(() => {
-    write_sweep()
+    write_hand_worked_sweep()
     write_file("good.txt", "# note\n0,0\n")
     expect run_command(both) == refusal(`"bad.txt": no such file or folder`)
     write_file("bad.txt", "8,5\n")
@@ -1835,11 +1833,11 @@ test "noise under half a channel's step is a bound, and the largest is noted" wi
 
 // The region 3,1,16,4 has a step of 16, but for the pixel 3,2. Around it, the differences are odd.
 fn write_stepped_pair(scene: Scene, micros: u32, signal: Int, blue: Swing, others: Swing) {
-  write_drawn_pair(scene, micros, 22, 6, (column, row) => {
+  write_pair(Shot { sensitivity: low_gain, scene, micros }, grid_of(22, 6), (column, row) => {
     (x, y) = ((column - 3).floor_mod(16), (row - 1).floor_mod(4))
     swing = 16 * if x % 2 == 0 and y % 2 == 0 { blue[x / 4] } else { others[x / 4] }
     is_measured = (column, row) == (x + 3, y + 1) and (column, row) != (3, 2)
-    (signal, signal + (if x % 4 < 2 { swing } else { -swing }) - Int(not is_measured))
+    (signal, signal + swing_at(x, swing) - Int(not is_measured))
   })
 }
 
@@ -1934,7 +1932,7 @@ fn shift_frame(name: Str, shift: Shift) {
 test "defects lists only what's over 10 of its channel's steps" with scenarios {
   both = [(2, 2, 12), (8, 2, 40), (5, 4, -44), (12, 6, 44), (3, 7, 12), (11, 8, -12), (6, 9, 16)]
   with_tool(() => {
-    write_spots("a", both + [(4, 10, 3391)], 16, 12)
+    write_spots("a", both + [(4, 10, full_signal)], 16, 12)
     write_spots("b", both + [(14, 0, 4), (15, 0, 4), (14, 1, 4), (15, 1, 1)], 16, 12)
     expect run_command("defects a b") == CommandResult { stdout: "5,4,low\n12,6,high\n3,7,high\n" }
   })
