@@ -452,45 +452,112 @@ test "darkness with no noise is left out, and a mode with no stops adds no note"
   })
 }
 
-// How a row differs between two frames. Each `(count, swing)` is `count` times four columns, of
-// which two are `swing` DN brighter in the second frame, and two are that much dimmer.
-type Ripple = List<(Int, Int)>
+// How a pair's second frame differs from its first, in DN, with an item for each four columns.
+type Swing = List<Int>
 
-// An exposure's time, its signal in DN, and its lit pair's ripple.
-type Step = (u32, Int, Ripple)
+// A pair whose first frame is flat. It has a swing for each corner of a cell.
+data FlatPair { scene: Scene = :lit, micros: u32, signal: Int, swings: [Swing; 4] }
 
-const narrow_darkness: Ripple = [(4, 2)]
-
-const narrow_steps: List<Step> = [
-  (5, 256, [(1, 3), (3, 4)]),
-  (10, 512, [(4, 5)]),
-  (15, 768, [(4, 6)]),
-  (20, 1024, [(1, 6), (3, 7)]),
-  (25, 1280, [(2, 7), (2, 8)]),
-  (30, 1536, [(2, 7), (2, 9)]),
-  (35, 1792, [(1, 8), (3, 9)]),
-  (40, 2048, [(3, 9), (1, 10)]),
-  (60, 3072, [(3, 11), (1, 12)]),
-  (80, full_signal, [(4, 0)]),
-]
-
-const wide_darkness: Ripple = [(10, 1), (6, 3)]
-
-const wide_steps: List<Step> = [
-  (5, 256, [(4, 3), (12, 4)]),
-  (10, 512, [(1, 4), (15, 5)]),
-  (15, 768, [(1, 4), (15, 6)]),
-  (20, 1024, [(5, 6), (11, 7)]),
-  (25, 1280, [(5, 6), (11, 8)]),
-  (30, 1536, [(3, 7), (9, 8), (4, 9)]),
-  (40, 2048, [(1, 8), (10, 9), (5, 10)]),
-  (60, 3072, [(1, 10), (10, 11), (5, 12)]),
-  (80, full_signal, [(16, 0)]),
-]
-
-fn swings_of(ripple: Ripple) -> List<Int> {
-  ripple.flat_map(((count, swing)) => { List.filled_by(4 * count, x => swing_at(x, swing)) })
+// A lit pair, whose channels all have the same swing.
+fn FlatPair.new(micros: u32, signal: Int, swing: Swing) -> FlatPair {
+  FlatPair { micros, signal, swings: alike(swing) }
 }
+
+fn alike(swing: Swing) -> [Swing; 4] { [swing, swing, swing, swing] }
+
+fn FlatPair.shot(self, sensitivity: Sensitivity = low_gain) -> Shot {
+  Shot { sensitivity, scene: @scene, micros: @micros }
+}
+
+fn FlatPair.difference_at(self, x: Int, y: Int) -> Int {
+  swing_at(x, @swings[2 * (y % 2) + x % 2][x / 4])
+}
+
+fn FlatPair.write(self, setting: Sensitivity = low_gain, height: Side = 4) {
+  write_pair(@shot(setting), grid_of(4 * @swings[0].size, height), (x, y) => {
+    (@signal, @signal + @difference_at(x, y))
+  })
+}
+
+// The times and signals of a linear sensor's nine exposures, of which the last clips.
+const linear_exposures: List<(u32, Int)> = [
+  (5, 256),
+  (10, 512),
+  (15, 768),
+  (20, 1024),
+  (25, 1280),
+  (30, 1536),
+  (40, 2048),
+  (60, 3072),
+  (80, full_signal),
+]
+
+// Lit pairs for as many of those exposures as there are swings.
+fn series_by_corner(swings: [[Swing; 4]]) -> List<FlatPair> {
+  List.filled_by(swings.size, at => {
+    (micros, signal) = linear_exposures[at]
+    FlatPair { micros, signal, swings: swings[at] }
+  })
+}
+
+fn series(swings: [Swing]) -> List<FlatPair> { series_by_corner(swings.map(swing => alike(swing))) }
+
+// Adds a dark pair for each lit one.
+fn with_darks(lit: [FlatPair], darkness: [Swing; 4]) -> List<FlatPair> {
+  lit + lit.map(pair => FlatPair { scene: :dark, micros: pair.micros, signal: 0, swings: darkness })
+}
+
+fn write_sweep(lit: [FlatPair], darkness: [Swing; 4], setting: Sensitivity = low_gain) {
+  for pair in with_darks(lit, darkness) { pair.write(setting) }
+}
+
+// A sensor of 11.17 stops, whose frames are 16 pixels wide.
+const quiet_darkness = alike([2, 2, 2, 2])
+
+const quiet_series: List<FlatPair> = series([
+  [3, 4, 4, 4],
+  [5, 5, 5, 5],
+  [6, 6, 6, 6],
+  [6, 7, 7, 7],
+  [7, 7, 8, 8],
+  [7, 7, 9, 9],
+  [9, 9, 9, 10],
+  [11, 11, 11, 12],
+  [0; 4],
+])
+
+// One of 10.58 stops.
+const noisy_darkness = alike([3, 3, 3, 3])
+
+const noisy_series: List<FlatPair> = series([
+  [3, 4, 5, 5],
+  [5, 5, 6, 6],
+  [5, 6, 7, 7],
+  [6, 6, 8, 8],
+  [7, 8, 8, 8],
+  [7, 8, 9, 9],
+  [8, 10, 10, 10],
+  [11, 11, 12, 12],
+  [0; 4],
+])
+
+// The quiet sensor's exposure between its sixth and its seventh.
+const quiet_at_35 = FlatPair(35, 1792, [8, 9, 9, 9])
+
+// One of 11.21 stops, whose frames are 64 pixels wide.
+const wide_darkness = alike([1, 1, 1, 1, 1, 1, 1, 1, 1, 1, 3, 3, 3, 3, 3, 3])
+
+const wide_series: List<FlatPair> = series([
+  [3, 3, 3, 3, 4, 4, 4, 4, 4, 4, 4, 4, 4, 4, 4, 4],
+  [4, 5, 5, 5, 5, 5, 5, 5, 5, 5, 5, 5, 5, 5, 5, 5],
+  [4, 6, 6, 6, 6, 6, 6, 6, 6, 6, 6, 6, 6, 6, 6, 6],
+  [6, 6, 6, 6, 6, 7, 7, 7, 7, 7, 7, 7, 7, 7, 7, 7],
+  [6, 6, 6, 6, 6, 8, 8, 8, 8, 8, 8, 8, 8, 8, 8, 8],
+  [7, 7, 7, 8, 8, 8, 8, 8, 8, 8, 8, 8, 9, 9, 9, 9],
+  [8, 9, 9, 9, 9, 9, 9, 9, 9, 9, 9, 10, 10, 10, 10, 10],
+  [10, 11, 11, 11, 11, 11, 11, 11, 11, 11, 11, 12, 12, 12, 12, 12],
+  [0, 0, 0, 0, 0, 0, 0, 0, 0, 0, 0, 0, 0, 0, 0, 0],
+])
 
 fn read_frame(name: Str) -> (Header, List<u16>) {
   contents = read_file_bytes(name) else panic("it was just written")
@@ -506,21 +573,6 @@ fn retouch(name: Str, change: fn(Int, Int, Int) -> Int) {
   write_frame(name, header, List.filled_by(pixels.size, at => {
     u16(change(at % width, at / width, pixels[at]))
   }))
-}
-
-// A pair of four rows, whose first frame is flat.
-fn write_rippled_pair(scene: Scene, step: Step, mode: Mode = :low, iso: u16 = 100) {
-  (micros, signal, ripple) = step
-  row = swings_of(ripple)
-  shot = Shot { sensitivity: Sensitivity { iso, mode }, scene, micros }
-  write_pair(shot, grid_of(row.size, 4), (x, _) => (signal, signal + row[x]))
-}
-
-fn write_rippled_sweep(steps: [Step], darkness: Ripple, mode: Mode = :low) {
-  for step in steps {
-    write_rippled_pair(:lit, step, mode)
-    write_rippled_pair(:dark, (step.0, 0, darkness), mode)
-  }
 }
 
 test "a first exposure that's far brighter than the rest is left out as a stray" with scenarios {
@@ -540,8 +592,8 @@ test "a first exposure that's far brighter than the rest is left out as a stray"
     """
 
   with_tool(() => {
-    write_rippled_sweep(narrow_steps.filter(step => step.0 is not 35 | 60), narrow_darkness)
-    write_rippled_pair(:lit, (5, 3072, [(1, 10), (1, 11), (2, 12)]))
+    write_sweep(quiet_series.filter(pair => pair.micros != 60), quiet_darkness)
+    FlatPair(5, 3072, [10, 11, 12, 12]).write()
     expect run_command("analyze in") == CommandResult { stdout: expected }
   })
 }
@@ -563,9 +615,9 @@ test "a dip in the lamp is left out, and doesn't end the range" with scenarios {
     """
 
   with_tool(() => {
-    write_rippled_sweep(narrow_steps, narrow_darkness)
-    write_rippled_pair(:lit, (30, 1490, [(2, 7), (2, 9)]))
-    write_rippled_pair(:lit, (35, 1738, [(1, 8), (3, 9)]))
+    write_sweep(quiet_series + [quiet_at_35], quiet_darkness)
+    FlatPair(30, 1490, [7, 7, 9, 9]).write()
+    FlatPair(35, 1738, [8, 9, 9, 9]).write()
     expect run_command("analyze in") == CommandResult { stdout: expected }
   })
 }
@@ -586,9 +638,9 @@ test "two exposures off the line end the range if only one follows on it" with s
 
     """
 
-  low: List<Step> = [(45, 2254, [(1, 9), (3, 10)]), (50, 2507, [(1, 9), (1, 10), (2, 11)])]
+  off_line = [FlatPair(45, 2254, [9, 10, 10, 10]), FlatPair(50, 2507, [9, 10, 11, 11])]
   with_tool(() => {
-    write_rippled_sweep(narrow_steps + low, narrow_darkness)
+    write_sweep(quiet_series + [quiet_at_35] + off_line, quiet_darkness)
     expect run_command("analyze in") == CommandResult { stdout: expected }
   })
 }
@@ -610,13 +662,18 @@ test "a dark pair with over 5% extra noise is left out of that channel alone" wi
 
     """
 
-  ripples: List<Ripple> = [wide_darkness, [(5, 1), (7, 2), (4, 3)], wide_darkness, [(9, 1), (7, 3)]]
-  swings = ripples.map(swings_of)
+  swings: [Swing; 4] = [
+    wide_darkness[0],
+    [1, 1, 1, 1, 1, 2, 2, 2, 2, 2, 2, 2, 3, 3, 3, 3],
+    wide_darkness[2],
+    [1, 1, 1, 1, 1, 1, 1, 1, 1, 3, 3, 3, 3, 3, 3, 3],
+  ]
+
+  shortest = FlatPair { scene: :dark, micros: 5, signal: 0, swings }
   with_tool(() => {
-    write_rippled_sweep(wide_steps, wide_darkness)
-    retouch("in/low-5-dark-b.raw", (x, y, _) => {
-      black + swings[2 * (y % 2) + x % 2][x] + if x + y == 0 { 512 } else { 0 }
-    })
+    write_sweep(wide_series, wide_darkness)
+    shortest.write()
+    retouch("in/low-5-dark-b.raw", (x, y, pixel) => if x + y == 0 { pixel + 512 } else { pixel })
 
     expect run_command("analyze in") == CommandResult { stdout: expected }
     expect run_command("analyze in --exposures").stdout
@@ -649,22 +706,10 @@ test "two dark pairs that were shot with the cap off don't choose the mode" with
 
     """
 
-  low_steps: List<Step> = [
-    (5, 256, [(1, 3), (1, 4), (2, 5)]),
-    (10, 512, [(2, 5), (2, 6)]),
-    (15, 768, [(1, 5), (1, 6), (2, 7)]),
-    (20, 1024, [(2, 6), (2, 8)]),
-    (25, 1280, [(1, 7), (3, 8)]),
-    (30, 1536, [(1, 7), (1, 8), (2, 9)]),
-    (40, 2048, [(1, 8), (3, 10)]),
-    (60, 3072, [(2, 11), (2, 12)]),
-    (80, full_signal, [(4, 0)]),
-  ]
-
   with_tool(() => {
-    write_rippled_sweep(low_steps, [(4, 3)])
-    write_rippled_sweep(narrow_steps, narrow_darkness, :high)
-    for step in narrow_steps[..2] { write_rippled_pair(:dark, step, :high) }
+    write_sweep(noisy_series, noisy_darkness)
+    write_sweep(quiet_series + [quiet_at_35], quiet_darkness, high_gain)
+    for lit in quiet_series[..2] { FlatPair { ..lit, scene: :dark }.write(high_gain) }
     expect run_command("analyze in") == CommandResult { stdout: expected }
   })
 }
@@ -694,7 +739,7 @@ test "bands in one channel take a pair out of all four" with scenarios {
     """
 
   with_tool(() => {
-    write_rippled_sweep(wide_steps, wide_darkness)
+    write_sweep(wide_series, wide_darkness)
     retouch(
       "in/low-15-lit-b.raw",
       (x, y, pixel) => pixel + if x % 2 == 0 { [2, 0, -2, 0][y] } else { 0 },
@@ -719,22 +764,22 @@ test "row noise isn't banding in darkness, or where it's under 0.1% of the signa
 
     """
 
-  darkness: Ripple = [(8, 1), (8, 3)]
-  steps: List<Step> = [
-    (5, 256, [(3, 3), (5, 4), (8, 5)]),
-    (10, 512, [(3, 4), (4, 5), (9, 6)]),
-    (15, 768, [(4, 5), (4, 6), (8, 7)]),
-    (20, 1024, [(15, 7), (1, 8)]),
-    (25, 1280, [(4, 7), (12, 8)]),
-    (30, 1536, [(1, 7), (8, 8), (7, 9)]),
-    (40, 2048, [(3, 8), (2, 9), (11, 10)]),
-    (60, 3072, [(4, 10), (1, 11), (11, 12)]),
-    (80, 3072, darkness),
-  ]
+  dark_swing: Swing = [1, 1, 1, 1, 1, 1, 1, 1, 3, 3, 3, 3, 3, 3, 3, 3]
+  linear = series([
+    [3, 3, 3, 4, 4, 4, 4, 4, 5, 5, 5, 5, 5, 5, 5, 5],
+    [4, 4, 4, 5, 5, 5, 5, 6, 6, 6, 6, 6, 6, 6, 6, 6],
+    [5, 5, 5, 5, 6, 6, 6, 6, 7, 7, 7, 7, 7, 7, 7, 7],
+    [7, 7, 7, 7, 7, 7, 7, 7, 7, 7, 7, 7, 7, 7, 7, 8],
+    [7, 7, 7, 7, 8, 8, 8, 8, 8, 8, 8, 8, 8, 8, 8, 8],
+    [7, 8, 8, 8, 8, 8, 8, 8, 8, 9, 9, 9, 9, 9, 9, 9],
+    [8, 8, 8, 9, 9, 10, 10, 10, 10, 10, 10, 10, 10, 10, 10, 10],
+    [10, 10, 10, 10, 11, 12, 12, 12, 12, 12, 12, 12, 12, 12, 12, 12],
+  ])
 
+  lit = linear + [FlatPair(80, 3072, dark_swing)]
   with_tool(() => {
-    write_rippled_sweep(steps, darkness)
-    for step in steps { add_bands(step.0, :dark, 2) }
+    write_sweep(lit, alike(dark_swing))
+    for pair in lit { add_bands(pair.micros, :dark, 2) }
     add_bands(80, :lit, 2)
     expect run_command("analyze in") == CommandResult { stdout: expected }
   })
@@ -758,8 +803,8 @@ test "a banded pair whose greens are clipped has no say in their limit" with sce
     """
 
   with_tool(() => {
-    write_rippled_sweep(narrow_steps.filter(step => step.0 != 35), narrow_darkness)
-    write_rippled_pair(:lit, (80, 3072, [(4, 13)]))
+    write_sweep(quiet_series, quiet_darkness)
+    FlatPair(80, 3072, [13, 13, 13, 13]).write()
     for (micros, height) in [(15, 6), (20, 4), (80, 20)] { add_bands(u32(micros), :lit, height) }
     for name in ["in/low-80-lit-a.raw", "in/low-80-lit-b.raw"] {
       retouch(name, (x, y, pixel) => if (x + y) % 2 == 1 { white } else { pixel })
@@ -826,14 +871,15 @@ test "analyze refuses a region if the frames differ in size, and says nothing el
 
 test "a region is reported as if the frames had nothing around it" with scenarios {
   (left, top) = (each(0, 1, 2), each(0, 1))
+  lit = quiet_series + [quiet_at_35]
   with_tool(() => {
-    write_rippled_sweep(narrow_steps, narrow_darkness)
+    write_sweep(lit, quiet_darkness)
     retouch("in/low-15-lit-b.raw", (x, y, pixel) => if x + y == 0 { 0 } else { pixel })
     alone = run_command("analyze in --exposures").stdout
 
     // The margins are clipped and banded. Red stays where it was in the region.
     mosaic = Mosaic.all[2 * top + left % 2]
-    for name in frame_names(narrow_steps) {
+    for name in frame_names(:low, lit.map(pair => pair.micros)) {
       (header, pixels) = read_frame(name)
       grid = Grid { ..header.grid, width: 20, height: 6, mosaic }
       write_frame(name, Header { ..header, grid }, List.filled_by(120, at => {
@@ -851,10 +897,11 @@ test "a region is reported as if the frames had nothing around it" with scenario
   })
 }
 
-fn frame_names(steps: [Step]) -> List<Text> {
-  steps.flat_map(
-    step => ["dark-a", "dark-b", "lit-a", "lit-b"].map(end => "in/low-{step.0}-{end}.raw")
-  )
+// The names of all the frames that were shot at these times, at ISO 100.
+fn frame_names(mode: Mode, times: [u32]) -> List<Text> {
+  times.flat_map(micros => {
+    ["dark-a", "dark-b", "lit-a", "lit-b"].map(end => "in/{mode.name}-{micros}-{end}.raw")
+  })
 }
 
 // Writes one frame, whose rows have these signals.
@@ -917,18 +964,14 @@ test "a list is refused if it's missing, has a bad line or leaves a channel no p
   })
 }
 
-// For each corner of a cell, how much the frames differ in each four of 16 columns.
-type Swings = [[Int; 4]; 4]
-
 // The region 3,1,16,4 has stuck pixels in two corners. Around it, all is clipped or mismatched.
-fn write_bordered_pair(scene: Scene, micros: u32, signal: Int, swings: Swings) {
-  write_pair(Shot { sensitivity: low_gain, scene, micros }, grid_of(22, 6), (column, row) => {
+fn write_bordered_pair(pair: FlatPair) {
+  write_pair(pair.shot(), grid_of(22, 6), (column, row) => {
     (x, y) = (column - 3, row - 1)
     if row == 0 or (x, y) == (0, 0) or (x, y) == (15, 3) { return (full_signal, full_signal) }
     if column == 2 { return (-black, -black) }
     if not (0 <= x < 16 and y < 4) { return (0, 512) }
-    swing = swings[2 * (y % 2) + x % 2][x / 4]
-    (signal, signal + swing_at(x, swing))
+    (pair.signal, pair.signal + pair.difference_at(x, y))
   })
 }
 
@@ -950,28 +993,21 @@ test "analyze gives each color its own figures in a region with an odd corner" w
 
     """
 
-  steps: List<(u32, Int, Swings)> = [
-    (5, 256, [[4, 4, 6, 6], [2, 3, 4, 4], [3, 4, 5, 5], [3, 4, 4, 4]]),
-    (10, 512, [[5, 6, 6, 7], [3, 5, 5, 5], [5, 5, 6, 6], [5, 5, 5, 5]]),
-    (15, 768, [[6, 7, 7, 7], [4, 6, 6, 6], [5, 6, 7, 7], [6, 6, 6, 6]]),
-    (20, 1024, [[6, 8, 8, 8], [6, 6, 7, 7], [6, 6, 8, 8], [6, 7, 7, 7]]),
-    (25, 1280, [[8, 8, 8, 9], [7, 7, 7, 8], [7, 8, 8, 8], [7, 7, 8, 8]]),
-    (30, 1536, [[8, 9, 9, 9], [8, 8, 8, 8], [7, 8, 9, 9], [7, 7, 9, 9]]),
-    (40, 2048, [[10, 10, 10, 10], [8, 8, 10, 10], [8, 10, 10, 10], [9, 9, 9, 10]]),
-    (60, 3072, [[11, 12, 12, 12], [10, 10, 12, 12], [11, 11, 12, 12], [11, 11, 11, 12]]),
-    (80, full_signal, [[0, 0, 0, 0], [0, 0, 0, 0], [0, 0, 0, 0], [0, 0, 0, 0]]),
-  ]
+  lit = series_by_corner([
+    [[4, 4, 6, 6], [2, 3, 4, 4], [3, 4, 5, 5], [3, 4, 4, 4]],
+    [[5, 6, 6, 7], [3, 5, 5, 5], [5, 5, 6, 6], [5, 5, 5, 5]],
+    [[6, 7, 7, 7], [4, 6, 6, 6], [5, 6, 7, 7], [6, 6, 6, 6]],
+    [[6, 8, 8, 8], [6, 6, 7, 7], [6, 6, 8, 8], [6, 7, 7, 7]],
+    [[8, 8, 8, 9], [7, 7, 7, 8], [7, 8, 8, 8], [7, 7, 8, 8]],
+    [[8, 9, 9, 9], [8, 8, 8, 8], [7, 8, 9, 9], [7, 7, 9, 9]],
+    [[10, 10, 10, 10], [8, 8, 10, 10], [8, 10, 10, 10], [9, 9, 9, 10]],
+    [[11, 12, 12, 12], [10, 10, 12, 12], [11, 11, 12, 12], [11, 11, 11, 12]],
+    alike([0; 4]),
+  ])
 
   with_tool(() => {
-    for (micros, signal, swings) in steps {
-      write_bordered_pair(:lit, micros, signal, swings)
-      write_bordered_pair(:dark, micros, 0, [
-        [4, 4, 4, 4],
-        [0, 0, 0, 2],
-        [3, 3, 3, 3],
-        [2, 2, 2, 2],
-      ])
-    }
+    darkness: [Swing; 4] = [[4, 4, 4, 4], [0, 0, 0, 2], [3, 3, 3, 3], [2, 2, 2, 2]]
+    for pair in with_darks(lit, darkness) { write_bordered_pair(pair) }
 
     write_file("bad.txt", "18,4\n3,1\n19,4\n3,1\n")
     expect run_command("analyze in --region 3,1,16,4 --defects bad.txt")
@@ -980,15 +1016,13 @@ test "analyze gives each color its own figures in a region with an odd corner" w
 }
 
 // It has a stuck pixel, a hot one and a dead one. In the light, one row of Gr blinks.
-fn write_flawed_pair(scene: Scene, step: Step) {
-  (micros, signal, ripple) = step
-  swings = swings_of(ripple)
-  write_pair(Shot { sensitivity: low_gain, scene, micros }, grid_of(16, 6), (x, y) => {
+fn write_flawed_pair(pair: FlatPair) {
+  write_pair(pair.shot(), grid_of(16, 6), (x, y) => {
     if (x, y) == (4, 0) { return (full_signal, full_signal) }
     if (x, y) == (9, 3) { return (0, 0) }
-    level = signal + if (x, y) == (6, 0) { 1024 } else { 0 }
-    blink = if scene is :lit and y == 2 and x % 2 == 1 { 256 } else { 0 }
-    (min(level, full_signal), min(level + swings[x] + blink, full_signal))
+    signal = pair.signal + if (x, y) == (6, 0) { 1024 } else { 0 }
+    blink = if pair.scene is :lit and y == 2 and x % 2 == 1 { 256 } else { 0 }
+    (min(signal, full_signal), min(signal + pair.difference_at(x, y) + blink, full_signal))
   })
 }
 
@@ -1010,23 +1044,8 @@ test "listed pixels count toward no clipping, lighting, bands or figures" with s
 
     """
 
-  steps: List<Step> = [
-    (5, 256, [(1, 3), (3, 4)]),
-    (10, 512, [(4, 5)]),
-    (15, 768, [(4, 6)]),
-    (20, 1024, [(1, 6), (3, 7)]),
-    (25, 1280, [(2, 7), (2, 8)]),
-    (30, 1536, [(2, 7), (2, 9)]),
-    (40, 2048, [(3, 9), (1, 10)]),
-    (60, 3072, [(3, 11), (1, 12)]),
-    (80, full_signal, [(4, 0)]),
-  ]
-
   with_tool(() => {
-    for step in steps {
-      write_flawed_pair(:lit, step)
-      write_flawed_pair(:dark, (step.0, 0, narrow_darkness))
-    }
+    for pair in with_darks(quiet_series, quiet_darkness) { write_flawed_pair(pair) }
 
     write_file(
       "bad.txt",
@@ -1056,14 +1075,13 @@ test "the 1 in 1,000 that may clip is of the pixels that are left" with scenario
     """
 
   with_tool(() => {
-    for (micros, signal, ripple, clipped_x) in [
-      (5, 256, [(1, 3), (4, 4)], 1),
-      (10, 512, [(1, 5), (4, 5)], 0),
+    for (pair, clipped_x) in [
+      (FlatPair(5, 256, [3, 4, 4, 4, 4]), 1),
+      (FlatPair(10, 512, [5, 5, 5, 5, 5]), 0),
     ] {
-      swings = swings_of(ripple)
-      shot = Shot { sensitivity: low_gain, scene: :lit, micros: u32(micros) }
-      write_pair(shot, grid_of(20, 100), (x, y) => {
-        (if (x, y) == (clipped_x, 0) { full_signal } else { signal }, signal + swings[x])
+      write_pair(pair.shot(), grid_of(20, 100), (x, y) => {
+        first = if (x, y) == (clipped_x, 0) { full_signal } else { pair.signal }
+        (first, pair.signal + pair.difference_at(x, y))
       })
     }
 
@@ -1187,12 +1205,11 @@ test "defects never lists from a pair that's half old and half new" with scenari
 const csv_heading = "iso,mode,channel,gain_dn_per_e,noise_dn,noise_e,dsnu_e,prnu_percent,usable_dn,usable_e,range_stops,recommended,note"
 
 // The greens have fixed variation, of 1 DN in darkness and 10 DN in the light.
-fn write_patterned_pair(scene: Scene, micros: u32, signal: Int, swings: Swings) {
-  depth = if signal == full_signal { 0 } else if scene is :lit { 10 } else { 1 }
-  write_pair(Shot { sensitivity: low_gain, scene, micros }, grid_of(16, 4), (x, y) => {
-    level = signal + (x + y) % 2 * if y < 2 { depth } else { -depth }
-    swing = swings[2 * (y % 2) + x % 2][x / 4]
-    (level, level + swing_at(x, swing))
+fn write_patterned_pair(pair: FlatPair) {
+  depth = if pair.signal == full_signal { 0 } else if pair.scene is :lit { 10 } else { 1 }
+  write_pair(pair.shot(), grid_of(16, 4), (x, y) => {
+    signal = pair.signal + (x + y) % 2 * if y < 2 { depth } else { -depth }
+    (signal, signal + pair.difference_at(x, y))
   })
 }
 
@@ -1206,63 +1223,25 @@ test "the CSV gives each color its own figures" with scenarios {
 
     """
 
-  steps: List<(u32, Int, Swings)> = [
-    (5, 256, [[3, 4, 4, 4], [3, 4, 5, 5], [3, 3, 4, 4], [4, 4, 6, 6]]),
-    (10, 512, [[5, 5, 5, 5], [5, 5, 6, 6], [4, 5, 5, 5], [5, 6, 6, 7]]),
-    (15, 768, [[6, 6, 6, 6], [5, 6, 7, 7], [5, 6, 6, 6], [6, 7, 7, 7]]),
-    (20, 1024, [[6, 7, 7, 7], [6, 6, 8, 8], [5, 7, 7, 7], [6, 8, 8, 8]]),
-    (25, 1280, [[7, 7, 8, 8], [7, 8, 8, 8], [6, 7, 8, 8], [8, 8, 8, 9]]),
-    (30, 1536, [[7, 7, 9, 9], [7, 8, 9, 9], [8, 8, 8, 8], [8, 9, 9, 9]]),
-    (40, 2048, [[9, 9, 9, 10], [8, 10, 10, 10], [9, 9, 9, 10], [10, 10, 10, 10]]),
-    (60, 3072, [[11, 11, 11, 12], [11, 11, 12, 12], [11, 11, 11, 12], [11, 12, 12, 12]]),
-    (80, full_signal, [[0; 4]; 4]),
-  ]
+  lit = series_by_corner([
+    [[3, 4, 4, 4], [3, 4, 5, 5], [3, 3, 4, 4], [4, 4, 6, 6]],
+    [[5, 5, 5, 5], [5, 5, 6, 6], [4, 5, 5, 5], [5, 6, 6, 7]],
+    [[6, 6, 6, 6], [5, 6, 7, 7], [5, 6, 6, 6], [6, 7, 7, 7]],
+    [[6, 7, 7, 7], [6, 6, 8, 8], [5, 7, 7, 7], [6, 8, 8, 8]],
+    [[7, 7, 8, 8], [7, 8, 8, 8], [6, 7, 8, 8], [8, 8, 8, 9]],
+    [[7, 7, 9, 9], [7, 8, 9, 9], [8, 8, 8, 8], [8, 9, 9, 9]],
+    [[9, 9, 9, 10], [8, 10, 10, 10], [9, 9, 9, 10], [10, 10, 10, 10]],
+    [[11, 11, 11, 12], [11, 11, 12, 12], [11, 11, 11, 12], [11, 12, 12, 12]],
+    alike([0; 4]),
+  ])
 
   with_tool(() => {
-    for (micros, signal, swings) in steps {
-      write_patterned_pair(:lit, micros, signal, swings)
-      write_patterned_pair(:dark, micros, 0, [[2; 4], [3; 4], [0, 0, 2, 2], [4; 4]])
-    }
+    darkness: [Swing; 4] = [[2; 4], [3; 4], [0, 0, 2, 2], [4; 4]]
+    for pair in with_darks(lit, darkness) { write_patterned_pair(pair) }
 
     expect run_command("analyze in --csv") == CommandResult { stdout: expected }
   })
 }
-
-// How much the frames differ in each four of 16 columns, in every channel.
-type Swing = [Int; 4]
-
-// A sweep of up to nine exposures, of which the ninth clips. `lit` has a swing for each.
-fn write_setting(iso: u16, mode: Mode, darkness: Swing, lit: [Swing]) {
-  for at, swing in lit {
-    (micros, signal, _) = wide_steps[at]
-    write_rippled_pair(:lit, (micros, signal, swing.map(size => (1, size))), mode, iso)
-    write_rippled_pair(:dark, (micros, 0, darkness.map(size => (1, size))), mode, iso)
-  }
-}
-
-const quiet_swings: List<Swing> = [
-  [3, 4, 4, 4],
-  [5, 5, 5, 5],
-  [6, 6, 6, 6],
-  [6, 7, 7, 7],
-  [7, 7, 8, 8],
-  [7, 7, 9, 9],
-  [9, 9, 9, 10],
-  [11, 11, 11, 12],
-  [0; 4],
-]
-
-const noisy_swings: List<Swing> = [
-  [3, 4, 5, 5],
-  [5, 5, 6, 6],
-  [5, 6, 7, 7],
-  [6, 6, 8, 8],
-  [7, 8, 8, 8],
-  [7, 8, 9, 9],
-  [8, 10, 10, 10],
-  [11, 11, 12, 12],
-  [0; 4],
-]
 
 // At ISO 1600, low gain's lead is too slight for a switch back.
 test "the CSV is in order of ISO, and marks the mode that the advice chooses" with scenarios {
@@ -1295,68 +1274,73 @@ test "the CSV is in order of ISO, and marks the mode that the advice chooses" wi
 
     """
 
+  high_50 = series([
+    [5, 5, 6, 6],
+    [6, 6, 8, 8],
+    [7, 8, 9, 9],
+    [8, 10, 10, 10],
+    [9, 11, 11, 11],
+    [11, 11, 12, 12],
+    [12, 12, 14, 14],
+    [16, 16, 16, 16],
+    [0; 4],
+  ])
+
+  low_800 = series([
+    [4, 4, 6, 6],
+    [5, 6, 6, 7],
+    [6, 7, 7, 7],
+    [6, 8, 8, 8],
+    [8, 8, 8, 9],
+    [8, 9, 9, 9],
+    [10, 10, 10, 10],
+    [11, 12, 12, 12],
+    [0; 4],
+  ])
+
+  high_800 = series([
+    [5, 5, 5, 5],
+    [6, 7, 7, 7],
+    [7, 7, 9, 9],
+    [9, 9, 9, 10],
+    [9, 10, 11, 11],
+    [11, 11, 11, 12],
+    [13, 13, 13, 13],
+    [15, 16, 16, 16],
+    [0; 4],
+  ])
+
+  low_1600 = series([
+    [5, 5, 5, 5],
+    [6, 6, 6, 6],
+    [6, 7, 7, 7],
+    [7, 7, 8, 8],
+    [7, 7, 9, 9],
+    [8, 9, 9, 9],
+    [9, 10, 10, 10],
+    [11, 12, 12, 12],
+    [0; 4],
+  ])
+
+  high_1600 = series([
+    [5, 6, 6, 7],
+    [6, 8, 8, 8],
+    [8, 9, 9, 9],
+    [10, 10, 10, 10],
+    [11, 11, 11, 11],
+    [11, 12, 12, 12],
+    [13, 13, 14, 14],
+    [16, 16, 16, 17],
+    [0; 4],
+  ])
+
   with_tool(() => {
-    write_setting(50, :low, [2; 4], quiet_swings)
-    write_setting(50, :high, [3; 4], [
-      [5, 5, 6, 6],
-      [6, 6, 8, 8],
-      [7, 8, 9, 9],
-      [8, 10, 10, 10],
-      [9, 11, 11, 11],
-      [11, 11, 12, 12],
-      [12, 12, 14, 14],
-      [16, 16, 16, 16],
-      [0; 4],
-    ])
-    write_setting(800, :low, [4; 4], [
-      [4, 4, 6, 6],
-      [5, 6, 6, 7],
-      [6, 7, 7, 7],
-      [6, 8, 8, 8],
-      [8, 8, 8, 9],
-      [8, 9, 9, 9],
-      [10, 10, 10, 10],
-      [11, 12, 12, 12],
-      [0; 4],
-    ])
-    write_setting(800, :high, [2; 4], [
-      [5, 5, 5, 5],
-      [6, 7, 7, 7],
-      [7, 7, 9, 9],
-      [9, 9, 9, 10],
-      [9, 10, 11, 11],
-      [11, 11, 11, 12],
-      [13, 13, 13, 13],
-      [15, 16, 16, 16],
-      [0; 4],
-    ])
-    write_setting(
-      1600,
-      :low,
-      [3, 4, 4, 4],
-      [
-        [5, 5, 5, 5],
-        [6, 6, 6, 6],
-        [6, 7, 7, 7],
-        [7, 7, 8, 8],
-        [7, 7, 9, 9],
-        [8, 9, 9, 9],
-        [9, 10, 10, 10],
-        [11, 12, 12, 12],
-        [0; 4],
-      ],
-    )
-    write_setting(1600, :high, [4; 4], [
-      [5, 6, 6, 7],
-      [6, 8, 8, 8],
-      [8, 9, 9, 9],
-      [10, 10, 10, 10],
-      [11, 11, 11, 11],
-      [11, 12, 12, 12],
-      [13, 13, 14, 14],
-      [16, 16, 16, 17],
-      [0; 4],
-    ])
+    write_sweep(quiet_series, quiet_darkness, Sensitivity { iso: 50, mode: :low })
+    write_sweep(high_50, noisy_darkness, Sensitivity { iso: 50, mode: :high })
+    write_sweep(low_800, alike([4; 4]), Sensitivity { iso: 800, mode: :low })
+    write_sweep(high_800, quiet_darkness, Sensitivity { iso: 800, mode: :high })
+    write_sweep(low_1600, alike([3, 4, 4, 4]), Sensitivity { iso: 1600, mode: :low })
+    write_sweep(high_1600, alike([4; 4]), Sensitivity { iso: 1600, mode: :high })
     expect run_command("analyze in --csv") == CommandResult { stdout: expected }
   })
 }
@@ -1381,9 +1365,9 @@ test "a channel with too few valid exposures has empty cells, and its mode isn't
     """
 
   with_tool(() => {
-    write_setting(100, :low, [3; 4], noisy_swings)
-    write_setting(100, :high, [2; 4], quiet_swings)
-    write_setting(800, :low, [2; 4], quiet_swings[..3])
+    write_sweep(noisy_series, noisy_darkness)
+    write_sweep(quiet_series, quiet_darkness, high_gain)
+    write_sweep(quiet_series[..3], quiet_darkness, Sensitivity { iso: 800, mode: :low })
     for micros in [20, 25, 30, 40, 60] {
       for name in ["in/high-{micros}-lit-a.raw", "in/high-{micros}-lit-b.raw"] {
         retouch(name, (x, y, pixel) => if x % 2 == 1 and y % 2 == 1 { white } else { pixel })
@@ -1409,10 +1393,9 @@ test "the CSV notes each kind of limit, and an unpaired frame stays out of it" w
     """
 
   with_tool(() => {
-    write_setting(100, :low, [2; 4], quiet_swings[..7])
-    write_rippled_pair(:lit, (50, 2304, [(1, 9), (3, 10)]))
-    write_rippled_pair(:dark, (50, 0, narrow_darkness))
-    write_setting(100, :high, [3; 4], noisy_swings[..7])
+    write_sweep(quiet_series[..7], quiet_darkness)
+    write_sweep([FlatPair(50, 2304, [9, 10, 10, 10])], quiet_darkness)
+    write_sweep(noisy_series[..7], noisy_darkness, high_gain)
     (header, pixels) = read_frame("in/low-5-dark-a.raw")
     write_frame(
       "in/extra.raw",
@@ -1436,23 +1419,21 @@ test "the CSV of a region and a list has no line about them" with scenarios {
 
     """
 
-  steps: List<(u32, Int, Swings)> = [
-    (5, 256, [[4, 4, 6, 6], [3, 3, 4, 4], [3, 4, 5, 5], [3, 4, 4, 4]]),
-    (10, 512, [[5, 6, 6, 7], [4, 5, 5, 5], [5, 5, 6, 6], [5, 5, 5, 5]]),
-    (15, 768, [[6, 7, 7, 7], [5, 6, 6, 6], [5, 6, 7, 7], [6, 6, 6, 6]]),
-    (20, 1024, [[6, 8, 8, 8], [5, 7, 7, 7], [6, 6, 8, 8], [6, 7, 7, 7]]),
-    (25, 1280, [[8, 8, 8, 9], [6, 7, 8, 8], [7, 8, 8, 8], [7, 7, 8, 8]]),
-    (30, 1536, [[8, 9, 9, 9], [8, 8, 8, 8], [7, 8, 9, 9], [7, 7, 9, 9]]),
-    (40, 2048, [[10, 10, 10, 10], [9, 9, 9, 10], [8, 10, 10, 10], [9, 9, 9, 10]]),
-    (60, 3072, [[11, 12, 12, 12], [11, 11, 11, 12], [11, 11, 12, 12], [11, 11, 11, 12]]),
-    (80, full_signal, [[0; 4]; 4]),
-  ]
+  lit = series_by_corner([
+    [[4, 4, 6, 6], [3, 3, 4, 4], [3, 4, 5, 5], [3, 4, 4, 4]],
+    [[5, 6, 6, 7], [4, 5, 5, 5], [5, 5, 6, 6], [5, 5, 5, 5]],
+    [[6, 7, 7, 7], [5, 6, 6, 6], [5, 6, 7, 7], [6, 6, 6, 6]],
+    [[6, 8, 8, 8], [5, 7, 7, 7], [6, 6, 8, 8], [6, 7, 7, 7]],
+    [[8, 8, 8, 9], [6, 7, 8, 8], [7, 8, 8, 8], [7, 7, 8, 8]],
+    [[8, 9, 9, 9], [8, 8, 8, 8], [7, 8, 9, 9], [7, 7, 9, 9]],
+    [[10, 10, 10, 10], [9, 9, 9, 10], [8, 10, 10, 10], [9, 9, 9, 10]],
+    [[11, 12, 12, 12], [11, 11, 11, 12], [11, 11, 12, 12], [11, 11, 11, 12]],
+    alike([0; 4]),
+  ])
 
   with_tool(() => {
-    for (micros, signal, swings) in steps {
-      write_bordered_pair(:lit, micros, signal, swings)
-      write_bordered_pair(:dark, micros, 0, [[4; 4], [0, 0, 2, 2], [3; 4], [2; 4]])
-    }
+    darkness: [Swing; 4] = [[4; 4], [0, 0, 2, 2], [3; 4], [2; 4]]
+    for pair in with_darks(lit, darkness) { write_bordered_pair(pair) }
 
     write_file("bad.txt", "18,4\n3,1\n19,4\n3,1\n")
     expect run_command("analyze in --csv --region 3,1,16,4 --defects bad.txt")
@@ -1478,7 +1459,7 @@ test "a bound is never in a figure's cell, though noise of exactly 0.5 DN is" wi
 
 test "--csv is refused with --exposures, and a refused run prints no heading" with scenarios {
   with_tool(() => {
-    write_setting(100, :low, [2; 4], quiet_swings[..2])
+    write_sweep(quiet_series[..2], quiet_darkness)
     both = run_command("analyze in {each("--csv --exposures", "--exposures --csv")}")
     expect both.exit_code == 2 and both.stdout == ""
     expect both.stderr.contains("--csv can't be used with --exposures")
@@ -1486,14 +1467,6 @@ test "--csv is refused with --exposures, and a refused run prints no heading" wi
     write_file("in/short.raw", "NBR1")
     expect run_command("analyze in --csv")
       == refusal(`"in/short.raw": it doesn't begin with a frame's header`)
-  })
-}
-
-// A low-gain pair of 16 by 4, in which each channel has its own swings.
-fn write_swung_pair(scene: Scene, micros: u32, signal: Int, swings: Swings, iso: u16 = 100) {
-  shot = Shot { sensitivity: Sensitivity { iso, mode: :low }, scene, micros }
-  write_pair(shot, grid_of(16, 4), (x, y) => {
-    (signal, signal + swing_at(x, swings[2 * (y % 2) + x % 2][x / 4]))
   })
 }
 
@@ -1514,37 +1487,23 @@ test "an exposure whose variance is low by chance gets no more weight for it" wi
 
     """
 
-  steps: List<(u32, Int, Swings)> = [
-    (5, 256, [[2, 2, 4, 4], [4, 4, 4, 5], [3, 3, 4, 4], [3, 4, 4, 4]]),
-    (10, 512, [[5, 6, 6, 6], [3, 4, 4, 5], [4, 5, 6, 6], [5, 5, 5, 5]]),
-    (15, 768, [[4, 5, 5, 5], [6, 7, 7, 7], [4, 5, 6, 6], [6, 6, 6, 6]]),
-    (20, 1024, [[7, 8, 8, 8], [4, 5, 6, 6], [6, 7, 8, 8], [6, 7, 7, 7]]),
-    (25, 1280, [[6, 6, 6, 6], [8, 9, 9, 9], [6, 7, 7, 7], [7, 7, 8, 8]]),
-    (30, 1536, [[9, 9, 10, 10], [5, 6, 7, 7], [8, 9, 9, 9], [7, 7, 9, 9]]),
-    (40, 2048, [[11, 11, 11, 11], [6, 7, 8, 8], [9, 9, 11, 11], [9, 9, 9, 10]]),
-    (60, 3072, [[12, 13, 14, 14], [8, 9, 9, 9], [11, 12, 13, 13], [11, 11, 11, 12]]),
-    (80, full_signal, [[0; 4]; 4]),
-  ]
+  lit = series_by_corner([
+    [[2, 2, 4, 4], [4, 4, 4, 5], [3, 3, 4, 4], [3, 4, 4, 4]],
+    [[5, 6, 6, 6], [3, 4, 4, 5], [4, 5, 6, 6], [5, 5, 5, 5]],
+    [[4, 5, 5, 5], [6, 7, 7, 7], [4, 5, 6, 6], [6, 6, 6, 6]],
+    [[7, 8, 8, 8], [4, 5, 6, 6], [6, 7, 8, 8], [6, 7, 7, 7]],
+    [[6, 6, 6, 6], [8, 9, 9, 9], [6, 7, 7, 7], [7, 7, 8, 8]],
+    [[9, 9, 10, 10], [5, 6, 7, 7], [8, 9, 9, 9], [7, 7, 9, 9]],
+    [[11, 11, 11, 11], [6, 7, 8, 8], [9, 9, 11, 11], [9, 9, 9, 10]],
+    [[12, 13, 14, 14], [8, 9, 9, 9], [11, 12, 13, 13], [11, 11, 11, 12]],
+    alike([0; 4]),
+  ])
 
   with_tool(() => {
-    for (micros, signal, swings) in steps {
-      write_swung_pair(:lit, micros, signal, swings)
-      write_swung_pair(:dark, micros, 0, [[2; 4]; 4])
-    }
+    write_sweep(lit, quiet_darkness)
 
     expect run_command("analyze in") == CommandResult { stdout: expected }
   })
-}
-
-// An exposure's time, its signal in DN, and its lit pair's swing.
-type Swung = (u32, Int, Swing)
-
-// Adds exposures at ISO 100, each with its dark pair.
-fn write_exposures(mode: Mode, darkness: Swing, exposures: [Swung]) {
-  for (micros, signal, swing) in exposures {
-    write_rippled_pair(:lit, (micros, signal, swing.map(size => (1, size))), mode)
-    write_rippled_pair(:dark, (micros, 0, darkness.map(size => (1, size))), mode)
-  }
 }
 
 test "a dim pair after the range has clipped makes no bend, and doesn't choose the mode"
@@ -1573,20 +1532,17 @@ test "a dim pair after the range has clipped makes no bend, and doesn't choose t
 
     """
 
+  high_end = [
+    FlatPair(40, 2048, [8, 9, 10, 10]),
+    FlatPair(60, 3072, [10, 11, 12, 12]),
+    FlatPair(80, full_signal, [0; 4]),
+    FlatPair(100, full_signal, [0; 4]),
+  ]
+
   with_tool(() => {
-    write_setting(100, :low, [2; 4], quiet_swings)
-    write_exposures(:low, [2; 4], [(100, 1280, [7, 7, 8, 8])])
-    write_setting(100, :high, [1, 1, 3, 3], quiet_swings[..6])
-    write_exposures(
-      :high,
-      [1, 1, 3, 3],
-      [
-        (40, 2048, [8, 9, 10, 10]),
-        (60, 3072, [10, 11, 12, 12]),
-        (80, full_signal, [0; 4]),
-        (100, full_signal, [0; 4]),
-      ],
-    )
+    write_sweep(quiet_series, quiet_darkness)
+    write_sweep([FlatPair(100, 1280, [7, 7, 8, 8])], quiet_darkness)
+    write_sweep(quiet_series[..6] + high_end, alike([1, 1, 3, 3]), high_gain)
     expect run_command("analyze in") == CommandResult { stdout: expected }
     expect run_command("analyze in --exposures").stdout
       .contains("\nGr      100     1280.0      5.49  past the linear limit\n")
@@ -1620,38 +1576,31 @@ test "a dim pair after clipping neither widens a real bend nor ends a short line
     """
 
   with_tool(() => {
-    write_setting(100, :low, [2; 4], quiet_swings)
-    write_exposures(:low, [2; 4], [
-      (20, full_signal, [0; 4]),
-      (35, 1792, [8, 9, 9, 9]),
-      (50, 2560, [9, 10, 11, 11]),
-      (60, 2816, [10, 11, 11, 11]),
-      (100, 768, [6; 4]),
-    ])
-    write_exposures(:high, [2; 4], [
-      (8, 256, [3, 4, 4, 4]),
-      (9, 288, [4; 4]),
-      (15, 480, [4, 5, 5, 5]),
-      (16, 512, [5; 4]),
-      (24, 768, [6; 4]),
-      (40, 1280, [7, 7, 8, 8]),
-      (120, full_signal, [0; 4]),
-      (127, 2048, [9, 9, 9, 10]),
-    ])
+    write_sweep(quiet_series, quiet_darkness)
+    write_sweep(
+      [
+        FlatPair(20, full_signal, [0; 4]),
+        FlatPair(35, 1792, [8, 9, 9, 9]),
+        FlatPair(50, 2560, [9, 10, 11, 11]),
+        FlatPair(60, 2816, [10, 11, 11, 11]),
+        FlatPair(100, 768, [6; 4]),
+      ],
+      quiet_darkness,
+    )
 
     // High gain's frames have eight rows.
-    for micros in [8, 9, 15, 16, 24, 40, 120, 127] {
-      for end in ["dark-a", "dark-b", "lit-a", "lit-b"] {
-        name = "in/high-{micros}-{end}.raw"
-        (header, pixels) = read_frame(name)
-        write_frame(
-          name,
-          Header { ..header, grid: Grid { ..header.grid, height: 8 } },
-          pixels + pixels,
-        )
-      }
-    }
+    short_line = [
+      FlatPair(8, 256, [3, 4, 4, 4]),
+      FlatPair(9, 288, [4; 4]),
+      FlatPair(15, 480, [4, 5, 5, 5]),
+      FlatPair(16, 512, [5; 4]),
+      FlatPair(24, 768, [6; 4]),
+      FlatPair(40, 1280, [7, 7, 8, 8]),
+      FlatPair(120, full_signal, [0; 4]),
+      FlatPair(127, 2048, [9, 9, 9, 10]),
+    ]
 
+    for pair in with_darks(short_line, quiet_darkness) { pair.write(high_gain, height: 8) }
     expect run_command("analyze in") == CommandResult { stdout: expected }
   })
 }
@@ -1774,11 +1723,9 @@ const noisier_stepped_swings: List<Swing> = [
   [0; 4],
 ]
 
-fn times(swing: Swing, size: Int) -> Swing {
-  [swing[0] * size, swing[1] * size, swing[2] * size, swing[3] * size]
-}
+fn times(swing: Swing, size: Int) -> Swing { swing.map(item => item * size) }
 
-fn spread_by_channel(swing: Swing) -> Swings {
+fn spread_by_channel(swing: Swing) -> [Swing; 4] {
   [swing, times(swing, 2), times(swing, 4), times(swing, 3)]
 }
 
@@ -1819,27 +1766,34 @@ test "noise under half a channel's step is a bound, and the largest is noted" wi
     """
 
   with_tool(() => {
-    write_setting(100, :low, [0, 0, 0, 16], stepped_swings.map(swing => times(swing, 16)))
-    write_setting(100, :high, [0, 0, 16, 16], noisier_stepped_swings.map(swing => times(swing, 16)))
-    for at, swing in stepped_swings {
-      (micros, signal, _) = wide_steps[at]
-      write_swung_pair(:lit, micros, signal, spread_by_channel(swing), 800)
-      write_swung_pair(:dark, micros, 0, spread_by_channel([0, 0, 0, 1]), 800)
-    }
+    write_sweep(series(stepped_swings.map(swing => times(swing, 16))), alike([0, 0, 0, 16]))
+    write_sweep(
+      series(noisier_stepped_swings.map(swing => times(swing, 16))),
+      alike([0, 0, 16, 16]),
+      high_gain,
+    )
+    write_sweep(
+      series_by_corner(stepped_swings.map(swing => spread_by_channel(swing))),
+      spread_by_channel([0, 0, 0, 1]),
+      Sensitivity { iso: 800, mode: :low },
+    )
 
     expect run_command("analyze in") == CommandResult { stdout: expected }
   })
 }
 
 // The region 3,1,16,4 has a step of 16, but for the pixel 3,2. Around it, the differences are odd.
-fn write_stepped_pair(scene: Scene, micros: u32, signal: Int, blue: Swing, others: Swing) {
-  write_pair(Shot { sensitivity: low_gain, scene, micros }, grid_of(22, 6), (column, row) => {
+// The pair's swings are in steps.
+fn write_stepped_pair(pair: FlatPair) {
+  write_pair(pair.shot(), grid_of(22, 6), (column, row) => {
     (x, y) = ((column - 3).floor_mod(16), (row - 1).floor_mod(4))
-    swing = 16 * if x % 2 == 0 and y % 2 == 0 { blue[x / 4] } else { others[x / 4] }
     is_measured = (column, row) == (x + 3, y + 1) and (column, row) != (3, 2)
-    (signal, signal + swing_at(x, swing) - Int(not is_measured))
+    (pair.signal, pair.signal + 16 * pair.difference_at(x, y) - Int(not is_measured))
   })
 }
+
+// That region's first corner is blue.
+fn blue_first(blue: Swing, others: Swing) -> [Swing; 4] { [blue, others, others, others] }
 
 test "only the measured pixels count toward the step, and the CSV notes its bound" with scenarios {
   expected = """
@@ -1863,12 +1817,9 @@ test "only the measured pixels count toward the step, and the CSV notes its boun
     [0; 4],
   ]
 
+  lit = series_by_corner(List.filled_by(9, at => blue_first(blue[at], stepped_swings[at])))
   with_tool(() => {
-    for at, swing in stepped_swings {
-      (micros, signal, _) = wide_steps[at]
-      write_stepped_pair(:lit, micros, signal, blue[at], swing)
-      write_stepped_pair(:dark, micros, 0, [0, 1, 1, 1], [0, 0, 0, 1])
-    }
+    for pair in with_darks(lit, blue_first([0, 1, 1, 1], [0, 0, 0, 1])) { write_stepped_pair(pair) }
 
     write_file("bad.txt", "3,2\n")
     expect run_command("analyze in --csv --region 3,1,16,4 --defects bad.txt")
@@ -1905,11 +1856,7 @@ test "shifting a sensor's pixels and levels changes no range, mark or advice" (
 
     unshifted = ranges_in(run_command("analyze in").stdout)
     for mode in Mode.all {
-      for micros in [20, 25, 30, 50, 55, 80, 100] {
-        for end in ["dark-a", "dark-b", "lit-a", "lit-b"] {
-          shift_frame("in/{mode.name}-{micros}-{end}.raw", shift)
-        }
-      }
+      for name in frame_names(mode, [20, 25, 30, 50, 55, 80, 100]) { shift_frame(name, shift) }
     }
 
     expect unshifted.size == 9
