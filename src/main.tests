@@ -1,50 +1,26 @@
-// These tests run the real main on a simulated machine.
+// These tests run the real main on a simulated machine. Those of the command line are here, and
+// end_to_end/ has a file for each feature.
 import sim
 import server/scenarios { CommandResult, read_file, read_file_bytes, run_command, write_file }
-import ./frame { Grid, Header, Mode, Mosaic, Scene, Sensitivity, Shot, Side }
-import ./helpers { pixel_bytes }
-
-const one_cell = Header {
-  grid: Grid { width: 2, height: 2, mosaic: :rggb, black: 64, white: 1023 },
-  shot: Shot { sensitivity: Sensitivity { iso: 100, mode: :low }, scene: :lit, micros: 1000 },
+import ./frame { Grid, Header, Mode, Mosaic, Scene, Sensitivity, Shot }
+import ./end_to_end/frame_helpers {
+  black, frame_names, full_signal, grid_of, high_gain, low_gain, one_cell, read_frame, retouch,
+  white, write_frame, write_pair, write_ramps, write_signals, write_spots,
+}
+import ./end_to_end/sweep_helpers {
+  Differences, FlatPair, Swing, alike, noise_0, noise_24, noise_35, noise_50, noise_71,
+  noisy_darkness, noisy_series, quiet_at_35, quiet_darkness, quiet_series, series, series_by_corner,
+  square_grid, wide_darkness, wide_series, with_darks, write_10_bit_sweep, write_bordered_pair,
+  write_hand_worked_sweep, write_mirrored_pair, write_sweep,
 }
 
 fn with_tool(scene: fn()) { scenarios.run(main, autostart: false, scene) }
 
-fn write_frame(name: Str, header: Header, pixels: [u16]) {
-  write_file(name, concat([header.encode(), pixel_bytes(pixels)]))
-}
-
-const low_gain = Sensitivity { iso: 100, mode: :low }
-const high_gain = Sensitivity { iso: 100, mode: :high }
-
-// The levels that most tests use. A signal is in DN above black, and the full one clips.
-const black = 8256
-const white = 11_647
-const full_signal = white - black
-
-fn grid_of(width: Side, height: Side, mosaic: Mosaic = :rggb) -> Grid {
-  Grid { width, height, mosaic, black, white }
-}
-
-// Writes a pair to the folder `in`, under names such as low-5-lit-a.raw. `signals(x, y)` gives a
-// pixel's signal in the first frame and in the second.
-fn write_pair(shot: Shot, grid: Grid, signals: fn(Int, Int) -> (Int, Int)) {
-  Sensitivity { iso, mode } = shot.sensitivity
-  stem = "in/{if iso == 100 { "" } else { "iso{iso}-" }}{mode.name}-{shot.micros}-{shot.scene.name}"
-  pixels = List.filled_by(grid.width * grid.height, at => signals(at % grid.width, at / grid.width))
-  write_frame("{stem}-a.raw", Header { grid, shot }, pixels.map(both => u16(both.0 + grid.black)))
-  write_frame("{stem}-b.raw", Header { grid, shot }, pixels.map(both => u16(both.1 + grid.black)))
-}
-
-// Of each four columns, two swing up and two swing down, so each color gets one of each.
-fn swing_at(x: Int, size: Int) -> Int {
-  if x % 4 < 2 { size } else { -size }
-}
-
 fn refusal(message: Str) -> CommandResult {
   CommandResult { exit_code: 2, stderr: "noisebench: {message}\n" }
 }
+
+const csv_heading = "iso,mode,channel,gain_dn_per_e,noise_dn,noise_e,dsnu_e,prnu_percent,usable_dn,usable_e,range_stops,recommended,note"
 
 test "sums prints each channel's sums" with scenarios {
   expected = """
@@ -104,27 +80,6 @@ test "simulate refuses a folder that's in use, and an odd size" with scenarios {
     expect read_file("mine/a.raw") == "precious"
     expect run_command("simulate --out new --width 5").stderr.contains("must be even")
   })
-}
-
-fn square_grid(side: Side) -> Grid {
-  Grid { width: side, height: side, mosaic: :rggb, black: 64, white: 4095 }
-}
-
-// Each pixel is `noise` above the signal in one frame, and as far below it in the other.
-fn write_mirrored_pair(scene: Scene, micros: u32, signal: Int, noise: Int, side: Side = 8) {
-  write_pair(Shot { sensitivity: low_gain, scene, micros }, square_grid(side), (x, _) => {
-    (signal + swing_at(x, noise), signal - swing_at(x, noise))
-  })
-}
-
-// A pair's variance is 32/15 of its noise's square, so the gain is 32/750 and the noise floor is
-// 1.46 DN. The times are 3, 8, 15 and so on, up to 63.
-fn write_hand_worked_sweep(side: Side = 8) {
-  for noise in 2..=8 {
-    micros = noise * noise - 1
-    write_mirrored_pair(:lit, u32(micros), 50 * micros, noise, side)
-    write_mirrored_pair(:dark, u32(micros), 0, 1, side)
-  }
 }
 
 test "analyze reports a sweep that was worked out by hand" with scenarios {
@@ -251,43 +206,6 @@ test "a pair that's rewritten during a run is never used half old and half new" 
     is_refused = during.exit_code == 2 and during.stdout == "" and during.stderr.contains("lit-")
     expect is_refused or during == before or during == run_command("analyze in --exposures")
   })
-}
-
-// How a channel's nine pixels differ between the two frames of a pair.
-type Differences = [Int; 9]
-
-// These are named for the noise that they give in darkness, in hundredths of a DN.
-const noise_0: Differences = [0; 9]
-const noise_24: Differences = [1, 0, 0, 0, 0, 0, 0, 0, 0]
-const noise_35: Differences = [0, 0, 0, 0, 0, 0, 1, -1, 0]
-const noise_50: Differences = [0, 0, 0, 0, 1, -1, 1, -1, 0]
-const noise_71: Differences = [1, -1, 1, -1, 1, -1, 1, -1, 0]
-
-// A 6x6 pair whose first frame is flat.
-fn write_10_bit_pair(shot: Shot, signal: Int, by_channel: [Differences; 4]) {
-  grid = Grid { width: 6, height: 6, mosaic: :rggb, black: 64, white: 895 }
-  write_pair(shot, grid, (x, y) => {
-    (signal, signal + by_channel[2 * (y % 2) + x % 2][3 * (y / 2) + x / 2])
-  })
-}
-
-// The gain is about 0.04 DN/e-, and the last exposure clips. `darkness` is for R, Gr, Gb and B.
-fn write_10_bit_sweep(mode: Mode, darkness: [Differences; 4]) {
-  exposures: List<(u32, Int, Differences)> = [
-    (20, 200, [4, -4, 4, -4, 4, -4, 4, -4, 0]),
-    (25, 250, [2, -2, 2, -2, 6, -6, 6, -6, 0]),
-    (30, 300, [0, 0, 4, -4, 4, -4, 8, -8, 0]),
-    (50, 500, [4, -4, 4, -4, 8, -8, 8, -8, 0]),
-    (55, 550, [2, -2, 6, -6, 6, -6, 10, -10, 0]),
-    (80, 800, [8, -8, 8, -8, 8, -8, 8, -8, 0]),
-    (100, 831, noise_0),
-  ]
-
-  for (micros, signal, differences) in exposures {
-    lit = Shot { sensitivity: Sensitivity { iso: 100, mode }, scene: :lit, micros }
-    write_10_bit_pair(lit, signal, [differences; 4])
-    write_10_bit_pair(Shot { ..lit, scene: :dark }, 0, darkness)
-  }
 }
 
 test "noise under 0.5 DN is shown as a bound, and so is its range" with scenarios {
@@ -450,129 +368,6 @@ test "darkness with no noise is left out, and a mode with no stops adds no note"
     write_10_bit_sweep(:high, [noise_24, noise_24, noise_24, noise_0])
     expect run_command("analyze in") == CommandResult { stdout: expected }
   })
-}
-
-// How a pair's second frame differs from its first, in DN, with an item for each four columns.
-type Swing = List<Int>
-
-// A pair whose first frame is flat. It has a swing for each corner of a cell.
-data FlatPair { scene: Scene = :lit, micros: u32, signal: Int, swings: [Swing; 4] }
-
-// A lit pair, whose channels all have the same swing.
-fn FlatPair.new(micros: u32, signal: Int, swing: Swing) -> FlatPair {
-  FlatPair { micros, signal, swings: alike(swing) }
-}
-
-fn alike(swing: Swing) -> [Swing; 4] { [swing, swing, swing, swing] }
-
-fn FlatPair.shot(self, sensitivity: Sensitivity = low_gain) -> Shot {
-  Shot { sensitivity, scene: @scene, micros: @micros }
-}
-
-fn FlatPair.difference_at(self, x: Int, y: Int) -> Int {
-  swing_at(x, @swings[2 * (y % 2) + x % 2][x / 4])
-}
-
-fn FlatPair.write(self, setting: Sensitivity = low_gain, height: Side = 4) {
-  write_pair(@shot(setting), grid_of(4 * @swings[0].size, height), (x, y) => {
-    (@signal, @signal + @difference_at(x, y))
-  })
-}
-
-// The times and signals of a linear sensor's nine exposures, of which the last clips.
-const linear_exposures: List<(u32, Int)> = [
-  (5, 256),
-  (10, 512),
-  (15, 768),
-  (20, 1024),
-  (25, 1280),
-  (30, 1536),
-  (40, 2048),
-  (60, 3072),
-  (80, full_signal),
-]
-
-// Lit pairs for as many of those exposures as there are swings.
-fn series_by_corner(swings: [[Swing; 4]]) -> List<FlatPair> {
-  List.filled_by(swings.size, at => {
-    (micros, signal) = linear_exposures[at]
-    FlatPair { micros, signal, swings: swings[at] }
-  })
-}
-
-fn series(swings: [Swing]) -> List<FlatPair> { series_by_corner(swings.map(swing => alike(swing))) }
-
-// Adds a dark pair for each lit one.
-fn with_darks(lit: [FlatPair], darkness: [Swing; 4]) -> List<FlatPair> {
-  lit + lit.map(pair => FlatPair { scene: :dark, micros: pair.micros, signal: 0, swings: darkness })
-}
-
-fn write_sweep(lit: [FlatPair], darkness: [Swing; 4], setting: Sensitivity = low_gain) {
-  for pair in with_darks(lit, darkness) { pair.write(setting) }
-}
-
-// A sensor of 11.17 stops, whose frames are 16 pixels wide.
-const quiet_darkness = alike([2, 2, 2, 2])
-
-const quiet_series: List<FlatPair> = series([
-  [3, 4, 4, 4],
-  [5, 5, 5, 5],
-  [6, 6, 6, 6],
-  [6, 7, 7, 7],
-  [7, 7, 8, 8],
-  [7, 7, 9, 9],
-  [9, 9, 9, 10],
-  [11, 11, 11, 12],
-  [0; 4],
-])
-
-// One of 10.58 stops.
-const noisy_darkness = alike([3, 3, 3, 3])
-
-const noisy_series: List<FlatPair> = series([
-  [3, 4, 5, 5],
-  [5, 5, 6, 6],
-  [5, 6, 7, 7],
-  [6, 6, 8, 8],
-  [7, 8, 8, 8],
-  [7, 8, 9, 9],
-  [8, 10, 10, 10],
-  [11, 11, 12, 12],
-  [0; 4],
-])
-
-// The quiet sensor's exposure between its sixth and its seventh.
-const quiet_at_35 = FlatPair(35, 1792, [8, 9, 9, 9])
-
-// One of 11.21 stops, whose frames are 64 pixels wide.
-const wide_darkness = alike([1, 1, 1, 1, 1, 1, 1, 1, 1, 1, 3, 3, 3, 3, 3, 3])
-
-const wide_series: List<FlatPair> = series([
-  [3, 3, 3, 3, 4, 4, 4, 4, 4, 4, 4, 4, 4, 4, 4, 4],
-  [4, 5, 5, 5, 5, 5, 5, 5, 5, 5, 5, 5, 5, 5, 5, 5],
-  [4, 6, 6, 6, 6, 6, 6, 6, 6, 6, 6, 6, 6, 6, 6, 6],
-  [6, 6, 6, 6, 6, 7, 7, 7, 7, 7, 7, 7, 7, 7, 7, 7],
-  [6, 6, 6, 6, 6, 8, 8, 8, 8, 8, 8, 8, 8, 8, 8, 8],
-  [7, 7, 7, 8, 8, 8, 8, 8, 8, 8, 8, 8, 9, 9, 9, 9],
-  [8, 9, 9, 9, 9, 9, 9, 9, 9, 9, 9, 10, 10, 10, 10, 10],
-  [10, 11, 11, 11, 11, 11, 11, 11, 11, 11, 11, 12, 12, 12, 12, 12],
-  [0, 0, 0, 0, 0, 0, 0, 0, 0, 0, 0, 0, 0, 0, 0, 0],
-])
-
-fn read_frame(name: Str) -> (Header, List<u16>) {
-  contents = read_file_bytes(name) else panic("it was just written")
-  header = frame.decode_header(contents) catch _ { panic("it was written as a frame") }
-  count = header.grid.width * header.grid.height
-  (header, List.filled_by(count, at => contents.load_le16(frame.header_size + 2 * at)))
-}
-
-// Sets each pixel of a frame to `change(x, y, pixel)`.
-fn retouch(name: Str, change: fn(Int, Int, Int) -> Int) {
-  (header, pixels) = read_frame(name)
-  width = header.grid.width
-  write_frame(name, header, List.filled_by(pixels.size, at => {
-    u16(change(at % width, at / width, pixels[at]))
-  }))
 }
 
 test "a first exposure that's far brighter than the rest is left out as a stray" with scenarios {
@@ -897,20 +692,6 @@ test "a region is reported as if the frames had nothing around it" with scenario
   })
 }
 
-// The names of all the frames that were shot at these times, at ISO 100.
-fn frame_names(mode: Mode, times: [u32]) -> List<Text> {
-  times.flat_map(micros => {
-    ["dark-a", "dark-b", "lit-a", "lit-b"].map(end => "in/{mode.name}-{micros}-{end}.raw")
-  })
-}
-
-// Writes one frame, whose rows have these signals.
-fn write_signals(name: Str, mosaic: Mosaic, signals: [List<Int>]) {
-  grid = grid_of(signals[0].size, signals.size, mosaic)
-  pixels = signals.flat_map(row => row.map(signal => u16(black + signal)))
-  write_frame(name, Header { ..one_cell, grid }, pixels)
-}
-
 test "sums leaves out the listed pixels of a region with an odd corner" with scenarios {
   expected = """
     channel,pixels,first,second,squared_differences,products,at_white,at_zero
@@ -961,17 +742,6 @@ test "a list is refused if it's missing, has a bad line or leaves a channel no p
     expect run_command(command).exit_code == 0
     expect run_command("{command} --region 2,3,2,2")
       == refusal(`"bad.txt": it leaves a channel no pixel to measure`)
-  })
-}
-
-// The region 3,1,16,4 has stuck pixels in two corners. Around it, all is clipped or mismatched.
-fn write_bordered_pair(pair: FlatPair) {
-  write_pair(pair.shot(), grid_of(22, 6), (column, row) => {
-    (x, y) = (column - 3, row - 1)
-    if row == 0 or (x, y) == (0, 0) or (x, y) == (15, 3) { return (full_signal, full_signal) }
-    if column == 2 { return (-black, -black) }
-    if not (0 <= x < 16 and y < 4) { return (0, 512) }
-    (pair.signal, pair.signal + pair.difference_at(x, y))
   })
 }
 
@@ -1091,13 +861,6 @@ test "the 1 in 1,000 that may clip is of the pixels that are left" with scenario
   })
 }
 
-// A dark frame that's flat, but for these `(x, y, signal)`.
-fn write_spots(name: Str, spots: [(Int, Int, Int)], width: Side = 12, height: Side = 10) {
-  var signals = List.filled(height, List.filled(width, 0))
-  for (x, y, signal) in spots { signals[y][x] = signal }
-  write_signals(name, :rggb, signals)
-}
-
 test "defects lists what's over the limit in both frames, and on the same side" with scenarios {
   both = [(0, 0, 512), (7, 0, -black), (2, 4, 11), (8, 9, -10), (11, 9, full_signal)]
   with_tool(() => {
@@ -1201,8 +964,6 @@ test "defects never lists from a pair that's half old and half new" with scenari
       or during == run_command("defects a b")
   })
 }
-
-const csv_heading = "iso,mode,channel,gain_dn_per_e,noise_dn,noise_e,dsnu_e,prnu_percent,usable_dn,usable_e,range_stops,recommended,note"
 
 // The greens have fixed variation, of 1 DN in darkness and 10 DN in the light.
 fn write_patterned_pair(pair: FlatPair) {
@@ -1605,17 +1366,6 @@ test "a dim pair after clipping neither widens a real bend nor ends a short line
   })
 }
 
-// A pair of 8 by 6, in which leaving out any pixel changes the sums in its own way.
-fn write_ramps() {
-  for (name, twist) in [("a", 0), ("b", 1)] {
-    write_signals(
-      name,
-      :rggb,
-      List.filled_by(6, y => List.filled_by(8, x => (7 * x + 3 * y + twist * x * y) % 50)),
-    )
-  }
-}
-
 test "sums leaves out the pixels of two lists, and one that's on both only once" with scenarios {
   expected = """
     channel,pixels,first,second,squared_differences,products,at_white,at_zero
@@ -1723,10 +1473,10 @@ const noisier_stepped_swings: List<Swing> = [
   [0; 4],
 ]
 
-fn times(swing: Swing, size: Int) -> Swing { swing.map(item => item * size) }
+fn scaled(swing: Swing, size: Int) -> Swing { swing.map(item => item * size) }
 
 fn spread_by_channel(swing: Swing) -> [Swing; 4] {
-  [swing, times(swing, 2), times(swing, 4), times(swing, 3)]
+  [swing, scaled(swing, 2), scaled(swing, 4), scaled(swing, 3)]
 }
 
 // At ISO 100 the step is 16. At 800, the channels' values are 1, 2, 4 and 3 DN apart.
@@ -1766,9 +1516,9 @@ test "noise under half a channel's step is a bound, and the largest is noted" wi
     """
 
   with_tool(() => {
-    write_sweep(series(stepped_swings.map(swing => times(swing, 16))), alike([0, 0, 0, 16]))
+    write_sweep(series(stepped_swings.map(swing => scaled(swing, 16))), alike([0, 0, 0, 16]))
     write_sweep(
-      series(noisier_stepped_swings.map(swing => times(swing, 16))),
+      series(noisier_stepped_swings.map(swing => scaled(swing, 16))),
       alike([0, 0, 16, 16]),
       high_gain,
     )
