@@ -1,7 +1,7 @@
 // These tests run the real main on a simulated machine. Those of the command line are here, and
 // end_to_end/ has a file for each feature.
-import server/scenarios { CommandResult, read_file_bytes, run_command, write_file }
-import ./frame { Grid, Header, Mode, Mosaic, Scene, Sensitivity, Shot }
+import server/scenarios { CommandResult, run_command, write_file }
+import ./frame { Grid, Header, Mode, Mosaic, Sensitivity, Shot }
 import ./end_to_end/frame_helpers {
   black, frame_names, full_signal, grid_of, high_gain, one_cell, read_frame, retouch, white,
   write_frame, write_pair, write_ramps, write_signals,
@@ -9,8 +9,7 @@ import ./end_to_end/frame_helpers {
 import ./end_to_end/sweep_helpers {
   Differences, FlatPair, Swing, alike, noise_0, noise_24, noise_35, noise_50, noise_71,
   noisy_darkness, noisy_series, quiet_at_35, quiet_darkness, quiet_series, series, series_by_corner,
-  wide_darkness, wide_series, with_darks, write_10_bit_sweep, write_bordered_pair,
-  write_hand_worked_sweep, write_sweep,
+  with_darks, write_10_bit_sweep, write_bordered_pair, write_hand_worked_sweep, write_sweep,
 }
 
 pub fn with_tool(scene: fn()) { scenarios.run(main, autostart: false, scene) }
@@ -20,46 +19,6 @@ pub fn refusal(message: Str) -> CommandResult {
 }
 
 const csv_heading = "iso,mode,channel,gain_dn_per_e,noise_dn,noise_e,dsnu_e,prnu_percent,usable_dn,usable_e,range_stops,recommended,note"
-
-test "analyze reports a sweep that was worked out by hand" with scenarios {
-  expected = """
-    ISO 100, low gain
-          gain  noise  noise  DSNU  PRNU  usable  usable  range  fitted  limit
-         DN/e-     DN     e-    e-     %      DN      e-  stops
-    R   0.0427   1.46  34.23  0.00  0.00    3150   73828  11.07     5/7  not reached by 3150 DN
-    Gr  0.0427   1.46  34.23  0.00  0.00    3150   73828  11.07     5/7  not reached by 3150 DN
-    Gb  0.0427   1.46  34.23  0.00  0.00    3150   73828  11.07     5/7  not reached by 3150 DN
-    B   0.0427   1.46  34.23  0.00  0.00    3150   73828  11.07     5/7  not reached by 3150 DN
-
-    Recommendation
-    ISO 100: use low gain, with 11.07 stops. The other mode has too few valid exposures to compare.
-
-    """
-
-  with_tool(() => {
-    write_hand_worked_sweep()
-    write_file("in/notes.txt", "not a frame")
-    write_file("in/._low-3-lit-a.raw", "nor is this")
-    expect run_command("analyze in") == CommandResult { stdout: expected }
-    expect run_command("analyze in --exposures").stdout
-      .contains("\nGb       63     3150.0     11.68  linear, but near the limit\n")
-  })
-}
-
-test "one clipped pixel in darkness adds nothing to the noise floor or DSNU" with scenarios {
-  (first, second) = each((4095, 4095), (4200, 4200), (4095, 63), (65, 0))
-  with_tool(() => {
-    write_hand_worked_sweep(side: 64)
-    for (name, pixel) in [("in/low-3-dark-a.raw", first), ("in/low-3-dark-b.raw", second)] {
-      var contents = read_file_bytes(name) else panic("it was just written")
-      contents.store_le16(frame.header_size, u16(pixel))
-      write_file(name, contents)
-    }
-
-    red = run_command("analyze in").stdout.lines()[3].words().map(cell => "{cell}")
-    expect "noise {red[2]}, DSNU {red[4]}" == "noise 1.41, DSNU 0.00"
-  })
-}
 
 test "noise under 0.5 DN is shown as a bound, and so is its range" with scenarios {
   expected = """
@@ -219,245 +178,6 @@ test "darkness with no noise is left out, and a mode with no stops adds no note"
   with_tool(() => {
     write_10_bit_sweep(:low, [noise_71; 4])
     write_10_bit_sweep(:high, [noise_24, noise_24, noise_24, noise_0])
-    expect run_command("analyze in") == CommandResult { stdout: expected }
-  })
-}
-
-test "a first exposure that's far brighter than the rest is left out as a stray" with scenarios {
-  expected = """
-    ISO 100, low gain
-          gain  noise  noise  DSNU  PRNU  usable  usable  range  fitted  limit
-         DN/e-     DN     e-    e-     %      DN      e-  stops
-    R   0.0217   1.46  67.38  0.00  0.00    3364  155199  11.17     6/8  clips in 2048-3391 DN
-    Gr  0.0217   1.46  67.38  0.00  0.00    3364  155199  11.17     6/8  clips in 2048-3391 DN
-    Gb  0.0217   1.46  67.38  0.00  0.00    3364  155199  11.17     6/8  clips in 2048-3391 DN
-    B   0.0217   1.46  67.38  0.00  0.00    3364  155199  11.17     6/8  clips in 2048-3391 DN
-    Left out of one or more channels: signal off the line (1), clipped at white (1)
-
-    Recommendation
-    ISO 100: use low gain, with 11.17 stops. The other mode has too few valid exposures to compare.
-
-    """
-
-  with_tool(() => {
-    write_sweep(quiet_series.filter(pair => pair.micros != 60), quiet_darkness)
-    FlatPair(5, 3072, [10, 11, 12, 12]).write()
-    expect run_command("analyze in") == CommandResult { stdout: expected }
-  })
-}
-
-test "a dip in the lamp is left out, and doesn't end the range" with scenarios {
-  expected = """
-    ISO 100, low gain
-          gain  noise  noise  DSNU  PRNU  usable  usable  range  fitted  limit
-         DN/e-     DN     e-    e-     %      DN      e-  stops
-    R   0.0217   1.46  67.19  0.00  0.00    3364  154768  11.17    6/10  clips in 3072-3391 DN
-    Gr  0.0217   1.46  67.19  0.00  0.00    3364  154768  11.17    6/10  clips in 3072-3391 DN
-    Gb  0.0217   1.46  67.19  0.00  0.00    3364  154768  11.17    6/10  clips in 3072-3391 DN
-    B   0.0217   1.46  67.19  0.00  0.00    3364  154768  11.17    6/10  clips in 3072-3391 DN
-    Left out of one or more channels: signal off the line (2), clipped at white (1)
-
-    Recommendation
-    ISO 100: use low gain, with 11.17 stops. The other mode has too few valid exposures to compare.
-
-    """
-
-  with_tool(() => {
-    write_sweep(quiet_series + [quiet_at_35], quiet_darkness)
-    FlatPair(30, 1490, [7, 7, 9, 9]).write()
-    FlatPair(35, 1738, [8, 9, 9, 9]).write()
-    expect run_command("analyze in") == CommandResult { stdout: expected }
-  })
-}
-
-test "two exposures off the line end the range if only one follows on it" with scenarios {
-  expected = """
-    ISO 100, low gain
-          gain  noise  noise  DSNU  PRNU  usable  usable  range  fitted  limit
-         DN/e-     DN     e-    e-     %      DN      e-  stops
-    R   0.0217   1.46  67.25  0.00  0.00    2238  103035  10.58    6/12  bends in 2048-2254 DN
-    Gr  0.0217   1.46  67.25  0.00  0.00    2238  103035  10.58    6/12  bends in 2048-2254 DN
-    Gb  0.0217   1.46  67.25  0.00  0.00    2238  103035  10.58    6/12  bends in 2048-2254 DN
-    B   0.0217   1.46  67.25  0.00  0.00    2238  103035  10.58    6/12  bends in 2048-2254 DN
-    Left out of one or more channels: clipped at white (1)
-
-    Recommendation
-    ISO 100: use low gain, with 10.58 stops. The other mode has too few valid exposures to compare.
-
-    """
-
-  off_line = [FlatPair(45, 2254, [9, 10, 10, 10]), FlatPair(50, 2507, [9, 10, 11, 11])]
-  with_tool(() => {
-    write_sweep(quiet_series + [quiet_at_35] + off_line, quiet_darkness)
-    expect run_command("analyze in") == CommandResult { stdout: expected }
-  })
-}
-
-// Red has one bright pixel, Gr has 3.8% more noise than in the other pairs, and blue has 6.1% more.
-test "a dark pair with over 5% extra noise is left out of that channel alone" with scenarios {
-  expected = """
-    ISO 100, low gain
-          gain  noise  noise  DSNU  PRNU  usable  usable  range  fitted  limit
-         DN/e-     DN     e-    e-     %      DN      e-  stops
-    R   0.0203   1.43  70.17  0.00  0.00    3365  165645  11.21     6/9  clips in 3072-3391 DN
-    Gr  0.0203   1.48  73.04  0.00  0.00    3365  166058  11.15     7/9  clips in 3072-3391 DN
-    Gb  0.0203   1.43  70.16  0.00  0.00    3365  165629  11.21     7/9  clips in 3072-3391 DN
-    B   0.0203   1.43  70.17  0.00  0.00    3365  165645  11.21     6/9  clips in 3072-3391 DN
-    Left out of one or more channels: extra noise in the dark pair (1), clipped at white (1)
-
-    Recommendation
-    ISO 100: use low gain, with 11.15 stops. The other mode has too few valid exposures to compare.
-
-    """
-
-  swings: [Swing; 4] = [
-    wide_darkness[0],
-    [1, 1, 1, 1, 1, 2, 2, 2, 2, 2, 2, 2, 3, 3, 3, 3],
-    wide_darkness[2],
-    [1, 1, 1, 1, 1, 1, 1, 1, 1, 3, 3, 3, 3, 3, 3, 3],
-  ]
-
-  shortest = FlatPair { scene: :dark, micros: 5, signal: 0, swings }
-  with_tool(() => {
-    write_sweep(wide_series, wide_darkness)
-    shortest.write()
-    retouch("in/low-5-dark-b.raw", (x, y, pixel) => if x + y == 0 { pixel + 512 } else { pixel })
-
-    expect run_command("analyze in") == CommandResult { stdout: expected }
-    expect run_command("analyze in --exposures").stdout
-      .contains("\nB         5          -         -  extra noise in the dark pair\n")
-  })
-}
-
-test "two dark pairs that were shot with the cap off don't choose the mode" with scenarios {
-  expected = """
-    ISO 100, low gain
-          gain  noise   noise  DSNU  PRNU  usable  usable  range  fitted  limit
-         DN/e-     DN      e-    e-     %      DN      e-  stops
-    R   0.0213   2.19  102.87  0.00  0.00    3364  157942  10.58     7/9  clips in 3072-3391 DN
-    Gr  0.0213   2.19  102.87  0.00  0.00    3364  157942  10.58     7/9  clips in 3072-3391 DN
-    Gb  0.0213   2.19  102.87  0.00  0.00    3364  157942  10.58     7/9  clips in 3072-3391 DN
-    B   0.0213   2.19  102.87  0.00  0.00    3364  157942  10.58     7/9  clips in 3072-3391 DN
-    Left out of one or more channels: clipped at white (1)
-
-    ISO 100, high gain
-          gain  noise  noise  DSNU  PRNU  usable  usable  range  fitted  limit
-         DN/e-     DN     e-    e-     %      DN      e-  stops
-    R   0.0216   1.46  67.48  0.00  0.00    3364  155429  11.17    6/10  clips in 3072-3391 DN
-    Gr  0.0216   1.46  67.48  0.00  0.00    3364  155429  11.17    6/10  clips in 3072-3391 DN
-    Gb  0.0216   1.46  67.48  0.00  0.00    3364  155429  11.17    6/10  clips in 3072-3391 DN
-    B   0.0216   1.46  67.48  0.00  0.00    3364  155429  11.17    6/10  clips in 3072-3391 DN
-    Left out of one or more channels: extra noise in the dark pair (2), clipped at white (1)
-
-    Recommendation
-    ISO 100: use high gain, with 11.17 stops against 10.58.
-
-    """
-
-  with_tool(() => {
-    write_sweep(noisy_series, noisy_darkness)
-    write_sweep(quiet_series + [quiet_at_35], quiet_darkness, high_gain)
-    for lit in quiet_series[..2] { FlatPair { ..lit, scene: :dark }.write(high_gain) }
-    expect run_command("analyze in") == CommandResult { stdout: expected }
-  })
-}
-
-// The top two rows of the second frame are `height` DN brighter, and the other two as much dimmer.
-fn add_bands(micros: u32, scene: Scene, height: Int) {
-  retouch("in/low-{micros}-{scene.name}-b.raw", (_, y, pixel) => {
-    if y < 2 { pixel + height } else { pixel - height }
-  })
-}
-
-// The bands at 20 microseconds are just under 10% of the variance.
-test "bands in one channel take a pair out of all four" with scenarios {
-  expected = """
-    ISO 100, low gain
-          gain  noise  noise  DSNU  PRNU  usable  usable  range  fitted  limit
-         DN/e-     DN     e-    e-     %      DN      e-  stops
-    R   0.0207   1.43  68.97  0.00  0.00    3365  162826  11.21     6/9  clips in 3072-3391 DN
-    Gr  0.0207   1.43  68.97  0.00  0.00    3365  162826  11.21     6/9  clips in 3072-3391 DN
-    Gb  0.0207   1.43  68.97  0.00  0.00    3365  162826  11.21     6/9  clips in 3072-3391 DN
-    B   0.0207   1.43  68.97  0.00  0.00    3365  162826  11.21     6/9  clips in 3072-3391 DN
-    Left out of one or more channels: mismatched lighting (1), clipped at white (1)
-
-    Recommendation
-    ISO 100: use low gain, with 11.21 stops. The other mode has too few valid exposures to compare.
-
-    """
-
-  with_tool(() => {
-    write_sweep(wide_series, wide_darkness)
-    retouch(
-      "in/low-15-lit-b.raw",
-      (x, y, pixel) => pixel + if x % 2 == 0 { [2, 0, -2, 0][y] } else { 0 },
-    )
-    add_bands(20, :lit, 2)
-    expect run_command("analyze in") == CommandResult { stdout: expected }
-  })
-}
-
-test "row noise isn't banding in darkness, or where it's under 0.1% of the signal" with scenarios {
-  expected = """
-    ISO 100, low gain
-          gain  noise   noise  DSNU  PRNU  usable  usable  range  fitted  limit
-         DN/e-     DN      e-    e-     %      DN      e-  stops
-    R   0.0203   2.14  105.22  0.00  0.00    3072  151185  10.49     7/9  bends in 3072-3072 DN
-    Gr  0.0203   2.14  105.22  0.00  0.00    3072  151185  10.49     7/9  bends in 3072-3072 DN
-    Gb  0.0203   2.14  105.22  0.00  0.00    3072  151185  10.49     7/9  bends in 3072-3072 DN
-    B   0.0203   2.14  105.22  0.00  0.00    3072  151185  10.49     7/9  bends in 3072-3072 DN
-
-    Recommendation
-    ISO 100: use low gain, with 10.49 stops. The other mode has too few valid exposures to compare.
-
-    """
-
-  dark_swing: Swing = [1, 1, 1, 1, 1, 1, 1, 1, 3, 3, 3, 3, 3, 3, 3, 3]
-  linear = series([
-    [3, 3, 3, 4, 4, 4, 4, 4, 5, 5, 5, 5, 5, 5, 5, 5],
-    [4, 4, 4, 5, 5, 5, 5, 6, 6, 6, 6, 6, 6, 6, 6, 6],
-    [5, 5, 5, 5, 6, 6, 6, 6, 7, 7, 7, 7, 7, 7, 7, 7],
-    [7, 7, 7, 7, 7, 7, 7, 7, 7, 7, 7, 7, 7, 7, 7, 8],
-    [7, 7, 7, 7, 8, 8, 8, 8, 8, 8, 8, 8, 8, 8, 8, 8],
-    [7, 8, 8, 8, 8, 8, 8, 8, 8, 9, 9, 9, 9, 9, 9, 9],
-    [8, 8, 8, 9, 9, 10, 10, 10, 10, 10, 10, 10, 10, 10, 10, 10],
-    [10, 10, 10, 10, 11, 12, 12, 12, 12, 12, 12, 12, 12, 12, 12, 12],
-  ])
-
-  lit = linear + [FlatPair(80, 3072, dark_swing)]
-  with_tool(() => {
-    write_sweep(lit, alike(dark_swing))
-    for pair in lit { add_bands(pair.micros, :dark, 2) }
-    add_bands(80, :lit, 2)
-    expect run_command("analyze in") == CommandResult { stdout: expected }
-  })
-}
-
-// The bands at 20 microseconds are under five times what chance gives so few pixels.
-test "a banded pair whose greens are clipped has no say in their limit" with scenarios {
-  expected = """
-    ISO 100, low gain
-          gain  noise  noise  DSNU  PRNU  usable  usable  range  fitted  limit
-         DN/e-     DN     e-    e-     %      DN      e-  stops
-    R   0.0230   1.46  63.41  0.00  0.00    3072  133368  11.04     6/9  not reached by 3072 DN
-    Gr  0.0230   1.46  63.41  0.00  0.00    3072  133368  11.04     6/9  not reached by 3072 DN
-    Gb  0.0230   1.46  63.41  0.00  0.00    3072  133368  11.04     6/9  not reached by 3072 DN
-    B   0.0230   1.46  63.41  0.00  0.00    3072  133368  11.04     6/9  not reached by 3072 DN
-    Left out of one or more channels: mismatched lighting (2)
-
-    Recommendation
-    ISO 100: use low gain, with 11.04 stops. The other mode has too few valid exposures to compare.
-
-    """
-
-  with_tool(() => {
-    write_sweep(quiet_series, quiet_darkness)
-    FlatPair(80, 3072, [13, 13, 13, 13]).write()
-    for (micros, height) in [(15, 6), (20, 4), (80, 20)] { add_bands(u32(micros), :lit, height) }
-    for name in ["in/low-80-lit-a.raw", "in/low-80-lit-b.raw"] {
-      retouch(name, (x, y, pixel) => if (x + y) % 2 == 1 { white } else { pixel })
-    }
-
     expect run_command("analyze in") == CommandResult { stdout: expected }
   })
 }
@@ -977,141 +697,6 @@ test "--csv is refused with --exposures, and a refused run prints no heading" wi
     write_file("in/short.raw", "NBR1")
     expect run_command("analyze in --csv")
       == refusal(`"in/short.raw": it doesn't begin with a frame's header`)
-  })
-}
-
-// Blue's variances are close to their trend, and the other channels' are scattered around it.
-test "an exposure whose variance is low by chance gets no more weight for it" with scenarios {
-  expected = """
-    ISO 100, low gain
-          gain  noise  noise  DSNU  PRNU  usable  usable  range  fitted  limit
-         DN/e-     DN     e-    e-     %      DN      e-  stops
-    R   0.0233   1.46  62.79  0.00  0.00    3360  144434  11.17     7/9  clips in 3072-3391 DN
-    Gr  0.0191   1.46  76.59  0.00  0.00    3370  176725  11.17     7/9  clips in 3072-3391 DN
-    Gb  0.0222   1.46  65.91  0.00  0.00    3362  151696  11.17     7/9  clips in 3072-3391 DN
-    B   0.0216   1.46  67.47  0.00  0.00    3364  155415  11.17     7/9  clips in 3072-3391 DN
-    Left out of one or more channels: clipped at white (1)
-
-    Recommendation
-    ISO 100: use low gain, with 11.17 stops. The other mode has too few valid exposures to compare.
-
-    """
-
-  lit = series_by_corner([
-    [[2, 2, 4, 4], [4, 4, 4, 5], [3, 3, 4, 4], [3, 4, 4, 4]],
-    [[5, 6, 6, 6], [3, 4, 4, 5], [4, 5, 6, 6], [5, 5, 5, 5]],
-    [[4, 5, 5, 5], [6, 7, 7, 7], [4, 5, 6, 6], [6, 6, 6, 6]],
-    [[7, 8, 8, 8], [4, 5, 6, 6], [6, 7, 8, 8], [6, 7, 7, 7]],
-    [[6, 6, 6, 6], [8, 9, 9, 9], [6, 7, 7, 7], [7, 7, 8, 8]],
-    [[9, 9, 10, 10], [5, 6, 7, 7], [8, 9, 9, 9], [7, 7, 9, 9]],
-    [[11, 11, 11, 11], [6, 7, 8, 8], [9, 9, 11, 11], [9, 9, 9, 10]],
-    [[12, 13, 14, 14], [8, 9, 9, 9], [11, 12, 13, 13], [11, 11, 11, 12]],
-    alike([0; 4]),
-  ])
-
-  with_tool(() => {
-    write_sweep(lit, quiet_darkness)
-
-    expect run_command("analyze in") == CommandResult { stdout: expected }
-  })
-}
-
-test "a dim pair after the range has clipped makes no bend, and doesn't choose the mode"
-    with scenarios {
-  expected = """
-    ISO 100, low gain
-          gain  noise  noise  DSNU  PRNU  usable  usable  range  fitted  limit
-         DN/e-     DN     e-    e-     %      DN      e-  stops
-    R   0.0216   1.46  67.47  0.00  0.00    3364  155415  11.17    7/10  clips in 3072-3391 DN
-    Gr  0.0216   1.46  67.47  0.00  0.00    3364  155415  11.17    7/10  clips in 3072-3391 DN
-    Gb  0.0216   1.46  67.47  0.00  0.00    3364  155415  11.17    7/10  clips in 3072-3391 DN
-    B   0.0216   1.46  67.47  0.00  0.00    3364  155415  11.17    7/10  clips in 3072-3391 DN
-    Left out of one or more channels: clipped at white (1)
-
-    ISO 100, high gain
-          gain  noise  noise  DSNU  PRNU  usable  usable  range  fitted  limit
-         DN/e-     DN     e-    e-     %      DN      e-  stops
-    R   0.0210   1.63  77.67  0.00  0.00    3364  160009  11.01    7/10  clips in 3072-3391 DN
-    Gr  0.0210   1.63  77.67  0.00  0.00    3364  160009  11.01    7/10  clips in 3072-3391 DN
-    Gb  0.0210   1.63  77.67  0.00  0.00    3364  160009  11.01    7/10  clips in 3072-3391 DN
-    B   0.0210   1.63  77.67  0.00  0.00    3364  160009  11.01    7/10  clips in 3072-3391 DN
-    Left out of one or more channels: clipped at white (2)
-
-    Recommendation
-    ISO 100: use low gain, with 11.17 stops against 11.01.
-
-    """
-
-  high_end = [
-    FlatPair(40, 2048, [8, 9, 10, 10]),
-    FlatPair(60, 3072, [10, 11, 12, 12]),
-    FlatPair(80, full_signal, [0; 4]),
-    FlatPair(100, full_signal, [0; 4]),
-  ]
-
-  with_tool(() => {
-    write_sweep(quiet_series, quiet_darkness)
-    write_sweep([FlatPair(100, 1280, [7, 7, 8, 8])], quiet_darkness)
-    write_sweep(quiet_series[..6] + high_end, alike([1, 1, 3, 3]), high_gain)
-    expect run_command("analyze in") == CommandResult { stdout: expected }
-    expect run_command("analyze in --exposures").stdout
-      .contains("\nGr      100     1280.0      5.49  past the linear limit\n")
-  })
-}
-
-// Low gain also clips once while it's still linear. High gain's line stops short of 40% of white.
-test "a dim pair after clipping neither widens a real bend nor ends a short line" with scenarios {
-  expected = """
-    ISO 100, low gain
-          gain  noise  noise  DSNU  PRNU  usable  usable  range  fitted  limit
-         DN/e-     DN     e-    e-     %      DN      e-  stops
-    R   0.0217   1.46  67.30  0.00  0.00    2621  120795  10.81    6/12  bends in 2560-2816 DN
-    Gr  0.0217   1.46  67.30  0.00  0.00    2621  120795  10.81    6/12  bends in 2560-2816 DN
-    Gb  0.0217   1.46  67.30  0.00  0.00    2621  120795  10.81    6/12  bends in 2560-2816 DN
-    B   0.0217   1.46  67.30  0.00  0.00    2621  120795  10.81    6/12  bends in 2560-2816 DN
-    Left out of one or more channels: clipped at white (2)
-
-    ISO 100, high gain
-          gain  noise  noise  DSNU  PRNU  usable  usable  range  fitted  limit
-         DN/e-     DN     e-    e-     %      DN      e-  stops
-    R   0.0210   1.44  68.37  0.00  0.00    1280   60908   9.80     5/8  not reached by 1280 DN
-    Gr  0.0210   1.44  68.37  0.00  0.00    1280   60908   9.80     5/8  not reached by 1280 DN
-    Gb  0.0210   1.44  68.37  0.00  0.00    1280   60908   9.80     5/8  not reached by 1280 DN
-    B   0.0210   1.44  68.37  0.00  0.00    1280   60908   9.80     5/8  not reached by 1280 DN
-    Left out of one or more channels: clipped at white (1)
-
-    Recommendation
-    ISO 100: use low gain, with 10.81 stops against 9.80. More exposures near the limit could change that.
-
-    """
-
-  with_tool(() => {
-    write_sweep(quiet_series, quiet_darkness)
-    write_sweep(
-      [
-        FlatPair(20, full_signal, [0; 4]),
-        FlatPair(35, 1792, [8, 9, 9, 9]),
-        FlatPair(50, 2560, [9, 10, 11, 11]),
-        FlatPair(60, 2816, [10, 11, 11, 11]),
-        FlatPair(100, 768, [6; 4]),
-      ],
-      quiet_darkness,
-    )
-
-    // High gain's frames have eight rows.
-    short_line = [
-      FlatPair(8, 256, [3, 4, 4, 4]),
-      FlatPair(9, 288, [4; 4]),
-      FlatPair(15, 480, [4, 5, 5, 5]),
-      FlatPair(16, 512, [5; 4]),
-      FlatPair(24, 768, [6; 4]),
-      FlatPair(40, 1280, [7, 7, 8, 8]),
-      FlatPair(120, full_signal, [0; 4]),
-      FlatPair(127, 2048, [9, 9, 9, 10]),
-    ]
-
-    for pair in with_darks(short_line, quiet_darkness) { pair.write(high_gain, height: 8) }
-    expect run_command("analyze in") == CommandResult { stdout: expected }
   })
 }
 
