@@ -1,15 +1,15 @@
 // These tests run the real main on a simulated machine. Those of the command line are here, and
 // end_to_end/ has a file for each feature.
 import server/scenarios { CommandResult, run_command, write_file }
-import ./frame { Grid, Header, Mode, Mosaic, Sensitivity, Shot }
+import ./frame { Grid, Header, Mode, Sensitivity, Shot }
 import ./end_to_end/frame_helpers {
-  black, frame_names, full_signal, grid_of, high_gain, one_cell, read_frame, retouch, white,
-  write_frame, write_pair, write_ramps, write_signals,
+  frame_names, full_signal, grid_of, high_gain, read_frame, retouch, white, write_frame, write_pair,
+  write_ramps,
 }
 import ./end_to_end/sweep_helpers {
   Differences, FlatPair, Swing, alike, noise_0, noise_24, noise_35, noise_50, noise_71,
-  noisy_darkness, noisy_series, quiet_at_35, quiet_darkness, quiet_series, series, series_by_corner,
-  with_darks, write_10_bit_sweep, write_bordered_pair, write_hand_worked_sweep, write_sweep,
+  noisy_darkness, noisy_series, quiet_darkness, quiet_series, series, series_by_corner, with_darks,
+  write_10_bit_sweep, write_bordered_pair, write_hand_worked_sweep, write_sweep,
 }
 
 pub fn with_tool(scene: fn()) { scenarios.run(main, autostart: false, scene) }
@@ -179,258 +179,6 @@ test "darkness with no noise is left out, and a mode with no stops adds no note"
     write_10_bit_sweep(:low, [noise_71; 4])
     write_10_bit_sweep(:high, [noise_24, noise_24, noise_24, noise_0])
     expect run_command("analyze in") == CommandResult { stdout: expected }
-  })
-}
-
-test "sums measures only the region, and refuses one that's malformed or doesn't fit"
-    with scenarios {
-  expected = """
-    channel,pixels,first,second,squared_differences,products,at_white,at_zero
-    R,1,7,7,0,49,0,0
-    Gr,1,6,6,0,36,0,0
-    Gb,1,3,3,0,9,0,0
-    B,1,2,2,0,4,0,0
-
-    """
-
-  header = Header { ..one_cell, grid: Grid { ..one_cell.grid, width: 4, height: 4 } }
-  with_tool(() => {
-    write_frame("a", header, [0, 0, 0, 0, 1, 2, 3, 4, 5, 6, 7, 8, 0, 0, 0, 0])
-    expect run_command("sums a a --region 1,1,2,2") == CommandResult { stdout: expected }
-    expect run_command("sums a a --region 0,0,4,4") == run_command("sums a a")
-    expect run_command("sums a a --region 3,0,2,2")
-      == refusal(`the region "3,0,2,2" doesn't fit in frames of 4 by 4`)
-
-    odd = run_command("sums a a --region 0,0,3,2")
-    expect odd.exit_code == 2 and odd.stdout == "" and odd.stderr.contains("must be X,Y,W,H")
-  })
-}
-
-// The stray frame is another setting's, which may have its own mosaic and levels.
-test "analyze refuses a region if the frames differ in size, and says nothing else" with scenarios {
-  with_tool(() => {
-    write_hand_worked_sweep()
-    write_frame(
-      "in/stray.raw",
-      Header {
-        grid: Grid { ..one_cell.grid, width: 8, height: 8, mosaic: :bggr },
-        shot: Shot { ..one_cell.shot, sensitivity: Sensitivity { iso: 200, mode: :low } },
-      },
-      List.filled(64, u16(1)),
-    )
-    expect run_command("analyze in --region 0,0,2,2").exit_code == 0
-    expect run_command("analyze in --region 0,7,2,2")
-      == refusal(`the region "0,7,2,2" doesn't fit in frames of 8 by 8`)
-
-    write_frame(
-      "in/stray.raw",
-      Header {
-        ..one_cell,
-        shot: Shot { ..one_cell.shot, sensitivity: Sensitivity { iso: 200, mode: :low } },
-      },
-      [1, 2, 3, 4],
-    )
-    expect run_command("analyze in").exit_code == 0
-    expect run_command("analyze in --region 0,0,2,2") == refusal(
-      `--region and --defects need frames of one size, and those of "ISO 100, low gain" and "ISO 200, low gain" differ`
-    )
-  })
-}
-
-test "a region is reported as if the frames had nothing around it" with scenarios {
-  (left, top) = (each(0, 1, 2), each(0, 1))
-  lit = quiet_series + [quiet_at_35]
-  with_tool(() => {
-    write_sweep(lit, quiet_darkness)
-    retouch("in/low-15-lit-b.raw", (x, y, pixel) => if x + y == 0 { 0 } else { pixel })
-    alone = run_command("analyze in --exposures").stdout
-
-    // The margins are clipped and banded. Red stays where it was in the region.
-    mosaic = Mosaic.all[2 * top + left % 2]
-    for name in frame_names(:low, lit.map(pair => pair.micros)) {
-      (header, pixels) = read_frame(name)
-      grid = Grid { ..header.grid, width: 20, height: 6, mosaic }
-      write_frame(name, Header { ..header, grid }, List.filled_by(120, at => {
-        (x, y) = (at % 20 - left, at / 20 - top)
-        if 0 <= x < 16 and 0 <= y < 4 {
-          pixels[16 * y + x]
-        } else {
-          u16(if name.ends_with("a.raw") { 0 } else { 100 * at })
-        }
-      }))
-    }
-
-    expect run_command("analyze in --exposures --region {left},{top},16,4")
-      == CommandResult { stdout: "Region {left},{top},16,4; listed pixels left out: 0\n\n{alone}" }
-  })
-}
-
-test "sums leaves out the listed pixels of a region with an odd corner" with scenarios {
-  expected = """
-    channel,pixels,first,second,squared_differences,products,at_white,at_zero
-    R,4,34144,34151,21,291512989,0,0
-    Gr,6,49676,53081,11498927,439397142,1,0
-    Gb,6,45210,53473,68161555,408852356,0,1
-    B,5,43961,43972,31,386610766,0,0
-
-    """
-
-  with_tool(() => {
-    write_signals("a", :grbg, [
-      [-black, 259, 6, 265, 12, 271, 18, 277],
-      [517, 776, full_signal, 782, 529, 788, 535, 794],
-      [10, 269, 16, 275, 0, 281, 28, 287],
-      [527, 786, 533, -black, 539, 798, 545, 804],
-      [20, 279, 26, 285, 32, 291, 38, 297],
-      [537, 796, 543, 802, 549, 808, 555, 814],
-    ])
-    write_signals("b", :grbg, [
-      [-black, 259, 6, 265, 12, 271, 18, 277],
-      [517, 777, full_signal, 785, 533, 788, 536, 796],
-      [10, 271, 20, 276, full_signal, 281, 30, 291],
-      [527, 789, 534, 0, 541, 798, 548, 805],
-      [20, 283, 29, 287, 33, 291, 42, 300],
-      [537, 796, 543, 802, 549, 808, 555, 814],
-    ])
-    write_file(
-      "bad.txt",
-      "# from the data sheet\r\n5,4\r\n\r\n 2 , 1 ,stuck, at white\n7,5,low\n5,4,high\n1,2",
-    )
-    expect run_command("sums a b --region 1,1,6,4 --defects bad.txt{each("", " --plain")}")
-      == CommandResult { stdout: expected }
-  })
-}
-
-test "a list is refused if it's missing, has a bad line or leaves a channel no pixel"
-    with scenarios {
-  command = "{each("sums in/low-3-lit-a.raw in/low-3-lit-b.raw", "analyze in")} --defects bad.txt"
-  with_tool(() => {
-    write_hand_worked_sweep()
-    expect run_command(command) == refusal(`"bad.txt": no such file or folder`)
-    write_file("bad.txt", "7,5\n8,5\n")
-    expect run_command(command) == refusal(`"bad.txt": line 2: that pixel is outside the frames`)
-    write_file("bad.txt", "# note\r\n\r\n1,1\r\n1;2\r\n")
-    expect run_command(command) == refusal(`"bad.txt": line 4: expected x,y`)
-    write_file("bad.txt", "3,3\n")
-    expect run_command(command).exit_code == 0
-    expect run_command("{command} --region 2,3,2,2")
-      == refusal(`"bad.txt": it leaves a channel no pixel to measure`)
-  })
-}
-
-test "analyze gives each color its own figures in a region with an odd corner" with scenarios {
-  expected = """
-    Region 3,1,16,4; listed pixels left out: 2
-
-    ISO 100, low gain
-          gain  noise   noise  DSNU  PRNU  usable  usable   range  fitted  limit
-         DN/e-     DN      e-    e-     %      DN      e-   stops
-    R   0.0215   1.46   68.07  0.00  0.00    3364  156791   11.17     7/9  clips in 3072-3391 DN
-    Gr  0.0213   2.19  102.87  0.00  0.00    3364  157942   10.58     7/9  clips in 3072-3391 DN
-    Gb  0.0213  <1.00  <46.92     -  0.00    3365  157869  >11.72     7/9  clips in 3072-3391 DN
-    B   0.0218   2.92  134.10  0.00  0.00    3363  154389   10.17     7/9  clips in 3072-3391 DN
-    Left out of one or more channels: clipped at white (1)
-
-    Recommendation
-    ISO 100: use low gain, with 10.17 stops. The other mode has too few valid exposures to compare. Noise under 1 DN was counted as 1.
-
-    """
-
-  lit = series_by_corner([
-    [[4, 4, 6, 6], [2, 3, 4, 4], [3, 4, 5, 5], [3, 4, 4, 4]],
-    [[5, 6, 6, 7], [3, 5, 5, 5], [5, 5, 6, 6], [5, 5, 5, 5]],
-    [[6, 7, 7, 7], [4, 6, 6, 6], [5, 6, 7, 7], [6, 6, 6, 6]],
-    [[6, 8, 8, 8], [6, 6, 7, 7], [6, 6, 8, 8], [6, 7, 7, 7]],
-    [[8, 8, 8, 9], [7, 7, 7, 8], [7, 8, 8, 8], [7, 7, 8, 8]],
-    [[8, 9, 9, 9], [8, 8, 8, 8], [7, 8, 9, 9], [7, 7, 9, 9]],
-    [[10, 10, 10, 10], [8, 8, 10, 10], [8, 10, 10, 10], [9, 9, 9, 10]],
-    [[11, 12, 12, 12], [10, 10, 12, 12], [11, 11, 12, 12], [11, 11, 11, 12]],
-    alike([0; 4]),
-  ])
-
-  with_tool(() => {
-    darkness: [Swing; 4] = [[4, 4, 4, 4], [0, 0, 0, 2], [3, 3, 3, 3], [2, 2, 2, 2]]
-    for pair in with_darks(lit, darkness) { write_bordered_pair(pair) }
-
-    write_file("bad.txt", "18,4\n3,1\n19,4\n3,1\n")
-    expect run_command("analyze in --region 3,1,16,4 --defects bad.txt")
-      == CommandResult { stdout: expected }
-  })
-}
-
-// It has a stuck pixel, a hot one and a dead one. In the light, one row of Gr blinks.
-fn write_flawed_pair(pair: FlatPair) {
-  write_pair(pair.shot(), grid_of(16, 6), (x, y) => {
-    if (x, y) == (4, 0) { return (full_signal, full_signal) }
-    if (x, y) == (9, 3) { return (0, 0) }
-    signal = pair.signal + if (x, y) == (6, 0) { 1024 } else { 0 }
-    blink = if pair.scene is :lit and y == 2 and x % 2 == 1 { 256 } else { 0 }
-    (min(signal, full_signal), min(signal + pair.difference_at(x, y) + blink, full_signal))
-  })
-}
-
-test "listed pixels count toward no clipping, lighting, bands or figures" with scenarios {
-  expected = """
-    Region 0,0,16,6; listed pixels left out: 11
-
-    ISO 100, low gain
-          gain  noise  noise  DSNU  PRNU  usable  usable  range  fitted  limit
-         DN/e-     DN     e-    e-     %      DN      e-  stops
-    R   0.0214   1.45  67.79  0.00  0.00    3364  157574  11.18     7/9  clips in 3072-3391 DN
-    Gr  0.0216   1.46  67.47  0.00  0.00    3364  155415  11.17     7/9  clips in 3072-3391 DN
-    Gb  0.0212   1.44  68.22  0.00  0.00    3365  158882  11.19     7/9  clips in 3072-3391 DN
-    B   0.0211   1.44  68.47  0.00  0.00    3365  159460  11.19     7/9  clips in 3072-3391 DN
-    Left out of one or more channels: clipped at white (1)
-
-    Recommendation
-    ISO 100: use low gain, with 11.17 stops. The other mode has too few valid exposures to compare.
-
-    """
-
-  with_tool(() => {
-    for pair in with_darks(quiet_series, quiet_darkness) { write_flawed_pair(pair) }
-
-    write_file(
-      "bad.txt",
-      "4,0,high\n6,0,high\n9,3,low\n1,2\n3,2\n5,2\n7,2\n9,2\n11,2\n13,2\n15,2\n",
-    )
-    expect run_command("analyze in --defects bad.txt") == CommandResult { stdout: expected }
-  })
-}
-
-// Each channel has 500 pixels, so one clipped value is just allowed, until red loses a pixel.
-test "the 1 in 1,000 that may clip is of the pixels that are left" with scenarios {
-  expected = """
-    Region 0,0,20,100; listed pixels left out: 1
-
-    ISO 100, low gain
-         gain  noise  noise  DSNU  PRNU  usable  usable  range  fitted  limit
-        DN/e-     DN     e-    e-     %      DN      e-  stops
-    R       -      -      -     -     -       -       -      -     0/2  too few valid exposures
-    Gr      -      -      -     -     -       -       -      -     0/2  too few valid exposures
-    Gb      -      -      -     -     -       -       -      -     0/2  too few valid exposures
-    B       -      -      -     -     -       -       -      -     0/2  too few valid exposures
-    Left out of one or more channels: no dark pair (2), clipped at white (1)
-
-    Recommendation
-    ISO 100: no mode has enough valid exposures.
-
-    """
-
-  with_tool(() => {
-    for (pair, clipped_x) in [
-      (FlatPair(5, 256, [3, 4, 4, 4, 4]), 1),
-      (FlatPair(10, 512, [5, 5, 5, 5, 5]), 0),
-    ] {
-      write_pair(pair.shot(), grid_of(20, 100), (x, y) => {
-        first = if (x, y) == (clipped_x, 0) { full_signal } else { pair.signal }
-        (first, pair.signal + pair.difference_at(x, y))
-      })
-    }
-
-    write_file("bad.txt", "8,8\n")
-    expect run_command("analyze in --defects bad.txt") == CommandResult { stdout: expected }
-    expect not run_command("analyze in").stdout.contains("clipped")
   })
 }
 
@@ -700,25 +448,6 @@ test "--csv is refused with --exposures, and a refused run prints no heading" wi
   })
 }
 
-test "sums leaves out the pixels of two lists, and one that's on both only once" with scenarios {
-  expected = """
-    channel,pixels,first,second,squared_differences,products,at_white,at_zero
-    R,11,91090,91062,3320,754076564,0,0
-    Gr,10,82808,82832,2776,685915974,0,0
-    Gb,11,91031,91083,2424,753762459,0,0
-    B,11,91030,91065,4859,753604082,0,0
-
-    """
-
-  with_tool(() => {
-    write_ramps()
-    write_file("dark.txt", "0,0,high\n5,4,high")
-    write_file("lit.txt", "# from a spreadsheet\r1,2,high\r3,3,low\r\r5,4\r\n6,1,low\r")
-    expect run_command("sums a b --defects dark.txt --defects lit.txt")
-      == CommandResult { stdout: expected }
-  })
-}
-
 test "a second --region is refused" with scenarios {
   command = each("analyze in", "sums a b", "defects a b")
   second = each("--region 2,2,6,4", "--region=0,0,4,4")
@@ -728,48 +457,6 @@ test "a second --region is refused" with scenarios {
     outcome = run_command("{command} --region 0,0,4,4 {second}")
     expect outcome.exit_code == 2 and outcome.stdout == ""
     expect outcome.stderr.contains("--region was given twice")
-  })
-}
-
-type Coordinate = Int where 0 <= it < 8
-
-// Twelve pixels are too few to empty a channel. A list may have none, or share some with another.
-test "several lists leave out what one list of all their pixels does" (
-  lists: [[(Coordinate, Coordinate)?; 4]; 3],
-) with scenarios {
-  command = each("sums in/low-3-lit-a.raw in/low-3-lit-b.raw", "analyze in")
-  with_tool(() => {
-    write_hand_worked_sweep()
-    var joined = "", options = ""
-    for at, places in lists {
-      text = places.filter_map(place => place).map(((x, y)) => "{x},{y}").join("\n")
-      write_file("{at}.txt", text)
-      joined.add("{text}\n")
-      options.add(" --defects {at}.txt")
-    }
-
-    write_file("all.txt", joined)
-    expected = run_command("{command} --defects all.txt")
-    expect expected.exit_code == 0
-    expect run_command("{command}{options}") == expected
-  })
-}
-
-test "each of several lists is checked, and so is what they leave together" with scenarios {
-  command = each("sums in/low-3-lit-a.raw in/low-3-lit-b.raw", "analyze in")
-  (first, second) = each(("bad.txt", "good.txt"), ("good.txt", "bad.txt"))
-  both = "{command} --region 0,0,4,2 --defects {first} --defects {second}"
-  with_tool(() => {
-    write_hand_worked_sweep()
-    write_file("good.txt", "# note\n0,0\n")
-    expect run_command(both) == refusal(`"bad.txt": no such file or folder`)
-    write_file("bad.txt", "8,5\n")
-    expect run_command(both) == refusal(`"bad.txt": line 1: that pixel is outside the frames`)
-    write_file("bad.txt", "1,1\r1;2\r")
-    expect run_command(both) == refusal(`"bad.txt": line 2: expected x,y`)
-    write_file("bad.txt", "2,0\n")
-    expect run_command(both)
-      == refusal("\"{first}, {second}\": together they leave a channel no pixel to measure")
   })
 }
 
