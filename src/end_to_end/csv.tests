@@ -1,9 +1,10 @@
 // `analyze --csv`.
 import server/scenarios { CommandResult, run_command, write_file }
-import ../frame { Header, Sensitivity, Shot }
+import ../frame { Header, Shot }
 import ../main { refusal, with_tool }
 import ./frame_helpers {
-  full_signal, grid_of, high_gain, read_frame, retouch, white, write_frame, write_pair,
+  full_signal, grid_of, high_at, high_gain, low_at, read_frame, retouch, white, write_frame,
+  write_pair,
 }
 import ./sweep_helpers {
   FlatPair, Swing, alike, noise_35, noise_50, noise_71, noisy_darkness, noisy_series,
@@ -144,12 +145,12 @@ test "the CSV is in order of ISO, and marks the mode that the advice chooses" wi
   ])
 
   with_tool(() => {
-    write_sweep(quiet_series, quiet_darkness, Sensitivity { iso: 50, mode: :low })
-    write_sweep(high_50, noisy_darkness, Sensitivity { iso: 50, mode: :high })
-    write_sweep(low_800, alike([4; 4]), Sensitivity { iso: 800, mode: :low })
-    write_sweep(high_800, quiet_darkness, Sensitivity { iso: 800, mode: :high })
-    write_sweep(low_1600, alike([3, 4, 4, 4]), Sensitivity { iso: 1600, mode: :low })
-    write_sweep(high_1600, alike([4; 4]), Sensitivity { iso: 1600, mode: :high })
+    write_sweep(quiet_series, quiet_darkness, low_at(50))
+    write_sweep(high_50, noisy_darkness, high_at(50))
+    write_sweep(low_800, alike([4; 4]), low_at(800))
+    write_sweep(high_800, quiet_darkness, high_at(800))
+    write_sweep(low_1600, alike([3, 4, 4, 4]), low_at(1600))
+    write_sweep(high_1600, alike([4; 4]), high_at(1600))
     expect run_command("analyze in --csv") == CommandResult { stdout: expected }
   })
 }
@@ -176,7 +177,7 @@ test "a channel with too few valid exposures has empty cells, and its mode isn't
   with_tool(() => {
     write_sweep(noisy_series, noisy_darkness)
     write_sweep(quiet_series, quiet_darkness, high_gain)
-    write_sweep(quiet_series[..3], quiet_darkness, Sensitivity { iso: 800, mode: :low })
+    write_sweep(quiet_series[..3], quiet_darkness, low_at(800))
     for micros in [20, 25, 30, 40, 60] {
       for name in ["in/high-{micros}-lit-a.raw", "in/high-{micros}-lit-b.raw"] {
         retouch(name, (x, y, pixel) => if x % 2 == 1 and y % 2 == 1 { white } else { pixel })

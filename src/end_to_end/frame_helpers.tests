@@ -12,8 +12,11 @@ pub fn write_frame(name: Str, header: Header, pixels: [u16]) {
   write_file(name, concat([header.encode(), pixel_bytes(pixels)]))
 }
 
-pub const low_gain = Sensitivity { iso: 100, mode: :low }
-pub const high_gain = Sensitivity { iso: 100, mode: :high }
+pub fn low_at(iso: u16) -> Sensitivity { Sensitivity { iso, mode: :low } }
+pub fn high_at(iso: u16) -> Sensitivity { Sensitivity { iso, mode: :high } }
+
+pub const low_gain = low_at(100)
+pub const high_gain = high_at(100)
 
 // The levels that most tests use. A signal is in DN above black, and the full one clips.
 pub const black = 8256
@@ -72,11 +75,11 @@ pub fn write_spots(name: Str, spots: [(Int, Int, Int)], width: Side = 12, height
 }
 
 // A pair of 8 by 6, in which leaving out any pixel changes the sums in its own way.
-pub fn write_ramps() {
+pub fn write_ramps(mosaic: Mosaic = :rggb) {
   for (name, twist) in [("a", 0), ("b", 1)] {
     write_signals(
       name,
-      :rggb,
+      mosaic,
       List.filled_by(6, y => List.filled_by(8, x => (7 * x + 3 * y + twist * x * y) % 50)),
     )
   }

@@ -150,7 +150,7 @@ test "a dim pair after clipping neither widens a real bend nor ends a short line
     write_sweep(
       [
         FlatPair(20, full_signal, [0; 4]),
-        FlatPair(35, 1792, [8, 9, 9, 9]),
+        quiet_at_35,
         FlatPair(50, 2560, [9, 10, 11, 11]),
         FlatPair(60, 2816, [10, 11, 11, 11]),
         FlatPair(100, 768, [6; 4]),

@@ -195,3 +195,21 @@ test "each of several lists is checked, and so is what they leave together" with
       == refusal("\"{first}, {second}\": together they leave a channel no pixel to measure")
   })
 }
+
+test "a refusal names the missing list, the bad line, or all lists that empty a channel"
+    with scenarios {
+  both = "--defects dark.txt --defects lit.txt"
+  with_tool(() => {
+    write_ramps()
+    write_file("lit.txt", "1,2\n")
+    expect run_command("sums a b {both}") == refusal(`"dark.txt": no such file or folder`)
+
+    write_file("bad.txt", "# note\r1,1\r\n\r2,2\n3;3\r")
+    expect run_command("sums a b --defects bad.txt") == refusal(`"bad.txt": line 5: expected x,y`)
+
+    write_file("dark.txt", "0,0\n")
+    write_file("lit.txt", "2,0\n")
+    expect run_command("sums a b --region 0,0,4,2 {both}")
+      == refusal(`"dark.txt, lit.txt": together they leave a channel no pixel to measure`)
+  })
+}

@@ -1,9 +1,11 @@
 // A noise floor that's under half a step, and so only a bound.
 import server/scenarios { CommandResult, run_command, write_file }
-import ../frame { Grid, Header, Mode, Sensitivity }
+import ../frame { Grid, Header, Mode }
 import ../main { with_tool }
 import ./csv { csv_heading }
-import ./frame_helpers { frame_names, grid_of, high_gain, read_frame, write_frame, write_pair }
+import ./frame_helpers {
+  frame_names, grid_of, high_gain, low_at, read_frame, write_frame, write_pair,
+}
 import ./sweep_helpers {
   Differences, FlatPair, Swing, alike, noise_0, noise_24, noise_35, noise_50, noise_71, series,
   series_by_corner, with_darks, write_10_bit_sweep, write_sweep,
@@ -249,7 +251,7 @@ test "noise under half a channel's step is a bound, and the largest is noted" wi
     write_sweep(
       series_by_corner(stepped_swings.map(swing => spread_by_channel(swing))),
       spread_by_channel([0, 0, 0, 1]),
-      Sensitivity { iso: 800, mode: :low },
+      low_at(800),
     )
 
     expect run_command("analyze in") == CommandResult { stdout: expected }

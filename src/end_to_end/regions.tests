@@ -1,10 +1,10 @@
 // Measuring a region of the frames.
 import server/scenarios { CommandResult, run_command, write_file }
-import ../frame { Grid, Header, Mosaic, Sensitivity, Shot }
+import ../frame { Grid, Header, Mosaic, Shot }
 import ../main { refusal, with_tool }
-import ./frame_helpers { frame_names, one_cell, read_frame, retouch, write_frame }
+import ./frame_helpers { frame_names, low_at, one_cell, read_frame, retouch, write_frame }
 import ./sweep_helpers {
-  Swing, alike, quiet_at_35, quiet_darkness, quiet_series, series_by_corner, with_darks,
+  FlatPair, Swing, alike, quiet_at_35, quiet_darkness, quiet_series, series_by_corner, with_darks,
   write_bordered_pair, write_hand_worked_sweep, write_sweep,
 }
 
@@ -40,7 +40,7 @@ test "analyze refuses a region if the frames differ in size, and says nothing el
       "in/stray.raw",
       Header {
         grid: Grid { ..one_cell.grid, width: 8, height: 8, mosaic: :bggr },
-        shot: Shot { ..one_cell.shot, sensitivity: Sensitivity { iso: 200, mode: :low } },
+        shot: Shot { ..one_cell.shot, sensitivity: low_at(200) },
       },
       List.filled(64, u16(1)),
     )
@@ -50,15 +50,22 @@ test "analyze refuses a region if the frames differ in size, and says nothing el
 
     write_frame(
       "in/stray.raw",
-      Header {
-        ..one_cell,
-        shot: Shot { ..one_cell.shot, sensitivity: Sensitivity { iso: 200, mode: :low } },
-      },
+      Header { ..one_cell, shot: Shot { ..one_cell.shot, sensitivity: low_at(200) } },
       [1, 2, 3, 4],
     )
     expect run_command("analyze in").exit_code == 0
     expect run_command("analyze in --region 0,0,2,2") == refusal(
       `--region and --defects need frames of one size, and those of "ISO 100, low gain" and "ISO 200, low gain" differ`
+    )
+  })
+}
+
+test "analyze refuses a region that fits both of two settings whose widths differ" with scenarios {
+  with_tool(() => {
+    write_sweep(quiet_series[..1], quiet_darkness)
+    write_sweep([FlatPair(5, 256, [3, 4])], alike([2, 2]), low_at(800))
+    expect run_command("analyze in --region 0,0,4,4") == refusal(
+      `--region and --defects need frames of one size, and those of "ISO 100, low gain" and "ISO 800, low gain" differ`
     )
   })
 }

@@ -2,7 +2,7 @@
 import server/scenarios { CommandResult, run_command, write_file }
 import ../frame { Grid, Header }
 import ../main { refusal, with_tool }
-import ./frame_helpers { one_cell, write_frame }
+import ./frame_helpers { one_cell, retouch, white, write_frame, write_ramps }
 
 test "sums prints each channel's sums" with scenarios {
   expected = """
@@ -19,6 +19,35 @@ test "sums prints each channel's sums" with scenarios {
     write_frame("b", one_cell, [13, 20, 2, 1023])
     expect run_command("sums a b") == CommandResult { stdout: expected }
     expect run_command("sums a b --plain") == CommandResult { stdout: expected }
+  })
+}
+
+test "sums counts the values at zero and at or over white, in a BGGR frame" with scenarios {
+  expected = """
+    channel,pixels,first,second,squared_differences,products,at_white,at_zero
+    R,12,123669,91065,1065309180,753604082,1,1
+    Gr,12,102705,99340,11367997,850215391,0,0
+    Gb,12,99380,102760,11455136,850961584,1,0
+    B,12,91090,99318,68164856,754076564,0,1
+
+    """
+
+  // Each is a frame, a column, a row and a value.
+  spots = [
+    ("a", 0, 0, 0),
+    ("a", 2, 1, white - 1),
+    ("a", 3, 3, 32_639),
+    ("b", 1, 0, white),
+    ("b", 3, 3, 0),
+  ]
+
+  with_tool(() => {
+    write_ramps(:bggr)
+    for (name, column, row, value) in spots {
+      retouch(name, (x, y, pixel) => if (x, y) == (column, row) { value } else { pixel })
+    }
+
+    expect run_command("sums a b{each("", " --plain")}") == CommandResult { stdout: expected }
   })
 }
 
