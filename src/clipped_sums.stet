@@ -1,25 +1,25 @@
 // Sums the pixels that are clipped in either frame, so that they can be taken out of a channel's
 // figures. A usable channel has few, so this searches for them, and adds them one at a time.
 import masks
-import ./exact { Band, Row, Term, corner_of, pixel_at }
+import ./exact { Strip, Row, Term, corner_of, pixel_at }
 import ./frame { Channel, Grid }
 import ./screen
 import ./sums { PairSums, Sums }
 
 const lanes = 64
 
-// Adds the clipped pixels of a band that has just been added to `totals`, which were `earlier`
+// Adds the clipped pixels of a strip that has just been added to `totals`, which were `earlier`
 // before that. It skips a channel that has too many for the screen, as saturated frames are common.
-pub fn add_band(edit totals: PairSums, earlier: PairSums, grid: Grid, first: [u8], second: [u8]) {
+pub fn add_strip(edit totals: PairSums, earlier: PairSums, grid: Grid, first: [u8], second: [u8]) {
   require first.size == second.size
-  spec band = Band { grid, first, second }
-  proved require totals.adds_band(earlier, band)
+  spec strip = Strip { grid, first, second }
+  proved require totals.adds_strip(earlier, strip)
   claim every channel: Channel {
     totals.of_channel(channel) == (old totals).of_channel(channel)
   }
 
   claim every channel: Channel {
-    has_too_many(totals, grid, channel) or totals.adds_clipped(old totals, band, channel)
+    has_too_many(totals, grid, channel) or totals.adds_clipped(old totals, strip, channel)
   }
 
   for corner, channel in grid.mosaic.cell {
@@ -30,17 +30,17 @@ pub fn add_band(edit totals: PairSums, earlier: PairSums, grid: Grid, first: [u8
           corner_of(grid.mosaic, other) < corner and not has_too_many(old totals, grid, other)
         totals.clipped_in(other).get(term)
           == (old totals).clipped_in(other).get(term)
-            + if is_added { band.clipped().of_channel(other, term) } else { 0 }
+            + if is_added { strip.clipped().of_channel(other, term) } else { 0 }
       }
     }
 
     count = clipped_count(totals, channel)
     prove corner_of(grid.mosaic, channel) == corner
     prove totals.get(channel, :at_white)
-      == earlier.get(channel, :at_white) + band.of_channel(channel, :at_white)
+      == earlier.get(channel, :at_white) + strip.of_channel(channel, :at_white)
     prove totals.get(channel, :at_zero)
-      == earlier.get(channel, :at_zero) + band.of_channel(channel, :at_zero)
-    proof if count <= clipped_count(earlier, channel) { exact.nothing_is_clipped(band, channel) }
+      == earlier.get(channel, :at_zero) + strip.of_channel(channel, :at_zero)
+    proof if count <= clipped_count(earlier, channel) { exact.nothing_is_clipped(strip, channel) }
     if count > clipped_count(earlier, channel) and count <= grid.width * grid.height / 2000 {
       totals.add_clipped(channel, corner_sums(grid, first, second, corner / 2, corner % 2))
     }
@@ -52,9 +52,9 @@ pub spec fn has_too_many(totals: PairSums, grid: Grid, channel: Channel) -> Bool
   2000 * (totals.get(channel, :at_white) + totals.get(channel, :at_zero)) > grid.width * grid.height
 }
 
-pub proof fn only_useless_channels_are_skipped(totals: PairSums, frames: Band) {
+pub proof fn only_useless_channels_are_skipped(totals: PairSums, frames: Strip) {
   require frames.over is :every_pixel, frames.height() == frames.grid.height
-  require totals.adds_band(PairSums(), frames)
+  require totals.adds_strip(PairSums(), frames)
   claim every channel: Channel {
     has_too_many(totals, frames.grid, channel) == screen.has_clipping(totals.of_channel(channel))
   } by {
@@ -69,20 +69,20 @@ fn clipped_count(totals: PairSums, channel: Channel) -> Int {
 // `top` is the corner's row in its cell, and `parity` is its column.
 fn corner_sums(grid: Grid, first: [u8], second: [u8], top: Size, parity: Size) -> Sums {
   require first.size == second.size, parity < 2
-  spec band = Band { grid, first, second, over: :clipped }
+  spec strip = Strip { grid, first, second, over: :clipped }
   claim every term: Term {
-    result.get(term) == band.total(term, top, parity, band.height())
+    result.get(term) == strip.total(term, top, parity, strip.height())
   }
 
   size = grid.row_bytes()
   var total = Sums {}
   for y in 0..first.size / size {
-    invariant every term: Term { total.get(term) == band.total(term, top, parity, y) }
+    invariant every term: Term { total.get(term) == strip.total(term, top, parity, y) }
 
     if y % 2 == top {
       at = y * size
       (a, b) = (first[at..at + size], second[at..at + size])
-      prove band.row(y) == Row { first: a, second: b, white: grid.white, over: :clipped }
+      prove strip.row(y) == Row { first: a, second: b, white: grid.white, over: :clipped }
       total = total.plus(row_sums(a, b, grid.white, parity))
     }
   }

@@ -10,8 +10,8 @@ import ./sums { Sums }
 const limit_in_medians = 10
 const min_limit_in_steps = 10
 
-// A band is read with two more rows on each side, which this many make up for.
-const band_rows = 32
+// A strip is read with two more rows on each side, which this many make up for.
+const strip_rows = 32
 
 pub type Kind = high | low
 pub data Defect { pixel: Pixel, kind: Kind }
@@ -35,7 +35,7 @@ pub fn find<E>(
     (from, count, edit a, edit b) => {
       read(from, count, edit a, edit b)
       kept = count * inner.row_bytes()
-      search.add_band(inner, a[..kept], b[..kept])
+      search.add_strip(inner, a[..kept], b[..kept])
     },
     (y, a, b) => {
       first.add_row(a, y)
@@ -70,10 +70,10 @@ fn each_row<E>(
   read: fn(Int, Int, edit [u8], edit [u8]) fails E,
   visit: fn(Size, [i32], [i32]),
 ) {
-  var first = List.filled((band_rows + 4) * grid.row_bytes(), u8(0)), second = copy first
+  var first = List.filled((strip_rows + 4) * grid.row_bytes(), u8(0)), second = copy first
   var a = List.filled(region.width, i32(0)), b = copy a
-  for start in 0..region.height by band_rows {
-    end = min(start + band_rows, region.height)
+  for start in 0..region.height by strip_rows {
+    end = min(start + strip_rows, region.height)
     (from, to) = (max(start - 2, 0), min(end + 2, region.height))
     (size, kept) = ((to - from) * grid.row_bytes(), (to - from) * 2 * region.width)
     read(from, to - from, edit first[..size], edit second[..size])

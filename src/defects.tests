@@ -33,7 +33,7 @@ fn plain_signs(grid: Grid, region: Region, pixels: [u16], other: [u16]) -> List<
 }
 
 // Each channel of each frame has its own noise, and each channel its own shift. The flaws are near
-// the limits, and the taller regions are read in several bands.
+// the limits, and the taller regions are read in several strips.
 test "the defects are those of the plain rule" (seed: u32) {
   var rng = random.new(seed)
   (width, height) = (2 + 2 * rng.below(5), [2, 4, 8, 32, 34, 68][rng.below(6)])

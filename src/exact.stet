@@ -67,16 +67,21 @@ pub spec fn Row.total(self, term: Term, parity: Int, width: Int) -> Int {
 }
 
 // The same rows of each frame, from an even one on.
-pub spec data Band { grid: Grid, first: List<u8>, second: List<u8>, over: Selection = :every_pixel }
+pub spec data Strip {
+  grid: Grid,
+  first: List<u8>,
+  second: List<u8>,
+  over: Selection = :every_pixel,
+}
 
-pub spec fn Band.clipped(self) -> Band { Band { ..self, over: :clipped } }
+pub spec fn Strip.clipped(self) -> Strip { Strip { ..self, over: :clipped } }
 
-pub spec fn Band.height(self) -> Int { @first.size / (2 * @grid.width) }
+pub spec fn Strip.height(self) -> Int { @first.size / (2 * @grid.width) }
 
-// Whether the band is no taller than a frame can be. Its sums are then at most 2^62.
-pub spec fn Band.fits_a_frame(self) -> Bool { @first.size == @second.size and @height() <= 65_534 }
+// Whether the strip is no taller than a frame can be. Its sums are then at most 2^62.
+pub spec fn Strip.fits_a_frame(self) -> Bool { @first.size == @second.size and @height() <= 65_534 }
 
-pub spec fn Band.row(self, y: Int) -> Row {
+pub spec fn Strip.row(self, y: Int) -> Row {
   opaque
 
   size = 2 * @grid.width
@@ -88,11 +93,11 @@ pub spec fn Band.row(self, y: Int) -> Row {
   }
 }
 
-// Part of the band, counted in pairs of rows, or all of it if there's no such part.
-pub spec fn Band.cell_rows(self, from: Int, to: Int) -> Band {
+// Part of the strip, counted in pairs of rows, or all of it if there's no such part.
+pub spec fn Strip.cell_rows(self, from: Int, to: Int) -> Strip {
   (start, end) = (from * 4 * @grid.width, to * 4 * @grid.width)
   if not (0 <= start <= end <= min(@first.size, @second.size)) { return self }
-  Band { ..self, first: @first[start..end], second: @second[start..end] }
+  Strip { ..self, first: @first[start..end], second: @second[start..end] }
 }
 
 pub spec fn row_of(bytes: [u8], size: Int, y: Int) -> [u8] {
@@ -102,7 +107,7 @@ pub spec fn row_of(bytes: [u8], size: Int, y: Int) -> [u8] {
 
 // The sum over one corner of each 2x2 cell, in the first `height` rows. `top` is the corner's row
 // in its cell, and `parity` is its column.
-pub spec fn Band.total(self, term: Term, top: Int, parity: Int, height: Int) -> Int {
+pub spec fn Strip.total(self, term: Term, top: Int, parity: Int, height: Int) -> Int {
   claim 0 <= result <= (max(height, 0) + Int(top == 0)) / 2 * (1 << 47)
   claim if term is :first | :second { result <= max(height, 0) * (1 << 32) }
 
@@ -113,12 +118,12 @@ pub spec fn Band.total(self, term: Term, top: Int, parity: Int, height: Int) -> 
 }
 
 // The sum over all the pixels of one color, and no others.
-pub spec fn Band.of_channel(self, channel: Channel, term: Term) -> Int {
+pub spec fn Strip.of_channel(self, channel: Channel, term: Term) -> Int {
   corner = corner_of(@grid.mosaic, channel)
   @total(term, corner / 2, corner % 2, @height())
 }
 
-pub spec fn Band.unclipped(self, channel: Channel, term: Term) -> Int {
+pub spec fn Strip.unclipped(self, channel: Channel, term: Term) -> Int {
   @of_channel(channel, term) - @clipped().of_channel(channel, term)
 }
 
@@ -143,7 +148,7 @@ pub spec fn corner_of(mosaic: Mosaic, channel: Channel) -> Int {
 
 // Two whole frames, of which only an area is measured. Rows and columns count from the corner of
 // its region.
-pub spec data Frames { whole: Band, area: Area }
+pub spec data Frames { whole: Strip, area: Area }
 
 pub spec fn Frames.region(self) -> Region { @area.region_of(@whole.grid) }
 
@@ -195,10 +200,10 @@ spec fn Frames.values_at(self, x: Int, y: Int) -> (u16, u16) {
   (pixel_at(row.first, column), pixel_at(row.second, column))
 }
 
-// Whether each pixel differs between the frames by as much in one band as in the other, and the
-// same ones are clipped. That's so if one band is the other with a fixed pattern added to both
+// Whether each pixel differs between the frames by as much in one strip as in the other, and the
+// same ones are clipped. That's so if one strip is the other with a fixed pattern added to both
 // frames, which takes no pixel into or out of clipping.
-pub spec fn Band.has_noise_of(self, other: Band) -> Bool {
+pub spec fn Strip.has_noise_of(self, other: Strip) -> Bool {
   @grid == other.grid
     and @over == other.over
     and @height() == other.height()
@@ -228,7 +233,7 @@ pub spec fn Row.is_in_steps(self, shift: Shift, parity: Int) -> Bool {
 }
 
 // The same for one corner of each 2x2 cell, in the first `height` rows.
-pub spec fn Band.is_in_steps(self, shift: Shift, corner: Int, height: Int) -> Bool {
+pub spec fn Strip.is_in_steps(self, shift: Shift, corner: Int, height: Int) -> Bool {
   every y in 0..height {
     y % 2 != corner / 2 or @row(y).is_in_steps(shift, corner % 2)
   }

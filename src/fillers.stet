@@ -4,9 +4,9 @@
 part proofs/fillers
 
 import ./area { Area, are_in_order, columns_of, count_in_cell_row, count_in_corner, listed_in }
-import ./band_sums { CellRow }
+import ./strip_sums { CellRow }
 import ./clipped_sums { has_too_many }
-import ./exact { Band, Frames, Row, Selection, Term, corner_of, pixel_at, row_of }
+import ./exact { Strip, Frames, Row, Selection, Term, corner_of, pixel_at, row_of }
 import ./flicker { RowSums }
 import ./frame { Channel, Grid }
 import ./region { Region }
@@ -17,17 +17,19 @@ import ./sums { PairSums, Sums }
 // This isn't clipped, unless the white level is so low that every pixel is.
 const filler: u16 = 1
 
-// `band` has the region's rows from `from` on, which are `width` pixels wide.
-pub fn put_in(edit band: [u8], area: Area, width: Size, from: Size) {
+// `strip` has the region's rows from `from` on, which are `width` pixels wide.
+pub fn put_in(edit strip: [u8], area: Area, width: Size, from: Size) {
   require width > 0
-  claim every y in 0..band.size / (2 * width) { has_fillers(band, old band, area, width, from, y) }
+  claim every y in 0..strip.size / (2 * width) {
+    has_fillers(strip, old strip, area, width, from, y)
+  }
 
   size = 2 * width
-  for y in 0..min(band.size / size, area.listed.size - from) {
-    invariant y * size <= band.size, band[y * size..] == (old band)[y * size..]
-    invariant every above in 0..y { has_fillers(band, old band, area, width, from, above) }
+  for y in 0..min(strip.size / size, area.listed.size - from) {
+    invariant y * size <= strip.size, strip[y * size..] == (old strip)[y * size..]
+    invariant every above in 0..y { has_fillers(strip, old strip, area, width, from, above) }
 
-    put_in_row(edit band[y * size..(y + 1) * size], area.listed[from + y])
+    put_in_row(edit strip[y * size..(y + 1) * size], area.listed[from + y])
   }
 }
 

@@ -1,14 +1,14 @@
-// Reads frames from the disk, a band of rows at a time, so that memory hardly grows with them.
+// Reads frames from the disk, a strip of rows at a time, so that memory hardly grows with them.
 part proofs/frame_files
 
 import cores
 import error
 import io
 import ./area { Area }
-import ./band_sums { CellRow, Method }
+import ./strip_sums { CellRow, Method }
 import ./catalog { Catalog, Entry, FilePair, Sweep }
 import ./defects { Defect }
-import ./exact { Band, Frames, Term }
+import ./exact { Strip, Frames, Term }
 import ./fillers
 import ./frame { Channel, Grid, Header, Scene }
 import ./measurement { Measurement }
@@ -17,8 +17,8 @@ import ./screen
 import ./steps { StepSearch }
 import ./sums { PairSums }
 
-// A band of each frame stays in the core's cache between being read and being summed.
-const band_bytes = 192 * 1024
+// A strip of each frame stays in the core's cache between being read and being summed.
+const strip_bytes = 192 * 1024
 
 // Whether a file's contents are this header and just the pixels that it calls for.
 spec fn is_frame(contents: [u8], header: Header) -> Bool {
@@ -45,7 +45,7 @@ spec fn are_measured(totals: PairSums, frames: Frames, are_lit: Bool) -> Bool {
     and every channel: Channel {
       screen.has_clipping(totals.of_channel(channel))
         or (totals.has_clipped_of(frames, channel)
-          and if are_lit { band_sums.knows_banding(totals, frames, channel) })
+          and if are_lit { strip_sums.knows_banding(totals, frames, channel) })
     }
 }
 
@@ -63,7 +63,7 @@ spec fn are_sums_of(totals: PairSums, first: [u8], second: [u8], area: Area) -> 
 }
 
 spec fn frames_of(grid: Grid, first: [u8], second: [u8], area: Area) -> Frames {
-  Frames { whole: Band { grid, first: pixels_of(first), second: pixels_of(second) }, area }
+  Frames { whole: Strip { grid, first: pixels_of(first), second: pixels_of(second) }, area }
 }
 
 spec fn pixels_of(contents: [u8]) -> [u8] { contents[min(frame.header_size, contents.size)..] }
@@ -103,41 +103,41 @@ pub fn region_in(grid: Grid, chosen: Region?) -> Region {
   region
 }
 
-fn read_band(file: io.File, at: Int, edit band: [u8]) {
+fn read_strip(file: io.File, at: Int, edit strip: [u8]) {
   claim every contents: List<u8> {
-    if succeeds and band.size > 0 and io.holds(file.name, contents) {
-      0 <= at <= contents.size - band.size and band == contents[at..at + band.size]
+    if succeeds and strip.size > 0 and io.holds(file.name, contents) {
+      0 <= at <= contents.size - strip.size and strip == contents[at..at + strip.size]
     }
   }
 
-  if file.read_at(at, edit band) != band.size { fail file.error(:changed) }
+  if file.read_at(at, edit strip) != strip.size { fail file.error(:changed) }
 }
 
-// Reads `count` whole rows into `band`, from the region's row `from` on. It leaves their cutout at
+// Reads `count` whole rows into `strip`, from the region's row `from` on. It leaves their cutout at
 // the front: the region's part of each row, with fillers for the listed pixels.
-fn read_cutout(file: io.File, grid: Grid, area: Area, from: Size, count: Size, edit band: [u8]) {
-  require count > 0, band.size == count * grid.row_bytes()
+fn read_cutout(file: io.File, grid: Grid, area: Area, from: Size, count: Size, edit strip: [u8]) {
+  require count > 0, strip.size == count * grid.row_bytes()
   spec kept = count * (2 * area.region_of(grid).width)
-  claim if succeeds { kept <= band.size }
+  claim if succeeds { kept <= strip.size }
   claim every contents: List<u8> {
     if succeeds and io.holds(file.name, contents) {
-      fillers.is_cutout(band[..kept], pixels_of(contents), grid, area, from, from + count)
+      fillers.is_cutout(strip[..kept], pixels_of(contents), grid, area, from, from + count)
     }
   }
 
   region = region_in(grid, area.region)
-  read_band(file, frame.header_size + (region.top + from) * grid.row_bytes(), edit band)
-  spec read = band
-  region.crop(edit band, grid)
-  spec cropped = band
-  fillers.put_in(edit band[..count * (2 * region.width)], area, region.width, from)
-  prove band.size / grid.row_bytes() == count and kept / (2 * region.width) == count
+  read_strip(file, frame.header_size + (region.top + from) * grid.row_bytes(), edit strip)
+  spec read = strip
+  region.crop(edit strip, grid)
+  spec cropped = strip
+  fillers.put_in(edit strip[..count * (2 * region.width)], area, region.width, from)
+  prove strip.size / grid.row_bytes() == count and kept / (2 * region.width) == count
   prove every contents: List<u8> {
     if io.holds(file.name, contents) {
-      fillers.is_cutout(band[..kept], pixels_of(contents), grid, area, from, from + count)
+      fillers.is_cutout(strip[..kept], pixels_of(contents), grid, area, from, from + count)
     }
   } by {
-    fillers.make_cutout(read, cropped, band[..kept], pixels_of(contents), grid, area, from, count)
+    fillers.make_cutout(read, cropped, strip[..kept], pixels_of(contents), grid, area, from, count)
   }
 }
 
@@ -159,14 +159,14 @@ pub fn sum_pair(first_path: Path, second_path: Path, area: Area, method: Method)
     are_sums_of_files(result, first_path.display(), second_path.display(), area)
   }
 
-  var bands = List<u8>()
-  sum_through(edit bands, first_path, second_path, area, method)
+  var strips = List<u8>()
+  sum_through(edit strips, first_path, second_path, area, method)
 }
 
-// `bands` is the buffer to read into, which grows if it has to. `cataloged` is the header that both
-// files had in the catalog.
+// `strips` is the buffer to read into, which grows if it has to. `cataloged` is the header that
+// both files had in the catalog.
 fn sum_through(
-  edit bands: List<u8>,
+  edit strips: List<u8>,
   first_path: Path,
   second_path: Path,
   area: Area,
@@ -186,16 +186,16 @@ fn sum_through(
   region = region_in(grid, area.region)
   inner = region.grid_in(grid)
 
-  // A band is whole pairs of rows, so that each starts on an even row of the region.
-  step = 2 * (band_bytes / (2 * grid.row_bytes())).clamp(1, region.height / 2)
-  bands.grow_to(2 * step * grid.row_bytes(), 0)
+  // A strip is whole pairs of rows, so that each starts on an even row of the region.
+  step = 2 * (strip_bytes / (2 * grid.row_bytes())).clamp(1, region.height / 2)
+  strips.grow_to(2 * step * grid.row_bytes(), 0)
   var totals = PairSums(), rows = List<CellRow>(), search = StepSearch(), from = 0
-  spec var seen = Band { grid: inner, first: [], second: [] }
+  spec var seen = Strip { grid: inner, first: [], second: [] }
   while from < region.height {
-    invariant 0 <= from <= region.height, from % 2 == 0, is_band_of(seen, inner, from)
-    invariant band_sums.adds_all(totals, PairSums(), seen)
+    invariant 0 <= from <= region.height, from % 2 == 0, is_strip_of(seen, inner, from)
+    invariant strip_sums.adds_all(totals, PairSums(), seen)
     invariant if shot.scene is :lit {
-      2 * rows.size == from and band_sums.has_rows(totals, rows, seen)
+      2 * rows.size == from and strip_sums.has_rows(totals, rows, seen)
     }
 
     invariant if shot.scene is :dark { search.is_of(seen) }
@@ -204,29 +204,29 @@ fn sum_through(
 
     count = min(step, region.height - from)
     (size, kept) = (count * grid.row_bytes(), count * inner.row_bytes())
-    read_cutout(first, grid, area, from, count, edit bands[..size])
-    read_cutout(second, grid, area, from, count, edit bands[size..2 * size])
-    (a, b) = (bands[..size][..kept], bands[size..2 * size][..kept])
+    read_cutout(first, grid, area, from, count, edit strips[..size])
+    read_cutout(second, grid, area, from, count, edit strips[size..2 * size])
+    (a, b) = (strips[..size][..kept], strips[size..2 * size][..kept])
     spec earlier = totals
-    spec band = Band { grid: inner, first: a, second: b }
-    spec joined = Band { grid: inner, first: seen.first + a, second: seen.second + b }
-    prove count % 2 == 0 and is_band_of(band, inner, count)
-    proof bands_join(seen, band, joined, from, count)
+    spec strip = Strip { grid: inner, first: a, second: b }
+    spec joined = Strip { grid: inner, first: seen.first + a, second: seen.second + b }
+    prove count % 2 == 0 and is_strip_of(strip, inner, count)
+    proof strips_join(seen, strip, joined, from, count)
     match shot.scene {
       :dark => {
-        band_sums.add_band(edit totals, inner, a, b, method)
-        search.add_band(inner, a, b)
-        proof exact.steps_join(seen, band, joined, from)
+        strip_sums.add_strip(edit totals, inner, a, b, method)
+        search.add_strip(inner, a, b)
+        proof exact.steps_join(seen, strip, joined, from)
       }
       :lit => {
-        added = band_sums.add_rows(edit totals, inner, a, b, method)
-        proof band_sums.rows_join(earlier, totals, rows, added, seen, band, joined)
+        added = strip_sums.add_rows(edit totals, inner, a, b, method)
+        proof strip_sums.rows_join(earlier, totals, rows, added, seen, strip, joined)
         prove 2 * added.size == count
         rows.append(added)
       }
     }
 
-    proof band_sums.sums_join(PairSums(), earlier, totals, seen, band, joined, from / 2)
+    proof strip_sums.sums_join(PairSums(), earlier, totals, seen, strip, joined, from / 2)
     prove every contents: List<u8> {
       if io.holds(first.name, contents) {
         fillers.is_cutout(joined.first, pixels_of(contents), grid, area, 0, from + count)
@@ -281,13 +281,13 @@ fn finish(
   area: Area,
   grid: Grid,
   scene: Scene,
-  cutout: ProofOnly<Band>,
+  cutout: ProofOnly<Strip>,
 ) {
   proved require cutout.grid == grid, cutout.over is :every_pixel
   proved require area.listed.is_empty() or area.listed.size == grid.height
-  proved require band_sums.adds_all(totals, PairSums(), cutout)
+  proved require strip_sums.adds_all(totals, PairSums(), cutout)
   proved require if scene is :lit {
-    2 * rows.size == grid.height and band_sums.has_rows(totals, rows, cutout)
+    2 * rows.size == grid.height and strip_sums.has_rows(totals, rows, cutout)
   } else {
     search.is_of(cutout)
   }
@@ -301,7 +301,7 @@ fn finish(
   fillers.take_out_of_totals(edit totals, area, grid)
   if scene is :lit {
     fillers.take_out_of_rows(edit rows, area, grid)
-    band_sums.find_banding(edit totals, rows, grid)
+    strip_sums.find_banding(edit totals, rows, grid)
   } else {
     // Fillers are the same in both frames, so they had no say in a step.
     totals.steps = search.by_channel(grid.mosaic)
@@ -323,7 +323,7 @@ fn finish(
     prove every channel: Channel {
       if not screen.has_clipping(totals.of_channel(channel)) {
         totals.has_clipped_of(frames, channel)
-          and if scene is :lit { band_sums.are_measured_rows(rows, frames, channel) }
+          and if scene is :lit { strip_sums.are_measured_rows(rows, frames, channel) }
       }
     } by {
       fillers.totals_are_measured(totals, old totals, cutout, frames, channel)
@@ -379,7 +379,7 @@ pub proof fn other_pixels_change_nothing(
   if not screen.has_clipping(totals.of_channel(channel)) {
     sums.same_terms(totals.clipped_in(channel), other_totals.clipped_in(channel))
     if are_lit {
-      band_sums.same_banding(totals, frames, other_totals, other, channel)
+      strip_sums.same_banding(totals, frames, other_totals, other, channel)
     }
   }
 }
@@ -550,11 +550,11 @@ fn sum_pairs(folder: Path, pairs: [FilePair], area: Area) -> List<PairSums> {
   }
 
   cores.map(pairs, pair => {
-    var bands = Spares.lend()
+    var strips = Spares.lend()
     (first, second) = (path_in(folder, pair.first), path_in(folder, pair.second))
     cataloged = Header { grid: pair.grid, shot: pair.shot }
-    totals = sum_through(edit bands, first, second, area, :vector, cataloged)
-    Spares.give_back(bands)
+    totals = sum_through(edit strips, first, second, area, :vector, cataloged)
+    Spares.give_back(strips)
     totals
   })
 }

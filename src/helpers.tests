@@ -34,7 +34,7 @@ pub fn photograph(side: Side, shot: Shot, flicker: F64 = 1.0) -> Pair {
     serial + 1,
     row => second.extend(row),
   )
-  sums.add_band_plainly(edit totals, grid, first, second)
+  sums.add_strip_plainly(edit totals, grid, first, second)
   Pair { scene: shot.scene, black: grid.black, white: grid.white, totals }
 }
 

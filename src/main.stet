@@ -3,7 +3,7 @@ import error
 import io
 import ./advice
 import ./area { Area }
-import ./band_sums { Method }
+import ./strip_sums { Method }
 import ./frame { Grid, Side }
 import ./frame_files
 import ./pixel_list { Pixel }

@@ -9,7 +9,7 @@
 part proofs/narrow_sums
 
 import cpu/simd512
-import ./exact { Band, Row, Term, pixel_at }
+import ./exact { Strip, Row, Term, pixel_at }
 import ./frame { Grid }
 import ./sums { Sums, are_columns }
 
@@ -25,14 +25,14 @@ const weight = 3
 type Pixels = [u16; lanes]
 type Subtotals = [u32; lanes / 2]
 
-// Returns the sums of the even columns, and those of the odd ones, in every second row of a band,
+// Returns the sums of the even columns, and those of the odd ones, in every second row of a strip,
 // from row `top` on. Returns none if the rows have under 64 pixels, if the white level has over 14
 // bits, or if a pixel has more bits than the white level does.
 pub simd fn alternate_rows(grid: Grid, first: [u8], second: [u8], top: Size) -> (Sums, Sums)? {
   require first.size == second.size
-  spec band = Band { grid, first, second }
-  proved require band.fits_a_frame(), top < 2
-  claim if result is some(columns) { are_columns(columns, band, top, band.height()) }
+  spec strip = Strip { grid, first, second }
+  proved require strip.fits_a_frame(), top < 2
+  claim if result is some(columns) { are_columns(columns, strip, top, strip.height()) }
 
   simd512.enable()
   size = grid.row_bytes()
@@ -40,17 +40,17 @@ pub simd fn alternate_rows(grid: Grid, first: [u8], second: [u8], top: Size) -> 
 
   var totals = Totals {}, pixels = 0
   for y in top..first.size / size by 2 {
-    invariant totals.holds_rows(pixels, band, top, y)
+    invariant totals.holds_rows(pixels, strip, top, y)
 
     (a, b) = (first[y * size..][..size], second[y * size..][..size])
-    prove band.row(y) == Row { first: a, second: b, white: grid.white }
+    prove strip.row(y) == Row { first: a, second: b, white: grid.white }
     if not totals.add_row(a, b, grid.white) { return none }
     pixels += grid.width / 2
-    prove totals.holds_rows(pixels, band, top, y + 1)
-    prove totals.holds_rows(pixels, band, top, y + 2)
+    prove totals.holds_rows(pixels, strip, top, y + 1)
+    prove totals.holds_rows(pixels, strip, top, y + 2)
   }
 
-  prove totals.holds_rows(pixels, band, top, band.height())
+  prove totals.holds_rows(pixels, strip, top, strip.height())
   (totals.of_columns(0, pixels), totals.of_columns(1, pixels))
 }
 

@@ -10,7 +10,7 @@ fn grid_of(width: Int, white: u16) -> Grid {
 fn expect_plain_sums(grid: Grid, first: [u16], second: [u16]) {
   (a, b) = (pixel_bytes(first), pixel_bytes(second))
   var plain = PairSums()
-  sums.add_band_plainly(edit plain, grid, a, b)
+  sums.add_strip_plainly(edit plain, grid, a, b)
   expect alternate_rows(grid, a, b, 0) == (plain.of_channel(:red), plain.of_channel(:green_red))
   expect alternate_rows(grid, a, b, 1) == (plain.of_channel(:green_blue), plain.of_channel(:blue))
 }
@@ -25,7 +25,7 @@ fn any_pixels(edit rng: random.Rng, count: Size, white: u16, share: F64) -> List
   })
 }
 
-test "any band of up to 14 bits has the plain sums" (cells: u8, rows: u8, bits: u8, seed: u32) {
+test "any strip of up to 14 bits has the plain sums" (cells: u8, rows: u8, bits: u8, seed: u32) {
   var rng = random.new(seed)
   least_white = 1 << (13 - Int(bits % 14))
   grid = grid_of(64 + 2 * Int(cells), u16(least_white + rng.below(least_white)))

@@ -1,34 +1,34 @@
 // How far each pixel is from the median of its neighbors, which are the pixels of its own color
 // that are 2 columns, 2 rows or both away.
 
-// Works out the offsets of row `y` of a band, whose rows are as long as `offsets`. A pixel with no
-// neighbors in the band gets 0.
-pub fn find(edit offsets: [i32], band: [u8], y: Size) {
+// Works out the offsets of row `y` of a strip, whose rows are as long as `offsets`. A pixel with no
+// neighbors in the strip gets 0.
+pub fn find(edit offsets: [i32], strip: [u8], y: Size) {
   require offsets.size >= 2
 
   (width, size) = (offsets.size, 2 * offsets.size)
   var x = 0
   while x < width {
-    if x == 2 and width > 4 and 2 <= y < band.size / size - 2 {
-      (above, below) = (band[(y - 2) * size..][..size], band[(y + 2) * size..][..size])
-      find_inside(edit offsets, above, band[y * size..][..size], below)
+    if x == 2 and width > 4 and 2 <= y < strip.size / size - 2 {
+      (above, below) = (strip[(y - 2) * size..][..size], strip[(y + 2) * size..][..size])
+      find_inside(edit offsets, above, strip[y * size..][..size], below)
       x = width - 2
     }
 
-    offsets[x] = offset_at(band, width, x, y)
+    offsets[x] = offset_at(strip, width, x, y)
     x += 1
   }
 }
 
-fn offset_at(band: [u8], width: Size, x: Int, y: Int) -> i32 {
+fn offset_at(strip: [u8], width: Size, x: Int, y: Int) -> i32 {
   require width > 0
 
   var neighbors = [u16(0); 8], count = 0
   for row in y - 2..=y + 2 by 2 {
     for column in x - 2..=x + 2 by 2 {
-      is_inside = 0 <= column < width and 0 <= row < band.size / (2 * width)
+      is_inside = 0 <= column < width and 0 <= row < strip.size / (2 * width)
       if is_inside and (column, row) != (x, y) {
-        neighbors[count] = band.load_le16(2 * (row * width + column))
+        neighbors[count] = strip.load_le16(2 * (row * width + column))
         count += 1
       }
     }
@@ -36,7 +36,7 @@ fn offset_at(band: [u8], width: Size, x: Int, y: Int) -> i32 {
 
   if count == 0 { return 0 }
   neighbors[..count].sort()
-  i32(band.load_le16(2 * (y * width + x))) - i32(neighbors[(count - 1) / 2])
+  i32(strip.load_le16(2 * (y * width + x))) - i32(neighbors[(count - 1) / 2])
 }
 
 // The same, by vectors, for all of a row's pixels that have eight neighbors.

@@ -15,7 +15,7 @@ test "a pixel with no neighbors has no offset" {
   expect offsets_of([1, 200, 3000, 40_000], 2, each(0, 1)) == [0, 0]
 }
 
-test "any band has the plain offsets" (cells: u8, rows: u8, has_ties: Bool, seed: u32) {
+test "any strip has the plain offsets" (cells: u8, rows: u8, has_ties: Bool, seed: u32) {
   var rng = random.new(seed)
   (width, height) = (2 + 2 * Int(cells % 12), 2 + 2 * Int(rows % 4))
   pixels = List.filled_by(width * height, _ => u16(rng.below(if has_ties { 3 } else { 65_536 })))

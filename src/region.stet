@@ -59,18 +59,18 @@ pub spec fn Region.has_part_of(self, cropped: [u8], y: Int, whole_row: [u8]) -> 
   end <= whole_row.size and row_of(cropped, 2 * @width, y) == whole_row[start..end]
 }
 
-// `band` has whole rows of a frame. This moves the region's part of each to the front, in order.
-pub fn Region.crop(self, edit band: [u8], grid: Grid) {
+// `strip` has whole rows of a frame. This moves the region's part of each to the front, in order.
+pub fn Region.crop(self, edit strip: [u8], grid: Grid) {
   require @fits(grid)
-  claim every y in 0..band.size / grid.row_bytes() {
-    @has_part_of(band, y, row_of(old band, grid.row_bytes(), y))
+  claim every y in 0..strip.size / grid.row_bytes() {
+    @has_part_of(strip, y, row_of(old strip, grid.row_bytes(), y))
   }
 
   if @width == grid.width { return }
   (outer, inner) = (grid.row_bytes(), 2 * @width)
-  for y in 0..band.size / outer {
-    invariant every above in 0..y { @has_part_of(band, above, row_of(old band, outer, above)) }
+  for y in 0..strip.size / outer {
+    invariant every above in 0..y { @has_part_of(strip, above, row_of(old strip, outer, above)) }
 
-    band.copy_items(y * outer + 2 * Int(@left), y * inner, inner)
+    strip.copy_items(y * outer + 2 * Int(@left), y * inner, inner)
   }
 }

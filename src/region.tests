@@ -20,7 +20,7 @@ test "a region may touch the frame's edges, and not pass them" {
 }
 
 test "cropping puts the region's part of each row at the front" {
-  var band = pixel_bytes([0, 1, 2, 3, 4, 5, 10, 11, 12, 13, 14, 15])
-  Region { left: 1, top: 0, width: 4, height: 2 }.crop(edit band, sensor)
-  expect band[..16] == pixel_bytes([1, 2, 3, 4, 11, 12, 13, 14])
+  var strip = pixel_bytes([0, 1, 2, 3, 4, 5, 10, 11, 12, 13, 14, 15])
+  Region { left: 1, top: 0, width: 4, height: 2 }.crop(edit strip, sensor)
+  expect strip[..16] == pixel_bytes([1, 2, 3, 4, 11, 12, 13, 14])
 }

@@ -1,7 +1,7 @@
 // Decides whether a channel of a pair may be used. Means and variances can only be had from a
 // Clean, which only this module can make, so a fit can't be given a pair that was turned away.
 import big
-import ./exact { Band, Term }
+import ./exact { Strip, Term }
 import ./frame { Channel, Scene }
 import ./steps { Step }
 import ./sums { PairSums, Sums }
@@ -229,8 +229,8 @@ fn spread_times_divisor(sums: Sums, other: Sums) -> big.Integer {
 pub proof fn fixed_pattern_adds_no_noise(
   a: Clean,
   b: Clean,
-  plain: Band,
-  patterned: Band,
+  plain: Strip,
+  patterned: Strip,
   channel: Channel,
 ) {
   require patterned.has_noise_of(plain)

@@ -4,7 +4,7 @@
 part proofs/steps
 
 import cpu/simd512
-import ./exact { Band, Row, corner_of, pixel_at }
+import ./exact { Strip, Row, corner_of, pixel_at }
 import ./frame { Channel, Grid, Mosaic }
 
 pub type Shift = Int where 0 <= it <= 16
@@ -32,11 +32,11 @@ pub spec fn StepSearch.allows(self, shift: Shift, corner: Int) -> Bool {
   0 <= corner < 4 and shift <= @shifts[corner]
 }
 
-// Whether it has seen just this band.
-pub spec fn StepSearch.is_of(self, band: Band) -> Bool {
+// Whether it has seen just this strip.
+pub spec fn StepSearch.is_of(self, strip: Strip) -> Bool {
   every shift: Shift {
     every corner in 0..4 {
-      @allows(shift, corner) == band.is_in_steps(shift, corner, band.height())
+      @allows(shift, corner) == strip.is_in_steps(shift, corner, strip.height())
     }
   }
 }
@@ -57,19 +57,19 @@ pub fn StepSearch.by_channel(self, mosaic: Mosaic) -> [Step; 4] {
   steps
 }
 
-// The band starts on an even row. It may overlap an earlier one.
-pub fn StepSearch.add_band(edit self, grid: Grid, first: [u8], second: [u8]) {
+// The strip starts on an even row. It may overlap an earlier one.
+pub fn StepSearch.add_strip(edit self, grid: Grid, first: [u8], second: [u8]) {
   require first.size == second.size
-  spec band = Band { grid, first, second }
-  claim @adds_rows(old self, band, band.height())
+  spec strip = Strip { grid, first, second }
+  claim @adds_rows(old self, strip, strip.height())
 
   size = grid.row_bytes()
   for y in 0..first.size / size {
-    invariant @adds_rows(old self, band, y)
+    invariant @adds_rows(old self, strip, y)
 
     left = 2 * (y % 2)
     (a, b) = (first[y * size..][..size], second[y * size..][..size])
-    prove band.row(y) == Row { first: a, second: b, white: grid.white }
+    prove strip.row(y) == Row { first: a, second: b, white: grid.white }
     (even, odd) = row_shifts(a, b, grid.white, @shifts[left], @shifts[left + 1])
     @shifts[left] = even
     @shifts[left + 1] = odd

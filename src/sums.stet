@@ -1,7 +1,7 @@
 // Exact integer sums over a pair of frames, for each color channel.
 part proofs/sums
 
-import ./exact { Band, Frames, Term, corner_of }
+import ./exact { Strip, Frames, Term, corner_of }
 import ./frame { Channel, Grid }
 import ./steps { Step }
 
@@ -88,11 +88,11 @@ pub fn Sums.times(self, count: Int) -> Sums {
 }
 
 // Whether these are the sums of the even columns and of the odd ones, in every second row of a
-// band, from row `top` on.
-pub spec fn are_columns(columns: (Sums, Sums), band: Band, top: Int, height: Int) -> Bool {
+// strip, from row `top` on.
+pub spec fn are_columns(columns: (Sums, Sums), strip: Strip, top: Int, height: Int) -> Bool {
   every term: Term {
-    columns.0.get(term) == band.total(term, top, 0, height)
-      and columns.1.get(term) == band.total(term, top, 1, height)
+    columns.0.get(term) == strip.total(term, top, 0, height)
+      and columns.1.get(term) == strip.total(term, top, 1, height)
   }
 }
 
@@ -120,20 +120,20 @@ pub spec fn PairSums.get(self, channel: Channel, term: Term) -> Int {
   @of_channel(channel).get(term)
 }
 
-// Whether these are `earlier`, with each of the band's pixels added once, to its own channel.
-pub spec fn PairSums.adds_band(self, earlier: PairSums, band: Band) -> Bool {
+// Whether these are `earlier`, with each of the strip's pixels added once, to its own channel.
+pub spec fn PairSums.adds_strip(self, earlier: PairSums, strip: Strip) -> Bool {
   every channel: Channel {
     every term: Term {
-      @get(channel, term) == earlier.get(channel, term) + band.of_channel(channel, term)
+      @get(channel, term) == earlier.get(channel, term) + strip.of_channel(channel, term)
     }
   }
 }
 
-// Whether these are `earlier`, with the band's clipped pixels of one channel added once.
-pub spec fn PairSums.adds_clipped(self, earlier: PairSums, band: Band, channel: Channel) -> Bool {
+// Whether these are `earlier`, with the strip's clipped pixels of one channel added once.
+pub spec fn PairSums.adds_clipped(self, earlier: PairSums, strip: Strip, channel: Channel) -> Bool {
   every term: Term {
     @clipped_in(channel).get(term)
-      == earlier.clipped_in(channel).get(term) + band.clipped().of_channel(channel, term)
+      == earlier.clipped_in(channel).get(term) + strip.clipped().of_channel(channel, term)
   }
 }
 
@@ -175,18 +175,18 @@ pub fn PairSums.add_clipped(edit self, channel: Channel, sums: Sums) {
   @clipped[Int(channel)] = @clipped[Int(channel)].plus(sums)
 }
 
-// Adds a band of rows from each frame, one pixel at a time. The band starts on an even row.
-pub fn add_band_plainly(edit totals: PairSums, grid: Grid, first: [u8], second: [u8]) {
+// Adds a strip of rows from each frame, one pixel at a time. The strip starts on an even row.
+pub fn add_strip_plainly(edit totals: PairSums, grid: Grid, first: [u8], second: [u8]) {
   require first.size == second.size
-  claim totals.adds_band(old totals, Band { grid, first, second })
+  claim totals.adds_strip(old totals, Strip { grid, first, second })
 
-  spec band = Band { grid, first, second }
+  spec strip = Strip { grid, first, second }
   for y in 0..first.size / grid.row_bytes() {
     invariant every channel: Channel {
       every term: Term {
         corner = corner_of(grid.mosaic, channel)
         totals.get(channel, term)
-          == (old totals).get(channel, term) + band.total(term, corner / 2, corner % 2, y)
+          == (old totals).get(channel, term) + strip.total(term, corner / 2, corner % 2, y)
       }
     }
 
@@ -195,16 +195,16 @@ pub fn add_band_plainly(edit totals: PairSums, grid: Grid, first: [u8], second: 
       invariant every channel: Channel {
         every term: Term {
           corner = corner_of(grid.mosaic, channel)
-          in_row = if y % 2 == corner / 2 { band.row(y).total(term, corner % 2, x) } else { 0 }
+          in_row = if y % 2 == corner / 2 { strip.row(y).total(term, corner % 2, x) } else { 0 }
           totals.get(channel, term) == above.get(channel, term) + in_row
         }
       }
 
       at = y * grid.row_bytes() + 2 * x
       pixel = Sums.of_pixel(first.load_le16(at), second.load_le16(at), grid.white)
-      prove exact.pixel_at(band.row(y).first, x) == first.load_le16(at)
-      prove exact.pixel_at(band.row(y).second, x) == second.load_le16(at)
-      prove every term: Term { pixel.get(term) == band.row(y).term_at(term, x) }
+      prove exact.pixel_at(strip.row(y).first, x) == first.load_le16(at)
+      prove exact.pixel_at(strip.row(y).second, x) == second.load_le16(at)
+      prove every term: Term { pixel.get(term) == strip.row(y).term_at(term, x) }
       totals.add(grid.mosaic.cell[2 * (y % 2) + x % 2], pixel)
     }
   }

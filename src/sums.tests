@@ -3,7 +3,7 @@ import ./helpers { pixel_bytes }
 
 fn totals_of(grid: Grid, first: [u16], second: [u16]) -> PairSums {
   var totals = PairSums()
-  add_band_plainly(edit totals, grid, pixel_bytes(first), pixel_bytes(second))
+  add_strip_plainly(edit totals, grid, pixel_bytes(first), pixel_bytes(second))
   totals
 }
 

@@ -1,4 +1,4 @@
-// The sums of sums.stet, by vectors. narrow_sums.stet is quicker, and does the bands that it can.
+// The sums of sums.stet, by vectors. narrow_sums.stet is quicker, and does the strips that it can.
 // The rest are done here, 16 pixels at a time.
 //
 // A row alternates between two colors, so even lanes only ever see one and odd lanes the other, and
@@ -7,7 +7,7 @@
 part proofs/vector_sums
 
 import cpu/simd512
-import ./exact { Band, Row, Term, corner_of, pixel_at }
+import ./exact { Strip, Row, Term, corner_of, pixel_at }
 import ./frame { Channel, Grid }
 import ./narrow_sums
 import ./sums { PairSums, Sums, are_columns }
@@ -15,23 +15,23 @@ import ./sums { PairSums, Sums, are_columns }
 const lanes = 16
 const vector_bytes = 2 * lanes
 
-// Adds a band of rows from each frame. The band starts on an even row.
-pub fn add_band(edit totals: PairSums, grid: Grid, first: [u8], second: [u8]) {
+// Adds a strip of rows from each frame. The strip starts on an even row.
+pub fn add_strip(edit totals: PairSums, grid: Grid, first: [u8], second: [u8]) {
   require first.size == second.size
-  spec band = Band { grid, first, second }
-  proved require band.fits_a_frame()
-  claim totals.adds_band(old totals, band)
-  claim same as sums.add_band_plainly
+  spec strip = Strip { grid, first, second }
+  proved require strip.fits_a_frame()
+  claim totals.adds_strip(old totals, strip)
+  claim same as sums.add_strip_plainly
 
   // The plain code's totals fit an Int, so these can't overflow on their way to the same ones.
-  spec plain = sums.add_band_plainly.after(band.height()).totals
-  prove plain.adds_band(totals, band)
+  spec plain = sums.add_strip_plainly.after(strip.height()).totals
+  prove plain.adds_strip(totals, strip)
 
   for top in 0..2 {
     invariant every channel: Channel {
       every term: Term {
         added = if corner_of(grid.mosaic, channel) < 2 * top {
-          band.of_channel(channel, term)
+          strip.of_channel(channel, term)
         } else {
           0
         }
@@ -60,27 +60,27 @@ pub fn add_band(edit totals: PairSums, grid: Grid, first: [u8], second: [u8]) {
   }
 }
 
-// Adds up `row_sums` for every second row of a band, from row `top` on.
+// Adds up `row_sums` for every second row of a strip, from row `top` on.
 fn alternate_rows(grid: Grid, first: [u8], second: [u8], top: Size) -> (Sums, Sums) {
-  spec band = Band { grid, first, second }
-  proved require band.fits_a_frame(), top < 2
+  spec strip = Strip { grid, first, second }
+  proved require strip.fits_a_frame(), top < 2
   claim never panics
-  claim are_columns(result, band, top, band.height())
+  claim are_columns(result, strip, top, strip.height())
 
   size = grid.row_bytes()
   var evens = Sums {}, odds = Sums {}
   for y in top..first.size / size by 2 {
-    invariant are_columns((evens, odds), band, top, y)
+    invariant are_columns((evens, odds), strip, top, y)
 
     at = y * size
     (even, odd) = row_sums(first[at..at + size], second[at..at + size], grid.white)
     prove y % 2 == top
-    prove band.row(y)
+    prove strip.row(y)
       == Row { first: first[at..at + size], second: second[at..at + size], white: grid.white }
     proof sums.total_fits(evens, even)
     proof sums.total_fits(odds, odd)
     (evens, odds) = (evens.plus(even), odds.plus(odd))
-    prove are_columns((evens, odds), band, top, y + 1)
+    prove are_columns((evens, odds), strip, top, y + 1)
   }
 
   (evens, odds)

@@ -4,8 +4,8 @@ import ./helpers { pixel_bytes }
 
 fn expect_same_sums(grid: Grid, first: [u16], second: [u16]) {
   var fast = PairSums(), plain = PairSums()
-  add_band(edit fast, grid, pixel_bytes(first), pixel_bytes(second))
-  sums.add_band_plainly(edit plain, grid, pixel_bytes(first), pixel_bytes(second))
+  add_strip(edit fast, grid, pixel_bytes(first), pixel_bytes(second))
+  sums.add_strip_plainly(edit plain, grid, pixel_bytes(first), pixel_bytes(second))
   expect Channel.all.all(channel => fast.of_channel(channel) == plain.of_channel(channel))
 }
 
@@ -19,7 +19,7 @@ fn any_pixels(edit rng: random.Rng, count: Size, white: u16) -> List<u16> {
   })
 }
 
-test "any band has the plain sums" (cells: u8, rows: u8, mosaic: Mosaic, white: u16, seed: u32) {
+test "any strip has the plain sums" (cells: u8, rows: u8, mosaic: Mosaic, white: u16, seed: u32) {
   grid = Grid { width: 2 + 2 * Int(cells % 50), height: 4, mosaic, black: 0, white }
   var rng = random.new(seed)
   count = grid.width * (rows % 5)
@@ -33,7 +33,7 @@ test "the widest row of the largest terms doesn't overflow a lane" {
   expect_same_sums(grid, List.filled(grid.width, u16(a)), List.filled(grid.width, u16(b)))
 }
 
-test "a band of 12-bit pixels has the plain sums, even with a wider pixel in any row" {
+test "a strip of 12-bit pixels has the plain sums, even with a wider pixel in any row" {
   grid = Grid { width: each(64, 70), height: 4, mosaic: each(Mosaic.all), black: 0, white: 4000 }
   var rng = random.new(1)
   first = any_pixels(edit rng, 4 * grid.width, grid.white).map(pixel => pixel % 4096)

@@ -136,7 +136,7 @@ for mosaic in range(4):
     for left, top in places_in(0, 0, 2, 2):
         check_sums(80, 8, 4095, mosaic, (left, top, 62 + 4 * mosaic, 6))
 
-check_sums(1002, 334, 1023, 1, (3, 5, 900, 320))  # Several bands, and a short last one.
+check_sums(1002, 334, 1023, 1, (3, 5, 900, 320))  # Several strips, and a short last one.
 check_sums(1002, 334, 60000, 2, (0, 1, 1002, 332))
 check_sums(65534, 6, 16383, 3, (65001, 1, 532, 4))
 check_defects(200, 80, 1000, (0, 0, 200, 80))

@@ -5,7 +5,7 @@ import glob
 import os
 import subprocess
 
-WIDTH, HEIGHT = 1002, 200  # Three bands, and rows that aren't whole vectors.
+WIDTH, HEIGHT = 1002, 200  # Three strips, and rows that aren't whole vectors.
 
 
 def run(*args):

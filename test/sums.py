@@ -56,7 +56,7 @@ edges = [0, 1, 4094, 4095, 4096, 32767, 32768, 65535]
 for width in range(2, 52, 2):  # Every length of a row's tail.
     check(width, 4, 4095, edges, edges)
 
-check(1002, 334, 60000, range(65536), range(65536))  # Several bands, and a short last one.
+check(1002, 334, 60000, range(65536), range(65536))  # Several strips, and a short last one.
 for a, b in (65535, 65535), (65535, 0), (1, 65535):  # The fullest lanes.
     check(65534, 4, 65535, [a], [b])
 
@@ -65,7 +65,7 @@ for width in range(62, 132, 2):
     check(width, 4, 4000, [0, 1, 3999, 4000, 4095], range(4096))
 
 check(1002, 334, 1023, range(1024), range(1024))
-check(1002, 334, 16383, range(16384), [*range(16384)] * 4 + [65535])  # Some bands don't fit it.
+check(1002, 334, 16383, range(16384), [*range(16384)] * 4 + [65535])  # Some strips don't fit it.
 for white in 1023, 4095, 16383, 32767:
     for a, b in (white, white), (white, 0), (0, white):
         check(65534, 2, white, [a], [b])

@@ -1,8 +1,9 @@
-// How the sums behave when a frame is cut into bands, has a fixed pattern added or has no clipping.
+// How the sums behave when a frame is cut into strips, has a fixed pattern added or has no
+// clipping.
 part of exact
 
-// A frame can be summed a band at a time, if it's only cut after an even number of rows.
-pub proof fn bands_add_up(upper: Band, lower: Band, whole: Band, cut: Int) {
+// A frame can be summed a strip at a time, if it's only cut after an even number of rows.
+pub proof fn strips_add_up(upper: Strip, lower: Strip, whole: Strip, cut: Int) {
   require is_cut(upper, lower, whole, cut), cut % 2 == 0
   claim every channel: Channel {
     every term: Term {
@@ -17,7 +18,7 @@ pub proof fn bands_add_up(upper: Band, lower: Band, whole: Band, cut: Int) {
   prove upper.height() == cut and whole.height() == cut + lower.height()
 }
 
-pub spec fn is_cut(upper: Band, lower: Band, whole: Band, cut: Int) -> Bool {
+pub spec fn is_cut(upper: Strip, lower: Strip, whole: Strip, cut: Int) -> Bool {
   upper.grid == whole.grid
     and lower.grid == whole.grid
     and upper.over == whole.over
@@ -30,9 +31,9 @@ pub spec fn is_cut(upper: Band, lower: Band, whole: Band, cut: Int) -> Bool {
 }
 
 proof fn totals_add_up(
-  upper: Band,
-  lower: Band,
-  whole: Band,
+  upper: Strip,
+  lower: Strip,
+  whole: Strip,
   cut: Int,
   term: Term,
   top: Int,
@@ -66,7 +67,7 @@ pub proof fn row_of_slice(bytes: [u8], size: Int, from: Int, count: Int, y: Int)
   claim row_of(bytes[from * size..(from + count) * size], size, y) == row_of(bytes, size, from + y)
 }
 
-pub proof fn pattern_cancels(a: Band, b: Band, channel: Channel) {
+pub proof fn pattern_cancels(a: Strip, b: Strip, channel: Channel) {
   require a.has_noise_of(b)
   claim same_differences(term => a.of_channel(channel, term), term => b.of_channel(channel, term))
 
@@ -80,7 +81,7 @@ spec fn same_differences(a: fn(Term) -> Int, b: fn(Term) -> Int) -> Bool {
     and a(:first) - a(:second) == b(:first) - b(:second)
 }
 
-proof fn pattern_cancels_in_rows(a: Band, b: Band, top: Int, parity: Int, height: Int) {
+proof fn pattern_cancels_in_rows(a: Strip, b: Strip, top: Int, parity: Int, height: Int) {
   require a.has_noise_of(b), height <= a.height()
   claim same_differences(
     term => a.total(term, top, parity, height),
@@ -100,24 +101,24 @@ proof fn pattern_cancels_in_row(a: Row, b: Row, parity: Int, width: Int) {
   if width > 0 { pattern_cancels_in_row(a, b, parity, width - 1) }
 }
 
-pub proof fn nothing_is_clipped(band: Band, channel: Channel) {
-  require band.of_channel(channel, :at_white) + band.of_channel(channel, :at_zero) <= 0
-  claim every term: Term { band.clipped().of_channel(channel, term) == 0 } by {
-    spec corner = corner_of(band.grid.mosaic, channel)
-    nothing_is_clipped_in_rows(band, term, corner / 2, corner % 2, band.height())
+pub proof fn nothing_is_clipped(strip: Strip, channel: Channel) {
+  require strip.of_channel(channel, :at_white) + strip.of_channel(channel, :at_zero) <= 0
+  claim every term: Term { strip.clipped().of_channel(channel, term) == 0 } by {
+    spec corner = corner_of(strip.grid.mosaic, channel)
+    nothing_is_clipped_in_rows(strip, term, corner / 2, corner % 2, strip.height())
   }
 }
 
-proof fn nothing_is_clipped_in_rows(band: Band, term: Term, top: Int, parity: Int, height: Int) {
-  require band.total(:at_white, top, parity, height) + band.total(:at_zero, top, parity, height)
+proof fn nothing_is_clipped_in_rows(strip: Strip, term: Term, top: Int, parity: Int, height: Int) {
+  require strip.total(:at_white, top, parity, height) + strip.total(:at_zero, top, parity, height)
     == 0
-  claim band.clipped().total(term, top, parity, height) == 0
+  claim strip.clipped().total(term, top, parity, height) == 0
 
   if height > 0 {
     spec y = height - 1
-    nothing_is_clipped_in_rows(band, term, top, parity, y)
+    nothing_is_clipped_in_rows(strip, term, top, parity, y)
     if y % 2 == top {
-      nothing_is_clipped_in_row(band.row(y), term, parity, band.grid.width)
+      nothing_is_clipped_in_row(strip.row(y), term, parity, strip.grid.width)
     }
   }
 }
@@ -130,19 +131,19 @@ proof fn nothing_is_clipped_in_row(row: Row, term: Term, parity: Int, width: Int
 }
 
 // Each color has a quarter of a frame's pixels.
-pub proof fn channel_size(band: Band, channel: Channel) {
-  require band.over is :every_pixel, band.height() == band.grid.height
-  claim 4 * band.of_channel(channel, :pixels) == band.grid.width * band.grid.height
+pub proof fn channel_size(strip: Strip, channel: Channel) {
+  require strip.over is :every_pixel, strip.height() == strip.grid.height
+  claim 4 * strip.of_channel(channel, :pixels) == strip.grid.width * strip.grid.height
 
-  spec corner = corner_of(band.grid.mosaic, channel)
-  corner_size(band, corner / 2, corner % 2, band.grid.height / 2)
+  spec corner = corner_of(strip.grid.mosaic, channel)
+  corner_size(strip, corner / 2, corner % 2, strip.grid.height / 2)
 }
 
-proof fn corner_size(band: Band, top: Int, parity: Int, cell_rows: Int) {
-  require band.over is :every_pixel, 0 <= top < 2, 0 <= parity < 2, cell_rows >= 0
-  claim 2 * band.total(:pixels, top, parity, 2 * cell_rows) == band.grid.width * cell_rows
+proof fn corner_size(strip: Strip, top: Int, parity: Int, cell_rows: Int) {
+  require strip.over is :every_pixel, 0 <= top < 2, 0 <= parity < 2, cell_rows >= 0
+  claim 2 * strip.total(:pixels, top, parity, 2 * cell_rows) == strip.grid.width * cell_rows
 
-  if cell_rows > 0 { corner_size(band, top, parity, cell_rows - 1) }
+  if cell_rows > 0 { corner_size(strip, top, parity, cell_rows - 1) }
 }
 
 pub spec fn have_same_totals(a: Frames, b: Frames, channel: Channel) -> Bool {
@@ -214,8 +215,8 @@ pub proof fn same_step(a: Frames, b: Frames, channel: Channel, one: Step, other:
   }
 }
 
-// A band is in steps just if both of its parts are.
-pub proof fn steps_join(upper: Band, lower: Band, whole: Band, cut: Int) {
+// A strip is in steps just if both of its parts are.
+pub proof fn steps_join(upper: Strip, lower: Strip, whole: Strip, cut: Int) {
   require is_cut(upper, lower, whole, cut), cut % 2 == 0
   claim every shift: Shift {
     every corner in 0..4 {
@@ -231,9 +232,9 @@ pub proof fn steps_join(upper: Band, lower: Band, whole: Band, cut: Int) {
 }
 
 proof fn steps_join_in_rows(
-  upper: Band,
-  lower: Band,
-  whole: Band,
+  upper: Strip,
+  lower: Strip,
+  whole: Strip,
   cut: Int,
   shift: Shift,
   corner: Int,

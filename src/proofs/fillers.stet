@@ -9,7 +9,7 @@ spec fn is_filled(row: [u8], earlier: [u8], columns: [u16]) -> Bool {
 }
 
 pub spec fn has_fillers(
-  band: [u8],
+  strip: [u8],
   earlier: [u8],
   area: Area,
   width: Int,
@@ -18,7 +18,7 @@ pub spec fn has_fillers(
 ) -> Bool {
   opaque
 
-  (row, before) = (row_of(band, 2 * width, y), row_of(earlier, 2 * width, y))
+  (row, before) = (row_of(strip, 2 * width, y), row_of(earlier, 2 * width, y))
   is_filled(row, before, columns_of(area.listed, from + y))
 }
 
@@ -113,13 +113,13 @@ proof fn part_of_cutout(
   claim is_cutout(bytes[from * size..to * size], pixels, grid, area, from, to)
 }
 
-// Whether a band is the cutout of the frames' rows in `from..to`.
-pub spec fn shows(band: Band, frames: Frames, from: Int, to: Int) -> Bool {
+// Whether a strip is the cutout of the frames' rows in `from..to`.
+pub spec fn shows(strip: Strip, frames: Frames, from: Int, to: Int) -> Bool {
   whole = frames.whole
-  band.grid == frames.region().grid_in(whole.grid)
-    and band.over == whole.over
-    and is_cutout(band.first, whole.first, whole.grid, frames.area, from, to)
-    and is_cutout(band.second, whole.second, whole.grid, frames.area, from, to)
+  strip.grid == frames.region().grid_in(whole.grid)
+    and strip.over == whole.over
+    and is_cutout(strip.first, whole.first, whole.grid, frames.area, from, to)
+    and is_cutout(strip.second, whole.second, whole.grid, frames.area, from, to)
 }
 
 // What this many fillers add to a sum.
@@ -203,7 +203,7 @@ proof fn pixel_adds(row: Row, frames: Frames, term: Term, x: Int, y: Int) {
 }
 
 proof fn rows_add_up(
-  band: Band,
+  strip: Strip,
   frames: Frames,
   channel: Channel,
   term: Term,
@@ -211,41 +211,41 @@ proof fn rows_add_up(
   to: Int,
   height: Int,
 ) {
-  spec corner = corner_of(band.grid.mosaic, channel)
+  spec corner = corner_of(strip.grid.mosaic, channel)
 
-  require shows(band, frames, from, to), from % 2 == 0, 0 <= height <= to - from
+  require shows(strip, frames, from, to), from % 2 == 0, 0 <= height <= to - from
 
   claim frames.total(channel, term, from, from + height)
-    == band.total(term, corner / 2, corner % 2, height) - share(
+    == strip.total(term, corner / 2, corner % 2, height) - share(
       term,
-      band.over,
-      band.grid.white,
+      strip.over,
+      strip.grid.white,
       listed_in(frames.area.listed, corner, from, from + height),
     )
 
   if height > 0 {
     spec y = height - 1
     spec columns = columns_of(frames.area.listed, from + y)
-    rows_add_up(band, frames, channel, term, from, to, y)
-    row_adds_up(band.row(y), frames, channel, term, from + y, band.grid.width)
-    prove listed_before(columns, corner % 2, band.grid.width)
+    rows_add_up(strip, frames, channel, term, from, to, y)
+    row_adds_up(strip.row(y), frames, channel, term, from + y, strip.grid.width)
+    prove listed_before(columns, corner % 2, strip.grid.width)
       == columns.count(x => x % 2 == corner % 2)
     prove (from + y) % 2 == y % 2
   }
 }
 
 // A cutout's sums are the measured pixels', and its fillers'.
-proof fn cutout_adds_up(band: Band, frames: Frames, channel: Channel, from: Int, to: Int) {
-  spec count = listed_in(frames.area.listed, corner_of(band.grid.mosaic, channel), from, to)
+proof fn cutout_adds_up(strip: Strip, frames: Frames, channel: Channel, from: Int, to: Int) {
+  spec count = listed_in(frames.area.listed, corner_of(strip.grid.mosaic, channel), from, to)
 
-  require shows(band, frames, from, to), from % 2 == 0
+  require shows(strip, frames, from, to), from % 2 == 0
 
-  claim band.height() == to - from
+  claim strip.height() == to - from
   claim every term: Term {
     frames.total(channel, term, from, to)
-      == band.of_channel(channel, term) - share(term, band.over, band.grid.white, count)
+      == strip.of_channel(channel, term) - share(term, strip.over, strip.grid.white, count)
   } by {
-    rows_add_up(band, frames, channel, term, from, to, to - from)
+    rows_add_up(strip, frames, channel, term, from, to, to - from)
   }
 }
 
@@ -285,14 +285,14 @@ spec fn lacks(row: RowSums, filled: RowSums, count: Int) -> Bool {
 pub proof fn totals_are_measured(
   totals: PairSums,
   filled: PairSums,
-  cutout: Band,
+  cutout: Strip,
   frames: Frames,
   channel: Channel,
 ) {
   spec grid = cutout.grid
 
   require shows(cutout, frames, 0, grid.height), cutout.over is :every_pixel
-  require band_sums.adds_all(filled, PairSums(), cutout)
+  require strip_sums.adds_all(filled, PairSums(), cutout)
   require are_without_fillers(totals, filled, frames.area, grid)
 
   claim every term: Term {
@@ -319,14 +319,14 @@ pub proof fn totals_are_measured(
   }
 }
 
-proof fn all_are_clipped(band: Band, top: Int, parity: Int, height: Int) {
-  require band.grid.white <= 1, band.over is :every_pixel
-  claim band.total(:at_white, top, parity, height) + band.total(:at_zero, top, parity, height)
-    >= 2 * band.total(:pixels, top, parity, height)
+proof fn all_are_clipped(strip: Strip, top: Int, parity: Int, height: Int) {
+  require strip.grid.white <= 1, strip.over is :every_pixel
+  claim strip.total(:at_white, top, parity, height) + strip.total(:at_zero, top, parity, height)
+    >= 2 * strip.total(:pixels, top, parity, height)
 
   if height > 0 {
-    all_are_clipped(band, top, parity, height - 1)
-    all_are_clipped_in_row(band.row(height - 1), parity, band.grid.width)
+    all_are_clipped(strip, top, parity, height - 1)
+    all_are_clipped_in_row(strip.row(height - 1), parity, strip.grid.width)
   }
 }
 
@@ -341,21 +341,21 @@ proof fn all_are_clipped_in_row(row: Row, parity: Int, width: Int) {
 pub proof fn rows_are_measured(
   rows: [CellRow],
   filled: [CellRow],
-  cutout: Band,
+  cutout: Strip,
   frames: Frames,
   channel: Channel,
 ) {
   spec grid = cutout.grid
 
   require shows(cutout, frames, 0, grid.height), cutout.over is :every_pixel, grid.white > filler
-  require band_sums.are_rows_of(filled, cutout, channel),
+  require strip_sums.are_rows_of(filled, cutout, channel),
     rows.size == filled.size,
     2 * rows.size == grid.height
   require every y, row in rows { is_without_fillers(row, filled[y], frames.area, grid, y) }
 
-  claim band_sums.are_measured_rows(rows, frames, channel)
+  claim strip_sums.are_measured_rows(rows, frames, channel)
 
-  prove every y in 0..rows.size { band_sums.is_measured_row(rows[y], frames, channel, y) } by {
+  prove every y in 0..rows.size { strip_sums.is_measured_row(rows[y], frames, channel, y) } by {
     row_is_measured(rows[y], filled[y], cutout, frames, channel, y)
   }
 }
@@ -363,32 +363,32 @@ pub proof fn rows_are_measured(
 proof fn row_is_measured(
   row: CellRow,
   filled: CellRow,
-  cutout: Band,
+  cutout: Strip,
   frames: Frames,
   channel: Channel,
   y: Int,
 ) {
   spec grid = cutout.grid
-  spec band = cutout.cell_rows(y, y + 1)
+  spec strip = cutout.cell_rows(y, y + 1)
 
   require shows(cutout, frames, 0, grid.height), cutout.over is :every_pixel, grid.white > filler
-  require 0 <= 2 * y < grid.height, band_sums.is_row_of(filled, band, channel)
+  require 0 <= 2 * y < grid.height, strip_sums.is_row_of(filled, strip, channel)
   require is_without_fillers(row, filled, frames.area, grid, y)
 
-  claim band_sums.is_measured_row(row, frames, channel, y)
+  claim strip_sums.is_measured_row(row, frames, channel, y)
 
   spec whole = frames.whole
   spec (from, to, size) = (2 * y, 2 * y + 2, 2 * grid.width)
   part_of_cutout(cutout.first, whole.first, whole.grid, frames.area, from, to, grid.height)
   part_of_cutout(cutout.second, whole.second, whole.grid, frames.area, from, to, grid.height)
-  cutout_adds_up(band, frames, channel, from, to)
-  cutout_adds_up(band.clipped(), frames.clipped(), channel, from, to)
+  cutout_adds_up(strip, frames, channel, from, to)
+  cutout_adds_up(strip.clipped(), frames.clipped(), channel, from, to)
 }
 
 // Fillers are the same in both frames, so a cutout's steps are those of the measured pixels.
 pub proof fn steps_are_measured(
   search: StepSearch,
-  cutout: Band,
+  cutout: Strip,
   frames: Frames,
   channel: Channel,
 ) {
@@ -405,7 +405,7 @@ pub proof fn steps_are_measured(
   }
 }
 
-proof fn cutout_is_in_steps(cutout: Band, frames: Frames, channel: Channel, shift: Shift) {
+proof fn cutout_is_in_steps(cutout: Strip, frames: Frames, channel: Channel, shift: Shift) {
   spec corner = corner_of(cutout.grid.mosaic, channel)
 
   require shows(cutout, frames, 0, cutout.grid.height)

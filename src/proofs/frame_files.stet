@@ -1,11 +1,11 @@
 // What's known of the rows that have been read so far.
 part of frame_files
 
-spec fn is_band_of(band: Band, grid: Grid, rows: Int) -> Bool {
-  band.grid == grid
-    and band.over is :every_pixel
-    and band.first.size == rows * grid.row_bytes()
-    and band.second.size == band.first.size
+spec fn is_strip_of(strip: Strip, grid: Grid, rows: Int) -> Bool {
+  strip.grid == grid
+    and strip.over is :every_pixel
+    and strip.first.size == rows * grid.row_bytes()
+    and strip.second.size == strip.first.size
 }
 
 spec fn is_read_from(bytes: [u8], name: Str, grid: Grid, area: Area, rows: Int) -> Bool {
@@ -16,10 +16,10 @@ spec fn is_read_from(bytes: [u8], name: Str, grid: Grid, area: Area, rows: Int) 
   }
 }
 
-proof fn bands_join(upper: Band, lower: Band, whole: Band, above: Int, below: Int) {
-  require is_band_of(upper, whole.grid, above), is_band_of(lower, whole.grid, below)
+proof fn strips_join(upper: Strip, lower: Strip, whole: Strip, above: Int, below: Int) {
+  require is_strip_of(upper, whole.grid, above), is_strip_of(lower, whole.grid, below)
   require above >= 0, 0 <= below <= 65_534, below % 2 == 0, whole.over is :every_pixel
   require whole.first == upper.first + lower.first, whole.second == upper.second + lower.second
-  claim is_band_of(whole, whole.grid, above + below), exact.is_cut(upper, lower, whole, above)
+  claim is_strip_of(whole, whole.grid, above + below), exact.is_cut(upper, lower, whole, above)
   claim lower.fits_a_frame(), lower.first.size % (2 * whole.grid.row_bytes()) == 0
 }

@@ -81,11 +81,11 @@ spec fn Totals.has_room(self) -> Bool {
 }
 
 // Whether these and `pixels` are the sums of every second row from `top` on, above row `height`.
-spec fn Totals.holds_rows(self, pixels: Int, band: Band, top: Int, height: Int) -> Bool {
+spec fn Totals.holds_rows(self, pixels: Int, strip: Strip, top: Int, height: Int) -> Bool {
   every term: Term {
     every parity in 0..2 {
       held = if term is :pixels { pixels } else { @sum(term, parity) }
-      held == weighted(term, band.total(term, top, parity, height))
+      held == weighted(term, strip.total(term, top, parity, height))
     }
   }
 }

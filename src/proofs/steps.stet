@@ -1,12 +1,12 @@
 // What a search for steps has found so far, and why a mask of low bits tests for a multiple.
 part of steps
 
-// Whether this has seen what `earlier` had, and the band's first `height` rows.
-pub spec fn StepSearch.adds_rows(self, earlier: StepSearch, band: Band, height: Int) -> Bool {
+// Whether this has seen what `earlier` had, and the strip's first `height` rows.
+pub spec fn StepSearch.adds_rows(self, earlier: StepSearch, strip: Strip, height: Int) -> Bool {
   every shift: Shift {
     every corner in 0..4 {
       @allows(shift, corner)
-        == (earlier.allows(shift, corner) and band.is_in_steps(shift, corner, height))
+        == (earlier.allows(shift, corner) and strip.is_in_steps(shift, corner, height))
     }
   }
 }

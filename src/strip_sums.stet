@@ -1,9 +1,9 @@
-// Adds a band of each frame to a pair's sums. A lit pair goes two rows at a time, which is one row
+// Adds a strip of each frame to a pair's sums. A lit pair goes two rows at a time, which is one row
 // of each channel, so the rows' own sums need no second pass over the pixels.
-part proofs/band_sums
+part proofs/strip_sums
 
 import ./clipped_sums { has_too_many }
-import ./exact { Band, Frames, Term }
+import ./exact { Strip, Frames, Term }
 import ./flicker { Overall, RowSums }
 import ./frame { Channel, Grid }
 import ./sums { PairSums }
@@ -14,31 +14,31 @@ pub type Method = vector | plain
 // The row that each channel has in two rows of the frames.
 pub type CellRow = [RowSums; 4]
 
-// Whether `totals` are `earlier` with the band added, and with its clipped pixels where they
+// Whether `totals` are `earlier` with the strip added, and with its clipped pixels where they
 // matter.
-pub spec fn adds_all(totals: PairSums, earlier: PairSums, band: Band) -> Bool {
-  totals.adds_band(earlier, band) and every channel: Channel {
-    has_too_many(totals, band.grid, channel) or totals.adds_clipped(earlier, band, channel)
+pub spec fn adds_all(totals: PairSums, earlier: PairSums, strip: Strip) -> Bool {
+  totals.adds_strip(earlier, strip) and every channel: Channel {
+    has_too_many(totals, strip.grid, channel) or totals.adds_clipped(earlier, strip, channel)
   }
 }
 
-// Whether this has a channel's unclipped pixels in a band of two rows.
-pub spec fn is_row_of(row: CellRow, band: Band, channel: Channel) -> Bool {
+// Whether this has a channel's unclipped pixels in a strip of two rows.
+pub spec fn is_row_of(row: CellRow, strip: Strip, channel: Channel) -> Bool {
   RowSums { pixels, gap } = row[Int(channel)]
-  pixels == band.unclipped(channel, :pixels)
-    and gap == band.unclipped(channel, :first) - band.unclipped(channel, :second)
+  pixels == strip.unclipped(channel, :pixels)
+    and gap == strip.unclipped(channel, :first) - strip.unclipped(channel, :second)
 }
 
-// Whether these have each of a channel's rows in the band, in order.
-pub spec fn are_rows_of(rows: [CellRow], band: Band, channel: Channel) -> Bool {
-  band.first.size == rows.size * 4 * band.grid.width
-    and every y, row in rows { is_row_of(row, band.cell_rows(y, y + 1), channel) }
+// Whether these have each of a channel's rows in the strip, in order.
+pub spec fn are_rows_of(rows: [CellRow], strip: Strip, channel: Channel) -> Bool {
+  strip.first.size == rows.size * 4 * strip.grid.width
+    and every y, row in rows { is_row_of(row, strip.cell_rows(y, y + 1), channel) }
 }
 
 // The same for every channel, but one that's too clipped to be used.
-pub spec fn has_rows(totals: PairSums, rows: [CellRow], band: Band) -> Bool {
+pub spec fn has_rows(totals: PairSums, rows: [CellRow], strip: Strip) -> Bool {
   every channel: Channel {
-    has_too_many(totals, band.grid, channel) or are_rows_of(rows, band, channel)
+    has_too_many(totals, strip.grid, channel) or are_rows_of(rows, strip, channel)
   }
 }
 
@@ -80,23 +80,23 @@ spec fn has_bands(rows: [CellRow], channel: Channel, black: u16, sum: fn(Term) -
   flicker.has_bands(rows.map(row => row[Int(channel)]), overall, black)
 }
 
-// The band starts on an even row.
-pub fn add_band(edit totals: PairSums, grid: Grid, first: [u8], second: [u8], method: Method) {
+// The strip starts on an even row.
+pub fn add_strip(edit totals: PairSums, grid: Grid, first: [u8], second: [u8], method: Method) {
   require first.size == second.size
-  spec band = Band { grid, first, second }
-  proved require band.fits_a_frame()
-  claim adds_all(totals, old totals, band)
+  spec strip = Strip { grid, first, second }
+  proved require strip.fits_a_frame()
+  claim adds_all(totals, old totals, strip)
 
   earlier = totals
   match method {
-    :vector => vector_sums.add_band(edit totals, grid, first, second)
-    :plain => sums.add_band_plainly(edit totals, grid, first, second)
+    :vector => vector_sums.add_strip(edit totals, grid, first, second)
+    :plain => sums.add_strip_plainly(edit totals, grid, first, second)
   }
 
-  clipped_sums.add_band(edit totals, earlier, grid, first, second)
+  clipped_sums.add_strip(edit totals, earlier, grid, first, second)
 }
 
-// The same, for a band that's whole pairs of rows, and returns the sums of each.
+// The same, for a strip that's whole pairs of rows, and returns the sums of each.
 pub fn add_rows(
   edit totals: PairSums,
   grid: Grid,
@@ -105,10 +105,10 @@ pub fn add_rows(
   method: Method,
 ) -> List<CellRow> {
   require first.size == second.size, first.size % (2 * grid.row_bytes()) == 0
-  spec band = Band { grid, first, second }
-  proved require band.fits_a_frame()
-  claim adds_all(totals, old totals, band)
-  claim has_rows(totals, result, band), first.size == result.size * 4 * grid.width
+  spec strip = Strip { grid, first, second }
+  proved require strip.fits_a_frame()
+  claim adds_all(totals, old totals, strip)
+  claim has_rows(totals, result, strip), first.size == result.size * 4 * grid.width
 
   size = 2 * grid.row_bytes()
   var rows = List<CellRow>()
@@ -117,22 +117,22 @@ pub fn add_rows(
     invariant rows.size == y, y * size <= first.size
 
     // The rows so far are in the totals, and each has its own sums.
-    invariant adds_all(totals, old totals, band.cell_rows(0, y))
-    invariant has_rows(totals, rows, band.cell_rows(0, y))
+    invariant adds_all(totals, old totals, strip.cell_rows(0, y))
+    invariant has_rows(totals, rows, strip.cell_rows(0, y))
 
     (a, b) = (first[y * size..][..size], second[y * size..][..size])
     spec earlier = totals
     spec above = rows
-    prove band.cell_rows(y, y + 1) == Band { grid, first: a, second: b }
+    prove strip.cell_rows(y, y + 1) == Strip { grid, first: a, second: b }
     row = add_cell_row(edit totals, grid, a, b, method)
     rows.push(row)
     proof sums_join(
       old totals,
       earlier,
       totals,
-      band.cell_rows(0, y),
-      band.cell_rows(y, y + 1),
-      band.cell_rows(0, y + 1),
+      strip.cell_rows(0, y),
+      strip.cell_rows(y, y + 1),
+      strip.cell_rows(0, y + 1),
       y,
     )
     proof rows_join(
@@ -140,9 +140,9 @@ pub fn add_rows(
       totals,
       above,
       [row],
-      band.cell_rows(0, y),
-      band.cell_rows(y, y + 1),
-      band.cell_rows(0, y + 1),
+      strip.cell_rows(0, y),
+      strip.cell_rows(y, y + 1),
+      strip.cell_rows(0, y + 1),
     )
   }
 
@@ -157,21 +157,21 @@ fn add_cell_row(
   method: Method,
 ) -> CellRow {
   require first.size == second.size, first.size == 2 * grid.row_bytes()
-  spec band = Band { grid, first, second }
-  claim adds_all(totals, old totals, band)
+  spec strip = Strip { grid, first, second }
+  claim adds_all(totals, old totals, strip)
   claim every channel: Channel {
-    has_too_many(totals, grid, channel) or is_row_of(result, band, channel)
+    has_too_many(totals, grid, channel) or is_row_of(result, strip, channel)
   }
 
   // A row's sums are what the totals grow by.
   var row = [RowSums { pixels: 0, gap: 0 }; 4]
   for at, channel in Channel.all { row[at] = as_one_row(totals, channel) }
 
-  add_band(edit totals, grid, first, second, method)
+  add_strip(edit totals, grid, first, second, method)
   for at, channel in Channel.all {
     invariant every one: Channel {
       if Int(one) < at {
-        has_too_many(totals, grid, one) or is_row_of(row, band, one)
+        has_too_many(totals, grid, one) or is_row_of(row, strip, one)
       } else {
         is_all_of(row[Int(one)], old totals, one)
       }

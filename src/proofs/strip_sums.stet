@@ -1,28 +1,28 @@
-// Why a band can be added two rows at a time.
-part of band_sums
+// Why a strip can be added two rows at a time.
+part of strip_sums
 
 pub proof fn sums_join(
   start: PairSums,
   earlier: PairSums,
   later: PairSums,
-  upper: Band,
-  lower: Band,
-  whole: Band,
+  upper: Strip,
+  lower: Strip,
+  whole: Strip,
   cut: Int,
 ) {
   require exact.is_cut(upper, lower, whole, 2 * cut)
   require adds_all(earlier, start, upper), adds_all(later, earlier, lower)
   claim adds_all(later, start, whole)
 
-  exact.bands_add_up(upper, lower, whole, 2 * cut)
-  exact.bands_add_up(upper.clipped(), lower.clipped(), whole.clipped(), 2 * cut)
+  exact.strips_add_up(upper, lower, whole, 2 * cut)
+  exact.strips_add_up(upper.clipped(), lower.clipped(), whole.clipped(), 2 * cut)
   too_many_stay(earlier, later, lower)
 }
 
-proof fn too_many_stay(earlier: PairSums, later: PairSums, band: Band) {
-  require later.adds_band(earlier, band)
+proof fn too_many_stay(earlier: PairSums, later: PairSums, strip: Strip) {
+  require later.adds_strip(earlier, strip)
   claim every channel: Channel {
-    if has_too_many(earlier, band.grid, channel) { has_too_many(later, band.grid, channel) }
+    if has_too_many(earlier, strip.grid, channel) { has_too_many(later, strip.grid, channel) }
   }
 }
 
@@ -31,12 +31,12 @@ pub proof fn rows_join(
   later: PairSums,
   above: [CellRow],
   below: [CellRow],
-  upper: Band,
-  lower: Band,
-  whole: Band,
+  upper: Strip,
+  lower: Strip,
+  whole: Strip,
 ) {
   require exact.is_cut(upper, lower, whole, 2 * above.size), lower.first.size == lower.second.size
-  require later.adds_band(earlier, lower)
+  require later.adds_strip(earlier, lower)
   require has_rows(earlier, above, upper), has_rows(later, below, lower)
   claim has_rows(later, above + below, whole)
 
@@ -53,9 +53,9 @@ pub proof fn rows_join(
 proof fn channel_rows_join(
   above: [CellRow],
   below: [CellRow],
-  upper: Band,
-  lower: Band,
-  whole: Band,
+  upper: Strip,
+  lower: Strip,
+  whole: Strip,
   channel: Channel,
 ) {
   require exact.is_cut(upper, lower, whole, 2 * above.size), lower.first.size == lower.second.size
