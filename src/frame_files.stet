@@ -5,6 +5,7 @@ import cores
 import error
 import io
 import ./area { Area }
+import ./banding
 import ./strip_sums { CellRow, Method }
 import ./catalog { Catalog, Entry, FilePair, Sweep }
 import ./defects { Defect }
@@ -45,7 +46,7 @@ spec fn are_measured(totals: PairSums, frames: Frames, are_lit: Bool) -> Bool {
     and every channel: Channel {
       screen.has_clipping(totals.of_channel(channel))
         or (totals.has_clipped_of(frames, channel)
-          and if are_lit { strip_sums.knows_banding(totals, frames, channel) })
+          and if are_lit { banding.knows_banding(totals, frames, channel) })
     }
 }
 
@@ -301,7 +302,7 @@ fn finish(
   fillers.take_out_of_totals(edit totals, area, grid)
   if scene is :lit {
     fillers.take_out_of_rows(edit rows, area, grid)
-    strip_sums.find_banding(edit totals, rows, grid)
+    banding.find_banding(edit totals, rows, grid)
   } else {
     // Fillers are the same in both frames, so they had no say in a step.
     totals.steps = search.by_channel(grid.mosaic)
@@ -379,7 +380,7 @@ pub proof fn other_pixels_change_nothing(
   if not screen.has_clipping(totals.of_channel(channel)) {
     sums.same_terms(totals.clipped_in(channel), other_totals.clipped_in(channel))
     if are_lit {
-      strip_sums.same_banding(totals, frames, other_totals, other, channel)
+      banding.same_banding(totals, frames, other_totals, other, channel)
     }
   }
 }

@@ -4,7 +4,7 @@ part proofs/strip_sums
 
 import ./clipped_sums { has_too_many }
 import ./exact { Strip, Frames, Term }
-import ./flicker { Overall, RowSums }
+import ./flicker { RowSums }
 import ./frame { Channel, Grid }
 import ./sums { PairSums }
 import ./vector_sums
@@ -54,30 +54,6 @@ pub spec fn is_measured_row(row: CellRow, frames: Frames, channel: Channel, y: I
 pub spec fn are_measured_rows(rows: [CellRow], frames: Frames, channel: Channel) -> Bool {
   2 * rows.size == frames.region().height
     and every y, row in rows { is_measured_row(row, frames, channel, y) }
-}
-
-// Whether `totals` says that a channel is banded just if its measured, unclipped pixels are.
-pub spec fn knows_banding(totals: PairSums, frames: Frames, channel: Channel) -> Bool {
-  any rows: List<CellRow> {
-    are_measured_rows(rows, frames, channel)
-      and totals.banded[Int(channel)] == has_bands(
-        rows,
-        channel,
-        frames.whole.grid.black,
-        term => frames.unclipped(channel, term, 0, frames.region().height),
-      )
-  }
-}
-
-spec fn has_bands(rows: [CellRow], channel: Channel, black: u16, sum: fn(Term) -> Int) -> Bool {
-  overall = Overall {
-    pixels: sum(:pixels),
-    gap: sum(:first) - sum(:second),
-    squared_differences: sum(:squared_differences),
-    levels: sum(:first) + sum(:second),
-  }
-
-  flicker.has_bands(rows.map(row => row[Int(channel)]), overall, black)
 }
 
 // The strip starts on an even row.
@@ -192,51 +168,5 @@ inline fn as_one_row(totals: PairSums, channel: Channel) -> RowSums {
   RowSums {
     pixels: all.pixels - clipped.pixels,
     gap: all.first - all.second - (clipped.first - clipped.second),
-  }
-}
-
-// Notes which channels are banded, once all of the frames' rows have been added.
-pub fn find_banding(edit totals: PairSums, rows: [CellRow], grid: Grid) {
-  claim every channel: Channel {
-    totals.of_channel(channel) == (old totals).of_channel(channel)
-      and totals.clipped_in(channel) == (old totals).clipped_in(channel)
-  }
-
-  claim every frames: Frames {
-    every channel: Channel {
-      if frames.whole.grid.black == grid.black
-          and totals.has_pixels_of(frames)
-          and totals.has_clipped_of(frames, channel)
-          and are_measured_rows(rows, frames, channel) {
-        knows_banding(totals, frames, channel)
-      }
-    }
-  }
-
-  for at, channel in Channel.all {
-    invariant every other: Channel {
-      totals.of_channel(other) == (old totals).of_channel(other)
-        and totals.clipped_in(other) == (old totals).clipped_in(other)
-        and if Int(other) < at {
-          totals.banded[Int(other)] == is_due(old totals, rows, grid.black, other)
-        }
-    }
-
-    own = rows.map(row => row[Int(channel)])
-    totals.banded[at] =
-      flicker.is_banded(own, grid.width / 2, totals.unclipped(channel), grid.black)
-  }
-
-  prove every frames: Frames {
-    every channel: Channel {
-      if frames.whole.grid.black == grid.black
-          and totals.has_pixels_of(frames)
-          and totals.has_clipped_of(frames, channel)
-          and are_measured_rows(rows, frames, channel) {
-        knows_banding(totals, frames, channel)
-      }
-    }
-  } by {
-    rows_show_banding(totals, rows, frames, channel)
   }
 }

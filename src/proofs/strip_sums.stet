@@ -77,44 +77,6 @@ spec fn is_all_of(row: RowSums, totals: PairSums, channel: Channel) -> Bool {
     and row.gap == unclipped(totals, channel, :first) - unclipped(totals, channel, :second)
 }
 
-spec fn unclipped(totals: PairSums, channel: Channel, term: Term) -> Int {
+pub spec fn unclipped(totals: PairSums, channel: Channel, term: Term) -> Int {
   totals.get(channel, term) - totals.clipped_in(channel).get(term)
-}
-
-// What the rule says of a channel that has these rows and totals.
-spec fn is_due(totals: PairSums, rows: [CellRow], black: u16, channel: Channel) -> Bool {
-  has_bands(rows, channel, black, term => unclipped(totals, channel, term))
-}
-
-proof fn rows_show_banding(totals: PairSums, rows: [CellRow], frames: Frames, channel: Channel) {
-  require are_measured_rows(rows, frames, channel)
-  require totals.has_pixels_of(frames), totals.has_clipped_of(frames, channel)
-  require totals.banded[Int(channel)] == is_due(totals, rows, frames.whole.grid.black, channel)
-  claim knows_banding(totals, frames, channel)
-
-  // The totals that were judged are the frames' own, less their clipped pixels.
-  prove every term: Term {
-    unclipped(totals, channel, term) == frames.unclipped(channel, term, 0, frames.region().height)
-  }
-}
-
-pub proof fn same_banding(
-  totals: PairSums,
-  frames: Frames,
-  other_totals: PairSums,
-  other: Frames,
-  channel: Channel,
-) {
-  require knows_banding(totals, frames, channel), knows_banding(other_totals, other, channel)
-  require exact.have_same_totals(frames, other, channel)
-  require frames.region() == other.region(), frames.whole.grid == other.whole.grid
-  claim totals.banded[Int(channel)] == other_totals.banded[Int(channel)]
-
-  prove every a: List<CellRow> {
-    every b: List<CellRow> {
-      if are_measured_rows(a, frames, channel) and are_measured_rows(b, other, channel) {
-        a.map(row => row[Int(channel)]) == b.map(row => row[Int(channel)])
-      }
-    }
-  }
 }
