@@ -104,12 +104,12 @@ simd fn row_sums(first: [u8], second: [u8], white: u16, parity: Size) -> Sums {
     invariant every term: Term { total.get(term) == row.total(term, parity, start) }
 
     end = min(start + lanes, width)
-    if end < start + lanes or has_clipped(first, second, start, white, parity) {
+    if end < start + lanes or has_clipped_pixel(first, second, start, white, parity) {
       for x in start..end {
         invariant every term: Term { total.get(term) == row.total(term, parity, x) }
 
         (a, b) = (first.load_le16(2 * x), second.load_le16(2 * x))
-        if x % 2 == parity and is_clipped(a, b, white) {
+        if x % 2 == parity and is_pixel_clipped(a, b, white) {
           total = total.plus(Sums.of_pixel(a, b, white))
         }
       }
@@ -139,7 +139,13 @@ proof fn clear_columns_add_nothing(row: Row, term: Term, parity: Int, start: Int
 }
 
 // Looks at the even or the odd columns of the block that begins at column `start`.
-inline fn has_clipped(first: [u8], second: [u8], start: Size, white: u16, parity: Size) -> Bool {
+inline fn has_clipped_pixel(
+  first: [u8],
+  second: [u8],
+  start: Size,
+  white: u16,
+  parity: Size,
+) -> Bool {
   require 2 * (start + lanes) <= first.size, first.size == second.size, parity < 2
   claim if start % 2 == 0 and not result {
     is_clear(Row { first, second, white, over: :clipped }, parity, start, start + lanes)
@@ -148,17 +154,19 @@ inline fn has_clipped(first: [u8], second: [u8], start: Size, white: u16, parity
   var a = [u16(0); lanes], b = [u16(0); lanes]
   for k in 0..lanes { a[k] = first.load_le16(2 * (start + k)) }
   for k in 0..lanes { b[k] = second.load_le16(2 * (start + k)) }
-  found = masks.bitmask_x64(k => is_clipped(a[k], b[k], white))
+  found = masks.bitmask_x64(k => is_pixel_clipped(a[k], b[k], white))
   wanted: u64 = if parity == 0 { 0x5555_5555_5555_5555 } else { 0xaaaa_aaaa_aaaa_aaaa }
   prove every k in 0..lanes {
     a[k] == pixel_at(first, start + k) and b[k] == pixel_at(second, start + k)
   }
 
   prove every k in 0..lanes {
-    if k % 2 == parity and is_clipped(a[k], b[k], white) { (found & wanted) != 0 }
+    if k % 2 == parity and is_pixel_clipped(a[k], b[k], white) { (found & wanted) != 0 }
   }
 
   (found & wanted) != 0
 }
 
-inline fn is_clipped(a: u16, b: u16, white: u16) -> Bool { min(a, b) == 0 or max(a, b) >= white }
+inline fn is_pixel_clipped(a: u16, b: u16, white: u16) -> Bool {
+  min(a, b) == 0 or max(a, b) >= white
+}

@@ -188,8 +188,8 @@ fn sum_through(
   inner = region.grid_in(grid)
 
   // A strip is whole pairs of rows, so that each starts on an even row of the region.
-  step = 2 * (strip_bytes / (2 * grid.row_bytes())).clamp(1, region.height / 2)
-  strips.grow_to(2 * step * grid.row_bytes(), 0)
+  strip_rows = 2 * (strip_bytes / (2 * grid.row_bytes())).clamp(1, region.height / 2)
+  strips.grow_to(2 * strip_rows * grid.row_bytes(), 0)
   var totals = PairSums(), rows = List<CellRow>(), search = StepSearch(), from = 0
   spec var seen = Strip { grid: inner, first: [], second: [] }
   while from < region.height {
@@ -203,7 +203,7 @@ fn sum_through(
     invariant is_read_from(seen.first, first.name, grid, area, from)
     invariant is_read_from(seen.second, second.name, grid, area, from)
 
-    count = min(step, region.height - from)
+    count = min(strip_rows, region.height - from)
     (size, kept) = (count * grid.row_bytes(), count * inner.row_bytes())
     read_cutout(first, grid, area, from, count, edit strips[..size])
     read_cutout(second, grid, area, from, count, edit strips[size..2 * size])

@@ -70,8 +70,8 @@ pub fn lower_median(values: [Int]) -> Int { values.sorted()[(values.size - 1) / 
 
 // A pixel's value less the median of its neighbors, as the rule's owner wrote it, or 0 with none.
 pub fn plain_offset(pixels: [u16], width: Int, x: Int, y: Int) -> Int {
-  steps = [(-2, -2), (0, -2), (2, -2), (-2, 0), (2, 0), (-2, 2), (0, 2), (2, 2)]
-  neighbors = steps
+  places = [(-2, -2), (0, -2), (2, -2), (-2, 0), (2, 0), (-2, 2), (0, 2), (2, 2)]
+  neighbors = places
     .filter(((right, down)) => 0 <= x + right < width and 0 <= y + down < pixels.size / width)
     .map(((right, down)) => Int(pixels[(y + down) * width + x + right]))
   if neighbors.is_empty() { 0 } else { pixels[y * width + x] - lower_median(neighbors) }

@@ -64,8 +64,8 @@ test "there's no line through nothing, one point or a plateau" {
   expect response_to([350.0, 350.0, 350.0]) is none
 }
 
-test "any limit is positive and within its bounds" (steps: List<u8>, clipped_times: List<u32>) {
-  signals = List.filled_by(steps.size, at => 100.0 * F64(at + 1) + F64(steps[at] % 32))
+test "any limit is positive and within its bounds" (bumps: List<u8>, clipped_times: List<u32>) {
+  signals = List.filled_by(bumps.size, at => 100.0 * F64(at + 1) + F64(bumps[at] % 32))
   limit = response_to(signals, clipped_times.sorted())?.limit else return
   expect 0.0 < limit.at_least <= limit.signal <= limit.at_most
 }

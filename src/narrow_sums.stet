@@ -16,7 +16,9 @@ import ./sums { Sums, are_columns }
 const max_bits = 14
 const lanes = 32
 const vector_bytes = 2 * lanes
-const step_bytes = 2 * vector_bytes
+
+// A block is the 64 pixels that are added at a time.
+const block_bytes = 2 * vector_bytes
 
 // Pixels are summed as products with this, which is divided out at the end. The compiler would turn
 // a product with 1 into five instructions.
@@ -36,7 +38,7 @@ pub simd fn alternate_rows(grid: Grid, first: [u8], second: [u8], top: Size) -> 
 
   simd512.enable()
   size = grid.row_bytes()
-  if grid.white.bit_width() > max_bits or size < step_bytes { return none }
+  if grid.white.bit_width() > max_bits or size < block_bytes { return none }
 
   var totals = Totals {}, pixels = 0
   for y in top..first.size / size by 2 {
@@ -69,7 +71,7 @@ inline fn Totals.add_row(edit self, first: [u8], second: [u8], white: u16) -> Bo
     }
   }
 
-  (lowest, highest) = @add_steps(first, second, white)
+  (lowest, highest) = @add_blocks(first, second, white)
   if highest.bit_width() > white.bit_width() { return false }
 
   // Most rows have no clipped pixels to count.
@@ -93,7 +95,7 @@ inline fn Totals.add_row(edit self, first: [u8], second: [u8], white: u16) -> Bo
 }
 
 // Adds all of a row's sums but its clipped counts, and returns its lowest and highest pixels.
-inline fn Totals.add_steps(edit self, first: [u8], second: [u8], white: u16) -> (u16, u16) {
+inline fn Totals.add_blocks(edit self, first: [u8], second: [u8], white: u16) -> (u16, u16) {
   spec row = Row { first, second, white }
   proved require is_handled(row), @has_room()
   claim every x in 0..row.width() {
@@ -102,13 +104,13 @@ inline fn Totals.add_steps(edit self, first: [u8], second: [u8], white: u16) -> 
 
   claim if is_narrow(row) { @adds_columns(old self, row, row.width()) }
 
-  // A step adds four products to a lane, so this many steps fit in 32 bits.
-  run_steps = 1 << (30 - 2 * white.bit_width())
+  // A block adds four products to a lane, so this many blocks fit in 32 bits.
+  run_blocks = 1 << (30 - 2 * white.bit_width())
   size = first.size
-  steps = size / step_bytes
+  blocks = size / block_bytes
   var run = Run { row: proof_only(row) }, start: Size = 0
-  while start < steps {
-    invariant start <= steps,
+  while start < blocks {
+    invariant start <= blocks,
       run.row == row,
       run.from == 64 * start,
       run.to == 64 * start,
@@ -117,33 +119,34 @@ inline fn Totals.add_steps(edit self, first: [u8], second: [u8], white: u16) -> 
     // The totals have all the columns before this run.
     invariant if is_narrow(row) { @adds_columns(old self, row, 64 * start) }
 
-    end = min(start + run_steps, steps)
-    for step in start..end {
-      // The lanes have the columns since then, and room for one more step.
-      invariant run.row == row, run.from == 64 * start, run.to == 64 * step, run.is_right()
+    end = min(start + run_blocks, blocks)
+    for block in start..end {
+      // The lanes have the columns since then, and room for one more block.
+      invariant run.row == row, run.from == 64 * start, run.to == 64 * block, run.is_right()
 
-      proof run_has_room(white, run.steps() + 1)
-      run.add_step(first, second, step * step_bytes, 0)
+      proof run_has_room(white, run.blocks() + 1)
+      run.add_block(first, second, block * block_bytes, 0)
     }
 
     @drain(edit run, proof_only(old self))
     start = end
   }
 
-  if size % step_bytes != 0 {
-    run.add_step(first, second, size - step_bytes, last_overlap(size, step_bytes))
+  if size % block_bytes != 0 {
+    run.add_block(first, second, size - block_bytes, last_overlap(size, block_bytes))
     @drain(edit run, proof_only(old self))
   }
 
   run.extremes()
 }
 
-// A row's last block ends where the row does. This many of its pixels were in the block before.
-inline fn last_overlap(row_bytes: Size, block_bytes: Size) -> u16 {
-  u16((block_bytes - row_bytes % block_bytes) / 2)
+// A row's last block or vector ends where the row does. This many of its pixels were in the one
+// before.
+inline fn last_overlap(row_bytes: Size, piece_bytes: Size) -> u16 {
+  u16((piece_bytes - row_bytes % piece_bytes) / 2)
 }
 
-// The sums of a row's latest steps, and the extremes of all of them.
+// The sums of a row's latest blocks, and the extremes of all of them.
 data Run {
   firsts: Subtotals = [0; lanes / 2],
   seconds: Subtotals = [0; lanes / 2],
@@ -159,10 +162,10 @@ data Run {
 }
 
 // Adds the 64 pixels from byte `at` of each row, apart from the first `overlap` of them.
-inline fn Run.add_step(edit self, first: [u8], second: [u8], at: Size, overlap: u16) {
+inline fn Run.add_block(edit self, first: [u8], second: [u8], at: Size, overlap: u16) {
   proved require first == @row.first, second == @row.second, is_handled(@row), @is_right()
-  proved require at % 4 == 0, at + step_bytes <= first.size, overlap < 64, @to == at / 2 + overlap
-  proved require (@to - @from) % 64 == 0, (@steps() + 1) * step_limit(@row.white) < 1 << 32
+  proved require at % 4 == 0, at + block_bytes <= first.size, overlap < 64, @to == at / 2 + overlap
+  proved require (@to - @from) % 64 == 0, (@blocks() + 1) * block_limit(@row.white) < 1 << 32
   claim @row == old @row, @from == old @from, @to == at / 2 + 64, @is_right()
 
   spec row = @row
@@ -175,7 +178,7 @@ inline fn Run.add_step(edit self, first: [u8], second: [u8], at: Size, overlap: 
         if is_in_run(term) {
           @of_term(term)[k]
               == (old self).of_term(term)[k] + weighted(term, lane_term(row, term, x, overlap, k))
-            and @of_term(term)[k] <= @steps() * step_limit(row.white)
+            and @of_term(term)[k] <= @blocks() * block_limit(row.white)
         }
       }
     } by {
@@ -190,17 +193,17 @@ inline fn Run.add_step(edit self, first: [u8], second: [u8], at: Size, overlap: 
         }
       }
     } by {
-      lanes_cover_step((old self).of_term(term), @of_term(term), row, term, x, overlap, parity, 4)
+      lanes_cover_block((old self).of_term(term), @of_term(term), row, term, x, overlap, parity, 4)
     }
   }
 }
 
-// The work of `add_step`, whose own lines only prove that the lanes add up to the row's sums.
+// The work of `add_block`, whose own lines only prove that the lanes add up to the row's sums.
 inline fn Run.add_to_lanes(edit self, first: [u8], second: [u8], at: Size, overlap: u16) {
   spec row = old @row
   spec x = at / 2
   proved require first == @row.first, second == @row.second, first.size == second.size
-  proved require @row.over is :every_pixel, at % 2 == 0, at + step_bytes <= first.size
+  proved require @row.over is :every_pixel, at % 2 == 0, at + block_bytes <= first.size
   claim @row == old @row, @from == old @from, @to == old @to
   claim @keeps_extremes(old self), @has_seen(first, x), @has_seen(second, x)
   claim if is_narrow(row) {
@@ -212,8 +215,8 @@ inline fn Run.add_to_lanes(edit self, first: [u8], second: [u8], at: Size, overl
     }
   }
 
-  (a_low, a_high) = @load_step(first, at, overlap)
-  (b_low, b_high) = @load_step(second, at, overlap)
+  (a_low, a_high) = @load_block(first, at, overlap)
+  (b_low, b_high) = @load_block(second, at, overlap)
   add_weighted(edit @firsts, a_low, a_high)
   add_weighted(edit @seconds, b_low, b_high)
   @multiply(a_low, b_low)
@@ -229,9 +232,9 @@ inline fn Run.add_to_lanes(edit self, first: [u8], second: [u8], at: Size, overl
   }
 }
 
-// Notes the extremes of a step's pixels, and returns them interleaved, with zeros for the overlap.
-inline fn Run.load_step(edit self, row: [u8], at: Size, overlap: u16) -> (Pixels, Pixels) {
-  proved require at % 2 == 0, at + step_bytes <= row.size
+// Notes the extremes of a block's pixels, and returns them interleaved, with zeros for the overlap.
+inline fn Run.load_block(edit self, row: [u8], at: Size, overlap: u16) -> (Pixels, Pixels) {
+  proved require at % 2 == 0, at + block_bytes <= row.size
   claim is_interleaved(result.0, row, at / 2, overlap, 0),
     is_interleaved(result.1, row, at / 2, overlap, 4)
   claim @keeps_extremes(old self), @has_seen(row, at / 2)
@@ -308,7 +311,7 @@ inline fn interleave(left: Pixels, right: Pixels, from: Size) -> Pixels {
   mixed
 }
 
-// A row has at most 1,024 steps, so these can't fill a lane, however long a run is.
+// A row has at most 1,024 blocks, so these can't fill a lane, however long a run is.
 inline fn add_weighted(edit subtotals: Subtotals, low: Pixels, high: Pixels) {
   claim every k in 0..lanes / 2 {
     if is_narrow_pair(low, k) and is_narrow_pair(high, k) {
@@ -407,14 +410,14 @@ inline fn Total.count(
   edit self,
   first: [u8],
   second: [u8],
-  is_clipped: fn(u16) -> Bool,
+  is_counted: fn(u16) -> Bool,
   row: ProofOnly<Row>,
   term: ProofOnly<Term>,
 ) {
   proved require first == row.first, second == row.second, is_handled(row)
   proved require every x in 0..row.width() {
     row.term_at(term, x)
-      == Int(is_clipped(pixel_at(first, x))) + Int(is_clipped(pixel_at(second, x)))
+      == Int(is_counted(pixel_at(first, x))) + Int(is_counted(pixel_at(second, x)))
   }
 
   proved require every parity in 0..2 { @sum(parity) <= 3 << 62 }
@@ -432,7 +435,7 @@ inline fn Total.count(
     spec earlier = counts
     (a, b) = (load(first, vector * vector_bytes), load(second, vector * vector_bytes))
     for k in 0..lanes {
-      counts[k] = counts[k] +% u16(is_clipped(a[k])) +% u16(is_clipped(b[k]))
+      counts[k] = counts[k] +% u16(is_counted(a[k])) +% u16(is_counted(b[k]))
     }
 
     proof counts_cover_vector(earlier, counts, row, term, vector * lanes, 0, 0, lanes)
@@ -443,7 +446,7 @@ inline fn Total.count(
   overlap = last_overlap(first.size, vector_bytes)
   (a, b) = (load(first, first.size - vector_bytes), load(second, first.size - vector_bytes))
   for k in 0..lanes {
-    found = u16(is_clipped(a[k])) + u16(is_clipped(b[k]))
+    found = u16(is_counted(a[k])) + u16(is_counted(b[k]))
     counts[k] = counts[k] +% (if u16(k) < overlap { 0 } else { found })
   }
 

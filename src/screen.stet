@@ -146,7 +146,7 @@ pub fn Pair.screen(self, channel: Channel) -> Clean {
   if Channel.all.any(other => @shows_mismatch(other)) { fail Fault.mismatched }
 
   own = @totals.of_channel(channel)
-  if is_clipped(own) {
+  if is_channel_clipped(own) {
     fail if own.at_white >= own.at_zero { Fault.clipped_at_white } else { Fault.clipped_at_zero }
   }
 
@@ -160,7 +160,7 @@ pub fn Pair.screen(self, channel: Channel) -> Clean {
   Clean { sums, with_clipped: own, scene: @scene, black: @black, step }
 }
 
-fn is_clipped(sums: Sums) -> Bool {
+fn is_channel_clipped(sums: Sums) -> Bool {
   sums.at_white + sums.at_zero > (2 * sums.pixels).floor_div(1000)
 }
 
@@ -169,14 +169,14 @@ fn Pair.without_strays(self, channel: Channel) -> Sums {
   claim without(result, Sums {}) == @judged(channel)
 
   own = @totals.of_channel(channel)
-  if is_clipped(own) { own } else { @totals.unclipped(channel) }
+  if is_channel_clipped(own) { own } else { @totals.unclipped(channel) }
 }
 
 fn Pair.shows_mismatch(self, channel: Channel) -> Bool {
   claim result == (is_mismatched(@judged(channel), @scene, @black) or @is_banded_in(channel))
 
   is_banded = @scene is :lit and @totals.banded[Int(channel)]
-  if is_banded and not is_clipped(@totals.of_channel(channel)) { return true }
+  if is_banded and not is_channel_clipped(@totals.of_channel(channel)) { return true }
 
   sums = @without_strays(channel)
   not @means_agree(sums) and is_gap_beyond_noise(sums)

@@ -60,8 +60,8 @@ pub fn sweep(sensitivity: Sensitivity) -> List<Capture> {
   capacity = min(full_well(sensitivity.mode), 3839.0 / gain(sensitivity.iso, :green_red))
   micros_to_fill = 1_000_000.0 * capacity / lamp_rate(:green_red)
   var captures = List<Capture>()
-  for step in -13..=4 {
-    time = micros_to_fill * 2.0.pow(F64(step) / 3.0)
+  for thirds in -13..=4 {
+    time = micros_to_fill * 2.0.pow(F64(thirds) / 3.0)
     micros = u32(time.ceil().to_int() else panic("an exposure time is finite"))
     for scene in Scene.all {
       shot = Shot { sensitivity, scene, micros }
@@ -70,7 +70,7 @@ pub fn sweep(sensitivity: Sensitivity) -> List<Capture> {
       captures.push(Capture {
         name: "{stem}-b.raw",
         shot,
-        lamp: if step == -5 { 1.04 } else { 1.0 },
+        lamp: if thirds == -5 { 1.04 } else { 1.0 },
       })
     }
   }

@@ -192,25 +192,25 @@ test "exposures after the first that clips have no say in the limit" (
   bent: [Share?; 2],
   later: [Share?; 4],
 ) {
-  step = each(100.0, 200.0)
-  var exposures = List.filled_by(12, at => ideal_exposure(u32(at + 1), step * F64(at + 1)))
-  for share in bent.filter_map(share => share) { push_exposure(edit exposures, step, share) }
-  push_exposure(edit exposures, step, none)
+  rate = each(100.0, 200.0)
+  var exposures = List.filled_by(12, at => ideal_exposure(u32(at + 1), rate * F64(at + 1)))
+  for share in bent.filter_map(share => share) { push_exposure(edit exposures, rate, share) }
+  push_exposure(edit exposures, rate, none)
   limit = figures_of(exposures).limit
 
   for share in later {
-    push_exposure(edit exposures, step, share)
+    push_exposure(edit exposures, rate, share)
     expect figures_of(exposures).limit == limit
     expect fit(exposures, :red, 4095).fates.last()
       == if share is none { :omitted(:lit(:clipped_at_white)) } else { :past_limit }
   }
 }
 
-// Adds the next exposure, which has a share of twelve steps' signal, or else clips.
-fn push_exposure(edit exposures: List<Exposure>, step: F64, share: Share?) {
+// Adds the next exposure, which has a share of the twelfth one's signal, or else clips.
+fn push_exposure(edit exposures: List<Exposure>, rate: F64, share: Share?) {
   micros = u32(exposures.size + 1)
   exposures.push(match share {
-    some(percent) => ideal_exposure(micros, 12.0 * step * F64(percent) / 100.0)
+    some(percent) => ideal_exposure(micros, 12.0 * rate * F64(percent) / 100.0)
     none => Exposure {
       micros,
       lit: ideal_pair(:lit, Sums { ..ideal_sums(4095.0, 0.0), at_white: 2_000_000 }),

@@ -59,10 +59,10 @@ def median(values):
 
 def standing_out(pixels, width, region):
     values = {(x, y): pixels[y * width + x] for x, y in places_in(*region)}
-    steps = [(i, j) for i in (-2, 0, 2) for j in (-2, 0, 2) if i or j]
+    around = [(i, j) for i in (-2, 0, 2) for j in (-2, 0, 2) if i or j]
     by_corner = {}
     for (x, y), value in values.items():
-        neighbors = [values[x + i, y + j] for i, j in steps if (x + i, y + j) in values]
+        neighbors = [values[x + i, y + j] for i, j in around if (x + i, y + j) in values]
         by_corner.setdefault((x % 2, y % 2), []).append((y, x, value - median(neighbors)))
 
     found = set()

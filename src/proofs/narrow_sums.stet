@@ -7,7 +7,7 @@ spec fn is_handled(row: Row) -> Bool {
   row.over is :every_pixel
     and row.second.size == size
     and size % 4 == 0
-    and step_bytes <= size < 1024 * step_bytes
+    and block_bytes <= size < 1024 * block_bytes
     and row.white.bit_width() <= max_bits
 }
 
@@ -27,8 +27,8 @@ spec fn max_pixel(white: u16) -> Int {
   (1 << min(white.bit_width(), max_bits)) - 1
 }
 
-// The most that one step can add to a lane.
-spec fn step_limit(white: u16) -> Int {
+// The most that one block can add to a lane.
+spec fn block_limit(white: u16) -> Int {
   opaque
 
   claim 0 <= result < 1 << 30
@@ -36,10 +36,10 @@ spec fn step_limit(white: u16) -> Int {
   4 * max(max_pixel(white) * max_pixel(white), weight * max_pixel(white))
 }
 
-proof fn run_has_room(white: u16, steps: Int) {
-  require white.bit_width() <= max_bits, 0 <= steps <= 1024
-  require steps <= 1 << (30 - 2 * white.bit_width())
-  claim steps * step_limit(white) < 1 << 32
+proof fn run_has_room(white: u16, blocks: Int) {
+  require white.bit_width() <= max_bits, 0 <= blocks <= 1024
+  require blocks <= 1 << (30 - 2 * white.bit_width())
+  claim blocks * block_limit(white) < 1 << 32
 }
 
 // The four sums that a Run keeps.
@@ -116,14 +116,15 @@ spec fn lane_sum(subtotals: Subtotals, parity: Int, count: Int) -> Int {
   lane_sum(subtotals, parity, k) + if k % 2 == parity { Int(subtotals[k]) } else { 0 }
 }
 
-// The steps since the lanes were last emptied.
-spec fn Run.steps(self) -> Int { (@to - @from + 63) / 64 }
+// The blocks since the lanes were last emptied.
+spec fn Run.blocks(self) -> Int { (@to - @from + 63) / 64 }
 
-// Whether the lanes hold the sums of the columns in `from..to`, and no more than their steps allow.
+// Whether the lanes hold the sums of the columns in `from..to`, and no more than their blocks
+// allow.
 spec fn Run.holds_sums(self) -> Bool {
   every term: Term {
     if is_in_run(term) {
-      (every k in 0..lanes / 2 { @of_term(term)[k] <= @steps() * step_limit(@row.white) })
+      (every k in 0..lanes / 2 { @of_term(term)[k] <= @blocks() * block_limit(@row.white) })
         and every parity in 0..2 {
           lane_sum(@of_term(term), parity, lanes / 2)
             == weighted(term, @row.total(term, parity, @to) - @row.total(term, parity, @from))
@@ -144,7 +145,7 @@ spec fn Run.keeps_extremes(self, earlier: Run) -> Bool {
   }
 }
 
-// Whether the extremes take in the step that starts at column `x`.
+// Whether the extremes take in the block that starts at column `x`.
 spec fn Run.has_seen(self, bytes: [u8], x: Int) -> Bool {
   every column in x..x + 64 { is_between(@lowest, pixel_at(bytes, column), @highest) }
 }
@@ -158,39 +159,39 @@ spec fn Run.is_right(self) -> Bool {
     and if is_narrow(@row) { @holds_sums() }
 }
 
-// Pixel `i` of the step that starts at column `x`, as it's summed.
-spec fn step_pixel(bytes: [u8], x: Int, overlap: Int, i: Int) -> u16 {
+// Pixel `i` of the block that starts at column `x`, as it's summed.
+spec fn block_pixel(bytes: [u8], x: Int, overlap: Int, i: Int) -> u16 {
   if i < overlap { 0 } else { pixel_at(bytes, x + i) }
 }
 
-spec fn step_term(row: Row, term: Term, x: Int, overlap: Int, i: Int) -> Int {
+spec fn block_term(row: Row, term: Term, x: Int, overlap: Int, i: Int) -> Int {
   if i < overlap { 0 } else { row.term_at(term, x + i) }
 }
 
-// A 32-bit lane gets this pixel of each step, and those that are 4, 32 and 36 further on.
+// A 32-bit lane gets this pixel of each block, and those that are 4, 32 and 36 further on.
 spec fn first_in_lane(k: Int) -> Int { k / 4 * 8 + k % 4 }
 
 spec fn lane_term(row: Row, term: Term, x: Int, overlap: Int, k: Int) -> Int {
   opaque
 
   i = first_in_lane(k)
-  step_term(row, term, x, overlap, i)
-    + step_term(row, term, x, overlap, i + 4)
-    + step_term(row, term, x, overlap, i + 32)
-    + step_term(row, term, x, overlap, i + 36)
+  block_term(row, term, x, overlap, i)
+    + block_term(row, term, x, overlap, i + 4)
+    + block_term(row, term, x, overlap, i + 32)
+    + block_term(row, term, x, overlap, i + 36)
 }
 
 // Whether `mixed` has two of each 32-bit lane's four pixels, the first of them `from` further on.
 spec fn is_interleaved(mixed: Pixels, bytes: [u8], x: Int, overlap: Int, from: Int) -> Bool {
   every k in 0..lanes / 2 {
     i = first_in_lane(k) + from
-    mixed[2 * k] == step_pixel(bytes, x, overlap, i)
-      and mixed[2 * k + 1] == step_pixel(bytes, x, overlap, i + lanes)
+    mixed[2 * k] == block_pixel(bytes, x, overlap, i)
+      and mixed[2 * k + 1] == block_pixel(bytes, x, overlap, i + lanes)
   }
 }
 
-// A step's lanes have each of its new columns once, and even lanes have just the even ones.
-proof fn lanes_cover_step(
+// A block's lanes have each of its new columns once, and even lanes have just the even ones.
+proof fn lanes_cover_block(
   earlier: Subtotals,
   later: Subtotals,
   row: Row,
@@ -207,13 +208,13 @@ proof fn lanes_cover_step(
 
   claim lane_sum(later, parity, 4 * quads) - lane_sum(earlier, parity, 4 * quads) == weighted(
     term,
-    step_total(row, term, x, overlap, parity, 8 * quads)
-      + step_total(row, term, x, overlap, parity, lanes + 8 * quads)
-      - step_total(row, term, x, overlap, parity, lanes),
+    block_total(row, term, x, overlap, parity, 8 * quads)
+      + block_total(row, term, x, overlap, parity, lanes + 8 * quads)
+      - block_total(row, term, x, overlap, parity, lanes),
   )
 
   if quads > 0 {
-    lanes_cover_step(earlier, later, row, term, x, overlap, parity, quads - 1)
+    lanes_cover_block(earlier, later, row, term, x, overlap, parity, quads - 1)
     next_eight(row, term, x, overlap, parity, 8 * quads - 8)
     next_eight(row, term, x, overlap, parity, lanes + 8 * quads - 8)
     next_quad(earlier, parity, quads - 1)
@@ -221,8 +222,8 @@ proof fn lanes_cover_step(
   }
 }
 
-// The sum over the even or the odd columns among a step's first `count`, without its overlap.
-spec fn step_total(row: Row, term: Term, x: Int, overlap: Int, parity: Int, count: Int) -> Int {
+// The sum over the even or the odd columns among a block's first `count`, without its overlap.
+spec fn block_total(row: Row, term: Term, x: Int, overlap: Int, parity: Int, count: Int) -> Int {
   opaque
 
   row.total(term, parity, x + max(count, overlap)) - row.total(term, parity, x + overlap)
@@ -230,18 +231,18 @@ spec fn step_total(row: Row, term: Term, x: Int, overlap: Int, parity: Int, coun
 
 proof fn next_two(row: Row, term: Term, x: Int, overlap: Int, parity: Int, i: Int) {
   require 0 <= parity < 2, x >= 0, x % 2 == 0, i >= 0, i % 2 == 0
-  claim step_total(row, term, x, overlap, parity, i + 2)
-    == step_total(row, term, x, overlap, parity, i) + step_term(row, term, x, overlap, i + parity)
+  claim block_total(row, term, x, overlap, parity, i + 2)
+    == block_total(row, term, x, overlap, parity, i) + block_term(row, term, x, overlap, i + parity)
 }
 
 proof fn next_eight(row: Row, term: Term, x: Int, overlap: Int, parity: Int, i: Int) {
   require 0 <= parity < 2, x >= 0, x % 2 == 0, i >= 0, i % 2 == 0
-  claim step_total(row, term, x, overlap, parity, i + 8)
-    == step_total(row, term, x, overlap, parity, i)
-      + step_term(row, term, x, overlap, i + parity)
-      + step_term(row, term, x, overlap, i + parity + 2)
-      + step_term(row, term, x, overlap, i + parity + 4)
-      + step_term(row, term, x, overlap, i + parity + 6)
+  claim block_total(row, term, x, overlap, parity, i + 8)
+    == block_total(row, term, x, overlap, parity, i)
+      + block_term(row, term, x, overlap, i + parity)
+      + block_term(row, term, x, overlap, i + parity + 2)
+      + block_term(row, term, x, overlap, i + parity + 4)
+      + block_term(row, term, x, overlap, i + parity + 6)
 
   next_two(row, term, x, overlap, parity, i)
   next_two(row, term, x, overlap, parity, i + 2)
@@ -272,12 +273,12 @@ spec fn is_narrow_pair(pixels: Pixels, k: Int) -> Bool {
 
 proof fn term_is_limited(row: Row, term: Term, x: Int) {
   require is_narrow(row), is_in_run(term), 0 <= x < row.width()
-  claim 4 * weighted(term, row.term_at(term, x)) <= step_limit(row.white)
+  claim 4 * weighted(term, row.term_at(term, x)) <= block_limit(row.white)
 }
 
 proof fn lane_term_is_limited(row: Row, term: Term, x: Int, overlap: Int, k: Int) {
   require is_narrow(row), is_in_run(term), 0 <= x <= row.width() - 64, 0 <= k < lanes / 2
-  claim 0 <= weighted(term, lane_term(row, term, x, overlap, k)) <= step_limit(row.white)
+  claim 0 <= weighted(term, lane_term(row, term, x, overlap, k)) <= block_limit(row.white)
 
   spec i = first_in_lane(k)
 
@@ -305,7 +306,10 @@ proof fn counts_cover_vector(
   count: Int,
 ) {
   require 0 <= count <= lanes, x >= 0, x % 2 == 0, overlap >= 0
-  require every k in 0..lanes { later[k] == earlier[k] + step_term(row, term, x, overlap, k) }
+  require every k in 0..lanes {
+    later[k] == earlier[k] + block_term(row, term, x, overlap, k)
+  }
+
   claim count_sum(later, parity, count) - count_sum(earlier, parity, count)
     == row.total(term, parity, x + max(count, overlap)) - row.total(term, parity, x + overlap)
 }
