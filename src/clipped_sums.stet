@@ -1,7 +1,7 @@
 // Sums the pixels that are clipped in either frame, so that they can be taken out of a channel's
 // figures. A usable channel has few, so this searches for them, and adds them one at a time.
 import masks
-import ./exact { Strip, Row, Term, corner_of, pixel_at }
+import ./exact { Row, Strip, Term, corner_of, pixel_at }
 import ./frame { Channel, Grid }
 import ./screen
 import ./sums { PairSums, Sums }

@@ -4,14 +4,14 @@
 part proofs/fillers
 
 import ./area { Area, are_in_order, columns_of, count_in_cell_row, count_in_corner, listed_in }
-import ./strip_sums { CellRow }
 import ./clipped_sums { has_too_many }
-import ./exact { Strip, Frames, Row, Selection, Term, corner_of, pixel_at, row_of }
+import ./exact { Frames, Row, Selection, Strip, Term, corner_of, pixel_at, row_of }
 import ./flicker { RowSums }
 import ./frame { Channel, Grid }
 import ./region { Region }
 import ./screen
 import ./steps { Shift, StepSearch }
+import ./strip_sums { CellRow }
 import ./sums { PairSums, Sums }
 
 // This isn't clipped, unless the white level is so low that every pixel is.

@@ -1,28 +1,24 @@
 // Reads frames from the disk, a strip of rows at a time, so that memory hardly grows with them.
 part proofs/frame_files
 
-import cores
 import error
 import io
 import ./area { Area }
 import ./banding
-import ./strip_sums { CellRow, Method }
-import ./catalog { Catalog, Entry, FilePair, Sweep }
-import ./defects { Defect }
-import ./exact { Strip, Frames, Term }
+import ./exact { Frames, Strip, Term }
 import ./fillers
 import ./frame { Channel, Grid, Header, Scene }
-import ./measurement { Measurement }
 import ./region { Region }
 import ./screen
 import ./steps { StepSearch }
+import ./strip_sums { CellRow, Method }
 import ./sums { PairSums }
 
 // A strip of each frame stays in the core's cache between being read and being summed.
 const strip_bytes = 192 * 1024
 
 // Whether a file's contents are this header and just the pixels that it calls for.
-spec fn is_frame(contents: [u8], header: Header) -> Bool {
+pub spec fn is_frame(contents: [u8], header: Header) -> Bool {
   contents.size == header.grid.file_bytes()
     and frame.decode_header(contents[..frame.header_size]) returns header
 }
@@ -69,7 +65,7 @@ spec fn frames_of(grid: Grid, first: [u8], second: [u8], area: Area) -> Frames {
 
 spec fn pixels_of(contents: [u8]) -> [u8] { contents[min(frame.header_size, contents.size)..] }
 
-fn read_header(file: io.File) -> Header {
+pub fn read_header(file: io.File) -> Header {
   claim every contents: List<u8> {
     if succeeds and io.holds(file.name, contents) { is_frame(contents, result) }
   }
@@ -90,7 +86,7 @@ fn read_header(file: io.File) -> Header {
 
 pub fn read_grid(path: Path) -> Grid { read_header(io.open(path)).grid }
 
-fn mixed_grids(first: Str, second: Str) -> error.Error {
+pub fn mixed_grids(first: Str, second: Str) -> error.Error {
   error.other("{second}: its size, mosaic or levels aren't those of {first}")
 }
 
@@ -116,7 +112,14 @@ fn read_strip(file: io.File, at: Int, edit strip: [u8]) {
 
 // Reads `count` whole rows into `strip`, from the region's row `from` on. It leaves their cutout at
 // the front: the region's part of each row, with fillers for the listed pixels.
-fn read_cutout(file: io.File, grid: Grid, area: Area, from: Size, count: Size, edit strip: [u8]) {
+pub fn read_cutout(
+  file: io.File,
+  grid: Grid,
+  area: Area,
+  from: Size,
+  count: Size,
+  edit strip: [u8],
+) {
   require count > 0, strip.size == count * grid.row_bytes()
   spec kept = count * (2 * area.region_of(grid).width)
   claim if succeeds { kept <= strip.size }
@@ -144,7 +147,12 @@ fn read_cutout(file: io.File, grid: Grid, area: Area, from: Size, count: Size, e
 
 // Whether `totals` are the exact sums of whatever these files hold, if nothing changes them
 // meanwhile.
-spec fn are_sums_of_files(totals: PairSums, first_name: Str, second_name: Str, area: Area) -> Bool {
+pub spec fn are_sums_of_files(
+  totals: PairSums,
+  first_name: Str,
+  second_name: Str,
+  area: Area,
+) -> Bool {
   every first: List<u8> {
     every second: List<u8> {
       if io.holds(first_name, first) and io.holds(second_name, second) {
@@ -166,7 +174,7 @@ pub fn sum_pair(first_path: Path, second_path: Path, area: Area, method: Method)
 
 // `strips` is the buffer to read into, which grows if it has to. `cataloged` is the header that
 // both files had in the catalog.
-fn sum_through(
+pub fn sum_through(
   edit strips: List<u8>,
   first_path: Path,
   second_path: Path,
@@ -383,179 +391,4 @@ pub proof fn other_pixels_change_nothing(
       banding.same_banding(totals, frames, other_totals, other, channel)
     }
   }
-}
-
-pub fn find_defects(first_path: Path, second_path: Path, chosen: Region?) -> List<Defect> {
-  claim never uses files except [files.read]
-
-  (first_stat, second_stat) = (io.stat(first_path), io.stat(second_path))
-  (first, second) = (io.open(first_path), io.open(second_path))
-  (first_header, second_header) = (read_header(first), read_header(second))
-  grid = first_header.grid
-  region = region_in(grid, chosen)
-  area = Area.within(region)
-
-  // This also refuses two frames whose grids differ.
-  totals = sum_pair(first_path, second_path, area, :vector)
-  for channel in Channel.all {
-    if defects.is_too_clipped(totals.of_channel(channel)) {
-      fail error.other(
-        "over 5% of channel {channel.label} is clipped, so good pixels could stand out"
-      )
-    }
-  }
-
-  found = defects.find(grid, region, (from, count, edit a, edit b) => {
-    read_cutout(first, grid, area, from, count, edit a)
-    read_cutout(second, grid, area, from, count, edit b)
-  })
-
-  if io.stat(first_path) != first_stat or read_header(first) != first_header {
-    fail first.error(:changed)
-  }
-
-  if io.stat(second_path) != second_stat or read_header(second) != second_header {
-    fail second.error(:changed)
-  }
-
-  found
-}
-
-// Hidden files are skipped, since a Mac leaves a ._a.raw beside each a.raw on a memory card.
-fn is_frame_name(name: Str) -> Bool {
-  name.lower_ascii().ends_with(".raw") and not name.starts_with(".")
-}
-
-fn path_in(folder: Path, name: Str) -> Path { "{folder}/{name}" }
-
-spec fn has_header(folder: Path, name: Text, header: Header) -> Bool {
-  every contents: List<u8> {
-    if io.holds(path_in(folder, name).display(), contents) { is_frame(contents, header) }
-  }
-}
-
-spec fn are_sums_of_pair(totals: PairSums, folder: Path, files: FilePair, area: Area) -> Bool {
-  are_sums_of_files(
-    totals,
-    path_in(folder, files.first).display(),
-    path_in(folder, files.second).display(),
-    area,
-  )
-}
-
-// Checks every frame's header and size, before any time is spent on pixels.
-pub fn read_catalog(folder: Path) -> Catalog {
-  // A pair's two files have its sweep's setting and grid in their headers, and its time and scene.
-  claim if succeeds {
-    every sweep in result.sweeps {
-      every files in sweep.pairs {
-        header = Header { grid: sweep.grid, shot: files.shot }
-        files.shot.sensitivity == sweep.sensitivity
-          and has_header(folder, files.first, header)
-          and has_header(folder, files.second, header)
-      }
-    }
-  }
-
-  var entries = List<Entry>()
-  for name in io.list_names(folder) {
-    invariant every entry in entries { has_header(folder, entry.name, entry.header) }
-
-    if not is_frame_name(name) { continue }
-    path = path_in(folder, name)
-    if io.stat(path)?.kind == :folder { continue }
-    entries.push(Entry { name, header: read_header(io.open(path)) })
-  }
-
-  if entries.is_empty() { fail error.other("the folder has no .raw frames") }
-  catalog.arrange(entries) catch e { fail mixed_grids(e.first, e.second) }
-}
-
-// A grid with the size of every frame. With several sizes, a position would mean different pixels.
-pub fn common_grid(found: Catalog) -> Grid {
-  first = found.sweeps[0]
-  for other in found.sweeps {
-    if (other.grid.width, other.grid.height) != (first.grid.width, first.grid.height) {
-      (a, b) = (first.sensitivity.label(), other.sensitivity.label())
-      fail error.other(
-        "--region and --defects need frames of one size, and those of {a} and {b} differ"
-      )
-    }
-  }
-
-  first.grid
-}
-
-// Buffers that no core is using. A new one for each pair takes up to twice the memory, since small
-// values are allocated in the space that the last one left.
-type SpareBuffers { buffers: List<List<u8>> = [] }
-
-fn SpareBuffers.lend(edit self) -> List<u8> { @buffers.pop() else [] }
-fn SpareBuffers.give_back(edit self, take buffer: List<u8>) { @buffers.push(buffer) }
-
-locked port Spares = SpareBuffers { lend, give_back }
-
-spec fn is_from_files(measured: Measurement, folder: Path, sweep: Sweep, area: Area) -> Bool {
-  every one in measured.exposures {
-    every scene: Scene {
-      if one.pair(scene) is some(pair) {
-        any files in sweep.pairs {
-          measurement.is_place_of(files, sweep.grid, one.micros, scene, pair)
-            and are_sums_of_pair(pair.totals, folder, files, area)
-        }
-      }
-    }
-  }
-}
-
-spec fn are_rounds_right(folder: Path, area: Area) -> Bool {
-  every measurement.sum_round(asked, _) returned answers {
-    answers.size == asked.size
-      and every at, files in asked { are_sums_of_pair(answers[at], folder, files, area) }
-  }
-}
-
-pub fn measure(folder: Path, sweeps: [Sweep], area: Area) -> List<Measurement> {
-  // Every pair that's measured has the exact sums of the files that were shot for its place.
-  claim if succeeds {
-    result.size == sweeps.size and every i, sweep in sweeps {
-      result[i].is_of(sweep)
-        and result[i].has_all_needed(sweep.pairs)
-        and is_from_files(result[i], folder, sweep, area)
-    }
-  }
-
-  measure_in_rounds(folder, sweeps, area)
-}
-
-// This is apart from `measure` so that its two claims can be proved first, and then joined.
-fn measure_in_rounds(folder: Path, sweeps: [Sweep], area: Area) -> List<Measurement> {
-  claim if succeeds { are_rounds_right(folder, area) }
-  claim if succeeds {
-    result.size == sweeps.size and every i, sweep in sweeps {
-      result[i].is_of(sweep)
-        and result[i].has_all_needed(sweep.pairs)
-        and result[i].has_own_sums(sweep)
-    }
-  }
-
-  with Spares = SpareBuffers {} {
-    measurement.measure(sweeps, pairs => sum_pairs(folder, pairs, area))
-  }
-}
-
-fn sum_pairs(folder: Path, pairs: [FilePair], area: Area) -> List<PairSums> {
-  claim if succeeds {
-    result.size == pairs.size
-      and every at, files in pairs { are_sums_of_pair(result[at], folder, files, area) }
-  }
-
-  cores.map(pairs, pair => {
-    var strips = Spares.lend()
-    (first, second) = (path_in(folder, pair.first), path_in(folder, pair.second))
-    cataloged = Header { grid: pair.grid, shot: pair.shot }
-    totals = sum_through(edit strips, first, second, area, :vector, cataloged)
-    Spares.give_back(strips)
-    totals
-  })
 }

@@ -3,7 +3,8 @@ import error
 import io
 import ./advice
 import ./area { Area }
-import ./strip_sums { Method }
+import ./defect_files
+import ./folders
 import ./frame { Grid, Side }
 import ./frame_files
 import ./pixel_list { Pixel }
@@ -11,6 +12,8 @@ import ./region { Region }
 import ./report
 import ./sample_files
 import ./simulator
+import ./strip_sums { Method }
+import ./sweep_files
 
 // Measures a camera sensor's gain, noise floor and usable range from pairs of test frames.
 type Command =
@@ -72,13 +75,13 @@ fn nothing_left(lists: [cli.File]) -> error.Error {
 }
 
 fn analyze(folder: Path, options: AnalyzeOptions) -> Text {
-  found = frame_files.read_catalog(folder)
-  area = read_area(options.region, options.defects, () => frame_files.common_grid(found))
+  found = folders.read_catalog(folder)
+  area = read_area(options.region, options.defects, () => folders.common_grid(found))
   for name in found.unpaired {
     Log.line("noisebench: {name}: left out, since its shot wasn't taken exactly twice")
   }
 
-  measurements = frame_files.measure(folder, found.sweeps, area)
+  measurements = sweep_files.measure(folder, found.sweeps, area)
   choices = advice.recommend(measurements)
   if options.csv { return report.figures_csv(measurements, choices) }
 
@@ -106,7 +109,7 @@ fn run(command: Command) -> Text {
       report.sums_csv(frame_files.sum_pair(first.path(), second.path(), area, method))
     }
     :defects(first, second, options) =>
-      report.defect_lines(frame_files.find_defects(first.path(), second.path(), options.region))
+      report.defect_lines(defect_files.find_defects(first.path(), second.path(), options.region))
     :simulate(options) => {
       grid = simulator.grid(options.width, options.height)
       count = sample_files.write_session(options.out.path(), grid, options.seed)

@@ -9,7 +9,7 @@
 part proofs/narrow_sums
 
 import cpu/simd512
-import ./exact { Strip, Row, Term, pixel_at }
+import ./exact { Row, Strip, Term, pixel_at }
 import ./frame { Grid }
 import ./sums { Sums, are_columns }
 

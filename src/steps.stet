@@ -4,7 +4,7 @@
 part proofs/steps
 
 import cpu/simd512
-import ./exact { Strip, Row, corner_of, pixel_at }
+import ./exact { Row, Strip, corner_of, pixel_at }
 import ./frame { Channel, Grid, Mosaic }
 
 pub type Shift = Int where 0 <= it <= 16

@@ -3,7 +3,7 @@
 part proofs/strip_sums
 
 import ./clipped_sums { has_too_many }
-import ./exact { Strip, Frames, Term }
+import ./exact { Frames, Strip, Term }
 import ./flicker { RowSums }
 import ./frame { Channel, Grid }
 import ./sums { PairSums }

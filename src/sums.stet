@@ -1,7 +1,7 @@
 // Exact integer sums over a pair of frames, for each color channel.
 part proofs/sums
 
-import ./exact { Strip, Frames, Term, corner_of }
+import ./exact { Frames, Strip, Term, corner_of }
 import ./frame { Channel, Grid }
 import ./steps { Step }
 

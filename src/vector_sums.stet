@@ -7,7 +7,7 @@
 part proofs/vector_sums
 
 import cpu/simd512
-import ./exact { Strip, Row, Term, corner_of, pixel_at }
+import ./exact { Row, Strip, Term, corner_of, pixel_at }
 import ./frame { Channel, Grid }
 import ./narrow_sums
 import ./sums { PairSums, Sums, are_columns }
