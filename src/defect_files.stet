@@ -1,18 +1,16 @@
 // Searches a pair of frame files for bad pixels.
 import error
-import io
 import ./area { Area }
 import ./defects { Defect }
 import ./frame { Channel }
-import ./frame_files { read_cutout, read_header, region_in, sum_pair }
+import ./frame_files { open_pair, read_cutout, read_header, region_in, sum_pair }
 import ./region { Region }
 
 pub fn find_defects(first_path: Path, second_path: Path, chosen: Region?) -> List<Defect> {
   claim never uses files except [files.read]
 
-  (first_stat, second_stat) = (io.stat(first_path), io.stat(second_path))
-  (first, second) = (io.open(first_path), io.open(second_path))
-  (first_header, second_header) = (read_header(first), read_header(second))
+  (first, second) = open_pair(first_path, second_path)
+  (first_header, second_header) = (read_header(first.file), read_header(second.file))
   grid = first_header.grid
   region = region_in(grid, chosen)
   area = Area.within(region)
@@ -28,17 +26,11 @@ pub fn find_defects(first_path: Path, second_path: Path, chosen: Region?) -> Lis
   }
 
   found = defects.find(grid, region, (from, count, edit a, edit b) => {
-    read_cutout(first, grid, area, from, count, edit a)
-    read_cutout(second, grid, area, from, count, edit b)
+    read_cutout(first.file, grid, area, from, count, edit a)
+    read_cutout(second.file, grid, area, from, count, edit b)
   })
 
-  if io.stat(first_path) != first_stat or read_header(first) != first_header {
-    fail first.error(:changed)
-  }
-
-  if io.stat(second_path) != second_stat or read_header(second) != second_header {
-    fail second.error(:changed)
-  }
-
+  first.check_unchanged(first_header)
+  second.check_unchanged(second_header)
   found
 }

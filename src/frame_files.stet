@@ -3,6 +3,7 @@ part proofs/frame_files
 
 import error
 import io
+import system { Stat }
 import ./area { Area }
 import ./banding
 import ./exact { Frames, Strip, Term }
@@ -85,6 +86,25 @@ pub fn read_header(file: io.File) -> Header {
 }
 
 pub fn read_grid(path: Path) -> Grid { read_header(io.open(path)).grid }
+
+// An open file, and the size and modification time that it had just before it was opened.
+pub type WatchedFile { pub readonly file: io.File, path: Path, stat: Stat? }
+
+pub fn open_pair(first: Path, second: Path) -> (WatchedFile, WatchedFile) {
+  (first_stat, second_stat) = (io.stat(first), io.stat(second))
+  (
+    WatchedFile { file: io.open(first), path: first, stat: first_stat },
+    WatchedFile { file: io.open(second), path: second, stat: second_stat },
+  )
+}
+
+// Call this once the pixels have been read. `header` is the one that the file should still have,
+// which can also show a rewrite that kept the modification time.
+pub fn WatchedFile.check_unchanged(self, header: Header?) {
+  if io.stat(@path) != @stat or (header is not none and read_header(@file) != header) {
+    fail @file.error(:changed)
+  }
+}
 
 pub fn mixed_grids(first: Str, second: Str) -> error.Error {
   error.other("{second}: its size, mosaic or levels aren't those of {first}")
@@ -173,7 +193,8 @@ pub fn sum_pair(first_path: Path, second_path: Path, area: Area, method: Method)
 }
 
 // `strips` is the buffer to read into, which grows if it has to. `cataloged` is the header that
-// both files had in the catalog.
+// both files had in the catalog. They must still have it, or the sums of another shot would be
+// filed under it.
 pub fn sum_through(
   edit strips: List<u8>,
   first_path: Path,
@@ -186,11 +207,9 @@ pub fn sum_through(
     are_sums_of_files(result, first_path.display(), second_path.display(), area)
   }
 
-  (first_stat, second_stat) = (io.stat(first_path), io.stat(second_path))
-  first = io.open(first_path)
-  second = io.open(second_path)
-  Header { grid, shot } = read_header(first)
-  if read_header(second).grid != grid { fail mixed_grids(first.name, second.name) }
+  (first, second) = open_pair(first_path, second_path)
+  Header { grid, shot } = read_header(first.file)
+  if read_header(second.file).grid != grid { fail mixed_grids(first.file.name, second.file.name) }
 
   region = region_in(grid, area.region)
   inner = region.grid_in(grid)
@@ -208,13 +227,13 @@ pub fn sum_through(
     }
 
     invariant if shot.scene is :dark { search.is_of(seen) }
-    invariant is_read_from(seen.first, first.name, grid, area, from)
-    invariant is_read_from(seen.second, second.name, grid, area, from)
+    invariant is_read_from(seen.first, first.file.name, grid, area, from)
+    invariant is_read_from(seen.second, second.file.name, grid, area, from)
 
     count = min(strip_rows, region.height - from)
     (size, kept) = (count * grid.row_bytes(), count * inner.row_bytes())
-    read_cutout(first, grid, area, from, count, edit strips[..size])
-    read_cutout(second, grid, area, from, count, edit strips[size..2 * size])
+    read_cutout(first.file, grid, area, from, count, edit strips[..size])
+    read_cutout(second.file, grid, area, from, count, edit strips[size..2 * size])
     (a, b) = (strips[..size][..kept], strips[size..2 * size][..kept])
     spec earlier = totals
     spec strip = Strip { grid: inner, first: a, second: b }
@@ -237,7 +256,7 @@ pub fn sum_through(
 
     proof strip_sums.sums_join(PairSums(), earlier, totals, seen, strip, joined, from / 2)
     prove every contents: List<u8> {
-      if io.holds(first.name, contents) {
+      if io.holds(first.file.name, contents) {
         fillers.is_cutout(joined.first, pixels_of(contents), grid, area, 0, from + count)
       }
     } by {
@@ -245,7 +264,7 @@ pub fn sum_through(
     }
 
     prove every contents: List<u8> {
-      if io.holds(second.name, contents) {
+      if io.holds(second.file.name, contents) {
         fillers.is_cutout(joined.second, pixels_of(contents), grid, area, 0, from + count)
       }
     } by {
@@ -259,7 +278,9 @@ pub fn sum_through(
   finish(edit totals, rows, search, area, inner, shot.scene, proof_only(seen))
   prove every a: List<u8> {
     every b: List<u8> {
-      if io.holds(first.name, a) and io.holds(second.name, b) { are_sums_of(totals, a, b, area) }
+      if io.holds(first.file.name, a) and io.holds(second.file.name, b) {
+        are_sums_of(totals, a, b, area)
+      }
     }
   } by {
     prove has_grid(a, grid) and has_grid(b, grid) and is_lit(a) == (shot.scene is :lit)
@@ -267,17 +288,8 @@ pub fn sum_through(
     prove are_measured(totals, frames_of(grid, a, b, area), is_lit(a))
   }
 
-  if io.stat(first_path) != first_stat { fail first.error(:changed) }
-  if io.stat(second_path) != second_stat { fail second.error(:changed) }
-
-  // Sums of another shot would be filed under the cataloged one. This comes after the pixels, so
-  // that it also sees a file that was rewritten while they were read, and kept its modification
-  // time.
-  if cataloged is some(header) {
-    if read_header(first) != header { fail first.error(:changed) }
-    if read_header(second) != header { fail second.error(:changed) }
-  }
-
+  first.check_unchanged(cataloged)
+  second.check_unchanged(cataloged)
   totals
 }
 
