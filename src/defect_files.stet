@@ -3,7 +3,8 @@ import error
 import ./area { Area }
 import ./defects { Defect }
 import ./frame { Channel }
-import ./frame_files { open_pair, read_cutout, read_header, region_in, sum_pair }
+import ./frame_files { open_pair, read_cutout, read_header, region_in }
+import ./pair_files { sum_pair }
 import ./region { Region }
 
 pub fn find_defects(first_path: Path, second_path: Path, chosen: Region?) -> List<Defect> {

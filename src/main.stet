@@ -7,6 +7,7 @@ import ./defect_files
 import ./folders
 import ./frame { Grid, Side }
 import ./frame_files
+import ./pair_files
 import ./pixel_list { Pixel }
 import ./region { Region }
 import ./report
@@ -106,7 +107,7 @@ fn run(command: Command) -> Text {
     :sums(first, second, options) => {
       method: Method = if options.plain { :plain } else { :vector }
       area = read_area(options.region, options.defects, () => frame_files.read_grid(first.path()))
-      report.sums_csv(frame_files.sum_pair(first.path(), second.path(), area, method))
+      report.sums_csv(pair_files.sum_pair(first.path(), second.path(), area, method))
     }
     :defects(first, second, options) =>
       report.defect_lines(defect_files.find_defects(first.path(), second.path(), options.region))

@@ -4,8 +4,8 @@ import ./area { Area }
 import ./catalog { FilePair, Sweep }
 import ./folders { path_in }
 import ./frame { Header, Scene }
-import ./frame_files { are_sums_of_files, sum_through }
 import ./measurement { Measurement }
+import ./pair_files { are_sums_of_files, sum_through }
 import ./sums { PairSums }
 
 // Buffers that no core is using. A new one for each pair takes up to twice the memory, since small

@@ -3,6 +3,7 @@ import system { FakeDisk }
 import ./frame { Mosaic, Sensitivity, Shot }
 import ./helpers { pixel_bytes, plain_step }
 import ./pixel_list { Pixel }
+import ./region { Region }
 import ./screen { Pair }
 import ./sums { Sums }
 

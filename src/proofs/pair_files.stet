@@ -1,5 +1,5 @@
 // What's known of the rows that have been read so far.
-part of frame_files
+part of pair_files
 
 spec fn is_strip_of(strip: Strip, grid: Grid, rows: Int) -> Bool {
   strip.grid == grid
