@@ -1,6 +1,6 @@
 import random
 import system { FakeDisk }
-import ./frame { Mosaic, Sensitivity, Shot }
+import ./frame { Channel, Mosaic, Scene, Sensitivity, Shot }
 import ./helpers { pixel_bytes, plain_step }
 import ./pixel_list { Pixel }
 import ./region { Region }

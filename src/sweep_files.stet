@@ -5,7 +5,7 @@ import ./catalog { FilePair, Sweep }
 import ./folders { path_in }
 import ./frame { Header, Scene }
 import ./measurement { Measurement }
-import ./pair_files { are_sums_of_files, sum_through }
+import ./pair_files { are_sums_of_files, sum_with_buffer }
 import ./sums { PairSums }
 
 // Buffers that no core is using. A new one for each pair takes up to twice the memory, since small
@@ -82,11 +82,11 @@ fn sum_pairs(folder: Path, pairs: [FilePair], area: Area) -> List<PairSums> {
   }
 
   cores.map(pairs, pair => {
-    var strips = Spares.lend()
+    var buffer = Spares.lend()
     (first, second) = (path_in(folder, pair.first), path_in(folder, pair.second))
     cataloged = Header { grid: pair.grid, shot: pair.shot }
-    totals = sum_through(edit strips, first, second, area, :vector, cataloged)
-    Spares.give_back(strips)
+    totals = sum_with_buffer(edit buffer, first, second, area, :vector, cataloged)
+    Spares.give_back(buffer)
     totals
   })
 }
