@@ -1,5 +1,6 @@
 // One exposure time's dark and lit pairs, and the point that they give on a channel's curves.
 import ./frame { Channel, Scene }
+import ./noise_floor { NoiseFloor }
 import ./screen { Clean, Fault, Pair }
 
 // Linearity is judged to 2%, so a signal has to be known to much better than that.
@@ -32,18 +33,19 @@ pub spec fn Exposure.has_darkness(self, channel: Channel) -> Bool {
   @dark is some(pair) and pair.is_usable(channel)
 }
 
-// `floor_micros` is the time of the dark pair that gives the channel's noise floor.
-pub fn Exposure.point(self, channel: Channel, floor_micros: u32) -> Point {
+// `floor` is the channel's. Any shorter dark pair that passes the screen has extra noise.
+pub fn Exposure.point(self, channel: Channel, floor: NoiseFloor?) -> Point {
   // Both halves of a point passed the screen, for the channel that was asked for.
   claim if succeeds { @lit is some(pair) and pair.screen(channel) == result.lit }
   claim if succeeds { @dark is some(pair) and pair.screen(channel) == result.dark }
-  claim if succeeds { result.is_from(self, channel) and @micros >= floor_micros }
+  claim if succeeds { result.is_from(self, channel) }
+  claim if succeeds and floor is some(chosen) { @micros >= chosen.micros }
 
   lit_pair = @lit else fail Omission.no_lit_pair
   lit = lit_pair.screen(channel) catch fault { fail Omission.lit(fault) }
   dark_pair = @dark else fail Omission.no_dark_pair
   dark = dark_pair.screen(channel) catch fault { fail Omission.dark(fault) }
-  if @micros < floor_micros { fail Omission.dark(:extra_noise) }
+  if floor is some(chosen) and @micros < chosen.micros { fail Omission.dark(:extra_noise) }
 
   point = Point { micros: @micros, dark, lit }
   if point.signal_error() > max_signal_error * point.signal() { fail Omission.lit(:too_dim) }

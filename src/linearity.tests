@@ -4,7 +4,7 @@ import ./helpers { ideal_exposure, is_near }
 fn response_to(signals: [F64], clipped_times: [u32] = []) -> Response? {
   var points = List<Point>()
   for at, signal in signals {
-    points.push(ideal_exposure(u32(100 * (at + 1)), signal).point(:red, 0))
+    points.push(ideal_exposure(u32(100 * (at + 1)), signal).point(:red, none))
   }
 
   find_response(points, 1100, clipped_times)

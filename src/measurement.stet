@@ -224,13 +224,6 @@ pub proof fn unread_pairs_change_nothing(
   require measured.has_all_needed(pairs), full.fills_in(measured, pairs)
   require measured.curve(channel) returns _, full.curve(channel) returns _
   claim identical(full.curve(channel), measured.curve(channel))
-  claim every at, one in measured.exposures {
-    transfer.usable_point(
-      full.exposures[at],
-      channel,
-      noise_floor.least_micros(full.exposures, channel),
-    ) == transfer.usable_point(one, channel, noise_floor.least_micros(measured.exposures, channel))
-  }
 
   transfer.needless_darks_change_no_fit(full.exposures, measured.exposures, channel, measured.white)
 }

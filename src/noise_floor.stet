@@ -47,14 +47,18 @@ pub spec fn is_settled(exposures: [Exposure], channel: Channel, at: Int) -> Bool
     or every one in exposures { not one.has_darkness(channel) }
 }
 
-// A channel's sums from a dark pair, and the position of its exposure.
-pub data Darkness { at: Size, sums: Clean }
+// A channel's sums from a dark pair, and the position and the time of its exposure.
+pub type NoiseFloor { pub readonly at: Size, pub readonly micros: u32, pub readonly sums: Clean }
 
-pub spec fn Darkness.is_from(self, exposures: [Exposure], channel: Channel) -> Bool {
-  @at < exposures.size and exposures[@at].dark is some(pair) and @sums.is_from(pair, channel)
+pub spec fn NoiseFloor.is_from(self, exposures: [Exposure], channel: Channel) -> Bool {
+  @at < exposures.size
+    and @micros == exposures[@at].micros
+    and exposures[@at].dark is some(pair)
+    and @sums.is_from(pair, channel)
 }
 
-pub fn find(exposures: [Exposure], channel: Channel) -> Darkness? {
+// Returns none if no dark pair passes the screen.
+pub fn find(exposures: [Exposure], channel: Channel) -> NoiseFloor? {
   claim if result is some(found) {
     found.is_from(exposures, channel) and is_chosen(exposures, channel, found.at)
   } else {
@@ -74,16 +78,10 @@ pub fn find(exposures: [Exposure], channel: Channel) -> Darkness? {
   panic("the quietest has no extra noise")
 }
 
-fn has_extra_noise(own: Darkness, compared: [Darkness]) -> Bool {
+fn has_extra_noise(own: NoiseFloor, compared: [NoiseFloor]) -> Bool {
   claim result == not is_near_quietest(own, compared)
 
   compared.any(other => own.sums.has_extra_noise(other.sums))
-}
-
-// The time of the pair that's chosen. Any shorter one that passes the screen has extra noise.
-pub fn least_micros(exposures: [Exposure], channel: Channel) -> u32 {
-  found = find(exposures, channel) else return 0
-  exposures[found.at].micros
 }
 
 // The position from which the channel's noise floor needs no more dark pairs.
@@ -95,17 +93,18 @@ pub fn settled_from(exposures: [Exposure], channel: Channel) -> Size {
   if compared.size == compared_pairs { last.at + 1 } else { exposures.size }
 }
 
-fn shortest_darks(exposures: [Exposure], channel: Channel) -> List<Darkness> {
+fn shortest_darks(exposures: [Exposure], channel: Channel) -> List<NoiseFloor> {
   claim are_shortest(result, exposures, channel, exposures.size)
 
-  var found = List<Darkness>()
+  var found = List<NoiseFloor>()
   for at, one in exposures {
     // No pair has been passed over while there was room for it.
     invariant are_shortest(found, exposures, channel, at)
 
     if found.size == compared_pairs { continue }
     pair = one.dark else continue
-    found.push(Darkness { at, sums: pair.screen(channel) catch _ { continue } })
+    sums = pair.screen(channel) catch _ { continue }
+    found.push(NoiseFloor { at, micros: one.micros, sums })
   }
 
   found

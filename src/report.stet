@@ -5,7 +5,6 @@ import ./area { Area }
 import ./defects { Defect }
 import ./frame { Channel, Mode, Sensitivity }
 import ./measurement { Measurement }
-import ./noise_floor
 import ./screen { Fault }
 import ./steps
 import ./sums { PairSums }
@@ -212,10 +211,9 @@ fn left_out_line(measured: Measurement) -> Text {
 pub fn exposures_table(measured: Measurement) -> Text {
   var rows: List<List<Text>> = [["", "time us", "signal DN", "noise DN", "outcome"]]
   for channel in Channel.all {
-    fates = measured.curve(channel).fates
-    floor_micros = noise_floor.least_micros(measured.exposures, channel)
+    Curve { points, fates, .. } = measured.curve(channel)
     for at, one in measured.exposures {
-      point = transfer.usable_point(one, channel, floor_micros)
+      point = points[at]
       signal = point.map(found => found.signal().to_fixed(1)) else "-"
       noise = point.map(found => found.lit.random_variance().sqrt().to_fixed(2)) else "-"
       rows.push([channel.label, "{one.micros}", signal, noise, fate_text(fates[at])])

@@ -5,7 +5,7 @@ part proofs/transfer
 import ./exposure { Exposure, Omission, Point }
 import ./frame { Channel }
 import ./linearity { Limit, Response }
-import ./noise_floor
+import ./noise_floor { NoiseFloor }
 import ./screen { Clean }
 import ./steps { Step }
 
@@ -28,8 +28,15 @@ pub type Figures {
 }
   claim @fitted.size >= 5
 
-// `fates` has an item for each exposure.
-pub data Curve { fates: List<Fate>, figures: Figures? }
+// `points` and `fates` have an item for each exposure. One that's omitted has no point.
+pub data Curve { points: List<Point?>, fates: List<Fate>, figures: Figures? }
+
+// What an exposure gives a channel, before it's compared with the others.
+type Outcome = usable(Point) | omitted(Omission)
+
+fn Outcome.point(self) -> Point? {
+  if self is :usable(point) { point } else { none }
+}
 
 // Medians, which a few bad exposures can't move, to judge each exposure by.
 data Trend { response: Response?, gain: F64? }
@@ -40,9 +47,9 @@ pub fn fit(exposures: [Exposure], channel: Channel, white: u16) -> Curve {
 
   // All that's fitted is this channel's own points, from these exposures.
   claim if result.figures is some(figures) {
-    floor_micros = noise_floor.least_micros(exposures, channel)
+    floor = noise_floor.find(exposures, channel)
     every point in figures.fitted {
-      any one in exposures { usable_point(one, channel, floor_micros) == point }
+      any one in exposures { outcome_of(one, channel, floor).point() == point }
     }
   }
 
@@ -69,47 +76,62 @@ pub fn fit(exposures: [Exposure], channel: Channel, white: u16) -> Curve {
   // The limit rests only on this channel's screened points, and on the times at which it clipped.
   claim if result.figures is some(figures) {
     found = linearity.find_response(
-      usable_points(exposures, channel),
+      usable_points(outcomes_of(exposures, channel, noise_floor.find(exposures, channel))),
       white,
       times_at_white(exposures, channel),
     )
     found is some(response) and identical(figures.limit, response.limit)
   }
 
-  points = usable_points(exposures, channel)
-  trend = find_trend(points, white, times_at_white(exposures, channel))
-  fates = trend.fates(exposures, channel)
+  floor = noise_floor.find(exposures, channel)
+  outcomes = outcomes_of(exposures, channel, floor)
+  usable = usable_points(outcomes)
+  trend = find_trend(usable, white, times_at_white(exposures, channel))
+  points = outcomes.map(outcome => outcome.point())
+  fates = outcomes.map(outcome => trend.fate_of(outcome))
 
-  fitted = points.filter(point => trend.judge(point) is :fitted)
-  if fitted.size < min_exposures { return Curve { fates, figures: none } }
+  fitted = usable.filter(point => trend.judge(point) is :fitted)
+  if fitted.size < min_exposures { return Curve { points, fates, figures: none } }
 
   response = trend.response else panic("a fitted point is on the line")
   trend_gain = trend.gain else panic("a fitted point is on the trend")
-  darkness = noise_floor.find(exposures, channel) else panic("a fitted point has a dark pair")
-  Curve {
-    fates,
-    figures: Figures { fitted, trend_gain, darkness: darkness.sums, limit: response.limit },
-  }
+  darkness = floor else panic("a fitted point has a dark pair")
+  figures = Figures { fitted, trend_gain, darkness: darkness.sums, limit: response.limit }
+  Curve { points, fates, figures }
 }
 
 pub spec fn valid_count(exposures: [Exposure], channel: Channel) -> Int {
-  floor_micros = noise_floor.least_micros(exposures, channel)
-  exposures.count(one => usable_point(one, channel, floor_micros) is not none)
+  usable_count(exposures, channel, noise_floor.find(exposures, channel))
 }
 
-// A fit and a limit rest only on the two lists below, so no banded pair has a say in either.
+spec fn usable_count(exposures: [Exposure], channel: Channel, floor: NoiseFloor?) -> Int {
+  exposures.count(one => outcome_of(one, channel, floor) is :usable(_))
+}
+
+// A fit and a limit rest only on the usable points and the times at white, so no banded pair has a
+// say in either.
 spec fn is_free_of_bands(one: Exposure) -> Bool {
   one.lit is some(pair) and every channel: Channel { not pair.is_banded_in(channel) }
 }
 
-fn usable_points(exposures: [Exposure], channel: Channel) -> List<Point> {
-  claim result.size == valid_count(exposures, channel)
-  claim every point in result {
+fn outcomes_of(exposures: [Exposure], channel: Channel, floor: NoiseFloor?) -> List<Outcome> {
+  claim usable_points(result).size == usable_count(exposures, channel, floor)
+  claim every point in usable_points(result) {
     any one in exposures { point.is_from(one, channel) and is_free_of_bands(one) }
   }
 
-  floor_micros = noise_floor.least_micros(exposures, channel)
-  exposures.filter_map(one => usable_point(one, channel, floor_micros))
+  exposures.map(one => outcome_of(one, channel, floor))
+}
+
+fn outcome_of(one: Exposure, channel: Channel, floor: NoiseFloor?) -> Outcome {
+  claim if result is :usable(point) { one.point(channel, floor) == point }
+  claim if result is :usable(point) { point.is_from(one, channel) }
+
+  :usable(one.point(channel, floor) catch why { return :omitted(why) })
+}
+
+fn usable_points(outcomes: [Outcome]) -> List<Point> {
+  outcomes.filter_map(outcome => outcome.point())
 }
 
 fn times_at_white(exposures: [Exposure], channel: Channel) -> List<u32> {
@@ -132,13 +154,6 @@ fn times_at_white(exposures: [Exposure], channel: Channel) -> List<u32> {
   }
 
   exposures.filter_map(one => time_at_white(one, channel))
-}
-
-pub fn usable_point(one: Exposure, channel: Channel, floor_micros: u32) -> Point? {
-  claim if result is some(point) { one.point(channel, floor_micros) == point }
-  claim if result is some(point) { point.is_from(one, channel) }
-
-  one.point(channel, floor_micros) catch _ { return none }
 }
 
 // Whether no channel may use this exposure's lit pair, or needs its dark one for a noise floor.
@@ -175,13 +190,11 @@ fn linearity_objection(found: Response?, point: Point) -> Fate? {
   none
 }
 
-fn Trend.fates(self, exposures: [Exposure], channel: Channel) -> List<Fate> {
-  floor_micros = noise_floor.least_micros(exposures, channel)
-  exposures.map(one => @fate_of(one, channel, floor_micros))
-}
-
-fn Trend.fate_of(self, one: Exposure, channel: Channel, floor_micros: u32) -> Fate {
-  @judge(one.point(channel, floor_micros)) catch why { Fate.omitted(why) }
+fn Trend.fate_of(self, outcome: Outcome) -> Fate {
+  match outcome {
+    :usable(point) => @judge(point)
+    :omitted(why) => :omitted(why)
+  }
 }
 
 // A moving shadow can leave two frames' means and rows equal, but it shows up as noise.

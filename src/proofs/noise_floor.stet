@@ -3,7 +3,7 @@ part of noise_floor
 
 // Whether `found` has just the compared pairs of the first `count` exposures, in order.
 spec fn are_shortest(
-  found: [Darkness],
+  found: [NoiseFloor],
   exposures: [Exposure],
   channel: Channel,
   count: Int,
@@ -28,7 +28,9 @@ pub proof fn same_pairs_give_same_floor(a: [Exposure], b: [Exposure], channel: C
   require a.size == b.size,
     every at in 0..a.size {
       is_compared(a, channel, at) == is_compared(b, channel, at)
-        and if is_compared(a, channel, at) { a[at].dark == b[at].dark }
+        and if is_compared(a, channel, at) {
+          a[at].dark == b[at].dark and a[at].micros == b[at].micros
+        }
     }
 
   require find(a, channel) returns _, find(b, channel) returns _
@@ -37,6 +39,6 @@ pub proof fn same_pairs_give_same_floor(a: [Exposure], b: [Exposure], channel: C
   prove every at in 0..a.size { is_quiet(a, channel, at) == is_quiet(b, channel, at) }
 }
 
-spec fn is_near_quietest(own: Darkness, compared: [Darkness]) -> Bool {
+spec fn is_near_quietest(own: NoiseFloor, compared: [NoiseFloor]) -> Bool {
   every other in compared { not own.sums.noise().is_well_over(other.sums.noise()) }
 }

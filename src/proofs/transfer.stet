@@ -20,11 +20,8 @@ pub proof fn needless_darks_change_no_fit(
   require fit(all, channel, white) returns _, fit(summed, channel, white) returns _
   claim identical(fit(all, channel, white), fit(summed, channel, white))
 
-  spec all_floor = noise_floor.least_micros(all, channel)
-  spec floor = noise_floor.least_micros(summed, channel)
-  claim every at, one in summed {
-    usable_point(all[at], channel, all_floor) == usable_point(one, channel, floor)
-  }
+  spec all_floor = noise_floor.find(all, channel)
+  spec floor = noise_floor.find(summed, channel)
 
   // A channel with no darkness has no point either, and so no figures. Any other compares the same
   // dark pairs.
@@ -48,12 +45,12 @@ pub proof fn needless_darks_change_no_fit(
     prove all_floor == floor
   }
 
-  // A lit pair that's of no use ends `point` before it looks at the dark one.
+  // A lit pair that's of no use ends `point` before it looks at the dark one, so it's left out for
+  // the same reason.
   prove every at, one in summed {
-    usable_point(all[at], channel, all_floor) == usable_point(one, channel, floor)
+    outcome_of(all[at], channel, all_floor) == outcome_of(one, channel, floor)
   }
 
-  // So it's left out for the same reason, too.
   prove every at, one in summed {
     time_at_white(all[at], channel) == time_at_white(one, channel)
   }
@@ -61,24 +58,11 @@ pub proof fn needless_darks_change_no_fit(
   filter_maps_agree(
     all,
     summed,
-    one => usable_point(one, channel, all_floor),
-    one => usable_point(one, channel, floor),
-  )
-  filter_maps_agree(
-    all,
-    summed,
     one => time_at_white(one, channel),
     one => time_at_white(one, channel),
   )
-  prove identical(usable_points(all, channel), usable_points(summed, channel))
+  prove identical(outcomes_of(all, channel, all_floor), outcomes_of(summed, channel, floor))
   prove times_at_white(all, channel) == times_at_white(summed, channel)
-
-  spec trend = find_trend(usable_points(all, channel), white, times_at_white(all, channel))
-  prove every at, one in summed {
-    trend.fate_of(all[at], channel, all_floor) == trend.fate_of(one, channel, floor)
-  }
-
-  prove trend.fates(all, channel) == trend.fates(summed, channel)
 }
 
 proof fn same_darks_come_first(all: [Exposure], summed: [Exposure], channel: Channel, count: Int) {
