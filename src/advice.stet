@@ -2,7 +2,7 @@
 import ./frame { Channel, Mode, Sensitivity }
 import ./linearity { Limit }
 import ./measurement { Measurement }
-import ./steps { Step }
+import ./noise_floor { Bound, larger_bound }
 import ./transfer { Figures }
 
 // A smaller lead than this, in stops, isn't worth a switch.
@@ -14,8 +14,8 @@ pub data Rating {
   stops: F64,
   at_least: F64,
   at_most: F64,
-  // The largest step of any channel whose noise floor is only a bound, even if it isn't the worst.
-  bound_step: Step?,
+  // The largest bound on any channel's noise floor, even if that channel isn't the worst.
+  noise_bound: Bound?,
 }
 
 // `pick` is none if neither mode has enough valid exposures, and `rival` is none unless both do.
@@ -116,17 +116,19 @@ spec fn Rating.is_of(self, measured: Measurement, channels: [Channel]) -> Bool {
   identical(@stops, least_stops(measured, channels, limit => limit.signal))
     and identical(@at_least, least_stops(measured, channels, limit => limit.at_least))
     and identical(@at_most, least_stops(measured, channels, limit => limit.at_most))
-    and @bound_step == largest_bound_step(measured, channels)
+    and @noise_bound == largest_bound(measured, channels)
 }
 
-spec fn largest_bound_step(measured: Measurement, channels: [Channel]) -> Step? {
+spec fn largest_bound(measured: Measurement, channels: [Channel]) -> Bound? {
   channel = try channels.last()
-  others = largest_bound_step(measured, channels[..channels.size - 1])
+  others = largest_bound(measured, channels[..channels.size - 1])
   figures = figures_of(measured, channel) else return others
-  if figures.is_measurable() or (others is some(step) and step.shift >= figures.step().shift) {
+  own = Bound { step: figures.floor.darkness().step }
+  if figures.floor.is_measurable()
+      or (others is some(other) and other.step.shift >= own.step.shift) {
     others
   } else {
-    figures.step()
+    own
   }
 }
 
@@ -182,7 +184,7 @@ fn rate(measured: Measurement) -> Rating? {
   }
 
   var stops = F64.infinity(), at_least = F64.infinity(), at_most = F64.infinity()
-  var bound_step: Step? = none
+  var noise_bound: Bound? = none
   for at, channel in Channel.all {
     invariant every done in Channel.all[..at] {
       transfer.valid_count(measured.exposures, done) >= 5 and has_fit(measured, done)
@@ -193,15 +195,15 @@ fn rate(measured: Measurement) -> Rating? {
       stops,
       at_least,
       at_most,
-      bound_step,
+      noise_bound,
     }.is_of(measured, Channel.all[..at])
 
     figures = try figures_of(measured, channel)
     stops = min(stops, figures.dynamic_range())
     at_least = min(at_least, figures.stops_to(figures.limit.at_least))
     at_most = min(at_most, figures.stops_to(figures.limit.at_most))
-    if figures.is_noise_a_bound() { bound_step = steps.larger(bound_step, figures.step()) }
+    noise_bound = larger_bound(noise_bound, figures.floor.bound())
   }
 
-  Rating { mode: measured.sensitivity.mode, stops, at_least, at_most, bound_step }
+  Rating { mode: measured.sensitivity.mode, stops, at_least, at_most, noise_bound }
 }

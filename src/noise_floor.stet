@@ -1,10 +1,11 @@
-// Chooses the dark pair that gives a channel's noise floor and DSNU. `exposures` are in order of
-// time.
+// Chooses the dark pair that gives a channel's noise floor and DSNU, and bounds a floor that's too
+// small to measure. `exposures` are in order of time.
 part proofs/noise_floor
 
 import ./exposure { Exposure }
 import ./frame { Channel }
 import ./screen { Clean }
+import ./steps { Step }
 
 const compared_pairs = 3
 
@@ -48,7 +49,9 @@ pub spec fn is_settled(exposures: [Exposure], channel: Channel, at: Int) -> Bool
 }
 
 // A channel's sums from a dark pair, and the position and the time of its exposure.
-pub type NoiseFloor { pub readonly at: Size, pub readonly micros: u32, pub readonly sums: Clean }
+pub type NoiseFloor { pub readonly at: Size, pub readonly micros: u32, sums: Clean }
+
+pub spec fn NoiseFloor.darkness(self) -> Clean { @sums }
 
 pub spec fn NoiseFloor.is_from(self, exposures: [Exposure], channel: Channel) -> Bool {
   @at < exposures.size
@@ -109,3 +112,49 @@ fn shortest_darks(exposures: [Exposure], channel: Channel) -> List<NoiseFloor> {
 
   found
 }
+
+// The random noise in darkness, in DN, however small it is.
+pub spec fn NoiseFloor.raw_noise(self) -> F64 { @sums.random_variance().sqrt() }
+
+// In DN.
+pub spec fn NoiseFloor.half_step(self) -> F64 { F64(1 << @sums.step.shift) / 2.0 }
+
+pub spec fn NoiseFloor.is_measurable(self) -> Bool { @raw_noise() >= @half_step() }
+
+// The noise as it was measured or half a step, whichever is more.
+pub spec fn NoiseFloor.counted_noise(self) -> F64 {
+  if @is_measurable() { @raw_noise() } else { @half_step() }
+}
+
+// Values that are a step apart can't settle a noise floor under half of that.
+pub data Bound { step: Step }
+
+pub fn Bound.dn(self) -> F64 { F64(@step.dn()) / 2.0 }
+
+pub fn larger_bound(one: Bound?, other: Bound?) -> Bound? {
+  a = one else return other
+  b = other else return one
+  if a.step.shift >= b.step.shift { a } else { b }
+}
+
+// Returns none if the noise is large enough to measure. Otherwise the floor is only an upper bound,
+// the range a lower one, and DSNU is unknown.
+pub fn NoiseFloor.bound(self) -> Bound? {
+  claim result == if @is_measurable() { none } else { Bound { step: @darkness().step } }
+
+  bound = Bound { step: @sums.step }
+  if @measured_dn() >= bound.dn() { none } else { bound }
+}
+
+// The noise floor as it's counted.
+pub fn NoiseFloor.dn(self) -> F64 {
+  claim result >= @half_step()
+  claim identical(result, @counted_noise())
+
+  @bound()?.dn() else @measured_dn()
+}
+
+fn NoiseFloor.measured_dn(self) -> F64 { @sums.random_variance().sqrt() }
+
+// The fixed variation between pixels in darkness (DSNU), in DN.
+pub fn NoiseFloor.offset_variation(self) -> F64 { max(@sums.fixed_variance(), 0.0).sqrt() }

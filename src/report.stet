@@ -5,10 +5,10 @@ import ./area { Area }
 import ./defects { Defect }
 import ./frame { Channel, Mode, Sensitivity }
 import ./measurement { Measurement }
+import ./noise_floor { larger_bound }
 import ./screen { Fault }
-import ./steps
 import ./sums { PairSums }
-import ./transfer { Curve, Fate, Figures, min_noise }
+import ./transfer { Curve, Fate, Figures }
 
 const too_few = "too few valid exposures"
 
@@ -67,12 +67,12 @@ fn figures_row(channel: Channel, curve: Curve) -> List<Text> {
 spec fn shows_noise(cells: [Text], figures: Figures) -> Bool {
   [_, noise, electrons, dsnu, _, _, _, range] = cells else return false
   stops = figures.counted_stops(figures.limit.signal).to_fixed(2)
-  if figures.is_measurable() {
-    noise == figures.raw_noise().to_fixed(2)
-      and electrons == (figures.raw_noise() / figures.gain()).to_fixed(2)
+  if figures.floor.is_measurable() {
+    noise == figures.floor.raw_noise().to_fixed(2)
+      and electrons == (figures.floor.raw_noise() / figures.gain()).to_fixed(2)
       and range == stops
   } else {
-    noise == "<{figures.half_step().to_fixed(2)}"
+    noise == "<{figures.floor.half_step().to_fixed(2)}"
       and electrons.starts_with("<")
       and dsnu == "-"
       and range == ">{stops}"
@@ -96,15 +96,19 @@ type Reading = measured(Text) | under(Text) | over(Text) | unknown
 // A channel's eight figures, in the order of their columns.
 fn readings(figures: Figures) -> List<Reading> {
   gain = figures.gain()
-  is_bound = figures.is_noise_a_bound()
-  noise = figures.noise_floor().to_fixed(2)
-  electrons = (figures.noise_floor() / gain).to_fixed(2)
+  is_bound = figures.floor.bound() is not none
+  noise = figures.floor.dn().to_fixed(2)
+  electrons = (figures.floor.dn() / gain).to_fixed(2)
   stops = figures.dynamic_range().to_fixed(2)
   [
     :measured(gain.to_fixed(4)),
     if is_bound { :under(noise) } else { :measured(noise) },
     if is_bound { :under(electrons) } else { :measured(electrons) },
-    if is_bound { :unknown } else { :measured((figures.offset_variation() / gain).to_fixed(2)) },
+    if is_bound {
+      :unknown
+    } else {
+      :measured((figures.floor.offset_variation() / gain).to_fixed(2))
+    },
     :measured((100.0 * figures.response_variation()).to_fixed(2)),
     :measured(figures.limit.signal.to_fixed(0)),
     :measured((figures.limit.signal / gain).to_fixed(0)),
@@ -174,7 +178,7 @@ pub proof fn csv_agrees_with_report(
 ) {
   claim every at in 0..8 {
     is_measured =
-      curve.figures is some(figures) and (figures.is_measurable() or at is not 1 | 2 | 3 | 7)
+      curve.figures is some(figures) and (figures.floor.is_measurable() or at is not 1 | 2 | 3 | 7)
     csv_row(setting, channel, curve, is_chosen)[3 + at]
       == if is_measured { figures_row(channel, curve)[1 + at] } else { "" }
   }
@@ -274,11 +278,11 @@ fn choice_text(choice: Choice, current: Mode?) -> Text {
 
 fn noise_note(choice: Choice) -> Text {
   claim result.is_empty()
-    == not ((choice.pick is some(pick) and pick.bound_step is not none)
-      or (choice.rival is some(rival) and rival.bound_step is not none))
+    == not ((choice.pick is some(pick) and pick.noise_bound is not none)
+      or (choice.rival is some(rival) and rival.noise_bound is not none))
 
-  step = steps.larger(choice.pick?.bound_step, choice.rival?.bound_step) else return ""
-  " Noise under {min_noise(step)} DN was counted as {min_noise(step)}."
+  bound = larger_bound(choice.pick?.noise_bound, choice.rival?.noise_bound) else return ""
+  " Noise under {bound.dn()} DN was counted as {bound.dn()}."
 }
 
 // The first and last columns are words, and those between are numbers.

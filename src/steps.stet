@@ -13,12 +13,6 @@ pub data Step { shift: Shift = 0 }
 
 pub fn Step.dn(self) -> Int { 1 << @shift }
 
-pub fn larger(one: Step?, other: Step?) -> Step? {
-  a = one else return other
-  b = other else return one
-  if a.shift >= b.shift { a } else { b }
-}
-
 // No difference but 0 is a multiple of 2^16.
 const no_difference = 16
 

@@ -6,8 +6,6 @@ import ./exposure { Exposure, Omission, Point }
 import ./frame { Channel }
 import ./linearity { Limit, Response }
 import ./noise_floor { NoiseFloor }
-import ./screen { Clean }
-import ./steps { Step }
 
 pub const min_exposures = 5
 
@@ -23,7 +21,7 @@ pub type Fate = fitted | odd_noise | near_limit | past_limit | off_line | omitte
 pub type Figures {
   fitted: List<Point>,
   trend_gain: F64,  // The median that the points were judged by.
-  darkness: Clean,  // The dark pair that gives the noise floor.
+  pub readonly floor: NoiseFloor,
   pub readonly limit: Limit,
 }
   claim @fitted.size >= 5
@@ -59,7 +57,7 @@ pub fn fit(exposures: [Exposure], channel: Channel, white: u16) -> Curve {
     any at in 0..exposures.size {
       noise_floor.is_chosen(exposures, channel, at)
         and exposures[at].dark is some(pair)
-        and figures.darkness.is_from(pair, channel)
+        and figures.floor.darkness().is_from(pair, channel)
         and every point in figures.fitted { point.micros >= exposures[at].micros }
     }
   }
@@ -68,7 +66,7 @@ pub fn fit(exposures: [Exposure], channel: Channel, white: u16) -> Curve {
   claim if result.figures is some(figures) {
     every at, one in exposures {
       if noise_floor.is_compared(exposures, channel, at) and one.dark is some(pair) {
-        not figures.darkness.noise().is_well_over(pair.noise_in(channel))
+        not figures.floor.darkness().noise().is_well_over(pair.noise_in(channel))
       }
     }
   }
@@ -95,8 +93,8 @@ pub fn fit(exposures: [Exposure], channel: Channel, white: u16) -> Curve {
 
   response = trend.response else panic("a fitted point is on the line")
   trend_gain = trend.gain else panic("a fitted point is on the trend")
-  darkness = floor else panic("a fitted point has a dark pair")
-  figures = Figures { fitted, trend_gain, darkness: darkness.sums, limit: response.limit }
+  chosen = floor else panic("a fitted point has a dark pair")
+  figures = Figures { fitted, trend_gain, floor: chosen, limit: response.limit }
   Curve { points, fates, figures }
 }
 
@@ -226,58 +224,22 @@ pub fn Figures.gain(self) -> F64 {
   numerator / denominator
 }
 
-// The random noise in darkness, in DN, however small it is.
-pub spec fn Figures.raw_noise(self) -> F64 { @darkness.random_variance().sqrt() }
-
-// In DN, for the dark pair that gives the noise floor.
-pub spec fn Figures.half_step(self) -> F64 { F64(1 << @darkness.step.shift) / 2.0 }
-
-pub spec fn Figures.is_measurable(self) -> Bool { @raw_noise() >= @half_step() }
-
 // The range up to a signal, from the noise as it was measured or half a step, whichever is more.
 pub spec fn Figures.counted_stops(self, signal: F64) -> F64 {
-  (signal / if @is_measurable() { @raw_noise() } else { @half_step() }).log2()
-}
-
-pub fn Figures.step(self) -> Step { @darkness.step }
-
-// In DN. Values that are a step apart can't settle a noise floor that's smaller.
-pub fn min_noise(step: Step) -> F64 { F64(step.dn()) / 2.0 }
-
-// In DN, or none if it's too small to measure.
-fn Figures.measured_noise(self) -> F64? {
-  noise = @darkness.random_variance().sqrt()
-  if noise >= min_noise(@step()) { noise } else { none }
-}
-
-// In DN. Noise that's too small to measure counts as `min_noise`.
-pub fn Figures.noise_floor(self) -> F64 {
-  claim result >= @half_step(), result >= 0.5
-  claim identical(result, if @is_measurable() { @raw_noise() } else { @half_step() })
-
-  @measured_noise() else min_noise(@step())
-}
-
-// If so, the noise floor is only an upper bound, the range a lower one, and DSNU is unknown.
-pub fn Figures.is_noise_a_bound(self) -> Bool {
-  claim result == not @is_measurable()
-
-  @measured_noise() is none
+  (signal / @floor.counted_noise()).log2()
 }
 
 // How many stops a signal is above the noise floor.
 pub fn Figures.stops_to(self, signal: F64) -> F64 {
   claim identical(result, @counted_stops(signal))
 
-  (signal / @noise_floor()).log2()
+  (signal / @floor.dn()).log2()
 }
 
 pub fn Figures.dynamic_range(self) -> F64 { @stops_to(@limit.signal) }
 
-// The fixed variation between pixels in darkness (DSNU), in DN.
-pub fn Figures.offset_variation(self) -> F64 { max(@darkness.fixed_variance(), 0.0).sqrt() }
-
-// The fixed variation in their response to light (PRNU), as a part of the brightest fitted signal.
+// The fixed variation in the pixels' response to light (PRNU), as a part of the brightest fitted
+// signal.
 pub fn Figures.response_variation(self) -> F64 {
   point = @fitted[@fitted.size - 1]
   max(point.lit.fixed_variance() - point.dark.fixed_variance(), 0.0).sqrt() / point.signal()

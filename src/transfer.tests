@@ -17,7 +17,7 @@ fn figures_of(exposures: [Exposure], channel: Channel = :red) -> Figures {
 test "an ideal sensor's figures" {
   figures = figures_of(ramp(8))
   expect is_near(figures.gain(), 0.5, 1e-5)
-  expect is_near(figures.noise_floor(), 2.0, 1e-5)
+  expect is_near(figures.floor.dn(), 2.0, 1e-5)
   expect is_near(figures.dynamic_range(), 400.0.log2(), 1e-5)
 }
 
@@ -82,7 +82,7 @@ test "the noise floor is from the shortest dark pair, even with no lit one" {
   bias = Exposure { micros: 1, dark: ideal_pair(:dark, ideal_sums(100.0, 1.0)) }
   var exposures = ramp(8)
   exposures.insert(0, bias)
-  expect is_near(figures_of(exposures).noise_floor(), 1.0, 1e-5)
+  expect is_near(figures_of(exposures).floor.dn(), 1.0, 1e-5)
 }
 
 type Percent = Int where 1 <= it <= 100
@@ -144,8 +144,8 @@ test "the fit recovers the simulated sensor's true figures" {
     figures = figures_of(exposures, channel)
     gain = simulator.gain(200, channel)
     expect is_near(figures.gain(), gain, 0.02)
-    expect is_near(figures.noise_floor(), gain * simulator.read_noise(sensitivity, channel), 0.03)
-    expect is_near(figures.offset_variation(), gain * simulator.offset_variation, 0.1)
+    expect is_near(figures.floor.dn(), gain * simulator.read_noise(sensitivity, channel), 0.03)
+    expect is_near(figures.floor.offset_variation(), gain * simulator.offset_variation, 0.1)
     expect is_near(figures.response_variation(), simulator.response_variation, 0.1)
 
     // The roll-off is 2% below the line at 5,530 electrons.
