@@ -35,13 +35,14 @@ pub fn add_strip(edit totals: PairSums, earlier: PairSums, grid: Grid, first: [u
     }
 
     count = clipped_count(totals, channel)
+    has_more = count > clipped_count(earlier, channel)
     prove corner_of(grid.mosaic, channel) == corner
     prove totals.get(channel, :at_white)
       == earlier.get(channel, :at_white) + strip.of_channel(channel, :at_white)
     prove totals.get(channel, :at_zero)
       == earlier.get(channel, :at_zero) + strip.of_channel(channel, :at_zero)
-    proof if count <= clipped_count(earlier, channel) { exact.nothing_is_clipped(strip, channel) }
-    if count > clipped_count(earlier, channel) and count <= grid.width * grid.height / 2000 {
+    proof if not has_more { exact.nothing_is_clipped(strip, channel) }
+    if has_more and may_be_usable(count, grid) {
       totals.add_clipped(channel, corner_sums(grid, first, second, corner / 2, corner % 2))
     }
   }
@@ -52,14 +53,14 @@ pub spec fn has_too_many(totals: PairSums, grid: Grid, channel: Channel) -> Bool
   2000 * (totals.get(channel, :at_white) + totals.get(channel, :at_zero)) > grid.width * grid.height
 }
 
-pub proof fn only_useless_channels_are_skipped(totals: PairSums, frames: Strip) {
-  require frames.over is :every_pixel, frames.height() == frames.grid.height
-  require totals.adds_strip(PairSums(), frames)
-  claim every channel: Channel {
-    has_too_many(totals, frames.grid, channel) == screen.has_clipping(totals.of_channel(channel))
-  } by {
-    exact.channel_size(frames, channel)
-  }
+// Whether a channel with this many clipped values so far could still pass the screen.
+//
+// This counts all of the grid's pixels, even if a list takes some out. That's safe, since fewer
+// pixels only lower the screen's limit, and the fillers that stand in for them add nothing to the
+// count (or else white is so low that every pixel is clipped). So a channel that's skipped is never
+// used, as fillers.totals_are_measured proves.
+fn may_be_usable(clipped: Int, grid: Grid) -> Bool {
+  clipped <= screen.max_clipped((grid.width / 2) * (grid.height / 2))
 }
 
 fn clipped_count(totals: PairSums, channel: Channel) -> Int {

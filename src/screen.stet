@@ -160,8 +160,12 @@ pub fn Pair.screen(self, channel: Channel) -> Clean {
   Clean { sums, with_clipped: own, scene: @scene, black: @black, step }
 }
 
+// How many clipped values a usable channel of this many pixels may have. That's 1 in 1,000,
+// counting both frames, so that one stuck pixel doesn't void a session.
+pub fn max_clipped(pixels: Int) -> Int { (2 * pixels).floor_div(1000) }
+
 fn is_channel_clipped(sums: Sums) -> Bool {
-  sums.at_white + sums.at_zero > (2 * sums.pixels).floor_div(1000)
+  sums.at_white + sums.at_zero > max_clipped(sums.pixels)
 }
 
 // A channel's sums, less those of its clipped pixels if it has only a few.
