@@ -2,28 +2,11 @@
 """Holds the built program's regions and lists to Python's, and does the whole job on a sweep."""
 import array
 import glob
-import os
 import random
-import struct
-import subprocess
+
+from helpers import editing, run, simulate_sweep, write_list, write_pair
 
 CELLS = ["R Gr Gb B", "Gr R B Gb", "Gb B R Gr", "B Gb Gr R"]
-
-
-def run(*args):
-    return subprocess.check_output([os.environ["PROGRAM"], *args], text=True, timeout=20)
-
-
-def write_pair(width, height, white, mosaic, first, second):
-    for name, pixels in ("a.raw", first), ("b.raw", second):
-        with open(name, "wb") as file:
-            file.write(b"NBR1" + struct.pack("<8HI", width, height, 0, white, mosaic, 100, 0, 1, 9))
-            file.write(array.array("H", pixels).tobytes())
-
-
-def write_list(places):
-    with open("bad.txt", "w") as file:
-        file.writelines(f"{x},{y}\n" for x, y in places)
 
 
 def places_in(left, top, width, height):
@@ -86,10 +69,7 @@ def check_defects(width, height, level, region):
 def check_whole_job():
     """Spoils a sweep's border and 2.5% of its pixels, and expects to find and leave out just those."""
     width, height, region = 400, 300, (21, 11, 360, 280)
-    run("simulate", "--out", "all", "--width", str(width), "--height", str(height))
-    for name in glob.glob("all/iso200-high-*"):
-        os.renames(name, f"sweep/{os.path.basename(name)}")
-
+    simulate_sweep("iso200-high", width, height)
     inside = places_in(*region)
     border = set(places_in(0, 0, width, height)) - set(inside)
     stuck = [(x, y) for x, y in inside if x % 27 == 0 and y % 7 == 0]
@@ -99,14 +79,11 @@ def check_whole_job():
     assert "use high gain" in expected
 
     for name in glob.glob("sweep/*"):
-        with open(name, "r+b") as file:
-            words = array.array("H", file.read())
-            for x, y in [*focus, *border]:
-                words[12 + y * width + x] = 256 + (words[12 + y * width + x] - 256) // 4
-            for x, y in stuck:
-                words[12 + y * width + x] = 65535
-            file.seek(0)
-            file.write(words.tobytes())
+        with editing(name) as frame:
+            for place in [*focus, *border]:
+                frame[place] = frame.black + (frame[place] - frame.black) // 4
+            for place in stuck:
+                frame[place] = 65535
 
     assert "no mode has enough" in run("analyze", "sweep")
     dark, lit = sorted(glob.glob("sweep/*-dark-?.raw")), sorted(glob.glob("sweep/*-lit-?.raw"))

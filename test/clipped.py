@@ -1,33 +1,24 @@
 #!/usr/bin/env python3
 """Clips the same few pixels of a sweep in different ways, and expects the same report each time."""
 import glob
-import os
 import random
-import struct
-import subprocess
+
+from helpers import editing, run, simulate_sweep
 
 WIDTH, HEIGHT = 1002, 200  # Three strips, and rows that aren't whole vectors.
-
-
-def run(*args):
-    return subprocess.check_output([os.environ["PROGRAM"], *args], text=True)
 
 
 def report_with(first, second):
     for suffix, level in ("a", first), ("b", second):
         for name in glob.glob(f"sweep/*-{suffix}.raw"):
-            with open(name, "r+b") as file:
+            with editing(name) as frame:
                 for place in places:
-                    file.seek(24 + 2 * place)
-                    file.write(struct.pack("<H", level))
+                    frame.pixels[place] = level
 
     return run("analyze", "sweep", "--exposures")
 
 
-run("simulate", "--out", "all", "--width", str(WIDTH), "--height", str(HEIGHT))
-for name in glob.glob("all/iso200-high-*"):
-    os.renames(name, f"sweep/{os.path.basename(name)}")
-
+simulate_sweep("iso200-high", WIDTH, HEIGHT)
 random.seed(1)
 places = [0, WIDTH * HEIGHT - 1, *random.sample(range(WIDTH * HEIGHT), 16)]
 stuck = report_with(4095, 4095)

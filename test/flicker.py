@@ -2,31 +2,22 @@
 """Adds bands to some pairs of a simulated sweep, and expects the figures that it has without them."""
 import glob
 import os
-import struct
-import subprocess
 
-WIDTH, HEIGHT = 1002, 200  # These are read in three parts.
+from helpers import editing, run, simulate_sweep
 
-
-def run(*args):
-    return subprocess.check_output([os.environ["PROGRAM"], *args], text=True)
+WIDTH, HEIGHT = 1002, 200  # These are read in three strips.
 
 
 def flicker(name):
-    """Makes two rows 20% brighter and two as much dimmer, all in the last part that's read."""
-    with open(name, "r+b") as file:
+    """Makes two rows 20% brighter and two as much dimmer, all in the last strip."""
+    with editing(name) as frame:
         for y in range(HEIGHT - 4, HEIGHT):
-            file.seek(24 + 2 * WIDTH * y)
-            row = struct.unpack(f"<{WIDTH}H", file.read(2 * WIDTH))
             share = 1.2 if y < HEIGHT - 2 else 0.8
-            file.seek(24 + 2 * WIDTH * y)
-            file.write(struct.pack(f"<{WIDTH}H", *(round(256 + (p - 256) * share) for p in row)))
+            for x in range(WIDTH):
+                frame[x, y] = round(frame.black + (frame[x, y] - frame.black) * share)
 
 
-run("simulate", "--out", "all", "--width", str(WIDTH), "--height", str(HEIGHT))
-for name in glob.glob("all/iso200-high-*"):
-    os.renames(name, f"sweep/{os.path.basename(name)}")
-
+simulate_sweep("iso200-high", WIDTH, HEIGHT)
 spoiled = sorted(glob.glob("sweep/*-lit-b.raw"))[3:8:2]
 for name in spoiled:
     flicker(name)

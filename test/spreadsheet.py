@@ -1,17 +1,12 @@
 #!/usr/bin/env python3
 """Reads the built program's CSV as a spreadsheet would, and holds it to the report."""
-import array
 import csv
 import glob
-import os
 import re
-import subprocess
+
+from helpers import editing, run, write_list
 
 NUMBER = re.compile(r"-?\d+(\.\d+)?")
-
-
-def run(*args):
-    return subprocess.check_output([os.environ["PROGRAM"], *args], text=True, timeout=20)
 
 
 def check(*options):
@@ -39,19 +34,14 @@ def check(*options):
 def drop_two_bits():
     """Makes the sensor a 10-bit one, whose quieter settings' noise is under 0.5 DN."""
     for name in glob.glob("frames/*"):
-        with open(name, "r+b") as file:
-            words = array.array("H", file.read())
-            for at in [4, 5, *range(12, len(words))]:  # The levels, and the pixels.
-                words[at] //= 4
-            file.seek(0)
-            file.write(words.tobytes())
+        with editing(name) as frame:
+            frame.rescale(lambda value: value // 4)
 
 
 run("simulate", "--out", "frames", "--width", "128", "--height", "96")
 assert all(all(row) for row in check())
 
-with open("bad.txt", "w") as file:
-    file.write("5,5\n20,9\n")
+write_list([(5, 5), (20, 9)])
 check("--region", "3,1,100,80", "--defects", "bad.txt")
 assert any(row[12] == "too few valid exposures" for row in check("--region", "0,0,4,4"))
 

@@ -1,9 +1,8 @@
 #!/usr/bin/env python3
 """Compares the built program's sums, which use real vector instructions, with Python's."""
-import os
 import random
-import struct
-import subprocess
+
+from helpers import run, write_pair
 
 # For each mosaic, the row and column in a cell of R, Gr, Gb and B.
 CORNERS = [
@@ -14,23 +13,15 @@ CORNERS = [
 ]
 
 
-def header(width, height, white, mosaic):
-    return b"NBR1" + struct.pack("<8HI", width, height, 0, white, mosaic, 100, 0, 1, 1000)
-
-
 def program_sums(*options):
-    command = [os.environ["PROGRAM"], "sums", "a.raw", "b.raw", *options]
-    lines = subprocess.check_output(command, text=True).splitlines()
+    lines = run("sums", "a.raw", "b.raw", *options).splitlines()
     return [[int(cell) for cell in line.split(",")[1:]] for line in lines[1:]]
 
 
 def check(width, height, white, first_values, second_values, mosaic=0):
     first = random.choices(first_values, k=width * height)
     second = random.choices(second_values, k=width * height)
-    for name, pixels in ("a.raw", first), ("b.raw", second):
-        with open(name, "wb") as file:
-            file.write(header(width, height, white, mosaic))
-            file.write(struct.pack(f"<{len(pixels)}H", *pixels))
+    write_pair(width, height, white, mosaic, first, second)
 
     expected = []
     for top, left in CORNERS[mosaic]:

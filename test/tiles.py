@@ -1,16 +1,11 @@
 #!/usr/bin/env python3
 """Measures the simulated session in small tiles, whose gains should scatter around the truth."""
 import csv
-import os
 import statistics
-import subprocess
+
+from helpers import run
 
 TRIM = {"R": 1.05, "Gr": 1, "Gb": 1, "B": 0.95}
-
-
-def run(*args):
-    return subprocess.check_output([os.environ["PROGRAM"], *args], text=True, timeout=20)
-
 
 run("simulate", "--out", "frames")
 shares = []
