@@ -15,25 +15,14 @@ pub fn is_near(found: F64, truth: F64, fraction: F64) -> Bool {
   (found - truth).abs() <= fraction * truth.abs()
 }
 
-// Takes a square pair with the simulated sensor. `flicker` is the second frame's share of light.
-pub fn photograph(side: Side, shot: Shot, flicker: F64 = 1.0) -> Pair {
+// Takes a square pair with the simulated sensor, under a steady lamp.
+pub fn photograph(side: Side, shot: Shot) -> Pair {
   grid = simulator.grid(side, side)
+  capture = Capture { name: "test", shot, lamp: 1.0 }
   serial = 4 * Int(shot.micros) + 2 * Int(shot.scene)
   var first = List<u8>(), second = List<u8>(), totals = PairSums()
-  simulator.expose(
-    grid,
-    Capture { name: "a", shot, lamp: 1.0 },
-    1,
-    serial,
-    row => first.extend(row),
-  )
-  simulator.expose(
-    grid,
-    Capture { name: "b", shot, lamp: flicker },
-    1,
-    serial + 1,
-    row => second.extend(row),
-  )
+  simulator.expose(grid, capture, 1, serial, row => first.extend(row))
+  simulator.expose(grid, capture, 1, serial + 1, row => second.extend(row))
   sums.add_strip_plainly(edit totals, grid, first, second)
   Pair { scene: shot.scene, black: grid.black, white: grid.white, totals }
 }

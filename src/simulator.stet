@@ -10,9 +10,9 @@ pub const offset_variation = 1.5  // Electrons.
 pub const response_variation = 0.01
 
 // The response is straight up to this part of the full well, and then rolls off.
-pub const knee = 0.8
+const knee = 0.8
 
-pub table full_well(mode: Mode) -> F64 {
+table full_well(mode: Mode) -> F64 {
   :low  => 24_000.0
   :high => 6_000.0
 }
