@@ -10,13 +10,14 @@ MAGIC = b"NBR1"
 HEADER = struct.Struct("<4s8HI")  # The fields of README.md's table, in order.
 
 
-def run(*args):
-    return subprocess.check_output([os.environ["PROGRAM"], *args], text=True, timeout=20)
+def run(*args, timeout=20):
+    return subprocess.check_output([os.environ["PROGRAM"], *args], text=True, timeout=timeout)
 
 
 def simulate_sweep(setting, width, height):
     """Puts the frames of one setting, such as iso200-high, in the folder `sweep`."""
-    run("simulate", "--out", "all", "--width", str(width), "--height", str(height))
+    # This is only set-up. The unoptimized build that a quick test uses can take over 20 s for it.
+    run("simulate", "--out", "all", "--width", str(width), "--height", str(height), timeout=None)
     for name in glob.glob(f"all/{setting}-*"):
         os.renames(name, f"sweep/{os.path.basename(name)}")
 
@@ -38,7 +39,8 @@ class Frame:
     """A frame's levels and pixels. `frame[x, y]` is one pixel."""
 
     def __init__(self, contents):
-        _, self.width, self.height, self.black, self.white, *self.rest = HEADER.unpack_from(contents)
+        fields = HEADER.unpack_from(contents)
+        _, self.width, self.height, self.black, self.white, *self.rest = fields
         self.pixels = array.array("H", contents[HEADER.size:])
 
     def __getitem__(self, place):
