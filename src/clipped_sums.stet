@@ -23,7 +23,6 @@ pub fn add_strip(edit totals: PairSums, earlier: PairSums, grid: Grid, first: [u
   }
 
   for corner, channel in grid.mosaic.cell {
-    invariant every other: Channel { totals.of_channel(other) == (old totals).of_channel(other) }
     invariant every other: Channel {
       every term: Term {
         is_added =
@@ -36,11 +35,6 @@ pub fn add_strip(edit totals: PairSums, earlier: PairSums, grid: Grid, first: [u
 
     count = clipped_count(totals, channel)
     has_more = count > clipped_count(earlier, channel)
-    prove corner_of(grid.mosaic, channel) == corner
-    prove totals.get(channel, :at_white)
-      == earlier.get(channel, :at_white) + strip.of_channel(channel, :at_white)
-    prove totals.get(channel, :at_zero)
-      == earlier.get(channel, :at_zero) + strip.of_channel(channel, :at_zero)
     proof if not has_more { exact.nothing_is_clipped(strip, channel) }
     if has_more and may_be_usable(count, grid) {
       totals.add_clipped(channel, corner_sums(grid, first, second, corner / 2, corner % 2))

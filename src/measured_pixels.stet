@@ -57,7 +57,6 @@ pub proof fn other_pixels_change_nothing(
   }
 
   exact.same_totals(frames, other, channel)
-  prove every term: Term { totals.get(channel, term) == other_totals.get(channel, term) }
 
   // Sums are equal if all of their terms are.
   sums.same_terms(totals.of_channel(channel), other_totals.of_channel(channel))

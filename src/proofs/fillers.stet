@@ -82,20 +82,6 @@ pub proof fn make_cutout(
   }
 }
 
-pub proof fn cutouts_join(
-  upper: [u8],
-  lower: [u8],
-  pixels: [u8],
-  grid: Grid,
-  area: Area,
-  cut: Int,
-  to: Int,
-) {
-  require is_cutout(upper, pixels, grid, area, 0, cut),
-    is_cutout(lower, pixels, grid, area, cut, to)
-  claim is_cutout(upper + lower, pixels, grid, area, 0, to)
-}
-
 proof fn part_of_cutout(
   bytes: [u8],
   pixels: [u8],

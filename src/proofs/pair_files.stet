@@ -16,7 +16,5 @@ proof fn reads_join(upper: [u8], lower: [u8], grid: Grid, area: Area, cut: Int, 
         and fillers.is_cutout(lower, pixels_of(contents), grid, area, cut, to) {
       fillers.is_cutout(upper + lower, pixels_of(contents), grid, area, 0, to)
     }
-  } by {
-    fillers.cutouts_join(upper, lower, pixels_of(contents), grid, area, cut, to)
   }
 }
