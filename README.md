@@ -75,7 +75,7 @@ A list has `x,y` on each line, in the whole frame's columns and rows. A comma an
     112,80,high
     113,97,low
 
-`defects` prints such a list, by row and then column, or nothing if it finds none. It compares each pixel with the median of its neighbors of the same color in the region. A pixel is `high` or `low` if it's off that way in both frames, by over 10 times its channel's median offset and over 10 steps. So a cosmic ray isn't listed.
+`defects` prints such a list, by row and then column, or nothing if it finds none. It compares each pixel with the median of its neighbors of the same color in the region. A pixel is `high` or `low` if it's off that way in both frames, by over 10 times its channel's median offset and over 10 steps, which is usually 10 DN (see the next section). So a cosmic ray isn't listed.
 
 These are refused, with exit code 2:
 - A region that's malformed, or doesn't fit in the frames.
@@ -180,7 +180,7 @@ The figures here are examples from simulated sensors. Most are from frames of 51
 ## How sure it is
 Some of the program is proved, which means that the compiler has checked a statement about it for every possible input. The rest is only tested, on examples and on generated frames.
 
-It's proved that the pixels are added up exactly, each in its own color, that a clipped or mismatched pair never enters a fit, and that a mode with too few valid exposures is never recommended. The formulas that turn those sums into the gain, the noise and the usable range are only tested, against ideal data and a simulated sensor whose true figures are known. So is the search for bad pixels. No proof can say that your light was even or your lens cap tight, so read "Limits" too.
+It's proved that the pixels are added up exactly, each in its own color, that a channel's fit never uses a pair that's clipped in that channel or whose two frames show mismatched lighting, and that a mode with too few valid exposures is never recommended. The formulas that turn those sums into the gain, the noise and the usable range are only tested, against ideal data and a simulated sensor whose true figures are known. So is the search for bad pixels. No proof can say that your light was even or your lens cap tight, so read "Limits" too.
 
 The details follow. The proofs are about runs that finish. Those about files suppose that no file changes during the run.
 

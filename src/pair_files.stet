@@ -65,9 +65,8 @@ pub fn sum_pair(first_path: Path, second_path: Path, area: Area, method: Method)
   sum_with_buffer(edit buffer, first_path, second_path, area, method)
 }
 
-// `buffer` is read into, and grows if it has to. `cataloged` is the header that
-// both files had in the catalog. They must still have it, or the sums of another shot would be
-// filed under it.
+// `buffer` is read into, and grows if it has to. `cataloged` is the header that both files had in
+// the catalog. They must still have it, or the sums of another shot would be filed under it.
 pub fn sum_with_buffer(
   edit buffer: List<u8>,
   first_path: Path,
